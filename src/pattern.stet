@@ -1,0 +1,90 @@
+// Crease patterns, and their text: a crease on each line, as in `M 0 0 1/2 0.25`.
+must not panic
+
+import ./fraction { Fraction }
+
+pub table Direction | letter: Str {
+  mountain          | "M"
+  valley            | "V"
+}
+
+// (0, 0) is the paper's bottom left corner, and (1, 1) is its top right one.
+pub data Position { x: Fraction, y: Fraction }
+
+// Orders positions from left to right, and then upward. On any one line, that's their order along
+// it.
+pub fn Position.is_before(self, other: Position) -> Bool {
+  if @x == other.x { @y.is_below(other.y) } else { @x.is_below(other.x) }
+}
+
+pub Position is Shown {
+  fn text(self) -> Text { "({@x}, {@y})" }
+}
+
+pub data Crease { direction: Direction, from: Position, to: Position } where from.is_before(to)
+
+// Returns the crease that has these ends, in either order, or none if they're the same.
+pub fn Crease.between(direction: Direction, one: Position, other: Position) -> Crease? {
+  if one.is_before(other) { return Crease { direction, from: one, to: other } }
+  if other.is_before(one) { return Crease { direction, from: other, to: one } }
+  none
+}
+
+fn Crease.is_before(self, other: Crease) -> Bool {
+  if @from != other.from { return @from.is_before(other.from) }
+  if @to != other.to { return @to.is_before(other.to) }
+  @direction == :mountain and other.direction == :valley
+}
+
+// The creases are kept sorted, so patterns that have the same creases are `==`.
+pub type Pattern { pub readonly creases: List<Crease> }
+
+pub fn Pattern.new(take creases: List<Crease>) -> Pattern {
+  claim is_permutation(result.creases, old creases)
+
+  creases.sort_with((one, other) => one.is_before(other))
+  Pattern { creases }
+}
+
+pub fn Pattern.text(self) -> Text {
+  var text = ""
+  for crease in @creases {
+    text.add(
+      "{crease.direction.letter} {crease.from.x} {crease.from.y} {crease.to.x} {crease.to.y}\n"
+    )
+  }
+
+  text
+}
+
+pub data BadLine { number: Int, message: Text }
+
+// Blank lines are skipped, and so is the rest of a line after a #.
+pub fn parse(text: Str) -> Pattern {
+  var creases = List<Crease>()
+  for index, line in text.trim_prefix("\u{feff}").lines() {
+    (content, _) = line.cut('#')
+    if not content.is_blank() { creases.push(parse_crease(content, index + 1)) }
+  }
+
+  Pattern(creases)
+}
+
+fn parse_crease(line: Str, number: Int) -> Crease {
+  [letter, x1, y1, x2, y2] = line.words().list()
+    else fail BadLine { number, message: "expected M or V and four coordinates, as in M 0 0 1/2 1" }
+
+  direction = Direction.all.first_where(direction => direction.letter == letter)
+    else fail BadLine { number, message: "{letter} isn't M for a mountain or V for a valley" }
+
+  one = Position { x: parse_coordinate(x1, number), y: parse_coordinate(y1, number) }
+  other = Position { x: parse_coordinate(x2, number), y: parse_coordinate(y2, number) }
+  Crease.between(direction, one, other)
+    else fail BadLine { number, message: "the crease's two ends are the same point" }
+}
+
+fn parse_coordinate(word: Str, number: Int) -> Fraction {
+  fraction.parse(word) catch problem {
+    fail BadLine { number, message: "{word} {problem.message}" }
+  }
+}

@@ -1,0 +1,36 @@
+test "a pattern is printed sorted, in lowest terms and without comments" {
+  text = "\u{feff}# a kite\r\nV 1 1 0 0  # the diagonal\r\n\r\n\tM 0 0 2/4 1.0\nM 1 1 0 0"
+  expect parse(text).text() == "M 0 0 1/2 1\nM 0 0 1 1\nV 0 0 1 1\n"
+}
+
+test "a crease that's listed twice is kept twice" {
+  expect parse("M 0 0 1 1\nM 1 1 0 0").text() == "M 0 0 1 1\nM 0 0 1 1\n"
+}
+
+test "a mistake is reported with its line" {
+  (line, message) = each(
+    ("M 0 0 1", "expected M or V and four coordinates, as in M 0 0 1/2 1"),
+    ("M 0 0 1 1 1", "expected M or V and four coordinates, as in M 0 0 1/2 1"),
+    ("B 0 0 1 1", "B isn't M for a mountain or V for a valley"),
+    ("M 0 0 1 3/2", "3/2 is off the paper, which runs from 0 to 1"),
+    ("M 1/2 0 0.5 0", "the crease's two ends are the same point"),
+  )
+
+  _ = parse("M 0 0 1 1\n\n{line}") catch bad {
+    expect bad == BadLine { number: 3, message }
+    return
+  }
+
+  expect false
+}
+
+test "any pattern reads back from its text, whatever order it was given in" (
+  terms: List<(Direction, [(u32, u32); 4])>,
+) {
+  creases = terms.filter_map(((direction, pairs)) => {
+    [x1, y1, x2, y2] = pairs.map(((a, b)) => Fraction(min(a, b), max(Int(max(a, b)), 1))) else never
+    Crease.between(direction, Position { x: x1, y: y1 }, Position { x: x2, y: y2 })
+  })
+
+  expect parse(Pattern(creases).text()) == Pattern(creases.reversed())
+}
