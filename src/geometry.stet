@@ -1,0 +1,172 @@
+// Exact points and lines on the square of paper, and the folds that make one line from others.
+//
+// Points and lines are triples of whole numbers in lowest terms, so equal ones hash alike. Every
+// construction returns none if its result would need a term above `max_term`.
+must not panic
+
+import ./fraction { Fraction }
+import ./pattern { Position }
+
+// A sum of three products of two terms fits in an Int.
+pub const max_term = 1 << 30
+
+type Term = Int where -max_term <= it <= max_term
+
+// A number on its way to being reduced to a Term.
+type Wide = Int where -(1 << 62) <= it <= 1 << 62
+
+// The point (x/w, y/w), which is always on the paper.
+pub type Point { pub readonly x: Term, pub readonly y: Term, pub readonly w: Term }
+  where 0 <= x <= w, 0 <= y <= w, w > 0
+
+// The points where ax + by + c = 0. Such a line may miss the paper.
+pub type Line { pub readonly a: Term, pub readonly b: Term, pub readonly c: Term }
+  where a > 0 or (a == 0 and b > 0)
+
+pub const left_edge = Line { a: 1, b: 0, c: 0 }
+pub const right_edge = Line { a: 1, b: 0, c: -1 }
+pub const bottom_edge = Line { a: 0, b: 1, c: 0 }
+pub const top_edge = Line { a: 0, b: 1, c: -1 }
+
+// Divides three numbers by their common factor, and by -1 too if `negate` is true.
+fn reduce(p: Wide, q: Wide, r: Wide, negate: Bool) -> (Term, Term, Term)? {
+  require p != 0 or q != 0 or r != 0
+
+  common = p.gcd(q).gcd(r)
+  divisor = if negate { -common } else { common }
+  (try Term.of(p / divisor), try Term.of(q / divisor), try Term.of(r / divisor))
+}
+
+fn point_of(x: Wide, y: Wide, w: Wide) -> Point? {
+  is_on_paper = if w > 0 { 0 <= x <= w and 0 <= y <= w } else { w <= x <= 0 and w <= y <= 0 }
+  if w == 0 or not is_on_paper { return none }
+  terms = try reduce(x, y, w, w < 0)
+  Point { x: terms.0, y: terms.1, w: terms.2 }
+}
+
+fn line_of(a: Wide, b: Wide, c: Wide) -> Line? {
+  if a == 0 and b == 0 { return none }
+  terms = try reduce(a, b, c, a < 0 or (a == 0 and b < 0))
+  Line { a: terms.0, b: terms.1, c: terms.2 }
+}
+
+fn narrow(number: i128) -> Wide? { Wide.of(try Int.of(number)) }
+
+pub fn point_at(position: Position) -> Point? {
+  x = position.x
+  y = position.y
+  if x.denominator > max_term or y.denominator > max_term { return none }
+  point_of(x.numerator * y.denominator, y.numerator * x.denominator, x.denominator * y.denominator)
+}
+
+pub fn Point.position(self) -> Position { Position { x: Fraction(@x, @w), y: Fraction(@y, @w) } }
+
+// The same order as that of the points' positions.
+pub fn Point.is_before(self, other: Point) -> Bool {
+  (@x * other.w, @y * other.w) < (other.x * @w, other.y * @w)
+}
+
+// Positive on one side of the line, negative on the other, and 0 on it.
+fn Line.side(self, point: Point) -> Wide { @a * point.x + @b * point.y + @c * point.w }
+
+pub fn Line.has(self, point: Point) -> Bool { @side(point) == 0 }
+
+pub fn Line.is_square_to(self, other: Line) -> Bool { @a * other.a + @b * other.b == 0 }
+
+// Returns none for lines that don't cross on the paper.
+pub fn crossing(l: Line, m: Line) -> Point? {
+  point_of(l.b * m.c - l.c * m.b, l.c * m.a - l.a * m.c, l.a * m.b - l.b * m.a)
+}
+
+pub fn through(p: Point, q: Point) -> Line? {
+  line_of(p.y * q.w - p.w * q.y, p.w * q.x - p.x * q.w, p.x * q.y - p.y * q.x)
+}
+
+// The line through a point, at right angles to another line.
+pub fn perpendicular(line: Line, point: Point) -> Line? {
+  line_of(line.b * point.w, -line.a * point.w, line.a * point.y - line.b * point.x)
+}
+
+// The fold that puts one point on another.
+pub fn point_onto_point(p: Point, q: Point) -> Line? {
+  middle = try point_of(p.x * q.w + q.x * p.w, p.y * q.w + q.y * p.w, 2 * p.w * q.w)
+  perpendicular(try through(p, q), middle)
+}
+
+// One of the two folds that put a line on another. Parallel lines have only one, and where the
+// folds' slopes are irrational there are none.
+pub fn line_onto_line(l: Line, m: Line, is_second: Bool) -> Line? {
+  // Scale the lines until their normals have the same length, and then add or subtract them.
+  l_squared = l.a * l.a + l.b * l.b
+  m_squared = m.a * m.a + m.b * m.b
+  common = l_squared.gcd(m_squared)
+  l_length = try exact_root(l_squared / common)
+  m_length = try exact_root(m_squared / common)
+  mix(l, m_length, m, if is_second { -l_length } else { l_length })
+}
+
+// Where a line lands when the paper is folded along `mirror`.
+pub fn reflect(line: Line, mirror: Line) -> Line? {
+  mirror_squared = mirror.a * mirror.a + mirror.b * mirror.b
+  mix(line, mirror_squared, mirror, -2 * (line.a * mirror.a + line.b * mirror.b))
+}
+
+// Where a point lands when the paper is folded along `mirror`, if that's on the paper.
+pub fn reflect_point(point: Point, mirror: Line) -> Point? {
+  scale = i128(mirror.a * mirror.a + mirror.b * mirror.b)
+  shift = 2 * i128(mirror.side(point))
+  point_of(
+    try narrow(scale * point.x - shift * mirror.a),
+    try narrow(scale * point.y - shift * mirror.b),
+    try narrow(scale * point.w),
+  )
+}
+
+fn mix(l: Line, l_weight: Wide, m: Line, m_weight: Wide) -> Line? {
+  line_of(
+    try narrow(i128(l_weight) * l.a + i128(m_weight) * m.a),
+    try narrow(i128(l_weight) * l.b + i128(m_weight) * m.b),
+    try narrow(i128(l_weight) * l.c + i128(m_weight) * m.c),
+  )
+}
+
+fn exact_root(square: Int) -> Wide? {
+  require square >= 0
+
+  root = square.isqrt()
+  if root * root == square { root } else { none }
+}
+
+// The points where a line meets the paper's edges, in order. Returns none if it misses the paper,
+// or only touches a corner.
+pub fn Line.ends(self) -> (Point, Point)? {
+  var first: Point? = none
+  for edge in [left_edge, right_edge, bottom_edge, top_edge] {
+    point = crossing(self, edge) else continue
+    if first is some(other) and other != point {
+      return if other.is_before(point) { (other, point) } else { (point, other) }
+    }
+
+    first = point
+  }
+
+  none
+}
+
+// Whether folding along this line lays some of the paper's part of `l` on the paper's part of `m`,
+// so that a folder can line them up. The two have to be mirror images in this line, and may be the
+// same line.
+pub fn Line.lays(self, l: Line, m: Line) -> Bool {
+  (l_from, l_to) = l.ends() else return false
+  if l == m { return @side(l_from).sign() * @side(l_to).sign() < 0 }
+
+  // Folding doesn't move a point along the fold, so the two have to overlap in that direction.
+  (m_from, m_to) = m.ends() else return false
+  pairs = [(l_from, m_from), (l_from, m_to), (l_to, m_from), (l_to, m_to)]
+  pairs.any(((p, q)) => @is_behind(p, q)) and pairs.any(((p, q)) => @is_behind(q, p))
+}
+
+// Whether `p` comes before `q`, measured along this line.
+fn Line.is_behind(self, p: Point, q: Point) -> Bool {
+  i128(@a * p.y - @b * p.x) * q.w < i128(@a * q.y - @b * q.x) * p.w
+}
