@@ -1,0 +1,44 @@
+// What several modules' tests share.
+import ./pattern { Crease }
+import ./plan { Mark, Plan }
+import ./sheet { Sheet, Spot, Step }
+
+pub const left = 0
+pub const right = 1
+pub const bottom = 2
+pub const top = 3
+
+pub fn spot(one: Int, other: Int) -> Spot { Spot { one, other } }
+
+pub fn crease(text: Str) -> Crease { pattern.parse(text).creases[0] }
+
+pub fn sheet_of(steps: [Step]) -> Sheet {
+  var sheet = Sheet()
+  for step in steps { expect sheet.add(step) is not none }
+  sheet
+}
+
+// A plan that has every kind of step, a helper, marks that overlap, and a loose crease.
+pub fn varied_plan() -> Plan {
+  var plan = Plan(sheet_of([
+    :fold(:line_onto_line(left, right, false)),
+    :fold(:point_onto_point(spot(right, bottom), spot(4, top))),
+    :fold(:reflect(bottom, 5)),
+    :fold(:perpendicular(left, spot(6, left))),
+    :fold(:through(spot(left, bottom), spot(right, top))),
+    :measure(crease("V 1/5 0 1/5 1/7")),
+  ]))
+
+  for mark in [
+    Mark { direction: :valley, line: 5, from: left, to: right },
+    Mark { direction: :mountain, line: 7, from: left, to: 8 },
+    Mark { direction: :valley, line: 7, from: 9, to: 4 },
+    Mark { direction: :valley, line: 7, from: 4, to: right },
+    Mark { direction: :mountain, line: 8, from: 4, to: right },
+  ] {
+    expect plan.add_mark(mark)
+  }
+
+  plan.add_loose(crease("M 0 0 1 0.414213562373095049"))
+  plan
+}

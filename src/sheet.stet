@@ -1,0 +1,126 @@
+// A square of paper, and the lines that a series of steps has made on it.
+must not panic
+
+import ./geometry { Line, Point }
+import ./pattern { Crease }
+
+// Finding the crossings takes time that grows with the square of this.
+pub const max_lines = 2048
+pub const edge_count = 4
+
+// Lines are numbered in the order they were made. The paper's edges come first.
+pub type LineId = Int where 0 <= it < max_lines
+
+// The point where two lines cross. A corner is the crossing of two edges.
+pub data Spot { one: LineId, other: LineId }
+
+pub type Fold =
+  | line_onto_line(LineId, LineId, is_second: Bool)
+  | reflect(LineId, mirror: LineId)
+  | perpendicular(LineId, Spot)
+  | through(Spot, Spot)
+  | point_onto_point(Spot, Spot)
+
+// Each step makes one new line. `measure` stores a crease outright, and its line comes with it.
+pub type Step = fold(Fold) | measure(Crease)
+
+// Whether every line that the step mentions is among the first `count`.
+pub spec fn uses_only(step: Step, count: Int) -> Bool {
+  match step {
+    :measure(_) => true
+    :fold(:line_onto_line(l, m, _) | :reflect(l, m)) => l < count and m < count
+    :fold(:perpendicular(l, p)) => l < count and p.one < count and p.other < count
+    :fold(:through(p, q) | :point_onto_point(p, q)) => {
+      p.one < count and p.other < count and q.one < count and q.other < count
+    }
+  }
+}
+
+pub type Sheet {
+  pub readonly steps: List<Step>,
+  pub readonly lines: List<Line>,
+  ids: Map<Line, LineId>,
+}
+  claim @lines.size == edge_count + @steps.size and @lines.size <= max_lines
+  // Every step refers only to lines that were made before it.
+  claim every i in 0..@steps.size { uses_only(@steps[i], edge_count + i) }
+
+pub fn Sheet.new() -> Sheet {
+  lines: List<Line> = [
+    geometry.left_edge,
+    geometry.right_edge,
+    geometry.bottom_edge,
+    geometry.top_edge,
+  ]
+  var ids = Map<Line, LineId>()
+  for id in 0..edge_count { ids[lines[id]] = id }
+  Sheet { steps: [], lines, ids }
+}
+
+pub fn Sheet.find(self, line: Line) -> LineId? { @ids.get(line) }
+
+pub fn Sheet.room(self) -> Int { max_lines - @lines.size }
+
+pub fn Sheet.point(self, spot: Spot) -> Point? {
+  geometry.crossing(try @lines.get(spot.one), try @lines.get(spot.other))
+}
+
+// Returns the line that a step would make, or none if it can't be carried out on this sheet.
+pub fn Sheet.line_from(self, step: Step) -> Line? {
+  claim if result is not none { uses_only(step, @lines.size) }
+
+  match step {
+    :measure(crease) => line_along(crease)
+    :fold(:through(p, q)) => geometry.through(try @point(p), try @point(q))
+    :fold(:point_onto_point(p, q)) => geometry.point_onto_point(try @point(p), try @point(q))
+    :fold(:perpendicular(l, p)) => {
+      base = try @lines.get(l)
+      fold = try geometry.perpendicular(base, try @point(p))
+      if fold.lays(base, base) { fold } else { none }
+    }
+    :fold(:line_onto_line(l, m, is_second)) => {
+      (moved, target) = (try @lines.get(l), try @lines.get(m))
+      fold = try geometry.line_onto_line(moved, target, is_second)
+      if fold.lays(moved, target) { fold } else { none }
+    }
+    :fold(:reflect(l, m)) => {
+      (traced, mirror) = (try @lines.get(l), try @lines.get(m))
+      image = try geometry.reflect(traced, mirror)
+      if mirror.lays(traced, image) { image } else { none }
+    }
+  }
+}
+
+// Carries out a step, and returns its line. If the step is impossible, its line is there already
+// or the sheet is full, this returns none and changes nothing.
+pub fn Sheet.add(edit self, step: Step) -> LineId? {
+  claim @steps == if result is none { old @steps } else { old @steps + [step] }
+
+  line = try @line_from(step)
+  id = try LineId.of(@lines.size)
+  if @ids.has(line) { return none }
+  @steps.push(step)
+  @lines.push(line)
+  @ids[line] = id
+  id
+}
+
+// A point on a line, and the earliest line that crosses it there.
+pub data Stop { point: Point, across: LineId }
+
+// Returns the points where other lines cross this one, in order along it.
+pub fn Sheet.stops(self, line: Line) -> List<Stop> {
+  var stops = List<Stop>()
+  for across, other in @lines {
+    if geometry.crossing(line, other) is some(point) { stops.push(Stop { point, across }) }
+  }
+
+  stops.sort_with((one, other) => one.point.is_before(other.point))
+  stops.dedup_by(stop => stop.point)
+  stops
+}
+
+// Returns none if the crease's numbers are too large to compute with.
+pub fn line_along(crease: Crease) -> Line? {
+  geometry.through(try geometry.point_at(crease.from), try geometry.point_at(crease.to))
+}
