@@ -3,7 +3,9 @@ must not panic
 
 // A fraction is always in lowest terms, so `==` compares values.
 pub type Fraction { pub readonly numerator: Int, pub readonly denominator: Int }
-  where 0 <= numerator <= denominator, denominator >= 1
+  where 0 <= numerator <= denominator,
+    denominator >= 1,
+    denominator == 1 or 0 < numerator < denominator
 
 pub table Problem | message: Str {
   not_a_number    | "isn't a number such as 1, 3/8 or 0.375"
