@@ -1,0 +1,328 @@
+// The packed file. codes.stet has the codes for a flag, a count, a choice and a fraction.
+//
+//   "CF1"
+//   steps   a count, and for each a choice among six kinds, and its line references or its crease
+//   marks   for each line, edges included: a count, and each mark's direction and two stops
+//   loose   a count, and each crease
+//   zeros up to the end of the byte, and a big-endian CRC-32 of all that came before
+//
+// A reference is a choice among the lines made so far, so there's no way to spell a later one.
+must only panic explicitly
+
+import crc
+import ./codes { Reader, Sink, Tally, Writer, put_below, put_count, put_flag }
+import ./pattern { Crease, Direction, Position }
+import ./plan { Mark, Plan }
+import ./sheet { LineId, Sheet, Spot, Step, Stop, edge_count }
+
+const magic = "CF1"
+const checksum_size = 4
+
+pub table Damage | message: Str {
+  not_packed     | "this isn't a packed crease pattern"
+  bad_checksum   | "the file is damaged: its checksum doesn't match"
+  malformed      | "the file is damaged: its contents are incomplete or out of range"
+  impossible     | "the file is damaged: it has a step that can't be carried out"
+}
+
+pub fn encode(plan: Plan) -> List<u8> {
+  var writer = Writer()
+  put_count(edit writer, plan.sheet.steps.size)
+  for index, step in plan.sheet.steps { put_step(edit writer, step, edge_count + index) }
+  put_marks(edit writer, plan)
+  put_count(edit writer, plan.loose.size)
+  for crease in plan.loose { put_crease(edit writer, crease) }
+  seal(writer.finish())
+}
+
+fn seal(body: [u8]) -> List<u8> {
+  var file = concat([magic, body])
+  file.put_be32(crc.crc32(0, file))
+  file
+}
+
+pub fn decode(file: [u8]) -> Plan fails Damage {
+  claim if succeeds { is_intact(file) }
+
+  if not file.starts_with(magic) { fail Damage.not_packed }
+  end = file.size - checksum_size
+  if end < magic.size or not is_intact(file) { fail Damage.bad_checksum }
+  read_plan(file[magic.size..end]) catch codes.Malformed(_) { fail Damage.malformed }
+}
+
+fn is_intact(file: [u8]) -> Bool {
+  end = file.size - checksum_size
+  end >= 0 and file.be32(end) == crc.crc32(0, file[..end])
+}
+
+// A file may have been made by hand, so a good checksum is no reason to trust it.
+fn read_plan(body: [u8]) -> Plan {
+  var reader = Reader(body), sheet = Sheet()
+  for _ in 0..reader.count() {
+    if sheet.add(read_step(edit reader, sheet.lines.size)) is none { fail Damage.impossible }
+  }
+
+  var plan = Plan(sheet)
+  for line in 0..sheet.lines.size {
+    for mark in read_marks(edit reader, sheet, line) {
+      if not plan.add_mark(mark) { fail Damage.impossible }
+    }
+  }
+
+  for _ in 0..reader.count() { plan.add_loose(read_crease(edit reader)) }
+  if not reader.finish() { fail Damage.malformed }
+  plan
+}
+
+// Steps
+
+// How many lines there are on a sheet.
+pub type LineCount = Int where edge_count <= it <= sheet.max_lines
+
+// The bits that a step takes on a sheet of `count` lines.
+pub fn step_bits(step: Step, count: LineCount) -> Int {
+  var tally = Tally()
+  put_step(edit tally, step, count)
+  tally.bits
+}
+
+// The first two kinds have the shorter codes.
+type Kind = line_onto_line | through | point_onto_point | perpendicular | reflect | measure
+
+fn put_kind<S: Sink>(edit sink: S, kind: Kind) { put_below(edit sink, Int(kind), Kind.all.size) }
+
+fn put_step<S: Sink>(edit sink: S, step: Step, count: LineCount) {
+  match step {
+    :fold(:line_onto_line(l, m, is_second)) => {
+      put_kind(edit sink, :line_onto_line)
+      put_lines(edit sink, [l, m], count)
+      put_flag(edit sink, is_second)
+    }
+    :fold(:through(p, q)) => {
+      put_kind(edit sink, :through)
+      put_lines(edit sink, [p.one, p.other, q.one, q.other], count)
+    }
+    :fold(:point_onto_point(p, q)) => {
+      put_kind(edit sink, :point_onto_point)
+      put_lines(edit sink, [p.one, p.other, q.one, q.other], count)
+    }
+    :fold(:perpendicular(l, p)) => {
+      put_kind(edit sink, :perpendicular)
+      put_lines(edit sink, [l, p.one, p.other], count)
+    }
+    :fold(:reflect(l, mirror)) => {
+      put_kind(edit sink, :reflect)
+      put_lines(edit sink, [l, mirror], count)
+    }
+    :measure(crease) => {
+      put_kind(edit sink, :measure)
+      put_crease(edit sink, crease)
+    }
+  }
+}
+
+fn read_step(edit reader: Reader, count: LineCount) -> Step {
+  match Kind.all[reader.below(Kind.all.size)] {
+    :line_onto_line => {
+      :fold(
+        :line_onto_line(read_line(edit reader, count), read_line(edit reader, count), reader.flag())
+      )
+    }
+    :through => :fold(:through(read_spot(edit reader, count), read_spot(edit reader, count)))
+    :point_onto_point =>
+      :fold(:point_onto_point(read_spot(edit reader, count), read_spot(edit reader, count)))
+    :perpendicular =>
+      :fold(:perpendicular(read_line(edit reader, count), read_spot(edit reader, count)))
+    :reflect => :fold(:reflect(read_line(edit reader, count), read_line(edit reader, count)))
+    :measure => :measure(read_crease(edit reader))
+  }
+}
+
+// Line references
+
+// Lines are ranked with the edges first and then the newest, and a better rank never takes more
+// bits. Once the sheet has over twice this many lines, a flag sets the best ones apart.
+const favorites = 8
+
+// Gives a line's rank, and also the line that has a rank.
+pub fn rank(line: Int, count: LineCount) -> LineId {
+  require 0 <= line < count
+  claim result < count
+
+  if line < edge_count { line } else { count - 1 - line + edge_count }
+}
+
+fn put_lines<S: Sink>(edit sink: S, lines: [LineId], count: LineCount) {
+  for line in lines {
+    if line >= count { panic("a step refers to a line that isn't made yet") }
+    place = rank(line, count)
+    if count <= 2 * favorites {
+      put_below(edit sink, place, count)
+    } else if place < favorites {
+      put_flag(edit sink, true)
+      put_below(edit sink, place, favorites)
+    } else {
+      put_flag(edit sink, false)
+      put_below(edit sink, place - favorites, count - favorites)
+    }
+  }
+}
+
+fn read_line(edit reader: Reader, count: LineCount) -> LineId {
+  place = if count <= 2 * favorites {
+    reader.below(count)
+  } else if reader.flag() {
+    reader.below(favorites)
+  } else {
+    favorites + reader.below(count - favorites)
+  }
+
+  rank(place, count)
+}
+
+fn read_spot(edit reader: Reader, count: LineCount) -> Spot {
+  Spot { one: read_line(edit reader, count), other: read_line(edit reader, count) }
+}
+
+// Creases that are stored outright
+
+pub fn crease_bits(crease: Crease) -> Int {
+  var tally = Tally()
+  put_crease(edit tally, crease)
+  tally.bits
+}
+
+fn put_crease<S: Sink>(edit sink: S, crease: Crease) {
+  put_flag(edit sink, crease.direction == :mountain)
+  put_position(edit sink, crease.from)
+  put_position(edit sink, crease.to)
+}
+
+fn read_crease(edit reader: Reader) -> Crease {
+  Crease.between(
+    read_direction(edit reader),
+    read_position(edit reader),
+    read_position(edit reader),
+  ) else fail Damage.impossible
+}
+
+fn read_direction(edit reader: Reader) -> Direction {
+  if reader.flag() { :mountain } else { :valley }
+}
+
+// The two coordinates often have the same denominator, which is then written once.
+fn put_position<S: Sink>(edit sink: S, position: Position) {
+  codes.put_denominator(edit sink, position.x)
+  codes.put_numerator(edit sink, position.x)
+  is_shared = position.y.denominator == position.x.denominator
+  put_flag(edit sink, is_shared)
+  if not is_shared { codes.put_denominator(edit sink, position.y) }
+  codes.put_numerator(edit sink, position.y)
+}
+
+fn read_position(edit reader: Reader) -> Position {
+  x = reader.fraction_over(reader.denominator())
+  y = reader.fraction_over(if reader.flag() { x.denominator } else { reader.denominator() })
+  Position { x, y }
+}
+
+// Marks
+
+// A line's marks are written in order along it, counting in stops: the points where other lines
+// cross it. Each has a flag for starting where the one before ended, or else the gap between them,
+// and then its length. A gap wraps around at the line's end, which is how marks can overlap.
+fn put_marks(edit writer: Writer, plan: Plan) {
+  var by_line = Map<LineId, List<Crease>>()
+  for (mark, crease) in plan.marks { by_line.get_or_insert(mark.line, []).push(crease) }
+
+  for id, line in plan.sheet.lines {
+    creases = pattern.Pattern(by_line.swap_remove(id) else []).creases
+    put_count(edit writer, creases.size)
+    if creases.is_empty() { continue }
+
+    stops = plan.sheet.stops(line)
+    var previous_end = 0
+    for index, crease in creases {
+      (from, to) = (stop_at(stops, crease.from), stop_at(stops, crease.to))
+      if from >= to { panic("a crease's ends are in order along its line") }
+      left = creases.size - index
+      put_flag(edit writer, crease.direction == :mountain)
+      gap = (from - previous_end).floor_mod(stops.size)
+      put_flag(edit writer, gap == 0)
+      if gap > 0 { put_skip(edit writer, gap - 1, stops.size - 1, left) }
+
+      // A line's last mark often runs to the paper's edge.
+      runs_out = left == 1 and to == stops.size - 1
+      if left == 1 { put_flag(edit writer, runs_out) }
+      if not runs_out {
+        put_skip(edit writer, to - from - 1, stops.size - from - 1, left)
+      }
+
+      previous_end = to
+    }
+  }
+}
+
+fn stop_at(stops: [Stop], position: Position) -> Size {
+  claim result < stops.size
+
+  index = stops.partition_point(stop => stop.point.position().is_before(position))
+  if index >= stops.size { panic("a mark's ends are stops") }
+  index
+}
+
+fn read_marks(edit reader: Reader, sheet: Sheet, line: LineId) -> List<Mark> {
+  require line < sheet.lines.size
+
+  count = reader.count()
+  if count == 0 { return [] }
+  stops = sheet.stops(sheet.lines[line])
+  var marks = List<Mark>(), previous_end = 0
+  for left in reverse 1..=count {
+    direction = read_direction(edit reader)
+    gap = if reader.flag() { 0 } else { 1 + read_skip(edit reader, stops.size - 1, left) }
+    from = (previous_end + gap) % stops.size
+    runs_out = left == 1 and reader.flag()
+    to = if runs_out {
+      stops.size - 1
+    } else {
+      from + 1 + read_skip(edit reader, stops.size - from - 1, left)
+    }
+
+    marks.push(Mark { direction, line, from: stops[from].across, to: stops[to].across })
+    previous_end = to
+  }
+
+  marks
+}
+
+// A number of stops below `room`, with `left` marks still to write. For the last mark, any is as
+// likely as another. Before that, the number is split by the spacing that the marks would have if
+// they were spread evenly.
+fn put_skip(edit writer: Writer, skip: Size, room: Size, left: Size) {
+  require skip < room, left >= 1
+
+  if left == 1 { return put_below(edit writer, skip, room) }
+  put_count(edit writer, skip / spacing(room, left))
+  put_below(edit writer, skip % spacing(room, left), spacing(room, left))
+}
+
+fn read_skip(edit reader: Reader, room: Int, left: Size) -> Size {
+  require left >= 1
+  claim if succeeds { result < room }
+
+  if room <= 0 { fail Damage.impossible }
+  if left == 1 { return reader.below(room) }
+  whole = reader.count()
+  if whole > room / spacing(room, left) { fail Damage.impossible }
+  skip = whole * spacing(room, left) + reader.below(spacing(room, left))
+  if skip >= room { fail Damage.impossible }
+  skip
+}
+
+fn spacing(room: Size, left: Size) -> Size {
+  require left >= 1
+  claim result >= 1
+
+  max(room / (2 * left), 1)
+}
