@@ -1,0 +1,26 @@
+// From a pattern to a packed file, and back.
+import ./format
+import ./pattern { Pattern }
+import ./plan { Plan }
+import ./sheet { Sheet }
+
+pub data Packed { file: List<u8>, plan: Plan }
+
+pub fn pack(pattern: Pattern) -> Packed {
+  // Whatever plan was chosen, the file unpacks to the same creases.
+  claim unpack(result.file) == pattern
+
+  plan = outright_plan(pattern)
+  file = format.encode(plan)
+  unpacked = unpack(file) catch _ { panic("a file that was just packed can't be unpacked") }
+  if unpacked != pattern { panic("a file that was just packed has the wrong creases") }
+  Packed { file, plan }
+}
+
+pub fn unpack(file: [u8]) -> Pattern { format.decode(file).pattern() }
+
+fn outright_plan(pattern: Pattern) -> Plan {
+  var plan = Plan(Sheet())
+  for crease in pattern.creases { plan.add_loose(crease) }
+  plan
+}

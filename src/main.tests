@@ -1,0 +1,58 @@
+// These tests run the real main on a simulated machine.
+import server/scenarios {
+  CommandResult, check_all_or_nothing, read_file, read_file_bytes, run_command, write_file,
+}
+
+const kite = "M 0 0 1/2 1\nM 0 0 1 1/2\nV 0 0 1 1\n"
+
+fn with_tool(scene: fn()) {
+  scenarios.run(main, autostart: false, files: [("kite", kite), ("old.cf", "old")], scene)
+}
+
+fn refusal(exit_code: u8, message: Str) -> CommandResult {
+  CommandResult { exit_code, stderr: "creases: {message}\n" }
+}
+
+test "a pattern is packed and unpacked" with scenarios {
+  with_tool(() => {
+    expect run_command("pack kite -o kite.cf").exit_code == 0
+    expect run_command("unpack kite.cf") == CommandResult { stdout: kite }
+    expect run_command("pack - -o empty.cf", input: "# nothing\n").exit_code == 0
+    expect run_command("unpack empty.cf") == CommandResult {}
+  })
+}
+
+test "a mistake in a pattern is reported, and nothing is saved" with scenarios {
+  with_tool(() => {
+    expect run_command("pack - -o old.cf", input: "M 0 0 1 1\nV 0 0 1 2")
+      == refusal(1, "-:2: 2 is off the paper, which runs from 0 to 1")
+    write_file("binary", [u8(0xff)])
+    expect run_command("pack binary -o old.cf") == refusal(1, "binary: a pattern has to be text")
+    expect read_file("old.cf") == "old"
+  })
+}
+
+test "a damaged file is refused, and nothing is printed" with scenarios {
+  with_tool(() => {
+    expect run_command("pack kite -o kite.cf").exit_code == 0
+    var file = read_file_bytes("kite.cf") else panic("it was saved")
+    file[4] ^= 1
+    write_file("kite.cf", file)
+    expect run_command("unpack kite.cf")
+      == refusal(1, "kite.cf: the file is damaged: its checksum doesn't match")
+    expect run_command("unpack kite") == refusal(1, "kite: this isn't a packed crease pattern")
+  })
+}
+
+test "a wrong command line exits with 2" with scenarios {
+  with_tool(() => {
+    expect run_command("unpack x") == refusal(2, "\"x\": no such file or folder")
+    expect run_command("pack kite -o ./kite") == refusal(2, "--out would overwrite the pattern")
+    expect run_command("pack kite").exit_code == 2
+    expect read_file("kite") == kite
+  })
+}
+
+test "whatever fails, the saved file is the old one or the new one" with scenarios {
+  with_tool(() => check_all_or_nothing("pack kite -o old.cf"))
+}
