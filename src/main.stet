@@ -4,7 +4,9 @@ import io
 import system
 import ./compress
 import ./format
+import ./instructions
 import ./pattern
+import ./plan { Plan }
 
 // Stores origami crease patterns as the folds that make them.
 data Options { command: Command }
@@ -13,6 +15,7 @@ type Command =
   // compress a pattern, which has lines like M 0 0 1/2 1
   | pack(pattern: cli.FileOrDash, PackOptions)
   | unpack(file: cli.FileOrDash)  // print a packed file's creases
+  | steps(file: cli.FileOrDash)   // print a packed file as folding instructions
 
 data PackOptions {
   out: cli.File,  // where to save the packed file
@@ -27,6 +30,14 @@ data Refused { message: Text }
 data OutputIsInput {}
 
 fn read(input: cli.FileOrDash) -> List<u8> { io.reader_or_stdin(input.path()).read_all() }
+
+fn read_plan(input: cli.FileOrDash) -> Plan {
+  format.decode(read(input)) catch format.Damage(damage) {
+    fail Refused { message: "{input.text()}: {damage.message}" }
+  }
+}
+
+fn print(text: Str) { io.with_stdout(add => add(text)) }
 
 fn pack(input: cli.FileOrDash, options: PackOptions) {
   if input.path() is some(path) and io.is_same_file(path, options.out.path()) {
@@ -46,13 +57,8 @@ fn pack(input: cli.FileOrDash, options: PackOptions) {
 fn run(command: Command) {
   match command {
     :pack(input, options) => pack(input, options)
-    :unpack(input) => {
-      creases = compress.unpack(read(input)) catch format.Damage(damage) {
-        fail Refused { message: "{input.text()}: {damage.message}" }
-      }
-
-      io.with_stdout(add => add(creases.text()))
-    }
+    :unpack(input) => print(read_plan(input).pattern().text())
+    :steps(input) => print(instructions.text(read_plan(input)))
   }
 }
 

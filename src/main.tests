@@ -22,6 +22,21 @@ test "a pattern is packed and unpacked" with scenarios {
   })
 }
 
+test "a packed file reads as instructions" with scenarios {
+  with_tool(() => {
+    expect run_command("pack - -o one.cf", input: "V 1/7 1/9 1/2 1/2").exit_code == 0
+    expect run_command("steps one.cf") == CommandResult {
+      stdout: """
+        The paper runs from (0, 0) at the bottom left to (1, 1) at the top right.
+
+        Mark the creases.
+        1. Measure and mark a valley from (1/7, 1/9) to (1/2, 1/2).
+
+        """,
+    }
+  })
+}
+
 test "a mistake in a pattern is reported, and nothing is saved" with scenarios {
   with_tool(() => {
     expect run_command("pack - -o old.cf", input: "M 0 0 1 1\nV 0 0 1 2")
@@ -38,7 +53,7 @@ test "a damaged file is refused, and nothing is printed" with scenarios {
     var file = read_file_bytes("kite.cf") else panic("it was saved")
     file[4] ^= 1
     write_file("kite.cf", file)
-    expect run_command("unpack kite.cf")
+    expect run_command(each("unpack kite.cf", "steps kite.cf"))
       == refusal(1, "kite.cf: the file is damaged: its checksum doesn't match")
     expect run_command("unpack kite") == refusal(1, "kite: this isn't a packed crease pattern")
   })
