@@ -7,6 +7,7 @@ import ./format
 import ./instructions
 import ./pattern
 import ./plan { Plan }
+import ./samples
 
 // Stores origami crease patterns as the folds that make them.
 data Options { command: Command }
@@ -16,13 +17,21 @@ type Command =
   | pack(pattern: cli.FileOrDash, PackOptions)
   | unpack(file: cli.FileOrDash)  // print a packed file's creases
   | steps(file: cli.FileOrDash)   // print a packed file as folding instructions
+  // print a generated pattern: miura, waterbomb or tangle
+  | sample(design: samples.Design, SampleOptions)
 
 data PackOptions {
   out: cli.File,  // where to save the packed file
 }
 
+data SampleOptions {
+  size: samples.Scale = 16,  // how many cells to a side. A tangle has this many folds, squared
+  seed: Int = 1,             // which tangle to make
+}
+
 Options is cli.Cli { command as "COMMAND" }
 PackOptions is cli.Cli { out as "-o --out FILE" }
+SampleOptions is cli.Cli
 
 // An input that isn't a pattern or a packed file.
 data Refused { message: Text }
@@ -59,6 +68,7 @@ fn run(command: Command) {
     :pack(input, options) => pack(input, options)
     :unpack(input) => print(read_plan(input).pattern().text())
     :steps(input) => print(instructions.text(read_plan(input)))
+    :sample(design, options) => print(samples.generate(design, options.size, options.seed).text())
   }
 }
 

@@ -37,6 +37,13 @@ test "a packed file reads as instructions" with scenarios {
   })
 }
 
+test "a sample is printed" with scenarios {
+  with_tool(() => {
+    expect run_command("sample waterbomb --size 2").stdout.lines().size == 6
+    expect run_command("sample miura --size 46").exit_code == 2
+  })
+}
+
 test "a mistake in a pattern is reported, and nothing is saved" with scenarios {
   with_tool(() => {
     expect run_command("pack - -o old.cf", input: "M 0 0 1 1\nV 0 0 1 2")
