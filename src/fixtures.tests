@@ -1,7 +1,9 @@
 // What several modules' tests share.
+import ./format
+import ./geometry { Line }
 import ./pattern { Crease }
 import ./plan { Mark, Plan }
-import ./sheet { Sheet, Spot, Step }
+import ./sheet { Fold, Sheet, Spot, Step }
 
 pub const left = 0
 pub const right = 1
@@ -41,4 +43,32 @@ pub fn varied_plan() -> Plan {
 
   plan.add_loose(crease("M 0 0 1 0.414213562373095049"))
   plan
+}
+
+// The slow and obvious search. It tries every fold that's allowed, and returns each new line with
+// the bits of the cheapest fold that makes it.
+pub fn cheapest_folds(sheet: Sheet, is_allowed: fn(Fold) -> Bool) -> Map<Line, Int> {
+  count = sheet.lines.size
+  var spots = List<Spot>(), folds = List<Fold>()
+  for l in 0..count {
+    for m in 0..count {
+      folds.extend([:reflect(l, m), :line_onto_line(l, m, false), :line_onto_line(l, m, true)])
+      if l < m and sheet.point(spot(l, m)) is not none { spots.push(spot(l, m)) }
+    }
+  }
+
+  for index, p in spots {
+    for l in 0..count { folds.push(:perpendicular(l, p)) }
+    for q in spots[..index] { folds.extend([:through(p, q), :point_onto_point(p, q)]) }
+  }
+
+  var cheapest = Map<Line, Int>()
+  for fold in folds.filter(is_allowed) {
+    line = sheet.line_from(:fold(fold)) else continue
+    if sheet.lines.has(line) { continue }
+    bits = format.step_bits(:fold(fold), count)
+    cheapest[line] = min(bits, cheapest.get(line) else bits)
+  }
+
+  cheapest
 }

@@ -152,6 +152,13 @@ pub fn rank(line: Int, count: LineCount) -> LineId {
   if line < edge_count { line } else { count - 1 - line + edge_count }
 }
 
+// The bits that it takes to refer to these lines.
+pub fn reference_bits(lines: [LineId], count: LineCount) -> Int {
+  var tally = Tally()
+  put_lines(edit tally, lines, count)
+  tally.bits
+}
+
 fn put_lines<S: Sink>(edit sink: S, lines: [LineId], count: LineCount) {
   for line in lines {
     if line >= count { panic("a step refers to a line that isn't made yet") }

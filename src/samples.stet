@@ -73,12 +73,8 @@ fn waterbomb(size: Scale) -> List<Crease> {
 // Random folds, each from any of the lines before it, with two creases on each. It doesn't fold
 // flat. Its coordinates soon have eight or nine digits, so it's a hard case for the search.
 fn tangle(folds: Int, seed: Int) -> List<Crease> {
-  var rng = random.new(seed), sheet = Sheet(), creases = List<Crease>()
-  while sheet.steps.size < folds {
-    // Most attempts are impossible or repeat a line, and are just skipped.
-    _ = sheet.add(:fold(random_fold(edit rng, sheet.lines.size)))
-  }
-
+  var rng = random.new(seed), creases = List<Crease>()
+  sheet = random_sheet(edit rng, folds)
   for line in sheet.lines[edge_count..] {
     var stops = rng.sample(sheet.stops(line), 3).map(stop => stop.point.position())
     stops.sort_with((one, other) => one.is_before(other))
@@ -89,6 +85,16 @@ fn tangle(folds: Int, seed: Int) -> List<Crease> {
   }
 
   creases
+}
+
+pub fn random_sheet(edit rng: random.Rng, folds: Int) -> Sheet {
+  var sheet = Sheet()
+  while sheet.steps.size < folds {
+    // Most attempts are impossible or repeat a line, and are just skipped.
+    _ = sheet.add(:fold(random_fold(edit rng, sheet.lines.size)))
+  }
+
+  sheet
 }
 
 fn random_fold(edit rng: random.Rng, count: Int) -> Fold {
