@@ -5,6 +5,8 @@ import ./pattern { Crease }
 import ./plan { Mark, Plan }
 import ./sheet { Fold, Sheet, Spot, Step }
 
+pub const windmill: Str = embed "../samples/windmill.txt"
+
 pub const left = 0
 pub const right = 1
 pub const bottom = 2

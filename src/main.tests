@@ -24,13 +24,16 @@ test "a pattern is packed and unpacked" with scenarios {
 
 test "a packed file reads as instructions" with scenarios {
   with_tool(() => {
-    expect run_command("pack - -o one.cf", input: "V 1/7 1/9 1/2 1/2").exit_code == 0
+    expect run_command("pack - -o one.cf", input: "V 1/2 0 1/2 1").exit_code == 0
     expect run_command("steps one.cf") == CommandResult {
       stdout: """
         The paper runs from (0, 0) at the bottom left to (1, 1) at the top right.
 
+        Make the lines. Fold lightly, and unfold each time.
+        1. Fold the left edge onto the right edge. Line 1 runs from (1/2, 0) to (1/2, 1).
+
         Mark the creases.
-        1. Measure and mark a valley from (1/7, 1/9) to (1/2, 1/2).
+        2. Mark a valley on line 1, from the bottom edge to the top edge.
 
         """,
     }

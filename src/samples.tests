@@ -1,4 +1,4 @@
-const windmill: Str = embed "../samples/windmill.txt"
+import ./fixtures
 
 fn Fraction.float(self) -> F64 { F64(@numerator) / F64(@denominator) }
 
@@ -30,7 +30,7 @@ fn expect_flat_vertices(design: Pattern) {
 
 test "every vertex of the real designs folds flat" {
   expect_flat_vertices(generate(each(:miura, :waterbomb), each(2, 7, 16), 1))
-  expect_flat_vertices(pattern.parse(windmill))
+  expect_flat_vertices(pattern.parse(fixtures.windmill))
 }
 
 test "a tangle depends only on its size and seed" {

@@ -1,0 +1,39 @@
+import ./fraction { Fraction }
+import ./pattern { Crease, Direction, Position }
+import ./samples
+
+type Tick = Int where 0 <= it <= 6
+
+// On a coarse grid, creases often overlap, repeat, share a line or lie on an edge.
+test "any pattern on a grid comes back exactly" (rows: List<(Direction, [Tick; 4])>) {
+  creases = rows.filter_map(((direction, ticks)) => {
+    [x1, y1, x2, y2] = ticks.map(tick => Fraction(tick, 6)) else never
+    Crease.between(direction, Position { x: x1, y: y1 }, Position { x: x2, y: y2 })
+  })
+
+  unpacked = unpack(pack(Pattern(creases)).file).creases
+  expect unpacked.size == creases.size
+  for crease in creases {
+    expect unpacked.count(each => each == crease) == creases.count(each => each == crease)
+  }
+}
+
+type Natural = Int where it >= 0
+
+test "a pattern with numbers of any size comes back exactly" (
+  rows: List<(Direction, [(Natural, Natural); 4])>,
+) {
+  creases = rows.filter_map(((direction, pairs)) => {
+    [x1, y1, x2, y2] = pairs.map(((a, b)) => Fraction(min(a, b), max(max(a, b), 1))) else never
+    Crease.between(direction, Position { x: x1, y: y1 }, Position { x: x2, y: y2 })
+  })
+
+  expect unpack(pack(Pattern(creases)).file) == Pattern(creases)
+}
+
+test "the samples take under half the room that their coordinates would" {
+  design = samples.generate(each(:miura, :waterbomb), 8, 1)
+  packed = pack(design)
+  expect unpack(packed.file) == design
+  expect 2 * packed.file.size < format.encode(outright_plan(design)).size
+}

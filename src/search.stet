@@ -1,0 +1,116 @@
+// Chooses the steps that make a pattern.
+//
+// The search is greedy. It always makes the line that's cheapest to fold next, since each new line
+// gives the others more to refer to. When no fold pays, it stores the cheapest crease outright.
+import ./geometry { Point }
+import ./leads { Leads, Offer }
+import ./pattern { Crease, Pattern }
+import ./plan { Mark, Plan }
+import ./sheet { LineId, Sheet, Step, edge_count }
+import ./targets { Target }
+
+// A target that isn't on the sheet yet.
+data Pending { target: Target, leads: Leads }
+
+type Search { sheet: Sheet, pending: List<Pending> }
+
+pub fn plan_for(pattern: Pattern) -> Plan {
+  blank = Sheet()
+  grouping = targets.group(pattern, blank.room())
+  pending = grouping.targets
+    .filter(target => blank.find(target.line) is none)
+    .map(target => Pending { target, leads: Leads.survey(blank, target.line) })
+
+  var search = Search { sheet: blank, pending }
+  while not search.pending.is_empty() { search.make_next_line() }
+
+  var plan = mark_creases(measure_loose_creases(search.sheet, grouping.targets), grouping.targets)
+  for crease in grouping.leftovers { plan.add_loose(crease) }
+  plan
+}
+
+fn Search.make_next_line(edit self) {
+  if @cheapest_fold() is some(offer) { return @add(:fold(offer.fold)) }
+
+  // A line with a loose end comes first, as measuring it probably costs nothing extra.
+  next = @pending.min_by(each => (each.target.loose_ends.is_empty(), each.target.price))
+    else panic("there's a line to make")
+  @add(:measure(next.target.seed))
+}
+
+// Returns the cheapest fold that makes a target for no more than its price.
+fn Search.cheapest_fold(self) -> Offer? {
+  count = @sheet.lines.size
+  var best: (Size, Offer)? = none
+  for index, each in @pending {
+    offer = each.leads.best(count) else continue
+    if offer.bits > each.target.price { continue }
+    if not (best is some((_, rival)) and rival.bits <= offer.bits) { best = (index, offer) }
+  }
+
+  // The leads were gathered at older prices, so look at the chosen target afresh.
+  (index, _) = try best
+  Leads.survey(@sheet, @pending[index].target.line).best(count)
+}
+
+fn Search.add(edit self, step: Step) {
+  id = @sheet.add(step) else panic("the search only proposes steps that can be carried out")
+  @pending.retain(each => each.target.line != @sheet.lines[id])
+  for edit each in @pending { each.leads.notice(@sheet, id) }
+}
+
+// The earliest line that crosses a target at each of its stops.
+fn stops_on(sheet: Sheet, target: Target) -> Map<Point, LineId> {
+  Map.of(sheet.stops(target.line), stop => (stop.point, stop.across))
+}
+
+// A crease that can't be marked has to be stored outright. That gives its line for nothing, so it
+// takes the place of whichever step made that line.
+fn measure_loose_creases(sheet: Sheet, all: [Target]) -> Sheet {
+  var steps = copy sheet.steps
+  for target in all {
+    id = sheet.find(target.line) else panic("every target has been made")
+    if id < edge_count or target.loose_ends.is_empty() { continue }
+    stops = stops_on(sheet, target)
+    loose =
+      target.creases.first_where(crease => targets.ends(crease).any(end => not stops.has(end)))
+    if loose is some(crease) { steps[id - edge_count] = :measure(crease) }
+  }
+
+  var revised = Sheet()
+  for step in steps {
+    _ = revised.add(step) else panic("the steps make the same lines as before")
+  }
+
+  revised
+}
+
+fn mark_creases(sheet: Sheet, all: [Target]) -> Plan {
+  var plan = Plan(sheet)
+  for target in all {
+    line = sheet.find(target.line) else panic("every target has been made")
+    stops = stops_on(sheet, target)
+    for crease in unmeasured(sheet, line, target.creases) {
+      [from, to] = targets.ends(crease)
+      if (stops.get(from), stops.get(to)) is (some(start), some(end)) {
+        mark = Mark { direction: crease.direction, line, from: start, to: end }
+        if not plan.add_mark(mark) { panic("a crease's ends are different stops") }
+      } else {
+        plan.add_loose(crease)
+      }
+    }
+  }
+
+  plan
+}
+
+// Leaves out the crease that the line's own step stores. If that's listed twice, one copy remains.
+fn unmeasured(sheet: Sheet, line: LineId, take creases: List<Crease>) -> List<Crease> {
+  if sheet.steps.get(line - edge_count) is some(:measure(crease)) {
+    _ = creases.remove(
+      creases.find(crease) else panic("a target is measured by one of its creases")
+    )
+  }
+
+  creases
+}

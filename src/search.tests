@@ -1,0 +1,41 @@
+fn measured(plan: Plan) -> Int {
+  plan.sheet.steps.count(step => step is :measure(_)) + plan.loose.size
+}
+
+test "a blintz with its diagonals needs no coordinates" {
+  design = pattern.parse("""
+    M 0 0 1 1
+    M 0 1 1 0
+    M 1/2 0 1/2 1
+    V 0 1/2 1/2 0
+    V 1/2 0 1 1/2
+    V 1 1/2 1/2 1
+    V 1/2 1 0 1/2
+    """)
+
+  plan = plan_for(design)
+  expect plan.pattern() == design and measured(plan) == 0
+}
+
+test "a crease that nothing constructs is measured, and the next one is folded from it" {
+  plan = plan_for(pattern.parse("M 0 10/37 1 0\nV 0 10/37 1 1"))
+  expect plan.sheet.steps.size == 2 and measured(plan) == 1
+}
+
+test "a crease with a loose end is measured, and its line isn't folded too" {
+  design = pattern.parse("M 0 0 20/41 20/41\nV 1/2 1/2 1 1\nM 0 1 1 0")
+  plan = plan_for(design)
+  expect plan.sheet.steps.has(:measure(design.creases[0]))
+  expect plan.pattern() == design and measured(plan) == 1
+}
+
+test "creases that would overflow the arithmetic are stored as they are" {
+  design = pattern.parse("M 0 0 1 0.414213562373095049\nM 1/1073741824 0 1 1/1073741823\nV 0 0 1 1")
+  plan = plan_for(design)
+  expect plan.pattern() == design and plan.loose.size == 2
+}
+
+test "with too many lines for a sheet, those with the most creases are kept" {
+  grouping = targets.group(pattern.parse("M 0 0 1 1/2\nM 0 1 1/2 1/2\nV 1/2 1/2 1 0"), 1)
+  expect grouping.targets.map(target => target.creases.size) == [2] and grouping.leftovers.size == 1
+}
