@@ -31,7 +31,12 @@ test "a pattern with numbers of any size comes back exactly" (
   expect unpack(pack(Pattern(creases)).file) == Pattern(creases)
 }
 
-test "the samples take under half the room that their coordinates would" {
+test "a tangle takes under a third of the room that its coordinates would" {
+  design = samples.generate(:tangle, 10, each(1, 2, 3))
+  expect 3 * pack(design).file.size < format.encode(outright_plan(design)).size
+}
+
+test "the tessellations take under half the room that their coordinates would" {
   design = samples.generate(each(:miura, :waterbomb), 8, 1)
   packed = pack(design)
   expect unpack(packed.file) == design

@@ -2,7 +2,7 @@
 //
 // Trying every fold would take time that grows with the fourth power of the lines. So this works
 // backward: it asks what each known line would have to be paired with, and looks that up by its
-// hash.
+// hash. Folds of a point onto a point are found in landmarks.stet.
 import ./format { LineCount, reference_bits }
 import ./geometry { Line, Point }
 import ./sheet { Fold, LineId, Sheet, Spot }
@@ -63,6 +63,9 @@ pub fn Leads.notice(edit self, sheet: Sheet, id: LineId) {
   }
 }
 
+// Takes account of a fold that was found some other way.
+pub fn Leads.suggest(edit self, fold: Fold, count: LineCount) { @clues.add_fold(fold, count) }
+
 pub fn Leads.best(self, count: LineCount) -> Offer? { @clues.best(count) }
 
 fn Leads.clues_with(
@@ -113,7 +116,7 @@ fn traces(source: Line, mirror: Line, target: Line) -> Bool {
   geometry.reflect(source, mirror) == target and mirror.lays(source, target)
 }
 
-pub fn is_cheaper(line: LineId, other: LineId, count: LineCount) -> Bool {
+fn is_cheaper(line: LineId, other: LineId, count: LineCount) -> Bool {
   format.rank(line, count) < format.rank(other, count)
 }
 

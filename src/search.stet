@@ -2,7 +2,8 @@
 //
 // The search is greedy. It always makes the line that's cheapest to fold next, since each new line
 // gives the others more to refer to. When no fold pays, it stores the cheapest crease outright.
-import ./geometry { Point }
+import ./geometry { Line, Point }
+import ./landmarks { Landmarks }
 import ./leads { Leads, Offer }
 import ./pattern { Crease, Pattern }
 import ./plan { Mark, Plan }
@@ -12,16 +13,17 @@ import ./targets { Target }
 // A target that isn't on the sheet yet.
 data Pending { target: Target, leads: Leads }
 
-type Search { sheet: Sheet, pending: List<Pending> }
+type Search { sheet: Sheet, landmarks: Landmarks, pending: List<Pending> }
 
 pub fn plan_for(pattern: Pattern) -> Plan {
   blank = Sheet()
   grouping = targets.group(pattern, blank.room())
+  landmarks = Landmarks.of(blank)
   pending = grouping.targets
     .filter(target => blank.find(target.line) is none)
-    .map(target => Pending { target, leads: Leads.survey(blank, target.line) })
+    .map(target => Pending { target, leads: survey(blank, landmarks, target.line) })
 
-  var search = Search { sheet: blank, pending }
+  var search = Search { sheet: blank, landmarks, pending }
   while not search.pending.is_empty() { search.make_next_line() }
 
   var plan = mark_creases(measure_loose_creases(search.sheet, grouping.targets), grouping.targets)
@@ -50,13 +52,28 @@ fn Search.cheapest_fold(self) -> Offer? {
 
   // The leads were gathered at older prices, so look at the chosen target afresh.
   (index, _) = try best
-  Leads.survey(@sheet, @pending[index].target.line).best(count)
+  survey(@sheet, @landmarks, @pending[index].target.line).best(count)
 }
 
 fn Search.add(edit self, step: Step) {
   id = @sheet.add(step) else panic("the search only proposes steps that can be carried out")
   @pending.retain(each => each.target.line != @sheet.lines[id])
-  for edit each in @pending { each.leads.notice(@sheet, id) }
+  (known, count) = (@landmarks.count(), @sheet.lines.size)
+  @landmarks.notice(@sheet, id)
+  for edit each in @pending {
+    each.leads.notice(@sheet, id)
+    if @landmarks.best_pair(each.target.line, known, count) is some(pair) {
+      each.leads.suggest(pair.fold, count)
+    }
+  }
+}
+
+// Gathers all that the sheet offers for a line.
+fn survey(sheet: Sheet, landmarks: Landmarks, line: Line) -> Leads {
+  var leads = Leads.survey(sheet, line)
+  count = sheet.lines.size
+  if landmarks.best_pair(line, 0, count) is some(pair) { leads.suggest(pair.fold, count) }
+  leads
 }
 
 // The earliest line that crosses a target at each of its stops.

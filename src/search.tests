@@ -39,3 +39,8 @@ test "with too many lines for a sheet, those with the most creases are kept" {
   grouping = targets.group(pattern.parse("M 0 0 1 1/2\nM 0 1 1/2 1/2\nV 1/2 1/2 1 0"), 1)
   expect grouping.targets.map(target => target.creases.size) == [2] and grouping.leftovers.size == 1
 }
+
+test "Haga's fold puts a corner on the end of a line" {
+  plan = plan_for(pattern.parse("M 1/2 0 1/2 1\nV 0 1/8 1 5/8"))
+  expect plan.sheet.steps[1] is :fold(:point_onto_point(_, _))
+}
