@@ -1,5 +1,7 @@
 // From a pattern to a packed file, and back.
+import parallel
 import ./format
+import ./helpers { Depth }
 import ./pattern { Pattern }
 import ./plan { Plan }
 import ./search
@@ -9,13 +11,17 @@ pub data Packed { file: List<u8>, plan: Plan }
 
 fn Packed.new(take plan: Plan) -> Packed { Packed { file: format.encode(plan), plan } }
 
-pub fn pack(pattern: Pattern) -> Packed {
+// Searches with up to `depth` helpers for each line.
+pub fn pack(pattern: Pattern, depth: Depth) -> Packed {
   // Whatever plan was chosen, the file unpacks to the same creases.
   claim unpack(result.file) == pattern
 
-  searched = Packed(search.plan_for(pattern))
-  outright = Packed(outright_plan(pattern))
-  best = if searched.file.size <= outright.file.size { searched } else { outright }
+  // A greedy search can be led astray by a helper, so it's also run with fewer.
+  var best = Packed(outright_plan(pattern))
+  for rival in parallel.filled_by(depth + 1, fewer => Packed(search.plan_for(pattern, fewer))) {
+    if rival.file.size <= best.file.size { best = rival }
+  }
+
   unpacked = unpack(best.file) catch _ { panic("a file that was just packed can't be unpacked") }
   if unpacked != pattern { panic("a file that was just packed has the wrong creases") }
   best

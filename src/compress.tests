@@ -11,7 +11,7 @@ test "any pattern on a grid comes back exactly" (rows: List<(Direction, [Tick; 4
     Crease.between(direction, Position { x: x1, y: y1 }, Position { x: x2, y: y2 })
   })
 
-  unpacked = unpack(pack(Pattern(creases)).file).creases
+  unpacked = unpack(pack(Pattern(creases), 2).file).creases
   expect unpacked.size == creases.size
   for crease in creases {
     expect unpacked.count(each => each == crease) == creases.count(each => each == crease)
@@ -28,17 +28,17 @@ test "a pattern with numbers of any size comes back exactly" (
     Crease.between(direction, Position { x: x1, y: y1 }, Position { x: x2, y: y2 })
   })
 
-  expect unpack(pack(Pattern(creases)).file) == Pattern(creases)
+  expect unpack(pack(Pattern(creases), 2).file) == Pattern(creases)
 }
 
 test "a tangle takes under a third of the room that its coordinates would" {
   design = samples.generate(:tangle, 10, each(1, 2, 3))
-  expect 3 * pack(design).file.size < format.encode(outright_plan(design)).size
+  expect 3 * pack(design, 2).file.size < format.encode(outright_plan(design)).size
 }
 
 test "the tessellations take under half the room that their coordinates would" {
   design = samples.generate(each(:miura, :waterbomb), 8, 1)
-  packed = pack(design)
+  packed = pack(design, 2)
   expect unpack(packed.file) == design
   expect 2 * packed.file.size < format.encode(outright_plan(design)).size
 }

@@ -68,6 +68,12 @@ pub fn Leads.suggest(edit self, fold: Fold, count: LineCount) { @clues.add_fold(
 
 pub fn Leads.best(self, count: LineCount) -> Offer? { @clues.best(count) }
 
+// What `best` would be if one more line were added to the sheet.
+pub fn Leads.best_with(self, sheet: Sheet, line: Line) -> Offer? {
+  id = sheet.lines.size
+  @clues_with(sheet, line, id, geometry.crossing(line, @target), id + 1).best(id + 1)
+}
+
 fn Leads.clues_with(
   self,
   sheet: Sheet,

@@ -4,6 +4,7 @@ import io
 import system
 import ./compress
 import ./format
+import ./helpers
 import ./instructions
 import ./pattern
 import ./plan { Plan }
@@ -21,7 +22,8 @@ type Command =
   | sample(design: samples.Design, SampleOptions)
 
 data PackOptions {
-  out: cli.File,  // where to save the packed file
+  out: cli.File,               // where to save the packed file
+  helpers: helpers.Depth = 2,  // the most helper folds to try for one line, from 0 to 2
 }
 
 data SampleOptions {
@@ -59,7 +61,7 @@ fn pack(input: cli.FileOrDash, options: PackOptions) {
     fail Refused { message: "{input.text()}:{bad.number}: {bad.message}" }
   }
 
-  packed = compress.pack(creases)
+  packed = compress.pack(creases, options.helpers)
   io.save_or_print(options.out.path(), add => add(packed.file))
 }
 

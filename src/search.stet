@@ -1,8 +1,10 @@
 // Chooses the steps that make a pattern.
 //
 // The search is greedy. It always makes the line that's cheapest to fold next, since each new line
-// gives the others more to refer to. When no fold pays, it stores the cheapest crease outright.
+// gives the others more to refer to. When no fold pays, it looks for helpers, and failing that it
+// stores the cheapest crease outright.
 import ./geometry { Line, Point }
+import ./helpers { Depth, Route }
 import ./landmarks { Landmarks }
 import ./leads { Leads, Offer }
 import ./pattern { Crease, Pattern }
@@ -10,12 +12,25 @@ import ./plan { Mark, Plan }
 import ./sheet { LineId, Sheet, Step, edge_count }
 import ./targets { Target }
 
+// The nth search for helpers gets an nth of this. So a pattern that seldom needs them gets a wide
+// search, and the total stays small for one that has no structure at all.
+const helper_effort = 2_000_000
+
+// How many of the cheapest targets a search for helpers aims at.
+const max_goals = 8
+
 // A target that isn't on the sheet yet.
 data Pending { target: Target, leads: Leads }
 
-type Search { sheet: Sheet, landmarks: Landmarks, pending: List<Pending> }
+type Search {
+  sheet: Sheet,
+  landmarks: Landmarks,
+  pending: List<Pending>,
+  depth: Depth,
+  helper_searches: Int = 0,
+}
 
-pub fn plan_for(pattern: Pattern) -> Plan {
+pub fn plan_for(pattern: Pattern, depth: Depth) -> Plan {
   blank = Sheet()
   grouping = targets.group(pattern, blank.room())
   landmarks = Landmarks.of(blank)
@@ -23,7 +38,7 @@ pub fn plan_for(pattern: Pattern) -> Plan {
     .filter(target => blank.find(target.line) is none)
     .map(target => Pending { target, leads: survey(blank, landmarks, target.line) })
 
-  var search = Search { sheet: blank, landmarks, pending }
+  var search = Search { sheet: blank, landmarks, pending, depth }
   while not search.pending.is_empty() { search.make_next_line() }
 
   var plan = mark_creases(measure_loose_creases(search.sheet, grouping.targets), grouping.targets)
@@ -35,9 +50,24 @@ fn Search.make_next_line(edit self) {
   if @cheapest_fold() is some(offer) { return @add(:fold(offer.fold)) }
 
   // A line with a loose end comes first, as measuring it probably costs nothing extra.
-  next = @pending.min_by(each => (each.target.loose_ends.is_empty(), each.target.price))
+  next = @pending.min_by(each => (each.target.loose_ends.is_empty(), each.target.price))?.target
     else panic("there's a line to make")
-  @add(:measure(next.target.seed))
+  if next.loose_ends.is_empty() and @route_with_helpers(next.price) is some(route) {
+    for fold in route.folds { @add(:fold(fold)) }
+  } else {
+    @add(:measure(next.seed))
+  }
+}
+
+fn Search.route_with_helpers(edit self, limit: Int) -> Route? {
+  // Helpers mustn't take the room that the targets need.
+  depth = min(@depth, @sheet.room() - @pending.size)
+  if depth == 0 { return none }
+
+  @helper_searches += 1
+  goals = @pending.map(each => (each.target.price, each.target.line)).sorted_by(goal => goal.0)
+  lines = goals.first_items(max_goals).map(goal => goal.1)
+  helpers.best_route(@sheet, lines, depth, limit, helper_effort / @helper_searches)
 }
 
 // Returns the cheapest fold that makes a target for no more than its price.

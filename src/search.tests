@@ -13,25 +13,25 @@ test "a blintz with its diagonals needs no coordinates" {
     V 1/2 1 0 1/2
     """)
 
-  plan = plan_for(design)
+  plan = plan_for(design, 2)
   expect plan.pattern() == design and measured(plan) == 0
 }
 
 test "a crease that nothing constructs is measured, and the next one is folded from it" {
-  plan = plan_for(pattern.parse("M 0 10/37 1 0\nV 0 10/37 1 1"))
+  plan = plan_for(pattern.parse("M 0 10/37 1 0\nV 0 10/37 1 1"), 2)
   expect plan.sheet.steps.size == 2 and measured(plan) == 1
 }
 
 test "a crease with a loose end is measured, and its line isn't folded too" {
   design = pattern.parse("M 0 0 20/41 20/41\nV 1/2 1/2 1 1\nM 0 1 1 0")
-  plan = plan_for(design)
+  plan = plan_for(design, 2)
   expect plan.sheet.steps.has(:measure(design.creases[0]))
   expect plan.pattern() == design and measured(plan) == 1
 }
 
 test "creases that would overflow the arithmetic are stored as they are" {
   design = pattern.parse("M 0 0 1 0.414213562373095049\nM 1/1073741824 0 1 1/1073741823\nV 0 0 1 1")
-  plan = plan_for(design)
+  plan = plan_for(design, 2)
   expect plan.pattern() == design and plan.loose.size == 2
 }
 
@@ -41,6 +41,18 @@ test "with too many lines for a sheet, those with the most creases are kept" {
 }
 
 test "Haga's fold puts a corner on the end of a line" {
-  plan = plan_for(pattern.parse("M 1/2 0 1/2 1\nV 0 1/8 1 5/8"))
+  plan = plan_for(pattern.parse("M 1/2 0 1/2 1\nV 0 1/8 1 5/8"), 2)
   expect plan.sheet.steps[1] is :fold(:point_onto_point(_, _))
+}
+
+test "a helper is folded where it pays, and isn't among the creases" {
+  design = pattern.parse("V 0 1/8 1 5/8")
+  plan = plan_for(design, 1)
+  expect plan.is_helper(edge_count) and measured(plan) == 0 and plan.pattern() == design
+  expect measured(plan_for(design, 0)) == 1
+}
+
+test "a helper isn't folded where measuring is cheaper" {
+  // Two helpers would lead to this line.
+  expect plan_for(pattern.parse("V 1/3 0 1/3 1"), 2).sheet.steps is [:measure(_)]
 }
