@@ -3,13 +3,14 @@
 // The search is greedy. It always makes the line that's cheapest to fold next, since each new line
 // gives the others more to refer to. When no fold pays, it looks for helpers, and failing that it
 // stores the cheapest crease outright.
-import ./geometry { Line, Point }
+import ./geometry { Line }
 import ./helpers { Depth, Route }
 import ./landmarks { Landmarks }
 import ./leads { Leads, Offer }
-import ./pattern { Crease, Pattern }
-import ./plan { Mark, Plan }
-import ./sheet { LineId, Sheet, Step, edge_count }
+import ./marking
+import ./pattern { Pattern }
+import ./plan { Plan }
+import ./sheet { Sheet, Step }
 import ./targets { Target }
 
 // The nth search for helpers gets an nth of this. So a pattern that seldom needs them gets a wide
@@ -41,9 +42,7 @@ pub fn plan_for(pattern: Pattern, depth: Depth) -> Plan {
   var search = Search { sheet: blank, landmarks, pending, depth }
   while not search.pending.is_empty() { search.make_next_line() }
 
-  var plan = mark_creases(measure_loose_creases(search.sheet, grouping.targets), grouping.targets)
-  for crease in grouping.leftovers { plan.add_loose(crease) }
-  plan
+  marking.finish(search.sheet, grouping)
 }
 
 fn Search.make_next_line(edit self) {
@@ -104,60 +103,4 @@ fn survey(sheet: Sheet, landmarks: Landmarks, line: Line) -> Leads {
   count = sheet.lines.size
   if landmarks.best_pair(line, 0, count) is some(pair) { leads.suggest(pair.fold, count) }
   leads
-}
-
-// The earliest line that crosses a target at each of its stops.
-fn stops_on(sheet: Sheet, target: Target) -> Map<Point, LineId> {
-  Map.of(sheet.stops(target.line), stop => (stop.point, stop.across))
-}
-
-// A crease that can't be marked has to be stored outright. That gives its line for nothing, so it
-// takes the place of whichever step made that line.
-fn measure_loose_creases(sheet: Sheet, all: [Target]) -> Sheet {
-  var steps = copy sheet.steps
-  for target in all {
-    id = sheet.find(target.line) else panic("every target has been made")
-    if id < edge_count or target.loose_ends.is_empty() { continue }
-    stops = stops_on(sheet, target)
-    loose =
-      target.creases.first_where(crease => targets.ends(crease).any(end => not stops.has(end)))
-    if loose is some(crease) { steps[id - edge_count] = :measure(crease) }
-  }
-
-  var revised = Sheet()
-  for step in steps {
-    _ = revised.add(step) else panic("the steps make the same lines as before")
-  }
-
-  revised
-}
-
-fn mark_creases(sheet: Sheet, all: [Target]) -> Plan {
-  var plan = Plan(sheet)
-  for target in all {
-    line = sheet.find(target.line) else panic("every target has been made")
-    stops = stops_on(sheet, target)
-    for crease in unmeasured(sheet, line, target.creases) {
-      [from, to] = targets.ends(crease)
-      if (stops.get(from), stops.get(to)) is (some(start), some(end)) {
-        mark = Mark { direction: crease.direction, line, from: start, to: end }
-        if not plan.add_mark(mark) { panic("a crease's ends are different stops") }
-      } else {
-        plan.add_loose(crease)
-      }
-    }
-  }
-
-  plan
-}
-
-// Leaves out the crease that the line's own step stores. If that's listed twice, one copy remains.
-fn unmeasured(sheet: Sheet, line: LineId, take creases: List<Crease>) -> List<Crease> {
-  if sheet.steps.get(line - edge_count) is some(:measure(crease)) {
-    _ = creases.remove(
-      creases.find(crease) else panic("a target is measured by one of its creases")
-    )
-  }
-
-  creases
 }

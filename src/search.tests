@@ -48,7 +48,7 @@ test "Haga's fold puts a corner on the end of a line" {
 test "a helper is folded where it pays, and isn't among the creases" {
   design = pattern.parse("V 0 1/8 1 5/8")
   plan = plan_for(design, 1)
-  expect plan.is_helper(edge_count) and measured(plan) == 0 and plan.pattern() == design
+  expect plan.is_helper(sheet.edge_count) and measured(plan) == 0 and plan.pattern() == design
   expect measured(plan_for(design, 0)) == 1
 }
 
