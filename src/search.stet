@@ -42,7 +42,7 @@ pub fn plan_for(pattern: Pattern, depth: Depth) -> Plan {
   var search = Search { sheet: blank, landmarks, pending, depth }
   while not search.pending.is_empty() { search.make_next_line() }
 
-  marking.finish(search.sheet, grouping)
+  marking.finish(search.sheet, grouping, depth)
 }
 
 fn Search.make_next_line(edit self) {

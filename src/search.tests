@@ -56,3 +56,15 @@ test "a helper isn't folded where measuring is cheaper" {
   // Two helpers would lead to this line.
   expect plan_for(pattern.parse("V 1/3 0 1/3 1"), 2).sheet.steps is [:measure(_)]
 }
+
+test "a helper is folded across a crease's loose end, where that pays" {
+  // The valley ends on the line from the top left corner to the end of the mountain.
+  design = pattern.parse("M 0 0 1 100/101\nV 0 0 101/102 101/102")
+  plan = plan_for(design, 1)
+  expect plan.is_helper(plan.sheet.lines.size - 1) and measured(plan) == 1
+  expect plan.pattern() == design and measured(plan_for(design, 0)) == 2
+}
+
+test "a loose end that's cheap to measure gets no helper" {
+  expect plan_for(pattern.parse("V 0 0 1/2 1/2"), 2).sheet.steps is [:measure(_)]
+}
