@@ -2,11 +2,11 @@
 import cli
 import io
 import system
-import ./compress
+import ./compress { Packed }
 import ./format
 import ./helpers
 import ./instructions
-import ./pattern
+import ./pattern { Pattern }
 import ./plan { Plan }
 import ./samples
 
@@ -63,6 +63,17 @@ fn pack(input: cli.FileOrDash, options: PackOptions) {
 
   packed = compress.pack(creases, options.helpers)
   io.save_or_print(options.out.path(), add => add(packed.file))
+  io.print_error(summary(creases, packed))
+}
+
+fn summary(creases: Pattern, packed: Packed) -> Text {
+  plan = packed.plan
+  folds = plan.sheet.steps.count(step => step is :fold(_))
+  var helper_count = 0
+  for line in 0..plan.sheet.lines.size { helper_count += Int(plan.is_helper(line)) }
+  outright = creases.creases.size - plan.marks.size
+  size = "{creases.creases.size.with_noun("crease")} in {packed.file.size} bytes"
+  "{size}: {folds.with_noun("fold")} ({helper_count.with_noun("helper")}), {outright} stored outright"
 }
 
 fn run(command: Command) {

@@ -22,6 +22,17 @@ test "a pattern is packed and unpacked" with scenarios {
   })
 }
 
+test "pack says what it did, and can be told to use no helpers" with scenarios {
+  with_tool(() => {
+    write_file("haga", "V 0 1/8 1 5/8\n")
+    expect run_command("pack haga -o haga.cf")
+      == CommandResult { stderr: "1 crease in 12 bytes: 2 folds (1 helper), 0 stored outright\n" }
+    expect run_command("pack haga -o haga.cf --helpers 0").stderr
+      .ends_with("(0 helpers), 1 stored outright\n")
+    expect run_command("pack haga -o haga.cf --helpers 3").exit_code == 2
+  })
+}
+
 test "a packed file reads as instructions" with scenarios {
   with_tool(() => {
     expect run_command("pack - -o one.cf", input: "V 1/2 0 1/2 1").exit_code == 0
