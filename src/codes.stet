@@ -16,7 +16,9 @@ pub type Tally { pub readonly bits: Int = 0 }
 pub fn Tally.new() -> Tally { Tally {} }
 
 pub Tally is Sink {
-  fn put_bits(edit self, _value: Natural, width: Width) { @bits += width }
+  fn put_bits(edit self, _value: Natural, width: Width) {
+    @bits = @bits.checked_add(width) else panic("a tally only counts one step")
+  }
 }
 
 pub type Writer { output: bits.Writer }

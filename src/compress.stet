@@ -16,6 +16,10 @@ pub fn pack(pattern: Pattern, depth: Depth) -> Packed {
   // Whatever plan was chosen, the file unpacks to the same creases.
   claim unpack(result.file) == pattern
 
+  // Helpers never make the file larger, and nor does searching at all.
+  claim result.file.size <= format.encode(search.plan_for(pattern, 0)).size
+  claim result.file.size <= format.encode(outright_plan(pattern)).size
+
   // A greedy search can be led astray by a helper, so it's also run with fewer.
   var best = Packed(outright_plan(pattern))
   for rival in parallel.filled_by(depth + 1, fewer => Packed(search.plan_for(pattern, fewer))) {
@@ -27,7 +31,11 @@ pub fn pack(pattern: Pattern, depth: Depth) -> Packed {
   best
 }
 
-pub fn unpack(file: [u8]) -> Pattern { format.decode(file).pattern() }
+pub fn unpack(file: [u8]) -> Pattern {
+  claim never panics
+
+  format.decode(file).pattern()
+}
 
 fn outright_plan(pattern: Pattern) -> Plan {
   var plan = Plan(Sheet())

@@ -42,6 +42,7 @@ fn seal(body: [u8]) -> List<u8> {
 }
 
 pub fn decode(file: [u8]) -> Plan fails Damage {
+  claim never panics
   claim if succeeds { is_intact(file) }
 
   if not file.starts_with(magic) { fail Damage.not_packed }
@@ -53,6 +54,18 @@ pub fn decode(file: [u8]) -> Plan fails Damage {
 fn is_intact(file: [u8]) -> Bool {
   end = file.size - checksum_size
   end >= 0 and file.be32(end) == crc.crc32(0, file[..end])
+}
+
+// Changing any one byte of a file that's accepted gives a file that's refused.
+pub proof fn a_changed_byte_is_refused(file: [u8], changed: [u8], at: Size, byte: u8) {
+  require at < file.size, byte != file[at], changed == file.with_item_at(at, byte)
+  claim not (decode(file) succeeds and decode(changed) succeeds)
+
+  end = file.size - checksum_size
+  if at < end {
+    crc.crc32_shows_change(0, file[..end], at, byte)
+    prove changed[..end] == file[..end].with_item_at(at, byte)
+  }
 }
 
 // A file may have been made by hand, so a good checksum is no reason to trust it.
@@ -284,6 +297,7 @@ fn read_marks(edit reader: Reader, sheet: Sheet, line: LineId) -> List<Mark> {
   count = reader.count()
   if count == 0 { return [] }
   stops = sheet.stops(sheet.lines[line])
+  if stops.size < 2 { fail Damage.impossible }
   var marks = List<Mark>(), previous_end = 0
   for left in reverse 1..=count {
     direction = read_direction(edit reader)
@@ -314,11 +328,11 @@ fn put_skip(edit writer: Writer, skip: Size, room: Size, left: Size) {
   put_below(edit writer, skip % spacing(room, left), spacing(room, left))
 }
 
-fn read_skip(edit reader: Reader, room: Int, left: Size) -> Size {
+fn read_skip(edit reader: Reader, room: Size, left: Size) -> Size {
   require left >= 1
   claim if succeeds { result < room }
 
-  if room <= 0 { fail Damage.impossible }
+  if room == 0 { fail Damage.impossible }
   if left == 1 { return reader.below(room) }
   whole = reader.count()
   if whole > room / spacing(room, left) { fail Damage.impossible }

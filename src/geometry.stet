@@ -28,16 +28,37 @@ pub const right_edge = Line { a: 1, b: 0, c: -1 }
 pub const bottom_edge = Line { a: 0, b: 1, c: 0 }
 pub const top_edge = Line { a: 0, b: 1, c: -1 }
 
+spec fn is_on(p: Point, l: Line) -> Bool { l.a * p.x + l.b * p.y + l.c * p.w == 0 }
+
+// Whether (p, q, r) and (s, t, u) stand for the same point or line.
+spec fn is_multiple(p: Int, q: Int, r: Int, s: Int, t: Int, u: Int) -> Bool {
+  any k: Int { k != 0 and p == k * s and q == k * t and r == k * u }
+}
+
+proof fn multiple_by(k: Int, p: Int, q: Int, r: Int, s: Int, t: Int, u: Int) {
+  require Int.min_value() <= k <= Int.max_value(), k != 0, p == k * s, q == k * t, r == k * u
+  claim is_multiple(p, q, r, s, t, u)
+}
+
 // Divides three numbers by their common factor, and by -1 too if `negate` is true.
 fn reduce(p: Wide, q: Wide, r: Wide, negate: Bool) -> (Term, Term, Term)? {
   require p != 0 or q != 0 or r != 0
+  claim if result is some(terms) { is_multiple(p, q, r, terms.0, terms.1, terms.2) }
 
   common = p.gcd(q).gcd(r)
   divisor = if negate { -common } else { common }
-  (try Term.of(p / divisor), try Term.of(q / divisor), try Term.of(r / divisor))
+  prove p % common == 0 and q % common == 0 and r % common == 0
+  prove p == divisor * (p / divisor)
+    and q == divisor * (q / divisor)
+    and r == divisor * (r / divisor)
+  (s, t, u) = (try Term.of(p / divisor), try Term.of(q / divisor), try Term.of(r / divisor))
+  proof multiple_by(divisor, p, q, r, s, t, u)
+  (s, t, u)
 }
 
 fn point_of(x: Wide, y: Wide, w: Wide) -> Point? {
+  claim if result is some(p) { is_multiple(x, y, w, p.x, p.y, p.w) }
+
   is_on_paper = if w > 0 { 0 <= x <= w and 0 <= y <= w } else { w <= x <= 0 and w <= y <= 0 }
   if w == 0 or not is_on_paper { return none }
   terms = try reduce(x, y, w, w < 0)
@@ -45,6 +66,8 @@ fn point_of(x: Wide, y: Wide, w: Wide) -> Point? {
 }
 
 fn line_of(a: Wide, b: Wide, c: Wide) -> Line? {
+  claim if result is some(l) { is_multiple(a, b, c, l.a, l.b, l.c) }
+
   if a == 0 and b == 0 { return none }
   terms = try reduce(a, b, c, a < 0 or (a == 0 and b < 0))
   Line { a: terms.0, b: terms.1, c: terms.2 }
@@ -75,22 +98,62 @@ pub fn Line.is_square_to(self, other: Line) -> Bool { @a * other.a + @b * other.
 
 // Returns none for lines that don't cross on the paper.
 pub fn crossing(l: Line, m: Line) -> Point? {
+  claim if result is some(p) { is_on(p, l) and is_on(p, m) }
+
   point_of(l.b * m.c - l.c * m.b, l.c * m.a - l.a * m.c, l.a * m.b - l.b * m.a)
 }
 
 pub fn through(p: Point, q: Point) -> Line? {
+  claim if result is some(l) { is_on(p, l) and is_on(q, l) }
+
   line_of(p.y * q.w - p.w * q.y, p.w * q.x - p.x * q.w, p.x * q.y - p.y * q.x)
 }
 
 // The line through a point, at right angles to another line.
 pub fn perpendicular(line: Line, point: Point) -> Line? {
+  claim if result is some(l) { is_on(point, l) and l.a * line.a + l.b * line.b == 0 }
+
   line_of(line.b * point.w, -line.a * point.w, line.a * point.y - line.b * point.x)
 }
 
 // The fold that puts one point on another.
 pub fn point_onto_point(p: Point, q: Point) -> Line? {
+  claim if result is some(l) { is_halfway(l, p, q) and is_straight_across(l, p, q) }
+
   middle = try point_of(p.x * q.w + q.x * p.w, p.y * q.w + q.y * p.w, 2 * p.w * q.w)
-  perpendicular(try through(p, q), middle)
+  joining = try through(p, q)
+  fold = try perpendicular(joining, middle)
+  proof halfway(fold, p, q, middle)
+  proof straight_across(fold, joining, p, q)
+  fold
+}
+
+// Whether two points are equally far from a line, on opposite sides.
+spec fn is_halfway(l: Line, p: Point, q: Point) -> Bool {
+  (l.a * p.x + l.b * p.y + l.c * p.w) * q.w + (l.a * q.x + l.b * q.y + l.c * q.w) * p.w == 0
+}
+
+// Whether the way from one point to another is at right angles to a line.
+spec fn is_straight_across(l: Line, p: Point, q: Point) -> Bool {
+  l.a * (p.y * q.w - q.y * p.w) == l.b * (p.x * q.w - q.x * p.w)
+}
+
+proof fn halfway(l: Line, p: Point, q: Point, m: Point) {
+  require is_multiple(p.x * q.w + q.x * p.w, p.y * q.w + q.y * p.w, 2 * p.w * q.w, m.x, m.y, m.w)
+  require is_on(m, l)
+  claim is_halfway(l, p, q)
+
+  prove l.a * (p.x * q.w + q.x * p.w) + l.b * (p.y * q.w + q.y * p.w) + l.c * (2 * p.w * q.w) == 0
+}
+
+proof fn straight_across(l: Line, joining: Line, p: Point, q: Point) {
+  require is_on(p, joining), is_on(q, joining), l.a * joining.a + l.b * joining.b == 0
+  claim is_straight_across(l, p, q)
+
+  (dx, dy) = (p.x * q.w - q.x * p.w, p.y * q.w - q.y * p.w)
+  prove joining.a * dx + joining.b * dy == 0
+  prove joining.a * (l.a * dy - l.b * dx) == 0
+  prove joining.b * (l.a * dy - l.b * dx) == 0
 }
 
 // One of the two folds that put a line on another. Parallel lines have only one, and where the
