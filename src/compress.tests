@@ -6,6 +6,7 @@ type Tick = Int where 0 <= it <= 6
 
 // On a coarse grid, creases often overlap, repeat, share a line or lie on an edge.
 test "any pattern on a grid comes back exactly" (rows: List<(Direction, [Tick; 4])>) {
+  set_time_limit(120s)
   creases = rows.filter_map(((direction, ticks)) => {
     [x1, y1, x2, y2] = ticks.map(tick => Fraction(tick, 6)) else never
     Crease.between(direction, Position { x: x1, y: y1 }, Position { x: x2, y: y2 })

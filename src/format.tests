@@ -1,4 +1,5 @@
 import ./fixtures { bottom, crease, left, right, sheet_of, top, varied_plan }
+import ./instructions
 
 test "the format, worked by hand" {
   var plan = Plan(sheet_of([:fold(:line_onto_line(left, right, false))]))
@@ -85,10 +86,13 @@ test "a good checksum doesn't excuse bad contents" {
   expect damage_in(seal([0b1_010_1_0_1_1, 0b11_1_00000])) == :impossible
 }
 
-test "a forged file is refused, or is a plan that packs again" (changes: List<(u8, u8)>) {
+test "a forged file is refused, or is a plan that can be printed and packed again" (
+  changes: List<(u8, u8)>,
+) {
   file = encode(varied_plan())
   var body = copy file[magic.size..file.size - checksum_size]
   for (at, bit) in changes.first_items(3) { body[Int(at) % body.size] ^= u8(1) << (bit % 8) }
   plan = decode(seal(body)) catch _ { return }
+  expect not instructions.text(plan).is_empty()
   expect decode(encode(plan)).pattern() == plan.pattern()
 }

@@ -1,0 +1,30 @@
+#!/bin/sh
+# Packs large patterns with the built program, and checks the time, the size and the creases.
+set -e
+
+# check SECONDS MAX_BYTES: packs pattern.txt, which has to be sorted as unpack prints it.
+check() {
+  timeout "$1" "$PROGRAM" pack pattern.txt -o packed.cf
+  "$PROGRAM" unpack packed.cf | cmp - pattern.txt
+  size=$(wc -c < packed.cf)
+  [ "$size" -le "$2" ] || { echo "expected at most $2 bytes, but got $size"; exit 1; }
+}
+
+"$PROGRAM" sample miura > pattern.txt
+check 10 400
+"$PROGRAM" sample waterbomb > pattern.txt
+check 10 520
+"$PROGRAM" sample tangle > pattern.txt
+check 10 1600
+
+# These lines have little in common, so most searches for helpers come to nothing.
+awk 'BEGIN { for (i = 1; i <= 500; i++) print "M 0 " 19 * i "/9973 1 " 1 + i * i * i % 9972 "/9973" }' > pattern.txt
+check 20 4700
+
+# The largest sample nearly fills a sheet.
+"$PROGRAM" sample tangle --size 45 > pattern.txt
+check 120 15000
+
+# This has more lines than a sheet has room for.
+awk 'BEGIN { for (i = 1; i <= 2100; i++) print "V 0 " i "/2111 1 " i "/2111" }' > pattern.txt
+check 120 6000
