@@ -62,10 +62,7 @@ pub proof fn a_changed_byte_is_refused(file: [u8], changed: [u8], at: Size, byte
   claim not (decode(file) succeeds and decode(changed) succeeds)
 
   end = file.size - checksum_size
-  if at < end {
-    crc.crc32_shows_change(0, file[..end], at, byte)
-    prove changed[..end] == file[..end].with_item_at(at, byte)
-  }
+  if at < end { crc.crc32_shows_change(0, file[..end], at, byte) }
 }
 
 // A file may have been made by hand, so a good checksum is no reason to trust it.

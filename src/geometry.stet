@@ -123,7 +123,6 @@ pub fn point_onto_point(p: Point, q: Point) -> Line? {
   middle = try point_of(p.x * q.w + q.x * p.w, p.y * q.w + q.y * p.w, 2 * p.w * q.w)
   joining = try through(p, q)
   fold = try perpendicular(joining, middle)
-  proof halfway(fold, p, q, middle)
   proof straight_across(fold, joining, p, q)
   fold
 }
@@ -138,22 +137,9 @@ spec fn is_straight_across(l: Line, p: Point, q: Point) -> Bool {
   l.a * (p.y * q.w - q.y * p.w) == l.b * (p.x * q.w - q.x * p.w)
 }
 
-proof fn halfway(l: Line, p: Point, q: Point, m: Point) {
-  require is_multiple(p.x * q.w + q.x * p.w, p.y * q.w + q.y * p.w, 2 * p.w * q.w, m.x, m.y, m.w)
-  require is_on(m, l)
-  claim is_halfway(l, p, q)
-
-  prove l.a * (p.x * q.w + q.x * p.w) + l.b * (p.y * q.w + q.y * p.w) + l.c * (2 * p.w * q.w) == 0
-}
-
 proof fn straight_across(l: Line, joining: Line, p: Point, q: Point) {
   require is_on(p, joining), is_on(q, joining), l.a * joining.a + l.b * joining.b == 0
   claim is_straight_across(l, p, q)
-
-  (dx, dy) = (p.x * q.w - q.x * p.w, p.y * q.w - q.y * p.w)
-  prove joining.a * dx + joining.b * dy == 0
-  prove joining.a * (l.a * dy - l.b * dx) == 0
-  prove joining.b * (l.a * dy - l.b * dx) == 0
 }
 
 // One of the two folds that put a line on another. Parallel lines have only one, and where the
