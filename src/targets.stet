@@ -1,5 +1,4 @@
 // Groups a pattern's creases by the lines that they lie on, which are what the search has to make.
-import arrays
 import ./format
 import ./geometry { Line, Point }
 import ./pattern { Crease, Pattern }
@@ -58,10 +57,9 @@ fn target(line: Line, creases: [Crease], lines: [Line]) -> Target {
 }
 
 pub fn ends(crease: Crease) -> [Point; 2] {
-  arrays.map(
-    [crease.from, crease.to],
-    end => geometry.point_at(end) else panic("a target's creases fit"),
-  )
+  from = geometry.point_at(crease.from) else panic("a target's creases fit the arithmetic")
+  to = geometry.point_at(crease.to) else panic("a target's creases fit the arithmetic")
+  [from, to]
 }
 
 // Estimates what it takes to mark a crease. The exact cost depends on how many lines cross it in
