@@ -11,3 +11,11 @@
 4. A damaged file is refused. It never crashes the program or passes for another pattern.
 5. A helper fold never makes my file larger.
 6. A pattern of several hundred creases packs in seconds.
+
+## Other rules
+- Creases may overlap, cross, repeat or lie along an edge. Whether the pattern folds flat isn't checked.
+- A crease whose two ends are the same point is refused.
+- When a fold and a measurement take the same bits, the fold is used.
+- A fold of a line onto a line, or a tracing, is only used if the two overlap on the paper when it's folded.
+- The same pattern and options always give the same file.
+- `pack` won't overwrite its own input, and leaves an existing output alone if it fails.

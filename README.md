@@ -1,2 +1,60 @@
 # creases
-Compresses an origami crease pattern by recording how each line is folded from earlier ones.
+Compresses an origami crease pattern by recording how each line is folded from earlier ones. The packed file also reads as folding instructions.
+
+Build it with `stet build`, which writes tmp/main. Below, that's called `creases`.
+
+    $ echo 'V 0 1/8 1 5/8' | creases pack - -o haga.cf
+    1 crease in 12 bytes: 2 folds (1 helper), 0 stored outright
+    $ creases steps haga.cf
+    The paper runs from (0, 0) at the bottom left to (1, 1) at the top right.
+
+    Make the lines. Fold lightly, and unfold each time.
+    1. Fold the left edge onto the right edge. Line 1, a helper, runs from (1/2, 0) to (1/2, 1).
+    2. Fold the bottom right corner onto the end of line 1 at the top edge. Line 2 runs from (0, 1/8) to (1, 5/8).
+
+    Mark the creases.
+    3. Mark a valley on line 2, from the left edge to the right edge.
+    $ creases unpack haga.cf
+    V 0 1/8 1 5/8
+
+A pattern has one crease on each line: `M` for a mountain or `V` for a valley, and then `x1 y1 x2 y2`. Coordinates run from 0 to 1, as fractions whose terms fit in 63 bits or as decimals of up to 18 places. `#` begins a comment. Unpacking lists the creases sorted, in lowest terms.
+
+The exit code is 1 for a mistake in a pattern or a damaged file, and 2 for a wrong command line or a file that can't be read or written.
+
+## Samples
+samples/ has two small designs, and `creases sample NAME` generates larger ones, with `--size` and `--seed` to vary them. A tangle is made of random folds.
+
+    creases pack samples/windmill.txt -o windmill.cf
+    creases sample miura | creases pack - -o miura.cf
+
+| Sample | Creases | Bytes as text | With `xz -9e` | Packed | Time to pack, on 4 cores |
+|-|-:|-:|-:|-:|-:|
+| miura | 480 | 10,938 | 1,308 | 382 | 0.02 s |
+| waterbomb | 608 | 12,268 | 1,588 | 503 | 0.01 s |
+| tangle | 512 | 28,163 | 10,088 | 1,518 | 0.4 s |
+
+500 unrelated creases take about a second. The slowest patterns tried, with thousands of different lines, took up to 20 s and 430 MB.
+
+## How it searches
+There are five folds: through two points, a point onto a point, a line onto a line, a line onto itself through a point, and tracing a line across a fold. A point is where two lines cross. A crease is then marked on its line, between two crossings.
+
+The search is greedy. It makes whichever line is cheapest to fold next, by the fold that takes the fewest bits. When no fold beats storing coordinates, it tries up to two helper folds (`--helpers 0` to `2`), and failing that it measures a crease. Helpers are drawn from folds among the edges and the newest lines, with a bounded effort. So a file is small, but may not be the smallest possible.
+
+A construction is skipped if its points or lines would need a term above 2³⁰. A file has room for 2,044 lines, and creases on any others are stored outright. The format is described at the top of src/format.stet.
+
+## What's proved, checked and tested
+Proved:
+- In any plan, found or read from a file, each step and mark refers only to lines that are already made.
+- No file can make unpacking panic, short of running out of memory. Printing it as steps is only tested.
+- If one byte of a good file is changed, it's refused.
+- The geometry never overflows. When they give an answer, crossings and the three folds that use points are exact. The two folds that use only lines are only tested to be.
+- A file is never larger than the same search makes with `--helpers 0`, or than storing every crease outright.
+
+Checked on every call: `pack` unpacks its own file, and stops without saving unless that gives the same creases. That it never has to stop is only tested.
+
+Only tested:
+- Reading and printing a pattern's text.
+- That the printed steps are right. A separate program follows their words with exact fractions, and has to arrive at the pattern.
+- That a line's fold is the cheapest single one, against trying every fold on small sheets.
+- That files which are cut short, extended or forged are refused or read safely.
+- Sizes and speed.
