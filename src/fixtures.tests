@@ -1,8 +1,11 @@
 // What several modules' tests share.
+import random
 import ./format
+import ./fraction { Fraction }
 import ./geometry { Line }
-import ./pattern { Crease }
+import ./pattern { Crease, Pattern, Position }
 import ./plan { Mark, Plan }
+import ./samples
 import ./sheet { Fold, Sheet, Spot, Step }
 
 pub const windmill: Str = embed "../samples/windmill.txt"
@@ -73,4 +76,28 @@ pub fn cheapest_folds(sheet: Sheet, is_allowed: fn(Fold) -> Bool) -> Map<Line, I
   }
 
   cheapest
+}
+
+// Up to `count` short creases on a grid. Most are level, upright or diagonal, so many folds tie.
+pub fn grid_design(edit rng: random.Rng, cells: Int, count: Int) -> Pattern {
+  var creases = List<Crease>()
+  for _ in 0..count {
+    (x, y, length) = (rng.below(cells + 1), rng.below(cells + 1), 1 + rng.below(3))
+    (across, up) = [(1, 0), (0, 1), (1, 1), (1, -1), (1, 0), (0, 1), (2, 1)][rng.below(7)]
+    (to_x, to_y) = (x + length * across, y + length * up)
+    if to_x > cells or not (0 <= to_y <= cells) { continue }
+    creases.push(Crease {
+      direction: if rng.chance(0.5) { :mountain } else { :valley },
+      from: Position { x: Fraction(x, cells), y: Fraction(y, cells) },
+      to: Position { x: Fraction(to_x, cells), y: Fraction(to_y, cells) },
+    })
+  }
+
+  Pattern(creases)
+}
+
+// With a third of a tangle's creases left out, the rest need helpers or have loose ends.
+pub fn thinned_tangle(size: samples.Scale, seed: Int) -> Pattern {
+  var rng = random.new(seed)
+  Pattern(samples.generate(:tangle, size, seed).creases.filter(_ => rng.below(3) > 0))
 }

@@ -1,3 +1,9 @@
+import random
+import ./fixtures { grid_design, thinned_tangle }
+import ./format
+import ./plain/search as plain
+import ./samples
+
 fn measured(plan: Plan) -> Int {
   plan.sheet.steps.count(step => step is :measure(_)) + plan.loose.size
 }
@@ -67,4 +73,24 @@ test "a helper is folded across a crease's loose end, where that pays" {
 
 test "a loose end that's cheap to measure gets no helper" {
   expect plan_for(pattern.parse("V 0 0 1/2 1/2"), 2).sheet.steps is [:measure(_)]
+}
+
+fn expect_plain_plan(design: Pattern, depth: Depth) {
+  expect format.encode(plan_for(design, depth)) == format.encode(plain.plan_for(design, depth))
+}
+
+test "the samples get the plain search's plans" {
+  set_time_limit(120s)
+  expect_plain_plan(samples.generate(each(samples.Design.all), 7, 1), each(0, 1, 2))
+}
+
+test "designs on a grid get the plain search's plans" (seed: u16, depth: Depth) {
+  set_time_limit(120s)
+  var rng = random.new(seed)
+  expect_plain_plan(grid_design(edit rng, 2 + rng.below(20), rng.below(40)), depth)
+}
+
+test "tangles with creases left out get the plain search's plans" (seed: u16, depth: Depth) {
+  set_time_limit(120s)
+  expect_plain_plan(thinned_tangle(2 + seed % 4, seed), depth)
 }
