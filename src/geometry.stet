@@ -79,7 +79,12 @@ pub fn point_at(position: Position) -> Point? {
   x = position.x
   y = position.y
   if x.denominator > max_term or y.denominator > max_term { return none }
-  point_of(x.numerator * y.denominator, y.numerator * x.denominator, x.denominator * y.denominator)
+
+  // Over the least common denominator, the three terms have no common factor.
+  common = x.denominator.gcd(y.denominator)
+  (x_scale, y_scale) = (y.denominator / common, x.denominator / common)
+  w = try Term.of(x.denominator * x_scale)
+  Point { x: x.numerator * x_scale, y: y.numerator * y_scale, w }
 }
 
 pub fn Point.position(self) -> Position { Position { x: Fraction(@x, @w), y: Fraction(@y, @w) } }
@@ -189,30 +194,46 @@ fn exact_root(square: Int) -> Wide? {
 // The points where a line meets the paper's edges, in order. Returns none if it misses the paper,
 // or only touches a corner.
 pub fn Line.ends(self) -> (Point, Point)? {
-  var first: Point? = none
-  for edge in [left_edge, right_edge, bottom_edge, top_edge] {
-    point = crossing(self, edge) else continue
-    if first is some(other) and other != point {
-      return if other.is_before(point) { (other, point) } else { (point, other) }
-    }
+  (from, to) = try @rough_ends()
+  (try point_of(from.x, from.y, from.w), try point_of(to.x, to.y, to.w))
+}
 
-    first = point
+// The same points, but maybe not in lowest terms.
+fn Line.rough_ends(self) -> (Point, Point)? {
+  Line { a, b, c } = self
+  if b == 0 {
+    return if 0 <= -c <= a { (rough(-c, 0, a), rough(-c, a, a)) } else { none }
   }
 
-  none
+  if a == 0 {
+    return if 0 <= -c <= b { (rough(0, -c, b), rough(b, -c, b)) } else { none }
+  }
+
+  if b > 0 {
+    if not (0 < -c < a + b) { return none }
+    from = if -c <= b { rough(0, -c, b) } else { rough(-c - b, a, a) }
+    (from, if -c >= a { rough(b, -c - a, b) } else { rough(-c, 0, a) })
+  } else {
+    if not (-a < c < -b) { return none }
+    from = if c >= 0 { rough(0, c, -b) } else { rough(-c, 0, a) }
+    (from, if a + c <= -b { rough(-b, a + c, -b) } else { rough(-b - c, a, a) })
+  }
 }
+
+inline fn rough(x: Int, y: Int, w: Int) -> Point { Point { x, y, w } }
 
 // Whether folding along this line lays some of the paper's part of `l` on the paper's part of `m`,
 // so that a folder can line them up. The two have to be mirror images in this line, and may be the
 // same line.
 pub fn Line.lays(self, l: Line, m: Line) -> Bool {
-  (l_from, l_to) = l.ends() else return false
+  (l_from, l_to) = l.rough_ends() else return false
   if l == m { return @side(l_from).sign() * @side(l_to).sign() < 0 }
 
   // Folding doesn't move a point along the fold, so the two have to overlap in that direction.
-  (m_from, m_to) = m.ends() else return false
-  pairs = [(l_from, m_from), (l_from, m_to), (l_to, m_from), (l_to, m_to)]
-  pairs.any(((p, q)) => @is_behind(p, q)) and pairs.any(((p, q)) => @is_behind(q, p))
+  (m_from, m_to) = m.rough_ends() else return false
+  (l_back, l_front) = if @is_behind(l_from, l_to) { (l_from, l_to) } else { (l_to, l_from) }
+  (m_back, m_front) = if @is_behind(m_from, m_to) { (m_from, m_to) } else { (m_to, m_from) }
+  @is_behind(l_back, m_front) and @is_behind(m_back, l_front)
 }
 
 // Whether `p` comes before `q`, measured along this line.

@@ -111,3 +111,49 @@ test "each fold does to the paper what it says" (grid: [GridPoint; 4]) {
 
   expect p.is_before(q) == p.position().is_before(q.position())
 }
+
+fn plain_ends(l: Line) -> (Point, Point)? {
+  var points = [left_edge, right_edge, bottom_edge, top_edge].filter_map(edge => crossing(l, edge))
+  points.sort_with((p, q) => p.is_before(q))
+  points.dedup()
+  if points is [from, to] { (from, to) } else { none }
+}
+
+fn plain_lays(fold: Line, l: Line, m: Line) -> Bool {
+  (l_from, l_to) = plain_ends(l) else return false
+  if l == m { return fold.side(l_from).sign() * fold.side(l_to).sign() < 0 }
+  (m_from, m_to) = plain_ends(m) else return false
+  pairs = [(l_from, m_from), (l_from, m_to), (l_to, m_from), (l_to, m_to)]
+  pairs.any(((p, q)) => fold.is_behind(p, q)) and pairs.any(((p, q)) => fold.is_behind(q, p))
+}
+
+test "a line's ends are where it crosses the edges, and decide what can be laid on it" {
+  var lines = Set<Line>()
+  for a in 0..=3 {
+    for b in -3..=3 {
+      for c in -7..=7 { lines.add(line_of(a, b, c) else continue) }
+    }
+  }
+
+  for l in lines {
+    expect l.ends() == plain_ends(l)
+    for fold in lines {
+      image = reflect(l, fold) else panic("it fits")
+      expect fold.lays(l, image) == plain_lays(fold, l, image)
+    }
+  }
+}
+
+test "a position's point is in lowest terms" (terms: [(u32, u32); 2]) {
+  [x, y] = terms.map(((a, b)) => Fraction(min(a, b), max(Int(max(a, b)), 1))) else never
+  if max(x.denominator, y.denominator) > max_term {
+    expect point_at(Position { x, y }) is none
+    return
+  }
+
+  expect point_at(Position { x, y }) == point_of(
+    x.numerator * y.denominator,
+    y.numerator * x.denominator,
+    x.denominator * y.denominator,
+  )
+}
