@@ -32,7 +32,7 @@ pub fn pack(pattern: Pattern, depth: Depth) -> Packed {
 }
 
 pub fn unpack(file: [u8]) -> Pattern {
-  claim never panics
+  tested claim never panics
 
   format.decode(file).pattern()
 }

@@ -19,6 +19,21 @@ pub fn spot(one: Int, other: Int) -> Spot { Spot { one, other } }
 
 pub fn crease(text: Str) -> Crease { pattern.parse(text).creases[0] }
 
+pub fn line(text: Str) -> Line { sheet.line_along(crease(text)) else panic("it fits") }
+
+// A line across the paper, whose terms may be of any size that fits.
+pub fn random_line(edit rng: random.Rng) -> Line {
+  loop {
+    ends = List.filled_by(2, _ => {
+      w = 1 + rng.below(1 << rng.below(31))
+      Position { x: Fraction(rng.below(w + 1), w), y: Fraction(rng.below(w + 1), w) }
+    })
+
+    between = Crease.between(:valley, ends[0], ends[1]) else continue
+    return sheet.line_along(between) else continue
+  }
+}
+
 pub fn sheet_of(steps: [Step]) -> Sheet {
   var sheet = Sheet()
   for step in steps { expect sheet.add(step) is not none }

@@ -11,9 +11,10 @@ must only panic explicitly
 
 import crc
 import ./codes { Reader, Sink, Tally, Writer, put_below, put_count, put_flag }
+import ./crossings { Crossings }
 import ./pattern { Crease, Direction, Position }
 import ./plan { Mark, Plan }
-import ./sheet { LineId, Sheet, Spot, Step, Stop, edge_count }
+import ./sheet { LineId, Sheet, Spot, Step, edge_count }
 
 const magic = "CF1"
 const checksum_size = 4
@@ -42,7 +43,7 @@ fn seal(body: [u8]) -> List<u8> {
 }
 
 pub fn decode(file: [u8]) -> Plan fails Damage {
-  claim never panics
+  tested claim never panics
   claim if succeeds { is_intact(file) }
 
   if not file.starts_with(magic) { fail Damage.not_packed }
@@ -72,9 +73,10 @@ fn read_plan(body: [u8]) -> Plan {
     if sheet.add(read_step(edit reader, sheet.lines.size)) is none { fail Damage.impossible }
   }
 
+  all = Crossings.of(sheet.lines)
   var plan = Plan(sheet)
-  for line in 0..sheet.lines.size {
-    for mark in read_marks(edit reader, sheet, line) {
+  for line in 0..all.lines.size {
+    for mark in read_marks(edit reader, all, line) {
       if not plan.add_mark(mark) { fail Damage.impossible }
     }
   }
@@ -249,51 +251,61 @@ fn read_position(edit reader: Reader) -> Position {
 // cross it. Each has a flag for starting where the one before ended, or else the gap between them,
 // and then its length. A gap wraps around at the line's end, which is how marks can overlap.
 fn put_marks(edit writer: Writer, plan: Plan) {
-  var by_line = Map<LineId, List<Crease>>()
-  for (mark, crease) in plan.marks { by_line.get_or_insert(mark.line, []).push(crease) }
+  all = Crossings.of(plan.sheet.lines)
+  var by_line = List.filled(all.lines.size, List<Mark>())
+  for (mark, _) in plan.marks { by_line[mark.line].push(mark) }
 
-  for id, line in plan.sheet.lines {
-    creases = pattern.Pattern(by_line.swap_remove(id) else []).creases
-    put_count(edit writer, creases.size)
-    if creases.is_empty() { continue }
+  var stop_of = List<Size>.filled(all.lines.size, 0)
+  for id, marks in by_line {
+    put_count(edit writer, marks.size)
+    if marks.is_empty() { continue }
 
-    stops = plan.sheet.stops(line)
-    var previous_end = 0
-    for index, crease in creases {
-      (from, to) = (stop_at(stops, crease.from), stop_at(stops, crease.to))
-      if from >= to { panic("a crease's ends are in order along its line") }
-      left = creases.size - index
-      put_flag(edit writer, crease.direction == :mountain)
-      gap = (from - previous_end).floor_mod(stops.size)
-      put_flag(edit writer, gap == 0)
-      if gap > 0 { put_skip(edit writer, gap - 1, stops.size - 1, left) }
-
-      // A line's last mark often runs to the paper's edge.
-      runs_out = left == 1 and to == stops.size - 1
-      if left == 1 { put_flag(edit writer, runs_out) }
-      if not runs_out {
-        put_skip(edit writer, to - from - 1, stops.size - from - 1, left)
-      }
-
-      previous_end = to
+    var stop_count = 0
+    for entry in all.rows[id] {
+      stop_count += Int(not entry.is_repeat())
+      stop_of[entry.line()] = stop_count - 1
     }
+
+    var spans = marks.map(mark => {
+      (one, other) = (stop_of[mark.from], stop_of[mark.to])
+      Span { from: min(one, other), to: max(one, other), is_valley: mark.direction == :valley }
+    })
+
+    spans.sort()
+    put_spans(edit writer, spans, stop_count)
   }
 }
 
-fn stop_at(stops: [Stop], position: Position) -> Size {
-  claim result < stops.size
+// A mark, by the numbers of its two stops.
+data Span { from: Size, to: Size, is_valley: Bool }
 
-  index = stops.partition_point(stop => stop.point.position().is_before(position))
-  if index >= stops.size { panic("a mark's ends are stops") }
-  index
+Span is Ordered
+
+fn put_spans(edit writer: Writer, spans: [Span], stop_count: Size) {
+  var previous_end = 0
+  for index, Span { from, to, is_valley } in spans {
+    if not (from < to < stop_count) { panic("a mark's ends are different stops") }
+    left = spans.size - index
+    put_flag(edit writer, not is_valley)
+    gap = (from - previous_end).floor_mod(stop_count)
+    put_flag(edit writer, gap == 0)
+    if gap > 0 { put_skip(edit writer, gap - 1, stop_count - 1, left) }
+
+    // A line's last mark often runs to the paper's edge.
+    runs_out = left == 1 and to == stop_count - 1
+    if left == 1 { put_flag(edit writer, runs_out) }
+    if not runs_out {
+      put_skip(edit writer, to - from - 1, stop_count - from - 1, left)
+    }
+
+    previous_end = to
+  }
 }
 
-fn read_marks(edit reader: Reader, sheet: Sheet, line: LineId) -> List<Mark> {
-  require line < sheet.lines.size
-
+fn read_marks(edit reader: Reader, all: Crossings, line: LineId) -> List<Mark> {
   count = reader.count()
   if count == 0 { return [] }
-  stops = sheet.stops(sheet.lines[line])
+  stops = all.stops(line)
   if stops.size < 2 { fail Damage.impossible }
   var marks = List<Mark>(), previous_end = 0
   for left in reverse 1..=count {
@@ -307,7 +319,7 @@ fn read_marks(edit reader: Reader, sheet: Sheet, line: LineId) -> List<Mark> {
       from + 1 + read_skip(edit reader, stops.size - from - 1, left)
     }
 
-    marks.push(Mark { direction, line, from: stops[from].across, to: stops[to].across })
+    marks.push(Mark { direction, line, from: stops[from], to: stops[to] })
     previous_end = to
   }
 

@@ -108,6 +108,22 @@ pub fn crossing(l: Line, m: Line) -> Point? {
   point_of(l.b * m.c - l.c * m.b, l.c * m.a - l.a * m.c, l.a * m.b - l.b * m.a)
 }
 
+// A point on the paper whose terms haven't been reduced, and may be too large for a Point.
+pub type Meeting { pub readonly x: Wide, pub readonly y: Wide, pub readonly w: Wide }
+  where 0 <= x <= w, 0 <= y <= w, w > 0
+
+pub inline fn meeting(l: Line, m: Line) -> Meeting? {
+  sign = (l.a * m.b - l.b * m.a).sign()
+  (x, y) = (sign * (l.b * m.c - l.c * m.b), sign * (l.c * m.a - l.a * m.c))
+  w = (l.a * m.b - l.b * m.a).abs()
+  if w > 0 and 0 <= x <= w and 0 <= y <= w { Meeting { x, y, w } } else { none }
+}
+
+// Whether `crossing` would return a point. This reduces it only if it has to.
+pub inline fn crosses(l: Line, m: Line) -> Bool {
+  meeting(l, m) is some(point) and (point.w <= max_term or crossing(l, m) is not none)
+}
+
 pub fn through(p: Point, q: Point) -> Line? {
   claim if result is some(l) { is_on(p, l) and is_on(q, l) }
 
