@@ -1,5 +1,5 @@
 // A list of triples of floats, laid out for vector loops.
-import masks
+import masks { Lane16 }
 import ./geometry { Line }
 
 // Loops take this many triples at a time.
@@ -13,10 +13,35 @@ pub inline fn Floats.of(line: Line) -> Floats {
 
 pub inline fn Floats.dot(self, other: Floats) -> F64 { @a * other.a + @b * other.b + @c * other.c }
 
+// A line whose normal has a length of 1.
+pub inline fn Floats.unit(line: Line) -> Floats {
+  scale = 1.0 / F64(line.a * line.a + line.b * line.b).sqrt()
+  Floats { a: F64(line.a) * scale, b: F64(line.b) * scale, c: F64(line.c) * scale }
+}
+
+pub inline fn Floats.plus(self, times: F64, other: Floats) -> Floats {
+  Floats { a: @a + times * other.a, b: @b + times * other.b, c: @c + times * other.c }
+}
+
+// A line's image in a unit line.
+pub inline fn Floats.reflected(self, mirror: Floats) -> Floats {
+  @plus(-2.0 * (@a * mirror.a + @b * mirror.b), mirror)
+}
+
 pub data Block {
   a: [F64; block] = [0.0; block],
   b: [F64; block] = [0.0; block],
   c: [F64; block] = [0.0; block],
+}
+
+pub inline fn Block.at(self, k: Lane16) -> Floats { Floats { a: @a[k], b: @b[k], c: @c[k] } }
+
+pub inline fn each_bit(mask: u16, visit: fn(Lane16)) {
+  var rest = mask
+  while rest != 0 {
+    visit(rest.trailing_zeros())
+    rest &= rest - 1
+  }
 }
 
 pub type Columns { pub readonly size: Size = 0, pub readonly blocks: List<Block> = [] }
@@ -30,20 +55,13 @@ pub inline fn Columns.push(edit self, item: Floats) {
   @size += 1
 }
 
-pub inline fn Columns.at(self, index: Size) -> Floats {
-  part = @blocks[index / block]
-  Floats { a: part.a[index % block], b: part.b[index % block], c: part.c[index % block] }
-}
+pub inline fn Columns.at(self, index: Size) -> Floats { @blocks[index / block].at(index % block) }
 
 // Visits the positions below `end` whose triples pass a test, which should have no branches.
 pub inline fn Columns.each_where(self, end: Size, passes: fn(Floats) -> Bool, visit: fn(Size)) {
   for number, part in @blocks[..end.ceil_div(block)] {
-    var mask =
-      u64(masks.bitmask_x16(k => passes(Floats { a: part.a[k], b: part.b[k], c: part.c[k] })))
-    while mask != 0 {
-      index = block * number + masks.first_set_bit(mask)
-      if index < end { visit(index) }
-      mask = masks.clear_first_set_bit(mask)
-    }
+    each_bit(masks.bitmask_x16(k => passes(part.at(k))), k => {
+      if block * number + k < end { visit(block * number + k) }
+    })
   }
 }

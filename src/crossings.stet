@@ -206,6 +206,25 @@ inline fn Crossings.sort_exactly(self, line: Line, edit run: [Entry]) {
   }
 }
 
+// Returns the first position in a line's row that isn't before a place, and whether it's there.
+pub fn Crossings.locate(self, id: LineId, place: Place) -> (Size, Bool) {
+  (line, row) = (@lines[id], @rows[id][..])
+  at = row.partition_point(entry => @place(line, entry).compare(place) < 0)
+  (at, at < row.size and @place(line, row[at]).compare(place) == 0)
+}
+
+pub fn Crossings.add(edit self, line: Line) {
+  id: LineId = @lines.size
+  @lines.push(line)
+  @floats.push(Floats.of(line))
+  others = @earlier_crossers(id)
+  @rows.push(@sorted_row(line, others))
+  for other in others {
+    (at, is_known) = @locate(other, Place.across(@lines[other], line))
+    @rows[other].insert(at + Int(is_known), Entry(id, is_known))
+  }
+}
+
 // Returns the earliest line at each point where this one is crossed, in order along it.
 pub fn Crossings.stops(self, id: LineId) -> List<u16> {
   var stops = List<u16>.filled(@rows[id].size, 0), count = 0, earliest = 0

@@ -40,5 +40,10 @@ fn varied_lines(seed: Int) -> List<Line> {
 }
 
 test "every crossing is found, and put in its exact place" (seed: u16) {
-  Crossings.of(varied_lines(seed)).expect_exact()
+  lines = varied_lines(seed)
+  Crossings.of(lines).expect_exact()
+
+  var grown = Crossings.of(lines[..20])
+  for line in lines[20..] { grown.add(line) }
+  grown.expect_exact()
 }

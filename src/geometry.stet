@@ -181,6 +181,16 @@ pub fn reflect(line: Line, mirror: Line) -> Line? {
   mix(line, mirror_squared, mirror, -2 * (line.a * mirror.a + line.b * mirror.b))
 }
 
+// Whether `reflect` in this line would take `line` to `image`. This needs no reduction.
+pub inline fn Line.reflects(self, line: Line, image: Line) -> Bool {
+  scale = i128(@a * @a + @b * @b)
+  shift = i128(2 * (line.a * @a + line.b * @b))
+  a = i128(narrow(scale * line.a - shift * @a) else return false)
+  b = i128(narrow(scale * line.b - shift * @b) else return false)
+  c = i128(narrow(scale * line.c - shift * @c) else return false)
+  a * image.b == b * image.a and a * image.c == c * image.a and b * image.c == c * image.b
+}
+
 // Where a point lands when the paper is folded along `mirror`, if that's on the paper.
 pub fn reflect_point(point: Point, mirror: Line) -> Point? {
   scale = i128(mirror.a * mirror.a + mirror.b * mirror.b)
