@@ -64,7 +64,7 @@ pub fn put_flag<S: Sink>(edit sink: S, flag: Bool) { sink.put_bits(Int(flag), 1)
 pub fn Reader.flag(edit self) -> Bool { @bits(1) == 1 }
 
 // Returns the width of the shorter codes for a choice among `limit`, and how many are that short.
-fn short_codes(limit: Int) -> (Width, Natural) {
+pub fn short_codes(limit: Int) -> (Width, Natural) {
   require limit > 0
 
   width = limit.bit_width() - 1

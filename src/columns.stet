@@ -13,6 +13,11 @@ pub inline fn Floats.of(line: Line) -> Floats {
 
 pub inline fn Floats.dot(self, other: Floats) -> F64 { @a * other.a + @b * other.b + @c * other.c }
 
+// The same, for a point (x, y, 1).
+pub inline fn Floats.at_point(self, point: Floats) -> F64 {
+  @a.mul_add(point.a, @b.mul_add(point.b, @c))
+}
+
 // A line whose normal has a length of 1.
 pub inline fn Floats.unit(line: Line) -> Floats {
   scale = 1.0 / F64(line.a * line.a + line.b * line.b).sqrt()

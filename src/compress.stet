@@ -17,7 +17,7 @@ pub fn pack(pattern: Pattern, depth: Depth) -> Packed {
   claim unpack(result.file) == pattern
 
   // Helpers never make the file larger, and nor does searching at all.
-  claim result.file.size <= format.encode(search.plan_for(pattern, 0)).size
+  tested claim result.file.size <= format.encode(search.plan_for(pattern, 0)).size
   claim result.file.size <= format.encode(outright_plan(pattern)).size
 
   // A greedy search can be led astray by a helper, so it's also run with fewer.

@@ -112,11 +112,7 @@ simd fn Crossings.earlier_crossers(self, id: LineId) -> List<u16> {
   basis = Lattice.of(line)
   var batch = Batch {}
   for others in large[..large_count].chunks(lanes) {
-    for k, other in others {
-      m = @floats.at(other)
-      (batch.a[k], batch.b[k], batch.c[k]) = (m.a, m.b, m.c)
-    }
-
+    for k, other in others { batch.set(k, @floats.at(other)) }
     for k in 0..lanes {
       batch.least[k] = max(1.0, least_factor(l, Floats { a: batch.a[k], b: batch.b[k], c: 0.0 }))
     }

@@ -1,5 +1,6 @@
 // What several modules' tests share.
 import random
+import ./board { Board }
 import ./format
 import ./fraction { Fraction }
 import ./geometry { Line }
@@ -38,6 +39,13 @@ pub fn sheet_of(steps: [Step]) -> Sheet {
   var sheet = Sheet()
   for step in steps { expect sheet.add(step) is not none }
   sheet
+}
+
+// The wanted lines get the atlas's numbers from 4 up.
+pub fn board_of(sheet: Sheet, wanted: [Line]) -> Board {
+  var board = Board(wanted + sheet.lines[4..])
+  for step in sheet.steps { _ = board.add(step) }
+  board
 }
 
 // A plan that has every kind of step, a helper, marks that overlap, and a loose crease.

@@ -14,7 +14,7 @@ import ./codes { Reader, Sink, Tally, Writer, put_below, put_count, put_flag }
 import ./crossings { Crossings }
 import ./pattern { Crease, Direction, Position }
 import ./plan { Mark, Plan }
-import ./sheet { LineId, Sheet, Spot, Step, edge_count }
+import ./sheet { Fold, LineId, Sheet, Spot, Step, edge_count }
 
 const magic = "CF1"
 const checksum_size = 4
@@ -185,6 +185,66 @@ fn put_lines<S: Sink>(edit sink: S, lines: [LineId], count: LineCount) {
       put_below(edit sink, place - favorites, count - favorites)
     }
   }
+}
+
+// What `put_step` would take for any fold on one sheet, worked out in advance for the search.
+pub type Prices { pub readonly count: LineCount, lines: [u8; sheet.max_lines] }
+
+pub fn Prices.new(count: LineCount) -> Prices {
+  var lines = [u8(0); sheet.max_lines]
+  if count > 2 * favorites {
+    (width, short) = codes.short_codes(count - favorites)
+    lines[..count].fill(u8(1 + width))
+    lines[edge_count..count - edge_count - short].fill(u8(2 + width))
+  }
+
+  for place in 0..favorite_count(count) {
+    lines[rank(place, count)] = u8(reference_bits([rank(place, count)], count))
+  }
+
+  Prices { count, lines }
+}
+
+// On a small sheet, no line is set apart.
+fn favorite_count(count: LineCount) -> Size {
+  if count > 2 * favorites { favorites } else { count }
+}
+
+pub fn Prices.favorites(self) -> List<LineId> {
+  List.filled_by(favorite_count(@count), place => rank(place, @count))
+}
+
+pub fn Prices.is_favorite(self, line: LineId) -> Bool {
+  line < edge_count or @count - line <= favorite_count(@count) - edge_count
+}
+
+pub inline fn Prices.line(self, line: LineId) -> Int { @lines[line] }
+
+pub inline fn Prices.spot(self, spot: Spot) -> Int { @line(spot.one) + @line(spot.other) }
+
+// The bits that say which kind a fold is, with any flag. A fold through two points takes one less.
+pub const kind_bits = 3
+
+// Both of the folds that use only lines take this.
+pub inline fn Prices.two_lines(self, l: LineId, m: LineId) -> Int {
+  kind_bits + @line(l) + @line(m)
+}
+
+pub inline fn Prices.fold(self, fold: Fold) -> Int {
+  match fold {
+    :line_onto_line(l, m, _) | :reflect(l, m) => @two_lines(l, m)
+    :perpendicular(l, p) => kind_bits + @line(l) + @spot(p)
+    :through(p, q) => kind_bits - 1 + @spot(p) + @spot(q)
+    :point_onto_point(p, q) => kind_bits + @spot(p) + @spot(q)
+  }
+}
+
+// No fold of a point onto a point takes less than this, if `others` of its lines aren't favorites.
+pub fn Prices.least_pair(self, others: Int) -> Int {
+  require 0 <= others <= 4
+
+  other = if @count > 2 * favorites { rank(favorites, @count) } else { 0 }
+  kind_bits + (4 - others) * @line(0) + others * @line(other)
 }
 
 fn read_line(edit reader: Reader, count: LineCount) -> LineId {

@@ -13,7 +13,9 @@ pub const max_term = 1 << 30
 type Term = Int where -max_term <= it <= max_term
 
 // A number on its way to being reduced to a Term.
-type Wide = Int where -(1 << 62) <= it <= 1 << 62
+type Wide = Int where -max_wide <= it <= max_wide
+
+pub const max_wide = 1 << 62
 
 // The point (x/w, y/w), which is always on the paper.
 pub type Point { pub readonly x: Term, pub readonly y: Term, pub readonly w: Term }
@@ -98,6 +100,8 @@ pub fn Point.is_before(self, other: Point) -> Bool {
 fn Line.side(self, point: Point) -> Wide { @a * point.x + @b * point.y + @c * point.w }
 
 pub fn Line.has(self, point: Point) -> Bool { @side(point) == 0 }
+
+pub fn Line.normal_squared(self) -> Int { @a * @a + @b * @b }
 
 pub fn Line.is_square_to(self, other: Line) -> Bool { @a * other.a + @b * other.b == 0 }
 

@@ -1,95 +1,266 @@
 // Every crossing on a sheet, hashed so as to find pairs that a line folds onto each other.
 //
-// A few hundred lines have tens of thousands of crossings, and each has to be reflected in each
-// wanted line. Doing that in lowest terms is slow, so it's first done modulo a prime, where it
-// takes two multiplications. That never misses a pair, and what it finds is then confirmed exactly.
-import bitset { BitSet }
-import ./format { LineCount }
-import ./geometry { Line, Point }
-import ./leads { Offer }
-import ./sheet { Fold, LineId, Sheet, Spot, edge_count }
-
-// This is above any term, so a point's w has an inverse. It's 3 modulo 4, so a² + b² has one too.
-const prime = (1 << 31) - 1
-
-type Residue = Int where 0 <= it < prime
-
-// A point's fingerprint is x + y_weight * y, modulo the prime. The weight is arbitrary.
-const y_weight = 1_234_567_891
-const fingerprint_mask = (1 << 23) - 1
+// A large sheet has hundreds of thousands of crossings, and each has to be reflected in each wanted
+// line. So a crossing is only kept as the two lines that name it, under a print that's linear in
+// its coordinates. The print of its image then takes two multiplications.
+import parallel
+import ./atlas { AtlasId }
+import ./board { Board, Junction, id_of }
+import ./clues { Offer }
+import ./columns { Columns, Floats, block }
+import ./format { Prices }
+import ./geometry { Line }
+import ./lattice { Batch, Lattice, lanes }
+import ./prints { Table, Value }
+import ./sheet { LineId, Sheet, Spot, edge_count, max_lines }
 
 pub type Landmarks {
   // The cheapest way to name each point, with the older line first.
-  spots: Map<Point, Spot>,
-  // The same points' coordinates, modulo the prime.
-  residues: List<(Residue, Residue)>,
-  fingerprints: BitSet,
+  spots: Table,
+  // A name for each point, by the bit width of its w.
+  by_width: List<List<u32>>,
+  // If no target has a reach that leaves points out, each w is just taken to be 1.
+  needs_widths: Bool,
 }
 
-pub fn Landmarks.of(sheet: Sheet) -> Landmarks {
-  var landmarks = Landmarks { spots: Map(), residues: [], fingerprints: BitSet() }
-  for id in 0..sheet.lines.size { landmarks.notice(sheet, id) }
+// A point as (x, y, 1), with a lower bound on its w.
+pub data Dot { at: Floats, w: Int, spot: Spot }
+
+inline fn Dot.new(lines: [Line], spot: Spot) -> Dot {
+  (l, m) = (lines[spot.one], lines[spot.other])
+  scale = 1.0 / F64(l.a * m.b - l.b * m.a)
+  (x, y) = (F64(l.b * m.c - l.c * m.b) * scale, F64(l.c * m.a - l.a * m.c) * scale)
+  Dot { at: Floats { a: x, b: y, c: 1.0 }, w: 1, spot }
+}
+
+// A coordinate of a point or its image is out by less than 2^-47. The weights are arbitrary.
+const weights = Floats { a: 70_710_678_118.654, b: 57_721_566_490.153, c: 0.0 }
+
+// The weights that give the print of a point's image in a unit line.
+fn turned(mirror: Floats) -> Floats { weights.reflected(mirror) }
+
+// Reflecting a point in a line overflows if the point's w is above this.
+fn reach(mirror: Line) -> Int { geometry.max_wide / mirror.normal_squared() }
+
+inline fn code_of(spot: Spot) -> Value { spot.one + max_lines * spot.other }
+inline fn spot_of(code: Value) -> Spot { Spot { one: code % max_lines, other: code / max_lines } }
+
+// Returns the corners of a blank sheet, with room for about as many points as it will have.
+pub fn Landmarks.new(board: Board) -> Landmarks {
+  // A point where just two lines cross is in two rows, and any other is in at least three.
+  var sixths = 0
+  for row in board.atlas.crossings.rows {
+    for i in 1..row.size {
+      sixths += Int(not row[i - 1].is_repeat()) * (3 - Int(row[i].is_repeat()))
+    }
+  }
+
+  var landmarks = Landmarks {
+    spots: Table(sixths / 6 + max_lines),
+    by_width: List.filled(geometry.max_term.bit_width() + 1, []),
+    needs_widths: board.atlas.crossings.lines.any(line => reach(line) < geometry.max_term),
+  }
+
+  for id in 2..edge_count { _ = landmarks.add(board.sheet, id, [0, 1]) }
   landmarks
 }
 
-pub fn Landmarks.count(self) -> Size { @residues.size }
+// Adds and returns the points where a new line crosses these others, which have to be new too.
+pub fn Landmarks.add(edit self, sheet: Sheet, id: LineId, others: [LineId]) -> List<Dot> {
+  @spots.reserve(others.size, code => Dot(sheet.lines, spot_of(code)).at.dot(weights))
+  var dots = others.map(other => Dot(sheet.lines, Spot { one: other, other: id }))
+  for dot in dots { @spots.prefetch(dot.at.dot(weights)) }
+  if @needs_widths { find_widths(sheet.lines, id, edit dots) }
+  for dot in dots {
+    @spots.add(dot.at.dot(weights), code_of(dot.spot))
+    @by_width[dot.w.bit_width()].push(u32(code_of(dot.spot)))
+  }
 
-// Adds the points where a line crosses the lines before it.
-pub fn Landmarks.notice(edit self, sheet: Sheet, id: LineId) {
-  for other in 0..id {
-    point = geometry.crossing(sheet.lines[id], sheet.lines[other]) else continue
-    if edit @spots.get(point) is some(spot) {
-      // Edges are the cheapest lines to refer to, and after them the newest.
-      if spot.other != id and spot.other >= edge_count {
-        spot = Spot { one: if spot.one < edge_count { spot.one } else { spot.other }, other: id }
+  dots
+}
+
+fn find_widths(lines: [Line], id: LineId, edit dots: [Dot]) {
+  (l, basis) = (lines[id], Lattice.of(lines[id]))
+  var batch = Batch {}
+  for start in 0..dots.size by lanes {
+    edit part = dots[start..min(start + lanes, dots.size)]
+    for k, dot in part { batch.set(k, Floats.of(lines[dot.spot.one])) }
+    factors = basis.factors(batch)
+    for k, edit dot in part {
+      m = lines[dot.spot.one]
+      dot.w = (F64((l.a * m.b - l.b * m.a).abs()) / factors[k]).to_int()
+        else panic("a crossing has a common factor")
+    }
+  }
+}
+
+// Gives a known point a cheaper name, now that a new line passes through it. Edges are the cheapest
+// lines to refer to, and after them the newest.
+pub inline fn Landmarks.rename(edit self, sheet: Sheet, junction: Junction, id: LineId) {
+  Spot { one: best, other: next } = junction.spot()
+  if next < edge_count { return }
+  name = Spot { one: min(best, next), other: max(best, next) }
+  print = Dot(sheet.lines, name).at.dot(weights)
+  @spots.replace(print, code_of(name), code_of(Spot { one: best, other: id }))
+}
+
+// Targets to reflect points in. That's quickest if they're in the order that `by_reach` gives.
+pub type Mirrors {
+  pub readonly targets: List<AtlasId>,
+  turned: Columns,
+  // The longest reach in each block of targets or any after it.
+  reaches: List<Int>,
+}
+
+pub fn by_reach(board: Board, take targets: List<AtlasId>) -> List<AtlasId> {
+  targets.sort_by_int(at => board.line(at).normal_squared())
+  targets
+}
+
+pub fn Mirrors.new(board: Board, take targets: List<AtlasId>) -> Mirrors {
+  var all = Columns()
+  for at in targets { all.push(turned(board.atlas.units.at(at))) }
+  var reaches = List.filled(all.blocks.size, 0), least = Int.max_value()
+  for index, at in reverse targets {
+    least = min(least, board.line(at).normal_squared())
+    if index % block == 0 { reaches[index / block] = geometry.max_wide / least }
+  }
+
+  Mirrors { targets, turned: all, reaches }
+}
+
+// Two points that a target seems to fold onto each other.
+pub data Pair { target: AtlasId, from: Spot, to: Spot }
+
+// Below this many reflections, it's quicker not to wake the other cores.
+const parallel_work = 8000
+
+// Returns every pair that starts from one of these points, and a few that only seem to be pairs.
+pub fn Landmarks.pairs(self, dots: [Dot], mirrors: Mirrors) -> List<Pair> {
+  if dots.size * mirrors.targets.size < parallel_work { return @pairs_from(dots, mirrors) }
+  parallel
+    .map(dots.chunks(dots.size.ceil_div(8)).list(), part => @pairs_from(part, mirrors))
+    .flatten()
+}
+
+simd fn Landmarks.pairs_from(self, dots: [Dot], mirrors: Mirrors) -> List<Pair> {
+  var pairs = List<Pair>()
+  for dot in dots {
+    for number, part in mirrors.turned.blocks {
+      if mirrors.reaches[number] < dot.w { break }
+      columns.each_bit(@spots.sieve.matches(k => part.at(k).at_point(dot.at)), k => {
+        target = mirrors.targets.get(block * number + k) else return
+        @spots.each_match(part.at(k).at_point(dot.at), code => {
+          if code != code_of(dot.spot) {
+            pairs.push(Pair { target, from: dot.spot, to: spot_of(code) })
+          }
+        })
+      })
+    }
+  }
+
+  pairs
+}
+
+pub inline fn Pair.offer(self, prices: Prices) -> Offer {
+  Offer { fold: :point_onto_point(@from, @to), bits: prices.fold(:point_onto_point(@from, @to)) }
+}
+
+pub fn Pair.is_exact(self, board: Board) -> Bool {
+  line = board.line(@target)
+  from = board.sheet.point(@from) else panic("a landmark is a crossing")
+  to = geometry.reflect_point(from, line) else return false
+  board.sheet.lines[@to.one].has(to)
+    and board.sheet.lines[@to.other].has(to)
+    and geometry.point_onto_point(from, to) == line
+}
+
+// Returns the cheapest fold of a point onto a point that makes the target, in at most `limit` bits.
+// Of those that tie, it's the one that starts from the oldest point.
+pub fn Landmarks.best_pair(
+  self,
+  board: Board,
+  target: AtlasId,
+  prices: Prices,
+  limit: Int,
+) -> Offer? {
+  if limit < prices.least_pair(0) { return none }
+  var pairs = List<Pair>()
+  @each_anchor_list(board, target, prices, limit, anchors => {
+    @add_pairs_with(board, target, anchors, edit pairs)
+  })
+
+  pairs.retain(pair => pair.offer(prices).bits <= limit)
+  pairs.sort_by_int(pair => pair.offer(prices).bits)
+  for tied in pairs.chunks_by(pair => pair.offer(prices).bits) {
+    oldest = tied.filter(pair => pair.is_exact(board)).min_by(pair => {
+      lines = board.lines_through(pair.from)
+      (lines[1], lines[0])
+    })
+
+    if oldest is some(pair) { return pair.offer(prices) }
+  }
+
+  none
+}
+
+// Visits enough points to include one from every pair that's within the limit.
+fn Landmarks.each_anchor_list(
+  self,
+  board: Board,
+  target: AtlasId,
+  prices: Prices,
+  limit: Int,
+  visit: fn([u32]),
+) {
+  if limit >= prices.least_pair(4) {
+    for anchors in @by_width.first_items(reach(board.line(target)).bit_width() + 1) {
+      visit(anchors)
+    }
+
+    return
+  }
+
+  // One of the four lines has to be a favorite, or perhaps both of one point's.
+  (lines, favorites) = (board.sheet.lines[..], prices.favorites())
+  var anchors = List<u32>()
+  for place, one in favorites {
+    if limit < prices.least_pair(2) {
+      for other in favorites[..place] {
+        if geometry.meeting(lines[one], lines[other]) is not none {
+          anchors.push(u32(code_of(Spot { one, other })))
+        }
       }
     } else {
-      @spots[point] = Spot { one: other, other: id }
-      scale = inverse(point.w)
-      (x, y) = (times(point.x, scale), times(point.y, scale))
-      @residues.push((x, y))
-      @fingerprints.add(((x + y_weight * y) % prime) & fingerprint_mask)
+      for entry in board.atlas.crossings.rows[board.atlas_ids[one]] {
+        merit = board.merit(entry.line())
+        if merit > 0 {
+          anchors.push(u32(code_of(Spot { one, other: id_of(merit) })))
+        }
+      }
     }
   }
+
+  visit(anchors)
 }
 
-// Returns the cheapest fold of a point onto a point that makes the target. One of the two has to be
-// among the points from position `start` on.
-pub fn Landmarks.best_pair(self, target: Line, start: Size, count: LineCount) -> Offer? {
-  // Reflecting moves a point by 2(ax + by + c) / (a² + b²) times (a, b), which is linear in x and
-  // y.
-  (a, b, c) = (residue(target.a), residue(target.b), residue(target.c))
-  shift = times(residue(-2 * residue(a + y_weight * b)), inverse(residue(a * a + b * b)))
-  (per_x, per_y, offset) = (residue(1 + shift * a), residue(y_weight + shift * b), times(shift, c))
-
-  var best: Offer? = none
-  for index, (x, y) in @residues[start..] {
-    if not @fingerprints.has(((per_x * x + per_y * y + offset) % prime) & fingerprint_mask) {
-      continue
-    }
-
-    point = @spots.key_at(start + index)
-    image = geometry.reflect_point(point, target) else continue
-    other = @spots.get(image) else continue
-    fold: Fold = :point_onto_point(@spots.value_at(start + index), other)
-    if best is some(rival) and rival.bits <= Offer(fold, count).bits { continue }
-    if geometry.point_onto_point(point, image) == target { best = Offer(fold, count) }
+// Adds each pair that seems to include one of the anchors, both ways round.
+simd fn Landmarks.add_pairs_with(
+  self,
+  board: Board,
+  target: AtlasId,
+  anchors: [u32],
+  edit pairs: List<Pair>,
+) {
+  image_weights = turned(board.atlas.units.at(target))
+  for anchor in anchors {
+    point = Dot(board.sheet.lines, spot_of(anchor)).at
+    @spots.each_match(image_weights.at_point(point), image => {
+      @spots.each_match(point.dot(weights), own => {
+        if own == image { return }
+        pairs.push(Pair { target, from: spot_of(own), to: spot_of(image) })
+        pairs.push(Pair { target, from: spot_of(image), to: spot_of(own) })
+      })
+    })
   }
-
-  best
-}
-
-fn residue(number: Int) -> Residue { number.floor_mod(prime) }
-
-fn times(a: Residue, b: Residue) -> Residue { a * b % prime }
-
-// By Fermat's little theorem, this is the number to the power of prime - 2.
-fn inverse(number: Residue) -> Residue {
-  var result: Residue = 1, power = number
-  for bit in 0..31 {
-    if ((prime - 2) >> bit) & 1 == 1 { result = times(result, power) }
-    power = times(power, power)
-  }
-
-  result
 }

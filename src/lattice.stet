@@ -4,6 +4,7 @@
 // out is slow. But the triples on a line are the whole combinations of two short ones, p and q.
 // Another line m crosses it at (m·q)p - (m·p)q, whose common factor is that of m·p and m·q. Those
 // are small enough for floats to hold exactly, so Euclid's algorithm can run on vectors.
+import ./columns { Floats }
 import ./geometry { Line }
 
 pub const lanes = 32
@@ -60,6 +61,10 @@ pub data Batch {
   b: [F64; lanes] = [0.0; lanes],
   c: [F64; lanes] = [0.0; lanes],
   least: [F64; lanes] = [1.0; lanes],
+}
+
+pub inline fn Batch.set(edit self, lane: Size, line: Floats) {
+  (@a[lane], @b[lane], @c[lane]) = (line.a, line.b, line.c)
 }
 
 // Returns each crossing's common factor. One that's below its least may be returned as 0.

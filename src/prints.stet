@@ -13,8 +13,8 @@ const rounder = F64(3 << 51)
 inline fn key_of(print: F64) -> u64 { (print + rounder).bits() }
 
 // A print that could be rounded either way is stored under both keys.
-inline fn each_key(print: F64, visit: fn(u64)) {
-  (low, high) = (key_of(print - tolerance), key_of(print + tolerance))
+inline fn each_key(print: F64, margin: F64, visit: fn(u64)) {
+  (low, high) = (key_of(print - margin), key_of(print + margin))
   visit(low)
   if high != low { visit(high) }
 }
@@ -38,7 +38,7 @@ pub fn Sieve.new(capacity: Size) -> Sieve {
 inline fn Sieve.word_for(self, key: u64) -> Size { Int(scrambled(key)) & (@words.size - 1) }
 
 pub inline fn Sieve.add(edit self, print: F64) {
-  each_key(print, key => { @words[@word_for(key)] |= bits_of(key) })
+  each_key(print, tolerance, key => { @words[@word_for(key)] |= bits_of(key) })
 }
 
 pub inline fn Sieve.may_have(self, print: F64) -> Bool {
@@ -67,7 +67,7 @@ pub fn Table.new(capacity: Size) -> Table {
 }
 
 // Whether there's room for this many more prints, each of which may take two slots.
-pub fn Table.has_room(self, more: Size) -> Bool { 8 * (@size + 2 * more) <= 7 * @slots.size }
+fn Table.has_room(self, more: Size) -> Bool { 8 * (@size + 2 * more) <= 7 * @slots.size }
 
 inline fn Table.home(self, key: u64) -> Size {
   Int((key *% 0x9e37_79b9_7f4a_7c15).mul_high(u64(@slots.size)))
@@ -94,10 +94,30 @@ pub inline fn Table.add(edit self, print: F64, value: Value) {
   require @has_room(1)
 
   @sieve.add(print)
-  each_key(print, key => {
+  each_key(print, tolerance, key => {
     at = @place_of(key, slot_for(key, value))
     @size += Int(@slots[at] == 0)
     @slots[at] = slot_for(key, value)
+  })
+}
+
+// Makes room for more prints. If the table has to grow, it asks for each of its numbers' prints.
+pub fn Table.reserve(edit self, more: Size, print_of: fn(Value) -> F64) {
+  if @has_room(more) { return }
+  var larger = Table(@size + @size / 2 + 2 * more)
+  for slot in @slots {
+    value = Int(slot) % (1 << value_bits)
+    if slot != 0 { larger.add(print_of(value), value) }
+  }
+
+  self = larger
+}
+
+pub inline fn Table.replace(edit self, print: F64, value: Value, new_value: Value) {
+  // It was added under the keys that are near another estimate of this print.
+  each_key(print, 2.0 * tolerance, key => {
+    at = @place_of(key, slot_for(key, value))
+    if @slots[at] != 0 { @slots[at] = slot_for(key, new_value) }
   })
 }
 

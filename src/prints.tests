@@ -20,3 +20,17 @@ test "a full sieve stops nearly all other prints" {
   for i in 0..1000 { sieve.add(F64(i) * 7_654_321.123) }
   expect List.filled_by(10_000, i => F64(i + 1) * 1_234_567.891).count(p => sieve.may_have(p)) < 100
 }
+
+test "a table keeps its numbers as it grows, and as they're replaced" {
+  var table = Table(0)
+  for value in 0..300 {
+    table.reserve(1, each => F64(each) * 1000.01)
+    table.add(F64(value) * 1000.01, value)
+  }
+
+  for value in 0..300 {
+    print = F64(value) * 1000.01
+    table.replace(print + 0.015, value, value + 300)
+    expect table.has(print - 0.015, value + 300) and not table.has(print - 0.015, value)
+  }
+}

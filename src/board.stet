@@ -1,0 +1,76 @@
+// A sheet that's being folded, beside the atlas of the lines that it will have.
+import ./atlas { Atlas, AtlasId }
+import ./crossings { Entry, Place }
+import ./geometry { Line }
+import ./sheet { LineId, Sheet, Spot, Step, edge_count, max_lines }
+
+// Of two lines, the one with more merit is never dearer to refer to, however the sheet grows. A
+// line that hasn't been made has none.
+pub type Merit = Int where 0 <= it < max_lines + edge_count
+
+pub inline fn merit_of(id: LineId) -> Merit {
+  if id < edge_count { max_lines + edge_count - 1 - id } else { id }
+}
+
+pub inline fn id_of(merit: Merit) -> LineId {
+  if merit >= max_lines { max_lines + edge_count - 1 - merit } else { merit }
+}
+
+pub type Board {
+  pub readonly sheet: Sheet,
+  pub readonly atlas: Atlas,
+  // The atlas's number for each line on the sheet.
+  pub readonly atlas_ids: List<AtlasId>,
+  merits: [u16; max_lines],
+}
+
+// Returns a blank sheet, with an atlas of the edges and then these lines.
+pub fn Board.new(wanted: [Line]) -> Board {
+  sheet = Sheet()
+  var merits = [u16(0); max_lines]
+  for id in 0..edge_count { merits[id] = u16(merit_of(id)) }
+  Board { atlas: Atlas.of(sheet.lines + wanted), sheet, atlas_ids: [0, 1, 2, 3], merits }
+}
+
+pub inline fn Board.line(self, at: AtlasId) -> Line { @atlas.crossings.lines[at] }
+
+pub inline fn Board.merit(self, at: AtlasId) -> Merit { @merits[at] }
+
+pub fn Board.add(edit self, step: Step) -> AtlasId {
+  id = @sheet.add(step) else panic("the search only proposes steps that can be carried out")
+  at = @atlas.find_or_add(@sheet.lines[id])
+  @merits[at] = u16(merit_of(id))
+  @atlas_ids.push(at)
+  at
+}
+
+// The lines that cross another at one point, and the two best merits among them.
+pub data Junction { entries: [Entry], best: Merit, next: Merit }
+
+// The cheapest way to name the point by two of those lines.
+pub inline fn Junction.spot(self) -> Spot { Spot { one: id_of(@best), other: id_of(@next) } }
+
+// Returns the junction that starts at this position in a line's row.
+pub inline fn Board.junction(self, at: AtlasId, start: Size) -> Junction {
+  row = @atlas.crossings.rows[at][..]
+  var best = @merit(row[start].line()), next: Merit = 0, end = start + 1
+  while end < row.size and row[end].is_repeat() {
+    merit = @merit(row[end].line())
+    (best, next) = (max(best, merit), max(next, min(best, merit)))
+    end += 1
+  }
+
+  Junction { entries: row[start..end], best, next }
+}
+
+// Returns the lines on the sheet that pass through a spot, oldest first.
+pub fn Board.lines_through(self, spot: Spot) -> List<LineId> {
+  at = @atlas_ids[spot.one]
+  place = Place.across(@sheet.lines[spot.one], @sheet.lines[spot.other])
+  var ids: List<LineId> = [spot.one]
+  for entry in @junction(at, @atlas.crossings.locate(at, place).0).entries {
+    if @merit(entry.line()) > 0 { ids.push(id_of(@merit(entry.line()))) }
+  }
+
+  ids.sorted()
+}

@@ -1,0 +1,216 @@
+// Keeps the cheapest known fold for each line that's still to be made.
+//
+// Each new line is only compared with the clues that a target already has. Older lines get dearer
+// as a sheet grows, so those may not be the cheapest any more, and a target is surveyed afresh once
+// it's chosen.
+import ./atlas { AtlasId }
+import ./board { Board, Junction, id_of, merit_of }
+import ./clues { Clues, Landmark, Offer, no_fold }
+import ./format { Prices }
+import ./geometry { Line }
+import ./landmarks { Dot, Landmarks, Mirrors }
+import ./sheet { LineId, Spot, Step, edge_count, max_lines }
+
+// The lists are by the atlas's numbers, so they begin with unused items for the edges.
+pub type Prospects {
+  pub readonly board: Board,
+  // How many targets aren't on the sheet yet.
+  pub readonly remaining: Size,
+  landmarks: Landmarks,
+  prices: Prices,
+  clues: List<Clues>,
+  // Folding a target pays if it takes no more bits than this.
+  limits: List<Int>,
+  // A target's best fold takes at least this many bits. It's `no_fold` if none pays.
+  floors: List<u8>,
+  is_pending: [Bool; max_lines],
+  // The line and the role that last gave each target a whole fold, to settle ties between roles.
+  turns: [u16; max_lines] = [0; max_lines],
+  // The targets that had no whole fold when this was made, and how many have left that state since.
+  bare: Mirrors,
+  stale_count: Size = 0,
+  // The pending targets that have a whole fold.
+  covered: List<AtlasId> = [],
+}
+
+// Each target is a line that isn't an edge, and the most bits that it's worth folding it in.
+pub fn Prospects.new(targets: [(Line, Int)]) -> Prospects {
+  board = Board(targets.map(target => target.0))
+  all = List.filled_by(targets.size, index => AtlasId(edge_count + index))
+  var prospects = Prospects {
+    remaining: targets.size,
+    landmarks: Landmarks(board),
+    prices: Prices(edge_count),
+    clues: List.filled(edge_count + targets.size, Clues {}),
+    limits: List.filled(edge_count, 0) + targets.map(target => target.1),
+    floors: List.filled(edge_count + targets.size, no_fold),
+    is_pending: [false; max_lines],
+    bare: Mirrors(board, landmarks.by_reach(board, all)),
+    board,
+  }
+
+  for at in all {
+    prospects.is_pending[at] = true
+    prospects.floors[at] = 0
+    var found = clues.survey(prospects.board, at, prospects.prices)
+    prospects.add_best_pair(at, edit found, no_fold)
+    if edit found.first is some(corner) { corner.label = corner.spot.one }
+    if edit found.second is some(corner) { corner.label = corner.spot.one }
+    if found.whole is not none { prospects.covered.push(at) }
+    prospects.clues[at] = found
+  }
+
+  prospects
+}
+
+pub fn Prospects.is_wanted(self, at: AtlasId) -> Bool { @is_pending[at] }
+
+pub fn Prospects.into_board(take self) -> Board { take @board }
+
+// Returns the cheapest fold that makes a target for no more than it's worth.
+pub fn Prospects.cheapest_fold(edit self) -> Offer? {
+  loop {
+    floor = least(@floors)
+    if floor == no_fold { return none }
+    at = @floors.find(floor) else panic("the least is one of them")
+    bits = @clues[at].best(@prices)?.bits else no_fold
+    @floors[at] = u8(if bits <= @limits[at] { bits } else { no_fold })
+    if @floors[at] == floor {
+      var found = clues.survey(@board, at, @prices)
+      @add_best_pair(at, edit found, min(bits, found.best(@prices)?.bits else bits))
+      return found.best(@prices)
+    }
+  }
+}
+
+simd fn least(floors: [u8]) -> u8 {
+  var found: u8 = no_fold
+  for floor in floors { found = min(found, floor) }
+  found
+}
+
+// Looks for a fold of a point onto a point that takes at most `limit` bits.
+fn Prospects.add_best_pair(self, at: AtlasId, edit found: Clues, limit: Int) {
+  pair = @landmarks.best_pair(@board, at, @prices, min(limit, found.whole_bits(@prices) - 1))
+  if pair is some(offer) { found.whole = offer.fold }
+}
+
+pub fn Prospects.add(edit self, step: Step) {
+  id: LineId = @board.sheet.lines.size
+  at = @board.add(step)
+  @prices = Prices(id + 1)
+  if @is_pending[at] {
+    (@is_pending[at], @floors[at]) = (false, no_fold)
+    @remaining -= 1
+    if @covered.find(at) is some(index) { @covered.swap_remove(index) } else { @stale_count += 1 }
+  }
+
+  fresh = @notice_crossings(at, id)
+  @notice_squares(id)
+  @notice_links(at, id)
+  @notice_pairs(@landmarks.add(@board.sheet, id, fresh))
+}
+
+// Returns the lines that the new one crosses at new points.
+fn Prospects.notice_crossings(edit self, at: AtlasId, id: LineId) -> List<LineId> {
+  size = @board.atlas.crossings.rows[at].size
+  var fresh = List<LineId>.filled(size + 1, 0), count = 0, start = 0
+  while start < size {
+    junction = @board.junction(at, start)
+    start += junction.entries.size
+    fresh[count] = id_of(junction.best)
+    count += Int((junction.best > 0) & (junction.next == 0))
+    if junction.entries.size == 1 or junction.best == 0 { continue }
+    if junction.next > 0 { @landmarks.rename(@board.sheet, junction, id) }
+
+    // A point's label is the oldest line through it, which never changes.
+    var label = id
+    for entry in junction.entries {
+      merit = @board.merit(entry.line())
+      label = min(label, if merit > 0 { id_of(merit) } else { id })
+    }
+
+    landmark = Landmark { label, spot: Spot { one: id_of(junction.best), other: id } }
+    for entry in junction.entries {
+      target = entry.line()
+      if @is_pending[target] and @clues[target].add_landmark(landmark, spot => @prices.spot(spot)) {
+        bits = @clues[target].best(@prices)?.bits else no_fold
+        @floors[target] = u8(bits)
+      }
+    }
+  }
+
+  fresh.truncate(count)
+  fresh
+}
+
+fn Prospects.notice_squares(edit self, id: LineId) {
+  line = @board.sheet.lines[id]
+  @board.atlas.each_square_to(line, target => {
+    if @is_pending[target]
+        and merit_of(id) > @clues[target].square
+        and @board.line(target).lays(line, line) {
+      @clues[target].square = merit_of(id)
+      @floors[target] = u8(@clues[target].best(@prices)?.bits else no_fold)
+    }
+  })
+}
+
+fn Prospects.notice_links(edit self, at: AtlasId, id: LineId) {
+  for link in @board.atlas.links[at] {
+    link.each_way_from(at, way => {
+      merit = @board.merit(way.other)
+      if not (@is_pending[way.target] & (merit > 0)) { return }
+      edit found = @clues[way.target]
+      bits = @prices.two_lines(id, id_of(merit))
+      turn = u16(8 * id + Int(way.role))
+      if bits >= found.whole_bits(@prices) + Int(turn < @turns[way.target]) { return }
+      @turns[way.target] = turn
+      if found.whole is none {
+        @covered.push(way.target)
+        @stale_count += 1
+      }
+
+      found.whole = clues.fold_for(way.role, id, id_of(merit))
+      @floors[way.target] = min(@floors[way.target], u8(bits))
+    })
+  }
+}
+
+fn Prospects.notice_pairs(edit self, dots: [Dot]) {
+  if dots.is_empty() { return }
+  if 16 * @stale_count > @bare.targets.size {
+    @bare =
+      Mirrors(@board, @bare.targets.filter(at => @is_pending[at] and @clues[at].whole is none))
+    @stale_count = 0
+  }
+
+  // A whole fold is usually so cheap that only a pair on four favorite lines could beat it.
+  cheap_dots = dots.filter(dot => @prices.is_favorite(dot.spot.one))
+  (low, high) = (@prices.least_pair(0), @prices.least_pair(1))
+  var dear = List<AtlasId>(), middling = List<AtlasId>()
+  for at in @covered {
+    bits = @clues[at].whole_bits(@prices)
+    if bits > high { dear.push(at) } else if bits > low { middling.push(at) }
+  }
+
+  var pairs = @landmarks.pairs(dots, @bare)
+  pairs.append(@landmarks.pairs(dots, Mirrors(@board, dear)))
+  pairs.append(@landmarks.pairs(cheap_dots, Mirrors(@board, middling)))
+  pairs.sort_by_int(pair => pair.offer(@prices).bits * max_lines + pair.from.one)
+  for pair in pairs {
+    offer = pair.offer(@prices)
+    edit found = @clues[pair.target]
+    if @is_pending[pair.target]
+        and offer.bits < found.whole_bits(@prices)
+        and pair.is_exact(@board) {
+      if found.whole is none {
+        @covered.push(pair.target)
+        @stale_count += 1
+      }
+
+      found.whole = offer.fold
+      @floors[pair.target] = min(@floors[pair.target], u8(offer.bits))
+    }
+  }
+}
