@@ -36,6 +36,12 @@ pub inline fn Board.line(self, at: AtlasId) -> Line { @atlas.crossings.lines[at]
 
 pub inline fn Board.merit(self, at: AtlasId) -> Merit { @merits[at] }
 
+// A quick test that rules out most pairs that don't cross. It allows for lines that aren't made.
+pub inline fn Board.may_cross(self, one: LineId, other: LineId) -> Bool {
+  max(one, other) >= @atlas_ids.size
+    or @atlas.crossings.may_cross(@atlas_ids[one], @atlas_ids[other])
+}
+
 pub fn Board.add(edit self, step: Step) -> AtlasId {
   id = @sheet.add(step) else panic("the search only proposes steps that can be carried out")
   at = @atlas.find_or_add(@sheet.lines[id])

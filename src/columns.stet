@@ -1,6 +1,6 @@
 // A list of triples of floats, laid out for vector loops.
 import masks { Lane16 }
-import ./geometry { Line }
+import ./geometry { Line, Point }
 
 // Loops take this many triples at a time.
 pub const block = 16
@@ -16,6 +16,16 @@ pub inline fn Floats.dot(self, other: Floats) -> F64 { @a * other.a + @b * other
 // The same, for a point (x, y, 1).
 pub inline fn Floats.at_point(self, point: Floats) -> F64 {
   @a.mul_add(point.a, @b.mul_add(point.b, @c))
+}
+
+pub inline fn Floats.point(point: Point) -> Floats {
+  Floats { a: F64(point.x) / F64(point.w), b: F64(point.y) / F64(point.w), c: 1.0 }
+}
+
+// The lines mustn't be parallel. Each coordinate is right to a few units in its last place.
+pub inline fn Floats.crossing(l: Line, m: Line) -> Floats {
+  scale = 1.0 / F64(l.a * m.b - l.b * m.a)
+  Floats { a: F64(l.b * m.c - l.c * m.b) * scale, b: F64(l.c * m.a - l.a * m.c) * scale, c: 1.0 }
 }
 
 // A line whose normal has a length of 1.
@@ -40,6 +50,16 @@ pub data Block {
 }
 
 pub inline fn Block.at(self, k: Lane16) -> Floats { Floats { a: @a[k], b: @b[k], c: @c[k] } }
+
+pub inline fn Block.map(self, change: fn(Floats) -> Floats) -> Block {
+  var changed = Block {}
+  for k in 0..block {
+    Floats { a, b, c } = change(@at(k))
+    (changed.a[k], changed.b[k], changed.c[k]) = (a, b, c)
+  }
+
+  changed
+}
 
 pub inline fn each_bit(mask: u16, visit: fn(Lane16)) {
   var rest = mask

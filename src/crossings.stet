@@ -25,6 +25,8 @@ pub type Crossings {
   pub readonly lines: List<Line>,
   pub readonly rows: List<List<Entry>>,
   floats: Columns,
+  // What `test_band` returned for each band. These leave out any lines that were added later.
+  bands: List<List<u16>> = [],
 }
 
 // Each job works on this many lines, which is a u16's worth of bits.
@@ -40,9 +42,9 @@ pub fn Crossings.of(take lines: List<Line>) -> Crossings {
 
   // Each pair is tested once, by its later line's band. The largest bands go first.
   count = all.lines.size.ceil_div(band)
-  var bands = parallel.filled_by(count, later => all.test_band(count - 1 - later))
-  bands.reverse()
-  for rows in take parallel.filled_by(count, number => all.rows_of_band(bands, number)) {
+  all.bands = parallel.filled_by(count, later => all.test_band(count - 1 - later))
+  all.bands.reverse()
+  for rows in take parallel.filled_by(count, number => all.rows_of_band(number)) {
     all.rows.append(rows)
   }
 
@@ -61,17 +63,17 @@ fn Crossings.test_band(self, number: Size) -> List<u16> {
   crossed
 }
 
-fn Crossings.rows_of_band(self, bands: [List<u16>], number: Size) -> List<List<Entry>> {
+fn Crossings.rows_of_band(self, number: Size) -> List<List<Entry>> {
   var rows = List<List<Entry>>(), others = [u16(0); max_lines]
-  for id in band * number..bands[number].size {
+  for id in band * number..@bands[number].size {
     var count = 0
-    for other, crossed in bands[number][..id] {
+    for other, crossed in @bands[number][..id] {
       others[count] = u16(other)
       count += Int((crossed >> (id % band)) & 1)
     }
 
-    for later in number..bands.size {
-      var crossed = bands[later][id]
+    for later in number..@bands.size {
+      var crossed = @bands[later][id]
       while crossed != 0 {
         others[count] = u16(band * later + crossed.trailing_zeros())
         count += 1
@@ -200,6 +202,13 @@ inline fn Crossings.sort_exactly(self, line: Line, edit run: [Entry]) {
     is_repeat = is_one_point or @place(line, run[i]).compare(@place(line, run[i - 1])) == 0
     run[i] = Entry(run[i].line(), is_repeat)
   }
+}
+
+// This is exact, except that it's always true for a line that was added by itself.
+pub inline fn Crossings.may_cross(self, one: LineId, other: LineId) -> Bool {
+  later = max(one, other)
+  crossed = @bands.get(later / band) else return true
+  later >= crossed.size or (crossed[min(one, other)] >> (later % band)) & 1 == 1
 }
 
 // Returns the first position in a line's row that isn't before a place, and whether it's there.

@@ -27,10 +27,7 @@ pub type Landmarks {
 pub data Dot { at: Floats, w: Int, spot: Spot }
 
 inline fn Dot.new(lines: [Line], spot: Spot) -> Dot {
-  (l, m) = (lines[spot.one], lines[spot.other])
-  scale = 1.0 / F64(l.a * m.b - l.b * m.a)
-  (x, y) = (F64(l.b * m.c - l.c * m.b) * scale, F64(l.c * m.a - l.a * m.c) * scale)
-  Dot { at: Floats { a: x, b: y, c: 1.0 }, w: 1, spot }
+  Dot { at: Floats.crossing(lines[spot.one], lines[spot.other]), w: 1, spot }
 }
 
 // A coordinate of a point or its image is out by less than 2^-47. The weights are arbitrary.

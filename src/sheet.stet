@@ -61,30 +61,35 @@ pub fn Sheet.find(self, line: Line) -> LineId? { @ids.get(line) }
 
 pub fn Sheet.room(self) -> Int { max_lines - @lines.size }
 
-pub fn Sheet.point(self, spot: Spot) -> Point? {
-  geometry.crossing(try @lines.get(spot.one), try @lines.get(spot.other))
+pub fn Sheet.point(self, spot: Spot) -> Point? { point_at(@lines, spot) }
+
+fn point_at(lines: [Line], spot: Spot) -> Point? {
+  geometry.crossing(try lines.get(spot.one), try lines.get(spot.other))
 }
 
-// Returns the line that a step would make, or none if it can't be carried out on this sheet.
-pub fn Sheet.line_from(self, step: Step) -> Line? {
-  claim if result is not none { uses_only(step, @lines.size) }
+pub fn Sheet.line_from(self, step: Step) -> Line? { line_among(@lines, step) }
+
+// Returns the line that a step would make, or none if it can't be carried out with these lines.
+pub fn line_among(lines: [Line], step: Step) -> Line? {
+  claim if result is not none { uses_only(step, lines.size) }
 
   match step {
     :measure(crease) => line_along(crease)
-    :fold(:through(p, q)) => geometry.through(try @point(p), try @point(q))
-    :fold(:point_onto_point(p, q)) => geometry.point_onto_point(try @point(p), try @point(q))
+    :fold(:through(p, q)) => geometry.through(try point_at(lines, p), try point_at(lines, q))
+    :fold(:point_onto_point(p, q)) =>
+      geometry.point_onto_point(try point_at(lines, p), try point_at(lines, q))
     :fold(:perpendicular(l, p)) => {
-      base = try @lines.get(l)
-      fold = try geometry.perpendicular(base, try @point(p))
+      base = try lines.get(l)
+      fold = try geometry.perpendicular(base, try point_at(lines, p))
       if fold.lays(base, base) { fold } else { none }
     }
     :fold(:line_onto_line(l, m, is_second)) => {
-      (moved, target) = (try @lines.get(l), try @lines.get(m))
+      (moved, target) = (try lines.get(l), try lines.get(m))
       fold = try geometry.line_onto_line(moved, target, is_second)
       if fold.lays(moved, target) { fold } else { none }
     }
     :fold(:reflect(l, m)) => {
-      (traced, mirror) = (try @lines.get(l), try @lines.get(m))
+      (traced, mirror) = (try lines.get(l), try lines.get(m))
       image = try geometry.reflect(traced, mirror)
       if mirror.lays(traced, image) { image } else { none }
     }

@@ -1,0 +1,26 @@
+import random
+import ./fixtures { board_of }
+import ./plain/helpers as plain
+import ./samples
+
+test "the cheapest candidates are the plain search's, in the same order" (seed: u16) {
+  var rng = random.new(seed)
+  board = board_of(samples.random_sheet(edit rng, rng.below(80)), [])
+  (size, count) = (rng.below(1500), each(1, 20, 10_000))
+  expected = plain.Pool.of(board.sheet, size).candidates(board.sheet).first_items(count)
+  expect Pool.of(board, board.sheet.lines, size)
+      .cheapest(count, any_bits, [])
+      .map(each => plain.Candidate { line: each.line, fold: each.fold, bits: each.bits })
+    == expected
+}
+
+test "a net catches every fold through a point" (seed: u16) {
+  var rng = random.new(seed)
+  board = board_of(samples.random_sheet(edit rng, rng.below(80)), [])
+  all = plain.Pool.of(board.sheet, 1000).candidates(board.sheet)
+  (point, _) = all[rng.below(all.size)].line.ends() else panic("a fold crosses the paper")
+  pool = Pool.of(board, board.sheet.lines, 1000)
+  caught = pool.candidates(pool.sift(Net { points: [Floats.point(point)] }, any_bits))
+  expect pool.in_order(caught.filter(each => each.line.has(point))).map(each => each.fold)
+    == all.filter(each => each.line.has(point)).map(each => each.fold)
+}
