@@ -36,6 +36,15 @@ pub inline fn Board.line(self, at: AtlasId) -> Line { @atlas.crossings.lines[at]
 
 pub inline fn Board.merit(self, at: AtlasId) -> Merit { @merits[at] }
 
+// Guests are numbered on from the atlas's lines, and are tried as the sheet's next lines.
+pub fn Board.merit_with_guests(self, at: AtlasId) -> Merit {
+  if at < @atlas.units.size {
+    @merit(at)
+  } else {
+    merit_of(@sheet.lines.size + at - @atlas.units.size)
+  }
+}
+
 // A quick test that rules out most pairs that don't cross. It allows for lines that aren't made.
 pub inline fn Board.may_cross(self, one: LineId, other: LineId) -> Bool {
   max(one, other) >= @atlas_ids.size

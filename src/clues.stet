@@ -4,8 +4,10 @@
 // backward, from what the atlas says about the line. Folds of a point onto a point are found in
 // landmarks.stet.
 import ./atlas { AtlasId, Guest, Link, Role }
-import ./board { Board, Merit, id_of, merit_of }
+import ./board { Board, Junction, Merit, id_of, merit_of }
+import ./crossings { Place }
 import ./format { Prices }
+import ./geometry { Line }
 import ./sheet { Fold, LineId, Spot }
 
 // A fold, and the bits that it takes in the file.
@@ -80,39 +82,114 @@ pub inline fn fold_for(role: Role, line: LineId, other: LineId) -> Fold {
   }
 }
 
-// Gathers all that the sheet offers for a line. Ties go to the lines with more merit.
-pub fn survey(board: Board, target: AtlasId, prices: Prices) -> Clues {
-  var clues = Clues {}, start = 0
+// Gathers all that the sheet, with any guest added, offers for a line. Ties go to the lines with
+// more merit.
+pub fn survey(board: Board, target: AtlasId, prices: Prices, guest: Guest? = none) -> Clues {
+  var clues = Clues {}, start = 0, to_beat = Int.max_value()
   while start < board.atlas.crossings.rows[target].size {
     junction = board.junction(target, start)
-    if junction.next > 0 {
-      landmark = Landmark { label: start, spot: junction.spot() }
-      _ = clues.add_landmark(landmark, spot => ranking(prices.spot(spot), merit_of(spot.other)))
-    }
-
+    clues.add_junction(start, junction, prices)
     start += junction.entries.size
   }
 
   line = board.line(target)
-  board.atlas.each_square_to(line, at => {
-    if board.merit(at) > clues.square and line.lays(board.line(at), board.line(at)) {
-      clues.square = board.merit(at)
-    }
-  })
-
-  var to_beat = Int.max_value()
+  board.atlas.each_square_to(line, at => clues.add_square(line, board.line(at), board.merit(at)))
   for link in board.atlas.links[target] {
     link.each_way_to(target, way => {
-      (merit, other) = (board.merit(way.line), board.merit(way.other))
-      if min(merit, other) == 0 { return }
-      cost = 8 * ranking(prices.two_lines(id_of(merit), id_of(other)), merit) + Int(way.role)
-      if cost < to_beat {
-        (to_beat, clues.whole) = (cost, fold_for(way.role, id_of(merit), id_of(other)))
-      }
+      clues.add_way(edit to_beat, way.role, board.merit(way.line), board.merit(way.other), prices)
     })
   }
+
+  one = guest else return clues
+  merit = board.merit_with_guests(one.id)
+  if junction_across(board, target, one.line) is some((label, known)) {
+    (best, next) = (max(known.best, merit), max(known.next, min(known.best, merit)))
+    clues.add_junction(label, Junction { ..known, best, next }, prices)
+  }
+
+  if line.is_square_to(one.line) { clues.add_square(line, one.line, merit) }
+  board.atlas.each_link_with(target, one, link => link.each_way_to(target, way => {
+    (own, other) = (board.merit_with_guests(way.line), board.merit_with_guests(way.other))
+    clues.add_way(edit to_beat, way.role, own, other, prices)
+  }))
 
   clues
 }
 
 inline fn ranking(bits: Int, merit: Merit) -> Int { 2 * sheet.max_lines * bits - merit }
+
+inline fn Clues.add_junction(edit self, label: Int, junction: Junction, prices: Prices) {
+  if junction.next == 0 { return }
+  landmark = Landmark { label, spot: junction.spot() }
+  _ = @add_landmark(landmark, spot => ranking(prices.spot(spot), merit_of(spot.other)))
+}
+
+// The line has to be at right angles to the target.
+pub inline fn Clues.add_square(edit self, target: Line, line: Line, merit: Merit) {
+  if merit > @square and target.lays(line, line) { @square = merit }
+}
+
+inline fn Clues.add_way(
+  edit self,
+  edit to_beat: Int,
+  role: Role,
+  line: Merit,
+  other: Merit,
+  prices: Prices,
+) {
+  if min(line, other) == 0 { return }
+  cost = 8 * ranking(prices.two_lines(id_of(line), id_of(other)), line) + Int(role)
+  if cost < to_beat {
+    (to_beat, @whole) = (cost, fold_for(role, id_of(line), id_of(other)))
+  }
+}
+
+// Returns the junction where a line crosses the target, with its label, if the atlas has one there.
+fn junction_across(board: Board, target: AtlasId, line: Line) -> (Size, Junction)? {
+  if geometry.meeting(board.line(target), line) is none { return none }
+  (start, is_known) = board.atlas.crossings.locate(target, Place.across(board.line(target), line))
+  if is_known { (start, board.junction(target, start)) } else { none }
+}
+
+// Returns what a survey's clues would become if a helper were added after the survey's guest.
+pub fn Clues.with_helper(
+  take self,
+  board: Board,
+  target: AtlasId,
+  prices: Prices,
+  guest: Guest?,
+  helper: Guest,
+) -> Clues {
+  (line, merit) = (board.line(target), board.merit_with_guests(helper.id))
+  known = junction_across(board, target, helper.line)
+  var across = known.map(each => each.1.best) else 0
+  if guest is some(one) and geometry.cross_together(line, helper.line, one.line) {
+    across = max(across, board.merit_with_guests(one.id))
+  }
+
+  if across > 0 {
+    spot = Spot { one: id_of(across), other: id_of(merit) }
+    _ = @add_landmark(
+      Landmark { label: known.map(each => each.0) else -1, spot },
+      each => prices.spot(each),
+    )
+  }
+
+  if line.is_square_to(helper.line) { @add_square(line, helper.line, merit) }
+
+  // A new fold has to take fewer bits than the one so far, whatever its merit.
+  var to_beat = 8 * ranking(@whole_bits(prices) - 1, 0), links = List<Link>()
+  board.atlas.each_link_with(target, helper, link => links.push(link))
+  if guest is some(one) {
+    board.atlas.each_link_with_both(target, one, helper, link => links.push(link))
+  }
+
+  for link in links {
+    link.each_way_to(target, way => {
+      if way.line != helper.id { return }
+      @add_way(edit to_beat, way.role, merit, board.merit_with_guests(way.other), prices)
+    })
+  }
+
+  self
+}

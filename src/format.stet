@@ -239,6 +239,9 @@ pub inline fn Prices.fold(self, fold: Fold) -> Int {
   }
 }
 
+// No fold takes less than this.
+pub inline fn Prices.least(self) -> Int { @two_lines(0, 0) }
+
 // No fold of a point onto a point takes less than this, if `others` of its lines aren't favorites.
 pub fn Prices.least_pair(self, others: Int) -> Int {
   require 0 <= others <= 4

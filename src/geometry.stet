@@ -128,6 +128,12 @@ pub inline fn crosses(l: Line, m: Line) -> Bool {
   meeting(l, m) is some(point) and (point.w <= max_term or crossing(l, m) is not none)
 }
 
+// Whether two lines have a crossing, and the third passes through it.
+pub fn cross_together(l: Line, m: Line, third: Line) -> Bool {
+  Meeting { x, y, w } = meeting(l, m) else return false
+  i128(x) * third.a + i128(y) * third.b + i128(w) * third.c == 0 and crosses(l, m)
+}
+
 pub fn through(p: Point, q: Point) -> Line? {
   claim if result is some(l) { is_on(p, l) and is_on(q, l) }
 
@@ -205,6 +211,9 @@ pub fn reflect_point(point: Point, mirror: Line) -> Point? {
     try narrow(scale * point.w),
   )
 }
+
+// Reflecting a point in this line overflows if the point's w is above this.
+pub fn Line.reach(self) -> Int { max_wide / @normal_squared() }
 
 fn mix(l: Line, l_weight: Wide, m: Line, m_weight: Wide) -> Line? {
   line_of(

@@ -4,10 +4,16 @@
 // folds among the lines that are cheapest to refer to, and takes in as many lines as its effort
 // allows. A unit of effort is about one trial of one helper against one wanted line.
 import parallel
-import ./format
+import ./atlas { AtlasId, Guest }
+import ./board { Board }
+import ./clues { Clues, Offer, consider }
+import ./columns { Floats }
+import ./format { Prices }
 import ./geometry { Line, Point }
-import ./leads { Leads, Offer, consider }
-import ./sheet { Fold, LineId, Sheet, Spot }
+import ./net { Net, Ruler, Tripwire, nearly_zero }
+import ./pool { Candidate, Pool, any_bits }
+import ./prints { Sieve }
+import ./sheet { Fold, LineId, Spot }
 
 // The most helpers that may be folded for the sake of one line.
 pub type Depth = Int where 0 <= it <= 2, "has to be 0, 1 or 2"
@@ -15,149 +21,211 @@ pub type Depth = Int where 0 <= it <= 2, "has to be 0, 1 or 2"
 // Helpers and then a wanted line, and the bits that they take in all.
 pub data Route { folds: List<Fold>, bits: Int }
 
-// A line that one fold would add to the sheet. Its bits include the one that says it has no marks.
-pub data Candidate { line: Line, fold: Fold, bits: Int }
-
-// Working out a candidate takes as long as this many trials.
+// Working out a candidate counts as this many trials.
 const effort_per_candidate = 4
 
 // What the search for a second helper gets, for each choice of the first.
 const nested_effort = 20_000
 
-// Returns the cheapest route that's found to any of the goals, if it takes at most `limit` bits.
-pub fn best_route(sheet: Sheet, goals: [Line], depth: Depth, limit: Int, effort: Int) -> Route? {
-  require 1 <= depth <= sheet.room() - 1
+// The lines that a search aims at, and what it takes to recognize a helper for them. The next
+// search usually has most of the same goals, so this is kept from one to the next.
+pub type Goals {
+  ids: List<AtlasId> = [],
+  rulers: Map<AtlasId, Ruler> = Map(),
+  // Every line that would make one of the rulers' goals with a line of the atlas.
+  partners: Sieve = Sieve(0),
+  atlas_size: Size = 0,
+}
 
-  if effort < sheet.lines.size * goals.size { return none }
-  pool = Pool.of(sheet, effort / depth / (goals.size + effort_per_candidate))
-  helpers =
-    pool.candidates(sheet).filter(helper => helper.bits < limit and not goals.has(helper.line))
-  var best = cheapest(parallel.map(goals, goal => route_to(sheet, goal, pool, helpers)), limit)
+// After this many goals, the old ones are cleared out.
+const goals_kept = 32
+
+pub fn Goals.new() -> Goals { Goals {} }
+
+pub fn Goals.aim_at(edit self, board: Board, ids: [AtlasId]) {
+  size = board.atlas.units.size
+  if size != @atlas_size or @rulers.size >= goals_kept {
+    self = Goals { partners: Sieve(2 * goals_kept * size), atlas_size: size }
+  }
+
+  @ids = ids
+  for at in ids.filter(at => not @rulers.has(at)) {
+    @rulers[at] = Ruler(board.atlas, at)
+    net.add_all_partners(edit @partners, board.atlas, at)
+  }
+}
+
+// Returns the cheapest route that's found to any of the goals, if it takes at most `limit` bits.
+pub fn best_route(board: Board, goals: Goals, depth: Depth, limit: Int, effort: Int) -> Route? {
+  require 1 <= depth <= board.sheet.room() - 1
+
+  folds = try pool_for(board, board.sheet.lines, goals, effort, depth)
+  best = short_route(board, goals, folds, none, limit)
   if depth == 1 { return best }
 
   to_beat = if best is some(route) { route.bits - 1 } else { limit }
-  firsts = helpers.first_items(effort / depth / nested_effort)
-  longer = parallel.map(firsts, first => route_after(sheet, first, goals, depth - 1, to_beat))
-  cheapest(longer, to_beat) else best
+  firsts = folds.cheapest(
+    effort / depth / nested_effort,
+    to_beat - folds.prices.least(),
+    goals.ids.map(at => board.line(at)),
+  )
+
+  longer = parallel.map(firsts, first => route_after(board, first, goals, to_beat))
+  longer.filter_map(route => route).min_by(route => route.bits) else best
 }
 
-fn cheapest(routes: [Route?], limit: Int) -> Route? {
-  routes.filter_map(route => route).filter(route => route.bits <= limit).min_by(route => route.bits)
+fn pool_for(board: Board, lines: [Line], goals: Goals, effort: Int, depth: Depth) -> Pool? {
+  from board, lines
+
+  if effort < lines.size * goals.ids.size { return none }
+  Pool.of(board, lines, effort / depth / (goals.ids.size + effort_per_candidate))
 }
 
-fn route_after(
-  take sheet: Sheet,
-  first: Candidate,
-  goals: [Line],
-  depth: Depth,
-  limit: Int,
-) -> Route? {
-  _ = sheet.add(:fold(first.fold)) else panic("a candidate can be folded")
-  rest = try best_route(sheet, goals, depth, limit - first.bits, nested_effort)
+fn route_after(board: Board, first: Candidate, goals: Goals, limit: Int) -> Route? {
+  lines = board.sheet.lines + [first.line]
+  folds = try pool_for(board, lines, goals, nested_effort, 1)
+  guest = Guest(board.atlas.units.size, first.line)
+  rest = try short_route(board, goals, folds, guest, limit - first.bits)
   Route { folds: [first.fold] + rest.folds, bits: first.bits + rest.bits }
 }
 
-// Returns the cheapest route to a goal that needs at most one of the helpers, which are sorted by
-// their bits. A route with none is tried first, so a helper is never folded and then not used.
-fn route_to(sheet: Sheet, goal: Line, pool: Pool, helpers: [Candidate]) -> Route? {
-  id: LineId = sheet.lines.size
-  leads = Leads.survey(sheet, goal)
-  landings = pool.landings(sheet, goal)
-  var best = leads.best(id).map(offer => Route { folds: [offer.fold], bits: offer.bits })
-  for helper in helpers {
-    if best is some(route) and route.bits <= helper.bits { break }
-    var offer = leads.best_with(sheet, helper.line)
-    for landing in landings {
-      if helper.line.has(landing.point) {
-        consider(
-          edit offer,
-          :point_onto_point(landing.source, Spot { one: landing.line, other: id }),
-          id + 1,
-        )
+// A route, whose helper is none if it needs none. Of two with the same bits, the one to the earlier
+// goal wins, and then the one with the cheaper helper.
+data Attempt { rank: (Int, Size, Int), helper: Candidate?, last: Fold }
+
+// Returns the cheapest route that needs at most one helper from the pool, after any guest.
+fn short_route(board: Board, goals: Goals, folds: Pool, guest: Guest?, limit: Int) -> Route? {
+  surveys = goals.ids.map(at => clues.survey(board, at, folds.prices, guest))
+  var tied = List<Attempt>(), to_match = min(limit, 2 * any_bits)
+  for index, found in surveys {
+    offer = found.best(folds.prices) else continue
+    keep(edit tied, edit to_match, Attempt {
+      rank: (offer.bits, index, 0),
+      helper: none,
+      last: offer.fold,
+    })
+  }
+
+  // A helper takes a bit more than its fold, and has to leave enough for the fold after it.
+  after = Prices(folds.prices.count + 1)
+  overhead = 1 + after.least()
+  if to_match - overhead >= folds.prices.least() {
+    spare = to_match - 1 - folds.prices.least()
+    all_landings = goals.ids.map(at => landings(board, folds, at, spare))
+    var seen = Set<Line>()
+    for caught in folds.sift(
+      net_for(board, goals, surveys, all_landings, guest),
+      to_match - overhead,
+    ) {
+      if caught.bits + overhead > to_match { break }
+      helper = folds.candidate(caught) else continue
+      if not seen.add(helper.line) or goals.ids.any(at => board.line(at) == helper.line) {
+        continue
+      }
+
+      tried = Guest(board.atlas.units.size + Int(guest is not none), helper.line)
+      for index, at in goals.ids {
+        var offer = surveys[index].with_helper(board, at, after, guest, tried).best(after)
+        for landing in all_landings[index] {
+          if not helper.line.has(landing.point) { continue }
+          spot = Spot { one: landing.line, other: folds.prices.count }
+          consider(edit offer, :point_onto_point(landing.source, spot), after)
+        }
+
+        Offer { fold: last, bits } = offer else continue
+        keep(edit tied, edit to_match, Attempt {
+          rank: (helper.bits + bits, index, helper.bits),
+          helper,
+          last,
+        })
       }
     }
-
-    last = offer else continue
-    bits = helper.bits + last.bits
-    if not (best is some(route) and route.bits <= bits) {
-      best = Route { folds: [helper.fold, last.fold], bits }
-    }
   }
 
-  best
+  helper = folds.in_order(tied.filter_map(each => each.helper)).first()
+  best = try tied.first_where(each => each.helper == helper)
+  Route {
+    folds: if helper is some(one) { [one.fold, best.last] } else { [best.last] },
+    bits: to_match,
+  }
 }
 
-// The lines that are cheapest to refer to, and the points where they cross.
-pub type Pool { lines: List<LineId>, points: Map<Point, Spot> }
-
-// Takes in lines until there are about `size` folds among them.
-pub fn Pool.of(sheet: Sheet, size: Int) -> Pool {
-  var pool = Pool { lines: [], points: Map() }
-  for place in 0..sheet.lines.size {
-    id = format.rank(place, sheet.lines.size)
-    for other in pool.lines {
-      spot = Spot { one: other, other: id }
-      if sheet.point(spot) is some(point) { _ = pool.points.get_or_insert(point, spot) }
-    }
-
-    pool.lines.push(id)
-    (lines, points) = (pool.lines.size, pool.points.size)
-    if 2 * lines * lines + lines * points + points * points >= size { break }
+// Keeps the attempts that tie for the best rank, and their bits.
+fn keep(edit tied: List<Attempt>, edit to_match: Int, attempt: Attempt) {
+  if attempt.rank.0 > to_match { return }
+  if tied.first()?.rank is some(rank) {
+    if rank < attempt.rank { return }
+    if attempt.rank < rank { tied.clear() }
   }
 
-  pool
+  tied.push(attempt)
+  to_match = attempt.rank.0
 }
 
-// Returns each new line that one fold makes from the pool, cheapest first.
-pub fn Pool.candidates(self, sheet: Sheet) -> List<Candidate> {
-  var by_line = Map<Line, Offer?>()
-  @each_fold(fold => {
-    line = sheet.line_from(:fold(fold)) else return
-    if sheet.find(line) is none {
-      consider(edit by_line.get_or_insert(line, none), fold, sheet.lines.size)
-    }
-  })
+// Catches every helper that could add to what's known about a goal.
+fn net_for(
+  board: Board,
+  goals: Goals,
+  surveys: [Clues],
+  all_landings: [List<Landing>],
+  guest: Guest?,
+) -> Net {
+  from goals
 
-  var candidates = by_line.filter_map((line, best) => best.map(offer => Candidate {
-    line,
-    fold: offer.fold,
-    bits: offer.bits + 1,
-  }))
+  var result = Net { lines: goals.partners, more_lines: guest.map(_ => Sieve(64 * goals.ids.size)) }
+  for index, at in goals.ids {
+    has_landmark = surveys[index].first is not none
+    is_stop_enough = has_landmark or surveys[index].square > 0
+    result.crossings.push(Tripwire {
+      ruler: goals.rulers[at],
+      is_stop_enough,
+      is_square_enough: has_landmark,
+    })
 
-  candidates.sort_by_int(candidate => candidate.bits)
-  candidates
-}
-
-fn Pool.each_fold(self, visit: fn(Fold)) {
-  spots = @points.values()
-  for l in @lines {
-    for m in @lines {
-      visit(:reflect(l, m))
-      if l < m {
-        visit(:line_onto_line(l, m, false))
-        visit(:line_onto_line(l, m, true))
-      }
-    }
-
-    for p in spots { visit(:perpendicular(l, p)) }
-  }
-
-  for index, p in spots {
-    for q in spots[..index] {
-      visit(:through(q, p))
-      visit(:point_onto_point(q, p))
+    result.points.extend(all_landings[index].map(landing => Floats.point(landing.point)))
+    one = guest else continue
+    edit more = result.more_lines else continue
+    for print in net.partner_prints(board.atlas, at, one) { more.add(print) }
+    if geometry.crosses(board.line(at), one.line) {
+      result.points.push(Floats.crossing(board.line(at), one.line))
     }
   }
+
+  result
 }
 
 // Folding the goal would put the source at this point of this line. If a helper crossed the line
 // there, the goal could be folded by putting one point onto the other.
 data Landing { source: Spot, point: Point, line: LineId }
 
-fn Pool.landings(self, sheet: Sheet, goal: Line) -> List<Landing> {
-  @points.filter_map((from, source) => {
-    point = try geometry.reflect_point(from, goal)
-    if geometry.point_onto_point(from, point) != goal { return none }
-    Landing { source, point, line: try sheet.lines.find_where(line => line.has(point)) }
-  })
+// Leaves out some that would make a fold of more than `limit` bits.
+simd fn landings(board: Board, folds: Pool, at: AtlasId, limit: Int) -> List<Landing> {
+  (goal, unit, units) = (board.line(at), board.atlas.units.at(at), board.atlas.units)
+  var found = List<Landing>()
+  for from, source in folds.spots {
+    if from.w > goal.reach() or folds.prices.least() + folds.prices.spot(source) > limit {
+      continue
+    }
+
+    image = Floats.point(from).plus(-2.0 * unit.dot(Floats.point(from)), Floats { ..unit, c: 0.0 })
+    if max((image.a - 0.5).abs(), (image.b - 0.5).abs()) > 0.5 + nearly_zero { continue }
+    newest = Floats.unit(folds.all_lines[folds.all_lines.size - 1])
+    var is_near_line = newest.at_point(image).abs() < nearly_zero
+    units.each_where(
+      units.size,
+      line => line.at_point(image).abs() < nearly_zero,
+      other => {
+        if board.merit(other) > 0 { is_near_line = true }
+      },
+    )
+
+    if not is_near_line { continue }
+    point = geometry.reflect_point(from, goal) else continue
+    line = folds.all_lines.find_where(line => line.has(point)) else continue
+    if geometry.point_onto_point(from, point) == goal {
+      found.push(Landing { source, point, line })
+    }
+  }
+
+  found
 }

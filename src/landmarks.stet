@@ -36,9 +36,6 @@ const weights = Floats { a: 70_710_678_118.654, b: 57_721_566_490.153, c: 0.0 }
 // The weights that give the print of a point's image in a unit line.
 fn turned(mirror: Floats) -> Floats { weights.reflected(mirror) }
 
-// Reflecting a point in a line overflows if the point's w is above this.
-fn reach(mirror: Line) -> Int { geometry.max_wide / mirror.normal_squared() }
-
 inline fn code_of(spot: Spot) -> Value { spot.one + max_lines * spot.other }
 inline fn spot_of(code: Value) -> Spot { Spot { one: code % max_lines, other: code / max_lines } }
 
@@ -55,7 +52,7 @@ pub fn Landmarks.new(board: Board) -> Landmarks {
   var landmarks = Landmarks {
     spots: Table(sixths / 6 + max_lines),
     by_width: List.filled(geometry.max_term.bit_width() + 1, []),
-    needs_widths: board.atlas.crossings.lines.any(line => reach(line) < geometry.max_term),
+    needs_widths: board.atlas.crossings.lines.any(line => line.reach() < geometry.max_term),
   }
 
   for id in 2..edge_count { _ = landmarks.add(board.sheet, id, [0, 1]) }
@@ -211,7 +208,7 @@ fn Landmarks.each_anchor_list(
   visit: fn([u32]),
 ) {
   if limit >= prices.least_pair(4) {
-    for anchors in @by_width.first_items(reach(board.line(target)).bit_width() + 1) {
+    for anchors in @by_width.first_items(board.line(target).reach().bit_width() + 1) {
       visit(anchors)
     }
 

@@ -1,17 +1,22 @@
 // Once every target's line is on the sheet, this decides how each crease is put on its line.
+import ./board { Board }
+import ./columns { Floats }
 import ./format
 import ./geometry { Point }
-import ./helpers { Candidate, Depth, Pool }
+import ./helpers { Depth }
+import ./net { Net }
 import ./pattern { Crease }
 import ./plan { Mark, Plan }
+import ./pool { Candidate, Pool, any_bits }
 import ./sheet { LineId, Sheet, edge_count }
 import ./targets { Grouping, Target }
 
 // About how many folds are tried as helpers for the creases' ends.
 const pool_size = 50_000
 
-pub fn finish(take sheet: Sheet, grouping: Grouping, depth: Depth) -> Plan {
-  pin_loose_ends(edit sheet, grouping.targets, depth)
+pub fn finish(board: Board, grouping: Grouping, depth: Depth) -> Plan {
+  var sheet = copy board.sheet
+  pin_loose_ends(edit sheet, board, grouping.targets, depth)
   var plan = mark_creases(measure_loose_creases(sheet, grouping.targets), grouping.targets)
   for crease in grouping.leftovers { plan.add_loose(crease) }
   plan
@@ -28,10 +33,12 @@ fn loose_creases(target: Target, stops: Map<Point, LineId>) -> List<Crease> {
 }
 
 // Folds helpers across the loose ends on a line, if that's cheaper than measuring their creases.
-fn pin_loose_ends(edit sheet: Sheet, all: [Target], depth: Depth) {
+fn pin_loose_ends(edit sheet: Sheet, board: Board, all: [Target], depth: Depth) {
   hopeful = all.filter(target => 1 <= target.loose_ends.size <= depth)
   if hopeful.is_empty() { return }
-  candidates = Pool.of(sheet, pool_size).candidates(sheet)
+  folds = Pool.of(board, board.sheet.lines, pool_size)
+  points = hopeful.flat_map(target => target.loose_ends.map(end => Floats.point(end)))
+  candidates = folds.in_order(folds.candidates(folds.sift(Net { points }, any_bits)))
   for target in hopeful {
     for pin in pins_that_pay(sheet, target, candidates) else [] {
       _ = sheet.add(:fold(pin.fold)) else panic("a line through a loose end is new")

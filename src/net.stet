@@ -9,8 +9,9 @@ import ./geometry { Line }
 import ./prints { Sieve }
 
 pub data Net {
-  // Catches the lines whose prints are in here.
+  // Catches the lines whose prints are in either of these.
   lines: read Sieve? = none,
+  more_lines: Sieve? = none,
   // Catches any line through one of these points.
   points: List<Floats> = [],
   crossings: List<Tripwire> = [],
@@ -60,7 +61,10 @@ pub fn Ruler.new(atlas: Atlas, at: AtlasId) -> Ruler {
 pub inline fn Net.catches(self, lines: Block) -> u16 {
   var caught: u16 = 0
   if @lines is some(sieve) {
-    caught = sieve.matches(k => line_print(lines.at(k)))
+    var prints = [0.0; 16]
+    for k in 0..16 { prints[k] = line_print(lines.at(k)) }
+    if @more_lines is some(more) { caught = more.matches(k => prints[k]) }
+    caught |= sieve.matches(k => prints[k])
       | masks.bitmask_x16(k => lines.a[k] * lines.a[k] + lines.b[k] * lines.b[k] < least_normal)
   }
 
@@ -89,17 +93,22 @@ inline fn Tripwire.catches(self, lines: Block) -> u16 {
     | (if @is_square_enough { square } else { 0 })
 }
 
-// Adds the lines that could make a goal with this one: each one's image in the other, and the folds
-// that lay them on each other.
-pub fn add_partners(edit sieve: Sieve, atlas: Atlas, goal: AtlasId, guest: Guest) {
-  sieve.add(line_print(guest.unit.reflected(atlas.units.at(goal))))
-  sieve.add(line_print(atlas.units.at(goal).reflected(guest.unit)))
+// Returns the prints of the lines that could make a goal with this one: each one's image in the
+// other, and the folds that lay them on each other.
+pub fn partner_prints(atlas: Atlas, goal: AtlasId, guest: Guest) -> List<F64> {
+  unit = atlas.units.at(goal)
+  var prints: List<F64> = [
+    line_print(guest.unit.reflected(unit)),
+    line_print(unit.reflected(guest.unit)),
+  ]
   if guest.class == atlas.classes[goal] {
-    add_bisectors(edit sieve, atlas.crossings.lines[goal], guest.line)
+    each_bisector(atlas.crossings.lines[goal], guest.line, print => prints.push(print))
   }
+
+  prints
 }
 
-// The same, for every line in the atlas.
+// Adds those prints for every line in the atlas.
 pub simd fn add_all_partners(edit sieve: Sieve, atlas: Atlas, goal: AtlasId) {
   unit = atlas.units.at(goal)
   for part in atlas.units.blocks {
@@ -115,13 +124,17 @@ pub simd fn add_all_partners(edit sieve: Sieve, atlas: Atlas, goal: AtlasId) {
 
   for at, class in atlas.classes {
     if class == atlas.classes[goal] {
-      add_bisectors(edit sieve, atlas.crossings.lines[goal], atlas.crossings.lines[at])
+      each_bisector(
+        atlas.crossings.lines[goal],
+        atlas.crossings.lines[at],
+        print => sieve.add(print),
+      )
     }
   }
 }
 
-fn add_bisectors(edit sieve: Sieve, l: Line, m: Line) {
+fn each_bisector(l: Line, m: Line, visit: fn(F64)) {
   for is_second in [false, true] {
-    sieve.add(line_print(Floats.unit(geometry.line_onto_line(l, m, is_second) else continue)))
+    visit(line_print(Floats.unit(geometry.line_onto_line(l, m, is_second) else continue)))
   }
 }

@@ -111,7 +111,8 @@ simd fn Pool.sift_rows(
   var caught = List<Catch>()
   for row in start..end by stride {
     for kind in if row < @ids.size { line_kinds[..] } else { point_kinds[..] } {
-      (own, others) = (@own_operand(row, kind), if kind.takes_line { @lines } else { @points })
+      own = @own_operand(row, kind)
+      others: read Operands = if kind.takes_line { @lines } else { @points }
       spare = limit - own.bits
       if spare < (if kind.takes_line { 1 } else { 2 }) * @prices.line(0) { continue }
       count = if row < @ids.size { others.floats.size } else { row - @ids.size }
@@ -156,7 +157,8 @@ const point_kinds: List<Kind> = [:through, :onto_point]
 data Operand { floats: Floats, bits: Int, avoid: u64 }
 
 inline fn Pool.own_operand(self, row: Size, kind: Kind) -> Operand {
-  (operands, index) = if row < @ids.size { (@lines, row) } else { (@points, row - @ids.size) }
+  operands: read Operands = if row < @ids.size { @lines } else { @points }
+  index = if row < @ids.size { row } else { row - @ids.size }
   own = operands.masks[index / block][index % block]
   avoid = match kind {
     :reflect => own | @mask_square_to(row)
@@ -262,7 +264,7 @@ pub fn Pool.in_order(self, take candidates: List<Candidate>) -> List<Candidate> 
 // Returns the first `count` candidates in order, leaving out some lines and any above `limit` bits.
 pub fn Pool.cheapest(self, count: Size, limit: Int, except: [Line]) -> List<Candidate> {
   var by_line = Map<Line, Candidate>()
-  for bits in @prices.two_lines(0, 0)..min(limit, any_bits) {
+  for bits in @prices.least()..min(limit, any_bits) {
     if by_line.size >= count { break }
     for caught in @sift_rows(none, bits, 0, @ids.size + @spots.size, 1)
         .filter(each => each.bits == bits)

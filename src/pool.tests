@@ -1,5 +1,5 @@
 import random
-import ./fixtures { board_of }
+import ./fixtures { board_of, cheapest_folds }
 import ./plain/helpers as plain
 import ./samples
 
@@ -23,4 +23,13 @@ test "a net catches every fold through a point" (seed: u16) {
   caught = pool.candidates(pool.sift(Net { points: [Floats.point(point)] }, any_bits))
   expect pool.in_order(caught.filter(each => each.line.has(point))).map(each => each.fold)
     == all.filter(each => each.line.has(point)).map(each => each.fold)
+}
+
+test "with enough effort, the candidates are all the lines that one fold makes" {
+  var rng = random.new(each(1, 2, 3))
+  sheet = samples.random_sheet(edit rng, 5)
+  board = board_of(sheet, [])
+  all = Pool.of(board, sheet.lines, 1_000_000).cheapest(1_000_000, any_bits, [])
+  found = Map.of(all, each => (each.line, each.bits - 1))
+  expect found == cheapest_folds(sheet, _ => true)
 }

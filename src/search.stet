@@ -4,7 +4,7 @@
 // gives the others more to refer to. When no fold pays, it looks for helpers, and failing that it
 // stores the cheapest crease outright.
 import ./atlas { AtlasId }
-import ./helpers { Depth, Route }
+import ./helpers { Depth, Goals, Route }
 import ./marking
 import ./pattern { Pattern }
 import ./plan { Plan }
@@ -19,7 +19,7 @@ const helper_effort = 2_000_000
 // How many of the cheapest targets a search for helpers aims at.
 const max_goals = 8
 
-type Search { prospects: Prospects, depth: Depth, helper_searches: Int = 0 }
+type Search { prospects: Prospects, depth: Depth, goals: Goals = Goals(), helper_searches: Int = 0 }
 
 // The targets that aren't edges, with their numbers in the atlas, cheapest first.
 type Queue = [(AtlasId, Target)]
@@ -35,7 +35,7 @@ pub fn plan_for(pattern: Pattern, depth: Depth) -> Plan {
   var search = Search { prospects: Prospects(wanted.map(each => (each.line, each.price))), depth }
   while search.prospects.remaining > 0 { search.make_next_line(queue) }
 
-  marking.finish(search.prospects.board.sheet, grouping, depth)
+  marking.finish(search.prospects.board, grouping, depth)
 }
 
 fn Search.make_next_line(edit self, queue: Queue) {
@@ -60,7 +60,7 @@ fn Search.route_with_helpers(edit self, queue: Queue, limit: Int) -> Route? {
   if depth == 0 { return none }
 
   @helper_searches += 1
-  lines = queue.filter_map(((at, each)) => if @prospects.is_wanted(at) { each.line } else { none })
-  effort = helper_effort / @helper_searches
-  helpers.best_route(@prospects.board.sheet, lines.first_items(max_goals), depth, limit, effort)
+  wanted = queue.filter_map(((at, _)) => if @prospects.is_wanted(at) { at } else { none })
+  @goals.aim_at(@prospects.board, wanted.first_items(max_goals))
+  helpers.best_route(@prospects.board, @goals, depth, limit, helper_effort / @helper_searches)
 }
