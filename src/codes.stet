@@ -17,7 +17,7 @@ pub fn Tally.new() -> Tally { Tally {} }
 
 pub Tally is Sink {
   fn put_bits(edit self, _value: Natural, width: Width) {
-    @bits = @bits.checked_add(width) else panic("a tally only counts one step")
+    @bits = @bits.checked_add(width) else panic("no pattern has that many bits")
   }
 }
 

@@ -1,15 +1,11 @@
 // From a pattern to a packed file, and back.
-import parallel
 import ./format
 import ./helpers { Depth }
+import ./marking { Packed }
 import ./pattern { Pattern }
 import ./plan { Plan }
 import ./search
 import ./sheet { Sheet }
-
-pub data Packed { file: List<u8>, plan: Plan }
-
-fn Packed.new(take plan: Plan) -> Packed { Packed { file: format.encode(plan), plan } }
 
 // Searches with up to `depth` helpers for each line.
 pub fn pack(pattern: Pattern, depth: Depth) -> Packed {
@@ -17,13 +13,14 @@ pub fn pack(pattern: Pattern, depth: Depth) -> Packed {
   claim unpack(result.file) == pattern
 
   // Helpers never make the file larger, and nor does searching at all.
-  tested claim result.file.size <= format.encode(search.plan_for(pattern, 0)).size
-  claim result.file.size <= format.encode(outright_plan(pattern)).size
+  tested claim result.file.size <= search.smallest(pattern, [0]).file.size
+  tested claim result.file.size <= format.encode(outright_plan(pattern)).size
 
   // A greedy search can be led astray by a helper, so it's also run with fewer.
-  var best = Packed(outright_plan(pattern))
-  for rival in parallel.filled_by(depth + 1, fewer => Packed(search.plan_for(pattern, fewer))) {
-    if rival.file.size <= best.file.size { best = rival }
+  var best = search.smallest(pattern, List.filled_by(depth + 1, fewer => Depth(fewer)))
+  if format.outright_size(pattern.creases) < best.file.size {
+    plan = outright_plan(pattern)
+    best = Packed { file: format.encode(plan), plan }
   }
 
   unpacked = unpack(best.file) catch _ { panic("a file that was just packed can't be unpacked") }

@@ -1,3 +1,5 @@
+import random
+import ./fixtures
 import ./fraction { Fraction }
 import ./pattern { Crease, Direction, Position }
 import ./samples
@@ -42,4 +44,10 @@ test "the tessellations take under half the room that their coordinates would" {
   packed = pack(design, 2)
   expect unpack(packed.file) == design
   expect 2 * packed.file.size < format.encode(outright_plan(design)).size
+}
+
+test "the size with every crease stored outright is known without writing the file" (seed: u16) {
+  var rng = random.new(seed)
+  design = fixtures.grid_design(edit rng, 1 + rng.below(1000), rng.below(40))
+  expect format.outright_size(design.creases) == format.encode(outright_plan(design)).size
 }

@@ -218,6 +218,12 @@ pub fn Crossings.locate(self, id: LineId, place: Place) -> (Size, Bool) {
   (at, at < row.size and @place(line, row[at]).compare(place) == 0)
 }
 
+// Returns a line that crosses this one at a point, which has to be on it.
+pub fn Crossings.across(self, id: LineId, point: Point) -> u16? {
+  (at, is_known) = @locate(id, Place.of(@lines[id], point))
+  if is_known { u16(@rows[id][at].line()) } else { none }
+}
+
 pub fn Crossings.add(edit self, line: Line) {
   id: LineId = @lines.size
   @lines.push(line)

@@ -66,7 +66,7 @@ pub fn varied_plan() -> Plan {
     Mark { direction: :valley, line: 7, from: 4, to: right },
     Mark { direction: :mountain, line: 8, from: 4, to: right },
   ] {
-    expect plan.add_mark(mark)
+    expect plan.add_marks([mark])
   }
 
   plan.add_loose(crease("M 0 0 1 0.414213562373095049"))

@@ -27,13 +27,28 @@ pub table Damage | message: Str {
 }
 
 pub fn encode(plan: Plan) -> List<u8> {
+  lines = plan.sheet.lines[..]
+  encode_with(plan, Crossings.of(lines), List.filled_by(lines.size, id => LineId(id)))
+}
+
+// The same, given the crossings of the plan's lines, and the number that each line has in those.
+pub fn encode_with(plan: Plan, all: Crossings, numbers: [LineId]) -> List<u8> {
   var writer = Writer()
   put_count(edit writer, plan.sheet.steps.size)
   for index, step in plan.sheet.steps { put_step(edit writer, step, edge_count + index) }
-  put_marks(edit writer, plan)
+  put_marks(edit writer, plan, all, numbers)
   put_count(edit writer, plan.loose.size)
   for crease in plan.loose { put_crease(edit writer, crease) }
   seal(writer.finish())
+}
+
+// The size of the file that has no steps, and stores these creases outright.
+pub fn outright_size(creases: [Crease]) -> Int {
+  var tally = Tally()
+  for _ in 0..1 + edge_count { put_count(edit tally, 0) }
+  put_count(edit tally, creases.size)
+  for crease in creases { put_crease(edit tally, crease) }
+  magic.size + tally.bits.ceil_div(8) + checksum_size
 }
 
 fn seal(body: [u8]) -> List<u8> {
@@ -74,12 +89,9 @@ fn read_plan(body: [u8]) -> Plan {
   }
 
   all = Crossings.of(sheet.lines)
-  var plan = Plan(sheet)
-  for line in 0..all.lines.size {
-    for mark in read_marks(edit reader, all, line) {
-      if not plan.add_mark(mark) { fail Damage.impossible }
-    }
-  }
+  var plan = Plan(sheet), marks = List<Mark>()
+  for line in 0..all.lines.size { read_marks(edit reader, all, line, edit marks) }
+  if not plan.add_marks(marks) { fail Damage.impossible }
 
   for _ in 0..reader.count() { plan.add_loose(read_crease(edit reader)) }
   if not reader.finish() { fail Damage.malformed }
@@ -313,10 +325,9 @@ fn read_position(edit reader: Reader) -> Position {
 // A line's marks are written in order along it, counting in stops: the points where other lines
 // cross it. Each has a flag for starting where the one before ended, or else the gap between them,
 // and then its length. A gap wraps around at the line's end, which is how marks can overlap.
-fn put_marks(edit writer: Writer, plan: Plan) {
-  all = Crossings.of(plan.sheet.lines)
-  var by_line = List.filled(all.lines.size, List<Mark>())
-  for (mark, _) in plan.marks { by_line[mark.line].push(mark) }
+fn put_marks(edit writer: Writer, plan: Plan, all: Crossings, numbers: [LineId]) {
+  var by_line = List.filled(all.lines.size, List<Size>())
+  for index, mark in plan.marks { by_line[mark.line].push(index) }
 
   var stop_of = List<Size>.filled(all.lines.size, 0)
   for id, marks in by_line {
@@ -324,13 +335,14 @@ fn put_marks(edit writer: Writer, plan: Plan) {
     if marks.is_empty() { continue }
 
     var stop_count = 0
-    for entry in all.rows[id] {
+    for entry in all.rows[numbers[id]] {
       stop_count += Int(not entry.is_repeat())
       stop_of[entry.line()] = stop_count - 1
     }
 
-    var spans = marks.map(mark => {
-      (one, other) = (stop_of[mark.from], stop_of[mark.to])
+    var spans = marks.map(index => {
+      mark = plan.marks[index]
+      (one, other) = (stop_of[numbers[mark.from]], stop_of[numbers[mark.to]])
       Span { from: min(one, other), to: max(one, other), is_valley: mark.direction == :valley }
     })
 
@@ -365,12 +377,12 @@ fn put_spans(edit writer: Writer, spans: [Span], stop_count: Size) {
   }
 }
 
-fn read_marks(edit reader: Reader, all: Crossings, line: LineId) -> List<Mark> {
+fn read_marks(edit reader: Reader, all: Crossings, line: LineId, edit marks: List<Mark>) {
   count = reader.count()
-  if count == 0 { return [] }
+  if count == 0 { return }
   stops = all.stops(line)
   if stops.size < 2 { fail Damage.impossible }
-  var marks = List<Mark>(), previous_end = 0
+  var previous_end = 0
   for left in reverse 1..=count {
     direction = read_direction(edit reader)
     gap = if reader.flag() { 0 } else { 1 + read_skip(edit reader, stops.size - 1, left) }
@@ -385,8 +397,6 @@ fn read_marks(edit reader: Reader, all: Crossings, line: LineId) -> List<Mark> {
     marks.push(Mark { direction, line, from: stops[from], to: stops[to] })
     previous_end = to
   }
-
-  marks
 }
 
 // A number of stops below `room`, with `left` marks still to write. For the last mark, any is as

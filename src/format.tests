@@ -3,7 +3,7 @@ import ./instructions
 
 test "the format, worked by hand" {
   var plan = Plan(sheet_of([:fold(:line_onto_line(left, right, false))]))
-  expect plan.add_mark(Mark { direction: :mountain, line: 4, from: bottom, to: top })
+  expect plan.add_marks([Mark { direction: :mountain, line: 4, from: bottom, to: top }])
 
   // One step: 010. Line onto line, left, right, first: 00 00 01 0. No marks on the edges: 1111. One
   // on the fold: 010, a mountain from the first stop to the last: 111. Nothing loose: 1.
@@ -27,7 +27,7 @@ test "any marks on a grid read back, even if they overlap" (
   var plan = Plan(sheet_of(rows))
   for (direction, is_left, from, to) in marks {
     line = if is_left { left } else { right }
-    expect plan.add_mark(Mark { direction, line, from: 2 + from, to: 2 + to }) == (from != to)
+    expect plan.add_marks([Mark { direction, line, from: 2 + from, to: 2 + to }]) == (from != to)
   }
 
   expect decode(encode(plan)).pattern() == plan.pattern()

@@ -123,6 +123,8 @@ pub inline fn meeting(l: Line, m: Line) -> Meeting? {
   if w > 0 and 0 <= x <= w and 0 <= y <= w { Meeting { x, y, w } } else { none }
 }
 
+pub fn Meeting.position(self) -> Position { Position { x: Fraction(@x, @w), y: Fraction(@y, @w) } }
+
 // Whether `crossing` would return a point. This reduces it only if it has to.
 pub inline fn crosses(l: Line, m: Line) -> Bool {
   meeting(l, m) is some(point) and (point.w <= max_term or crossing(l, m) is not none)

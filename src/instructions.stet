@@ -29,7 +29,7 @@ pub fn text(plan: Plan) -> Text {
   }
 
   if plan.marks.size + plan.loose.size > 0 { text.add("\nMark the creases.\n") }
-  for (mark, _) in plan.marks {
+  for mark in plan.marks {
     number += 1
     span = "from {line_name(mark.from)} to {line_name(mark.to)}"
     text.add("{number}. Mark a {mark.direction.name} on {line_name(mark.line)}, {span}.\n")

@@ -2,10 +2,11 @@
 import cli
 import io
 import system
-import ./compress { Packed }
+import ./compress
 import ./format
 import ./helpers
 import ./instructions
+import ./marking { Packed }
 import ./pattern { Pattern }
 import ./plan { Plan }
 import ./samples

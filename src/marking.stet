@@ -1,118 +1,123 @@
 // Once every target's line is on the sheet, this decides how each crease is put on its line.
-import ./board { Board }
-import ./columns { Floats }
+import ./board { Board, id_of }
 import ./format
-import ./geometry { Point }
 import ./helpers { Depth }
-import ./net { Net }
-import ./pattern { Crease }
 import ./plan { Mark, Plan }
-import ./pool { Candidate, Pool, any_bits }
-import ./sheet { LineId, Sheet, edge_count }
-import ./targets { Grouping, Target }
+import ./pool { Candidate, Pool }
+import ./sheet { edge_count }
+import ./targets { Grouping, Piece, Target }
 
 // About how many folds are tried as helpers for the creases' ends.
 const pool_size = 50_000
 
-pub fn finish(board: Board, grouping: Grouping, depth: Depth) -> Plan {
-  var sheet = copy board.sheet
-  pin_loose_ends(edit sheet, board, grouping.targets, depth)
-  var plan = mark_creases(measure_loose_creases(sheet, grouping.targets), grouping.targets)
-  for crease in grouping.leftovers { plan.add_loose(crease) }
-  plan
+pub data Packed { file: List<u8>, plan: Plan }
+
+// The targets whose loose ends might be worth this many helpers.
+pub fn hopeful(grouping: Grouping, depth: Depth) -> List<Target> {
+  grouping.targets.filter(target => 1 <= target.loose_ends.size <= depth)
 }
 
-// The earliest line that crosses a target at each of its stops.
-fn stops_on(sheet: Sheet, target: Target) -> Map<Point, LineId> {
-  Map.of(sheet.stops(target.line), stop => (stop.point, stop.across))
-}
-
-// The target's creases that have an end at which no line crosses it.
-fn loose_creases(target: Target, stops: Map<Point, LineId>) -> List<Crease> {
-  target.creases.filter(crease => targets.ends(crease).any(end => not stops.has(end)))
+// Returns the folds that might pin those loose ends, in the order that they're tried.
+pub fn pin_candidates(board: Board, grouping: Grouping, depth: Depth) -> List<Candidate> {
+  ends = hopeful(grouping, depth).flat_map(target => target.loose_ends)
+  if ends.is_empty() { [] } else { Pool.of(board, board.sheet.lines, pool_size).through(ends) }
 }
 
 // Folds helpers across the loose ends on a line, if that's cheaper than measuring their creases.
-fn pin_loose_ends(edit sheet: Sheet, board: Board, all: [Target], depth: Depth) {
-  hopeful = all.filter(target => 1 <= target.loose_ends.size <= depth)
-  if hopeful.is_empty() { return }
-  folds = Pool.of(board, board.sheet.lines, pool_size)
-  points = hopeful.flat_map(target => target.loose_ends.map(end => Floats.point(end)))
-  candidates = folds.in_order(folds.candidates(folds.sift(Net { points }, any_bits)))
-  for target in hopeful {
-    for pin in pins_that_pay(sheet, target, candidates) else [] {
-      _ = sheet.add(:fold(pin.fold)) else panic("a line through a loose end is new")
+pub fn finish(board: Board, grouping: Grouping, candidates: [Candidate], depth: Depth) -> Packed {
+  var pinned: Board? = none
+  for target in hopeful(grouping, depth) {
+    pins = if pinned is some(own) {
+      pins_that_pay(own, grouping, target, candidates)
+    } else {
+      pins_that_pay(board, grouping, target, candidates)
+    }
+
+    for pin in pins else [] {
+      if pinned is none { pinned = board }
+      if edit pinned is some(own) { _ = own.add(:fold(pin.fold)) }
     }
   }
+
+  if pinned is some(own) { mark_creases(own, grouping) } else { mark_creases(board, grouping) }
 }
 
-fn pins_that_pay(sheet: Sheet, target: Target, candidates: [Candidate]) -> List<Candidate>? {
-  id = sheet.find(target.line) else panic("every target has been made")
-  :fold(fold) = try sheet.steps.get(id - edge_count) else return none
-
-  // Without pins, one of the loose creases would be measured in place of the line's fold.
-  stops = stops_on(sheet, target)
-  count = sheet.lines.size
-  var saving = loose_creases(target, stops).sum(crease => {
-    format.step_bits(:measure(crease), count)
-      - targets.mark_bits(crease, target.creases.size, count)
-  }) - format.step_bits(:fold(fold), id)
+fn pins_that_pay(
+  board: Board,
+  grouping: Grouping,
+  target: Target,
+  candidates: [Candidate],
+) -> List<Candidate>? {
+  id = id_of(board.merit(target.at))
+  :fold(fold) = try board.sheet.steps.get(id - edge_count) else return none
 
   var pins = List<Candidate>()
-  for end in target.loose_ends.filter(end => not stops.has(end)) {
-    pin = try candidates.first_where(candidate => candidate.line.has(end))
-    saving -= pin.bits
-    pins.push(pin)
+  for end in target.loose_ends {
+    if board.atlas.crossings.across(target.at, end) is none {
+      pins.push(try candidates.first_where(candidate => candidate.line.has(end)))
+    }
   }
 
-  if saving >= 0 and pins.size <= sheet.room() { pins } else { none }
+  // Without pins, one of the loose creases would be measured in place of the line's fold.
+  count = board.sheet.lines.size
+  var saving = -format.step_bits(:fold(fold), id) - pins.sum(pin => pin.bits)
+  for piece in target.pieces {
+    if mark_for(board, grouping, target, piece) is not none { continue }
+    crease = grouping.creases[piece.index]
+    saving += format.step_bits(:measure(crease), count)
+      - targets.mark_bits(crease, target.pieces.size, count)
+  }
+
+  if saving >= 0 and pins.size <= board.sheet.room() { pins } else { none }
 }
 
-// A crease that can't be marked has to be stored outright. That gives its line for nothing, so it
-// takes the place of whichever step made that line.
-fn measure_loose_creases(sheet: Sheet, all: [Target]) -> Sheet {
-  var steps = copy sheet.steps
-  for target in all {
-    id = sheet.find(target.line) else panic("every target has been made")
-    if id < edge_count or target.loose_ends.is_empty() { continue }
-    loose = loose_creases(target, stops_on(sheet, target)).first()
-    if loose is some(crease) { steps[id - edge_count] = :measure(crease) }
+// Returns none if the crease has an end at which no line crosses it, even counting the helpers.
+inline fn mark_for(board: Board, grouping: Grouping, target: Target, piece: Piece) -> Mark? {
+  crease = grouping.creases[piece.index]
+  from = try (piece.from else board.atlas.crossings.across(target.at, targets.ends(crease)[0]))
+  to = try (piece.to else board.atlas.crossings.across(target.at, targets.ends(crease)[1]))
+  Mark {
+    direction: crease.direction,
+    line: id_of(board.merit(target.at)),
+    from: id_of(board.merit(from)),
+    to: id_of(board.merit(to)),
   }
-
-  var revised = Sheet()
-  for step in steps {
-    _ = revised.add(step) else panic("the steps make the same lines as before")
-  }
-
-  revised
 }
 
-fn mark_creases(sheet: Sheet, all: [Target]) -> Plan {
-  var plan = Plan(sheet)
-  for target in all {
-    line = sheet.find(target.line) else panic("every target has been made")
-    stops = stops_on(sheet, target)
-    for crease in unmeasured(sheet, line, target.creases) {
-      [from, to] = targets.ends(crease)
-      if (stops.get(from), stops.get(to)) is (some(start), some(end)) {
-        mark = Mark { direction: crease.direction, line, from: start, to: end }
-        if not plan.add_mark(mark) { panic("a crease's ends are different stops") }
+fn mark_creases(board: Board, grouping: Grouping) -> Packed {
+  var revised = copy board.sheet, marks = List<Mark>(), loose = List<Size>()
+  marks.reserve_exact(grouping.creases.size - grouping.leftovers.size)
+  for target in grouping.targets {
+    // A crease that can't be marked has to be stored outright. That gives its line for nothing, so
+    // it takes the place of whichever step made that line.
+    id = id_of(board.merit(target.at))
+    if id >= edge_count and not target.loose_ends.is_empty() {
+      piece = target.pieces.first_where(each => mark_for(board, grouping, target, each) is none)
+      if piece is some(first) and not revised.measure_instead(id, grouping.creases[first.index]) {
+        panic("a target's creases are on its line")
+      }
+    }
+
+    // Leave out the crease that the line's own step stores. If that's listed twice, one remains.
+    var measured = if revised.steps.get(id - edge_count) is some(:measure(crease)) {
+      crease
+    } else {
+      none
+    }
+
+    for piece in target.pieces {
+      if measured == grouping.creases[piece.index] {
+        measured = none
+      } else if mark_for(board, grouping, target, piece) is some(mark) {
+        marks.push(mark)
       } else {
-        plan.add_loose(crease)
+        loose.push(piece.index)
       }
     }
   }
 
-  plan
-}
-
-// Leaves out the crease that the line's own step stores. If that's listed twice, one copy remains.
-fn unmeasured(sheet: Sheet, line: LineId, take creases: List<Crease>) -> List<Crease> {
-  if sheet.steps.get(line - edge_count) is some(:measure(crease)) {
-    _ = creases.remove(
-      creases.find(crease) else panic("a target is measured by one of its creases")
-    )
-  }
-
-  creases
+  var plan = Plan(revised)
+  if not plan.add_marks(marks) { panic("a crease's ends are different stops") }
+  for index in loose + grouping.leftovers { plan.add_loose(grouping.creases[index]) }
+  Packed { file: format.encode_with(plan, board.atlas.crossings, board.atlas_ids), plan }
 }

@@ -18,6 +18,6 @@ test "a plan's pattern has its marked and measured creases, and no helper folds"
 test "a mark needs two different crossings that have been made" {
   var plan = varied_plan()
   (line, from, to) = each((10, left, right), (7, left, 10), (7, left, 6), (4, left, 7))
-  expect not plan.add_mark(Mark { direction: :valley, line, from, to })
+  expect not plan.add_marks([Mark { direction: :valley, line, from, to }])
   expect plan.pattern() == varied_plan().pattern()
 }

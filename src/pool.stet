@@ -236,14 +236,24 @@ pub fn Pool.candidate(self, caught: Catch) -> Candidate? {
   Candidate { line, fold, bits: caught.bits + 1, row: caught.row }
 }
 
-// Returns each line that the folds make, with the first of them that makes it.
-pub fn Pool.candidates(self, catches: [Catch]) -> List<Candidate> {
+// Returns each line that the folds make, in the order that they first make it, with the first of
+// the cheapest folds for it.
+fn Pool.candidates(self, take catches: List<Catch>) -> List<Candidate> {
+  catches.sort_by(caught => (caught.row, caught.column))
   var by_line = Map<Line, Candidate>()
   for caught in catches {
-    if @candidate(caught) is some(found) { _ = by_line.get_or_insert(found.line, found) }
+    found = @candidate(caught) else continue
+    edit best = by_line.get_or_insert(found.line, found)
+    if found.bits < best.bits { best = found }
   }
 
   by_line.values()
+}
+
+// Returns the candidates that pass through any of these points, in order, and perhaps a few others.
+pub fn Pool.through(self, points: [Point]) -> List<Candidate> {
+  catches = @sift(Net { points: points.map(point => Floats.point(point)) }, any_bits)
+  @candidates(catches).sorted_by(each => each.bits)
 }
 
 // Sorts candidates by their bits, and then by the first fold that makes each line, at any price.
@@ -255,8 +265,7 @@ pub fn Pool.in_order(self, take candidates: List<Candidate>) -> List<Candidate> 
     end = max(end, each.row + 1)
   }
 
-  catches = @sift_rows(Net { lines: sieve }, any_bits, 0, end, 1)
-  made = @candidates(catches.sorted_by(caught => (caught.row, caught.column)))
+  made = @candidates(@sift_rows(Net { lines: sieve }, any_bits, 0, end, 1))
   places = Map.of_pairs(List.filled_by(made.size, place => (made[place].line, place)))
   candidates.sorted_by(each => (each.bits, places[each.line]))
 }

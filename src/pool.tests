@@ -20,8 +20,7 @@ test "a net catches every fold through a point" (seed: u16) {
   all = plain.Pool.of(board.sheet, 1000).candidates(board.sheet)
   (point, _) = all[rng.below(all.size)].line.ends() else panic("a fold crosses the paper")
   pool = Pool.of(board, board.sheet.lines, 1000)
-  caught = pool.candidates(pool.sift(Net { points: [Floats.point(point)] }, any_bits))
-  expect pool.in_order(caught.filter(each => each.line.has(point))).map(each => each.fold)
+  expect pool.through([point]).filter(each => each.line.has(point)).map(each => each.fold)
     == all.filter(each => each.line.has(point)).map(each => each.fold)
 }
 

@@ -7,7 +7,6 @@ import ./atlas { AtlasId }
 import ./board { Board, Junction, id_of, merit_of }
 import ./clues { Clues, Landmark, Offer, no_fold }
 import ./format { Prices }
-import ./geometry { Line }
 import ./landmarks { Dot, Landmarks, Mirrors }
 import ./sheet { LineId, Spot, Step, edge_count, max_lines }
 
@@ -33,17 +32,16 @@ pub type Prospects {
   covered: List<AtlasId> = [],
 }
 
-// Each target is a line that isn't an edge, and the most bits that it's worth folding it in.
-pub fn Prospects.new(targets: [(Line, Int)]) -> Prospects {
-  board = Board(targets.map(target => target.0))
-  all = List.filled_by(targets.size, index => AtlasId(edge_count + index))
+// The board has to be blank. There's a limit for each of its atlas's lines after the edges.
+pub fn Prospects.new(take board: Board, limits: [Int]) -> Prospects {
+  all = List.filled_by(limits.size, index => AtlasId(edge_count + index))
   var prospects = Prospects {
-    remaining: targets.size,
+    remaining: limits.size,
     landmarks: Landmarks(board),
     prices: Prices(edge_count),
-    clues: List.filled(edge_count + targets.size, Clues {}),
-    limits: List.filled(edge_count, 0) + targets.map(target => target.1),
-    floors: List.filled(edge_count + targets.size, no_fold),
+    clues: List.filled(edge_count + limits.size, Clues {}),
+    limits: List.filled(edge_count, 0) + limits,
+    floors: List.filled(edge_count + limits.size, no_fold),
     is_pending: [false; max_lines],
     bare: Mirrors(board, landmarks.by_reach(board, all)),
     board,

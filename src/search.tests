@@ -2,7 +2,10 @@ import random
 import ./fixtures { grid_design, thinned_tangle }
 import ./format
 import ./plain/search as plain
+import ./plan { Plan }
 import ./samples
+
+fn plan_for(design: Pattern, depth: Depth) -> Plan { smallest(design, [depth]).plan }
 
 fn measured(plan: Plan) -> Int {
   plan.sheet.steps.count(step => step is :measure(_)) + plan.loose.size
@@ -42,8 +45,9 @@ test "creases that would overflow the arithmetic are stored as they are" {
 }
 
 test "with too many lines for a sheet, those with the most creases are kept" {
-  grouping = targets.group(pattern.parse("M 0 0 1 1/2\nM 0 1 1/2 1/2\nV 1/2 1/2 1 0"), 1)
-  expect grouping.targets.map(target => target.creases.size) == [2] and grouping.leftovers.size == 1
+  design = pattern.parse("M 0 0 1 1/2\nM 0 1 1/2 1/2\nV 1/2 1/2 1 0")
+  (grouping, _) = targets.group(design, 1)
+  expect grouping.targets.map(target => target.pieces.size) == [2] and grouping.leftovers.size == 1
 }
 
 test "Haga's fold puts a corner on the end of a line" {
@@ -76,7 +80,10 @@ test "a loose end that's cheap to measure gets no helper" {
 }
 
 fn expect_plain_plan(design: Pattern, depth: Depth) {
-  expect format.encode(plan_for(design, depth)) == format.encode(plain.plan_for(design, depth))
+  depths = List.filled_by(depth + 1, fewer => Depth(fewer))
+  files = depths.map(each => format.encode(plain.plan_for(design, each)))
+  expect smallest(design, [depth]).file == files[depth]
+  expect smallest(design, depths).file == files.reversed().min_by(file => file.size)
 }
 
 test "the samples get the plain search's plans" {

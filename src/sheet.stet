@@ -110,6 +110,13 @@ pub fn Sheet.add(edit self, step: Step) -> LineId? {
   id
 }
 
+// Changes the step that made a line. Returns false, and changes nothing, if the crease isn't on it.
+pub fn Sheet.measure_instead(edit self, id: LineId, crease: Crease) -> Bool {
+  if not (edge_count <= id < @lines.size) or line_along(crease) != @lines[id] { return false }
+  @steps[id - edge_count] = :measure(crease)
+  true
+}
+
 // A point on a line, and the earliest line that crosses it there.
 pub data Stop { point: Point, across: LineId }
 

@@ -89,7 +89,7 @@ fn mark_creases(sheet: Sheet, all: [Target]) -> Plan {
       [from, to] = targets.ends(crease)
       if (stops.get(from), stops.get(to)) is (some(start), some(end)) {
         mark = Mark { direction: crease.direction, line, from: start, to: end }
-        if not plan.add_mark(mark) { panic("a crease's ends are different stops") }
+        if not plan.add_marks([mark]) { panic("a crease's ends are different stops") }
       } else {
         plan.add_loose(crease)
       }
