@@ -185,12 +185,13 @@ pub fn Atlas.each_link_with(self, id: AtlasId, guest: Guest, visit: fn(Link)) {
   })
 
   if @classes[id] != guest.class { return }
-  for is_second in [false, true] {
-    mirror = @find(geometry.line_onto_line(line, guest.line, is_second) else continue) else continue
-    if flags_for(lines[mirror], line, guest.line) is some(flags) {
-      visit(Link(mirror, guest.id, flags))
-    }
-  }
+  columns.each_bisector(line, unit, guest.line, guest.unit, bisector => {
+    @by_print.each_match(bisector.dot(weights), mirror => {
+      if flags_for(lines[mirror], line, guest.line) is some(flags) {
+        visit(Link(mirror, guest.id, flags))
+      }
+    })
+  })
 }
 
 // Visits the links that `id` would have with two lines from outside the atlas.

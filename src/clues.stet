@@ -8,6 +8,7 @@ import ./board { Board, Junction, Merit, id_of, merit_of }
 import ./crossings { Place }
 import ./format { Prices }
 import ./geometry { Line }
+import ./net { Ruler }
 import ./sheet { Fold, LineId, Spot }
 
 // A fold, and the bits that it takes in the file.
@@ -159,9 +160,15 @@ pub fn Clues.with_helper(
   prices: Prices,
   guest: Guest?,
   helper: Guest,
+  ruler: Ruler,
 ) -> Clues {
   (line, merit) = (board.line(target), board.merit_with_guests(helper.id))
-  known = junction_across(board, target, helper.line)
+  known = if ruler.may_stop(helper.unit) {
+    junction_across(board, target, helper.line)
+  } else {
+    none
+  }
+
   var across = known.map(each => each.1.best) else 0
   if guest is some(one) and geometry.cross_together(line, helper.line, one.line) {
     across = max(across, board.merit_with_guests(one.id))

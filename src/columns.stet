@@ -43,6 +43,24 @@ pub inline fn Floats.reflected(self, mirror: Floats) -> Floats {
   @plus(-2.0 * (@a * mirror.a + @b * mirror.b), mirror)
 }
 
+// Visits the two folds that lay a pair of lines on each other, as unit lines. It may visit some
+// that `geometry.line_onto_line` doesn't return.
+pub inline fn each_bisector(l: Line, l_unit: Floats, m: Line, m_unit: Floats, visit: fn(Floats)) {
+  for is_second in [false, true] {
+    sum = l_unit.plus(if is_second { -1.0 } else { 1.0 }, m_unit)
+    square = sum.a * sum.a + sum.b * sum.b
+
+    // Between lines that are nearly parallel, the sum has lost too many digits.
+    visit(
+      if square > 1e-3 {
+        Floats { a: 0.0, b: 0.0, c: 0.0 }.plus(1.0 / square.sqrt(), sum)
+      } else {
+        Floats.unit(geometry.line_onto_line(l, m, is_second) else continue)
+      }
+    )
+  }
+}
+
 pub data Block {
   a: [F64; block] = [0.0; block],
   b: [F64; block] = [0.0; block],

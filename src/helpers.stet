@@ -125,7 +125,8 @@ fn short_route(board: Board, goals: Goals, folds: Pool, guest: Guest?, limit: In
 
       tried = Guest(board.atlas.units.size + Int(guest is not none), helper.line)
       for index, at in goals.ids {
-        var offer = surveys[index].with_helper(board, at, after, guest, tried).best(after)
+        var offer =
+          surveys[index].with_helper(board, at, after, guest, tried, goals.rulers[at]).best(after)
         for landing in all_landings[index] {
           if not helper.line.has(landing.point) { continue }
           spot = Spot { one: landing.line, other: folds.prices.count }

@@ -5,7 +5,6 @@
 import masks
 import ./atlas { Atlas, AtlasId, Guest }
 import ./columns { Block, Floats }
-import ./geometry { Line }
 import ./prints { Sieve }
 
 pub data Net {
@@ -57,6 +56,12 @@ pub fn Ruler.new(atlas: Atlas, at: AtlasId) -> Ruler {
   Ruler { middle, direction, stops }
 }
 
+// Whether a unit line might cross the ruler where one of the atlas's lines does.
+pub fn Ruler.may_stop(self, line: Floats) -> Bool {
+  slope = line.a.mul_add(@direction.a, line.b * @direction.b)
+  slope.abs() < 2.0 * least_slope or @stops.may_have(place_scale * line.at_point(@middle) / slope)
+}
+
 // Returns a bit for each line that's caught.
 pub inline fn Net.catches(self, lines: Block) -> u16 {
   var caught: u16 = 0
@@ -102,7 +107,9 @@ pub fn partner_prints(atlas: Atlas, goal: AtlasId, guest: Guest) -> List<F64> {
     line_print(unit.reflected(guest.unit)),
   ]
   if guest.class == atlas.classes[goal] {
-    each_bisector(atlas.crossings.lines[goal], guest.line, print => prints.push(print))
+    columns.each_bisector(atlas.crossings.lines[goal], unit, guest.line, guest.unit, bisector => {
+      prints.push(line_print(bisector))
+    })
   }
 
   prints
@@ -122,19 +129,11 @@ pub simd fn add_all_partners(edit sieve: Sieve, atlas: Atlas, goal: AtlasId) {
     for print in own { sieve.add(print) }
   }
 
+  lines = atlas.crossings.lines[..]
   for at, class in atlas.classes {
-    if class == atlas.classes[goal] {
-      each_bisector(
-        atlas.crossings.lines[goal],
-        atlas.crossings.lines[at],
-        print => sieve.add(print),
-      )
-    }
-  }
-}
-
-fn each_bisector(l: Line, m: Line, visit: fn(F64)) {
-  for is_second in [false, true] {
-    visit(line_print(Floats.unit(geometry.line_onto_line(l, m, is_second) else continue)))
+    if class != atlas.classes[goal] { continue }
+    columns.each_bisector(lines[goal], unit, lines[at], atlas.units.at(at), bisector => {
+      sieve.add(line_print(bisector))
+    })
   }
 }

@@ -78,7 +78,15 @@ fn fold_count(lines: Size, points: Size) -> Int {
 // A fold that a net caught, and where it comes in the order.
 pub data Catch { bits: Int, row: Size, column: Size }
 
-Catch is Ordered
+// A pool has far fewer rows and columns than this.
+const max_place = 1 << 24
+
+inline fn Catch.place(self) -> Int { @row * max_place + @column }
+
+fn cheapest_first(take catches: List<Catch>) -> List<Catch> {
+  catches.sort_by_int(caught => caught.bits * max_place * max_place + caught.place())
+  catches
+}
 
 // More bits than any fold takes.
 pub const any_bits = 100
@@ -91,10 +99,10 @@ pub fn Pool.sift(self, net: Net, limit: Int) -> List<Catch> {
   rows = @ids.size + @spots.size
   jobs = (fold_count(@ids.size, @spots.size) / job_size).clamp(1, 16)
   if jobs == 1 or limit < @prices.least_pair(0) - 1 {
-    return @sift_rows(net, limit, 0, rows, 1).sorted()
+    return cheapest_first(@sift_rows(net, limit, 0, rows, 1))
   }
 
-  parallel.filled_by(jobs, job => @sift_rows(net, limit, job, rows, jobs)).flatten().sorted()
+  cheapest_first(parallel.filled_by(jobs, job => @sift_rows(net, limit, job, rows, jobs)).flatten())
 }
 
 // With no net, this catches every fold that may make a new line.
@@ -239,7 +247,7 @@ pub fn Pool.candidate(self, caught: Catch) -> Candidate? {
 // Returns each line that the folds make, in the order that they first make it, with the first of
 // the cheapest folds for it.
 fn Pool.candidates(self, take catches: List<Catch>) -> List<Candidate> {
-  catches.sort_by(caught => (caught.row, caught.column))
+  catches.sort_by_int(caught => caught.place())
   var by_line = Map<Line, Candidate>()
   for caught in catches {
     found = @candidate(caught) else continue
@@ -275,9 +283,8 @@ pub fn Pool.cheapest(self, count: Size, limit: Int, except: [Line]) -> List<Cand
   var by_line = Map<Line, Candidate>()
   for bits in @prices.least()..min(limit, any_bits) {
     if by_line.size >= count { break }
-    for caught in @sift_rows(none, bits, 0, @ids.size + @spots.size, 1)
-        .filter(each => each.bits == bits)
-        .sorted() {
+    all = @sift_rows(none, bits, 0, @ids.size + @spots.size, 1)
+    for caught in cheapest_first(all.filter(each => each.bits == bits)) {
       found = @candidate(caught) else continue
       if not except.has(found.line) { _ = by_line.get_or_insert(found.line, found) }
     }
