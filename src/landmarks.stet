@@ -8,6 +8,7 @@ import ./atlas { AtlasId }
 import ./board { Board, Junction, id_of }
 import ./clues { Offer }
 import ./columns { Columns, Floats, block }
+import ./crossings { Crossings }
 import ./format { Prices }
 import ./geometry { Line }
 import ./lattice { Batch, Lattice, lanes }
@@ -55,8 +56,25 @@ pub fn Landmarks.new(board: Board) -> Landmarks {
     needs_widths: board.atlas.crossings.lines.any(line => line.reach() < geometry.max_term),
   }
 
+  landmarks.foresee(board.atlas.crossings)
   for id in 2..edge_count { _ = landmarks.add(board.sheet, id, [0, 1]) }
   landmarks
+}
+
+// Every core reads the sieve at every step, which is much quicker if it never changes.
+fn Landmarks.foresee(edit self, all: Crossings) {
+  var later = [u16(0); max_lines]
+  for at, row in all.rows {
+    var count = 0
+    for entry in row {
+      later[count] = u16(entry.line())
+      count += Int((not entry.is_repeat()) & (entry.line() > at))
+    }
+
+    for other in later[..count] {
+      @spots.foresee(Floats.crossing(all.lines[at], all.lines[other]).dot(weights))
+    }
+  }
 }
 
 // Adds and returns the points where a new line crosses these others, which have to be new too.
@@ -179,10 +197,13 @@ pub fn Landmarks.best_pair(
   limit: Int,
 ) -> Offer? {
   if limit < prices.least_pair(0) { return none }
-  var pairs = List<Pair>()
-  @each_anchor_list(board, target, prices, limit, anchors => {
-    @add_pairs_with(board, target, anchors, edit pairs)
-  })
+  var pairs = if limit >= prices.least_pair(4) {
+    in_reach = @by_width.first_items(board.line(target).reach().bit_width() + 1)
+    jobs = in_reach.flat_map(anchors => anchors.chunks(anchors_per_job).list())
+    parallel.map(jobs, anchors => @pairs_with(board, target, anchors)).flatten()
+  } else {
+    @pairs_with(board, target, favorite_anchors(board, prices, limit))
+  }
 
   pairs.retain(pair => pair.offer(prices).bits <= limit)
   pairs.sort_by_int(pair => pair.offer(prices).bits)
@@ -198,24 +219,9 @@ pub fn Landmarks.best_pair(
   none
 }
 
-// Visits enough points to include one from every pair that's within the limit.
-fn Landmarks.each_anchor_list(
-  self,
-  board: Board,
-  target: AtlasId,
-  prices: Prices,
-  limit: Int,
-  visit: fn([u32]),
-) {
-  if limit >= prices.least_pair(4) {
-    for anchors in @by_width.first_items(board.line(target).reach().bit_width() + 1) {
-      visit(anchors)
-    }
-
-    return
-  }
-
-  // One of the four lines has to be a favorite, or perhaps both of one point's.
+// Returns a point from every pair that's within the limit, which is so low that one of a pair's
+// four lines has to be a favorite, or perhaps both of one point's.
+fn favorite_anchors(board: Board, prices: Prices, limit: Int) -> List<u32> {
   (lines, favorites) = (board.sheet.lines[..], prices.favorites())
   var anchors = List<u32>()
   for place, one in favorites {
@@ -235,26 +241,31 @@ fn Landmarks.each_anchor_list(
     }
   }
 
-  visit(anchors)
+  anchors
 }
 
-// Adds each pair that seems to include one of the anchors, both ways round.
-simd fn Landmarks.add_pairs_with(
-  self,
-  board: Board,
-  target: AtlasId,
-  anchors: [u32],
-  edit pairs: List<Pair>,
-) {
-  image_weights = turned(board.atlas.units.at(target))
-  for anchor in anchors {
-    point = Dot(board.sheet.lines, spot_of(anchor)).at
-    @spots.each_match(image_weights.at_point(point), image => {
-      @spots.each_match(point.dot(weights), own => {
-        if own == image { return }
-        pairs.push(Pair { target, from: spot_of(own), to: spot_of(image) })
-        pairs.push(Pair { target, from: spot_of(image), to: spot_of(own) })
+const anchors_per_job = 1024
+
+// Returns each pair that seems to include one of the anchors, both ways round.
+simd fn Landmarks.pairs_with(self, board: Board, target: AtlasId, anchors: [u32]) -> List<Pair> {
+  (lines, image_weights) = (board.sheet.lines[..], turned(board.atlas.units.at(target)))
+  var pairs = List<Pair>(), images = [0.0; block]
+  for part in anchors.chunks(block) {
+    for k, anchor in part {
+      images[k] = image_weights.at_point(Dot(lines, spot_of(anchor)).at)
+    }
+
+    columns.each_bit(@spots.sieve.matches(k => images[k]), k => {
+      anchor = part.get(k) else return
+      @spots.each_match(images[k], image => {
+        @spots.each_match(Dot(lines, spot_of(anchor)).at.dot(weights), own => {
+          if own == image { return }
+          pairs.push(Pair { target, from: spot_of(own), to: spot_of(image) })
+          pairs.push(Pair { target, from: spot_of(image), to: spot_of(own) })
+        })
       })
     })
   }
+
+  pairs
 }

@@ -41,6 +41,13 @@ pub inline fn Sieve.add(edit self, print: F64) {
   each_key(print, tolerance, key => { @words[@word_for(key)] |= bits_of(key) })
 }
 
+// The same, but it leaves the word in other cores' caches if it has the bits already.
+inline fn Sieve.add_if_new(edit self, print: F64) {
+  each_key(print, tolerance, key => {
+    if bits_of(key) & ~@words[@word_for(key)] != 0 { @words[@word_for(key)] |= bits_of(key) }
+  })
+}
+
 pub inline fn Sieve.may_have(self, print: F64) -> Bool {
   key = key_of(print)
   bits_of(key) & ~@words[@word_for(key)] == 0
@@ -88,12 +95,15 @@ inline fn Table.place_of(self, key: u64, slot: u32) -> Size {
   at
 }
 
+// Says that a print will be added later, so that the sieve won't have to change then.
+pub inline fn Table.foresee(edit self, print: F64) { @sieve.add(print) }
+
 pub inline fn Table.prefetch(self, print: F64) { @slots.prefetch(@home(key_of(print))) }
 
 pub inline fn Table.add(edit self, print: F64, value: Value) {
   require @has_room(1)
 
-  @sieve.add(print)
+  @sieve.add_if_new(print)
   each_key(print, tolerance, key => {
     at = @place_of(key, slot_for(key, value))
     @size += Int(@slots[at] == 0)
