@@ -48,20 +48,21 @@ pub fn Reader.finish(edit self) -> Bool { @input.align() == 0 and @input.remaini
 pub fn Reader.bits(edit self, width: Width) -> Natural {
   claim if succeeds { result < 1 << width }
 
-  var value = 0
-  for done in 0..width {
-    invariant 0 <= value < 1 << done
+  if width <= 32 { return @short_bits(width) }
+  high = @short_bits(width - 32)
+  high * (1 << 32) + @short_bits(32)
+}
 
-    bit = @input.unsigned(1) catch _ { fail Malformed.cut_short }
-    value = 2 * value + bit
-  }
+inline fn Reader.short_bits(edit self, width: Width) -> Natural {
+  require width <= 32
+  claim if succeeds { result < 1 << width }
 
-  value
+  @input.unsigned(width) catch _ { fail Malformed.cut_short }
 }
 
 pub fn put_flag<S: Sink>(edit sink: S, flag: Bool) { sink.put_bits(Int(flag), 1) }
 
-pub fn Reader.flag(edit self) -> Bool { @bits(1) == 1 }
+pub fn Reader.flag(edit self) -> Bool { @short_bits(1) == 1 }
 
 // Returns the width of the shorter codes for a choice among `limit`, and how many are that short.
 pub fn short_codes(limit: Int) -> (Width, Natural) {

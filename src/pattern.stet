@@ -1,6 +1,7 @@
 // Crease patterns, and their text: a crease on each line, as in `M 0 0 1/2 0.25`.
 must not panic
 
+import parallel
 import ./fraction { Fraction }
 
 pub table Direction | letter: Str {
@@ -36,12 +37,24 @@ fn Crease.is_before(self, other: Crease) -> Bool {
   @direction == :mountain and other.direction == :valley
 }
 
+fn Crease.rough_order(self) -> Int {
+  cell(@from.x) * (1 << 45) + cell(@from.y) * (1 << 30) + cell(@to.x) * (1 << 15) + cell(@to.y)
+}
+
+type Cell = Int where 0 <= it < 1 << 15
+
+fn cell(coordinate: Fraction) -> Cell {
+  (32_767.0 * (F64(coordinate.numerator) / F64(coordinate.denominator))).to_int_clamped(0, 32_767)
+}
+
 // The creases are kept sorted, so patterns that have the same creases are `==`.
 pub type Pattern { pub readonly creases: List<Crease> }
 
 pub fn Pattern.new(take creases: List<Crease>) -> Pattern {
   claim is_permutation(result.creases, old creases)
 
+  // The exact sort has little left to do after the rough one.
+  creases.sort_by_int(crease => crease.rough_order())
   creases.sort_with((one, other) => one.is_before(other))
   Pattern { creases }
 }
@@ -61,18 +74,25 @@ pub data BadLine { number: Int, message: Text }
 
 // Blank lines are skipped, and so is the rest of a line after a #.
 pub fn parse(text: Str) -> Pattern {
-  var creases = List<Crease>()
+  var rows = List<(Str, Int)>()
   for index, line in text.trim_prefix("\u{feff}").lines() {
     (content, _) = line.cut('#')
-    if not content.is_blank() { creases.push(parse_crease(content, index + 1)) }
+    if not content.is_blank() { rows.push((content, index + 1)) }
   }
 
-  Pattern(creases)
+  Pattern(parallel.map(rows, ((content, number)) => parse_crease(content, number)))
 }
 
 fn parse_crease(line: Str, number: Int) -> Crease {
-  [letter, x1, y1, x2, y2] = line.words().list()
-    else fail BadLine { number, message: "expected M or V and four coordinates, as in M 0 0 1/2 1" }
+  var words = line.words()
+  (some(letter), some(x1), some(y1), some(x2), some(y2), none) = (
+    words.next(),
+    words.next(),
+    words.next(),
+    words.next(),
+    words.next(),
+    words.next(),
+  ) else fail BadLine { number, message: "expected M or V and four coordinates, as in M 0 0 1/2 1" }
 
   direction = Direction.all.first_where(direction => direction.letter == letter)
     else fail BadLine { number, message: "{letter} isn't M for a mountain or V for a valley" }

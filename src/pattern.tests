@@ -34,3 +34,13 @@ test "any pattern reads back from its text, whatever order it was given in" (
 
   expect parse(Pattern(creases).text()) == Pattern(creases.reversed())
 }
+
+test "creases that are too close for the rough sort are still put in order" {
+  sorted = "M 1/99999 1 1 1\nM 1/99998 0 1 0\nM 1/99998 0 1 1/99999\nV 1/99998 0 1 1/99999\n"
+  expect parse(sorted.lines().reversed().join("\n")).text() == sorted
+}
+
+test "of several mistakes, the first is reported" {
+  text = "M 0 0 1 1\n".repeat(300) + "M 0 0 1 2\n" + "B 0 0 1 1\n".repeat(300)
+  expect parse(text) fails BadLine { number: 301, .. }
+}
