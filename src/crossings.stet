@@ -30,7 +30,7 @@ pub type Crossings {
 }
 
 // Each job works on this many lines, which is a u16's worth of bits.
-const band = 16
+const band = columns.block
 
 // The lines all have to be different.
 pub fn Crossings.of(take lines: List<Line>) -> Crossings {
@@ -42,7 +42,11 @@ pub fn Crossings.of(take lines: List<Line>) -> Crossings {
 
   // Each pair is tested once, by its later line's band. The largest bands go first.
   count = all.lines.size.ceil_div(band)
-  all.bands = parallel.filled_by(count, later => all.test_band(count - 1 - later))
+  is_small = all.lines.all(line => max(line.a, max(line.b.abs(), line.c.abs())) <= small_term)
+  all.bands = parallel.filled_by(count, later => {
+    if is_small { all.test_small_band(count - 1 - later) } else { all.test_band(count - 1 - later) }
+  })
+
   all.bands.reverse()
   for rows in take parallel.filled_by(count, number => all.rows_of_band(number)) {
     all.rows.append(rows)
@@ -61,6 +65,26 @@ fn Crossings.test_band(self, number: Size) -> List<u16> {
   }
 
   crossed
+}
+
+// Lines whose terms are no larger than this never overflow when they cross, and floats are exact.
+const small_term = (max_term / 2).isqrt()
+
+// Does the same for such lines.
+simd fn Crossings.test_small_band(self, number: Size) -> List<u16> {
+  part = @floats.blocks[number]
+  var crossed = List<u16>.filled(min(band * number + band, @lines.size), 0)
+  for other, edit bits in crossed {
+    m = @floats.at(other)
+    bits = masks.bitmask_x16(k => surely_cross(part.at(k), m) & (band * number + k > other))
+  }
+
+  crossed
+}
+
+inline fn surely_cross(l: Floats, m: Floats) -> Bool {
+  (x, y, w) = (l.b * m.c - l.c * m.b, l.c * m.a - l.a * m.c, l.a * m.b - l.b * m.a)
+  (w != 0.0) & ((2.0 * x - w).abs() <= w.abs()) & ((2.0 * y - w).abs() <= w.abs())
 }
 
 fn Crossings.rows_of_band(self, number: Size) -> List<List<Entry>> {

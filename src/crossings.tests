@@ -47,3 +47,15 @@ test "every crossing is found, and put in its exact place" (seed: u16) {
   for line in lines[20..] { grown.add(line) }
   grown.expect_exact()
 }
+
+test "so are those of lines with small terms, up to the largest that count as small" (seed: u16) {
+  var rng = random.new(seed), lines = Set.of(Sheet().lines)
+  lines.extend(grid_design(edit rng, 6, 30).creases.filter_map(crease => sheet.line_along(crease)))
+  size = each(small_term, small_term + 1)
+  for _ in 0..4 {
+    lines.add(fixtures.line("M 0 0 {size - 1 - rng.below(9)}/{size} 1"))
+    lines.add(fixtures.line("M 0 1 1 {1 + rng.below(9)}/{size}"))
+  }
+
+  Crossings.of(lines.keys()).expect_exact()
+}

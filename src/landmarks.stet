@@ -43,8 +43,9 @@ inline fn spot_of(code: Value) -> Spot { Spot { one: code % max_lines, other: co
 // Returns the corners of a blank sheet, with room for about as many points as it will have.
 pub fn Landmarks.new(board: Board) -> Landmarks {
   // A point where just two lines cross is in two rows, and any other is in at least three.
-  var sixths = 0
+  var sixths = 0, entries = 0
   for row in board.atlas.crossings.rows {
+    entries += row.size
     for i in 1..row.size {
       sixths += Int(not row[i - 1].is_repeat()) * (3 - Int(row[i].is_repeat()))
     }
@@ -56,7 +57,8 @@ pub fn Landmarks.new(board: Board) -> Landmarks {
     needs_widths: board.atlas.crossings.lines.any(line => line.reach() < geometry.max_term),
   }
 
-  landmarks.foresee(board.atlas.crossings)
+  // On a grid, where many lines cross at each point, nearly every image would then get through.
+  if 4 * (sixths / 6) > entries { landmarks.foresee(board.atlas.crossings) }
   for id in 2..edge_count { _ = landmarks.add(board.sheet, id, [0, 1]) }
   landmarks
 }

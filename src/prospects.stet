@@ -3,6 +3,7 @@
 // Each new line is only compared with the clues that a target already has. Older lines get dearer
 // as a sheet grows, so those may not be the cheapest any more, and a target is surveyed afresh once
 // it's chosen.
+import parallel
 import ./atlas { AtlasId }
 import ./board { Board, Junction, id_of, merit_of }
 import ./clues { Clues, Landmark, Offer, no_fold }
@@ -21,7 +22,7 @@ pub type Prospects {
   // Folding a target pays if it takes no more bits than this.
   limits: List<Int>,
   // A target's best fold takes at least this many bits. It's `no_fold` if none pays.
-  floors: List<u8>,
+  floors: [u8; max_lines] = [no_fold; max_lines],
   is_pending: [Bool; max_lines],
   // The line and the role that last gave each target a whole fold, to settle ties between roles.
   turns: [u16; max_lines] = [0; max_lines],
@@ -41,24 +42,26 @@ pub fn Prospects.new(take board: Board, limits: [Int]) -> Prospects {
     prices: Prices(edge_count),
     clues: List.filled(edge_count + limits.size, Clues {}),
     limits: List.filled(edge_count, 0) + limits,
-    floors: List.filled(edge_count + limits.size, no_fold),
     is_pending: [false; max_lines],
     bare: Mirrors(board, landmarks.by_reach(board, all)),
     board,
   }
 
-  for at in all {
-    prospects.is_pending[at] = true
-    prospects.floors[at] = 0
-    var found = clues.survey(prospects.board, at, prospects.prices)
-    prospects.add_best_pair(at, edit found, no_fold)
-    if edit found.first is some(corner) { corner.label = corner.spot.one }
-    if edit found.second is some(corner) { corner.label = corner.spot.one }
+  for index, found in parallel.map(all, at => prospects.first_clues(at)) {
+    at = all[index]
+    (prospects.is_pending[at], prospects.floors[at], prospects.clues[at]) = (true, 0, found)
     if found.whole is not none { prospects.covered.push(at) }
-    prospects.clues[at] = found
   }
 
   prospects
+}
+
+fn Prospects.first_clues(self, at: AtlasId) -> Clues {
+  var found = clues.survey(@board, at, @prices)
+  @add_best_pair(at, edit found, no_fold)
+  if edit found.first is some(corner) { corner.label = corner.spot.one }
+  if edit found.second is some(corner) { corner.label = corner.spot.one }
+  found
 }
 
 pub fn Prospects.is_wanted(self, at: AtlasId) -> Bool { @is_pending[at] }
@@ -81,9 +84,14 @@ pub fn Prospects.cheapest_fold(edit self) -> Offer? {
   }
 }
 
-simd fn least(floors: [u8]) -> u8 {
+simd fn least(floors: [u8; max_lines]) -> u8 {
+  var lanes = [u8(no_fold); 32]
+  for row in 0..max_lines / 32 {
+    for k in 0..32 { lanes[k] = min(lanes[k], floors[32 * row + k]) }
+  }
+
   var found: u8 = no_fold
-  for floor in floors { found = min(found, floor) }
+  for floor in lanes { found = min(found, floor) }
   found
 }
 
