@@ -394,6 +394,7 @@ fn read_marks(edit reader: Reader, all: Crossings, line: LineId, edit marks: Lis
       from + 1 + read_skip(edit reader, stops.size - from - 1, left)
     }
 
+    if to == from { fail Damage.impossible }
     marks.push(Mark { direction, line, from: stops[from], to: stops[to] })
     previous_end = to
   }

@@ -84,6 +84,9 @@ test "a good checksum doesn't excuse bad contents" {
 
   // This starts a mark at the left edge's last stop, and runs it to the end.
   expect damage_in(seal([0b1_010_1_0_1_1, 0b11_1_00000])) == :impossible
+
+  // The same, but cut short after that mark. The first fault is the one that's reported.
+  expect damage_in(seal([0b1_010_1_0_1_0])) == :impossible
 }
 
 test "a forged file is refused, or is a plan that can be printed and packed again" (
