@@ -273,3 +273,14 @@ pub fn Crossings.stops(self, id: LineId) -> List<u16> {
   stops.truncate(count)
   stops
 }
+
+// Writes down which of this line's stops each line that crosses it is at, and returns their count.
+pub fn Crossings.number_stops(self, id: LineId, edit stop_of: [u16; max_lines]) -> Size {
+  var count = 0
+  for entry in @rows[id] {
+    count += Int(not entry.is_repeat())
+    stop_of[entry.line()] = u16(count - 1)
+  }
+
+  count
+}

@@ -33,6 +33,7 @@ pub fn encode(plan: Plan) -> List<u8> {
 
 // The same, given the crossings of the plan's lines, and the number that each line has in those.
 pub fn encode_with(plan: Plan, all: Crossings, numbers: [LineId]) -> List<u8> {
+  if numbers.size != plan.sheet.lines.size { panic("every line has a number") }
   var writer = Writer()
   put_count(edit writer, plan.sheet.steps.size)
   for index, step in plan.sheet.steps { put_step(edit writer, step, edge_count + index) }
@@ -326,22 +327,19 @@ fn read_position(edit reader: Reader) -> Position {
 // cross it. Each has a flag for starting where the one before ended, or else the gap between them,
 // and then its length. A gap wraps around at the line's end, which is how marks can overlap.
 fn put_marks(edit writer: Writer, plan: Plan, all: Crossings, numbers: [LineId]) {
-  var by_line = List.filled(all.lines.size, List<Size>())
+  require numbers.size == plan.sheet.lines.size
+
+  var by_line = List.filled(numbers.size, List<Size>())
   for index, mark in plan.marks { by_line[mark.line].push(index) }
 
-  var stop_of = List<Size>.filled(all.lines.size, 0)
-  for id, marks in by_line {
-    put_count(edit writer, marks.size)
-    if marks.is_empty() { continue }
+  var stop_of = [u16(0); sheet.max_lines]
+  for id, indexes in by_line {
+    put_count(edit writer, indexes.size)
+    if indexes.is_empty() { continue }
 
-    var stop_count = 0
-    for entry in all.rows[numbers[id]] {
-      stop_count += Int(not entry.is_repeat())
-      stop_of[entry.line()] = stop_count - 1
-    }
-
-    var spans = marks.map(index => {
-      mark = plan.marks[index]
+    stop_count = all.number_stops(numbers[id], edit stop_of)
+    var spans = indexes.map(index => {
+      mark = plan.marks.get(index) else panic("these are the marks' positions")
       (one, other) = (stop_of[numbers[mark.from]], stop_of[numbers[mark.to]])
       Span { from: min(one, other), to: max(one, other), is_valley: mark.direction == :valley }
     })
