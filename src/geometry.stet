@@ -117,6 +117,10 @@ pub type Meeting { pub readonly x: Wide, pub readonly y: Wide, pub readonly w: W
   where 0 <= x <= w, 0 <= y <= w, w > 0
 
 pub inline fn meeting(l: Line, m: Line) -> Meeting? {
+  claim if result is some(p) {
+    l.a * p.x + l.b * p.y + l.c * p.w == 0 and m.a * p.x + m.b * p.y + m.c * p.w == 0
+  }
+
   sign = (l.a * m.b - l.b * m.a).sign()
   (x, y) = (sign * (l.b * m.c - l.c * m.b), sign * (l.c * m.a - l.a * m.c))
   w = (l.a * m.b - l.b * m.a).abs()
