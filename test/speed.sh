@@ -1,30 +1,32 @@
 #!/bin/sh
-# Packs large patterns with the built program, and checks the time, the size and the creases.
+# Packs large patterns with the built program, and checks the time, the file and the creases.
 set -e
 
-# check SECONDS MAX_BYTES: packs pattern.txt, which has to be sorted as unpack prints it.
+# check SECONDS MAX_BYTES CKSUM: packs pattern.txt, which has to be sorted as unpack prints it.
+# The checksum is of the file that the plain search in src/plain makes, far too slowly for a test.
 check() {
   timeout "$1" "$PROGRAM" pack pattern.txt -o packed.cf
   "$PROGRAM" unpack packed.cf | cmp - pattern.txt
   size=$(wc -c < packed.cf)
   [ "$size" -le "$2" ] || { echo "expected at most $2 bytes, but got $size"; exit 1; }
+  [ "$(cksum < packed.cf)" = "$3 $size" ] || { echo "this isn't the plain search's file"; exit 1; }
 }
 
 "$PROGRAM" sample miura > pattern.txt
-check 10 400
+check 10 400 1372955137
 "$PROGRAM" sample waterbomb > pattern.txt
-check 10 520
+check 10 520 2979983366
 "$PROGRAM" sample tangle > pattern.txt
-check 10 1600
+check 10 1600 2553968993
 
 # These lines have little in common, so most searches for helpers come to nothing.
 awk 'BEGIN { for (i = 1; i <= 500; i++) print "M 0 " 19 * i "/9973 1 " 1 + i * i * i % 9972 "/9973" }' > pattern.txt
-check 20 4700
+check 20 4700 2195127285
 
 # The largest sample nearly fills a sheet.
 "$PROGRAM" sample tangle --size 45 > pattern.txt
-check 120 15000
+check 120 15000 4264776731
 
 # This has more lines than a sheet has room for.
 awk 'BEGIN { for (i = 1; i <= 2100; i++) print "V 0 " i "/2111 1 " i "/2111" }' > pattern.txt
-check 120 6000
+check 120 6000 587529153
