@@ -29,30 +29,36 @@ samples/ has two small designs, and `creases sample NAME` generates larger ones,
 
 | Sample | Creases | Bytes as text | With `xz -9e` | Packed | Time to pack, on 4 cores |
 |-|-:|-:|-:|-:|-:|
-| miura | 480 | 10,938 | 1,308 | 382 | 0.02 s |
-| waterbomb | 608 | 12,268 | 1,588 | 503 | 0.01 s |
-| tangle | 512 | 28,163 | 10,088 | 1,518 | 0.4 s |
+| miura | 480 | 10,938 | 1,308 | 382 | 4 ms |
+| waterbomb | 608 | 12,268 | 1,588 | 503 | 4 ms |
+| tangle | 512 | 28,163 | 10,088 | 1,518 | 14 ms |
 
-500 unrelated creases take about a second. The slowest patterns tried, with thousands of different lines, took up to 20 s and 430 MB.
+The largest tangle, of 4,050 creases, takes 0.13 s and 18 MB to pack, and 11 ms to unpack. 500 unrelated creases take 0.1 s. The hardest patterns tried, with about 2,000 different lines, took up to 2 s and 90 MB.
+
+`python3 bench/load.py tmp/load tmp/main` times a collection of 22 large patterns, which takes 1.2 s to pack, unpack and print. Given several builds, it also checks that they agree.
 
 ## How it searches
 There are five folds: through two points, a point onto a point, a line onto a line, a line onto itself through a point, and tracing a line across a fold. A point is where two lines cross. A crease is then marked on its line, between two crossings.
 
 The search is greedy. It makes whichever line is cheapest to fold next, by the fold that takes the fewest bits. When no fold beats storing coordinates, it tries up to two helper folds (`--helpers 0` to `2`), and failing that it measures a crease. Helpers are drawn from folds among the edges and the newest lines, with a bounded effort. So a file is small, but may not be the smallest possible.
 
+For speed, the search works out once how the pattern's lines cross and mirror each other (src/atlas.stet), and looks for folds with floats (src/prints.stet). Whatever it finds that way is confirmed with exact numbers. src/plain has the same search without any of that, for the tests to compare it with.
+
 A construction is skipped if its points or lines would need a term above 2³⁰. A file has room for 2,044 lines, and creases on any others are stored outright. The format is described at the top of src/format.stet.
 
 ## What's proved, checked and tested
 Proved:
 - In any plan, found or read from a file, each step and mark refers only to lines that are already made.
-- No file can make unpacking panic, short of running out of memory. Printing it as steps is only tested.
-- If one byte of a good file is changed, it's refused.
-- The geometry never overflows. When they give an answer, crossings and the three folds that use points are exact. The two folds that use only lines are only tested to be.
-- A file is never larger than the same search makes with `--helpers 0`, or than storing every crease outright.
+- If one byte of a good file is changed, it's never accepted.
+- The exact geometry never overflows. When they give an answer, the crossing of two lines and the three folds that use points are exact. The two folds that use only lines are only tested to be.
 
 Checked on every call: `pack` unpacks its own file, and stops without saving unless that gives the same creases. That it never has to stop is only tested.
 
 Only tested:
+- That no file can make unpacking, or printing it as steps, panic.
+- That a file is never larger than the same search makes with `--helpers 0`, or than storing every crease outright.
+- That all of a line's crossings are found and put in order, which is done with floats where they're enough.
+- That the search gives the plain one's files, byte for byte.
 - Reading and printing a pattern's text.
 - That the printed steps are right. A separate program follows their words with exact fractions, and has to arrive at the pattern.
 - That a line's fold is the cheapest single one, against trying every fold on small sheets.
