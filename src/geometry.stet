@@ -4,6 +4,9 @@
 // construction returns none if its result would need a term above `max_term`.
 must not panic
 
+part proofs/geometry
+
+import ./divisors { Triple, common_factor, cross, dot, is_proportional, is_scaled, is_null }
 import ./fraction { Fraction }
 import ./pattern { Position }
 
@@ -24,51 +27,78 @@ pub type Point { pub readonly x: Term, pub readonly y: Term, pub readonly w: Ter
 // The points where ax + by + c = 0. Such a line may miss the paper.
 pub type Line { pub readonly a: Term, pub readonly b: Term, pub readonly c: Term }
   where a > 0 or (a == 0 and b > 0)
+  // So a line has just one spelling.
+  claim common_factor(@a, @b, @c) == 1
 
 pub const left_edge = Line { a: 1, b: 0, c: 0 }
 pub const right_edge = Line { a: 1, b: 0, c: -1 }
 pub const bottom_edge = Line { a: 0, b: 1, c: 0 }
 pub const top_edge = Line { a: 0, b: 1, c: -1 }
 
-spec fn is_on(p: Point, l: Line) -> Bool { l.a * p.x + l.b * p.y + l.c * p.w == 0 }
+pub spec fn Point.terms(self) -> Triple { Triple { p: @x, q: @y, r: @w } }
 
-// Whether (p, q, r) and (s, t, u) stand for the same point or line.
-spec fn is_multiple(p: Int, q: Int, r: Int, s: Int, t: Int, u: Int) -> Bool {
-  any k: Int { k != 0 and p == k * s and q == k * t and r == k * u }
+pub spec fn Line.terms(self) -> Triple { Triple { p: @a, q: @b, r: @c } }
+
+spec fn Line.normal(self) -> Triple { Triple { p: @a, q: @b, r: 0 } }
+
+pub spec fn is_on(p: Point, l: Line) -> Bool { dot(l.terms(), p.terms()) == 0 }
+
+pub spec fn is_same_point(p: Point, q: Point) -> Bool {
+  p.x * q.w == q.x * p.w and p.y * q.w == q.y * p.w
 }
 
-proof fn multiple_by(k: Int, p: Int, q: Int, r: Int, s: Int, t: Int, u: Int) {
-  require Int.min_value() <= k <= Int.max_value(), k != 0, p == k * s, q == k * t, r == k * u
-  claim is_multiple(p, q, r, s, t, u)
+pub spec fn is_parallel(l: Line, m: Line) -> Bool { l.a * m.b == l.b * m.a }
+
+// Whether three numbers are Terms once they're divided by their common factor.
+spec fn fits(p: Wide, q: Wide, r: Wide) -> Bool {
+  max(p.abs(), max(q.abs(), r.abs())) <= common_factor(p, q, r) * max_term
 }
 
 // Divides three numbers by their common factor, and by -1 too if `negate` is true.
 fn reduce(p: Wide, q: Wide, r: Wide, negate: Bool) -> (Term, Term, Term)? {
   require p != 0 or q != 0 or r != 0
-  claim if result is some(terms) { is_multiple(p, q, r, terms.0, terms.1, terms.2) }
+  claim (result is not none) == fits(p, q, r)
+  claim if result is some((s, t, u)) {
+    common_factor(s, t, u) == 1
+      and is_scaled(Triple { p, q, r }, scale_of(p, q, r, negate), Triple { p: s, q: t, r: u })
+  }
 
   common = p.gcd(q).gcd(r)
   divisor = if negate { -common } else { common }
-  prove p % common == 0 and q % common == 0 and r % common == 0
-  prove p == divisor * (p / divisor)
-    and q == divisor * (q / divisor)
-    and r == divisor * (r / divisor)
-  (s, t, u) = (try Term.of(p / divisor), try Term.of(q / divisor), try Term.of(r / divisor))
-  proof multiple_by(divisor, p, q, r, s, t, u)
-  (s, t, u)
+  proof reduces(p, q, r, divisor)
+  (try Term.of(p / divisor), try Term.of(q / divisor), try Term.of(r / divisor))
+}
+
+// The number that a triple was divided by.
+spec fn scale_of(p: Wide, q: Wide, r: Wide, negate: Bool) -> Int {
+  if negate { -common_factor(p, q, r) } else { common_factor(p, q, r) }
+}
+
+spec fn is_on_paper(x: Int, y: Int, w: Int) -> Bool {
+  (w > 0 and 0 <= x <= w and 0 <= y <= w) or (w < 0 and w <= x <= 0 and w <= y <= 0)
 }
 
 fn point_of(x: Wide, y: Wide, w: Wide) -> Point? {
-  claim if result is some(p) { is_multiple(x, y, w, p.x, p.y, p.w) }
+  claim (result is not none) == (is_on_paper(x, y, w) and fits(x, y, w))
+  claim if result is some(p) {
+    is_scaled(Triple { p: x, q: y, r: w }, scale_of(x, y, w, w < 0), p.terms())
+  }
 
-  is_on_paper = if w > 0 { 0 <= x <= w and 0 <= y <= w } else { w <= x <= 0 and w <= y <= 0 }
-  if w == 0 or not is_on_paper { return none }
+  is_inside = if w > 0 { 0 <= x <= w and 0 <= y <= w } else { w <= x <= 0 and w <= y <= 0 }
+  if w == 0 or not is_inside { return none }
   terms = try reduce(x, y, w, w < 0)
   Point { x: terms.0, y: terms.1, w: terms.2 }
 }
 
 fn line_of(a: Wide, b: Wide, c: Wide) -> Line? {
-  claim if result is some(l) { is_multiple(a, b, c, l.a, l.b, l.c) }
+  claim (result is not none) == ((a != 0 or b != 0) and fits(a, b, c))
+  claim if result is some(l) {
+    is_scaled(
+      Triple { p: a, q: b, r: c },
+      scale_of(a, b, c, a < 0 or (a == 0 and b < 0)),
+      l.terms(),
+    )
+  }
 
   if a == 0 and b == 0 { return none }
   terms = try reduce(a, b, c, a < 0 or (a == 0 and b < 0))
@@ -78,6 +108,8 @@ fn line_of(a: Wide, b: Wide, c: Wide) -> Line? {
 fn narrow(number: i128) -> Wide? { Wide.of(try Int.of(number)) }
 
 pub fn point_at(position: Position) -> Point? {
+  claim if result is some(p) { is_at(p, position) }
+
   x = position.x
   y = position.y
   if x.denominator > max_term or y.denominator > max_term { return none }
@@ -85,11 +117,22 @@ pub fn point_at(position: Position) -> Point? {
   // Over the least common denominator, the three terms have no common factor.
   common = x.denominator.gcd(y.denominator)
   (x_scale, y_scale) = (y.denominator / common, x.denominator / common)
+  proof divisors.exact_quotient(x.denominator, common)
+  proof divisors.exact_quotient(y.denominator, common)
   w = try Term.of(x.denominator * x_scale)
   Point { x: x.numerator * x_scale, y: y.numerator * y_scale, w }
 }
 
-pub fn Point.position(self) -> Position { Position { x: Fraction(@x, @w), y: Fraction(@y, @w) } }
+pub spec fn is_at(p: Point, position: Position) -> Bool {
+  position.x.numerator * p.w == p.x * position.x.denominator
+    and position.y.numerator * p.w == p.y * position.y.denominator
+}
+
+pub fn Point.position(self) -> Position {
+  claim is_at(self, result)
+
+  Position { x: Fraction(@x, @w), y: Fraction(@y, @w) }
+}
 
 // The same order as that of the points' positions.
 pub fn Point.is_before(self, other: Point) -> Bool {
@@ -107,7 +150,18 @@ pub fn Line.is_square_to(self, other: Line) -> Bool { @a * other.a + @b * other.
 
 // Returns none for lines that don't cross on the paper.
 pub fn crossing(l: Line, m: Line) -> Point? {
-  claim if result is some(p) { is_on(p, l) and is_on(p, m) }
+  claim if result is some(p) { is_on(p, l) and is_on(p, m) and not is_parallel(l, m) } by {
+    divisors.cross_is_square(l.terms(), m.terms())
+    point_keeps_dot(cross(l.terms(), m.terms()), l.terms())
+    point_keeps_dot(cross(l.terms(), m.terms()), m.terms())
+  }
+
+  claim every p: Point {
+    if is_on(p, l) and is_on(p, m) and not is_parallel(l, m) { result is not none }
+  } by {
+    divisors.is_along_cross(l.terms(), m.terms(), p.terms())
+    point_is_found(cross(l.terms(), m.terms()), p)
+  }
 
   point_of(l.b * m.c - l.c * m.b, l.c * m.a - l.a * m.c, l.a * m.b - l.b * m.a)
 }
@@ -141,42 +195,94 @@ pub fn cross_together(l: Line, m: Line, third: Line) -> Bool {
 }
 
 pub fn through(p: Point, q: Point) -> Line? {
-  claim if result is some(l) { is_on(p, l) and is_on(q, l) }
+  claim if result is some(l) { is_on(p, l) and is_on(q, l) and not is_same_point(p, q) } by {
+    line_keeps_dot(cross(p.terms(), q.terms()), p.terms())
+    line_keeps_dot(cross(p.terms(), q.terms()), q.terms())
+  }
+
+  claim every l: Line {
+    if is_on(p, l) and is_on(q, l) and not is_same_point(p, q) { result == l }
+  } by {
+    divisors.is_along_cross(p.terms(), q.terms(), l.terms())
+    line_is_found(cross(p.terms(), q.terms()), l)
+  }
 
   line_of(p.y * q.w - p.w * q.y, p.w * q.x - p.x * q.w, p.x * q.y - p.y * q.x)
 }
 
 // The line through a point, at right angles to another line.
 pub fn perpendicular(line: Line, point: Point) -> Line? {
-  claim if result is some(l) { is_on(point, l) and l.a * line.a + l.b * line.b == 0 }
+  claim if result is some(l) { is_on(point, l) and l.a * line.a + l.b * line.b == 0 } by {
+    line_keeps_dot(cross(line.normal(), point.terms()), point.terms())
+    line_keeps_dot(cross(line.normal(), point.terms()), line.normal())
+  }
+
+  claim every l: Line {
+    if is_on(point, l) and l.a * line.a + l.b * line.b == 0 { result == l }
+  } by {
+    divisors.is_along_cross(line.normal(), point.terms(), l.terms())
+    line_is_found(cross(line.normal(), point.terms()), l)
+  }
 
   line_of(line.b * point.w, -line.a * point.w, line.a * point.y - line.b * point.x)
 }
 
 // The fold that puts one point on another.
 pub fn point_onto_point(p: Point, q: Point) -> Line? {
-  claim if result is some(l) { is_halfway(l, p, q) and is_straight_across(l, p, q) }
+  claim if result is some(l) { swaps(l, p.terms(), q.terms()) and not is_same_point(p, q) }
 
-  middle = try point_of(p.x * q.w + q.x * p.w, p.y * q.w + q.y * p.w, 2 * p.w * q.w)
+  // It's found unless the fold, the line between the points or their middle would overflow.
+  claim every middle: Point {
+    if is_middle(middle, p, q) and through(p, q) is not none {
+      every l: Line {
+        if swaps(l, p.terms(), q.terms()) { result == l }
+      }
+    }
+  }
+
+  (x, y, w) = (p.x * q.w + q.x * p.w, p.y * q.w + q.y * p.w, 2 * p.w * q.w)
+  prove every point: Point {
+    if is_middle(point, p, q) { point_of(x, y, w) is not none }
+  } by {
+    middle_is_found(point, p, q)
+  }
+
+  middle = try point_of(x, y, w)
   joining = try through(p, q)
-  fold = try perpendicular(joining, middle)
-  proof straight_across(fold, joining, p, q)
-  fold
+  prove every l: Line {
+    swaps(l, p.terms(), q.terms()) == (is_on(middle, l) and l.a * joining.a + l.b * joining.b == 0)
+  } by {
+    divisors.scaling_keeps_dot(
+      Triple { p: x, q: y, r: w },
+      common_factor(x, y, w),
+      middle.terms(),
+      l.terms(),
+    )
+    prove is_halfway(l, p.terms(), q.terms()) == is_on(middle, l) by { halfway(l, p, q) }
+    straight_across(l, joining, p, q)
+  }
+
+  perpendicular(joining, middle)
+}
+
+spec fn is_middle(middle: Point, p: Point, q: Point) -> Bool {
+  (p.x * q.w + q.x * p.w) * middle.w == 2 * p.w * q.w * middle.x
+    and (p.y * q.w + q.y * p.w) * middle.w == 2 * p.w * q.w * middle.y
+}
+
+// Whether folding along a line puts each of two points on the other. They may be off the paper.
+pub spec fn swaps(fold: Line, u: Triple, v: Triple) -> Bool {
+  u.r != 0 and v.r != 0 and is_halfway(fold, u, v) and is_straight_across(fold, u, v)
 }
 
 // Whether two points are equally far from a line, on opposite sides.
-spec fn is_halfway(l: Line, p: Point, q: Point) -> Bool {
-  (l.a * p.x + l.b * p.y + l.c * p.w) * q.w + (l.a * q.x + l.b * q.y + l.c * q.w) * p.w == 0
+spec fn is_halfway(l: Line, u: Triple, v: Triple) -> Bool {
+  dot(l.terms(), u) * v.r + dot(l.terms(), v) * u.r == 0
 }
 
 // Whether the way from one point to another is at right angles to a line.
-spec fn is_straight_across(l: Line, p: Point, q: Point) -> Bool {
-  l.a * (p.y * q.w - q.y * p.w) == l.b * (p.x * q.w - q.x * p.w)
-}
-
-proof fn straight_across(l: Line, joining: Line, p: Point, q: Point) {
-  require is_on(p, joining), is_on(q, joining), l.a * joining.a + l.b * joining.b == 0
-  claim is_straight_across(l, p, q)
+spec fn is_straight_across(l: Line, u: Triple, v: Triple) -> Bool {
+  l.a * (u.q * v.r - v.q * u.r) == l.b * (u.p * v.r - v.p * u.r)
 }
 
 // One of the two folds that put a line on another. Parallel lines have only one, and where the
