@@ -52,7 +52,7 @@ spec fn weights(a: Int, b: Int) -> Weights {
   Weights { s: next.t, t: next.s - a / b * next.t }
 }
 
-spec fn least_sum(a: Int, b: Int) -> Int { weights(a, b).s * a + weights(a, b).t * b }
+pub spec fn least_sum(a: Int, b: Int) -> Int { weights(a, b).s * a + weights(a, b).t * b }
 
 proof fn least_sum_is_common(a: Int, b: Int) {
   require a != 0 or b != 0
@@ -239,4 +239,54 @@ pub proof fn is_along_cross(u: Triple, v: Triple, other: Triple) {
   prove apart.p == v.p * dot(u, other) - u.p * dot(v, other)
   prove apart.q == v.q * dot(u, other) - u.q * dot(v, other)
   prove apart.r == v.r * dot(u, other) - u.r * dot(v, other)
+}
+
+// If u·a² = v·b², and u and v have no common factor, then each of them is a square.
+pub proof fn are_squares(u: Int, v: Int, unit: Weights, a: Int, b: Int) {
+  require u > 0, v > 0, unit.s * u + unit.t * v == 1, a > 0, b > 0, u * a * a == v * b * b
+  claim least_sum(a, b) > 0
+  claim a == least_sum(a, b) * (a / least_sum(a, b))
+    and b == least_sum(a, b) * (b / least_sum(a, b))
+  claim u == (b / least_sum(a, b)) * (b / least_sum(a, b))
+  claim v == (a / least_sum(a, b)) * (a / least_sum(a, b))
+
+  least_sum_is_common(a, b)
+  spec common = least_sum(a, b)
+  exact_quotient(a, common)
+  exact_quotient(b, common)
+  are_squares_of(u, v, unit, a / common, b / common, common, weights(a, b))
+}
+
+proof fn are_squares_of(u: Int, v: Int, unit: Weights, a: Int, b: Int, k: Int, other: Weights) {
+  require u > 0, v > 0, unit.s * u + unit.t * v == 1, k > 0
+  require u * (k * a) * (k * a) == v * (k * b) * (k * b), other.s * (k * a) + other.t * (k * b) == k
+  claim u == b * b and v == a * a
+
+  cancel(k, other.s * a + other.t * b, 1)
+  cancel(k * k, u * a * a, v * b * b)
+
+  // Cubing that sum gives one of the squares.
+  spec s = other.s * other.s * (other.s * a + 3 * other.t * b)
+  spec t = other.t * other.t * (other.t * b + 3 * other.s * a)
+  spec sum = other.s * a + other.t * b
+  prove s * a * a + t * b * b == sum * sum * sum
+  are_same_pair(u, v, unit, b * b, a * a, Weights { s: t, t: s })
+}
+
+proof fn are_same_pair(u: Int, v: Int, unit: Weights, x: Int, y: Int, other: Weights) {
+  require u > 0, x >= 0, u * y == v * x
+  require unit.s * u + unit.t * v == 1, other.s * x + other.t * y == 1
+  claim u == x and v == y
+
+  spec k = other.s * u + other.t * v
+  prove u * (other.s * x + other.t * y) - k * x == other.t * (u * y - v * x)
+  prove v * (other.s * x + other.t * y) - k * y == other.s * (v * x - u * y)
+  prove u == k * x and v == k * y
+  prove k * (unit.s * x + unit.t * y) == 1
+  prove k == 1
+}
+
+pub proof fn cancel(k: Int, a: Int, b: Int) {
+  require k != 0, k * a == k * b
+  claim a == b
 }

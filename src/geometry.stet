@@ -285,20 +285,72 @@ spec fn is_straight_across(l: Line, u: Triple, v: Triple) -> Bool {
   l.a * (u.q * v.r - v.q * u.r) == l.b * (u.p * v.r - v.p * u.r)
 }
 
+// Whether folding along a line puts the points of `l`, and no others, on `m`.
+pub spec fn folds_onto(fold: Line, l: Line, m: Line) -> Bool {
+  every u: Triple {
+    every v: Triple {
+      if swaps(fold, u, v) { (dot(l.terms(), u) == 0) == (dot(m.terms(), v) == 0) }
+    }
+  }
+}
+
+// The terms of a line's mirror image, before they're reduced.
+spec fn mirrored(line: Line, mirror: Line) -> Triple {
+  scale = dot(mirror.normal(), mirror.normal())
+  mixed(line, scale, mirror, -2 * dot(line.normal(), mirror.normal()))
+}
+
+spec fn mixed(l: Line, l_weight: Int, m: Line, m_weight: Int) -> Triple {
+  Triple {
+    p: l_weight * l.a + m_weight * m.a,
+    q: l_weight * l.b + m_weight * m.b,
+    r: l_weight * l.c + m_weight * m.c,
+  }
+}
+
+spec fn is_wide(u: Triple) -> Bool { max(u.p.abs(), max(u.q.abs(), u.r.abs())) <= max_wide }
+
 // One of the two folds that put a line on another. Parallel lines have only one, and where the
 // folds' slopes are irrational there are none.
 pub fn line_onto_line(l: Line, m: Line, is_second: Bool) -> Line? {
+  claim if result is some(fold) { folds_onto(fold, l, m) }
+
   // Scale the lines until their normals have the same length, and then add or subtract them.
   l_squared = l.a * l.a + l.b * l.b
   m_squared = m.a * m.a + m.b * m.b
   common = l_squared.gcd(m_squared)
   l_length = try exact_root(l_squared / common)
   m_length = try exact_root(m_squared / common)
+  proof lengths_match(l_squared, m_squared, common, l_length, m_length)
+  proof bisects(l, m_length, m, if is_second { -l_length } else { l_length })
   mix(l, m_length, m, if is_second { -l_length } else { l_length })
+}
+
+// If any Line would put one line on another, then it's one of those two folds.
+pub proof fn no_bisector_is_missed(fold: Line, l: Line, m: Line) {
+  require l != m, folds_onto(fold, l, m)
+  claim line_onto_line(l, m, false) == fold or line_onto_line(l, m, true) == fold
+
+  image_is_mirrored(fold, l, m)
+  bisector_is_found(fold, l, m)
 }
 
 // Where a line lands when the paper is folded along `mirror`.
 pub fn reflect(line: Line, mirror: Line) -> Line? {
+  claim if result is some(image) { folds_onto(mirror, line, image) } by {
+    mixture_is_proportional(mirrored(line, mirror))
+    if result is some(image) { mirrored_is_image(mirror, line, image) }
+  }
+
+  // It's found unless it would overflow, before or after it's reduced.
+  claim every image: Line {
+    if folds_onto(mirror, line, image) and is_wide(mirrored(line, mirror)) { result == image }
+  } by {
+    image_is_mirrored(mirror, line, image)
+    mirrored_is_a_line(line, mirror)
+    line_is_found(mirrored(line, mirror), image)
+  }
+
   mirror_squared = mirror.a * mirror.a + mirror.b * mirror.b
   mix(line, mirror_squared, mirror, -2 * (line.a * mirror.a + line.b * mirror.b))
 }
@@ -315,6 +367,20 @@ pub inline fn Line.reflects(self, line: Line, image: Line) -> Bool {
 
 // Where a point lands when the paper is folded along `mirror`, if that's on the paper.
 pub fn reflect_point(point: Point, mirror: Line) -> Point? {
+  claim if result is some(image) { swaps(mirror, point.terms(), image.terms()) } by {
+    if result is some(image) { landing_is_swapped(mirror, point, image) }
+  }
+
+  // It's found unless it would overflow, before or after it's reduced.
+  claim every image: Point {
+    if swaps(mirror, point.terms(), image.terms()) and is_wide(landing(point.terms(), mirror)) {
+      result is not none
+    }
+  } by {
+    swapped_is_landing(mirror, point.terms(), image.terms())
+    point_is_found(landing(point.terms(), mirror), image)
+  }
+
   scale = i128(mirror.a * mirror.a + mirror.b * mirror.b)
   shift = 2 * i128(mirror.side(point))
   point_of(
@@ -324,15 +390,27 @@ pub fn reflect_point(point: Point, mirror: Line) -> Point? {
   )
 }
 
+// The terms of that point, before they're reduced.
+spec fn landing(u: Triple, mirror: Line) -> Triple {
+  (scale, shift) = (dot(mirror.normal(), mirror.normal()), 2 * dot(mirror.terms(), u))
+  Triple { p: scale * u.p - shift * mirror.a, q: scale * u.q - shift * mirror.b, r: scale * u.r }
+}
+
 // Reflecting a point in this line overflows if the point's w is above this.
 pub fn Line.reach(self) -> Int { max_wide / @normal_squared() }
 
 fn mix(l: Line, l_weight: Wide, m: Line, m_weight: Wide) -> Line? {
+  claim result == line_from(mixed(l, l_weight, m, m_weight))
+
   line_of(
     try narrow(i128(l_weight) * l.a + i128(m_weight) * m.a),
     try narrow(i128(l_weight) * l.b + i128(m_weight) * m.b),
     try narrow(i128(l_weight) * l.c + i128(m_weight) * m.c),
   )
+}
+
+spec fn line_from(u: Triple) -> Line? {
+  if is_wide(u) { line_of(u.p, u.q, u.r) } else { none }
 }
 
 fn exact_root(square: Int) -> Wide? {

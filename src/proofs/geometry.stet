@@ -38,8 +38,6 @@ proof fn quotient_fits(n: Int, divisor: Int) {
   divisors.exact_quotient(n, divisor.abs())
 }
 
-spec fn is_wide(u: Triple) -> Bool { max(u.p.abs(), max(u.q.abs(), u.r.abs())) <= max_wide }
-
 proof fn point_keeps_dot(u: Triple, other: Triple) {
   require is_wide(u)
   claim if point_of(u.p, u.q, u.r) is some(point) {
@@ -163,4 +161,251 @@ proof fn straight_across(l: Line, joining: Line, p: Point, q: Point) {
   divisors.is_along_cross(p.terms(), q.terms(), joining.terms())
   divisors.is_whole_multiple(way, joining.terms(), weights)
   divisors.scaling_keeps_dot(way, dot(weights, way), joining.terms(), l.normal())
+}
+
+// Mirror images
+
+proof fn mixture_is_proportional(u: Triple) {
+  claim if line_from(u) is some(line) { is_proportional(u, line.terms()) and not is_null(u) }
+
+  if line_from(u) is some(line) {
+    divisors.scaling_keeps_proportion(u, line_scale(u), line.terms(), line.terms())
+  }
+}
+
+proof fn normal_has_length(line: Line) { claim dot(line.normal(), line.normal()) > 0 }
+
+// A line's image has a normal that's longer by the square of the mirror's.
+proof fn mirrored_is_a_line(line: Line, mirror: Line) {
+  spec image = mirrored(line, mirror)
+  spec scale = dot(mirror.normal(), mirror.normal())
+  claim image.p * image.p + image.q * image.q == scale * scale * dot(line.normal(), line.normal())
+  claim image.p != 0 or image.q != 0
+
+  normal_has_length(line)
+  normal_has_length(mirror)
+  prove scale * scale * dot(line.normal(), line.normal()) > 0
+}
+
+proof fn swapped_is_landing(fold: Line, u: Triple, v: Triple) {
+  require swaps(fold, u, v)
+
+  spec image = landing(u, fold)
+  claim image.r != 0 and image.p * v.r == image.r * v.p and image.q * v.r == image.r * v.q
+  claim is_proportional(image, v)
+
+  normal_has_length(fold)
+  spec halfway = dot(fold.terms(), u) * v.r + dot(fold.terms(), v) * u.r
+  spec across = fold.a * (u.q * v.r - v.q * u.r) - fold.b * (u.p * v.r - v.p * u.r)
+  prove image.r * v.p - image.p * v.r == fold.a * halfway + fold.b * across
+  prove image.r * v.q - image.q * v.r == fold.b * halfway - fold.a * across
+  same_coordinates(image, v)
+}
+
+proof fn lands_across(fold: Line, u: Triple) {
+  require u.r != 0
+  claim swaps(fold, u, landing(u, fold))
+
+  normal_has_length(fold)
+}
+
+proof fn landing_is_swapped(fold: Line, point: Point, image: Point) {
+  spec u = landing(point.terms(), fold)
+
+  require is_wide(u), point_of(u.p, u.q, u.r) == image
+
+  claim swaps(fold, point.terms(), image.terms())
+
+  lands_across(fold, point.terms())
+  scaling_keeps_swap(fold, point.terms(), u, scale_of(u.p, u.q, u.r, u.r < 0), image.terms())
+}
+
+proof fn scaling_keeps_swap(fold: Line, u: Triple, v: Triple, k: Int, w: Triple) {
+  require swaps(fold, u, v), is_scaled(v, k, w)
+  claim swaps(fold, u, w)
+
+  divisors.cancel(k, dot(fold.terms(), u) * w.r + dot(fold.terms(), w) * u.r, 0)
+  divisors.cancel(k, fold.a * (u.q * w.r - w.q * u.r), fold.b * (u.p * w.r - w.p * u.r))
+}
+
+// A point lands on a line just if it starts on the line's image.
+proof fn lands_on(fold: Line, line: Line, u: Triple, v: Triple) {
+  require swaps(fold, v, u)
+  claim (dot(line.terms(), u) == 0) == (dot(mirrored(line, fold), v) == 0)
+
+  swapped_is_landing(fold, v, u)
+  prove dot(line.terms(), landing(v, fold)) == dot(mirrored(line, fold), v)
+  proportion_keeps_dot(landing(v, fold), u, line.terms())
+}
+
+proof fn proportion_keeps_dot(u: Triple, v: Triple, other: Triple) {
+  require is_proportional(u, v), not is_null(u), not is_null(v)
+  claim (dot(other, u) == 0) == (dot(other, v) == 0)
+
+  spec apart = cross(u, v)
+  prove dot(other, u) * v.p - dot(other, v) * u.p == other.r * apart.q - other.q * apart.r
+  prove dot(other, u) * v.q - dot(other, v) * u.q == other.p * apart.r - other.r * apart.p
+  prove dot(other, u) * v.r - dot(other, v) * u.r == other.q * apart.p - other.p * apart.q
+}
+
+proof fn mirrored_is_image(fold: Line, l: Line, m: Line) {
+  require is_proportional(mirrored(l, fold), m.terms())
+  claim folds_onto(fold, l, m)
+
+  mirrored_is_a_line(l, fold)
+  prove every u: Triple {
+    every v: Triple {
+      if swaps(fold, u, v) { (dot(l.terms(), u) == 0) == (dot(m.terms(), v) == 0) }
+    }
+  } by {
+    prove swaps(fold, v, u)
+    lands_on(fold, l, u, v)
+    proportion_keeps_dot(mirrored(l, fold), m.terms(), v)
+  }
+}
+
+// The converse, from two points of `m`: the nearest to (0, 0), and one that's further along.
+proof fn image_is_mirrored(fold: Line, l: Line, m: Line) {
+  require folds_onto(fold, l, m)
+  claim is_proportional(mirrored(l, fold), m.terms())
+
+  normal_has_length(m)
+  spec near = Triple { p: -m.a * m.c, q: -m.b * m.c, r: dot(m.normal(), m.normal()) }
+  spec far = Triple { p: near.p - m.b, q: near.q + m.a, r: near.r }
+  is_on_mirrored(fold, l, m, near)
+  is_on_mirrored(fold, l, m, far)
+  divisors.is_along_cross(near, far, mirrored(l, fold))
+  prove is_scaled(cross(near, far), -near.r, m.terms())
+  divisors.scaling_keeps_proportion(cross(near, far), -near.r, m.terms(), mirrored(l, fold))
+}
+
+proof fn is_on_mirrored(fold: Line, l: Line, m: Line, v: Triple) {
+  require folds_onto(fold, l, m), v.r != 0, dot(m.terms(), v) == 0
+  claim dot(v, mirrored(l, fold)) == 0
+
+  lands_across(fold, v)
+  prove swaps(fold, landing(v, fold), v)
+  lands_on(fold, l, landing(v, fold), v)
+}
+
+// A line onto a line
+
+proof fn lengths_match(l_squared: Int, m_squared: Int, common: Int, l_length: Int, m_length: Int) {
+  require l_squared > 0, m_squared > 0, divisors.is_common(common, l_squared, m_squared)
+  require l_length * l_length == l_squared / common, m_length * m_length == m_squared / common
+  claim m_length * m_length * l_squared == l_length * l_length * m_squared
+
+  divisors.exact_quotient(l_squared, common)
+  divisors.exact_quotient(m_squared, common)
+}
+
+proof fn bisects(l: Line, l_weight: Int, m: Line, m_weight: Int) {
+  require l_weight * l_weight * dot(l.normal(), l.normal())
+    == m_weight * m_weight * dot(m.normal(), m.normal())
+  claim if line_from(mixed(l, l_weight, m, m_weight)) is some(fold) { folds_onto(fold, l, m) }
+
+  spec sum = mixed(l, l_weight, m, m_weight)
+  if line_from(sum) is some(fold) {
+    spec k = line_scale(sum)
+    spec along = dot(l.normal(), fold.normal())
+    spec scale = dot(fold.normal(), fold.normal())
+    prove sum.p * sum.p + sum.q * sum.q == 2 * l_weight * (l.a * sum.p + l.b * sum.q)
+    prove k * (k * scale) == k * (2 * l_weight * along)
+    divisors.cancel(k, k * scale, 2 * l_weight * along)
+    spec image = mirrored(l, fold)
+    spec scaled = Triple { p: k * image.p, q: k * image.q, r: k * image.r }
+    prove scaled.p == (k * scale) * l.a - 2 * along * sum.p
+    prove scaled.q == (k * scale) * l.b - 2 * along * sum.q
+    prove scaled.r == (k * scale) * l.c - 2 * along * sum.r
+    prove is_scaled(scaled, -2 * along * m_weight, m.terms())
+    prove is_proportional(scaled, m.terms())
+    divisors.scaling_keeps_proportion(scaled, k, image, m.terms())
+    mirrored_is_image(fold, l, m)
+  }
+}
+
+proof fn bisector_is_found(fold: Line, l: Line, m: Line) {
+  require l != m, is_proportional(mirrored(l, fold), m.terms())
+  claim line_onto_line(l, m, false) == fold or line_onto_line(l, m, true) == fold
+
+  // The image is k times m, so the normals' lengths are in the ratio of k to the fold's scale.
+  spec weights = divisors.bezout_of_three(m.a, m.b, m.c)
+  spec k = dot(weights, mirrored(l, fold))
+  spec scale = dot(fold.normal(), fold.normal())
+  spec l_squared = l.a * l.a + l.b * l.b
+  spec m_squared = m.a * m.a + m.b * m.b
+  divisors.is_whole_multiple(mirrored(l, fold), m.terms(), weights)
+  mirrored_is_a_line(l, fold)
+  normal_has_length(fold)
+  normal_has_length(l)
+  normal_has_length(m)
+  prove l_squared * scale * scale == m_squared * k * k
+  roots_exist(l_squared, m_squared, scale, k.abs())
+
+  spec times = divisors.least_sum(scale, k.abs())
+  spec l_length = k.abs() / times
+  spec m_length = scale / times
+  spec m_weight = if k > 0 { -l_length } else { l_length }
+  prove k == -times * m_weight
+  weighted_sum_is_fold(fold, l, m_length, m, m_weight, times)
+  prove line_onto_line(l, m, k > 0) == line_from(mixed(l, m_length, m, m_weight))
+}
+
+proof fn roots_exist(l_squared: Wide, m_squared: Wide, a: Int, b: Int) {
+  require l_squared > 0, m_squared > 0, a > 0, b > 0, l_squared * a * a == m_squared * b * b
+
+  spec times = divisors.least_sum(a, b)
+  claim times > 0 and a == times * (a / times) and b == times * (b / times)
+  claim exact_root(l_squared / l_squared.gcd(m_squared)) == b / times
+  claim exact_root(m_squared / l_squared.gcd(m_squared)) == a / times
+  claim 0 < a / times <= 1 << 31 and 0 < b / times <= 1 << 31
+
+  spec common = l_squared.gcd(m_squared)
+  spec unit = divisors.bezout(l_squared, m_squared)
+  spec u = l_squared / common
+  spec v = m_squared / common
+  divisors.exact_quotient(l_squared, common)
+  divisors.exact_quotient(m_squared, common)
+  divisors.cancel(common, unit.s * u + unit.t * v, 1)
+  divisors.cancel(common, u * a * a, v * b * b)
+  divisors.are_squares(u, v, unit, a, b)
+  root_is_found(u, b / times)
+  root_is_found(v, a / times)
+}
+
+proof fn root_is_found(square: Wide, root: Int) {
+  require root >= 0, square == root * root
+  claim exact_root(square) == root and root <= 1 << 31
+
+  prove square.isqrt() <= root
+  prove square.isqrt() >= root
+}
+
+proof fn weighted_sum_is_fold(
+  fold: Line,
+  l: Line,
+  l_weight: Int,
+  m: Line,
+  m_weight: Int,
+  times: Int,
+) {
+  require l != m, times > 0, 0 < l_weight <= 1 << 31, 0 < m_weight.abs() <= 1 << 31
+  require dot(fold.normal(), fold.normal()) == times * l_weight
+  require is_scaled(mirrored(l, fold), -times * m_weight, m.terms())
+  claim line_from(mixed(l, l_weight, m, m_weight)) == fold
+
+  spec sum = mixed(l, l_weight, m, m_weight)
+  spec scaled = Triple { p: times * sum.p, q: times * sum.q, r: times * sum.r }
+  prove is_scaled(scaled, 2 * dot(l.normal(), fold.normal()), fold.terms())
+  prove is_proportional(scaled, fold.terms())
+  divisors.scaling_keeps_proportion(scaled, times, sum, fold.terms())
+  if is_null(sum) {
+    spec first = Triple { p: l_weight * l.a, q: l_weight * l.b, r: l_weight * l.c }
+    prove is_scaled(first, -m_weight, m.terms())
+    prove is_proportional(first, m.terms())
+    divisors.scaling_keeps_proportion(first, l_weight, l.terms(), m.terms())
+    has_one_spelling(m, l)
+  }
+
+  line_is_found(sum, fold)
 }
