@@ -25,6 +25,14 @@ pub fn Fraction.is_below(self, other: Fraction) -> Bool {
   i128(@numerator) * other.denominator < i128(other.numerator) * @denominator
 }
 
+// If a/b ≤ c/d ≤ e/f then a/b ≤ e/f, and those are only equal if all three are.
+pub proof fn order_carries(a: Int, b: Int, c: Int, d: Int, e: Int, f: Int) {
+  require b > 0, d > 0, f > 0, a * d <= c * b, c * f <= e * d
+  claim a * f <= e * b and (a * f == e * b) == (a * d == c * b and c * f == e * d)
+
+  prove d * (e * b - a * f) == f * (c * b - a * d) + b * (e * d - c * f)
+}
+
 pub Fraction is Shown {
   fn text(self) -> Text {
     if @denominator == 1 { "{@numerator}" } else { "{@numerator}/{@denominator}" }

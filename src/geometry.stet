@@ -423,12 +423,43 @@ fn exact_root(square: Int) -> Wide? {
 // The points where a line meets the paper's edges, in order. Returns none if it misses the paper,
 // or only touches a corner.
 pub fn Line.ends(self) -> (Point, Point)? {
+  claim (result is not none) == @crosses_paper()
+  claim if result is some((from, to)) { are_ends(self, from, to) }
+
   (from, to) = try @rough_ends()
+  proof reducing_keeps_ends(self, from, to)
   (try point_of(from.x, from.y, from.w), try point_of(to.x, to.y, to.w))
+}
+
+// Whether two points are on a line, in order, and none of its points on the paper is beyond them.
+spec fn are_ends(line: Line, from: Point, to: Point) -> Bool {
+  is_on(from, line) and is_on(to, line) and from.is_before(to) and every p: Point {
+    if is_on(p, line) { not p.is_before(from) and not to.is_before(p) }
+  }
+}
+
+pub fn Line.crosses_paper(self) -> Bool {
+  claim result == any p: Point {
+    any q: Point { is_on(p, self) and is_on(q, self) and p.is_before(q) }
+  }
+
+  @rough_ends() is not none
 }
 
 // The same points, but maybe not in lowest terms.
 fn Line.rough_ends(self) -> (Point, Point)? {
+  claim if result is some((from, to)) { are_ends(self, from, to) } by {
+    if result is some((from, to)) { edges_give_ends(self, from, to) }
+  }
+
+  claim every p: Point {
+    every q: Point {
+      if is_on(p, self) and is_on(q, self) and p.is_before(q) { result is not none }
+    }
+  } by {
+    two_points_cross_paper(self, p, q)
+  }
+
   Line { a, b, c } = self
   if b == 0 {
     return if 0 <= -c <= a { (rough(-c, 0, a), rough(-c, a, a)) } else { none }
@@ -455,14 +486,44 @@ inline fn rough(x: Int, y: Int, w: Int) -> Point { Point { x, y, w } }
 // so that a folder can line them up. The two have to be mirror images in this line, and may be the
 // same line.
 pub fn Line.lays(self, l: Line, m: Line) -> Bool {
+  claim result
+    == (l.crosses_paper()
+      and m.crosses_paper()
+      and if l == m { @divides(l) } else { @starts_behind(l, m) and @starts_behind(m, l) })
+
   (l_from, l_to) = l.rough_ends() else return false
+  proof ends_decide_sides(self, l, l_from, l_to)
   if l == m { return @side(l_from).sign() * @side(l_to).sign() < 0 }
 
   // Folding doesn't move a point along the fold, so the two have to overlap in that direction.
   (m_from, m_to) = m.rough_ends() else return false
   (l_back, l_front) = if @is_behind(l_from, l_to) { (l_from, l_to) } else { (l_to, l_from) }
   (m_back, m_front) = if @is_behind(m_from, m_to) { (m_from, m_to) } else { (m_to, m_from) }
+  proof ends_are_extreme(self, l, l_from, l_to, l_back, l_front)
+  proof ends_are_extreme(self, m, m_from, m_to, m_back, m_front)
+  proof ends_decide_order(self, l, l_back, m, m_front)
+  proof ends_decide_order(self, m, m_back, l, l_front)
   @is_behind(l_back, m_front) and @is_behind(m_back, l_front)
+}
+
+// Whether the paper's part of `l` has points on both sides of this line.
+spec fn Line.divides(self, l: Line) -> Bool {
+  opaque
+
+  any p: Point {
+    any q: Point {
+      is_on(p, l) and is_on(q, l) and dot(@terms(), p.terms()) < 0 < dot(@terms(), q.terms())
+    }
+  }
+}
+
+// Whether some point of `l` comes before one of `m`, measured along this line.
+spec fn Line.starts_behind(self, l: Line, m: Line) -> Bool {
+  opaque
+
+  any p: Point {
+    any q: Point { is_on(p, l) and is_on(q, m) and @is_behind(p, q) }
+  }
 }
 
 // Whether `p` comes before `q`, measured along this line.

@@ -409,3 +409,281 @@ proof fn weighted_sum_is_fold(
 
   line_is_found(sum, fold)
 }
+
+// A line's ends
+
+// Going right along a line, or up if it's upright, it enters the paper at this point.
+spec fn enters_at(line: Line, p: Point) -> Bool {
+  if line.b == 0 { return p.y == 0 }
+  p.x == 0 or (line.a > 0 and p.y == if line.b > 0 { p.w } else { 0 })
+}
+
+spec fn leaves_at(line: Line, p: Point) -> Bool {
+  if line.b == 0 { return p.y == p.w }
+  p.x == p.w or (line.a > 0 and p.y == if line.b > 0 { 0 } else { p.w })
+}
+
+// These are positive if `q` is to the right of `p`, and if it's above it.
+spec fn run(p: Point, q: Point) -> Int { q.x * p.w - p.x * q.w }
+
+spec fn rise(p: Point, q: Point) -> Int { q.y * p.w - p.y * q.w }
+
+spec fn lead(line: Line, p: Point, q: Point) -> Int {
+  if line.b == 0 { rise(p, q) } else { run(p, q) }
+}
+
+proof fn follows_slope(line: Line, p: Point, q: Point) {
+  require is_on(p, line), is_on(q, line)
+  claim line.a * run(p, q) + line.b * rise(p, q) == 0
+  claim p.is_before(q) == (lead(line, p, q) > 0) and q.is_before(p) == (lead(line, p, q) < 0)
+
+  prove line.a * run(p, q) + line.b * rise(p, q)
+    == dot(line.terms(), q.terms()) * p.w - dot(line.terms(), p.terms()) * q.w
+  prove if line.b == 0 { run(p, q) == 0 }
+  prove if line.b != 0 and run(p, q) == 0 { rise(p, q) == 0 }
+}
+
+proof fn edges_give_ends(line: Line, from: Point, to: Point) {
+  require is_on(from, line), is_on(to, line), enters_at(line, from), leaves_at(line, to)
+  require lead(line, from, to) > 0
+  claim are_ends(line, from, to)
+
+  follows_slope(line, from, to)
+  prove every p: Point {
+    if is_on(p, line) { not p.is_before(from) and not to.is_before(p) }
+  } by {
+    is_after_entry(line, from, p)
+    is_before_exit(line, p, to)
+  }
+}
+
+proof fn is_after_entry(line: Line, from: Point, p: Point) {
+  require is_on(from, line), is_on(p, line), enters_at(line, from)
+  claim not p.is_before(from)
+
+  follows_slope(line, from, p)
+  prove if from.x == 0 { run(from, p) >= 0 }
+  prove if from.y == 0 { rise(from, p) >= 0 }
+  prove if from.y == from.w { rise(from, p) <= 0 }
+  sign_of_run(line.a, run(from, p), line.b, rise(from, p))
+}
+
+proof fn is_before_exit(line: Line, p: Point, to: Point) {
+  require is_on(to, line), is_on(p, line), leaves_at(line, to)
+  claim not to.is_before(p)
+
+  follows_slope(line, p, to)
+  prove if to.x == to.w { run(p, to) >= 0 }
+  prove if to.y == 0 { rise(p, to) <= 0 }
+  prove if to.y == to.w { rise(p, to) >= 0 }
+  sign_of_run(line.a, run(p, to), line.b, rise(p, to))
+}
+
+proof fn sign_of_run(a: Int, across: Int, b: Int, up: Int) {
+  require a * across + b * up == 0
+  claim if a > 0 and ((b > 0 and up <= 0) or (b < 0 and up >= 0)) { across >= 0 }
+}
+
+proof fn two_points_cross_paper(line: Line, p: Point, q: Point) {
+  require is_on(p, line), is_on(q, line), p.is_before(q)
+  claim if line.b == 0 { 0 <= -line.c <= line.a }
+  claim if line.a == 0 { 0 <= -line.c <= line.b }
+  claim if line.a > 0 and line.b > 0 { 0 < -line.c < line.a + line.b }
+  claim if line.a > 0 and line.b < 0 { -line.a < line.c < -line.b }
+
+  follows_slope(line, p, q)
+  prove if line.b != 0 { p.x < p.w and q.x > 0 }
+  is_weighed(line, p)
+  is_weighed(line, q)
+}
+
+proof fn is_weighed(line: Line, p: Point) {
+  require is_on(p, line)
+  claim if line.b >= 0 { 0 <= -line.c <= line.a + line.b }
+  claim if line.a > 0 and p.x > 0 { -line.c > min(line.b, 0) }
+  claim if line.a > 0 and p.x < p.w { -line.c < line.a + max(line.b, 0) }
+
+  prove min(line.b, 0) * p.w <= line.b * p.y <= max(line.b, 0) * p.w
+  prove 0 <= line.a * p.x <= line.a * p.w
+}
+
+proof fn reducing_keeps_ends(line: Line, from: Point, to: Point) {
+  require are_ends(line, from, to)
+  claim point_of(from.x, from.y, from.w) is some(first)
+    and point_of(to.x, to.y, to.w) is some(last)
+    and are_ends(line, first, last)
+
+  point_is_found(from.terms(), from)
+  point_is_found(to.terms(), to)
+  point_keeps_dot(from.terms(), line.terms())
+  point_keeps_dot(to.terms(), line.terms())
+  if point_of(from.x, from.y, from.w) is some(first) and point_of(to.x, to.y, to.w) is some(last) {
+    reducing_keeps_order(from, first, to)
+    reducing_keeps_order(to, last, first)
+    prove every p: Point {
+      if is_on(p, line) { not p.is_before(first) and not last.is_before(p) }
+    } by {
+      reducing_keeps_order(from, first, p)
+      reducing_keeps_order(to, last, p)
+    }
+  }
+}
+
+proof fn reducing_keeps_order(p: Point, reduced: Point, q: Point) {
+  require point_of(p.x, p.y, p.w) == reduced
+  claim p.is_before(q) == reduced.is_before(q) and q.is_before(p) == q.is_before(reduced)
+
+  spec k = common_factor(p.x, p.y, p.w)
+  prove k > 0 and run(p, q) == k * run(reduced, q) and rise(p, q) == k * rise(reduced, q)
+  prove run(p, q).sign() == run(reduced, q).sign() and rise(p, q).sign() == rise(reduced, q).sign()
+}
+
+// Laying a line on another
+
+// A line's other points lie between its ends, so none is on a side that neither end is.
+proof fn an_end_is_on_its_side(line: Line, from: Point, to: Point, p: Point, side: Triple) {
+  require are_ends(line, from, to), is_on(p, line), dot(side, p.terms()) < 0
+  claim dot(side, from.terms()) < 0 or dot(side, to.terms()) < 0
+
+  follows_slope(line, from, to)
+  follows_slope(line, from, p)
+  follows_slope(line, p, to)
+  is_a_blend(line, from, to, p, side)
+  blend_keeps_sign(
+    lead(line, from, to),
+    dot(side, p.terms()),
+    lead(line, p, to),
+    dot(side, from.terms()),
+    lead(line, from, p),
+    dot(side, to.terms()),
+  )
+}
+
+proof fn blend_keeps_sign(whole: Int, middle: Int, s: Int, first: Int, t: Int, last: Int) {
+  require whole > 0, middle < 0, s >= 0, t >= 0, whole * middle == s * first + t * last
+  claim first < 0 or last < 0
+}
+
+proof fn is_a_blend(line: Line, from: Point, to: Point, p: Point, side: Triple) {
+  require is_on(from, line), is_on(to, line), is_on(p, line)
+  claim lead(line, from, to) * dot(side, p.terms())
+    == lead(line, p, to) * dot(side, from.terms()) + lead(line, from, p) * dot(side, to.terms())
+
+  spec span = cross(from.terms(), to.terms())
+  divisors.is_along_cross(from.terms(), to.terms(), line.terms())
+  if not is_null(span) { proportion_keeps_dot(span, line.terms(), p.terms()) }
+  prove dot(p.terms(), span) == 0
+  prove run(from, to) * dot(side, p.terms())
+    == run(p, to) * dot(side, from.terms())
+      + run(from, p) * dot(side, to.terms())
+      + side.q * dot(p.terms(), span)
+  prove rise(from, to) * dot(side, p.terms())
+    == rise(p, to) * dot(side, from.terms())
+      + rise(from, p) * dot(side, to.terms())
+      - side.p * dot(p.terms(), span)
+}
+
+proof fn ends_decide_sides(fold: Line, line: Line, from: Point, to: Point) {
+  require are_ends(line, from, to)
+  claim fold.divides(line)
+    == (fold.side(from) < 0 < fold.side(to) or fold.side(to) < 0 < fold.side(from))
+
+  spec other_side = Triple { p: -fold.a, q: -fold.b, r: -fold.c }
+  prove every p: Point {
+    if is_on(p, line) and dot(fold.terms(), p.terms()) < 0 {
+      fold.side(from) < 0 or fold.side(to) < 0
+    }
+  } by {
+    an_end_is_on_its_side(line, from, to, p, fold.terms())
+  }
+
+  prove every p: Point {
+    if is_on(p, line) and dot(fold.terms(), p.terms()) > 0 {
+      fold.side(from) > 0 or fold.side(to) > 0
+    }
+  } by {
+    an_end_is_on_its_side(line, from, to, p, other_side)
+  }
+
+  prove fold.side(from) == dot(fold.terms(), from.terms())
+    and fold.side(to) == dot(fold.terms(), to.terms())
+}
+
+spec fn is_rearmost(fold: Line, line: Line, back: Point) -> Bool {
+  is_on(back, line) and every p: Point {
+    if is_on(p, line) { not fold.is_behind(p, back) }
+  }
+}
+
+spec fn is_foremost(fold: Line, line: Line, front: Point) -> Bool {
+  is_on(front, line) and every p: Point {
+    if is_on(p, line) { not fold.is_behind(front, p) }
+  }
+}
+
+proof fn ends_are_extreme(
+  fold: Line,
+  line: Line,
+  from: Point,
+  to: Point,
+  back: Point,
+  front: Point,
+) {
+  require are_ends(line, from, to)
+  require (back, front) == if fold.is_behind(from, to) { (from, to) } else { (to, from) }
+  claim is_rearmost(fold, line, back) and is_foremost(fold, line, front)
+
+  prove every p: Point {
+    if is_on(p, line) { not fold.is_behind(p, back) }
+  } by {
+    spec side = Triple {
+      p: -fold.b * back.w,
+      q: fold.a * back.w,
+      r: fold.b * back.x - fold.a * back.y,
+    }
+
+    if dot(side, p.terms()) < 0 { an_end_is_on_its_side(line, from, to, p, side) }
+  }
+
+  prove every p: Point {
+    if is_on(p, line) { not fold.is_behind(front, p) }
+  } by {
+    spec side = Triple {
+      p: fold.b * front.w,
+      q: -fold.a * front.w,
+      r: fold.a * front.y - fold.b * front.x,
+    }
+
+    if dot(side, p.terms()) < 0 { an_end_is_on_its_side(line, from, to, p, side) }
+  }
+}
+
+proof fn ends_decide_order(fold: Line, l: Line, back: Point, m: Line, front: Point) {
+  require is_rearmost(fold, l, back), is_foremost(fold, m, front)
+  claim fold.starts_behind(l, m) == fold.is_behind(back, front)
+
+  prove every p: Point {
+    every q: Point {
+      if is_on(p, l) and is_on(q, m) and fold.is_behind(p, q) { fold.is_behind(back, front) }
+    }
+  } by {
+    spec (a, b) = (fold.a, fold.b)
+    prove not fold.is_behind(p, back) and not fold.is_behind(front, q)
+    fraction.order_carries(
+      a * back.y - b * back.x,
+      back.w,
+      a * p.y - b * p.x,
+      p.w,
+      a * q.y - b * q.x,
+      q.w,
+    )
+    fraction.order_carries(
+      a * back.y - b * back.x,
+      back.w,
+      a * q.y - b * q.x,
+      q.w,
+      a * front.y - b * front.x,
+      front.w,
+    )
+  }
+}
