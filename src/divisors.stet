@@ -43,6 +43,8 @@ pub spec fn is_common(d: Int, a: Int, b: Int) -> Bool { divides(d, a) and divide
 // A sum of multiples of two numbers.
 pub spec data Weights { s: Int, t: Int }
 
+pub spec fn swapped(w: Weights) -> Weights { Weights { s: w.t, t: w.s } }
+
 // Bézout's weights, by Euclid's algorithm.
 spec fn weights(a: Int, b: Int) -> Weights {
   decreases b.abs()
@@ -91,6 +93,21 @@ pub proof fn divides_gcd(d: Int, a: Whole, b: Whole) {
   claim divides(d, a.gcd(b))
 
   divides_sum(d, bezout(a, b).s, a, bezout(a, b).t, b)
+}
+
+pub proof fn quotients_have_no_factor(a: Whole, b: Whole) {
+  require a >= 0, b > 0
+
+  spec common = a.gcd(b)
+  claim a == common * (a / common) and b == common * (b / common)
+  claim (a / common).gcd(b / common) == 1
+
+  exact_quotient(a, common)
+  exact_quotient(b, common)
+  spec (s, t) = (bezout(a, b).s, bezout(a, b).t)
+  cancel(common, s * (a / common) + t * (b / common), 1)
+  divides_sum((a / common).gcd(b / common), s, a / common, t, b / common)
+  divisor_is_smaller((a / common).gcd(b / common), 1)
 }
 
 // A step of Euclid's algorithm keeps the common factor, whichever multiple it takes away.
@@ -273,7 +290,7 @@ proof fn are_squares_of(u: Int, v: Int, unit: Weights, a: Int, b: Int, k: Int, o
   are_same_pair(u, v, unit, b * b, a * a, Weights { s: t, t: s })
 }
 
-proof fn are_same_pair(u: Int, v: Int, unit: Weights, x: Int, y: Int, other: Weights) {
+pub proof fn are_same_pair(u: Int, v: Int, unit: Weights, x: Int, y: Int, other: Weights) {
   require u > 0, x >= 0, u * y == v * x
   require unit.s * u + unit.t * v == 1, other.s * x + other.t * y == 1
   claim u == x and v == y

@@ -1,11 +1,29 @@
 // Exact coordinates on the paper, which run from 0 to 1.
 must not panic
 
+import ./divisors
+
 // A fraction is always in lowest terms, so `==` compares values.
 pub type Fraction { pub readonly numerator: Int, pub readonly denominator: Int }
   where 0 <= numerator <= denominator,
     denominator >= 1,
     denominator == 1 or 0 < numerator < denominator
+  claim @numerator.gcd(@denominator) == 1
+
+pub proof fn has_one_spelling(f: Fraction, g: Fraction) {
+  claim (f == g) == (f.numerator * g.denominator == g.numerator * f.denominator)
+
+  if f.numerator * g.denominator == g.numerator * f.denominator {
+    divisors.are_same_pair(
+      f.denominator,
+      f.numerator,
+      divisors.swapped(divisors.bezout(f.numerator, f.denominator)),
+      g.denominator,
+      g.numerator,
+      divisors.swapped(divisors.bezout(g.numerator, g.denominator)),
+    )
+  }
+}
 
 pub table Problem | message: Str {
   not_a_number    | "isn't a number such as 1, 3/8 or 0.375"
@@ -18,6 +36,7 @@ pub fn Fraction.new(numerator: Int, denominator: Int) -> Fraction {
   claim result.numerator * denominator == numerator * result.denominator
 
   common = numerator.gcd(denominator)
+  proof divisors.quotients_have_no_factor(numerator, denominator)
   Fraction { numerator: numerator / common, denominator: denominator / common }
 }
 
@@ -31,6 +50,18 @@ pub proof fn order_carries(a: Int, b: Int, c: Int, d: Int, e: Int, f: Int) {
   claim a * f <= e * b and (a * f == e * b) == (a * d == c * b and c * f == e * d)
 
   prove d * (e * b - a * f) == f * (c * b - a * d) + b * (e * d - c * f)
+}
+
+pub proof fn are_ordered(f: Fraction, g: Fraction, h: Fraction) {
+  claim Int(f.is_below(g)) + Int(f == g) + Int(g.is_below(f)) == 1
+  claim if f.is_below(g) and g.is_below(h) { f.is_below(h) }
+
+  has_one_spelling(f, g)
+  if f.is_below(g) and g.is_below(h) {
+    order_carries(
+      f.numerator, f.denominator, g.numerator, g.denominator, h.numerator, h.denominator,
+    )
+  }
 }
 
 pub Fraction is Shown {

@@ -123,6 +123,31 @@ pub fn point_at(position: Position) -> Point? {
   Point { x: x.numerator * x_scale, y: y.numerator * y_scale, w }
 }
 
+pub spec fn lies_on(position: Position, line: Line) -> Bool {
+  dot(line.terms(), terms_of(position)) == 0
+}
+
+pub spec fn terms_of(position: Position) -> Triple {
+  (x, y) = (position.x, position.y)
+  Triple {
+    p: x.numerator * y.denominator,
+    q: y.numerator * x.denominator,
+    r: x.denominator * y.denominator,
+  }
+}
+
+pub proof fn position_keeps_lines(u: Triple, position: Position, line: Line) {
+  require u.r != 0
+  require position.x.numerator * u.r == u.p * position.x.denominator
+  require position.y.numerator * u.r == u.q * position.y.denominator
+  claim lies_on(position, line) == (dot(line.terms(), u) == 0)
+
+  spec v = terms_of(position)
+  prove v.r > 0 and v.p * u.r == u.p * v.r and v.q * u.r == u.q * v.r
+  same_coordinates(u, v)
+  proportion_keeps_dot(u, v, line.terms())
+}
+
 pub spec fn is_at(p: Point, position: Position) -> Bool {
   position.x.numerator * p.w == p.x * position.x.denominator
     and position.y.numerator * p.w == p.y * position.y.denominator
@@ -171,9 +196,9 @@ pub type Meeting { pub readonly x: Wide, pub readonly y: Wide, pub readonly w: W
   where 0 <= x <= w, 0 <= y <= w, w > 0
 
 pub inline fn meeting(l: Line, m: Line) -> Meeting? {
-  claim if result is some(p) {
-    l.a * p.x + l.b * p.y + l.c * p.w == 0 and m.a * p.x + m.b * p.y + m.c * p.w == 0
-  }
+  claim if result is some(p) { p.is_on(l) and p.is_on(m) and not is_parallel(l, m) }
+  claim (result is not none)
+    == is_on_paper(l.b * m.c - l.c * m.b, l.c * m.a - l.a * m.c, l.a * m.b - l.b * m.a)
 
   sign = (l.a * m.b - l.b * m.a).sign()
   (x, y) = (sign * (l.b * m.c - l.c * m.b), sign * (l.c * m.a - l.a * m.c))
@@ -181,15 +206,45 @@ pub inline fn meeting(l: Line, m: Line) -> Meeting? {
   if w > 0 and 0 <= x <= w and 0 <= y <= w { Meeting { x, y, w } } else { none }
 }
 
-pub fn Meeting.position(self) -> Position { Position { x: Fraction(@x, @w), y: Fraction(@y, @w) } }
+pub fn Meeting.position(self) -> Position {
+  claim every line: Line { lies_on(result, line) == @is_on(line) } by {
+    position_keeps_lines(@terms(), result, line)
+  }
+
+  Position { x: Fraction(@x, @w), y: Fraction(@y, @w) }
+}
+
+pub spec fn Meeting.terms(self) -> Triple { Triple { p: @x, q: @y, r: @w } }
+
+pub spec fn Meeting.is_on(self, line: Line) -> Bool { dot(line.terms(), @terms()) == 0 }
+
+// Lines that aren't parallel have one position in common.
+pub proof fn meet_once(l: Line, m: Line, one: Position, other: Position) {
+  require not is_parallel(l, m),
+    lies_on(one, l),
+    lies_on(one, m),
+    lies_on(other, l),
+    lies_on(other, m)
+  claim one == other
+
+  is_where_they_meet(l, m, one)
+  is_where_they_meet(l, m, other)
+  spec u = cross(l.terms(), m.terms())
+  equal_fractions(one.x, other.x, u.p, u.r)
+  equal_fractions(one.y, other.y, u.q, u.r)
+}
 
 // Whether `crossing` would return a point. This reduces it only if it has to.
 pub inline fn crosses(l: Line, m: Line) -> Bool {
+  claim result == (crossing(l, m) is not none)
+
   meeting(l, m) is some(point) and (point.w <= max_term or crossing(l, m) is not none)
 }
 
 // Whether two lines have a crossing, and the third passes through it.
 pub fn cross_together(l: Line, m: Line, third: Line) -> Bool {
+  claim result == (crosses(l, m) and meeting(l, m) is some(point) and point.is_on(third))
+
   Meeting { x, y, w } = meeting(l, m) else return false
   i128(x) * third.a + i128(y) * third.b + i128(w) * third.c == 0 and crosses(l, m)
 }

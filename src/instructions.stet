@@ -1,4 +1,6 @@
 // A plan as numbered steps for a person to follow. Step 3 makes "line 3", and so on.
+must not panic
+
 import ./pattern { Crease }
 import ./plan { Plan }
 import ./sheet { Fold, LineId, Spot, edge_count }
@@ -21,7 +23,7 @@ pub fn text(plan: Plan) -> Text {
       :measure(crease) => "{describe_measure(crease)}, and extend it lightly"
     }
 
-    (from, to) = plan.sheet.lines[id].ends() else panic("a step's line crosses the paper")
+    (from, to) = plan.sheet.lines[id].ends() else never
     role = if plan.is_helper(id) { ", a helper," } else { "" }
     text.add(
       "{number}. {action}. Line {number}{role} runs from {from.position()} to {to.position()}.\n"

@@ -18,6 +18,14 @@ pub fn Position.is_before(self, other: Position) -> Bool {
   if @x == other.x { @y.is_below(other.y) } else { @x.is_below(other.x) }
 }
 
+pub proof fn positions_are_ordered(p: Position, q: Position, r: Position) {
+  claim Int(p.is_before(q)) + Int(p == q) + Int(q.is_before(p)) == 1
+  claim if p.is_before(q) and q.is_before(r) { p.is_before(r) }
+
+  fraction.are_ordered(p.x, q.x, r.x)
+  fraction.are_ordered(p.y, q.y, r.y)
+}
+
 pub Position is Shown {
   fn text(self) -> Text { "({@x}, {@y})" }
 }
@@ -26,15 +34,30 @@ pub data Crease { direction: Direction, from: Position, to: Position } where fro
 
 // Returns the crease that has these ends, in either order, or none if they're the same.
 pub fn Crease.between(direction: Direction, one: Position, other: Position) -> Crease? {
+  claim (result is none) == (one == other) by { positions_are_ordered(one, other, other) }
+  claim if result is some(crease) { crease.direction == direction and crease.joins(one, other) }
+
   if one.is_before(other) { return Crease { direction, from: one, to: other } }
   if other.is_before(one) { return Crease { direction, from: other, to: one } }
   none
+}
+
+pub spec fn Crease.joins(self, one: Position, other: Position) -> Bool {
+  (@from == one and @to == other) or (@from == other and @to == one)
 }
 
 fn Crease.is_before(self, other: Crease) -> Bool {
   if @from != other.from { return @from.is_before(other.from) }
   if @to != other.to { return @to.is_before(other.to) }
   @direction == :mountain and other.direction == :valley
+}
+
+proof fn creases_are_ordered(a: Crease, b: Crease, c: Crease) {
+  claim Int(a.is_before(b)) + Int(a == b) + Int(b.is_before(a)) == 1
+  claim if a.is_before(b) and b.is_before(c) { a.is_before(c) }
+
+  positions_are_ordered(a.from, b.from, c.from)
+  positions_are_ordered(a.to, b.to, c.to)
 }
 
 fn Crease.rough_order(self) -> Int {
@@ -49,12 +72,59 @@ fn cell(coordinate: Fraction) -> Cell {
 
 // The creases are kept sorted, so patterns that have the same creases are `==`.
 pub type Pattern { pub readonly creases: List<Crease> }
+  claim is_in_order(@creases)
+
+spec fn is_in_order(creases: [Crease]) -> Bool {
+  every j in 0..creases.size {
+    every i in 0..j { not creases[j].is_before(creases[i]) }
+  }
+}
+
+pub proof fn same_creases_are_equal(one: Pattern, other: Pattern) {
+  require every crease: Crease {
+    one.creases.count_of(crease) == other.creases.count_of(crease)
+  }
+
+  claim one == other
+
+  has_one_order(one.creases, other.creases)
+}
+
+proof fn has_one_order(a: [Crease], b: [Crease]) {
+  require is_in_order(a),
+    is_in_order(b),
+    every crease: Crease { a.count_of(crease) == b.count_of(crease) }
+  decreases a.size
+  claim a == b
+
+  if a.size > 0 { prove b.has(a[0]) }
+  if b.size > 0 { prove a.has(b[0]) }
+  if a.size > 0 and b.size > 0 {
+    creases_are_ordered(a[0], b[0], b[0])
+    creases_are_ordered(a[0], a[0], a[0])
+    creases_are_ordered(b[0], b[0], b[0])
+    prove a[0] == b[0]
+    prove a == [a[0]] + a[1..] and b == [b[0]] + b[1..]
+    has_one_order(a[1..], b[1..])
+  }
+}
 
 pub fn Pattern.new(take creases: List<Crease>) -> Pattern {
   claim is_permutation(result.creases, old creases)
 
   // The exact sort has little left to do after the rough one.
   creases.sort_by_int(crease => crease.rough_order())
+  prove every a in creases {
+    every b in creases {
+      every c in creases {
+        Int(a.is_before(b)) + Int(a == b) + Int(b.is_before(a)) == 1
+          and if a.is_before(b) and b.is_before(c) { a.is_before(c) }
+      }
+    }
+  } by {
+    creases_are_ordered(a, b, c)
+  }
+
   creases.sort_with((one, other) => one.is_before(other))
   Pattern { creases }
 }

@@ -1,6 +1,8 @@
 // The whole recipe for a pattern: first make the lines, and then mark the creases on them.
+must not panic
+
 import parallel
-import ./geometry { Meeting }
+import ./geometry { Line, lies_on }
 import ./pattern { Crease, Direction, Pattern }
 import ./sheet { LineId, Sheet, Spot }
 
@@ -18,43 +20,107 @@ pub type Plan {
 }
   // Every mark refers only to lines that have been made.
   claim every mark in @marks { max(mark.line, max(mark.from, mark.to)) < @sheet.lines.size }
+  claim every mark in @marks { is_possible(@sheet.lines, mark) }
+  claim every line in 0..sheet.max_lines {
+    @is_marked[line] == @marks.any(mark => mark.line == line)
+  }
 
 pub fn Plan.new(take sheet: Sheet) -> Plan { Plan { sheet, marks: [], loose: [] } }
 
 // Returns false, and changes nothing, unless each mark names two different crossings on the sheet.
 pub fn Plan.add_marks(edit self, take marks: List<Mark>) -> Bool {
-  if parallel.find_where(marks, mark => not is_possible(@sheet, mark)) is not none { return false }
-  for mark in marks { @is_marked[mark.line] = true }
+  claim result == every mark in old marks { is_possible(@sheet.lines, mark) }
+  claim @marks == if result { old @marks + old marks } else { old @marks }
+
+  if parallel.find_where(marks, mark => not is_possible(@sheet.lines, mark)) is not none {
+    return false
+  }
+
+  for done, mark in marks {
+    invariant every line in 0..sheet.max_lines {
+      @is_marked[line] == ((old @is_marked)[line] or any i in 0..done { marks[i].line == line })
+    }
+
+    @is_marked[mark.line] = true
+  }
+
   if @marks.is_empty() { @marks = marks } else { @marks.append(marks) }
   true
 }
 
-fn is_possible(paper: Sheet, mark: Mark) -> Bool {
-  if max(mark.line, max(mark.from, mark.to)) >= paper.lines.size { return false }
-  (line, from, to) = (paper.lines[mark.line], paper.lines[mark.from], paper.lines[mark.to])
+pub fn is_possible(lines: [Line], mark: Mark) -> Bool {
+  if max(mark.line, max(mark.from, mark.to)) >= lines.size { return false }
+  (line, from, to) = (lines[mark.line], lines[mark.from], lines[mark.to])
   geometry.crosses(line, from)
     and geometry.crosses(line, to)
     and not geometry.cross_together(line, from, to)
 }
 
-fn crease_of(paper: Sheet, mark: Mark) -> Crease {
-  line = paper.lines[mark.line]
-  from = geometry.meeting(line, paper.lines[mark.from]) else panic("a mark is possible")
-  to = geometry.meeting(line, paper.lines[mark.to]) else panic("a mark is possible")
-  Crease.between(mark.direction, from.position(), to.position()) else panic("a mark is possible")
+// Whether a crease is on a mark's line, with an end on each of the lines that the mark names.
+pub spec fn is_marked_by(crease: Crease, lines: [Line], mark: Mark) -> Bool {
+  max(mark.line, max(mark.from, mark.to)) < lines.size
+    and crease.direction == mark.direction
+    and lies_on(crease.from, lines[mark.line])
+    and lies_on(crease.to, lines[mark.line])
+    and ((lies_on(crease.from, lines[mark.from]) and lies_on(crease.to, lines[mark.to]))
+      or (lies_on(crease.from, lines[mark.to]) and lies_on(crease.to, lines[mark.from])))
+}
+
+pub fn crease_of(lines: [Line], mark: Mark) -> Crease? {
+  claim if is_possible(lines, mark) { result is not none }
+  claim if result is some(crease) { is_marked_by(crease, lines, mark) }
+
+  line = try lines.get(mark.line)
+  from = try geometry.meeting(line, try lines.get(mark.from))
+  to = try geometry.meeting(line, try lines.get(mark.to))
+  Crease.between(mark.direction, from.position(), to.position())
 }
 
 pub fn Plan.add_loose(edit self, crease: Crease) { @loose.push(crease) }
 
+// How many times the plan measures or marks a crease. Folding a line doesn't count.
+pub spec fn Plan.times(self, crease: Crease) -> Int {
+  @sheet.steps.count_of(:measure(crease))
+    + @loose.count_of(crease)
+    + @marks.count(mark => crease_of(@sheet.lines, mark) == crease)
+}
+
 pub fn Plan.pattern(self) -> Pattern {
+  claim every crease: Crease { result.creases.count_of(crease) == @times(crease) }
+
   measured = @sheet.steps.filter_map(step => if step is :measure(crease) { crease } else { none })
-  stored = measured + @loose
-  Pattern(parallel.filled_by(@marks.size + stored.size, index => {
-    if index < stored.size { stored[index] } else { crease_of(@sheet, @marks[index - stored.size]) }
-  }))
+  var creases = parallel.map(@marks, mark => crease_of(@sheet.lines, mark) else never)
+  prove every crease: Crease {
+    creases.count_of(crease) == @marks.count(mark => crease_of(@sheet.lines, mark) == crease)
+  } by {
+    counts_match(creases, @sheet.lines, @marks, crease)
+  }
+
+  prove every crease: Crease {
+    measured.count_of(crease) == @sheet.steps.count_of(:measure(crease))
+  }
+
+  creases.extend(measured)
+  creases.extend(@loose)
+  Pattern(creases)
+}
+
+proof fn counts_match(creases: [Crease], lines: [Line], marks: [Mark], crease: Crease) {
+  require creases.size == marks.size,
+    every i in 0..marks.size { crease_of(lines, marks[i]) == creases[i] }
+  decreases marks.size
+  claim creases.count_of(crease) == marks.count(mark => crease_of(lines, mark) == crease)
+
+  if marks.size > 0 {
+    counts_match(creases[..marks.size - 1], lines, marks[..marks.size - 1], crease)
+  }
 }
 
 // Whether a line was folded only to help make others.
 pub fn Plan.is_helper(self, line: LineId) -> Bool {
+  claim result
+    == (@sheet.steps.get(line - sheet.edge_count) is some(:fold(_))
+      and every mark in @marks { mark.line != line })
+
   @sheet.steps.get(line - sheet.edge_count) is some(:fold(_)) and not @is_marked[line]
 }

@@ -1,7 +1,7 @@
 // A square of paper, and the lines that a series of steps has made on it.
 must not panic
 
-import ./geometry { Line, Point }
+import ./geometry { Line, Point, folds_onto, is_on, is_parallel, is_same_point, lies_on, swaps }
 import ./pattern { Crease }
 
 // Finding the crossings takes time that grows with the square of this.
@@ -36,6 +36,50 @@ pub spec fn uses_only(step: Step, count: Int) -> Bool {
   }
 }
 
+// Whether a step, carried out among these lines, gives exactly this one.
+pub spec fn makes(step: Step, lines: [Line], made: Line) -> Bool {
+  uses_only(step, lines.size) and match step {
+    :measure(crease) => lies_on(crease.from, made) and lies_on(crease.to, made)
+    :fold(:line_onto_line(l, m, _)) =>
+      folds_onto(made, lines[l], lines[m]) and made.lays(lines[l], lines[m])
+    :fold(:reflect(l, mirror)) =>
+      folds_onto(lines[mirror], lines[l], made) and lines[mirror].lays(lines[l], made)
+    :fold(:perpendicular(l, spot)) => any p: Point {
+      is_at(p, spot, lines)
+        and is_on(p, made)
+        and made.a * lines[l].a + made.b * lines[l].b == 0
+        and made.lays(lines[l], lines[l])
+    }
+    :fold(:through(one, other)) => any p: Point {
+      any q: Point {
+        is_at(p, one, lines)
+          and is_at(q, other, lines)
+          and not is_same_point(p, q)
+          and is_on(p, made)
+          and is_on(q, made)
+      }
+    }
+    :fold(:point_onto_point(one, other)) => any p: Point {
+      any q: Point {
+        is_at(p, one, lines)
+          and is_at(q, other, lines)
+          and not is_same_point(p, q)
+          and swaps(made, p.terms(), q.terms())
+      }
+    }
+  }
+}
+
+spec fn is_at(p: Point, spot: Spot, lines: [Line]) -> Bool {
+  spot.one < lines.size
+    and spot.other < lines.size
+    and is_on(p, lines[spot.one])
+    and is_on(p, lines[spot.other])
+    and not is_parallel(lines[spot.one], lines[spot.other])
+}
+
+const edges = [geometry.left_edge, geometry.right_edge, geometry.bottom_edge, geometry.top_edge]
+
 pub type Sheet {
   pub readonly steps: List<Step>,
   pub readonly lines: List<Line>,
@@ -44,17 +88,22 @@ pub type Sheet {
   claim @lines.size == edge_count + @steps.size and @lines.size <= max_lines
   // Every step refers only to lines that were made before it.
   claim every i in 0..@steps.size { uses_only(@steps[i], edge_count + i) }
+  // The lines are the edges, and then exactly those that the steps give.
+  claim every id in 0..edge_count { @lines[id] == edges[id] }
+  claim every i in 0..@steps.size {
+    line_among(@lines[..edge_count + i], @steps[i]) == @lines[edge_count + i]
+  }
+  // Every folded line has two ends to print, and no line is made twice.
+  claim every id in edge_count..@lines.size { @lines[id].crosses_paper() }
+  claim every id in 0..@lines.size { @ids.get(@lines[id]) == id }
+  claim every line, id in @ids { id < @lines.size and @lines[id] == line }
 
 pub fn Sheet.new() -> Sheet {
-  lines: List<Line> = [
-    geometry.left_edge,
-    geometry.right_edge,
-    geometry.bottom_edge,
-    geometry.top_edge,
-  ]
+  claim result.steps.is_empty()
+
   var ids = Map<Line, LineId>()
-  for id in 0..edge_count { ids[lines[id]] = id }
-  Sheet { steps: [], lines, ids }
+  for id in 0..edge_count { ids[edges[id]] = id }
+  Sheet { steps: [], lines: copy edges[..], ids }
 }
 
 pub fn Sheet.find(self, line: Line) -> LineId? { @ids.get(line) }
@@ -71,7 +120,7 @@ pub fn Sheet.line_from(self, step: Step) -> Line? { line_among(@lines, step) }
 
 // Returns the line that a step would make, or none if it can't be carried out with these lines.
 pub fn line_among(lines: [Line], step: Step) -> Line? {
-  claim if result is not none { uses_only(step, lines.size) }
+  claim if result is some(line) { makes(step, lines, line) }
 
   match step {
     :measure(crease) => line_along(crease)
@@ -100,10 +149,16 @@ pub fn line_among(lines: [Line], step: Step) -> Line? {
 // or the sheet is full, this returns none and changes nothing.
 pub fn Sheet.add(edit self, step: Step) -> LineId? {
   claim @steps == if result is none { old @steps } else { old @steps + [step] }
+  claim @lines == if result is none { old @lines } else { old @lines + [@lines[old @lines.size]] }
+  claim (result is not none)
+    == (old @lines.size < max_lines
+      and line_among(old @lines, step) is some(line)
+      and line.crosses_paper()
+      and not (old @lines).has(line))
 
   line = try @line_from(step)
   id = try LineId.of(@lines.size)
-  if @ids.has(line) { return none }
+  if @ids.has(line) or not line.crosses_paper() { return none }
   @steps.push(step)
   @lines.push(line)
   @ids[line] = id
@@ -134,5 +189,11 @@ pub fn Sheet.stops(self, line: Line) -> List<Stop> {
 
 // Returns none if the crease's numbers are too large to compute with.
 pub fn line_along(crease: Crease) -> Line? {
-  geometry.through(try geometry.point_at(crease.from), try geometry.point_at(crease.to))
+  claim if result is some(line) { lies_on(crease.from, line) and lies_on(crease.to, line) }
+
+  (from, to) = (try geometry.point_at(crease.from), try geometry.point_at(crease.to))
+  line = try geometry.through(from, to)
+  proof geometry.position_keeps_lines(from.terms(), crease.from, line)
+  proof geometry.position_keeps_lines(to.terms(), crease.to, line)
+  line
 }

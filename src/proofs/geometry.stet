@@ -127,6 +127,29 @@ pub proof fn has_one_spelling(l: Line, m: Line) {
   prove k == 1 or k == -1
 }
 
+// Positions
+
+proof fn is_where_they_meet(l: Line, m: Line, at: Position) {
+  require lies_on(at, l), lies_on(at, m)
+
+  spec u = cross(l.terms(), m.terms())
+  claim at.x.numerator * u.r == u.p * at.x.denominator
+    and at.y.numerator * u.r == u.q * at.y.denominator
+
+  divisors.is_along_cross(l.terms(), m.terms(), terms_of(at))
+  divisors.cancel(at.y.denominator, at.x.numerator * u.r, u.p * at.x.denominator)
+  divisors.cancel(at.x.denominator, at.y.numerator * u.r, u.q * at.y.denominator)
+}
+
+pub proof fn equal_fractions(f: Fraction, g: Fraction, above: Int, below: Int) {
+  require below != 0, f.numerator * below == above * f.denominator
+  require g.numerator * below == above * g.denominator
+  claim f == g
+
+  divisors.cancel(below, f.numerator * g.denominator, g.numerator * f.denominator)
+  fraction.has_one_spelling(f, g)
+}
+
 // A point onto a point
 
 proof fn middle_is_found(middle: Point, p: Point, q: Point) {
