@@ -29,7 +29,8 @@ pub fn pack(pattern: Pattern, depth: Depth) -> Packed {
 }
 
 pub fn unpack(file: [u8]) -> Pattern {
-  tested claim never panics
+  claim never panics
+  claim terminates
 
   format.decode(file).pattern()
 }

@@ -48,7 +48,8 @@ test "every crossing is found, and put in its exact place" (seed: u16) {
   grown.expect_exact()
 }
 
-test "so are those of lines with small terms, up to the largest that count as small" (seed: u16) {
+test "so are those of lines with small terms, up to the largest that can't overflow" (seed: u16) {
+  small_term = (max_term / 2).isqrt()
   var rng = random.new(seed), lines = Set.of(Sheet().lines)
   lines.extend(grid_design(edit rng, 6, 30).creases.filter_map(crease => sheet.line_along(crease)))
   size = each(small_term, small_term + 1)

@@ -25,6 +25,13 @@ pub proof fn divides_sum(d: Int, s: Int, a: Int, t: Int, b: Int) {
   divides_product(d, s * (a / d) + t * (b / d))
 }
 
+pub proof fn divides_abs(d: Int, n: Int) {
+  require divides(d, n)
+  claim divides(d, n.abs())
+
+  divides_sum(d, -1, n, 0, n)
+}
+
 pub proof fn divides_onward(d: Int, e: Int, n: Int) {
   require divides(d, e), divides(e, n)
   claim divides(d, n)
@@ -110,16 +117,24 @@ pub proof fn quotients_have_no_factor(a: Whole, b: Whole) {
   divisor_is_smaller((a / common).gcd(b / common), 1)
 }
 
+pub proof fn gcd_is_at_most(a: Whole, b: Whole) {
+  require a >= 0, b >= 0
+  claim if b == 0 { a.gcd(b) == a } else { a.gcd(b) <= b }
+
+  if b > 0 { divisor_is_smaller(a.gcd(b), b) }
+  if b == 0 and a > 0 { divides_gcd(a, a, b) }
+}
+
 // A step of Euclid's algorithm keeps the common factor, whichever multiple it takes away.
 pub proof fn euclid_step(a: Whole, b: Whole, times: Int, rest: Whole) {
-  require rest == a - times * b
+  require rest.abs() == (a - times * b).abs()
   claim b.gcd(rest) == a.gcd(b)
 
   if a != 0 or b != 0 {
     divides_sum(a.gcd(b), 1, a, -times, b)
     divides_gcd(a.gcd(b), b, rest)
     divisor_is_smaller(a.gcd(b), b.gcd(rest))
-    divides_sum(b.gcd(rest), 1, rest, times, b)
+    divides_sum(b.gcd(rest), 1, a - times * b, times, b)
     divides_gcd(b.gcd(rest), a, b)
     divisor_is_smaller(b.gcd(rest), a.gcd(b))
   }
@@ -151,6 +166,15 @@ pub proof fn factor_is_common(p: Whole, q: Whole, r: Whole) {
     divides_onward(common_factor(p, q, r), p.gcd(q), p)
     divides_onward(common_factor(p, q, r), p.gcd(q), q)
   }
+}
+
+pub proof fn factor_divides_dot(p: Whole, q: Whole, r: Whole, weights: Triple) {
+  require p != 0 or q != 0 or r != 0
+  claim divides(common_factor(p, q, r), dot(weights, Triple { p, q, r }))
+
+  factor_is_common(p, q, r)
+  divides_sum(common_factor(p, q, r), weights.p, p, weights.q, q)
+  divides_sum(common_factor(p, q, r), 1, weights.p * p + weights.q * q, weights.r, r)
 }
 
 pub proof fn divides_factor(d: Int, p: Whole, q: Whole, r: Whole) {
@@ -198,11 +222,8 @@ pub proof fn has_no_factor(p: Whole, q: Whole, r: Whole, weights: Triple) {
   require dot(weights, Triple { p, q, r }) == 1
   claim common_factor(p, q, r) == 1
 
-  factor_is_common(p, q, r)
-  spec common = common_factor(p, q, r)
-  divides_sum(common, weights.p, p, weights.q, q)
-  divides_sum(common, 1, weights.p * p + weights.q * q, weights.r, r)
-  divisor_is_smaller(common, 1)
+  factor_divides_dot(p, q, r, weights)
+  divisor_is_smaller(common_factor(p, q, r), 1)
 }
 
 // Every triple in the same proportion as such a one is a whole multiple of it.

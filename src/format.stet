@@ -59,7 +59,8 @@ fn seal(body: [u8]) -> List<u8> {
 }
 
 pub fn decode(file: [u8]) -> Plan fails Damage {
-  tested claim never panics
+  claim never panics
+  claim terminates
   claim if succeeds { is_intact(file) }
 
   if not file.starts_with(magic) { fail Damage.not_packed }
@@ -337,6 +338,7 @@ fn put_marks(edit writer: Writer, plan: Plan, all: Crossings, numbers: [LineId])
     put_count(edit writer, indexes.size)
     if indexes.is_empty() { continue }
 
+    if numbers[id] >= all.lines.size { panic("every line's crossings are known") }
     stop_count = all.number_stops(numbers[id], edit stop_of)
     var spans = indexes.map(index => {
       mark = plan.marks.get(index) else panic("these are the marks' positions")

@@ -13,7 +13,7 @@ import ./pattern { Position }
 // A sum of three products of two terms fits in an Int.
 pub const max_term = 1 << 30
 
-type Term = Int where -max_term <= it <= max_term
+pub type Term = Int where -max_term <= it <= max_term
 
 // A number on its way to being reduced to a Term.
 type Wide = Int where -max_wide <= it <= max_wide
@@ -74,7 +74,7 @@ spec fn scale_of(p: Wide, q: Wide, r: Wide, negate: Bool) -> Int {
   if negate { -common_factor(p, q, r) } else { common_factor(p, q, r) }
 }
 
-spec fn is_on_paper(x: Int, y: Int, w: Int) -> Bool {
+pub spec fn is_on_paper(x: Int, y: Int, w: Int) -> Bool {
   (w > 0 and 0 <= x <= w and 0 <= y <= w) or (w < 0 and w <= x <= 0 and w <= y <= 0)
 }
 
@@ -218,6 +218,25 @@ pub spec fn Meeting.terms(self) -> Triple { Triple { p: @x, q: @y, r: @w } }
 
 pub spec fn Meeting.is_on(self, line: Line) -> Bool { dot(line.terms(), @terms()) == 0 }
 
+// A position on a line is settled by its x, or by its y if the line is upright.
+pub proof fn one_coordinate_is_enough(line: Line, p: Position, q: Position) {
+  require lies_on(p, line), lies_on(q, line)
+  claim if line.b == 0 { p.x == q.x } else { p.x != q.x or p.y == q.y }
+
+  if line.b == 0 {
+    divisors.cancel(p.y.denominator, p.x.numerator * line.a, -line.c * p.x.denominator)
+    divisors.cancel(q.y.denominator, q.x.numerator * line.a, -line.c * q.x.denominator)
+    equal_fractions(p.x, q.x, -line.c, line.a)
+  } else if p.x == q.x {
+    equal_fractions(
+      p.y,
+      q.y,
+      -line.a * p.x.numerator - line.c * p.x.denominator,
+      line.b * p.x.denominator,
+    )
+  }
+}
+
 // Lines that aren't parallel have one position in common.
 pub proof fn meet_once(l: Line, m: Line, one: Position, other: Position) {
   require not is_parallel(l, m),
@@ -234,11 +253,23 @@ pub proof fn meet_once(l: Line, m: Line, one: Position, other: Position) {
   equal_fractions(one.y, other.y, u.q, u.r)
 }
 
+// The common factor of a crossing's terms. The crossing fits if its w is at most this many Terms.
+pub fn shared_factor(l: Line, m: Line) -> Wide {
+  (l.b * m.c - l.c * m.b).gcd(l.c * m.a - l.a * m.c).gcd(l.a * m.b - l.b * m.a)
+}
+
 // Whether `crossing` would return a point. This reduces it only if it has to.
 pub inline fn crosses(l: Line, m: Line) -> Bool {
   claim result == (crossing(l, m) is not none)
 
   meeting(l, m) is some(point) and (point.w <= max_term or crossing(l, m) is not none)
+}
+
+pub proof fn crossing_is_mutual(l: Line, m: Line) {
+  claim crosses(l, m) == crosses(m, l)
+
+  if crossing(l, m) is some(p) { prove is_on(p, m) and is_on(p, l) }
+  if crossing(m, l) is some(p) { prove is_on(p, l) and is_on(p, m) }
 }
 
 // Whether two lines have a crossing, and the third passes through it.

@@ -98,12 +98,11 @@ fn find_widths(lines: [Line], id: LineId, edit dots: [Dot]) {
   var batch = Batch {}
   for start in 0..dots.size by lanes {
     edit part = dots[start..min(start + lanes, dots.size)]
-    for k, dot in part { batch.set(k, Floats.of(lines[dot.spot.one])) }
-    factors = basis.factors(batch)
+    for k, dot in part { (batch.x[k], batch.y[k]) = basis.pair(lines[dot.spot.one]) }
+    factors = batch.factors()
     for k, edit dot in part {
       m = lines[dot.spot.one]
-      dot.w = (F64((l.a * m.b - l.b * m.a).abs()) / factors[k]).to_int()
-        else panic("a crossing has a common factor")
+      dot.w = (l.a * m.b - l.b * m.a).abs() / factors[k]
     }
   }
 }

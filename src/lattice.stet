@@ -3,111 +3,251 @@
 // Most crossings on a large sheet overflow even in lowest terms, and reducing each one to find that
 // out is slow. But the triples on a line are the whole combinations of two short ones, p and q.
 // Another line m crosses it at (m·q)p - (m·p)q, whose common factor is that of m·p and m·q. Those
-// are small enough for floats to hold exactly, so Euclid's algorithm can run on vectors.
-import ./columns { Floats }
-import ./geometry { Line }
+// are small enough for Euclid's algorithm to run on vectors.
+//
+// Floats only guess here: at p and q, which are then checked, and at Euclid's quotients, where any
+// whole number would do. So a bad guess costs time, but can't change an answer.
+must not panic
+
+import masks { Lane32 }
+import ./divisors { Triple, common_factor, cross, dot }
+import ./geometry { Line, Term, max_term }
 
 pub const lanes = 32
 
-type Triple = [Int; 3]
+type Vector = [Int; 3]
 
-pub type Lattice {
-  p: [F64; 3],
-  // q may be too long for exact products, so it's split into its low 15 bits and the rest.
-  q_high: [F64; 3],
-  q_low: [F64; 3],
+// The terms of a lattice's shortest triple are below this.
+const max_short = 1 << 16
+
+type Short = Int where -max_short <= it <= max_short
+
+// There's no basis if the guess at one was wrong, which no test has seen.
+pub type Lattice { pub readonly line: Line, basis: Basis? }
+  claim if @basis is some(basis) { basis.spans(@line) }
+
+data Basis { p: [Short; 3], q: [Term; 3] }
+
+spec fn triple(p: Int, q: Int, r: Int) -> Triple { Triple { p, q, r } }
+
+spec fn Basis.spans(self, line: Line) -> Bool {
+  cross(triple(@p[0], @p[1], @p[2]), triple(@q[0], @q[1], @q[2])) == line.terms()
 }
 
 pub fn Lattice.of(line: Line) -> Lattice {
-  (common, s, t) = extended_gcd(line.a, line.b)
-  var p: Triple = [line.b / common, -line.a / common, 0]
-  var q: Triple = [-line.c * s, -line.c * t, common]
+  claim result.line == line
 
-  // Lagrange's reduction. Any whole multiple leaves a basis, so it can be chosen with floats.
-  loop {
-    if dot(floats(q), floats(q)) < dot(floats(p), floats(p)) { swap(edit p, edit q) }
-    ratio = dot(floats(p), floats(q)) / dot(floats(p), floats(p))
-    if ratio.abs() < 0.51 { break }
-    multiple = ratio.round().to_int() else panic("a term is at most 2^60")
-    for k in 0..3 { q[k] -= multiple * p[k] }
+  Lattice { line, basis: checked_basis(line) }
+}
+
+fn checked_basis(line: Line) -> Basis? {
+  claim if result is some(basis) { basis.spans(line) }
+
+  (p, q) = try guess_basis(line)
+  short = [try Short.of(p[0]), try Short.of(p[1]), try Short.of(p[2])]
+  long = [try Term.of(q[0]), try Term.of(q[1]), try Term.of(q[2])]
+  normal = (
+    short[1] * long[2] - short[2] * long[1],
+    short[2] * long[0] - short[0] * long[2],
+    short[0] * long[1] - short[1] * long[0],
+  )
+
+  if normal == (line.a, line.b, line.c) { return Basis { p: short, q: long } }
+  if normal != (-line.a, -line.b, -line.c) { return none }
+  Basis { p: [-short[0], -short[1], -short[2]], q: long }
+}
+
+// Each of the searches here takes under half this many rounds, and gives up if it takes more.
+const max_rounds = 100
+
+fn guess_basis(line: Line) -> (Vector, Vector)? {
+  (common, s, t) = try extended_gcd(line.a, line.b)
+  var p: Vector = [try line.b.checked_div(common), try (-line.a).checked_div(common), 0]
+  var q: Vector = [try (-line.c).checked_mul(s), try (-line.c).checked_mul(t), common]
+
+  // Lagrange's reduction.
+  for _ in 0..max_rounds {
+    if rough_dot(q, q) < rough_dot(p, p) { swap(edit p, edit q) }
+    ratio = rough_dot(p, q) / rough_dot(p, p)
+    if ratio.abs() < 0.51 { return (p, q) }
+    multiple = try ratio.round().to_int()
+    for k in 0..3 { q[k] = try less(q[k], multiple, p[k]) }
   }
 
-  low = [q[0] & 0x7fff, q[1] & 0x7fff, q[2] & 0x7fff]
-  Lattice {
-    p: floats(p),
-    q_high: floats([q[0] - low[0], q[1] - low[1], q[2] - low[2]]),
-    q_low: floats(low),
-  }
+  none
 }
 
 // Returns a greatest common factor, of either sign, and the s and t that make it as sa + tb.
-fn extended_gcd(a: Int, b: Int) -> (Int, Int, Int) {
+fn extended_gcd(a: Int, b: Int) -> (Int, Int, Int)? {
   var one = (a, 1, 0), other = (b, 0, 1)
-  while other.0 != 0 {
-    times = one.0 / other.0
-    (one, other) = (other, (one.0 % other.0, one.1 - times * other.1, one.2 - times * other.2))
+  for _ in 0..max_rounds {
+    if other.0 == 0 { return one }
+    times = try one.0.checked_div(other.0)
+    rest = (
+      try less(one.0, times, other.0),
+      try less(one.1, times, other.1),
+      try less(one.2, times, other.2),
+    )
+    (one, other) = (other, rest)
   }
 
-  one
+  none
 }
 
-inline fn floats(v: Triple) -> [F64; 3] { [F64(v[0]), F64(v[1]), F64(v[2])] }
+inline fn less(number: Int, times: Int, part: Int) -> Int? {
+  number.checked_sub(try times.checked_mul(part))
+}
 
-inline fn dot(u: [F64; 3], v: [F64; 3]) -> F64 { u[0] * v[0] + u[1] * v[1] + u[2] * v[2] }
+inline fn rough_dot(u: Vector, v: Vector) -> F64 {
+  F64(u[0]) * F64(v[0]) + F64(u[1]) * F64(v[1]) + F64(u[2]) * F64(v[2])
+}
 
-// Lines that cross a lattice's line, each with the least factor that's of interest, from 1 up.
+pub type Large = Int where 0 <= it <= geometry.max_wide
+pub type Small = Int where 0 <= it <= 3 * max_short * max_term
+
+// Returns two numbers that have the same common factor as the terms of this line's crossing with m.
+pub inline fn Lattice.pair(self, m: Line) -> (Large, Small) {
+  claim result.0.gcd(result.1) == geometry.shared_factor(@line, m)
+
+  Basis { p, q } = @basis else return (geometry.shared_factor(@line, m), 0)
+  short = (m.a * p[0] + m.b * p[1] + m.c * p[2]).abs()
+  long = (m.a * q[0] + m.b * q[1] + m.c * q[2]).abs()
+  proof keeps_factor(@line, Basis { p, q }, m, short, long)
+  if short == 0 { return (long, 0) }
+
+  // Dividing a negative number spares the processor a guess at which kind of division to use.
+  rest = -((-long - short) % short)
+  proof divisors.euclid_step(long, short, long / short, rest)
+  (short, rest)
+}
+
+proof fn keeps_factor(l: Line, basis: Basis, m: Line, short: Small, long: Large) {
+  spec p = triple(basis.p[0], basis.p[1], basis.p[2])
+  spec q = triple(basis.q[0], basis.q[1], basis.q[2])
+
+  require basis.spans(l), short == dot(m.terms(), p).abs(), long == dot(m.terms(), q).abs()
+
+  claim long.gcd(short) == geometry.shared_factor(l, m)
+
+  spec point = cross(l.terms(), m.terms())
+  spec (s, t) = (dot(m.terms(), p), dot(m.terms(), q))
+  prove point == triple(s * q.p - t * p.p, s * q.q - t * p.q, s * q.r - t * p.r)
+
+  // The line is in lowest terms, which lets each of the two be made from the crossing's terms.
+  spec unit = divisors.bezout_of_three(l.a, l.b, l.c)
+  divisors.cross_is_square(p, q)
+  is_made_from_point(l.terms(), m.terms(), unit, p)
+  is_made_from_point(l.terms(), m.terms(), unit, q)
+  if s != 0 or t != 0 {
+    spec (pair, three) = (long.gcd(short), common_factor(point.p, point.q, point.r))
+    prove divisors.is_common(pair, s, t)
+    divisors.divides_sum(pair, q.p, s, -p.p, t)
+    divisors.divides_sum(pair, q.q, s, -p.q, t)
+    divisors.divides_sum(pair, q.r, s, -p.r, t)
+    divisors.divides_factor(pair, point.p, point.q, point.r)
+    divisors.factor_divides_dot(point.p, point.q, point.r, cross(unit, p))
+    divisors.factor_divides_dot(point.p, point.q, point.r, cross(unit, q))
+    prove divisors.is_common(three, s, t)
+    divisors.divides_abs(three, s)
+    divisors.divides_abs(three, t)
+    divisors.divides_gcd(three, long, short)
+    divisors.divisor_is_smaller(pair, three)
+    divisors.divisor_is_smaller(three, pair)
+  }
+}
+
+proof fn is_made_from_point(l: Triple, m: Triple, unit: Triple, v: Triple) {
+  require dot(unit, l) == 1, dot(l, v) == 0
+  claim dot(m, v) == dot(cross(unit, v), cross(l, m))
+
+  prove dot(cross(unit, v), cross(l, m)) == dot(unit, l) * dot(m, v) - dot(unit, m) * dot(l, v)
+}
+
+// Pairs of numbers, each with the least common factor that's of interest.
 pub data Batch {
-  a: [F64; lanes] = [0.0; lanes],
-  b: [F64; lanes] = [0.0; lanes],
-  c: [F64; lanes] = [0.0; lanes],
-  least: [F64; lanes] = [1.0; lanes],
+  x: [Large; lanes] = [0; lanes],
+  y: [Small; lanes] = [0; lanes],
+  least: [Large; lanes] = [1; lanes],
 }
 
-pub inline fn Batch.set(edit self, lane: Size, line: Floats) {
-  (@a[lane], @b[lane], @c[lane]) = (line.a, line.b, line.c)
+pub spec fn Batch.is_enough(self, lane: Lane32) -> Bool { @x[lane].gcd(@y[lane]) >= @least[lane] }
+
+// Fills a lane so as to find whether a lattice's line crosses m without overflowing.
+pub inline fn Batch.set(edit self, lane: Lane32, lattice: Lattice, m: Line) {
+  claim if geometry.meeting(lattice.line, m) is not none {
+    @is_enough(lane) == geometry.crosses(lattice.line, m)
+  }
+
+  claim every k in 0..lanes {
+    if k != lane { @is_enough(k) == (old self).is_enough(k) }
+  }
+
+  (@x[lane], @y[lane]) = lattice.pair(m)
+  @least[lane] = ((lattice.line.a * m.b - lattice.line.b * m.a).abs() + max_term - 1) >> 30
 }
 
-// Returns each crossing's common factor. One that's below its least may be returned as 0.
-pub simd fn Lattice.factors(self, batch: Batch) -> [F64; lanes] {
-  var x = [[0.0; 8]; lanes / 8], y = [[0.0; 8]; lanes / 8]
-  for row in 0..lanes / 8 {
-    for k in 0..8 {
-      (a, b, c) = (batch.a[8 * row + k], batch.b[8 * row + k], batch.c[8 * row + k])
-      short = a * @p[0] + b * @p[1] + c * @p[2]
-      high = a * @q_high[0] + b * @q_high[1] + c * @q_high[2]
-      low = a * @q_low[0] + b * @q_low[1] + c * @q_low[2]
-      rest = remainder(high, short)
-      x[row][k] = (if short == 0.0 { high } else { rest }) + low
-      y[row][k] = short
+// Returns each pair's common factor. One that's below its least may be returned as 0.
+pub simd fn Batch.factors(self) -> [Large; lanes] {
+  claim every k in 0..lanes {
+    result[k] == @x[k].gcd(@y[k]) or (result[k] == 0 and @x[k].gcd(@y[k]) < @least[k])
+  }
+
+  var x = @x, y = @y
+  for _ in 0..max_rounds {
+    invariant every k in 0..lanes { x[k].gcd(y[k]) == @x[k].gcd(@y[k]) }
+
+    var busy: u64 = 0
+    for lane in 0..lanes {
+      invariant every k in 0..lanes { x[k].gcd(y[k]) == @x[k].gcd(@y[k]) }
+
+      (larger, smaller, least) = (x[lane], y[lane], @least[lane])
+      times = guess_quotient(larger, smaller)
+      rest = (larger - times * smaller).abs()
+      proof divisors.euclid_step(larger, smaller, times, rest)
+      moves = max(least, rest + 1) <= smaller
+      x[lane] = if moves { smaller } else { larger }
+      y[lane] = if moves { rest } else { smaller }
+      busy |= if moves & (rest >= least) { 1 } else { 0 }
+    }
+
+    if busy == 0 { break }
+  }
+
+  var factors = [Large(0); lanes], stuck: u64 = 0
+  for lane in 0..lanes {
+    invariant every k in 0..lane {
+      factors[k] == if y[k] == 0 { x[k] } else { 0 }
+    }
+
+    invariant stuck != 0 or every k in 0..lane { y[k] < @least[k] }
+
+    factors[lane] = if y[lane] == 0 { x[lane] } else { 0 }
+    stuck |= if y[lane] >= @least[lane] { 1 } else { 0 }
+  }
+
+  // A pair gets stuck if a quotient is too large to guess, which is rare.
+  if stuck != 0 {
+    for lane in 0..lanes {
+      invariant every k in 0..lane { factors[k] == x[k].gcd(y[k]) }
+
+      factors[lane] = x[lane].gcd(y[lane])
     }
   }
 
-  loop {
-    var busy = [u64(0); 8]
-    for row in 0..lanes / 8 {
-      for k in 0..8 {
-        (larger, smaller, least) = (x[row][k], y[row][k], batch.least[8 * row + k])
-        rest = remainder(larger, smaller)
-        x[row][k] = if smaller.abs() >= least { smaller } else { larger }
-        y[row][k] = if smaller.abs() >= least { rest } else { smaller }
-        busy[k] |= if y[row][k].abs() >= least { 1 } else { 0 }
-      }
-    }
-
-    var any_busy: u64 = 0
-    for k in 0..8 { any_busy |= busy[k] }
-    if any_busy == 0 { break }
-  }
-
-  var factors = [0.0; lanes]
-  for row in 0..lanes / 8 {
-    for k in 0..8 {
-      factors[8 * row + k] = if y[row][k] == 0.0 { x[row][k].abs() } else { 0.0 }
-    }
+  prove every k in 0..lanes {
+    if y[k] == 0 { x[k].gcd(y[k]) == x[k] } else { x[k].gcd(y[k]) <= y[k] }
+  } by {
+    divisors.gcd_is_at_most(x[k], y[k])
   }
 
   factors
 }
 
-// The remainder that's nearest to 0. Fusing the product with the sum makes it exact.
-inline fn remainder(x: F64, y: F64) -> F64 { (-(x / y).round_half_even()).mul_add(y, x) }
+// From here to twice this, a float's low bits count whole numbers. AVX2 can't convert otherwise.
+const magic = F64(1 << 52)
+
+inline fn guess_quotient(x: Large, y: Small) -> Int {
+  ratio =
+    (F64.from_bits(magic.bits() | u64(x)) - magic) / (F64.from_bits(magic.bits() | u64(y)) - magic)
+  Int((ratio + magic).bits() & 0x7fff)
+}

@@ -12,6 +12,8 @@ pub table Direction | letter: Str {
 // (0, 0) is the paper's bottom left corner, and (1, 1) is its top right one.
 pub data Position { x: Fraction, y: Fraction }
 
+pub const origin = Position { x: Fraction(0, 1), y: Fraction(0, 1) }
+
 // Orders positions from left to right, and then upward. On any one line, that's their order along
 // it.
 pub fn Position.is_before(self, other: Position) -> Bool {
