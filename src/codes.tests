@@ -47,7 +47,7 @@ test "any series of numbers reads back, and takes as many bits as a tally says" 
     }
   }
 
-  expect reader.input.position == tally.bits
+  expect reader.position == tally.bits
   expect reader.finish()
 }
 
