@@ -10,11 +10,14 @@
 must only panic explicitly
 
 import crc
-import ./codes { Reader, Sink, Tally, Writer, put_below, put_count, put_flag }
+import ./codes {
+  Count, Reader, Sink, Tally, Writer, choice_code, count_code, flag_code, put_below, put_count,
+  put_flag,
+}
 import ./crossings { Crossings }
 import ./pattern { Crease, Direction, Position }
 import ./plan { Mark, Plan }
-import ./sheet { Fold, LineId, Sheet, Spot, Step, edge_count }
+import ./sheet { Fold, LineId, Sheet, Spot, Step, edge_count, uses_only }
 
 const magic = "CF1"
 const checksum_size = 4
@@ -115,30 +118,73 @@ pub fn step_bits(step: Step, count: LineCount) -> Int {
 // The first two kinds have the shorter codes.
 type Kind = line_onto_line | through | point_onto_point | perpendicular | reflect | measure
 
-fn put_kind<S: Sink>(edit sink: S, kind: Kind) { put_below(edit sink, Int(kind), Kind.all.size) }
+spec fn kind_code(kind: Kind) -> [Bool] { choice_code(Int(kind), Kind.all.size) }
+
+fn put_kind<S: Sink>(edit sink: S, kind: Kind) {
+  claim sink.written() == (old sink).written() + kind_code(kind)
+
+  put_below(edit sink, Int(kind), Kind.all.size)
+}
+
+spec fn kind_of(step: Step) -> Kind {
+  match step {
+    :fold(:line_onto_line(_, _, _)) => :line_onto_line
+    :fold(:through(_, _)) => :through
+    :fold(:point_onto_point(_, _)) => :point_onto_point
+    :fold(:perpendicular(_, _)) => :perpendicular
+    :fold(:reflect(_, _)) => :reflect
+    :measure(_) => :measure
+  }
+}
+
+spec fn operands_code(step: Step, count: Int) -> [Bool] {
+  opaque
+
+  match step {
+    :fold(:line_onto_line(l, m, is_second)) =>
+      line_code(l, count) + line_code(m, count) + flag_code(is_second)
+    :fold(:through(p, q) | :point_onto_point(p, q)) => spot_code(p, count) + spot_code(q, count)
+    :fold(:perpendicular(l, p)) => line_code(l, count) + spot_code(p, count)
+    :fold(:reflect(l, mirror)) => line_code(l, count) + line_code(mirror, count)
+    :measure(crease) => crease_code(crease)
+  }
+}
+
+spec fn step_code(step: Step, count: Int) -> [Bool] {
+  opaque
+
+  kind_code(kind_of(step)) + operands_code(step, count)
+}
 
 fn put_step<S: Sink>(edit sink: S, step: Step, count: LineCount) {
+  claim sink.written() == (old sink).written() + step_code(step, count)
+
   match step {
     :fold(:line_onto_line(l, m, is_second)) => {
       put_kind(edit sink, :line_onto_line)
-      put_lines(edit sink, [l, m], count)
+      put_line(edit sink, l, count)
+      put_line(edit sink, m, count)
       put_flag(edit sink, is_second)
     }
     :fold(:through(p, q)) => {
       put_kind(edit sink, :through)
-      put_lines(edit sink, [p.one, p.other, q.one, q.other], count)
+      put_spot(edit sink, p, count)
+      put_spot(edit sink, q, count)
     }
     :fold(:point_onto_point(p, q)) => {
       put_kind(edit sink, :point_onto_point)
-      put_lines(edit sink, [p.one, p.other, q.one, q.other], count)
+      put_spot(edit sink, p, count)
+      put_spot(edit sink, q, count)
     }
     :fold(:perpendicular(l, p)) => {
       put_kind(edit sink, :perpendicular)
-      put_lines(edit sink, [l, p.one, p.other], count)
+      put_line(edit sink, l, count)
+      put_spot(edit sink, p, count)
     }
     :fold(:reflect(l, mirror)) => {
       put_kind(edit sink, :reflect)
-      put_lines(edit sink, [l, mirror], count)
+      put_line(edit sink, l, count)
+      put_line(edit sink, mirror, count)
     }
     :measure(crease) => {
       put_kind(edit sink, :measure)
@@ -148,7 +194,28 @@ fn put_step<S: Sink>(edit sink: S, step: Step, count: LineCount) {
 }
 
 fn read_step(edit reader: Reader, count: LineCount) -> Step {
-  match Kind.all[reader.below(Kind.all.size)] {
+  claim every step: Step {
+    if uses_only(step, count) and step_code(step, count).is_prefix_of((old reader).rest()) {
+      succeeds and result == step and (old reader).rest() == step_code(step, count) + reader.rest()
+    }
+  }
+
+  kind = Kind.all[reader.below(Kind.all.size)]
+  read_operands(edit reader, kind, count)
+}
+
+fn read_operands(edit reader: Reader, kind: Kind, count: LineCount) -> Step {
+  claim every step: Step {
+    if kind_of(step) == kind
+        and uses_only(step, count)
+        and operands_code(step, count).is_prefix_of((old reader).rest()) {
+      succeeds
+        and result == step
+        and (old reader).rest() == operands_code(step, count) + reader.rest()
+    }
+  }
+
+  match kind {
     :line_onto_line => {
       :fold(
         :line_onto_line(read_line(edit reader, count), read_line(edit reader, count), reader.flag())
@@ -180,25 +247,56 @@ pub fn rank(line: Int, count: LineCount) -> LineId {
 
 // The bits that it takes to refer to these lines.
 pub fn reference_bits(lines: [LineId], count: LineCount) -> Int {
+  claim 0 <= result <= 64 * lines.size
+
   var tally = Tally()
-  put_lines(edit tally, lines, count)
+  for done, line in lines {
+    invariant tally.written().size <= 64 * done
+
+    put_line(edit tally, line, count)
+  }
+
   tally.bits
 }
 
-fn put_lines<S: Sink>(edit sink: S, lines: [LineId], count: LineCount) {
-  for line in lines {
-    if line >= count { panic("a step refers to a line that isn't made yet") }
-    place = rank(line, count)
-    if count <= 2 * favorites {
-      put_below(edit sink, place, count)
-    } else if place < favorites {
-      put_flag(edit sink, true)
-      put_below(edit sink, place, favorites)
-    } else {
-      put_flag(edit sink, false)
-      put_below(edit sink, place - favorites, count - favorites)
-    }
+spec fn line_code(line: Int, count: Int) -> [Bool] {
+  opaque
+
+  claim result.size <= 64
+
+  place = if line < edge_count { line } else { count - 1 - line + edge_count }
+  if count <= 2 * favorites { return choice_code(place, count) }
+  if place < favorites { return flag_code(true) + choice_code(place, favorites) }
+  flag_code(false) + choice_code(place - favorites, count - favorites)
+}
+
+fn put_line<S: Sink>(edit sink: S, line: LineId, count: LineCount) {
+  claim sink.written() == (old sink).written() + line_code(line, count)
+
+  if line >= count { panic("a step refers to a line that isn't made yet") }
+  place = rank(line, count)
+  if count <= 2 * favorites {
+    put_below(edit sink, place, count)
+  } else if place < favorites {
+    put_flag(edit sink, true)
+    put_below(edit sink, place, favorites)
+  } else {
+    put_flag(edit sink, false)
+    put_below(edit sink, place - favorites, count - favorites)
   }
+}
+
+spec fn spot_code(spot: Spot, count: Int) -> [Bool] {
+  opaque
+
+  line_code(spot.one, count) + line_code(spot.other, count)
+}
+
+fn put_spot<S: Sink>(edit sink: S, spot: Spot, count: LineCount) {
+  claim sink.written() == (old sink).written() + spot_code(spot, count)
+
+  put_line(edit sink, spot.one, count)
+  put_line(edit sink, spot.other, count)
 }
 
 // What `put_step` would take for any fold on one sheet, worked out in advance for the search.
@@ -265,6 +363,12 @@ pub fn Prices.least_pair(self, others: Int) -> Int {
 }
 
 fn read_line(edit reader: Reader, count: LineCount) -> LineId {
+  claim every line: LineId {
+    if line < count and line_code(line, count).is_prefix_of((old reader).rest()) {
+      succeeds and result == line and (old reader).rest() == line_code(line, count) + reader.rest()
+    }
+  }
+
   place = if count <= 2 * favorites {
     reader.below(count)
   } else if reader.flag() {
@@ -277,6 +381,13 @@ fn read_line(edit reader: Reader, count: LineCount) -> LineId {
 }
 
 fn read_spot(edit reader: Reader, count: LineCount) -> Spot {
+  claim every spot: Spot {
+    if max(spot.one, spot.other) < count
+        and spot_code(spot, count).is_prefix_of((old reader).rest()) {
+      succeeds and result == spot and (old reader).rest() == spot_code(spot, count) + reader.rest()
+    }
+  }
+
   Spot { one: read_line(edit reader, count), other: read_line(edit reader, count) }
 }
 
@@ -288,13 +399,29 @@ pub fn crease_bits(crease: Crease) -> Int {
   tally.bits
 }
 
+spec fn crease_code(crease: Crease) -> [Bool] {
+  opaque
+
+  direction_code(crease.direction) + position_code(crease.from) + position_code(crease.to)
+}
+
+spec fn direction_code(direction: Direction) -> [Bool] { flag_code(direction == :mountain) }
+
 fn put_crease<S: Sink>(edit sink: S, crease: Crease) {
+  claim sink.written() == (old sink).written() + crease_code(crease)
+
   put_flag(edit sink, crease.direction == :mountain)
   put_position(edit sink, crease.from)
   put_position(edit sink, crease.to)
 }
 
 fn read_crease(edit reader: Reader) -> Crease {
+  claim every crease: Crease {
+    if crease_code(crease).is_prefix_of((old reader).rest()) {
+      succeeds and result == crease and (old reader).rest() == crease_code(crease) + reader.rest()
+    }
+  }
+
   Crease.between(
     read_direction(edit reader),
     read_position(edit reader),
@@ -303,11 +430,32 @@ fn read_crease(edit reader: Reader) -> Crease {
 }
 
 fn read_direction(edit reader: Reader) -> Direction {
+  claim every direction: Direction {
+    if direction_code(direction).is_prefix_of((old reader).rest()) {
+      succeeds
+        and result == direction
+        and (old reader).rest() == direction_code(direction) + reader.rest()
+    }
+  }
+
   if reader.flag() { :mountain } else { :valley }
 }
 
 // The two coordinates often have the same denominator, which is then written once.
+spec fn position_code(position: Position) -> [Bool] {
+  opaque
+
+  is_shared = position.y.denominator == position.x.denominator
+  codes.denominator_code(position.x)
+    + codes.numerator_code(position.x)
+    + flag_code(is_shared)
+    + (if is_shared { [] } else { codes.denominator_code(position.y) })
+    + codes.numerator_code(position.y)
+}
+
 fn put_position<S: Sink>(edit sink: S, position: Position) {
+  claim sink.written() == (old sink).written() + position_code(position)
+
   codes.put_denominator(edit sink, position.x)
   codes.put_numerator(edit sink, position.x)
   is_shared = position.y.denominator == position.x.denominator
@@ -317,6 +465,14 @@ fn put_position<S: Sink>(edit sink: S, position: Position) {
 }
 
 fn read_position(edit reader: Reader) -> Position {
+  claim every position: Position {
+    if position_code(position).is_prefix_of((old reader).rest()) {
+      succeeds
+        and result == position
+        and (old reader).rest() == position_code(position) + reader.rest()
+    }
+  }
+
   x = reader.fraction_over(reader.denominator())
   y = reader.fraction_over(if reader.flag() { x.denominator } else { reader.denominator() })
   Position { x, y }
@@ -356,7 +512,7 @@ data Span { from: Size, to: Size, is_valley: Bool }
 
 Span is Ordered
 
-fn put_spans(edit writer: Writer, spans: [Span], stop_count: Size) {
+fn put_spans(edit writer: Writer, spans: [Span], stop_count: Count) {
   var previous_end = 0
   for index, Span { from, to, is_valley } in spans {
     if not (from < to < stop_count) { panic("a mark's ends are different stops") }
@@ -403,7 +559,7 @@ fn read_marks(edit reader: Reader, all: Crossings, line: LineId, edit marks: Lis
 // A number of stops below `room`, with `left` marks still to write. For the last mark, any is as
 // likely as another. Before that, the number is split by the spacing that the marks would have if
 // they were spread evenly.
-fn put_skip(edit writer: Writer, skip: Size, room: Size, left: Size) {
+fn put_skip(edit writer: Writer, skip: Count, room: Count, left: Size) {
   require skip < room, left >= 1
 
   if left == 1 { return put_below(edit writer, skip, room) }

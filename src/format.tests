@@ -39,8 +39,8 @@ test "every reference reads back, and a better rank never takes more bits" {
     for place in 0..count {
       line = rank(place, count)
       var writer = Writer(), tally = Tally()
-      put_lines(edit writer, [line], count)
-      put_lines(edit tally, [line], count)
+      put_line(edit writer, line, count)
+      put_line(edit tally, line, count)
       bytes = writer.finish()
       var reader = Reader(bytes)
       expect read_line(edit reader, count) == line and tally.bits >= previous_bits
