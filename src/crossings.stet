@@ -9,7 +9,7 @@ part proofs/crossings
 import masks { Lane16 }
 import parallel
 import sorted/numbers
-import ./geometry { Line, Point, crosses, max_term }
+import ./geometry { Line, Point, crosses, max_term, position_where }
 import ./lattice { Batch, Lattice, lanes }
 import ./pattern { Position }
 import ./sheet { LineId, max_lines }
@@ -48,8 +48,7 @@ pub spec fn is_across(lines: [Line], line: Line, other: Int) -> Bool {
 pub spec fn position_across(lines: [Line], line: Line, other: Int) -> Position {
   opaque
 
-  point = geometry.meeting(line, lines.get(other) else line) else return pattern.origin
-  point.position()
+  position_where(line, lines.get(other) else line)
 }
 
 // Whether a row has just the lines that cross this one, in order along it, with the repeats noted.
@@ -655,15 +654,75 @@ pub fn Crossings.stops(self, id: LineId) -> List<u16> {
   stops
 }
 
+// Whether these are the points where a line is crossed, in order.
+pub spec fn are_points(points: [Position], lines: [Line], line: Line) -> Bool {
+  opaque
+
+  pattern.are_rising(points)
+    and (every m in lines {
+      if crosses(line, m) { points.has(position_where(line, m)) }
+    })
+    and every point in points {
+      any m in lines { crosses(line, m) and position_where(line, m) == point }
+    }
+}
+
+// So a mark's stops are the same points however the lines are numbered, and whatever found them.
+pub proof fn stops_are_points(stops: [u16], points: [Position], lines: [Line], line: Line) {
+  require are_stops(stops, lines, line), are_points(points, lines, line)
+  claim stops.size == points.size
+  claim every i in 0..stops.size {
+    stops[i] < lines.size
+      and crosses(line, lines[stops[i]])
+      and position_where(line, lines[stops[i]]) == points[i]
+  }
+
+  spec named = stops.map(stop => position_across(lines, line, stop))
+  pattern.rise_by_steps(named)
+  prove every i in 0..named.size { points.has(named[i]) } by { prove lines.has(lines[stops[i]]) }
+  prove every other in 0..lines.size {
+    if crosses(line, lines[other]) { named.has(position_where(line, lines[other])) }
+  } by {
+    prove is_across(lines, line, other) and has_stop_for(other, stops, lines, line)
+  }
+
+  pattern.rise_one_way(named, points)
+}
+
+pub spec fn Crossings.points(self, id: LineId) -> [Position] {
+  require id < @lines.size
+
+  points_of(@rows[id], @rows[id].size, @lines, @lines[id])
+}
+
 // Writes down which of this line's stops each line that crosses it is at, and returns their count.
 pub fn Crossings.number_stops(self, id: LineId, edit stop_of: [u16; max_lines]) -> Size {
   require id < @lines.size
+  claim are_points(@points(id), @lines, @lines[id])
+    and result == @points(id).size
+    and result <= max_lines
+  claim every other in 0..@lines.size {
+    if crosses(@lines[id], @lines[other]) {
+      @points(id).get(stop_of[other]) == position_where(@lines[id], @lines[other])
+    }
+  } by {
+    prove is_across(@lines, @lines[id], other)
+    prove @points(id).get(stop_of[other]) == position_across(@lines, @lines[id], other)
+  }
 
+  row = @rows[id][..]
+  spec points = @points(id)
+  proof row_has_points(row, @lines, @lines[id])
   var count = 0
-  for at, entry in @rows[id] {
-    invariant Int(at > 0) <= count <= at
+  for at, entry in row {
+    invariant count == point_count(row, at)
+    invariant every i in 0..at {
+      points.get(stop_of[row[i].line()]) == position_across(@lines, @lines[id], row[i].line())
+    }
 
     count += Int(not entry.is_repeat())
+    prove count == point_count(row, at + 1)
+      and points.get(count - 1) == position_across(@lines, @lines[id], entry.line())
     stop_of[entry.line()] = u16(count - 1)
   }
 

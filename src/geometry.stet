@@ -214,6 +214,14 @@ pub fn Meeting.position(self) -> Position {
   Position { x: Fraction(@x, @w), y: Fraction(@y, @w) }
 }
 
+// Where two lines meet, if they do so on the paper.
+pub spec fn position_where(l: Line, m: Line) -> Position {
+  opaque
+
+  point = meeting(l, m) else return pattern.origin
+  point.position()
+}
+
 pub spec fn Meeting.terms(self) -> Triple { Triple { p: @x, q: @y, r: @w } }
 
 pub spec fn Meeting.is_on(self, line: Line) -> Bool { dot(line.terms(), @terms()) == 0 }

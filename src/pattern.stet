@@ -28,6 +28,44 @@ pub proof fn positions_are_ordered(p: Position, q: Position, r: Position) {
   fraction.are_ordered(p.y, q.y, r.y)
 }
 
+pub spec fn are_rising(points: [Position]) -> Bool {
+  every j in 0..points.size {
+    every i in 0..j { points[i].is_before(points[j]) }
+  }
+}
+
+pub proof fn rise_by_steps(points: [Position]) {
+  require every i in 1..points.size { points[i - 1].is_before(points[i]) }
+  decreases points.size
+  claim are_rising(points)
+
+  if points.size > 1 {
+    spec last = points.size - 1
+    rise_by_steps(points[..last])
+    prove every i in 0..last { points[i].is_before(points[last]) } by {
+      positions_are_ordered(points[i], points[last - 1], points[last])
+    }
+  }
+}
+
+pub proof fn rise_one_way(a: [Position], b: [Position]) {
+  require are_rising(a), are_rising(b), every p in a { b.has(p) }, every p in b { a.has(p) }
+  decreases a.size
+  claim a == b
+
+  if a.size > 0 { prove b.has(a[0]) }
+  if b.size > 0 { prove a.has(b[0]) }
+  if a.size > 0 and b.size > 0 {
+    positions_are_ordered(a[0], b[0], b[0])
+    positions_are_ordered(a[0], a[0], a[0])
+    prove a[0] == b[0]
+    prove every i in 1..a.size { a[i] != a[0] and b[1..].has(a[i]) }
+    prove every i in 1..b.size { b[i] != b[0] and a[1..].has(b[i]) }
+    rise_one_way(a[1..], b[1..])
+    prove a == [a[0]] + a[1..] and b == [b[0]] + b[1..]
+  }
+}
+
 pub Position is Shown {
   fn text(self) -> Text { "({@x}, {@y})" }
 }

@@ -2,7 +2,7 @@
 must not panic
 
 import parallel
-import ./geometry { Line, lies_on }
+import ./geometry { Line, crosses, lies_on, position_where }
 import ./pattern { Crease, Direction, Pattern }
 import ./sheet { LineId, Sheet, Spot }
 
@@ -51,9 +51,7 @@ pub fn Plan.add_marks(edit self, take marks: List<Mark>) -> Bool {
 pub fn is_possible(lines: [Line], mark: Mark) -> Bool {
   if max(mark.line, max(mark.from, mark.to)) >= lines.size { return false }
   (line, from, to) = (lines[mark.line], lines[mark.from], lines[mark.to])
-  geometry.crosses(line, from)
-    and geometry.crosses(line, to)
-    and not geometry.cross_together(line, from, to)
+  crosses(line, from) and crosses(line, to) and not geometry.cross_together(line, from, to)
 }
 
 // Whether a crease is on a mark's line, with an end on each of the lines that the mark names.
@@ -74,6 +72,21 @@ pub fn crease_of(lines: [Line], mark: Mark) -> Crease? {
   from = try geometry.meeting(line, try lines.get(mark.from))
   to = try geometry.meeting(line, try lines.get(mark.to))
   Crease.between(mark.direction, from.position(), to.position())
+}
+
+// A mark's crease depends only on where its lines cross, and not on which lines name those points.
+pub proof fn mark_joins_points(lines: [Line], mark: Mark) {
+  require max(mark.line, max(mark.from, mark.to)) < lines.size
+  require crosses(lines[mark.line], lines[mark.from]), crosses(lines[mark.line], lines[mark.to])
+
+  spec from = position_where(lines[mark.line], lines[mark.from])
+  spec to = position_where(lines[mark.line], lines[mark.to])
+  claim is_possible(lines, mark) == (from != to)
+  claim crease_of(lines, mark) == Crease.between(mark.direction, from, to)
+
+  if lies_on(from, lines[mark.to]) {
+    geometry.meet_once(lines[mark.line], lines[mark.to], from, to)
+  }
 }
 
 pub fn Plan.add_loose(edit self, crease: Crease) { @loose.push(crease) }

@@ -236,3 +236,67 @@ proof fn insertion_gives_row(before: [Entry], after: [Entry], at: Size, lines: [
     prove after[if j < at { j } else { j + 1 }] == before[j]
   }
 }
+
+// Numbering the stops
+
+spec fn points_of(row: [Entry], end: Int, lines: [Line], line: Line) -> [Position] {
+  require 0 <= end <= row.size
+  decreases end
+  claim result.size == point_count(row, end)
+
+  if end == 0 { return [] }
+  earlier = points_of(row, end - 1, lines, line)
+  if row[end - 1].is_repeat() {
+    earlier
+  } else {
+    earlier + [position_across(lines, line, row[end - 1].line())]
+  }
+}
+
+proof fn points_so_far(row: [Entry], end: Int, lines: [Line], line: Line) {
+  require is_in_order(row, lines, line), 0 <= end <= row.size
+  decreases end
+
+  spec points = points_of(row, end, lines, line)
+  claim every i in 1..points.size { points[i - 1].is_before(points[i]) }
+  claim every i in 0..end {
+    points.get(point_count(row, i + 1) - 1) == position_across(lines, line, row[i].line())
+  }
+
+  claim every point in points {
+    any i in 0..end { position_across(lines, line, row[i].line()) == point }
+  }
+
+  if end > 0 { points_so_far(row, end - 1, lines, line) }
+  if end > 1 {
+    prove follows(row[end - 1], row[end - 2], lines, line)
+    prove points_of(row, end - 1, lines, line).get(point_count(row, end - 1) - 1)
+      == position_across(lines, line, row[end - 2].line())
+  }
+}
+
+proof fn row_has_points(row: [Entry], lines: [Line], line: Line) {
+  require is_row(row, lines, line)
+
+  spec points = points_of(row, row.size, lines, line)
+  claim are_points(points, lines, line)
+  claim every i in 0..row.size {
+    points.get(point_count(row, i + 1) - 1) == position_across(lines, line, row[i].line())
+  }
+
+  points_so_far(row, row.size, lines, line)
+  pattern.rise_by_steps(points)
+  prove every other in 0..lines.size {
+    if crosses(line, lines[other]) { points.has(position_where(line, lines[other])) }
+  } by {
+    prove is_across(lines, line, other)
+  }
+
+  prove every i in 0..row.size {
+    any m in lines {
+      crosses(line, m) and position_where(line, m) == position_across(lines, line, row[i].line())
+    }
+  } by {
+    prove is_across(lines, line, row[i].line()) and lines.has(lines[row[i].line()])
+  }
+}
