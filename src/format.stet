@@ -9,6 +9,8 @@
 // A reference is a choice among the lines made so far, so there's no way to spell a later one.
 must only panic explicitly
 
+part spans
+
 import crc
 import ./codes {
   Count, Reader, Sink, Tally, Writer, choice_code, count_code, flag_code, put_below, put_count,
@@ -480,9 +482,6 @@ fn read_position(edit reader: Reader) -> Position {
 
 // Marks
 
-// A line's marks are written in order along it, counting in stops: the points where other lines
-// cross it. Each has a flag for starting where the one before ended, or else the gap between them,
-// and then its length. A gap wraps around at the line's end, which is how marks can overlap.
 fn put_marks(edit writer: Writer, plan: Plan, all: Crossings, numbers: [LineId]) {
   require numbers.size == plan.sheet.lines.size
 
@@ -503,86 +502,27 @@ fn put_marks(edit writer: Writer, plan: Plan, all: Crossings, numbers: [LineId])
     })
 
     spans.sort()
+    if not spans.all(span => span.from < span.to < stop_count) {
+      panic("a mark's ends are different stops")
+    }
+
     put_spans(edit writer, spans, stop_count)
   }
 }
 
-// A mark, by the numbers of its two stops.
-data Span { from: Size, to: Size, is_valley: Bool }
-
-Span is Ordered
-
-fn put_spans(edit writer: Writer, spans: [Span], stop_count: Count) {
-  var previous_end = 0
-  for index, Span { from, to, is_valley } in spans {
-    if not (from < to < stop_count) { panic("a mark's ends are different stops") }
-    left = spans.size - index
-    put_flag(edit writer, not is_valley)
-    gap = (from - previous_end).floor_mod(stop_count)
-    put_flag(edit writer, gap == 0)
-    if gap > 0 { put_skip(edit writer, gap - 1, stop_count - 1, left) }
-
-    // A line's last mark often runs to the paper's edge.
-    runs_out = left == 1 and to == stop_count - 1
-    if left == 1 { put_flag(edit writer, runs_out) }
-    if not runs_out {
-      put_skip(edit writer, to - from - 1, stop_count - from - 1, left)
-    }
-
-    previous_end = to
-  }
-}
-
 fn read_marks(edit reader: Reader, all: Crossings, line: LineId, edit marks: List<Mark>) {
+  require line < all.lines.size
+
   count = reader.count()
   if count == 0 { return }
   stops = all.stops(line)
   if stops.size < 2 { fail Damage.impossible }
-  var previous_end = 0
-  for left in reverse 1..=count {
-    direction = read_direction(edit reader)
-    gap = if reader.flag() { 0 } else { 1 + read_skip(edit reader, stops.size - 1, left) }
-    from = (previous_end + gap) % stops.size
-    runs_out = left == 1 and reader.flag()
-    to = if runs_out {
-      stops.size - 1
-    } else {
-      from + 1 + read_skip(edit reader, stops.size - from - 1, left)
-    }
-
-    if to == from { fail Damage.impossible }
-    marks.push(Mark { direction, line, from: stops[from], to: stops[to] })
-    previous_end = to
+  for span in read_spans(edit reader, count, stops.size) {
+    marks.push(Mark {
+      direction: span.direction(),
+      line,
+      from: stops[span.from],
+      to: stops[span.to],
+    })
   }
-}
-
-// A number of stops below `room`, with `left` marks still to write. For the last mark, any is as
-// likely as another. Before that, the number is split by the spacing that the marks would have if
-// they were spread evenly.
-fn put_skip(edit writer: Writer, skip: Count, room: Count, left: Size) {
-  require skip < room, left >= 1
-
-  if left == 1 { return put_below(edit writer, skip, room) }
-  put_count(edit writer, skip / spacing(room, left))
-  put_below(edit writer, skip % spacing(room, left), spacing(room, left))
-}
-
-fn read_skip(edit reader: Reader, room: Size, left: Size) -> Size {
-  require left >= 1
-  claim if succeeds { result < room }
-
-  if room == 0 { fail Damage.impossible }
-  if left == 1 { return reader.below(room) }
-  whole = reader.count()
-  if whole > room / spacing(room, left) { fail Damage.impossible }
-  skip = whole * spacing(room, left) + reader.below(spacing(room, left))
-  if skip >= room { fail Damage.impossible }
-  skip
-}
-
-fn spacing(room: Size, left: Size) -> Size {
-  require left >= 1
-  claim result >= 1
-
-  max(room / (2 * left), 1)
 }
