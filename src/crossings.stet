@@ -667,7 +667,13 @@ pub spec fn are_points(points: [Position], lines: [Line], line: Line) -> Bool {
     }
 }
 
-// So a mark's stops are the same points however the lines are numbered, and whatever found them.
+// So a mark's stops are the same points however the lines are numbered.
+pub proof fn points_ignore_order(points: [Position], lines: [Line], reordered: [Line], line: Line) {
+  require are_points(points, lines, line)
+  require every m in lines { reordered.has(m) }, every m in reordered { lines.has(m) }
+  claim are_points(points, reordered, line)
+}
+
 pub proof fn stops_are_points(stops: [u16], points: [Position], lines: [Line], line: Line) {
   require are_stops(stops, lines, line), are_points(points, lines, line)
   claim stops.size == points.size
@@ -693,6 +699,13 @@ pub spec fn Crossings.points(self, id: LineId) -> [Position] {
   require id < @lines.size
 
   points_of(@rows[id], @rows[id].size, @lines, @lines[id])
+}
+
+pub proof fn Crossings.has_points(self, id: LineId) {
+  require id < @lines.size
+  claim are_points(@points(id), @lines, @lines[id]) and pattern.are_rising(@points(id))
+
+  row_has_points(@rows[id], @lines, @lines[id])
 }
 
 // Writes down which of this line's stops each line that crosses it is at, and returns their count.

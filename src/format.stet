@@ -9,16 +9,18 @@
 // A reference is a choice among the lines made so far, so there's no way to spell a later one.
 must only panic explicitly
 
-part spans
+part marks, spans
 
 import crc
 import ./codes {
   Count, Reader, Sink, Tally, Writer, choice_code, count_code, flag_code, put_below, put_count,
   put_flag,
 }
+import ./counting
 import ./crossings { Crossings }
+import ./geometry { Line }
 import ./pattern { Crease, Direction, Position }
-import ./plan { Mark, Plan }
+import ./plan { Mark, Plan, crease_of, is_possible, mark_joins_points }
 import ./sheet { Fold, LineId, Sheet, Spot, Step, edge_count, uses_only }
 
 const magic = "CF1"
@@ -38,11 +40,14 @@ pub fn encode(plan: Plan) -> List<u8> {
 
 // The same, given the crossings of the plan's lines, and the number that each line has in those.
 pub fn encode_with(plan: Plan, all: Crossings, numbers: [LineId]) -> List<u8> {
-  if numbers.size != plan.sheet.lines.size { panic("every line has a number") }
+  if not is_numbering(numbers, plan.sheet, all) {
+    panic("the crossings are those of the plan's lines")
+  }
+
   var writer = Writer()
   put_count(edit writer, plan.sheet.steps.size)
   for index, step in plan.sheet.steps { put_step(edit writer, step, edge_count + index) }
-  put_marks(edit writer, plan, all, numbers)
+  _ = put_marks(edit writer, plan, all, numbers)
   put_count(edit writer, plan.loose.size)
   for crease in plan.loose { put_crease(edit writer, crease) }
   seal(writer.finish())
@@ -96,9 +101,8 @@ fn read_plan(body: [u8]) -> Plan {
   }
 
   all = Crossings.of(sheet.lines)
-  var plan = Plan(sheet), marks = List<Mark>()
-  for line in 0..all.lines.size { read_marks(edit reader, all, line, edit marks) }
-  if not plan.add_marks(marks) { fail Damage.impossible }
+  var plan = Plan(sheet)
+  if not plan.add_marks(read_marks(edit reader, all)) { fail Damage.impossible }
 
   for _ in 0..reader.count() { plan.add_loose(read_crease(edit reader)) }
   if not reader.finish() { fail Damage.malformed }
@@ -478,51 +482,4 @@ fn read_position(edit reader: Reader) -> Position {
   x = reader.fraction_over(reader.denominator())
   y = reader.fraction_over(if reader.flag() { x.denominator } else { reader.denominator() })
   Position { x, y }
-}
-
-// Marks
-
-fn put_marks(edit writer: Writer, plan: Plan, all: Crossings, numbers: [LineId]) {
-  require numbers.size == plan.sheet.lines.size
-
-  var by_line = List.filled(numbers.size, List<Size>())
-  for index, mark in plan.marks { by_line[mark.line].push(index) }
-
-  var stop_of = [u16(0); sheet.max_lines]
-  for id, indexes in by_line {
-    put_count(edit writer, indexes.size)
-    if indexes.is_empty() { continue }
-
-    if numbers[id] >= all.lines.size { panic("every line's crossings are known") }
-    stop_count = all.number_stops(numbers[id], edit stop_of)
-    var spans = indexes.map(index => {
-      mark = plan.marks.get(index) else panic("these are the marks' positions")
-      (one, other) = (stop_of[numbers[mark.from]], stop_of[numbers[mark.to]])
-      Span { from: min(one, other), to: max(one, other), is_valley: mark.direction == :valley }
-    })
-
-    spans.sort()
-    if not spans.all(span => span.from < span.to < stop_count) {
-      panic("a mark's ends are different stops")
-    }
-
-    put_spans(edit writer, spans, stop_count)
-  }
-}
-
-fn read_marks(edit reader: Reader, all: Crossings, line: LineId, edit marks: List<Mark>) {
-  require line < all.lines.size
-
-  count = reader.count()
-  if count == 0 { return }
-  stops = all.stops(line)
-  if stops.size < 2 { fail Damage.impossible }
-  for span in read_spans(edit reader, count, stops.size) {
-    marks.push(Mark {
-      direction: span.direction(),
-      line,
-      from: stops[span.from],
-      to: stops[span.to],
-    })
-  }
 }

@@ -2,6 +2,7 @@
 must not panic
 
 import parallel
+import ./counting
 import ./geometry { Line, crosses, lies_on, position_where }
 import ./pattern { Crease, Direction, Pattern }
 import ./sheet { LineId, Sheet, Spot }
@@ -106,7 +107,12 @@ pub fn Plan.pattern(self) -> Pattern {
   prove every crease: Crease {
     creases.count_of(crease) == @marks.count(mark => crease_of(@sheet.lines, mark) == crease)
   } by {
-    counts_match(creases, @sheet.lines, @marks, crease)
+    counting.counts_match(
+      creases,
+      each => each == crease,
+      @marks,
+      mark => crease_of(@sheet.lines, mark) == crease,
+    )
   }
 
   prove every crease: Crease {
@@ -116,17 +122,6 @@ pub fn Plan.pattern(self) -> Pattern {
   creases.extend(measured)
   creases.extend(@loose)
   Pattern(creases)
-}
-
-proof fn counts_match(creases: [Crease], lines: [Line], marks: [Mark], crease: Crease) {
-  require creases.size == marks.size,
-    every i in 0..marks.size { crease_of(lines, marks[i]) == creases[i] }
-  decreases marks.size
-  claim creases.count_of(crease) == marks.count(mark => crease_of(lines, mark) == crease)
-
-  if marks.size > 0 {
-    counts_match(creases[..marks.size - 1], lines, marks[..marks.size - 1], crease)
-  }
 }
 
 // Whether a line was folded only to help make others.

@@ -1,0 +1,14 @@
+// Lemmas about counting the items of lists. Nothing here is built.
+
+pub proof fn counts_match<T: Exact, U: Exact>(
+  xs: [T],
+  f: fn(T) -> Bool,
+  ys: [U],
+  g: fn(U) -> Bool,
+) {
+  require xs.size == ys.size, every i in 0..xs.size { f(xs[i]) == g(ys[i]) }
+  decreases xs.size
+  claim xs.count(f) == ys.count(g)
+
+  if xs.size > 0 { counts_match(xs[..xs.size - 1], f, ys[..ys.size - 1], g) }
+}
