@@ -14,7 +14,7 @@ pub fn pack(pattern: Pattern, depth: Depth) -> Packed {
 
   // Helpers never make the file larger, and nor does searching at all.
   tested claim result.file.size <= search.smallest(pattern, [0]).file.size
-  tested claim result.file.size <= format.encode(outright_plan(pattern)).size
+  claim if format.encode(outright_plan(pattern)) returns file { result.file.size <= file.size }
 
   // A greedy search can be led astray by a helper, so it's also run with fewer.
   var best = search.smallest(pattern, List.filled_by(depth + 1, fewer => Depth(fewer)))
@@ -36,7 +36,9 @@ pub fn unpack(file: [u8]) -> Pattern {
 }
 
 fn outright_plan(pattern: Pattern) -> Plan {
+  claim result.is_outright() and result.loose == pattern.creases
+
   var plan = Plan(Sheet())
-  for crease in pattern.creases { plan.add_loose(crease) }
+  plan.add_loose(pattern.creases)
   plan
 }

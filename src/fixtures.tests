@@ -69,7 +69,7 @@ pub fn varied_plan() -> Plan {
     expect plan.add_marks([mark])
   }
 
-  plan.add_loose(crease("M 0 0 1 0.414213562373095049"))
+  plan.add_loose([crease("M 0 0 1 0.414213562373095049")])
   plan
 }
 

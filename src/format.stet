@@ -33,36 +33,99 @@ pub table Damage | message: Str {
   impossible     | "the file is damaged: it has a step that can't be carried out"
 }
 
+// Whether a file is one that `encode` could write for a plan.
+pub spec fn stores(file: [u8], plan: Plan) -> Bool {
+  opaque
+
+  any rows: List<Row> { is_sealed(file) and spells(body_of(file), plan, rows) }
+}
+
+spec fn is_sealed(file: [u8]) -> Bool {
+  magic.size + checksum_size <= file.size <= 1 << 48 and file.starts_with(magic) and is_intact(file)
+}
+
+spec fn body_of(file: [u8]) -> [u8] {
+  require file.size >= magic.size + checksum_size
+
+  file[magic.size..file.size - checksum_size]
+}
+
+spec fn spells(body: [u8], plan: Plan, rows: [Row]) -> Bool {
+  code = sheet_code(plan.sheet.steps) + rows.flat_map(row_code) + loose_code(plan.loose)
+  codes.bits_of(body) == code + codes.padding(code.size)
+    and rows_fit(rows, plan.sheet.lines)
+    and rows_match(rows, plan.marks, plan.sheet.lines)
+}
+
+// Whether two plans have the same steps and creases. Their marks may name other lines.
+pub spec fn is_alike(one: Plan, other: Plan) -> Bool {
+  one.sheet.steps == other.sheet.steps
+    and every crease: Crease { one.times(crease) == other.times(crease) }
+}
+
+// Decoding undoes encoding.
+pub proof fn reads_back(plan: Plan) {
+  claim decode(encode(plan)).sheet.steps == plan.sheet.steps
+  claim decode(encode(plan)).pattern() == plan.pattern()
+
+  pattern.same_creases_are_equal(decode(encode(plan)).pattern(), plan.pattern())
+}
+
 pub fn encode(plan: Plan) -> List<u8> {
+  claim stores(result, plan)
+  claim if plan.is_outright() { result.size == size_outright(plan.loose) }
+
   lines = plan.sheet.lines[..]
   encode_with(plan, Crossings.of(lines), List.filled_by(lines.size, id => LineId(id)))
 }
 
 // The same, given the crossings of the plan's lines, and the number that each line has in those.
 pub fn encode_with(plan: Plan, all: Crossings, numbers: [LineId]) -> List<u8> {
+  claim stores(result, plan)
+  claim if plan.is_outright() { result.size == size_outright(plan.loose) }
+
   if not is_numbering(numbers, plan.sheet, all) {
     panic("the crossings are those of the plan's lines")
   }
 
   var writer = Writer()
-  put_count(edit writer, plan.sheet.steps.size)
-  for index, step in plan.sheet.steps { put_step(edit writer, step, edge_count + index) }
-  _ = put_marks(edit writer, plan, all, numbers)
-  put_count(edit writer, plan.loose.size)
-  for crease in plan.loose { put_crease(edit writer, crease) }
-  seal(writer.finish())
+  put_sheet(edit writer, plan.sheet)
+  rows = put_marks(edit writer, plan, all, numbers)
+  put_loose(edit writer, plan.loose)
+  proof if plan.is_outright() { empty_rows_take_a_bit(rows) }
+  file = seal(writer.finish())
+  prove is_sealed(file) and spells(body_of(file), plan, rows)
+  file
+}
+
+// With no steps or marks, a file has five counts of 0 before its creases.
+pub spec fn size_outright(creases: [Crease]) -> Int {
+  magic.size + (1 + edge_count + loose_code(creases).size + 7) / 8 + checksum_size
+}
+
+proof fn empty_rows_take_a_bit(rows: [Row]) {
+  require every row in rows { row.spans.is_empty() }
+  decreases rows.size
+  claim rows.flat_map(row_code).size == rows.size and sheet_code([]).size == 1
+
+  prove count_code(0).size == 1
+
+  if rows.size > 0 { empty_rows_take_a_bit(rows[..rows.size - 1]) }
 }
 
 // The size of the file that has no steps, and stores these creases outright.
 pub fn outright_size(creases: [Crease]) -> Int {
+  claim result == size_outright(creases)
+
   var tally = Tally()
-  for _ in 0..1 + edge_count { put_count(edit tally, 0) }
-  put_count(edit tally, creases.size)
-  for crease in creases { put_crease(edit tally, crease) }
+  tally.put_bits(0, 1 + edge_count)
+  put_loose(edit tally, creases)
   magic.size + tally.bits.ceil_div(8) + checksum_size
 }
 
 fn seal(body: [u8]) -> List<u8> {
+  claim is_sealed(result) and body_of(result) == body
+
   var file = concat([magic, body])
   file.put_be32(crc.crc32(0, file))
   file
@@ -72,6 +135,9 @@ pub fn decode(file: [u8]) -> Plan fails Damage {
   claim never panics
   claim terminates
   claim if succeeds { is_intact(file) }
+  claim every plan: Plan {
+    if stores(file, plan) { succeeds and is_alike(result, plan) }
+  }
 
   if not file.starts_with(magic) { fail Damage.not_packed }
   end = file.size - checksum_size
@@ -95,21 +161,77 @@ pub proof fn a_changed_byte_is_refused(file: [u8], changed: [u8], at: Size, byte
 
 // A file may have been made by hand, so a good checksum is no reason to trust it.
 fn read_plan(body: [u8]) -> Plan {
-  var reader = Reader(body), sheet = Sheet()
-  for _ in 0..reader.count() {
-    if sheet.add(read_step(edit reader, sheet.lines.size)) is none { fail Damage.impossible }
+  claim every plan: Plan {
+    every rows: List<Row> {
+      if spells(body, plan, rows) { succeeds and is_alike(result, plan) }
+    }
   }
 
-  all = Crossings.of(sheet.lines)
-  var plan = Plan(sheet)
-  if not plan.add_marks(read_marks(edit reader, all)) { fail Damage.impossible }
-
-  for _ in 0..reader.count() { plan.add_loose(read_crease(edit reader)) }
+  var reader = Reader(body)
+  var found = Plan(read_sheet(edit reader))
+  marks = read_marks(edit reader, Crossings.of(found.sheet.lines))
+  if not found.add_marks(marks) { fail Damage.impossible }
+  found.add_loose(read_loose(edit reader))
   if not reader.finish() { fail Damage.malformed }
-  plan
+  found
 }
 
 // Steps
+
+spec fn sheet_code(steps: [Step]) -> [Bool] {
+  opaque
+
+  count_code(steps.size) + steps_code(steps, 0)
+}
+
+// The code of the steps from `index` on.
+spec fn steps_code(steps: [Step], index: Int) -> [Bool] {
+  decreases steps.size - index
+
+  if not (0 <= index < steps.size) { return [] }
+  step_code(steps[index], edge_count + index) + steps_code(steps, index + 1)
+}
+
+fn put_sheet(edit writer: Writer, paper: Sheet) {
+  claim writer.written() == (old writer).written() + sheet_code(paper.steps)
+
+  put_count(edit writer, paper.steps.size)
+  for index, step in paper.steps {
+    invariant writer.written() + steps_code(paper.steps, index)
+      == (old writer).written() + sheet_code(paper.steps)
+
+    put_step(edit writer, step, edge_count + index)
+  }
+}
+
+fn read_sheet(edit reader: Reader) -> Sheet {
+  claim every paper: Sheet {
+    if sheet_code(paper.steps).is_prefix_of((old reader).rest()) {
+      succeeds
+        and result.steps == paper.steps
+        and result.lines == paper.lines
+        and (old reader).rest() == sheet_code(paper.steps) + reader.rest()
+    }
+  }
+
+  count = reader.count()
+  var found = Sheet()
+  for index in 0..count {
+    invariant found.steps.size == index
+    invariant every paper: Sheet {
+      if sheet_code(paper.steps).is_prefix_of((old reader).rest()) {
+        count == paper.steps.size
+          and paper.grew_from(found)
+          and reader.rest()
+            == steps_code(paper.steps, index) + (old reader).rest()[sheet_code(paper.steps).size..]
+      }
+    }
+
+    if found.add(read_step(edit reader, found.lines.size)) is none { fail Damage.impossible }
+  }
+
+  found
+}
 
 // How many lines there are on a sheet.
 pub type LineCount = Int where edge_count <= it <= sheet.max_lines
@@ -398,6 +520,55 @@ fn read_spot(edit reader: Reader, count: LineCount) -> Spot {
 }
 
 // Creases that are stored outright
+
+spec fn loose_code(creases: [Crease]) -> [Bool] {
+  opaque
+
+  count_code(creases.size) + creases.flat_map(crease_code)
+}
+
+fn put_loose<S: Sink>(edit sink: S, creases: [Crease]) {
+  claim sink.written() == (old sink).written() + loose_code(creases)
+
+  put_count(edit sink, creases.size)
+  for done, crease in creases {
+    invariant sink.written()
+      == (old sink).written() + count_code(creases.size) + creases[..done].flat_map(crease_code)
+
+    put_crease(edit sink, crease)
+  }
+}
+
+fn read_loose(edit reader: Reader) -> List<Crease> {
+  claim every creases: List<Crease> {
+    if loose_code(creases).is_prefix_of((old reader).rest()) {
+      succeeds and result == creases and (old reader).rest() == loose_code(creases) + reader.rest()
+    }
+  }
+
+  count = reader.count()
+  var found = List<Crease>()
+  for done in 0..count {
+    invariant every creases: List<Crease> {
+      if loose_code(creases).is_prefix_of((old reader).rest()) {
+        count == creases.size
+          and found == creases[..done]
+          and (old reader).rest()
+            == count_code(count) + creases[..done].flat_map(crease_code) + reader.rest()
+      }
+    }
+
+    prove every creases: List<Crease> {
+      if loose_code(creases).is_prefix_of((old reader).rest()) {
+        crease_code(creases[done]).is_prefix_of(reader.rest())
+      }
+    }
+
+    found.push(read_crease(edit reader))
+  }
+
+  found
+}
 
 pub fn crease_bits(crease: Crease) -> Int {
   var tally = Tally()

@@ -118,6 +118,6 @@ fn mark_creases(board: Board, grouping: Grouping) -> Packed {
 
   var plan = Plan(revised)
   if not plan.add_marks(marks) { panic("a crease's ends are different stops") }
-  for index in loose + grouping.leftovers { plan.add_loose(grouping.creases[index]) }
+  plan.add_loose((loose + grouping.leftovers).map(index => grouping.creases[index]))
   Packed { file: format.encode_with(plan, board.atlas.crossings, board.atlas_ids), plan }
 }

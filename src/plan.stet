@@ -90,7 +90,9 @@ pub proof fn mark_joins_points(lines: [Line], mark: Mark) {
   }
 }
 
-pub fn Plan.add_loose(edit self, crease: Crease) { @loose.push(crease) }
+pub fn Plan.add_loose(edit self, take creases: List<Crease>) { @loose.append(creases) }
+
+pub spec fn Plan.is_outright(self) -> Bool { @sheet.steps.is_empty() and @marks.is_empty() }
 
 // How many times the plan measures or marks a crease. Folding a line doesn't count.
 pub spec fn Plan.times(self, crease: Crease) -> Int {

@@ -145,6 +145,13 @@ pub fn line_among(lines: [Line], step: Step) -> Line? {
   }
 }
 
+// Whether another sheet is this one as it was after its first steps.
+pub spec fn Sheet.grew_from(self, earlier: Sheet) -> Bool {
+  earlier.steps.size <= @steps.size
+    and earlier.steps == @steps[..earlier.steps.size]
+    and earlier.lines == @lines[..earlier.lines.size]
+}
+
 // Carries out a step, and returns its line. If the step is impossible, its line is there already
 // or the sheet is full, this returns none and changes nothing.
 pub fn Sheet.add(edit self, step: Step) -> LineId? {
@@ -155,6 +162,13 @@ pub fn Sheet.add(edit self, step: Step) -> LineId? {
       and line_among(old @lines, step) is some(line)
       and line.crosses_paper()
       and not (old @lines).has(line))
+
+  // Any sheet's steps can be carried out again, and give the same lines.
+  claim every later: Sheet {
+    if later.grew_from(old self) and later.steps.get(old @steps.size) == step {
+      result is not none and later.grew_from(self)
+    }
+  }
 
   line = try @line_from(step)
   id = try LineId.of(@lines.size)

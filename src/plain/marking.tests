@@ -13,7 +13,7 @@ const pool_size = 50_000
 pub fn finish(take sheet: Sheet, grouping: Grouping, depth: Depth) -> Plan {
   pin_loose_ends(edit sheet, grouping.targets, depth)
   var plan = mark_creases(measure_loose_creases(sheet, grouping.targets), grouping.targets)
-  for crease in grouping.leftovers { plan.add_loose(crease) }
+  plan.add_loose(grouping.leftovers)
   plan
 }
 
@@ -91,7 +91,7 @@ fn mark_creases(sheet: Sheet, all: [Target]) -> Plan {
         mark = Mark { direction: crease.direction, line, from: start, to: end }
         if not plan.add_marks([mark]) { panic("a crease's ends are different stops") }
       } else {
-        plan.add_loose(crease)
+        plan.add_loose([crease])
       }
     }
   }
