@@ -13,7 +13,9 @@ pub fn pack(pattern: Pattern, depth: Depth) -> Packed {
   claim unpack(result.file) == pattern
 
   // Helpers never make the file larger, and nor does searching at all.
-  tested claim result.file.size <= search.smallest(pattern, [0]).file.size
+  claim search.size_without_helpers(pattern) is some(size)
+    and result.file.size <= min(size, format.size_outright(pattern.creases))
+    and (depth > 0 or result.file.size == min(size, format.size_outright(pattern.creases)))
   claim if format.encode(outright_plan(pattern)) returns file { result.file.size <= file.size }
 
   // A greedy search can be led astray by a helper, so it's also run with fewer.
@@ -26,6 +28,12 @@ pub fn pack(pattern: Pattern, depth: Depth) -> Packed {
   unpacked = unpack(best.file) catch _ { panic("a file that was just packed can't be unpacked") }
   if unpacked != pattern { panic("a file that was just packed has the wrong creases") }
   best
+}
+
+pub proof fn helpers_never_cost(pattern: Pattern, depth: Depth) {
+  claim if pack(pattern, depth) returns helped and pack(pattern, 0) returns plain {
+    helped.file.size <= plain.file.size
+  }
 }
 
 pub fn unpack(file: [u8]) -> Pattern {

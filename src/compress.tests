@@ -2,6 +2,7 @@ import random
 import ./fixtures
 import ./fraction { Fraction }
 import ./pattern { Crease, Direction, Position }
+import ./plain/search as plain
 import ./samples
 
 type Tick = Int where 0 <= it <= 6
@@ -50,4 +51,21 @@ test "the size with every crease stored outright is known without writing the fi
   var rng = random.new(seed)
   design = fixtures.grid_design(edit rng, 1 + rng.below(1000), rng.below(40))
   expect format.outright_size(design.creases) == format.encode(outright_plan(design)).size
+}
+
+test "a file is no larger than the plain search makes with no helpers, or with no folds" (
+  seed: u16,
+  depth: Depth,
+) {
+  set_time_limit(120s)
+  var rng = random.new(seed)
+  design = if seed % 2 == 0 {
+    fixtures.grid_design(edit rng, 2 + rng.below(20), rng.below(20))
+  } else {
+    fixtures.thinned_tangle(2 + rng.below(3), seed)
+  }
+
+  size = pack(design, depth).file.size
+  expect size <= format.encode(plain.plan_for(design, 0)).size
+  expect size <= format.encode(outright_plan(design)).size
 }

@@ -14,6 +14,8 @@ pub data Packed { file: List<u8>, plan: Plan }
 
 // The targets whose loose ends might be worth this many helpers.
 pub fn hopeful(grouping: Grouping, depth: Depth) -> List<Target> {
+  claim if depth == 0 { result.is_empty() }
+
   grouping.targets.filter(target => 1 <= target.loose_ends.size <= depth)
 }
 
@@ -25,6 +27,10 @@ pub fn pin_candidates(board: Board, grouping: Grouping, depth: Depth) -> List<Ca
 
 // Folds helpers across the loose ends on a line, if that's cheaper than measuring their creases.
 pub fn finish(board: Board, grouping: Grouping, candidates: [Candidate], depth: Depth) -> Packed {
+  claim if hopeful(grouping, depth).is_empty() {
+    size_without_pins(board, grouping) == result.file.size
+  }
+
   var pinned: Board? = none
   for target in hopeful(grouping, depth) {
     pins = if pinned is some(own) {
@@ -40,6 +46,11 @@ pub fn finish(board: Board, grouping: Grouping, candidates: [Candidate], depth: 
   }
 
   if pinned is some(own) { mark_creases(own, grouping) } else { mark_creases(board, grouping) }
+}
+
+// For proofs, to which it's none if marking would panic.
+pub fn size_without_pins(board: Board, grouping: Grouping) -> Int? {
+  mark_creases(board, grouping).file.size
 }
 
 fn pins_that_pay(

@@ -3,6 +3,8 @@
 // The search is greedy. It always makes the line that's cheapest to fold next, since each new line
 // gives the others more to refer to. When no fold pays, it looks for helpers, and failing that it
 // stores the cheapest crease outright.
+part proofs/search
+
 import parallel
 import ./board { Board }
 import ./helpers { Depth, Goals }
@@ -10,7 +12,7 @@ import ./marking { Packed }
 import ./pattern { Pattern }
 import ./prospects { Prospects }
 import ./sheet { Step, edge_count, max_lines }
-import ./targets { Grouping }
+import ./targets { Grouping, Target }
 
 // The nth search for helpers gets an nth of this. So a pattern that seldom needs them gets a wide
 // search, and the total stays small for one that has no structure at all.
@@ -19,12 +21,17 @@ const helper_effort = 2_000_000
 // How many of the cheapest targets a search for helpers aims at.
 const max_goals = 8
 
-// The searches with different numbers of helpers are run as one, for as long as they agree.
-type Search {
+// All that the search with no helpers depends on.
+data Progress {
   prospects: Prospects,
-  depths: List<Depth>,
   // The positions of the targets that may still be wanted, cheapest first.
   queue: List<Size>,
+}
+
+// The searches with different numbers of helpers are run as one, for as long as they agree.
+type Search {
+  progress: Progress,
+  depths: List<Depth>,
   goals: Goals = Goals(),
   helper_searches: Int = 0,
 }
@@ -36,42 +43,99 @@ data Outcome { packed: Packed, depth: Depth }
 pub fn smallest(pattern: Pattern, depths: [Depth]) -> Packed {
   require depths.size > 0
 
+  // Running it beside the deeper ones doesn't change what the search with no helpers finds.
+  claim if depths[0] == 0 { is_no_worse(result, size_without_helpers(pattern), depths) }
+
   (grouping, board) = targets.group(pattern, max_lines - edge_count)
+  Search { progress: Progress(grouping, board), depths }.run(grouping).packed
+}
+
+// The size of the file that the search with no helpers makes when it's run by itself.
+pub spec fn size_without_helpers(pattern: Pattern) -> Int? {
+  (grouping, progress) = try start(pattern)
+  size_from(progress, grouping)
+}
+
+pub spec fn is_no_worse(packed: Packed, plain_size: Int?, depths: [Depth]) -> Bool {
+  plain_size is some(size)
+    and packed.file.size <= size
+    and (depths.size > 1 or packed.file.size == size)
+}
+
+fn Progress.new(grouping: Grouping, take board: Board) -> Progress {
   all = grouping.targets[..]
   wanted =
     List.filled_by(all.size, index => Size(index)).filter(index => all[index].at >= edge_count)
-  search = Search {
+  Progress {
     prospects: Prospects(board, wanted.map(index => all[index].price)),
-    depths,
     queue: wanted.sorted_by(index => all[index].price),
   }
+}
 
-  search.run(grouping).packed
+// Makes the cheapest fold that pays. If there's none, this returns the target to measure.
+fn Progress.fold_or_choose(edit self, grouping: Grouping) -> Size? {
+  claim @prospects.board.sheet.lines.size
+    == old @prospects.board.sheet.lines.size + Int(result is none)
+
+  if @prospects.cheapest_fold() is some(offer) {
+    @prospects.add(:fold(offer.fold))
+    return none
+  }
+
+  all = grouping.targets[..]
+  @queue.retain(index => @prospects.is_wanted(all[index].at))
+
+  // A line with a loose end comes first, as measuring it probably costs nothing extra.
+  @queue.first_where(index => not all[index].loose_ends.is_empty()) else @queue[0]
+}
+
+fn Progress.add(edit self, steps: [Step]) {
+  claim @prospects.board.sheet.lines.size == old @prospects.board.sheet.lines.size + steps.size
+
+  for step in steps { @prospects.add(step) }
 }
 
 fn Search.run(take self, grouping: Grouping) -> Outcome {
-  while @prospects.remaining > 0 {
-    if @prospects.cheapest_fold() is some(offer) {
-      @prospects.add(:fold(offer.fold))
+  require @depths.size > 0
+  claim if old @depths[0] == 0 {
+    is_no_worse(result.packed, size_from(old @progress, grouping), old @depths)
+  }
+
+  while @progress.prospects.remaining > 0 {
+    invariant @depths == old @depths
+    invariant if @depths[0] == 0 {
+      size_from(@progress, grouping) == size_from(old @progress, grouping)
+    }
+
+    spec before = @progress
+    next = @progress.fold_or_choose(grouping) else {
+      prove identical(advanced(before, grouping), some(@progress))
       continue
     }
 
-    choices = @choose_without_a_fold(grouping)
-    if choices.all(steps => steps == choices[0]) {
-      for step in choices[0] { @prospects.add(step) }
-    } else {
-      return @branch(grouping, choices)
+    choices = @choose_without_a_fold(grouping, grouping.targets[next])
+    prove if @depths[0] == 0 {
+      identical(advanced(before, grouping), added(@progress, choices[0]))
     }
+
+    if choices.any(steps => steps != choices[0]) { return @branch(grouping, choices) }
+    @progress.add(choices[0])
   }
 
   depths = take @depths
-  finish((take @prospects).into_board(), grouping, depths)
+  finish((take @progress.prospects).into_board(), grouping, depths)
 }
 
 // Goes on with the steps that each depth chose.
 fn Search.branch(take self, grouping: Grouping, choices: [List<Step>]) -> Outcome {
+  require @depths.size > 0 and choices.size == @depths.size
+  claim if old @depths[0] == 0 {
+    added(old @progress, choices[0]) is some(next)
+      and is_no_worse(result.packed, size_from(next, grouping), old @depths)
+  }
+
   split = choices.find_where(steps => steps != choices[0]) else {
-    for step in choices[0] { @prospects.add(step) }
+    @progress.add(choices[0])
     return @run(grouping)
   }
 
@@ -89,42 +153,69 @@ fn Search.branch(take self, grouping: Grouping, choices: [List<Step>]) -> Outcom
 }
 
 fn best_of(take outcomes: List<Outcome>) -> Outcome {
+  claim every each in old outcomes { result.packed.file.size <= each.packed.file.size }
+  claim any each in old outcomes { result.packed.file.size == each.packed.file.size }
+
   best = outcomes.find_min_by(each => (each.packed.file.size, -each.depth))
   outcomes.swap_remove(best else panic("there's a depth"))
 }
 
 fn finish(board: Board, grouping: Grouping, depths: [Depth]) -> Outcome {
+  require depths.size > 0
+  claim if depths[0] == 0 {
+    is_no_worse(result.packed, marking.size_without_pins(board, grouping), depths)
+  }
+
   // Depths that would try to pin the same loose ends give the same file.
-  var distinct = depths.reversed()
-  distinct.dedup_by(depth => marking.hopeful(grouping, depth).size)
+  var distinct = List<Depth>()
+  for at, depth in reverse depths {
+    invariant distinct.size <= depths.size - at
+    invariant if at < depths.size {
+      distinct.last() is some(last)
+        and marking.hopeful(grouping, last).size == marking.hopeful(grouping, depths[at]).size
+    }
+
+    count = marking.hopeful(grouping, depth).size
+    if not (distinct.last() is some(last) and marking.hopeful(grouping, last).size == count) {
+      distinct.push(depth)
+    }
+  }
+
   candidates = marking.pin_candidates(board, grouping, distinct[0])
-  best_of(parallel.map(distinct, depth => Outcome {
+  outcomes = parallel.map(distinct, depth => Outcome {
     packed: marking.finish(board, grouping, candidates, depth),
     depth,
-  }))
+  })
+
+  prove if depths[0] == 0 {
+    marking.size_without_pins(board, grouping) == outcomes[distinct.size - 1].packed.file.size
+  }
+
+  best_of(outcomes)
 }
 
 // Returns the next steps for each depth, when no single fold pays.
-fn Search.choose_without_a_fold(edit self, grouping: Grouping) -> List<List<Step>> {
-  all = grouping.targets[..]
-  @queue.retain(index => @prospects.is_wanted(all[index].at))
+fn Search.choose_without_a_fold(edit self, grouping: Grouping, next: Target) -> List<List<Step>> {
+  claim identical(@progress, old @progress)
+    and @depths == old @depths
+    and result.size == @depths.size
+  claim if @depths.first() == 0 { result[0] == [:measure(next.seed)] }
 
-  // A line with a loose end comes first, as measuring it probably costs nothing extra.
-  next = all[@queue.first_where(index => not all[index].loose_ends.is_empty()) else @queue[0]]
+  (prospects, all) = (@progress.prospects, grouping.targets[..])
   measure: List<Step> = [:measure(next.seed)]
 
   // Helpers mustn't take the room that the targets need.
-  room = @prospects.board.sheet.room() - @prospects.remaining
+  room = prospects.board.sheet.room() - prospects.remaining
   if not next.loose_ends.is_empty() or room == 0 or @depths == [0] {
     return @depths.map(_ => measure)
   }
 
   @helper_searches += 1
-  @goals.aim_at(@prospects.board, @queue.first_items(max_goals).map(index => all[index].at))
+  @goals.aim_at(prospects.board, @progress.queue.first_items(max_goals).map(index => all[index].at))
   effort = helper_effort / @helper_searches
   parallel.map(@depths, depth => {
     if depth == 0 { return measure }
-    route = helpers.best_route(@prospects.board, @goals, min(depth, room), next.price, effort)
+    route = helpers.best_route(prospects.board, @goals, min(depth, room), next.price, effort)
     route.map(found => found.folds.map(fold => Step.fold(fold))) else measure
   })
 }
