@@ -1,7 +1,10 @@
 // Crease patterns, and their text: a crease on each line, as in `M 0 0 1/2 0.25`.
 must not panic
 
+part proofs/pattern
+
 import parallel
+import ./counting
 import ./fraction { Fraction }
 
 pub table Direction | letter: Str {
@@ -169,9 +172,76 @@ pub fn Pattern.new(take creases: List<Crease>) -> Pattern {
   Pattern { creases }
 }
 
+// The text
+
+// What's left of a text without its comments and blank lines.
+pub spec fn rows_of(text: Str) -> List<List<u8>> {
+  text.trim_prefix("\u{feff}")
+    .lines()
+    .map(line => line.bytes.cut('#').0)
+    .filter(row => not is_blank(row))
+}
+
+spec fn is_blank(row: [u8]) -> Bool {
+  every char in utf8_chars(row) { is_blank_char(char) }
+}
+
+// Whether a row is a crease's letter, and then its two ends in either order.
+pub spec fn describes(row: [u8], crease: Crease) -> Bool {
+  opaque
+
+  row.word_list() is [letter, x1, y1, x2, y2]
+    and letter == [if crease.direction == :mountain { 'M' } else { 'V' }]
+    and ((names(x1, y1, crease.from) and names(x2, y2, crease.to))
+      or (names(x1, y1, crease.to) and names(x2, y2, crease.from)))
+}
+
+spec fn names(x: [u8], y: [u8], position: Position) -> Bool {
+  fraction.means(x, position.x) and fraction.means(y, position.y)
+}
+
+// Whether a row describes some crease, with numbers that aren't too long.
+pub spec fn is_good_row(row: [u8]) -> Bool {
+  opaque
+
+  (any crease: Crease { describes(row, crease) })
+    and every i in 1..row.word_list().size { fraction.is_coordinate(row.word_list()[i]) }
+}
+
+// Reading a pattern's text gives the same pattern.
+pub proof fn reads_back(pattern: Pattern) {
+  claim parse(pattern.text()) == pattern
+
+  rows_are_printed(pattern.text(), pattern.creases)
+  prove every crease in pattern.creases { is_good_row(crease.row()) } by {
+    row_describes(crease, crease)
+  }
+
+  prove every crease: Crease {
+    rows_of(pattern.text()).count(row => describes(row, crease)) == pattern.creases.count_of(crease)
+  } by {
+    prove every each in pattern.creases { describes(each.row(), crease) == (each == crease) } by {
+      row_describes(each, crease)
+    }
+
+    counting.counts_match(
+      rows_of(pattern.text()),
+      row => describes(row, crease),
+      pattern.creases,
+      each => each == crease,
+    )
+  }
+
+  same_creases_are_equal(parse(pattern.text()), pattern)
+}
+
 pub fn Pattern.text(self) -> Text {
+  claim result == @creases.flat_map(crease => crease.row() + ['\n'])
+
   var text = ""
-  for crease in @creases {
+  for done, crease in @creases {
+    invariant text == @creases[..done].flat_map(each => each.row() + ['\n'])
+
     text.add(
       "{crease.direction.letter} {crease.from.x} {crease.from.y} {crease.to.x} {crease.to.y}\n"
     )
@@ -184,16 +254,50 @@ pub data BadLine { number: Int, message: Text }
 
 // Blank lines are skipped, and so is the rest of a line after a #.
 pub fn parse(text: Str) -> Pattern {
+  // There's a crease for each row, and each is in the pattern as often as it's described.
+  claim if succeeds { result.creases.size == rows_of(text).size }
+  claim if succeeds {
+    every crease: Crease {
+      result.creases.count_of(crease) == rows_of(text).count(row => describes(row, crease))
+    }
+  }
+
+  claim if every row in rows_of(text) { is_good_row(row) } { succeeds }
+
+  lines = text.trim_prefix("\u{feff}").lines()
   var rows = List<(Str, Int)>()
-  for index, line in text.trim_prefix("\u{feff}").lines() {
+  for index, line in lines {
+    invariant rows.map(row => row.0.bytes)
+      == lines[..index].map(each => each.bytes.cut('#').0).filter(row => not is_blank(row))
+
     (content, _) = line.cut('#')
     if not content.is_blank() { rows.push((content, index + 1)) }
   }
 
-  Pattern(parallel.map(rows, ((content, number)) => parse_crease(content, number)))
+  prove rows.size == rows_of(text).size
+    and every i in 0..rows.size { rows[i].0.bytes == rows_of(text)[i] }
+  creases = parallel.map(rows, ((content, number)) => parse_crease(content, number))
+  prove every crease: Crease {
+    creases.count_of(crease) == rows_of(text).count(row => describes(row, crease))
+  } by {
+    counting.counts_match(
+      creases,
+      each => each == crease,
+      rows_of(text),
+      row => describes(row, crease),
+    )
+  }
+
+  Pattern(creases)
 }
 
 fn parse_crease(line: Str, number: Int) -> Crease {
+  claim if succeeds {
+    every crease: Crease { describes(line, crease) == (crease == result) }
+  }
+
+  claim if is_good_row(line) { succeeds }
+
   var words = line.words()
   (some(letter), some(x1), some(y1), some(x2), some(y2), none) = (
     words.next(),
@@ -209,11 +313,25 @@ fn parse_crease(line: Str, number: Int) -> Crease {
 
   one = Position { x: parse_coordinate(x1, number), y: parse_coordinate(y1, number) }
   other = Position { x: parse_coordinate(x2, number), y: parse_coordinate(y2, number) }
+  prove every crease: Crease {
+    describes(line, crease) == (Crease.between(direction, one, other) == crease)
+  } by {
+    positions_are_ordered(one, other, other)
+  }
+
   Crease.between(direction, one, other)
     else fail BadLine { number, message: "the crease's two ends are the same point" }
 }
 
 fn parse_coordinate(word: Str, number: Int) -> Fraction {
+  claim if succeeds {
+    every each: Fraction { fraction.means(word, each) == (each == result) }
+  } by {
+    if fraction.means(word, each) { fraction.has_one_meaning(word, each, result) }
+  }
+
+  claim if fraction.is_coordinate(word) { succeeds }
+
   fraction.parse(word) catch problem {
     fail BadLine { number, message: "{word} {problem.message}" }
   }
