@@ -106,6 +106,8 @@ const weights = Floats { a: 31_830_988_618.379, b: 43_429_448_190.325, c: 27_182
 
 // The lines all have to be different, and to cross the paper.
 pub fn Atlas.of(lines: [Line]) -> Atlas {
+  claim result.crossings.lines == lines
+
   var atlas = Atlas {
     crossings: Crossings.of(lines),
     units: Columns(),
@@ -216,6 +218,8 @@ pub fn Guest.new(id: AtlasId, line: Line) -> Guest {
 }
 
 pub fn Atlas.find(self, line: Line) -> AtlasId? {
+  claim if result is some(id) { @crossings.lines.get(id) == line }
+
   var found: AtlasId? = none
   @by_print.each_match(Floats.unit(line).dot(weights), id => {
     if @crossings.lines[id] == line { found = id }
@@ -226,8 +230,12 @@ pub fn Atlas.find(self, line: Line) -> AtlasId? {
 
 // Returns a line's number, adding the line if it's new.
 pub fn Atlas.find_or_add(edit self, line: Line) -> AtlasId {
+  claim @crossings.lines.get(result) == line
+  claim @crossings.lines == old @crossings.lines
+    or (@crossings.lines == old @crossings.lines + [line] and result == old @crossings.lines.size)
+
   if @find(line) is some(id) { return id }
-  guest = Guest(@units.size, line)
+  guest = Guest(@crossings.lines.size, line)
   var found = List<(AtlasId, Link)>()
   for mirror in 0..guest.id {
     @by_print.each_match(guest.unit.reflected(@units.at(mirror)).dot(weights), other => {

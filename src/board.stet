@@ -23,13 +23,39 @@ pub type Board {
   pub readonly atlas_ids: List<AtlasId>,
   merits: [u16; max_lines],
 }
+  // A merit leads to the sheet's number for the same line.
+  claim every at in 0..@atlas.crossings.lines.size {
+    @merits[at] < max_lines + edge_count
+      and if @merits[at] > 0 {
+        @sheet.lines.get(id_of(@merits[at])) == @atlas.crossings.lines[at]
+      }
+  }
 
 // Returns a blank sheet, with an atlas of the edges and then these lines.
 pub fn Board.new(wanted: [Line]) -> Board {
+  claim result.sheet.steps.is_empty() and result.lines() == result.sheet.lines + wanted
+  claim every at in 0..edge_count { result.is_made(at) }
+
   sheet = Sheet()
   var merits = [u16(0); max_lines]
-  for id in 0..edge_count { merits[id] = u16(merit_of(id)) }
+  for id in 0..edge_count {
+    invariant every at in 0..max_lines {
+      merits[at] == if at < id { merit_of(at) } else { 0 }
+    }
+
+    merits[id] = u16(merit_of(id))
+  }
+
   Board { atlas: Atlas.of(sheet.lines + wanted), sheet, atlas_ids: [0, 1, 2, 3], merits }
+}
+
+pub spec fn Board.lines(self) -> [Line] { @atlas.crossings.lines }
+
+pub spec fn Board.is_made(self, at: Int) -> Bool { 0 <= at < @lines().size and @merits[at] > 0 }
+
+// Whether this is another board after one more step.
+pub spec fn Board.follows(self, earlier: Board, step: Step) -> Bool {
+  @sheet.steps == earlier.sheet.steps + [step] and earlier.lines().is_prefix_of(@lines())
 }
 
 pub inline fn Board.line(self, at: AtlasId) -> Line { @atlas.crossings.lines[at] }
@@ -52,6 +78,11 @@ pub inline fn Board.may_cross(self, one: LineId, other: LineId) -> Bool {
 }
 
 pub fn Board.add(edit self, step: Step) -> AtlasId {
+  claim @follows(old self, step) and @is_made(result)
+  claim every at in 0..@lines().size {
+    at == result or (at < (old self).lines().size and @is_made(at) == (old self).is_made(at))
+  }
+
   id = @sheet.add(step) else panic("the search only proposes steps that can be carried out")
   at = @atlas.find_or_add(@sheet.lines[id])
   @merits[at] = u16(merit_of(id))

@@ -12,3 +12,11 @@ pub proof fn counts_match<T: Exact, U: Exact>(
 
   if xs.size > 0 { counts_match(xs[..xs.size - 1], f, ys[..ys.size - 1], g) }
 }
+
+pub proof fn sums_match<T: Exact, U: Exact>(xs: [T], f: fn(T) -> Int, ys: [U], g: fn(U) -> Int) {
+  require xs.size == ys.size, every i in 0..xs.size { f(xs[i]) == g(ys[i]) }
+  decreases xs.size
+  claim xs.sum(f) == ys.sum(g)
+
+  if xs.size > 0 { sums_match(xs[..xs.size - 1], f, ys[..ys.size - 1], g) }
+}

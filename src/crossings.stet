@@ -534,9 +534,32 @@ inline fn locate_in(row: [Entry], lines: [Line], line: Line, place: Place) -> (S
   (at, at < row.size and place_of(row[at], lines, line).compare(place) == 0)
 }
 
+pub spec fn crosses_at(position: Position, lines: [Line], line: Line, other: Int) -> Bool {
+  lines.get(other) is some(m) and crosses(line, m) and position_where(line, m) == position
+}
+
 // Returns a line that crosses this one at a point, which has to be on it.
 pub fn Crossings.across(self, id: LineId, point: Point) -> u16? {
   require id < @lines.size
+  claim every position: Position {
+    if result is some(other)
+        and geometry.is_at(point, position)
+        and geometry.lies_on(position, @lines[id]) {
+      crosses_at(position, @lines, @lines[id], other)
+    }
+  } by {
+    if result is some(other) {
+      place_is_exact(@lines, @lines[id], other)
+      spec (found, sought) = (Place.across(@lines[id], @lines[other]), Place.of(@lines[id], point))
+      places_compare(
+        @lines[id],
+        found,
+        position_across(@lines, @lines[id], other),
+        sought,
+        position,
+      )
+    }
+  }
 
   (at, is_known) = @locate(id, Place.of(@lines[id], point))
   if is_known { u16(@rows[id][at].line()) } else { none }

@@ -32,24 +32,39 @@ pub type Prospects {
   // The pending targets that have a whole fold.
   covered: List<AtlasId> = [],
 }
+  // So once none remain, all of the atlas's lines are on the sheet.
+  claim @remaining == @is_pending.count(is_pending => is_pending)
+  claim every at in 0..@board.lines().size { @is_pending[at] or @board.is_made(at) }
 
 // The board has to be blank. There's a limit for each of its atlas's lines after the edges.
 pub fn Prospects.new(take board: Board, limits: [Int]) -> Prospects {
+  require board.atlas.crossings.lines.size == edge_count + limits.size
+  require every at in 0..edge_count { board.merit(at) > 0 }
+  claim identical(result.board, old board)
+
   all = List.filled_by(limits.size, index => AtlasId(edge_count + index))
+  var is_pending = [false; max_lines]
+  for done, at in all {
+    invariant is_pending.count(each => each) == done
+    invariant every i in 0..max_lines { is_pending[i] == (edge_count <= i < edge_count + done) }
+
+    is_pending[at] = true
+  }
+
   var prospects = Prospects {
     remaining: limits.size,
     landmarks: Landmarks(board),
     prices: Prices(edge_count),
     clues: List.filled(edge_count + limits.size, Clues {}),
     limits: List.filled(edge_count, 0) + limits,
-    is_pending: [false; max_lines],
+    is_pending,
     bare: Mirrors(board, landmarks.by_reach(board, all)),
     board,
   }
 
   for index, found in parallel.map(all, at => prospects.first_clues(at)) {
     at = all[index]
-    (prospects.is_pending[at], prospects.floors[at], prospects.clues[at]) = (true, 0, found)
+    (prospects.floors[at], prospects.clues[at]) = (0, found)
     if found.whole is not none { prospects.covered.push(at) }
   }
 
@@ -66,7 +81,14 @@ fn Prospects.first_clues(self, at: AtlasId) -> Clues {
 
 pub fn Prospects.is_wanted(self, at: AtlasId) -> Bool { @is_pending[at] }
 
-pub fn Prospects.into_board(take self) -> Board { take @board }
+pub fn Prospects.into_board(take self) -> Board {
+  claim identical(result, old @board)
+  claim if old @remaining == 0 {
+    every at in 0..result.lines().size { result.is_made(at) }
+  }
+
+  take @board
+}
 
 // Returns the cheapest fold that makes a target for no more than it's worth.
 pub fn Prospects.cheapest_fold(edit self) -> Offer? {
@@ -102,6 +124,8 @@ fn Prospects.add_best_pair(self, at: AtlasId, edit found: Clues, limit: Int) {
 }
 
 pub fn Prospects.add(edit self, step: Step) {
+  claim @board.follows(old @board, step)
+
   id: LineId = @board.sheet.lines.size
   at = @board.add(step)
   @prices = Prices(id + 1)

@@ -2,6 +2,8 @@
 import parallel
 import ./atlas { AtlasId }
 import ./board { Board }
+import ./counting
+import ./crossings { crosses_at }
 import ./format
 import ./geometry { Line, Point }
 import ./pattern { Crease, Pattern }
@@ -21,29 +23,79 @@ pub data Target {
 // A crease's position in the pattern, and the atlas's number for a line across each of its ends.
 pub data Piece { index: Size, from: u16?, to: u16? }
 
-pub data Grouping {
-  creases: [Crease],
-  // These include any edges that have creases on them.
-  targets: List<Target>,
-  // Creases whose numbers are too large to compute with, or whose lines don't fit on a sheet.
-  leftovers: List<Size>,
+// How many of these creases are this one.
+pub spec fn times_listed(indexes: [Size], creases: [Crease], crease: Crease) -> Int {
+  indexes.count(index => creases.get(index) == crease)
 }
+
+pub spec fn times_among(pieces: [Piece], creases: [Crease], crease: Crease) -> Int {
+  pieces.count(piece => creases.get(piece.index) == crease)
+}
+
+// Whether a piece's crease is on this line, and any lines that it names cross there at its ends.
+pub spec fn Piece.is_right(self, creases: [Crease], lines: [Line], line: Line) -> Bool {
+  creases.get(@index) is some(crease)
+    and sheet.line_along(crease) == line
+    and (if @from is some(other) { crosses_at(crease.from, lines, line, other) })
+    and if @to is some(other) { crosses_at(crease.to, lines, line, other) }
+}
+
+pub spec fn Target.is_right(self, creases: [Crease], lines: [Line]) -> Bool {
+  @at < lines.size
+    and times_among(@pieces, creases, @seed) > 0
+    and every piece in @pieces { piece.is_right(creases, lines, lines[@at]) }
+}
+
+pub type Grouping {
+  pub readonly creases: [Crease],
+  // These include any edges that have creases on them.
+  pub readonly targets: List<Target>,
+  // Creases whose numbers are too large to compute with, or whose lines don't fit on a sheet.
+  pub readonly leftovers: List<Size>,
+  // The atlas's lines, before any helpers.
+  pub readonly lines: ProofOnly<List<Line>>,
+}
+  claim every target in @targets { target.is_right(@creases, @lines) }
+  claim every j in 0..@targets.size {
+    every i in 0..j { @lines[@targets[i].at] != @lines[@targets[j].at] }
+  }
+  // No crease is lost or repeated.
+  claim every crease: Crease {
+    @creases.count_of(crease)
+      == @targets.sum(target => times_among(target.pieces, @creases, crease))
+        + times_listed(@leftovers, @creases, crease)
+  }
 
 // Also returns a blank board whose atlas has the targets, in the same order.
 pub fn group(pattern: Pattern, room: Size) -> (Grouping, Board) {
+  claim result.0.creases == pattern.creases and result.0.lines == result.1.lines()
+  claim result.1.sheet.steps.is_empty()
+
   creases = pattern.creases[..]
-  var by_line = Map<Line, List<Size>>(), leftovers = List<Size>()
-  for index, along in parallel.map(creases, crease => sheet.line_along(crease)) {
-    match along {
-      some(line) => by_line.get_or_insert(line, []).push(index)
-      none => leftovers.push(index)
-    }
-  }
+  var (groups, leftovers) = by_line(creases)
 
   // If there isn't room for all the lines, those with the most creases are kept.
-  var groups = by_line.into_list()
+  spec unsorted = groups
   groups.sort_by_int(group => -group.1.size)
-  for (_, indexes) in groups.split_off(min(room, groups.size)) { leftovers.extend(indexes) }
+  prove are_groups(groups, creases)
+  spec sorted = groups
+  spec uncomputable = leftovers
+  dropped = groups.split_off(min(room, groups.size))
+  for done, (_, indexes) in dropped {
+    invariant every crease: Crease {
+      times_listed(leftovers, creases, crease)
+        == times_listed(uncomputable, creases, crease)
+          + times_grouped(dropped[..done], creases, crease)
+    }
+
+    leftovers.extend(indexes)
+  }
+
+  prove sorted == groups + dropped and are_groups(groups, creases)
+  prove every crease: Crease {
+    times_grouped(unsorted, creases, crease)
+      == times_grouped(groups, creases, crease) + times_grouped(dropped, creases, crease)
+  }
 
   edges = Sheet().lines
   board = Board(groups.map(group => group.0).filter(line => not edges.has(line)))
@@ -51,7 +103,75 @@ pub fn group(pattern: Pattern, room: Size) -> (Grouping, Board) {
     groups,
     ((line, indexes)) => target(board, line, creases, indexes, edge_count + groups.size),
   )
-  (Grouping { creases, targets: all, leftovers }, board)
+
+  prove every crease: Crease {
+    all.sum(each => times_among(each.pieces, creases, crease))
+      == times_grouped(groups, creases, crease)
+  } by {
+    counting.sums_match(
+      all,
+      each => times_among(each.pieces, creases, crease),
+      groups,
+      group => times_listed(group.1, creases, crease),
+    )
+  }
+
+  (Grouping { creases, targets: all, leftovers, lines: proof_only(board.lines()) }, board)
+}
+
+// A line, and the positions of the creases on it.
+type Group = (Line, List<Size>)
+
+spec fn times_grouped(groups: [Group], creases: [Crease], crease: Crease) -> Int {
+  groups.sum(group => times_listed(group.1, creases, crease))
+}
+
+spec fn are_on(indexes: [Size], creases: [Crease], line: Line) -> Bool {
+  every index in indexes {
+    index < creases.size and sheet.line_along(creases[index]) == line
+  }
+}
+
+spec fn are_groups(groups: [Group], creases: [Crease]) -> Bool {
+  (every group in groups { are_on(group.1, creases, group.0) }) and every j in 0..groups.size {
+    every i in 0..j { groups[i].0 != groups[j].0 }
+  }
+}
+
+// Also returns the creases whose lines would overflow.
+fn by_line(creases: [Crease]) -> (List<Group>, List<Size>) {
+  claim are_groups(result.0, creases)
+  claim every crease: Crease {
+    creases.count_of(crease)
+      == times_grouped(result.0, creases, crease) + times_listed(result.1, creases, crease)
+  }
+
+  var groups = List<Group>(), places = Map<Line, Size>(), leftovers = List<Size>()
+  for index, along in parallel.map(creases, crease => sheet.line_along(crease)) {
+    invariant every i in 0..groups.size {
+      places.get(groups[i].0) == i and are_on(groups[i].1, creases, groups[i].0)
+    }
+
+    invariant every line, i in places { i < groups.size and groups[i].0 == line }
+    invariant every crease: Crease {
+      creases[..index].count_of(crease)
+        == times_grouped(groups, creases, crease) + times_listed(leftovers, creases, crease)
+    }
+
+    line = along else {
+      leftovers.push(index)
+      continue
+    }
+
+    if places.get(line) is some(place) {
+      groups[place].1.push(index)
+    } else {
+      places[line] = groups.size
+      groups.push((line, [index]))
+    }
+  }
+
+  (groups, leftovers)
 }
 
 fn target(
@@ -61,15 +181,34 @@ fn target(
   indexes: [Size],
   line_count: Size,
 ) -> Target {
+  claim board.lines().get(result.at) == line
+  claim if are_on(indexes, creases, line) { result.is_right(creases, board.lines()) }
+  claim every crease: Crease {
+    times_among(result.pieces, creases, crease) == times_listed(indexes, creases, crease)
+  } by {
+    counting.counts_match(
+      result.pieces,
+      piece => creases.get(piece.index) == crease,
+      indexes,
+      index => creases.get(index) == crease,
+    )
+  }
+
   at = board.atlas.find(line) else panic("every target is in the atlas")
   var loose_ends = Set<Point>()
-  pieces = indexes.map(index => {
+  var pieces = List<Piece>()
+  for done, index in indexes {
+    invariant pieces.size == done and every i in 0..done { pieces[i].index == indexes[i] }
+    invariant if are_on(indexes, creases, line) {
+      every piece in pieces { piece.is_right(creases, board.lines(), line) }
+    }
+
     [start, end] = ends(creases[index])
     (from, to) = (board.atlas.crossings.across(at, start), board.atlas.crossings.across(at, end))
     if from is none { loose_ends.add(start) }
     if to is none { loose_ends.add(end) }
-    Piece { index, from, to }
-  })
+    pieces.push(Piece { index, from, to })
+  }
 
   // A crease with a loose end will probably be stored outright anyway.
   cheapest = pieces.min_by(
@@ -84,6 +223,8 @@ fn target(
 }
 
 pub fn ends(crease: Crease) -> [Point; 2] {
+  claim geometry.is_at(result[0], crease.from) and geometry.is_at(result[1], crease.to)
+
   from = geometry.point_at(crease.from) else panic("a target's creases fit the arithmetic")
   to = geometry.point_at(crease.to) else panic("a target's creases fit the arithmetic")
   [from, to]
