@@ -53,6 +53,10 @@ pub spec fn Board.lines(self) -> [Line] { @atlas.crossings.lines }
 
 pub spec fn Board.is_made(self, at: Int) -> Bool { 0 <= at < @lines().size and @merits[at] > 0 }
 
+pub spec fn Board.is_complete(self) -> Bool {
+  every at in 0..@lines().size { @is_made(at) }
+}
+
 // Whether this is another board after one more step.
 pub spec fn Board.follows(self, earlier: Board, step: Step) -> Bool {
   @sheet.steps == earlier.sheet.steps + [step] and earlier.lines().is_prefix_of(@lines())

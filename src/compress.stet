@@ -2,7 +2,7 @@
 import ./format
 import ./helpers { Depth }
 import ./marking { Packed }
-import ./pattern { Pattern }
+import ./pattern { Pattern, same_creases_are_equal }
 import ./plan { Plan }
 import ./search
 import ./sheet { Sheet }
@@ -13,9 +13,7 @@ pub fn pack(pattern: Pattern, depth: Depth) -> Packed {
   claim unpack(result.file) == pattern
 
   // Helpers never make the file larger, and nor does searching at all.
-  claim search.size_without_helpers(pattern) is some(size)
-    and result.file.size <= min(size, format.size_outright(pattern.creases))
-    and (depth > 0 or result.file.size == min(size, format.size_outright(pattern.creases)))
+  claim is_small_enough(result.file.size, pattern, depth)
   claim if format.encode(outright_plan(pattern)) returns file { result.file.size <= file.size }
 
   // A greedy search can be led astray by a helper, so it's also run with fewer.
@@ -25,9 +23,25 @@ pub fn pack(pattern: Pattern, depth: Depth) -> Packed {
     best = Packed { file: format.encode(plan), plan }
   }
 
-  unpacked = unpack(best.file) catch _ { panic("a file that was just packed can't be unpacked") }
-  if unpacked != pattern { panic("a file that was just packed has the wrong creases") }
+  check(best, pattern)
   best
+}
+
+spec fn is_small_enough(size: Int, pattern: Pattern, depth: Depth) -> Bool {
+  searched = search.size_without_helpers(pattern) else return false
+  limit = min(searched, format.size_outright(pattern.creases))
+  if depth == 0 { size == limit } else { size <= limit }
+}
+
+// A file may become the only copy of a design, so it's unpacked once even though this can't fail.
+fn check(packed: Packed, pattern: Pattern) {
+  proved require packed.has(pattern.creases)
+  claim never panics
+  claim unpack(packed.file) == pattern
+
+  unpacked = unpack(packed.file) catch _ { panic("a file that was just packed can't be unpacked") }
+  proof same_creases_are_equal(unpacked, pattern)
+  if unpacked != pattern { panic("a file that was just packed has the wrong creases") }
 }
 
 pub proof fn helpers_never_cost(pattern: Pattern, depth: Depth) {

@@ -1,16 +1,30 @@
 // Once every target's line is on the sheet, this decides how each crease is put on its line.
 import ./board { Board, id_of }
+import ./crossings { crosses_at }
 import ./format
 import ./helpers { Depth }
-import ./plan { Mark, Plan }
+import ./pattern { Crease }
+import ./plan { Mark, Plan, crease_of, mark_joins_points }
 import ./pool { Candidate, Pool }
-import ./sheet { edge_count }
-import ./targets { Grouping, Piece, Target }
+import ./sheet { Sheet, edge_count }
+import ./targets { Grouping, Piece, Target, times_among, times_listed }
 
 // About how many folds are tried as helpers for the creases' ends.
 const pool_size = 50_000
 
 pub data Packed { file: List<u8>, plan: Plan }
+
+// Whether the file stores the plan, and that has just these creases.
+pub spec fn Packed.has(self, creases: [Crease]) -> Bool {
+  opaque
+
+  format.stores(@file, @plan)
+    and every crease: Crease { @plan.times(crease) == creases.count_of(crease) }
+}
+
+pub spec fn is_ready(board: Board, grouping: Grouping) -> Bool {
+  grouping.fits(board) and board.is_complete()
+}
 
 // The targets whose loose ends might be worth this many helpers.
 pub fn hopeful(grouping: Grouping, depth: Depth) -> List<Target> {
@@ -31,8 +45,13 @@ pub fn finish(board: Board, grouping: Grouping, candidates: [Candidate], depth: 
     size_without_pins(board, grouping) == result.file.size
   }
 
+  claim if is_ready(board, grouping) { result.has(grouping.creases) }
+
   var pinned: Board? = none
   for target in hopeful(grouping, depth) {
+    invariant if is_ready(board, grouping) and pinned is some(own) { is_ready(own, grouping) }
+    invariant if hopeful(grouping, depth).is_empty() { pinned is none }
+
     pins = if pinned is some(own) {
       pins_that_pay(own, grouping, target, candidates)
     } else {
@@ -40,6 +59,8 @@ pub fn finish(board: Board, grouping: Grouping, candidates: [Candidate], depth: 
     }
 
     for pin in pins else [] {
+      invariant if is_ready(board, grouping) and pinned is some(own) { is_ready(own, grouping) }
+
       if pinned is none { pinned = board }
       if edit pinned is some(own) { _ = own.add(:fold(pin.fold)) }
     }
@@ -84,51 +105,228 @@ fn pins_that_pay(
 
 // Returns none if the crease has an end at which no line crosses it, even counting the helpers.
 inline fn mark_for(board: Board, grouping: Grouping, target: Target, piece: Piece) -> Mark? {
+  claim if is_ready(board, grouping)
+      and grouping.targets.has(target)
+      and target.pieces.has(piece)
+      and result is some(mark) {
+    crease_of(board.sheet.lines, mark) == grouping.creases[piece.index]
+  }
+
   crease = grouping.creases[piece.index]
   from = try (piece.from else board.atlas.crossings.across(target.at, targets.ends(crease)[0]))
   to = try (piece.to else board.atlas.crossings.across(target.at, targets.ends(crease)[1]))
-  Mark {
+  mark = Mark {
     direction: crease.direction,
     line: id_of(board.merit(target.at)),
     from: id_of(board.merit(from)),
     to: id_of(board.merit(to)),
   }
+
+  proof if is_ready(board, grouping) and grouping.targets.has(target) and target.pieces.has(piece) {
+    prove piece.is_right(grouping.creases, grouping.lines, grouping.lines[target.at])
+    prove crosses_at(crease.from, board.lines(), board.lines()[target.at], from)
+    prove crosses_at(crease.to, board.lines(), board.lines()[target.at], to)
+    prove board.is_made(target.at) and board.is_made(from) and board.is_made(to)
+    mark_joins_points(board.sheet.lines, mark)
+  }
+
+  mark
 }
 
 fn mark_creases(board: Board, grouping: Grouping) -> Packed {
-  var revised = copy board.sheet, marks = List<Mark>(), loose = List<Size>()
+  claim if is_ready(board, grouping) { result.has(grouping.creases) }
+
+  revised = with_loose_ends_measured(board, grouping)
+  var marks = List<Mark>(), loose = List<Size>()
   marks.reserve_exact(grouping.creases.size - grouping.leftovers.size)
-  for target in grouping.targets {
-    // A crease that can't be marked has to be stored outright. That gives its line for nothing, so
-    // it takes the place of whichever step made that line.
-    id = id_of(board.merit(target.at))
-    if id >= edge_count and not target.loose_ends.is_empty() {
-      piece = target.pieces.first_where(each => mark_for(board, grouping, target, each) is none)
-      if piece is some(first) and not revised.measure_instead(id, grouping.creases[first.index]) {
-        panic("a target's creases are on its line")
+  for done, target in grouping.targets {
+    invariant if is_ready(board, grouping) {
+      every crease: Crease {
+        times_put(marks, loose, board, grouping, crease)
+            + Int(revised.steps.has(:measure(crease)) and is_aimed_at(grouping, done, crease))
+          == grouping.targets[..done].sum(
+            each => times_among(each.pieces, grouping.creases, crease)
+          )
       }
     }
 
-    // Leave out the crease that the line's own step stores. If that's listed twice, one remains.
-    var measured = if revised.steps.get(id - edge_count) is some(:measure(crease)) {
-      crease
-    } else {
-      none
+    prove every crease: Crease {
+      is_on_line = sheet.line_along(crease) == grouping.lines[target.at]
+      is_aimed_at(grouping, done + 1, crease) == (is_aimed_at(grouping, done, crease) or is_on_line)
+        and not (is_aimed_at(grouping, done, crease) and is_on_line)
     }
 
-    for piece in target.pieces {
-      if measured == grouping.creases[piece.index] {
-        measured = none
-      } else if mark_for(board, grouping, target, piece) is some(mark) {
-        marks.push(mark)
-      } else {
-        loose.push(piece.index)
-      }
-    }
+    mark_target(edit marks, edit loose, board, revised, grouping, target)
   }
 
   var plan = Plan(revised)
   if not plan.add_marks(marks) { panic("a crease's ends are different stops") }
-  plan.add_loose((loose + grouping.leftovers).map(index => grouping.creases[index]))
+  plan.add_loose(listed(loose, grouping.creases))
+  plan.add_loose(listed(grouping.leftovers, grouping.creases))
+  prove every crease: Crease {
+    if is_ready(board, grouping) { plan.times(crease) == grouping.creases.count_of(crease) }
+  } by {
+    plan.sheet.measures_once(crease)
+    if plan.sheet.steps.has(:measure(crease)) { allowed_is_aimed_at(grouping, crease) }
+    prove plan.sheet.steps.count_of(:measure(crease)) == Int(plan.sheet.steps.has(:measure(crease)))
+    prove plan.loose.count_of(crease)
+      == times_listed(loose, grouping.creases, crease)
+        + times_listed(grouping.leftovers, grouping.creases, crease)
+    prove grouping.targets[..grouping.targets.size] == grouping.targets
+    prove plan.times(crease)
+      == Int(plan.sheet.steps.has(:measure(crease)))
+        + times_put(plan.marks, loose, board, grouping, crease)
+        + times_listed(grouping.leftovers, grouping.creases, crease)
+    prove plan.times(crease)
+      == grouping.targets.sum(each => times_among(each.pieces, grouping.creases, crease))
+        + times_listed(grouping.leftovers, grouping.creases, crease)
+  }
+
   Packed { file: format.encode_with(plan, board.atlas.crossings, board.atlas_ids), plan }
+}
+
+fn listed(indexes: [Size], creases: [Crease]) -> List<Crease> {
+  claim every crease: Crease {
+    result.count_of(crease) == times_listed(indexes, creases, crease)
+  }
+
+  var found = List<Crease>()
+  for done, index in indexes {
+    invariant every crease: Crease {
+      found.count_of(crease) == times_listed(indexes[..done], creases, crease)
+    }
+
+    found.push(creases[index])
+  }
+
+  found
+}
+
+spec fn times_put(
+  marks: [Mark],
+  loose: [Size],
+  board: Board,
+  grouping: Grouping,
+  crease: Crease,
+) -> Int {
+  marks.count(mark => crease_of(board.sheet.lines, mark) == crease)
+    + times_listed(loose, grouping.creases, crease)
+}
+
+// Whether a crease is on the line of one of the first targets.
+spec fn is_aimed_at(grouping: Grouping, count: Int, crease: Crease) -> Bool {
+  any i in 0..min(count, grouping.targets.size) {
+    sheet.line_along(crease) == grouping.lines[grouping.targets[i].at]
+  }
+}
+
+proof fn allowed_is_aimed_at(grouping: Grouping, crease: Crease) {
+  require grouping.allows(:measure(crease))
+  claim is_aimed_at(grouping, grouping.targets.size, crease)
+
+  prove every target in grouping.targets {
+    if times_among(target.pieces, grouping.creases, crease) > 0 {
+      sheet.line_along(crease) == grouping.lines[target.at]
+    }
+  }
+}
+
+// A crease that can't be marked has to be stored outright. That gives its line for nothing, so it
+// takes the place of whichever step made that line.
+fn with_loose_ends_measured(board: Board, grouping: Grouping) -> Sheet {
+  claim result.lines == board.sheet.lines
+  claim if grouping.fits(board) { grouping.allows_all(result.steps) }
+
+  var revised = copy board.sheet
+  for target in grouping.targets {
+    invariant revised.lines == board.sheet.lines
+    invariant if grouping.fits(board) { grouping.allows_all(revised.steps) }
+
+    id = id_of(board.merit(target.at))
+    if id < edge_count or target.loose_ends.is_empty() { continue }
+    piece = target.pieces.first_where(each => mark_for(board, grouping, target, each) is none)
+      else continue
+    prove times_among(target.pieces, grouping.creases, grouping.creases[piece.index]) > 0
+    if not revised.measure_instead(id, grouping.creases[piece.index]) {
+      panic("a target's creases are on its line")
+    }
+  }
+
+  revised
+}
+
+// Marks a target's creases or leaves them loose, apart from any that the line's own step stores. If
+// that one is listed twice, one remains.
+fn mark_target(
+  edit marks: List<Mark>,
+  edit loose: List<Size>,
+  board: Board,
+  revised: Sheet,
+  grouping: Grouping,
+  target: Target,
+) {
+  spec is_sound = is_ready(board, grouping)
+    and grouping.targets.has(target)
+    and revised.lines == board.sheet.lines
+    and grouping.allows_all(revised.steps)
+  claim if is_sound {
+    every crease: Crease {
+      times_put(marks, loose, board, grouping, crease) + Int(
+        revised.steps.has(:measure(crease))
+          and sheet.line_along(crease) == grouping.lines[target.at]
+      )
+        == times_put(old marks, old loose, board, grouping, crease)
+          + times_among(target.pieces, grouping.creases, crease)
+    }
+  }
+
+  step = revised.steps.get(id_of(board.merit(target.at)) - edge_count)
+  prove every crease: Crease {
+    if is_sound {
+      (step == :measure(crease))
+          == (revised.steps.has(:measure(crease))
+            and sheet.line_along(crease) == grouping.lines[target.at])
+        and if step == :measure(crease) { times_among(target.pieces, grouping.creases, crease) > 0 }
+    }
+  } by {
+    prove board.is_made(target.at)
+    revised.measures_once(crease)
+    if step == :measure(crease) { allowed_is_on_target(grouping, target, crease) }
+  }
+
+  var measured = if step is some(:measure(crease)) { crease } else { none }
+  for done, piece in target.pieces {
+    invariant if measured is some(crease) {
+      step == :measure(crease) and times_among(target.pieces[..done], grouping.creases, crease) == 0
+    }
+
+    invariant if is_sound {
+      every crease: Crease {
+        times_put(marks, loose, board, grouping, crease)
+            + Int(step == :measure(crease) and measured is none)
+          == times_put(old marks, old loose, board, grouping, crease)
+            + times_among(target.pieces[..done], grouping.creases, crease)
+      }
+    }
+
+    if measured == grouping.creases[piece.index] {
+      measured = none
+    } else if mark_for(board, grouping, target, piece) is some(mark) {
+      marks.push(mark)
+    } else {
+      loose.push(piece.index)
+    }
+  }
+}
+
+proof fn allowed_is_on_target(grouping: Grouping, target: Target, crease: Crease) {
+  require grouping.allows(:measure(crease)), grouping.targets.has(target)
+  require sheet.line_along(crease) == grouping.lines[target.at]
+  claim times_among(target.pieces, grouping.creases, crease) > 0
+
+  prove every each in grouping.targets {
+    if times_among(each.pieces, grouping.creases, crease) > 0 {
+      sheet.line_along(crease) == grouping.lines[each.at]
+    }
+  }
 }

@@ -83,9 +83,7 @@ pub fn Prospects.is_wanted(self, at: AtlasId) -> Bool { @is_pending[at] }
 
 pub fn Prospects.into_board(take self) -> Board {
   claim identical(result, old @board)
-  claim if old @remaining == 0 {
-    every at in 0..result.lines().size { result.is_made(at) }
-  }
+  claim if old @remaining == 0 { result.is_complete() }
 
   take @board
 }

@@ -42,6 +42,7 @@ data Outcome { packed: Packed, depth: Depth }
 // tie goes to the later one.
 pub fn smallest(pattern: Pattern, depths: [Depth]) -> Packed {
   require depths.size > 0
+  claim result.has(pattern.creases)
 
   // Running it beside the deeper ones doesn't change what the search with no helpers finds.
   claim if depths[0] == 0 { is_no_worse(result, size_without_helpers(pattern), depths) }
@@ -63,6 +64,8 @@ pub spec fn is_no_worse(packed: Packed, plain_size: Int?, depths: [Depth]) -> Bo
 }
 
 fn Progress.new(grouping: Grouping, take board: Board) -> Progress {
+  claim identical(result.prospects.board, old board)
+
   all = grouping.targets[..]
   wanted =
     List.filled_by(all.size, index => Size(index)).filter(index => all[index].at >= edge_count)
@@ -72,10 +75,13 @@ fn Progress.new(grouping: Grouping, take board: Board) -> Progress {
   }
 }
 
+spec fn Progress.fits(self, grouping: Grouping) -> Bool { grouping.fits(@prospects.board) }
+
 // Makes the cheapest fold that pays. If there's none, this returns the target to measure.
 fn Progress.fold_or_choose(edit self, grouping: Grouping) -> Size? {
   claim @prospects.board.sheet.lines.size
     == old @prospects.board.sheet.lines.size + Int(result is none)
+  claim if (old self).fits(grouping) { @fits(grouping) }
 
   if @prospects.cheapest_fold() is some(offer) {
     @prospects.add(:fold(offer.fold))
@@ -91,18 +97,27 @@ fn Progress.fold_or_choose(edit self, grouping: Grouping) -> Size? {
 
 fn Progress.add(edit self, steps: [Step]) {
   claim @prospects.board.sheet.lines.size == old @prospects.board.sheet.lines.size + steps.size
+  claim @prospects.board.sheet.steps == old @prospects.board.sheet.steps + steps
+  claim (old self).prospects.board.lines().is_prefix_of(@prospects.board.lines())
 
-  for step in steps { @prospects.add(step) }
+  for done, step in steps {
+    invariant @prospects.board.sheet.steps == old @prospects.board.sheet.steps + steps[..done]
+    invariant (old self).prospects.board.lines().is_prefix_of(@prospects.board.lines())
+
+    @prospects.add(step)
+  }
 }
 
 fn Search.run(take self, grouping: Grouping) -> Outcome {
   require @depths.size > 0
+  claim if (old @progress).fits(grouping) { result.packed.has(grouping.creases) }
   claim if old @depths[0] == 0 {
     is_no_worse(result.packed, size_from(old @progress, grouping), old @depths)
   }
 
   while @progress.prospects.remaining > 0 {
     invariant @depths == old @depths
+    invariant if (old @progress).fits(grouping) { @progress.fits(grouping) }
     invariant if @depths[0] == 0 {
       size_from(@progress, grouping) == size_from(old @progress, grouping)
     }
@@ -129,6 +144,11 @@ fn Search.run(take self, grouping: Grouping) -> Outcome {
 // Goes on with the steps that each depth chose.
 fn Search.branch(take self, grouping: Grouping, choices: [List<Step>]) -> Outcome {
   require @depths.size > 0 and choices.size == @depths.size
+  claim if (old @progress).fits(grouping)
+      and every steps in choices { grouping.allows_all(steps) } {
+    result.packed.has(grouping.creases)
+  }
+
   claim if old @depths[0] == 0 {
     added(old @progress, choices[0]) is some(next)
       and is_no_worse(result.packed, size_from(next, grouping), old @depths)
@@ -154,7 +174,7 @@ fn Search.branch(take self, grouping: Grouping, choices: [List<Step>]) -> Outcom
 
 fn best_of(take outcomes: List<Outcome>) -> Outcome {
   claim every each in old outcomes { result.packed.file.size <= each.packed.file.size }
-  claim any each in old outcomes { result.packed.file.size == each.packed.file.size }
+  claim any each in old outcomes { identical(result, each) }
 
   best = outcomes.find_min_by(each => (each.packed.file.size, -each.depth))
   outcomes.swap_remove(best else panic("there's a depth"))
@@ -162,6 +182,7 @@ fn best_of(take outcomes: List<Outcome>) -> Outcome {
 
 fn finish(board: Board, grouping: Grouping, depths: [Depth]) -> Outcome {
   require depths.size > 0
+  claim if marking.is_ready(board, grouping) { result.packed.has(grouping.creases) }
   claim if depths[0] == 0 {
     is_no_worse(result.packed, marking.size_without_pins(board, grouping), depths)
   }
@@ -199,6 +220,10 @@ fn Search.choose_without_a_fold(edit self, grouping: Grouping, next: Target) -> 
   claim identical(@progress, old @progress)
     and @depths == old @depths
     and result.size == @depths.size
+  claim if grouping.targets.has(next) {
+    every steps in result { grouping.allows_all(steps) }
+  }
+
   claim if @depths.first() == 0 { result[0] == [:measure(next.seed)] }
 
   (prospects, all) = (@progress.prospects, grouping.targets[..])

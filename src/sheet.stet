@@ -1,6 +1,7 @@
 // A square of paper, and the lines that a series of steps has made on it.
 must not panic
 
+import ./counting
 import ./geometry { Line, Point, folds_onto, is_on, is_parallel, is_same_point, lies_on, swaps }
 import ./pattern { Crease }
 
@@ -181,9 +182,32 @@ pub fn Sheet.add(edit self, step: Step) -> LineId? {
 
 // Changes the step that made a line. Returns false, and changes nothing, if the crease isn't on it.
 pub fn Sheet.measure_instead(edit self, id: LineId, crease: Crease) -> Bool {
+  claim @lines == old @lines
+  claim @steps
+    == if result {
+      (old @steps).with_item_at(id - edge_count, :measure(crease))
+    } else {
+      old @steps
+    }
+
   if not (edge_count <= id < @lines.size) or line_along(crease) != @lines[id] { return false }
   @steps[id - edge_count] = :measure(crease)
   true
+}
+
+// A crease can only be measured by the step that makes its line.
+pub proof fn Sheet.measures_once(self, crease: Crease) {
+  claim @steps.count_of(:measure(crease)) <= 1
+  claim every id in 0..@lines.size {
+    (@steps.get(id - edge_count) == :measure(crease))
+      == (@steps.has(:measure(crease)) and line_along(crease) == @lines[id])
+  }
+
+  prove every i in 0..@steps.size {
+    if @steps[i] == :measure(crease) { line_along(crease) == @lines[edge_count + i] }
+  }
+
+  counting.at_most_once(@steps, :measure(crease))
 }
 
 // A point on a line, and the earliest line that crosses it there.

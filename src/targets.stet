@@ -7,7 +7,7 @@ import ./crossings { crosses_at }
 import ./format
 import ./geometry { Line, Point }
 import ./pattern { Crease, Pattern }
-import ./sheet { Sheet, edge_count }
+import ./sheet { Sheet, Step, edge_count }
 
 pub data Target {
   at: AtlasId,
@@ -66,10 +66,25 @@ pub type Grouping {
         + times_listed(@leftovers, @creases, crease)
   }
 
+// Whether a step is a fold, or measures one of the targets' creases.
+pub spec fn Grouping.allows(self, step: Step) -> Bool {
+  if step is :measure(crease) {
+    any target in @targets { times_among(target.pieces, @creases, crease) > 0 }
+  }
+}
+
+pub spec fn Grouping.allows_all(self, steps: [Step]) -> Bool {
+  every step in steps { @allows(step) }
+}
+
+// Whether a board is the one that came with the grouping, after any such steps.
+pub spec fn Grouping.fits(self, board: Board) -> Bool {
+  @lines.is_prefix_of(board.lines()) and @allows_all(board.sheet.steps)
+}
+
 // Also returns a blank board whose atlas has the targets, in the same order.
 pub fn group(pattern: Pattern, room: Size) -> (Grouping, Board) {
-  claim result.0.creases == pattern.creases and result.0.lines == result.1.lines()
-  claim result.1.sheet.steps.is_empty()
+  claim result.0.creases == pattern.creases and result.0.fits(result.1)
 
   creases = pattern.creases[..]
   var (groups, leftovers) = by_line(creases)
