@@ -119,3 +119,32 @@ test "the search's prices are what the file pays" {
     expect prices.is_favorite(l) == prices.favorites().has(l)
   }
 }
+
+// An earlier release packed this. Never pack it again: the proofs show that writing and reading
+// agree, but would still pass if both changed together.
+const saved_file: [u8] = embed "saved/tangle.cf"
+const saved_text: Str = embed "saved/tangle.txt"
+
+test "a file that was saved earlier still has the same creases" {
+  plan = decode(saved_file)
+  expect plan.pattern().text() == saved_text
+
+  // It has every kind of step, and large crossings that fit and that don't.
+  expect Set.of(plan.sheet.steps.map(step => step_kind(step))).size == Kind.all.size
+  lines = plan.sheet.lines
+  for fits in [true, false] {
+    expect lines.any(l => lines.any(m => {
+      geometry.meeting(l, m) is some(point)
+        and point.w > geometry.max_term
+        and geometry.crosses(l, m) == fits
+    }))
+  }
+}
+
+fn step_kind(step: Step) -> Int {
+  var writer = Writer()
+  put_step(edit writer, step, sheet.max_lines)
+  bytes = writer.finish()
+  var reader = Reader(bytes)
+  reader.below(Kind.all.size)
+}
