@@ -38,13 +38,7 @@ pub fn Board.new(wanted: [Line]) -> Board {
 
   sheet = Sheet()
   var merits = [u16(0); max_lines]
-  for id in 0..edge_count {
-    invariant every at in 0..max_lines {
-      merits[at] == if at < id { merit_of(at) } else { 0 }
-    }
-
-    merits[id] = u16(merit_of(id))
-  }
+  for id in 0..edge_count { merits[id] = u16(merit_of(id)) }
 
   Board { atlas: Atlas.of(sheet.lines + wanted), sheet, atlas_ids: [0, 1, 2, 3], merits }
 }

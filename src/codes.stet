@@ -94,7 +94,6 @@ fn Writer.put_short(edit self, value: Natural, width: Width) {
   var word = @word * (1 << width) + value, pending = @pending + width
   while pending >= 8 {
     invariant 0 <= pending < 40 and 0 <= word < 1 << pending
-    invariant bits_of(@bytes) + field(word, pending) == (old self).written() + field(value, width)
 
     pending -= 8
     proof splits(word, 8, pending)
@@ -167,7 +166,6 @@ inline fn Reader.short_bits(edit self, width: Width) -> Natural {
   if width > 8 * @bytes.size - @position { fail Malformed.cut_short }
   word = bits.peek_at(@bytes, @position)
   proof bits.top_bits_are_number(word, @bytes, @position, width)
-  proof number_fits(@bytes, @position, width)
   @position += width
   Int((word >> 1) >> (63 - width))
 }
@@ -284,9 +282,6 @@ inline fn Reader.zeros(edit self) -> Width {
 
   for seen in 0..56 {
     invariant @bytes == old @bytes and @position == old @position + seen
-    invariant every zeros in 0..=55 {
-      if (field(0, zeros) + flag_code(true)).is_prefix_of((old self).rest()) { seen <= zeros }
-    }
 
     prove every zeros in seen..=55 {
       if (field(0, zeros) + flag_code(true)).is_prefix_of((old self).rest()) {

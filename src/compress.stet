@@ -44,6 +44,7 @@ fn check(packed: Packed, pattern: Pattern) {
   if unpacked != pattern { panic("a file that was just packed has the wrong creases") }
 }
 
+// No file is larger than the one that `--helpers 0` gives.
 pub proof fn helpers_never_cost(pattern: Pattern, depth: Depth) {
   claim if pack(pattern, depth) returns helped and pack(pattern, 0) returns plain {
     helped.file.size <= plain.file.size

@@ -126,9 +126,6 @@ simd fn test_band(lines: [Line], first: Size, end: Size) -> List<u16> {
 
   var part = Band {}
   for lane in 0..end - first {
-    invariant every k in 0..lane { part.has(k, lines[first + k]) }
-    invariant every k in lane..band { part.a[k] == 0 and part.b[k] == 0 }
-
     line = lines[first + lane]
     (part.a[lane], part.b[lane], part.c[lane]) = (i32(line.a), i32(line.b), i32(line.c))
   }
@@ -159,7 +156,6 @@ simd fn test_band(lines: [Line], first: Size, end: Size) -> List<u16> {
   found = those_that_fit(lines, first, end, doubtful)
   spec sure = crossed
   for done, pair in found {
-    invariant crossed.size == end
     invariant every i in 0..end {
       every k in 0..band {
         is_set(crossed[i], k) == (is_set(sure[i], k) or found[..done].has(u16(band * i + k)))
@@ -281,13 +277,6 @@ simd fn those_that_fit(lines: [Line], first: Size, end: Size, pairs: [Pair]) -> 
   lattices = lines[first..end].map(line => Lattice.of(line))
   var found = List<Pair>(), batch = Batch {}, start = 0
   while start < pairs.size {
-    invariant 0 <= start <= pairs.size and found.size <= start
-    invariant every pair: Pair {
-      found.has(pair)
-        == (pairs[..start].has(pair)
-          and is_later_across(lines, first, end, pair / band, pair % band))
-    }
-
     size = min(lanes, pairs.size - start)
     for lane in 0..size {
       invariant every k in 0..lane {
@@ -301,7 +290,6 @@ simd fn those_that_fit(lines: [Line], first: Size, end: Size, pairs: [Pair]) -> 
 
     factors = batch.factors()
     for lane in 0..size {
-      invariant found.size <= start + lane
       invariant every pair: Pair {
         found.has(pair)
           == (pairs[..start + lane].has(pair)
@@ -332,7 +320,6 @@ fn rows_of_band(lines: [Line], bands: [List<u16>], number: Size) -> List<List<En
   var rows = List<List<Entry>>(), others = [u16(0); max_lines]
   for id in band * number..min(band * number + band, lines.size) {
     invariant rows.size == id - band * number
-    invariant every k in 0..rows.size { is_row(rows[k], lines, lines[band * number + k]) }
 
     count = list_across(lines, bands, id, edit others)
     rows.push(sorted_row(lines, lines[id], others[..count]))
@@ -367,10 +354,7 @@ inline fn list_across(
   for other, crossed in bands[id / band][..id] {
     invariant 0 <= count <= other and are_across(others[..count], lines, lines[id], other)
 
-    prove is_set(crossed, id % band) == is_across(lines, lines[id], other)
-    spec before = others
     others[count] = u16(other)
-    proof lists_one_more(before[..count], others[..count + 1], lines, lines[id], other, other)
     count += Int((crossed >> (id % band)) & 1)
   }
 
@@ -392,23 +376,10 @@ inline fn list_across(
       }
 
       other = band * later + take_lowest(edit rest)
-      prove every skipped in next..other { not is_across(lines, lines[id], skipped) } by {
-        if skipped >= band * later {
-          prove not is_across(lines, lines[id], band * later + (skipped - band * later))
-        }
-      }
 
-      spec before = others
       others[count] = u16(other)
-      proof lists_one_more(before[..count], others[..count + 1], lines, lines[id], next, other)
       count += 1
       spec next = other + 1
-    }
-
-    prove every skipped in next..band * later + band {
-      not is_across(lines, lines[id], skipped)
-    } by {
-      if skipped >= band * later { prove not is_set(rest, skipped - band * later) }
     }
   }
 
@@ -459,7 +430,6 @@ fn sorted_row(lines: [Line], line: Line, others: [u16]) -> List<Entry> {
     u32(cell * max_lines + other)
   })
 
-  prove every i in 0..keys.size { Int(keys[i]) % max_lines == others[i] }
   spec unsorted = keys
   numbers.sort_u32s(edit keys)
   var row = keys.map(key => Entry(Int(key) % max_lines, false))
@@ -478,6 +448,7 @@ fn sorted_row(lines: [Line], line: Line, others: [u16]) -> List<Entry> {
   row
 }
 
+// A row only has lines that exist. Any other entry gets a place so that claims can compare it.
 inline fn place_of(entry: Entry, lines: [Line], line: Line) -> Place {
   Place.across(line, lines.get(entry.line()) else line)
 }
@@ -496,7 +467,6 @@ fn note_repeats(edit row: [Entry], lines: [Line], line: Line) -> Bool {
     invariant row.size == old row.size
       and every i in 0..row.size { row[i].line() == (old row)[i].line() }
     invariant previous == place_of(row[at - 1], lines, line) and not row[0].is_repeat()
-    invariant every i in 1..at { follows(row[i], row[i - 1], lines, line) }
 
     place = place_of(row[at], lines, line)
     order = place.compare(previous)
@@ -575,7 +545,6 @@ pub fn Crossings.add(edit self, line: Line) {
   var others = List<u16>()
   for other in 0..id {
     invariant @rows.size == id
-    invariant are_across(others, @lines, line, other)
     invariant every i in 0..other { is_row(@rows[i], @lines, @lines[i]) }
     invariant every i in other..id { is_row(@rows[i], old @lines, @lines[i]) }
 
@@ -670,9 +639,6 @@ pub fn Crossings.stops(self, id: LineId) -> List<u16> {
   }
 
   stops.truncate(count)
-  prove every i in 0..row.size { has_stop_for(row[i].line(), stops, @lines, @lines[id]) } by {
-    prove stops[point_count(row, i + 1) - 1] <= row[i].line()
-  }
 
   stops
 }
@@ -708,7 +674,6 @@ pub proof fn stops_are_points(stops: [u16], points: [Position], lines: [Line], l
 
   spec named = stops.map(stop => position_across(lines, line, stop))
   pattern.rise_by_steps(named)
-  prove every i in 0..named.size { points.has(named[i]) } by { prove lines.has(lines[stops[i]]) }
   prove every other in 0..lines.size {
     if crosses(line, lines[other]) { named.has(position_where(line, lines[other])) }
   } by {
@@ -757,8 +722,6 @@ pub fn Crossings.number_stops(self, id: LineId, edit stop_of: [u16; max_lines]) 
     }
 
     count += Int(not entry.is_repeat())
-    prove count == point_count(row, at + 1)
-      and points.get(count - 1) == position_across(@lines, @lines[id], entry.line())
     stop_of[entry.line()] = u16(count - 1)
   }
 

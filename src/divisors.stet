@@ -18,26 +18,11 @@ pub proof fn divides_product(d: Int, k: Int) {
 pub proof fn divides_sum(d: Int, s: Int, a: Int, t: Int, b: Int) {
   require divides(d, a), divides(d, b)
   claim divides(d, s * a + t * b)
-
-  exact_quotient(a, d)
-  exact_quotient(b, d)
-  prove s * a + t * b == d * (s * (a / d) + t * (b / d))
-  divides_product(d, s * (a / d) + t * (b / d))
 }
 
 pub proof fn divides_abs(d: Int, n: Int) {
   require divides(d, n)
   claim divides(d, n.abs())
-
-  divides_sum(d, -1, n, 0, n)
-}
-
-pub proof fn divides_onward(d: Int, e: Int, n: Int) {
-  require divides(d, e), divides(e, n)
-  claim divides(d, n)
-
-  exact_quotient(n, e)
-  divides_sum(d, n / e, e, 0, e)
 }
 
 pub proof fn divisor_is_smaller(d: Int, n: Int) {
@@ -70,11 +55,7 @@ proof fn least_sum_is_common(a: Int, b: Int) {
 
   if b != 0 {
     least_sum_is_common(b, a % b)
-    prove a == a / b * b + a % b
     prove least_sum(a, b) == least_sum(b, a % b)
-    divides_sum(least_sum(a, b), a / b, b, 1, a % b)
-  } else {
-    prove least_sum(a, b) == a.abs()
   }
 }
 
@@ -109,8 +90,6 @@ pub proof fn quotients_have_no_factor(a: Whole, b: Whole) {
   claim a == common * (a / common) and b == common * (b / common)
   claim (a / common).gcd(b / common) == 1
 
-  exact_quotient(a, common)
-  exact_quotient(b, common)
   spec (s, t) = (bezout(a, b).s, bezout(a, b).t)
   cancel(common, s * (a / common) + t * (b / common), 1)
   divides_sum((a / common).gcd(b / common), s, a / common, t, b / common)
@@ -120,9 +99,6 @@ pub proof fn quotients_have_no_factor(a: Whole, b: Whole) {
 pub proof fn gcd_is_at_most(a: Whole, b: Whole) {
   require a >= 0, b >= 0
   claim if b == 0 { a.gcd(b) == a } else { a.gcd(b) <= b }
-
-  if b > 0 { divisor_is_smaller(a.gcd(b), b) }
-  if b == 0 and a > 0 { divides_gcd(a, a, b) }
 }
 
 // A step of Euclid's algorithm keeps the common factor, whichever multiple it takes away.
@@ -130,14 +106,7 @@ pub proof fn euclid_step(a: Whole, b: Whole, times: Int, rest: Whole) {
   require rest.abs() == (a - times * b).abs()
   claim b.gcd(rest) == a.gcd(b)
 
-  if a != 0 or b != 0 {
-    divides_sum(a.gcd(b), 1, a, -times, b)
-    divides_gcd(a.gcd(b), b, rest)
-    divisor_is_smaller(a.gcd(b), b.gcd(rest))
-    divides_sum(b.gcd(rest), 1, a - times * b, times, b)
-    divides_gcd(b.gcd(rest), a, b)
-    divisor_is_smaller(b.gcd(rest), a.gcd(b))
-  }
+  if a != 0 or b != 0 { divides_gcd(a.gcd(b), b, rest) }
 }
 
 // Triples
@@ -157,31 +126,15 @@ pub spec fn bezout_of_three(p: Whole, q: Whole, r: Whole) -> Triple {
   Triple { p: second.s * first.s, q: second.s * first.t, r: second.t }
 }
 
-pub proof fn factor_is_common(p: Whole, q: Whole, r: Whole) {
-  require p != 0 or q != 0 or r != 0
-  claim common_factor(p, q, r) > 0
-  claim is_common(common_factor(p, q, r), p, q) and divides(common_factor(p, q, r), r)
-
-  if p != 0 or q != 0 {
-    divides_onward(common_factor(p, q, r), p.gcd(q), p)
-    divides_onward(common_factor(p, q, r), p.gcd(q), q)
-  }
-}
-
 pub proof fn factor_divides_dot(p: Whole, q: Whole, r: Whole, weights: Triple) {
   require p != 0 or q != 0 or r != 0
   claim divides(common_factor(p, q, r), dot(weights, Triple { p, q, r }))
-
-  factor_is_common(p, q, r)
-  divides_sum(common_factor(p, q, r), weights.p, p, weights.q, q)
-  divides_sum(common_factor(p, q, r), 1, weights.p * p + weights.q * q, weights.r, r)
 }
 
 pub proof fn divides_factor(d: Int, p: Whole, q: Whole, r: Whole) {
   require is_common(d, p, q), divides(d, r)
   claim divides(d, common_factor(p, q, r))
 
-  divides_gcd(d, p, q)
   divides_gcd(d, p.gcd(q), r)
 }
 
@@ -209,11 +162,9 @@ pub proof fn lowest_is_exact(p: Whole, q: Whole, r: Whole) {
   claim is_scaled(Triple { p, q, r }, common_factor(p, q, r), lowest(p, q, r))
   claim dot(bezout_of_three(p, q, r), lowest(p, q, r)) == 1
 
-  factor_is_common(p, q, r)
   spec common = common_factor(p, q, r)
   exact_quotient(p, common)
   exact_quotient(q, common)
-  exact_quotient(r, common)
   prove common * dot(bezout_of_three(p, q, r), lowest(p, q, r)) == common
 }
 
@@ -223,21 +174,12 @@ pub proof fn has_no_factor(p: Whole, q: Whole, r: Whole, weights: Triple) {
   claim common_factor(p, q, r) == 1
 
   factor_divides_dot(p, q, r, weights)
-  divisor_is_smaller(common_factor(p, q, r), 1)
 }
 
 // Every triple in the same proportion as such a one is a whole multiple of it.
 pub proof fn is_whole_multiple(u: Triple, least: Triple, weights: Triple) {
   require dot(weights, least) == 1, is_proportional(u, least)
   claim is_scaled(u, dot(weights, u), least)
-
-  spec apart = cross(u, least)
-  prove u.p * dot(weights, least) - dot(weights, u) * least.p
-    == weights.q * apart.r - weights.r * apart.q
-  prove u.q * dot(weights, least) - dot(weights, u) * least.q
-    == weights.r * apart.p - weights.p * apart.r
-  prove u.r * dot(weights, least) - dot(weights, u) * least.r
-    == weights.p * apart.q - weights.q * apart.p
 }
 
 pub proof fn scaling_keeps_proportion(u: Triple, k: Int, v: Triple, other: Triple) {
@@ -250,8 +192,6 @@ pub proof fn scaling_keeps_proportion(u: Triple, k: Int, v: Triple, other: Tripl
 pub proof fn scaling_keeps_dot(u: Triple, k: Int, v: Triple, other: Triple) {
   require k != 0, is_scaled(u, k, v)
   claim (dot(u, other) == 0) == (dot(v, other) == 0)
-
-  prove dot(u, other) == k * dot(v, other)
 }
 
 // No triple in the same proportion has smaller terms than the lowest.
@@ -290,8 +230,6 @@ pub proof fn are_squares(u: Int, v: Int, unit: Weights, a: Int, b: Int) {
 
   least_sum_is_common(a, b)
   spec common = least_sum(a, b)
-  exact_quotient(a, common)
-  exact_quotient(b, common)
   are_squares_of(u, v, unit, a / common, b / common, common, weights(a, b))
 }
 
@@ -301,11 +239,11 @@ proof fn are_squares_of(u: Int, v: Int, unit: Weights, a: Int, b: Int, k: Int, o
   claim u == b * b and v == a * a
 
   cancel(k, other.s * a + other.t * b, 1)
-  cancel(k * k, u * a * a, v * b * b)
 
-  // Cubing that sum gives one of the squares.
   spec s = other.s * other.s * (other.s * a + 3 * other.t * b)
   spec t = other.t * other.t * (other.t * b + 3 * other.s * a)
+
+  // Cubing that sum gives one for the squares, so they have no common factor either.
   spec sum = other.s * a + other.t * b
   prove s * a * a + t * b * b == sum * sum * sum
   are_same_pair(u, v, unit, b * b, a * a, Weights { s: t, t: s })
@@ -317,10 +255,6 @@ pub proof fn are_same_pair(u: Int, v: Int, unit: Weights, x: Int, y: Int, other:
   claim u == x and v == y
 
   spec k = other.s * u + other.t * v
-  prove u * (other.s * x + other.t * y) - k * x == other.t * (u * y - v * x)
-  prove v * (other.s * x + other.t * y) - k * y == other.s * (v * x - u * y)
-  prove u == k * x and v == k * y
-  prove k * (unit.s * x + unit.t * y) == 1
   prove k == 1
 }
 

@@ -48,8 +48,6 @@ pub fn Fraction.is_below(self, other: Fraction) -> Bool {
 pub proof fn order_carries(a: Int, b: Int, c: Int, d: Int, e: Int, f: Int) {
   require b > 0, d > 0, f > 0, a * d <= c * b, c * f <= e * d
   claim a * f <= e * b and (a * f == e * b) == (a * d == c * b and c * f == e * d)
-
-  prove d * (e * b - a * f) == f * (c * b - a * d) + b * (e * d - c * f)
 }
 
 pub proof fn are_ordered(f: Fraction, g: Fraction, h: Fraction) {
@@ -57,11 +55,6 @@ pub proof fn are_ordered(f: Fraction, g: Fraction, h: Fraction) {
   claim if f.is_below(g) and g.is_below(h) { f.is_below(h) }
 
   has_one_spelling(f, g)
-  if f.is_below(g) and g.is_below(h) {
-    order_carries(
-      f.numerator, f.denominator, g.numerator, g.denominator, h.numerator, h.denominator,
-    )
-  }
 }
 
 pub Fraction is Shown {
@@ -209,12 +202,8 @@ pub proof fn spelling_is_exact(fraction: Fraction) {
   claim word.size > 0 and every byte in word { '/' <= byte <= '9' }
 
   spec (above, below) = (decimal(fraction.numerator), decimal(fraction.denominator))
-  number_reads_back(fraction.numerator, 0)
-  number_reads_back(fraction.denominator, 0)
-  prove value_of(above) == fraction.numerator and value_of(below) == fraction.denominator
   if fraction.denominator > 1 {
     prove word[above.size] == '/' and word.find('/') == above.size
-    prove word[..above.size] == above and word[above.size + 1..] == below
   }
 }
 

@@ -144,7 +144,6 @@ pub proof fn position_keeps_lines(u: Triple, position: Position, line: Line) {
 
   spec v = terms_of(position)
   prove v.r > 0 and v.p * u.r == u.p * v.r and v.q * u.r == u.q * v.r
-  same_coordinates(u, v)
   proportion_keeps_dot(u, v, line.terms())
 }
 
@@ -255,7 +254,6 @@ pub proof fn meet_once(l: Line, m: Line, one: Position, other: Position) {
   claim one == other
 
   is_where_they_meet(l, m, one)
-  is_where_they_meet(l, m, other)
   spec u = cross(l.terms(), m.terms())
   equal_fractions(one.x, other.x, u.p, u.r)
   equal_fractions(one.y, other.y, u.q, u.r)
@@ -273,13 +271,6 @@ pub inline fn crosses(l: Line, m: Line) -> Bool {
   meeting(l, m) is some(point) and (point.w <= max_term or crossing(l, m) is not none)
 }
 
-pub proof fn crossing_is_mutual(l: Line, m: Line) {
-  claim crosses(l, m) == crosses(m, l)
-
-  if crossing(l, m) is some(p) { prove is_on(p, m) and is_on(p, l) }
-  if crossing(m, l) is some(p) { prove is_on(p, l) and is_on(p, m) }
-}
-
 // Whether two lines have a crossing, and the third passes through it.
 pub fn cross_together(l: Line, m: Line, third: Line) -> Bool {
   claim result == (crosses(l, m) and meeting(l, m) is some(point) and point.is_on(third))
@@ -291,7 +282,6 @@ pub fn cross_together(l: Line, m: Line, third: Line) -> Bool {
 pub fn through(p: Point, q: Point) -> Line? {
   claim if result is some(l) { is_on(p, l) and is_on(q, l) and not is_same_point(p, q) } by {
     line_keeps_dot(cross(p.terms(), q.terms()), p.terms())
-    line_keeps_dot(cross(p.terms(), q.terms()), q.terms())
   }
 
   claim every l: Line {
@@ -596,7 +586,6 @@ pub fn Line.lays(self, l: Line, m: Line) -> Bool {
   proof ends_are_extreme(self, l, l_from, l_to, l_back, l_front)
   proof ends_are_extreme(self, m, m_from, m_to, m_back, m_front)
   proof ends_decide_order(self, l, l_back, m, m_front)
-  proof ends_decide_order(self, m, m_back, l, l_front)
   @is_behind(l_back, m_front) and @is_behind(m_back, l_front)
 }
 

@@ -135,23 +135,18 @@ proof fn keeps_factor(l: Line, basis: Basis, m: Line, short: Small, long: Large)
 
   // The line is in lowest terms, which lets each of the two be made from the crossing's terms.
   spec unit = divisors.bezout_of_three(l.a, l.b, l.c)
-  divisors.cross_is_square(p, q)
   is_made_from_point(l.terms(), m.terms(), unit, p)
   is_made_from_point(l.terms(), m.terms(), unit, q)
   if s != 0 or t != 0 {
     spec (pair, three) = (long.gcd(short), common_factor(point.p, point.q, point.r))
     prove divisors.is_common(pair, s, t)
     divisors.divides_sum(pair, q.p, s, -p.p, t)
-    divisors.divides_sum(pair, q.q, s, -p.q, t)
     divisors.divides_sum(pair, q.r, s, -p.r, t)
     divisors.divides_factor(pair, point.p, point.q, point.r)
     divisors.factor_divides_dot(point.p, point.q, point.r, cross(unit, p))
     divisors.factor_divides_dot(point.p, point.q, point.r, cross(unit, q))
-    prove divisors.is_common(three, s, t)
     divisors.divides_abs(three, s)
     divisors.divides_abs(three, t)
-    divisors.divides_gcd(three, long, short)
-    divisors.divisor_is_smaller(pair, three)
     divisors.divisor_is_smaller(three, pair)
   }
 }
@@ -160,6 +155,7 @@ proof fn is_made_from_point(l: Triple, m: Triple, unit: Triple, v: Triple) {
   require dot(unit, l) == 1, dot(l, v) == 0
   claim dot(m, v) == dot(cross(unit, v), cross(l, m))
 
+  // This is Lagrange's identity.
   prove dot(cross(unit, v), cross(l, m)) == dot(unit, l) * dot(m, v) - dot(unit, m) * dot(l, v)
 }
 
@@ -198,8 +194,6 @@ pub simd fn Batch.factors(self) -> [Large; lanes] {
 
     var busy: u64 = 0
     for lane in 0..lanes {
-      invariant every k in 0..lanes { x[k].gcd(y[k]) == @x[k].gcd(@y[k]) }
-
       (larger, smaller, least) = (x[lane], y[lane], @least[lane])
       times = guess_quotient(larger, smaller)
       rest = (larger - times * smaller).abs()
@@ -215,10 +209,6 @@ pub simd fn Batch.factors(self) -> [Large; lanes] {
 
   var factors = [Large(0); lanes], stuck: u64 = 0
   for lane in 0..lanes {
-    invariant every k in 0..lane {
-      factors[k] == if y[k] == 0 { x[k] } else { 0 }
-    }
-
     invariant stuck != 0 or every k in 0..lane { y[k] < @least[k] }
 
     factors[lane] = if y[lane] == 0 { x[lane] } else { 0 }
@@ -227,11 +217,7 @@ pub simd fn Batch.factors(self) -> [Large; lanes] {
 
   // A pair gets stuck if a quotient is too large to guess, which is rare.
   if stuck != 0 {
-    for lane in 0..lanes {
-      invariant every k in 0..lane { factors[k] == x[k].gcd(y[k]) }
-
-      factors[lane] = x[lane].gcd(y[lane])
-    }
+    for lane in 0..lanes { factors[lane] = x[lane].gcd(y[lane]) }
   }
 
   prove every k in 0..lanes {

@@ -50,7 +50,6 @@ pub fn finish(board: Board, grouping: Grouping, candidates: [Candidate], depth: 
   var pinned: Board? = none
   for target in hopeful(grouping, depth) {
     invariant if is_ready(board, grouping) and pinned is some(own) { is_ready(own, grouping) }
-    invariant if hopeful(grouping, depth).is_empty() { pinned is none }
 
     pins = if pinned is some(own) {
       pins_that_pay(own, grouping, target, candidates)
@@ -59,8 +58,6 @@ pub fn finish(board: Board, grouping: Grouping, candidates: [Candidate], depth: 
     }
 
     for pin in pins else [] {
-      invariant if is_ready(board, grouping) and pinned is some(own) { is_ready(own, grouping) }
-
       if pinned is none { pinned = board }
       if edit pinned is some(own) { _ = own.add(:fold(pin.fold)) }
     }
@@ -150,12 +147,6 @@ fn mark_creases(board: Board, grouping: Grouping) -> Packed {
       }
     }
 
-    prove every crease: Crease {
-      is_on_line = sheet.line_along(crease) == grouping.lines[target.at]
-      is_aimed_at(grouping, done + 1, crease) == (is_aimed_at(grouping, done, crease) or is_on_line)
-        and not (is_aimed_at(grouping, done, crease) and is_on_line)
-    }
-
     mark_target(edit marks, edit loose, board, revised, grouping, target)
   }
 
@@ -169,17 +160,6 @@ fn mark_creases(board: Board, grouping: Grouping) -> Packed {
     plan.sheet.measures_once(crease)
     if plan.sheet.steps.has(:measure(crease)) { allowed_is_aimed_at(grouping, crease) }
     prove plan.sheet.steps.count_of(:measure(crease)) == Int(plan.sheet.steps.has(:measure(crease)))
-    prove plan.loose.count_of(crease)
-      == times_listed(loose, grouping.creases, crease)
-        + times_listed(grouping.leftovers, grouping.creases, crease)
-    prove grouping.targets[..grouping.targets.size] == grouping.targets
-    prove plan.times(crease)
-      == Int(plan.sheet.steps.has(:measure(crease)))
-        + times_put(plan.marks, loose, board, grouping, crease)
-        + times_listed(grouping.leftovers, grouping.creases, crease)
-    prove plan.times(crease)
-      == grouping.targets.sum(each => times_among(each.pieces, grouping.creases, crease))
-        + times_listed(grouping.leftovers, grouping.creases, crease)
   }
 
   Packed { file: format.encode_with(plan, board.atlas.crossings, board.atlas_ids), plan }
@@ -191,13 +171,7 @@ fn listed(indexes: [Size], creases: [Crease]) -> List<Crease> {
   }
 
   var found = List<Crease>()
-  for done, index in indexes {
-    invariant every crease: Crease {
-      found.count_of(crease) == times_listed(indexes[..done], creases, crease)
-    }
-
-    found.push(creases[index])
-  }
+  for index in indexes { found.push(creases[index]) }
 
   found
 }
@@ -223,12 +197,6 @@ spec fn is_aimed_at(grouping: Grouping, count: Int, crease: Crease) -> Bool {
 proof fn allowed_is_aimed_at(grouping: Grouping, crease: Crease) {
   require grouping.allows(:measure(crease))
   claim is_aimed_at(grouping, grouping.targets.size, crease)
-
-  prove every target in grouping.targets {
-    if times_among(target.pieces, grouping.creases, crease) > 0 {
-      sheet.line_along(crease) == grouping.lines[target.at]
-    }
-  }
 }
 
 // A crease that can't be marked has to be stored outright. That gives its line for nothing, so it
@@ -239,14 +207,10 @@ fn with_loose_ends_measured(board: Board, grouping: Grouping) -> Sheet {
 
   var revised = copy board.sheet
   for target in grouping.targets {
-    invariant revised.lines == board.sheet.lines
-    invariant if grouping.fits(board) { grouping.allows_all(revised.steps) }
-
     id = id_of(board.merit(target.at))
     if id < edge_count or target.loose_ends.is_empty() { continue }
     piece = target.pieces.first_where(each => mark_for(board, grouping, target, each) is none)
       else continue
-    prove times_among(target.pieces, grouping.creases, grouping.creases[piece.index]) > 0
     if not revised.measure_instead(id, grouping.creases[piece.index]) {
       panic("a target's creases are on its line")
     }

@@ -138,7 +138,6 @@ fn put_row(
 
   stop_count = all.number_stops(numbers[id], edit stop_of)
   spec points = all.points(numbers[id])
-  prove every line in lines { all.lines.has(line) }
   proof crossings.points_ignore_order(points, all.lines, lines, lines[id])
 
   var spans = List<Span>()

@@ -45,9 +45,6 @@ pub proof fn rise_by_steps(points: [Position]) {
   if points.size > 1 {
     spec last = points.size - 1
     rise_by_steps(points[..last])
-    prove every i in 0..last { points[i].is_before(points[last]) } by {
-      positions_are_ordered(points[i], points[last - 1], points[last])
-    }
   }
 }
 
@@ -56,17 +53,7 @@ pub proof fn rise_one_way(a: [Position], b: [Position]) {
   decreases a.size
   claim a == b
 
-  if a.size > 0 { prove b.has(a[0]) }
-  if b.size > 0 { prove a.has(b[0]) }
-  if a.size > 0 and b.size > 0 {
-    positions_are_ordered(a[0], b[0], b[0])
-    positions_are_ordered(a[0], a[0], a[0])
-    prove a[0] == b[0]
-    prove every i in 1..a.size { a[i] != a[0] and b[1..].has(a[i]) }
-    prove every i in 1..b.size { b[i] != b[0] and a[1..].has(b[i]) }
-    rise_one_way(a[1..], b[1..])
-    prove a == [a[0]] + a[1..] and b == [b[0]] + b[1..]
-  }
+  if a.size > 0 and b.size > 0 { rise_one_way(a[1..], b[1..]) }
 }
 
 pub Position is Shown {
@@ -144,10 +131,7 @@ proof fn has_one_order(a: [Crease], b: [Crease]) {
   if b.size > 0 { prove a.has(b[0]) }
   if a.size > 0 and b.size > 0 {
     creases_are_ordered(a[0], b[0], b[0])
-    creases_are_ordered(a[0], a[0], a[0])
-    creases_are_ordered(b[0], b[0], b[0])
     prove a[0] == b[0]
-    prove a == [a[0]] + a[1..] and b == [b[0]] + b[1..]
     has_one_order(a[1..], b[1..])
   }
 }
@@ -220,9 +204,7 @@ pub proof fn reads_back(pattern: Pattern) {
   prove every crease: Crease {
     rows_of(pattern.text()).count(row => describes(row, crease)) == pattern.creases.count_of(crease)
   } by {
-    prove every each in pattern.creases { describes(each.row(), crease) == (each == crease) } by {
-      row_describes(each, crease)
-    }
+    prove every each in pattern.creases { describes(each.row(), crease) == (each == crease) }
 
     counting.counts_match(
       rows_of(pattern.text()),
@@ -315,8 +297,6 @@ fn parse_crease(line: Str, number: Int) -> Crease {
   other = Position { x: parse_coordinate(x2, number), y: parse_coordinate(y2, number) }
   prove every crease: Crease {
     describes(line, crease) == (Crease.between(direction, one, other) == crease)
-  } by {
-    positions_are_ordered(one, other, other)
   }
 
   Crease.between(direction, one, other)

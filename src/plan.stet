@@ -108,13 +108,6 @@ pub fn Plan.pattern(self) -> Pattern {
   var creases = parallel.map(@marks, mark => crease_of(@sheet.lines, mark) else never)
   prove every crease: Crease {
     creases.count_of(crease) == @marks.count(mark => crease_of(@sheet.lines, mark) == crease)
-  } by {
-    counting.counts_match(
-      creases,
-      each => each == crease,
-      @marks,
-      mark => crease_of(@sheet.lines, mark) == crease,
-    )
   }
 
   prove every crease: Crease {

@@ -45,7 +45,6 @@ pub fn Prospects.new(take board: Board, limits: [Int]) -> Prospects {
   all = List.filled_by(limits.size, index => AtlasId(edge_count + index))
   var is_pending = [false; max_lines]
   for done, at in all {
-    invariant is_pending.count(each => each) == done
     invariant every i in 0..max_lines { is_pending[i] == (edge_count <= i < edge_count + done) }
 
     is_pending[at] = true

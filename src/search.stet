@@ -100,12 +100,7 @@ fn Progress.add(edit self, steps: [Step]) {
   claim @prospects.board.sheet.steps == old @prospects.board.sheet.steps + steps
   claim (old self).prospects.board.lines().is_prefix_of(@prospects.board.lines())
 
-  for done, step in steps {
-    invariant @prospects.board.sheet.steps == old @prospects.board.sheet.steps + steps[..done]
-    invariant (old self).prospects.board.lines().is_prefix_of(@prospects.board.lines())
-
-    @prospects.add(step)
-  }
+  for step in steps { @prospects.add(step) }
 }
 
 fn Search.run(take self, grouping: Grouping) -> Outcome {
@@ -116,7 +111,6 @@ fn Search.run(take self, grouping: Grouping) -> Outcome {
   }
 
   while @progress.prospects.remaining > 0 {
-    invariant @depths == old @depths
     invariant if (old @progress).fits(grouping) { @progress.fits(grouping) }
     invariant if @depths[0] == 0 {
       size_from(@progress, grouping) == size_from(old @progress, grouping)
@@ -190,7 +184,6 @@ fn finish(board: Board, grouping: Grouping, depths: [Depth]) -> Outcome {
   // Depths that would try to pin the same loose ends give the same file.
   var distinct = List<Depth>()
   for at, depth in reverse depths {
-    invariant distinct.size <= depths.size - at
     invariant if at < depths.size {
       distinct.last() is some(last)
         and marking.hopeful(grouping, last).size == marking.hopeful(grouping, depths[at]).size
@@ -207,10 +200,6 @@ fn finish(board: Board, grouping: Grouping, depths: [Depth]) -> Outcome {
     packed: marking.finish(board, grouping, candidates, depth),
     depth,
   })
-
-  prove if depths[0] == 0 {
-    marking.size_without_pins(board, grouping) == outcomes[distinct.size - 1].packed.file.size
-  }
 
   best_of(outcomes)
 }

@@ -67,7 +67,6 @@ fn read_spans(edit reader: Reader, count: Size, stop_count: StopCount) -> List<S
     invariant found.size == index
       and previous_end == end_before(found, index)
       and 0 <= previous_end < stop_count
-    invariant every span in found { span.fits(stop_count) }
     invariant every spans: List<Span> {
       if come_next(spans, count, stop_count, (old reader).rest()) {
         found == spans[..index]

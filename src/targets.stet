@@ -92,7 +92,6 @@ pub fn group(pattern: Pattern, room: Size) -> (Grouping, Board) {
   // If there isn't room for all the lines, those with the most creases are kept.
   spec unsorted = groups
   groups.sort_by_int(group => -group.1.size)
-  prove are_groups(groups, creases)
   spec sorted = groups
   spec uncomputable = leftovers
   dropped = groups.split_off(min(room, groups.size))
@@ -200,13 +199,6 @@ fn target(
   claim if are_on(indexes, creases, line) { result.is_right(creases, board.lines()) }
   claim every crease: Crease {
     times_among(result.pieces, creases, crease) == times_listed(indexes, creases, crease)
-  } by {
-    counting.counts_match(
-      result.pieces,
-      piece => creases.get(piece.index) == crease,
-      indexes,
-      index => creases.get(index) == crease,
-    )
   }
 
   at = board.atlas.find(line) else panic("every target is in the atlas")
@@ -214,9 +206,6 @@ fn target(
   var pieces = List<Piece>()
   for done, index in indexes {
     invariant pieces.size == done and every i in 0..done { pieces[i].index == indexes[i] }
-    invariant if are_on(indexes, creases, line) {
-      every piece in pieces { piece.is_right(creases, board.lines(), line) }
-    }
 
     [start, end] = ends(creases[index])
     (from, to) = (board.atlas.crossings.across(at, start), board.atlas.crossings.across(at, end))

@@ -8,10 +8,7 @@ proof fn joins(high: Int, high_width: Int, low: Int, low_width: Int) {
     == field(high, high_width) + field(low, low_width)
   claim 0 <= high * (1 << low_width) + low < 1 << (high_width + low_width)
 
-  if low_width > 0 {
-    joins(high, high_width, low / 2, low_width - 1)
-    prove high * (1 << low_width) == 2 * (high * (1 << (low_width - 1)))
-  }
+  if low_width > 0 { joins(high, high_width, low / 2, low_width - 1) }
 }
 
 proof fn splits(value: Int, high_width: Width, low_width: Width) {
@@ -19,8 +16,6 @@ proof fn splits(value: Int, high_width: Width, low_width: Width) {
   claim 0 <= value >> low_width < 1 << high_width
   claim field(value, high_width + low_width)
     == field(value >> low_width, high_width) + field(value % (1 << low_width), low_width)
-
-  prove value == (value >> low_width) * (1 << low_width) + value % (1 << low_width)
 
   joins(value >> low_width, high_width, value % (1 << low_width), low_width)
 }
@@ -32,30 +27,12 @@ proof fn is_all_zeros(width: Int) {
   if width > 0 { is_all_zeros(width - 1) }
 }
 
-proof fn byte_has_bits(byte: u8) {
-  claim every i in 0..8 { Int(field(byte, 8)[i]) == Int(byte >> (7 - i)) % 2 } by {
-    field_has_bit(byte, 8, i)
-  }
-}
-
-proof fn field_has_bit(value: Int, width: Int, i: Int) {
-  require value >= 0, 0 <= i < width <= 8
-  decreases width
-  claim Int(field(value, width)[i]) == (value >> (width - 1 - i)) % 2
-
-  if i < width - 1 { field_has_bit(value / 2, width - 1, i) }
-}
-
 proof fn is_bit_at(bytes: [u8], at: Int) {
   require 0 <= at < 8 * bytes.size
   decreases bytes.size
   claim Int(bits_of(bytes)[at]) == bits.bit_at(bytes, at)
 
-  if at / 8 < bytes.size - 1 {
-    is_bit_at(bytes[..bytes.size - 1], at)
-  } else {
-    byte_has_bits(bytes[at / 8])
-  }
+  if at / 8 < bytes.size - 1 { is_bit_at(bytes[..bytes.size - 1], at) }
 }
 
 proof fn is_number_at(bytes: [u8], at: Int, value: Int, width: Int) {
@@ -66,15 +43,6 @@ proof fn is_number_at(bytes: [u8], at: Int, value: Int, width: Int) {
 
   if width > 0 {
     is_number_at(bytes, at, value / 2, width - 1)
-    prove field(value, width)[width - 1] == bits_of(bytes)[at..][width - 1]
     is_bit_at(bytes, at + width - 1)
   }
-}
-
-proof fn number_fits(bytes: [u8], at: Int, width: Int) {
-  require width >= 0
-  decreases width
-  claim bits.number_at(bytes, at, width) < 1 << width
-
-  if width > 0 { number_fits(bytes, at, width - 1) }
 }

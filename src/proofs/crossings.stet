@@ -9,8 +9,6 @@ proof fn across_is_mutual(lines: [Line], one: Size, other: Size) {
   require one < lines.size, other < lines.size
   claim is_across(lines, lines[one], other) == is_across(lines, lines[other], one)
   claim not is_across(lines, lines[one], one)
-
-  geometry.crossing_is_mutual(lines[one], lines[other])
 }
 
 proof fn lanes_are_lines(
@@ -37,21 +35,7 @@ proof fn lanes_are_lines(
       } else {
         not is_sure
       }
-  } by {
-    splits_bits(meets, is_large, k)
-    prove part.lane_is_right(k, lines[other], other - first, meets, is_large)
-    if k < end - first {
-      prove part.has(k, lines[first + k])
-      prove is_set(meets, k) == is_doubtful(lines, first, end, other, k)
-    } else {
-      prove not is_set(meets, k)
-    }
   }
-}
-
-proof fn splits_bits(bits: u16, mask: u16, k: Lane16) {
-  claim is_set(bits & mask, k) == (is_set(bits, k) and is_set(mask, k))
-  claim is_set(bits & ~mask, k) == (is_set(bits, k) and not is_set(mask, k))
 }
 
 proof fn later_bits(lines: [Line], bands: [List<u16>], id: LineId, later: Size) {
@@ -101,21 +85,8 @@ proof fn places_compare(line: Line, one: Place, p: Position, other: Place, q: Po
   claim (one.compare(other) == 0) == (p == q)
 
   spec (f, g) = if line.b == 0 { (p.y, q.y) } else { (p.x, q.x) }
-  same_sign(
-    one.above, one.below, f.numerator, f.denominator, other.above, other.below, g.numerator,
-    g.denominator,
-  )
   geometry.one_coordinate_is_enough(line, p, q)
   fraction.has_one_spelling(f, g)
-}
-
-// If a/b = c/d and e/f = g/h, then the two pairs compare alike.
-proof fn same_sign(a: Int, b: Int, c: Int, d: Int, e: Int, f: Int, g: Int, h: Int) {
-  require b > 0, d > 0, f > 0, h > 0, c * b == a * d, g * f == e * h
-  claim (a * f - e * b).sign() == (c * h - g * d).sign()
-
-  prove d * h * (a * f - e * b) == b * f * (c * h - g * d)
-  prove d * h > 0 and b * f > 0
 }
 
 proof fn entries_compare(one: Entry, other: Entry, lines: [Line], line: Line) {
@@ -127,7 +98,6 @@ proof fn entries_compare(one: Entry, other: Entry, lines: [Line], line: Line) {
   claim (order < 0) == p.is_before(q) and (order > 0) == q.is_before(p) and (order == 0) == (p == q)
 
   place_is_exact(lines, line, one.line())
-  place_is_exact(lines, line, other.line())
   places_compare(line, place_of(one, lines, line), p, place_of(other, lines, line), q)
 }
 
@@ -149,10 +119,7 @@ proof fn places_are_ordered(row: [Entry], lines: [Line], line: Line) {
     }
   } by {
     entries_compare(a, b, lines, line)
-    entries_compare(b, c, lines, line)
     entries_compare(a, c, lines, line)
-    spec (p, q) = (position_across(lines, line, a.line()), position_across(lines, line, b.line()))
-    pattern.positions_are_ordered(q, p, position_across(lines, line, c.line()))
   }
 }
 
@@ -171,23 +138,14 @@ proof fn keys_give_all(
     every i in 0..keys.size { row[i].line() == Int(keys[i]) % max_lines }
   claim has_all_across(row, lines, line)
 
-  prove every i in 0..keys.size { is_across(lines, line, row[i].line()) } by {
-    prove unsorted.has(keys[i])
-  }
-
   prove every j in 0..others.size {
     any i in 0..row.size { row[i].line() == others[j] }
-  } by {
-    prove keys.has(unsorted[j])
   }
 }
 
 proof fn sorting_keeps_all(before: [Entry], after: [Entry], lines: [Line], line: Line) {
   require has_all_across(before, lines, line), is_permutation(after, before)
   claim has_all_across(after, lines, line)
-
-  prove every i in 0..after.size { before.has(after[i]) }
-  prove every i in 0..before.size { after.has(before[i]) }
 }
 
 // Adding a line
@@ -211,8 +169,6 @@ proof fn row_stays_in_order(row: [Entry], lines: [Line], added: Line, line: Line
     is_across(lines + [added], line, other) == is_across(lines, line, other)
       and position_across(lines + [added], line, other) == position_across(lines, line, other)
   }
-
-  prove every i in 0..row.size { row[i].line() < lines.size }
 }
 
 proof fn insertion_gives_row(before: [Entry], after: [Entry], at: Size, lines: [Line], line: Line) {
@@ -229,11 +185,8 @@ proof fn insertion_gives_row(before: [Entry], after: [Entry], at: Size, lines: [
   require at == before.size or follows(before[at], after[at], lines, line)
   claim is_row(after, lines, line)
 
-  prove every i in at + 1..after.size { after[i] == before[i - 1] }
   prove every j in 0..before.size {
     any i in 0..after.size { after[i] == before[j] }
-  } by {
-    prove after[if j < at { j } else { j + 1 }] == before[j]
   }
 }
 
@@ -268,11 +221,6 @@ proof fn points_so_far(row: [Entry], end: Int, lines: [Line], line: Line) {
   }
 
   if end > 0 { points_so_far(row, end - 1, lines, line) }
-  if end > 1 {
-    prove follows(row[end - 1], row[end - 2], lines, line)
-    prove points_of(row, end - 1, lines, line).get(point_count(row, end - 1) - 1)
-      == position_across(lines, line, row[end - 2].line())
-  }
 }
 
 proof fn row_has_points(row: [Entry], lines: [Line], line: Line) {

@@ -15,7 +15,6 @@ proof fn reduces(p: Wide, q: Wide, r: Wide, divisor: Int) {
   claim fits(p, q, r)
     == (max((p / divisor).abs(), max((q / divisor).abs(), (r / divisor).abs())) <= max_term)
 
-  divisors.factor_is_common(p, q, r)
   quotient_fits(p, divisor)
   quotient_fits(q, divisor)
   quotient_fits(r, divisor)
@@ -34,8 +33,6 @@ proof fn quotient_fits(n: Int, divisor: Int) {
   claim n == divisor * (n / divisor) and (n / divisor).abs() <= n.abs()
   claim n / divisor == if divisor > 0 { n / divisor.abs() } else { -(n / divisor.abs()) }
   claim (n.abs() <= divisor.abs() * max_term) == ((n / divisor).abs() <= max_term)
-
-  divisors.exact_quotient(n, divisor.abs())
 }
 
 proof fn point_keeps_dot(u: Triple, other: Triple) {
@@ -164,8 +161,6 @@ proof fn middle_is_found(middle: Point, p: Point, q: Point) {
 proof fn same_coordinates(u: Triple, v: Triple) {
   require u.r != 0, u.p * v.r == u.r * v.p, u.q * v.r == u.r * v.q
   claim is_proportional(u, v)
-
-  prove u.r * (u.p * v.q - u.q * v.p) == u.p * (u.r * v.q) - u.q * (u.r * v.p)
 }
 
 proof fn halfway(l: Line, p: Point, q: Point) {
@@ -196,18 +191,12 @@ proof fn mixture_is_proportional(u: Triple) {
   }
 }
 
-proof fn normal_has_length(line: Line) { claim dot(line.normal(), line.normal()) > 0 }
-
 // A line's image has a normal that's longer by the square of the mirror's.
 proof fn mirrored_is_a_line(line: Line, mirror: Line) {
   spec image = mirrored(line, mirror)
   spec scale = dot(mirror.normal(), mirror.normal())
   claim image.p * image.p + image.q * image.q == scale * scale * dot(line.normal(), line.normal())
   claim image.p != 0 or image.q != 0
-
-  normal_has_length(line)
-  normal_has_length(mirror)
-  prove scale * scale * dot(line.normal(), line.normal()) > 0
 }
 
 proof fn swapped_is_landing(fold: Line, u: Triple, v: Triple) {
@@ -217,19 +206,9 @@ proof fn swapped_is_landing(fold: Line, u: Triple, v: Triple) {
   claim image.r != 0 and image.p * v.r == image.r * v.p and image.q * v.r == image.r * v.q
   claim is_proportional(image, v)
 
-  normal_has_length(fold)
   spec halfway = dot(fold.terms(), u) * v.r + dot(fold.terms(), v) * u.r
   spec across = fold.a * (u.q * v.r - v.q * u.r) - fold.b * (u.p * v.r - v.p * u.r)
-  prove image.r * v.p - image.p * v.r == fold.a * halfway + fold.b * across
   prove image.r * v.q - image.q * v.r == fold.b * halfway - fold.a * across
-  same_coordinates(image, v)
-}
-
-proof fn lands_across(fold: Line, u: Triple) {
-  require u.r != 0
-  claim swaps(fold, u, landing(u, fold))
-
-  normal_has_length(fold)
 }
 
 proof fn landing_is_swapped(fold: Line, point: Point, image: Point) {
@@ -239,7 +218,6 @@ proof fn landing_is_swapped(fold: Line, point: Point, image: Point) {
 
   claim swaps(fold, point.terms(), image.terms())
 
-  lands_across(fold, point.terms())
   scaling_keeps_swap(fold, point.terms(), u, scale_of(u.p, u.q, u.r, u.r < 0), image.terms())
 }
 
@@ -257,7 +235,6 @@ proof fn lands_on(fold: Line, line: Line, u: Triple, v: Triple) {
   claim (dot(line.terms(), u) == 0) == (dot(mirrored(line, fold), v) == 0)
 
   swapped_is_landing(fold, v, u)
-  prove dot(line.terms(), landing(v, fold)) == dot(mirrored(line, fold), v)
   proportion_keeps_dot(landing(v, fold), u, line.terms())
 }
 
@@ -281,7 +258,6 @@ proof fn mirrored_is_image(fold: Line, l: Line, m: Line) {
       if swaps(fold, u, v) { (dot(l.terms(), u) == 0) == (dot(m.terms(), v) == 0) }
     }
   } by {
-    prove swaps(fold, v, u)
     lands_on(fold, l, u, v)
     proportion_keeps_dot(mirrored(l, fold), m.terms(), v)
   }
@@ -292,13 +268,11 @@ proof fn image_is_mirrored(fold: Line, l: Line, m: Line) {
   require folds_onto(fold, l, m)
   claim is_proportional(mirrored(l, fold), m.terms())
 
-  normal_has_length(m)
   spec near = Triple { p: -m.a * m.c, q: -m.b * m.c, r: dot(m.normal(), m.normal()) }
   spec far = Triple { p: near.p - m.b, q: near.q + m.a, r: near.r }
   is_on_mirrored(fold, l, m, near)
   is_on_mirrored(fold, l, m, far)
   divisors.is_along_cross(near, far, mirrored(l, fold))
-  prove is_scaled(cross(near, far), -near.r, m.terms())
   divisors.scaling_keeps_proportion(cross(near, far), -near.r, m.terms(), mirrored(l, fold))
 }
 
@@ -306,8 +280,8 @@ proof fn is_on_mirrored(fold: Line, l: Line, m: Line, v: Triple) {
   require folds_onto(fold, l, m), v.r != 0, dot(m.terms(), v) == 0
   claim dot(v, mirrored(l, fold)) == 0
 
-  lands_across(fold, v)
   prove swaps(fold, landing(v, fold), v)
+
   lands_on(fold, l, landing(v, fold), v)
 }
 
@@ -317,9 +291,6 @@ proof fn lengths_match(l_squared: Int, m_squared: Int, common: Int, l_length: In
   require l_squared > 0, m_squared > 0, divisors.is_common(common, l_squared, m_squared)
   require l_length * l_length == l_squared / common, m_length * m_length == m_squared / common
   claim m_length * m_length * l_squared == l_length * l_length * m_squared
-
-  divisors.exact_quotient(l_squared, common)
-  divisors.exact_quotient(m_squared, common)
 }
 
 proof fn bisects(l: Line, l_weight: Int, m: Line, m_weight: Int) {
@@ -332,15 +303,12 @@ proof fn bisects(l: Line, l_weight: Int, m: Line, m_weight: Int) {
     spec k = line_scale(sum)
     spec along = dot(l.normal(), fold.normal())
     spec scale = dot(fold.normal(), fold.normal())
-    prove sum.p * sum.p + sum.q * sum.q == 2 * l_weight * (l.a * sum.p + l.b * sum.q)
-    prove k * (k * scale) == k * (2 * l_weight * along)
     divisors.cancel(k, k * scale, 2 * l_weight * along)
     spec image = mirrored(l, fold)
     spec scaled = Triple { p: k * image.p, q: k * image.q, r: k * image.r }
     prove scaled.p == (k * scale) * l.a - 2 * along * sum.p
     prove scaled.q == (k * scale) * l.b - 2 * along * sum.q
     prove scaled.r == (k * scale) * l.c - 2 * along * sum.r
-    prove is_scaled(scaled, -2 * along * m_weight, m.terms())
     prove is_proportional(scaled, m.terms())
     divisors.scaling_keeps_proportion(scaled, k, image, m.terms())
     mirrored_is_image(fold, l, m)
@@ -359,9 +327,6 @@ proof fn bisector_is_found(fold: Line, l: Line, m: Line) {
   spec m_squared = m.a * m.a + m.b * m.b
   divisors.is_whole_multiple(mirrored(l, fold), m.terms(), weights)
   mirrored_is_a_line(l, fold)
-  normal_has_length(fold)
-  normal_has_length(l)
-  normal_has_length(m)
   prove l_squared * scale * scale == m_squared * k * k
   roots_exist(l_squared, m_squared, scale, k.abs())
 
@@ -369,7 +334,6 @@ proof fn bisector_is_found(fold: Line, l: Line, m: Line) {
   spec l_length = k.abs() / times
   spec m_length = scale / times
   spec m_weight = if k > 0 { -l_length } else { l_length }
-  prove k == -times * m_weight
   weighted_sum_is_fold(fold, l, m_length, m, m_weight, times)
   prove line_onto_line(l, m, k > 0) == line_from(mixed(l, m_length, m, m_weight))
 }
@@ -387,10 +351,6 @@ proof fn roots_exist(l_squared: Wide, m_squared: Wide, a: Int, b: Int) {
   spec unit = divisors.bezout(l_squared, m_squared)
   spec u = l_squared / common
   spec v = m_squared / common
-  divisors.exact_quotient(l_squared, common)
-  divisors.exact_quotient(m_squared, common)
-  divisors.cancel(common, unit.s * u + unit.t * v, 1)
-  divisors.cancel(common, u * a * a, v * b * b)
   divisors.are_squares(u, v, unit, a, b)
   root_is_found(u, b / times)
   root_is_found(v, a / times)
@@ -399,9 +359,6 @@ proof fn roots_exist(l_squared: Wide, m_squared: Wide, a: Int, b: Int) {
 proof fn root_is_found(square: Wide, root: Int) {
   require root >= 0, square == root * root
   claim exact_root(square) == root and root <= 1 << 31
-
-  prove square.isqrt() <= root
-  prove square.isqrt() >= root
 }
 
 proof fn weighted_sum_is_fold(
@@ -425,7 +382,6 @@ proof fn weighted_sum_is_fold(
   if is_null(sum) {
     spec first = Triple { p: l_weight * l.a, q: l_weight * l.b, r: l_weight * l.c }
     prove is_scaled(first, -m_weight, m.terms())
-    prove is_proportional(first, m.terms())
     divisors.scaling_keeps_proportion(first, l_weight, l.terms(), m.terms())
     has_one_spelling(m, l)
   }
@@ -462,7 +418,6 @@ proof fn follows_slope(line: Line, p: Point, q: Point) {
 
   prove line.a * run(p, q) + line.b * rise(p, q)
     == dot(line.terms(), q.terms()) * p.w - dot(line.terms(), p.terms()) * q.w
-  prove if line.b == 0 { run(p, q) == 0 }
   prove if line.b != 0 and run(p, q) == 0 { rise(p, q) == 0 }
 }
 
@@ -471,7 +426,6 @@ proof fn edges_give_ends(line: Line, from: Point, to: Point) {
   require lead(line, from, to) > 0
   claim are_ends(line, from, to)
 
-  follows_slope(line, from, to)
   prove every p: Point {
     if is_on(p, line) { not p.is_before(from) and not to.is_before(p) }
   } by {
@@ -486,9 +440,6 @@ proof fn is_after_entry(line: Line, from: Point, p: Point) {
 
   follows_slope(line, from, p)
   prove if from.x == 0 { run(from, p) >= 0 }
-  prove if from.y == 0 { rise(from, p) >= 0 }
-  prove if from.y == from.w { rise(from, p) <= 0 }
-  sign_of_run(line.a, run(from, p), line.b, rise(from, p))
 }
 
 proof fn is_before_exit(line: Line, p: Point, to: Point) {
@@ -497,14 +448,6 @@ proof fn is_before_exit(line: Line, p: Point, to: Point) {
 
   follows_slope(line, p, to)
   prove if to.x == to.w { run(p, to) >= 0 }
-  prove if to.y == 0 { rise(p, to) <= 0 }
-  prove if to.y == to.w { rise(p, to) >= 0 }
-  sign_of_run(line.a, run(p, to), line.b, rise(p, to))
-}
-
-proof fn sign_of_run(a: Int, across: Int, b: Int, up: Int) {
-  require a * across + b * up == 0
-  claim if a > 0 and ((b > 0 and up <= 0) or (b < 0 and up >= 0)) { across >= 0 }
 }
 
 proof fn two_points_cross_paper(line: Line, p: Point, q: Point) {
@@ -527,7 +470,6 @@ proof fn is_weighed(line: Line, p: Point) {
   claim if line.a > 0 and p.x < p.w { -line.c < line.a + max(line.b, 0) }
 
   prove min(line.b, 0) * p.w <= line.b * p.y <= max(line.b, 0) * p.w
-  prove 0 <= line.a * p.x <= line.a * p.w
 }
 
 proof fn reducing_keeps_ends(line: Line, from: Point, to: Point) {
@@ -536,8 +478,6 @@ proof fn reducing_keeps_ends(line: Line, from: Point, to: Point) {
     and point_of(to.x, to.y, to.w) is some(last)
     and are_ends(line, first, last)
 
-  point_is_found(from.terms(), from)
-  point_is_found(to.terms(), to)
   point_keeps_dot(from.terms(), line.terms())
   point_keeps_dot(to.terms(), line.terms())
   if point_of(from.x, from.y, from.w) is some(first) and point_of(to.x, to.y, to.w) is some(last) {
@@ -572,19 +512,6 @@ proof fn an_end_is_on_its_side(line: Line, from: Point, to: Point, p: Point, sid
   follows_slope(line, from, p)
   follows_slope(line, p, to)
   is_a_blend(line, from, to, p, side)
-  blend_keeps_sign(
-    lead(line, from, to),
-    dot(side, p.terms()),
-    lead(line, p, to),
-    dot(side, from.terms()),
-    lead(line, from, p),
-    dot(side, to.terms()),
-  )
-}
-
-proof fn blend_keeps_sign(whole: Int, middle: Int, s: Int, first: Int, t: Int, last: Int) {
-  require whole > 0, middle < 0, s >= 0, t >= 0, whole * middle == s * first + t * last
-  claim first < 0 or last < 0
 }
 
 proof fn is_a_blend(line: Line, from: Point, to: Point, p: Point, side: Triple) {
@@ -600,10 +527,6 @@ proof fn is_a_blend(line: Line, from: Point, to: Point, p: Point, side: Triple) 
     == run(p, to) * dot(side, from.terms())
       + run(from, p) * dot(side, to.terms())
       + side.q * dot(p.terms(), span)
-  prove rise(from, to) * dot(side, p.terms())
-    == rise(p, to) * dot(side, from.terms())
-      + rise(from, p) * dot(side, to.terms())
-      - side.p * dot(p.terms(), span)
 }
 
 proof fn ends_decide_sides(fold: Line, line: Line, from: Point, to: Point) {
@@ -627,9 +550,6 @@ proof fn ends_decide_sides(fold: Line, line: Line, from: Point, to: Point) {
   } by {
     an_end_is_on_its_side(line, from, to, p, other_side)
   }
-
-  prove fold.side(from) == dot(fold.terms(), from.terms())
-    and fold.side(to) == dot(fold.terms(), to.terms())
 }
 
 spec fn is_rearmost(fold: Line, line: Line, back: Point) -> Bool {
@@ -691,7 +611,6 @@ proof fn ends_decide_order(fold: Line, l: Line, back: Point, m: Line, front: Poi
     }
   } by {
     spec (a, b) = (fold.a, fold.b)
-    prove not fold.is_behind(p, back) and not fold.is_behind(front, q)
     fraction.order_carries(
       a * back.y - b * back.x,
       back.w,

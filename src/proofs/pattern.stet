@@ -20,26 +20,6 @@ proof fn first_word(word: [u8], rest: [u8]) {
   require is_word(word)
   claim word.word_list() == [word]
     and (word + [' '] + rest).word_list() == [word] + rest.word_list()
-
-  spec row = word + [' '] + rest
-  prove word.word_start(0) == 0 and word.word_end(1) == word.size
-  prove row[word.size] == ' ' and row.word_start(0) == 0 and row.word_end(1) == word.size
-  prove row[..word.size] == word and row[word.size..] == [' '] + rest
-  space_is_skipped(rest)
-}
-
-proof fn space_is_skipped(rest: [u8]) {
-  claim ([' '] + rest).word_list() == rest.word_list()
-
-  spec (row, start) = ([' '] + rest, rest.word_start(0))
-  prove every i in 0..rest.size { row[i + 1] == rest[i] }
-  prove every i in 1..row.size { row[i] == rest[i - 1] }
-  prove row.word_start(0) == start + 1
-  if start < rest.size {
-    spec end = rest.word_end(start + 1)
-    prove row.word_end(start + 2) == end + 1
-    prove row[start + 1..end + 1] == rest[start..end] and row[end + 1..] == rest[end..]
-  }
 }
 
 proof fn row_has_words(crease: Crease) {
@@ -88,8 +68,6 @@ proof fn row_describes(crease: Crease, other: Crease) {
   names_one(words[1], words[2], crease.from, other.to)
   names_one(words[3], words[4], crease.to, other.from)
   names_one(words[3], words[4], crease.to, other.to)
-  positions_are_ordered(crease.from, crease.to, crease.to)
-  prove describes(crease.row(), crease)
 }
 
 proof fn lines_are_rows(creases: [Crease]) {
@@ -101,7 +79,6 @@ proof fn lines_are_rows(creases: [Crease]) {
 
   if creases.size > 0 {
     spec rest = creases[1..].flat_map(crease => crease.row() + ['\n'])
-    row_has_words(creases[0])
     lines_are_rows(creases[1..])
     prove creases == [creases[0]] + creases[1..]
     prove text == creases[0].row() + ['\n'] + rest
@@ -112,10 +89,6 @@ proof fn lines_are_rows(creases: [Crease]) {
 proof fn first_line(row: [u8], rest: [u8]) {
   require every byte in row { byte >= ' ' }
   claim (row + ['\n'] + rest).line_list() == [row] + rest.line_list()
-
-  spec text = row + ['\n'] + rest
-  prove text[row.size] == '\n' and text.find_or_end('\n') == row.size
-  prove text[..row.size] == row and text[row.size + 1..] == rest
 }
 
 proof fn rows_are_printed(text: Str, creases: [Crease]) {
