@@ -33,9 +33,9 @@ samples/ has two small designs, and `creases sample NAME` generates larger ones,
 | waterbomb | 608 | 12,268 | 1,588 | 503 | 4 ms |
 | tangle | 512 | 28,163 | 10,088 | 1,518 | 14 ms |
 
-The largest tangle, of 4,050 creases, takes 0.13 s and 18 MB to pack, and 11 ms to unpack. 500 unrelated creases take 0.1 s. The hardest patterns tried, with about 2,000 different lines, took up to 2 s and 90 MB.
+The largest tangle, of 4,050 creases, takes 0.14 s and 18 MB to pack, and 13 ms to unpack. 500 unrelated creases take 0.1 s. The hardest patterns tried, with about 2,000 different lines, took up to 2 s and 90 MB.
 
-`python3 bench/load.py tmp/load tmp/main` times a collection of 22 large patterns, which takes 1.2 s to pack, unpack and print. Given several builds, it also checks that they agree.
+`python3 bench/load.py tmp/load tmp/main` times a collection of 22 large patterns, which takes 1.3 s to pack, unpack and print. Given several builds, it also checks that they agree.
 
 ## How it searches
 There are five folds: through two points, a point onto a point, a line onto a line, a line onto itself through a point, and tracing a line across a fold. A point is where two lines cross. A crease is then marked on its line, between two crossings.
@@ -44,23 +44,44 @@ The search is greedy. It makes whichever line is cheapest to fold next, by the f
 
 For speed, the search works out once how the pattern's lines cross and mirror each other (src/atlas.stet), and looks for folds with floats (src/prints.stet). Whatever it finds that way is confirmed with exact numbers. src/plain has the same search without any of that, for the tests to compare it with.
 
+What a file means never depends on floats. In finding a line's crossings (src/crossings.stet, src/lattice.stet) they only make guesses, which whole numbers then decide.
+
 A construction is skipped if its points or lines would need a term above 2³⁰. A file has room for 2,044 lines, and creases on any others are stored outright. The format is described at the top of src/format.stet.
 
 ## What's proved, checked and tested
-Proved:
-- In any plan, found or read from a file, each step and mark refers only to lines that are already made.
-- If one byte of a good file is changed, it's never accepted.
-- The exact geometry never overflows. When they give an answer, the crossing of two lines and the three folds that use points are exact. The two folds that use only lines are only tested to be.
+All the proofs suppose that memory doesn't run out.
 
-Checked on every call: `pack` unpacks its own file, and stops without saving unless that gives the same creases. That it never has to stop is only tested.
+Proved, of packing and unpacking:
+- Whenever packing finishes, its file unpacks to exactly the pattern's creases, and no helper folds. The search's plan has those creases, and decoding undoes encoding for any plan.
+- That file is never larger than the one that `--helpers 0` gives, or than storing every crease outright.
+- No file, however it was made, can make unpacking panic or run forever, or make printing its creases or steps panic.
+- If one byte of a good file is changed, it's never accepted.
+
+Proved, of any plan, found or read from a file:
+- Each step and mark refers only to lines that are already made.
+- Each step gives exactly the line that it says, which is new and has two ends on the paper. Each mark gives the crease between the two crossings that it names.
+- A line's stops, which a file's marks count, are all of its crossings that fit the arithmetic, in order.
+- A line is called a helper just if it's folded and has no marks.
+
+Proved, of the geometry:
+- It never overflows, and crossings, the five folds, a point's reflection and a line's ends are exact.
+- A crossing or a fold is always found if it exists and fits. A point onto a point also needs their middle and the line between them to fit, and a reflection needs its terms to be within 2⁶² before they're reduced.
+- One line is taken to lie on another just if their parts on the paper overlap along the fold. A line lies on itself just if the fold divides its part on the paper.
+
+Proved, of a pattern's text:
+- If it's accepted, the pattern has one crease for each line that isn't blank or a comment, with that line's direction and exact numbers.
+- It's accepted if each such line is a crease whose numbers have terms of up to 63 bits, or up to 18 places.
+- A printed pattern reads back as the same pattern.
+
+Checked on every call:
+- The search stops with a panic, and nothing is saved, if it proposes a step or a mark that's impossible, or finds its own tables out of step. That it never has to, and that it always ends, is only tested.
+- `pack` unpacks its own file before saving it. That check is proved never to fail.
 
 Only tested:
-- That no file can make unpacking, or printing it as steps, panic.
-- That a file is never larger than the same search makes with `--helpers 0`, or than storing every crease outright.
-- That all of a line's crossings are found and put in order, which is done with floats where they're enough.
-- That the search gives the plain one's files, byte for byte.
-- Reading and printing a pattern's text.
-- That the printed steps are right. A separate program follows their words with exact fractions, and has to arrive at the pattern.
+- The command line: that each command hands its input and output to the proved code, and its messages, exit codes and saving.
+- The words of the printed steps. A separate program follows them with exact fractions, and has to arrive at the pattern.
+- That the format stays the same. Writing and reading could change together and keep their proofs, so a test unpacks a file that an earlier release saved.
+- That files which are cut short or extended are refused. Damage to several bytes is only as sure to be noticed as a CRC-32 makes it, and a file that's forged with a good checksum may be read as another pattern.
+- That the search gives the plain one's files, byte for byte. Its lookups use floats, whose error bounds are only argued in comments, but a miss there can't change a crease.
 - That a line's fold is the cheapest single one, against trying every fold on small sheets.
-- That files which are cut short, extended or forged are refused or read safely.
 - Sizes and speed.
