@@ -89,6 +89,14 @@ test "a wrong command line exits with 2" with scenarios {
   })
 }
 
+test "a pattern that comes by standard input isn't overwritten either" with scenarios {
+  with_tool(() => {
+    expect run_command("pack - -o kite", input: kite)
+      == refusal(2, "--out would overwrite the pattern")
+    expect read_file("kite") == kite
+  })
+}
+
 test "whatever fails, the saved file is the old one or the new one" with scenarios {
   with_tool(() => check_all_or_nothing("pack kite -o old.cf"))
 }
