@@ -18,4 +18,4 @@
 - When a fold and a measurement take the same bits, the fold is used.
 - A fold of a line onto a line, or a tracing, is only used if the two overlap on the paper when it's folded.
 - The same pattern and options always give the same file.
-- `pack` won't overwrite its own input, and leaves an existing output alone if it fails.
+- `pack` won't overwrite its own input, and leaves an existing output alone if it fails. If the pattern comes by standard input or a pipe, an output that holds the very same text is taken to be the input.

@@ -62,9 +62,20 @@ fn pack(input: cli.FileOrDash, options: PackOptions) {
     fail Refused { message: "{input.text()}:{bad.number}: {bad.message}" }
   }
 
+  if is_stream(input) and holds(options.out.path(), bytes) { fail OutputIsInput {} }
   packed = compress.pack(creases, options.helpers)
   io.save_or_print(options.out.path(), add => add(packed.file))
   io.print_error(summary(creases, packed))
+}
+
+// There's no telling which file a stream came from, except by its contents.
+fn is_stream(input: cli.FileOrDash) -> Bool {
+  io.stat(input.path() else return true)?.kind != :file
+}
+
+fn holds(path: Path, bytes: [u8]) -> Bool {
+  stat = io.stat(path) else return false
+  stat.kind == :file and stat.size == bytes.size and stat.size > 0 and io.read(path) == bytes
 }
 
 fn summary(creases: Pattern, packed: Packed) -> Text {
