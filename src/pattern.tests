@@ -44,3 +44,7 @@ test "of several mistakes, the first is reported" {
   text = "M 0 0 1 1\n".repeat(300) + "M 0 0 1 2\n" + "B 0 0 1 1\n".repeat(300)
   expect parse(text) fails BadLine { number: 301, .. }
 }
+
+test "a file whose lines end in CR isn't taken for one long comment" {
+  expect parse("# a kite\rM 0 0 1/2 1\rV 0 0 1 1\r") fails BadLine { number: 1, .. }
+}
