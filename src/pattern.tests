@@ -48,3 +48,33 @@ test "of several mistakes, the first is reported" {
 test "a file whose lines end in CR isn't taken for one long comment" {
   expect parse("# a kite\rM 0 0 1/2 1\rV 0 0 1 1\r") fails BadLine { number: 1, .. }
 }
+
+// Each of these starts a new line in some editor.
+table Ending          | characters: Str {
+  lf                  | "\n"
+  cr_lf               | "\r\n"
+  cr                  | "\r"
+  vertical_tab        | "\u{b}"
+  form_feed           | "\u{c}"
+  next_line           | "\u{85}"
+  line_separator      | "\u{2028}"
+  paragraph_separator | "\u{2029}"
+}
+
+test "however its lines end, a text is refused or has every crease that an editor shows" (
+  lines: List<(Bool, Bool, Ending)>,
+) {
+  var text = ""
+  for (has_crease, has_comment, ending) in lines {
+    if has_crease { text.add("M 0 0 1 1") }
+    if has_comment { text.add("# 22.5°") }
+    text.add(ending.characters)
+  }
+
+  found = parse(text) catch _ {
+    expect lines.any(line => line.2 is not :lf | :cr_lf)
+    return
+  }
+
+  expect found.creases.size == lines.count(line => line.0)
+}
