@@ -17,7 +17,7 @@ Build it with `stet build`, which writes tmp/main. Below, that's called `creases
     $ creases unpack haga.cf
     V 0 1/8 1 5/8
 
-A pattern has one crease on each line: `M` for a mountain or `V` for a valley, and then `x1 y1 x2 y2`. Coordinates run from 0 to 1, as fractions whose terms fit in 63 bits or as decimals of up to 18 places. `#` begins a comment. Unpacking lists the creases sorted, in lowest terms.
+A pattern has one crease on each line: `M` for a mountain or `V` for a valley, and then `x1 y1 x2 y2`. Coordinates run from 0 to 1, as fractions whose terms fit in 63 bits or as decimals of up to 18 places. `#` begins a comment. Lines end with LF or CR LF, and a comment that runs on past any other kind of line break is refused, since it could hide creases. Unpacking lists the creases sorted, in lowest terms.
 
 The exit code is 1 for a mistake in a pattern or a damaged file, and 2 for a wrong command line or a file that can't be read or written.
 
@@ -70,7 +70,7 @@ Proved, of the geometry:
 
 Proved, of a pattern's text:
 - If it's accepted, the pattern has one crease for each line that isn't blank or a comment, with that line's direction and exact numbers.
-- It's accepted if each such line is a crease whose numbers have terms of up to 63 bits, or up to 18 places.
+- It's accepted if each such line is a crease whose numbers have terms of up to 63 bits, or up to 18 places, and no comment runs on past a stray line break. Finding those breaks is only tested.
 - A printed pattern reads back as the same pattern.
 
 Checked on every call:

@@ -244,9 +244,18 @@ pub fn parse(text: Str) -> Pattern {
     }
   }
 
-  claim if every row in rows_of(text) { is_good_row(row) } { succeeds }
+  claim if (every row in rows_of(text) { is_good_row(row) }) and not has_hidden_line(text) {
+    succeeds
+  }
 
   lines = text.trim_prefix("\u{feff}").lines()
+  if lines.find_where(line => hides_a_line(line)) is some(index) {
+    fail BadLine {
+      number: index + 1,
+      message: "the comment runs on past a line break that isn't LF or CR LF",
+    }
+  }
+
   var rows = List<(Str, Int)>()
   for index, line in lines {
     invariant rows.map(row => row.0.bytes)
@@ -271,6 +280,19 @@ pub fn parse(text: Str) -> Pattern {
   }
 
   Pattern(creases)
+}
+
+// These don't end a line here, but an editor may show what follows them as a new one.
+const other_breaks: List<Text> = ["\r", "\u{b}", "\u{c}", "\u{85}", "\u{2028}", "\u{2029}"]
+
+// Whether a line's comment would swallow what looks like another line.
+fn hides_a_line(line: Str) -> Bool {
+  (_, some(comment)) = line.cut('#') else return false
+  other_breaks.any(each => comment.cut_text(each).1 is some(rest) and not rest.is_blank())
+}
+
+spec fn has_hidden_line(text: Str) -> Bool {
+  text.trim_prefix("\u{feff}").lines().any(line => hides_a_line(line))
 }
 
 fn parse_crease(line: Str, number: Int) -> Crease {

@@ -78,3 +78,7 @@ test "however its lines end, a text is refused or has every crease that an edito
 
   expect found.creases.size == lines.count(line => line.0)
 }
+
+test "a stray line break that hides nothing is let through" {
+  expect parse("# a kite\r\r\n\u{c}M 0 0 1 1 # the diagonal\r").text() == "M 0 0 1 1\n"
+}

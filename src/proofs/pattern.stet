@@ -94,6 +94,7 @@ proof fn first_line(row: [u8], rest: [u8]) {
 proof fn rows_are_printed(text: Str, creases: [Crease]) {
   require text == creases.flat_map(crease => crease.row() + ['\n'])
   claim rows_of(text) == creases.map(crease => crease.row())
+  claim not has_hidden_line(text)
 
   lines_are_rows(creases)
   prove every crease in creases {
