@@ -37,3 +37,13 @@ test "a tangle depends only on its size and seed" {
   expect generate(:tangle, 5, 7) == generate(:tangle, 5, 7)
   expect generate(:tangle, 5, 7) != generate(:tangle, 5, 8)
 }
+
+test "in a Miura fold, the odd crease at a vertex is the one between the two acute angles" {
+  // The zigzag points to the right here, so that's the crease on the left.
+  expect generate(:miura, 2, 1) == pattern.parse("""
+    V 3/8 0 5/8 1/2
+    V 5/8 1/2 3/8 1
+    M 0 1/2 5/8 1/2
+    V 5/8 1/2 1 1/2
+    """)
+}
