@@ -1,8 +1,9 @@
+import math { tau }
 import ./fixtures
 
 fn Fraction.float(self) -> F64 { F64(@numerator) / F64(@denominator) }
 
-// Maekawa's and Kawasaki's conditions, at each vertex inside the paper.
+// Maekawa's and Kawasaki's conditions, and then the order of the layers, at each inner vertex.
 fn expect_flat_vertices(design: Pattern) {
   var rays = Map<Position, List<(F64, Direction)>>()
   for crease in design.creases {
@@ -25,11 +26,39 @@ fn expect_flat_vertices(design: Pattern) {
     }
 
     expect (alternate.to_degrees() - 180.0).abs() < 1e-9
+    expect can_be_crimped(List.filled_by(sorted.size, i => Sector {
+      angle: if i + 1 < sorted.size {
+        sorted[i + 1].0 - sorted[i].0
+      } else {
+        sorted[0].0 + tau - sorted[i].0
+      },
+      crease: sorted[i].1,
+    }))
   }
 }
 
+// A crease at a vertex, and the angle from it to the next one.
+data Sector { crease: Direction, angle: F64 }
+
+// Whether the layers at a vertex can be stacked without passing through each other. A sector that's
+// no wider than its neighbors can be tucked between them, if it has a mountain and a valley for
+// sides. Doing that again and again has to leave a single fold.
+fn can_be_crimped(sectors: [Sector]) -> Bool {
+  if sectors.size == 2 { return sectors[0].crease == sectors[1].crease }
+  for start in 0..sectors.size {
+    turned = List.filled_by(sectors.size, i => sectors[(start + i) % sectors.size])
+    (before, narrow, after) = (turned[0], turned[1], turned[2])
+    if narrow.angle < min(before.angle, after.angle) + 1e-9 and narrow.crease != after.crease {
+      merged = Sector { ..before, angle: before.angle - narrow.angle + after.angle }
+      return can_be_crimped([merged] + turned[3..])
+    }
+  }
+
+  false
+}
+
 test "every vertex of the real designs folds flat" {
-  expect_flat_vertices(generate(each(:miura, :waterbomb), each(2, 7, 16), 1))
+  expect_flat_vertices(generate(each(:miura, :waterbomb), each(2..=45), 1))
   expect_flat_vertices(pattern.parse(fixtures.windmill))
 }
 
