@@ -29,7 +29,7 @@ samples/ has two small designs, and `creases sample NAME` generates larger ones,
 
 | Sample | Creases | Bytes as text | With `xz -9e` | Packed | Time to pack, on 4 cores |
 |-|-:|-:|-:|-:|-:|
-| miura | 480 | 10,938 | 1,308 | 382 | 4 ms |
+| miura | 480 | 10,938 | 1,356 | 382 | 4 ms |
 | waterbomb | 608 | 12,268 | 1,588 | 503 | 4 ms |
 | tangle | 512 | 28,163 | 10,088 | 1,518 | 14 ms |
 

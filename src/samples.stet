@@ -40,7 +40,7 @@ fn miura(size: Scale) -> List<Crease> {
 
       if row > 0 {
         next = miura_corner(size, column + 1, row)
-        creases.push(on_grid(4 * size, (row + column) % 2 == 0, corner, next))
+        creases.push(on_grid(4 * size, (row + column) % 2 == 1, corner, next))
       }
     }
   }

@@ -13,7 +13,7 @@ check() {
 }
 
 "$PROGRAM" sample miura > pattern.txt
-check 10 400 1372955137
+check 10 400 1447300230
 "$PROGRAM" sample waterbomb > pattern.txt
 check 10 520 2979983366
 "$PROGRAM" sample tangle > pattern.txt
