@@ -30,3 +30,7 @@ check 120 15000 4264776731
 # This has more lines than a sheet has room for.
 awk 'BEGIN { for (i = 1; i <= 2100; i++) print "V 0 " i "/2111 1 " i "/2111" }' > pattern.txt
 check 120 6000 587529153
+
+# Two narrow fans, whose crossings are too close together for floats to tell apart.
+awk 'BEGIN { for (y = 0; y <= 1; y++) for (i = 0; i < 250; i++) print "M 0 " y " 1/" 100000000 - i " " 1 - y }' > pattern.txt
+check 10 2200 1674845224
