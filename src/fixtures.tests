@@ -124,3 +124,16 @@ pub fn thinned_tangle(size: samples.Scale, seed: Int) -> Pattern {
   var rng = random.new(seed)
   Pattern(samples.generate(:tangle, size, seed).creases.filter(_ => rng.below(3) > 0))
 }
+
+// Lines that nearly coincide. They cut off a corner, or run along the left edge.
+pub fn crowded_design(edit rng: random.Rng, count: Int) -> Pattern {
+  (scale, is_corner) = (1 << (8 + rng.below(23)), rng.chance(0.5))
+  Pattern(List.filled_by(count, _ => {
+    (one, other) = (scale - rng.below(count), scale - rng.below(count))
+    if is_corner {
+      crease("M 0 1/{one} 1/{other} 0")
+    } else {
+      crease("V 0 {one % 2} 1/{other} {1 - one % 2}")
+    }
+  }))
+}

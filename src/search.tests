@@ -1,5 +1,5 @@
 import random
-import ./fixtures { grid_design, thinned_tangle }
+import ./fixtures { crowded_design, grid_design, thinned_tangle }
 import ./format
 import ./plain/search as plain
 import ./plan { Plan }
@@ -100,4 +100,10 @@ test "designs on a grid get the plain search's plans" (seed: u16, depth: Depth) 
 test "tangles with creases left out get the plain search's plans" (seed: u16, depth: Depth) {
   set_time_limit(120s)
   expect_plain_plan(thinned_tangle(2 + seed % 4, seed), depth)
+}
+
+test "lines that nearly coincide get the plain search's plans" (seed: u16, depth: Depth) {
+  set_time_limit(120s)
+  var rng = random.new(seed)
+  expect_plain_plan(crowded_design(edit rng, 1 + rng.below(30)), depth)
 }
