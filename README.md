@@ -33,7 +33,7 @@ samples/ has two small designs, and `creases sample NAME` generates larger ones,
 | waterbomb | 608 | 12,268 | 1,588 | 503 | 4 ms |
 | tangle | 512 | 28,163 | 10,088 | 1,518 | 14 ms |
 
-The largest tangle, of 4,050 creases, takes 0.14 s and 18 MB to pack, and 13 ms to unpack. 500 unrelated creases take 0.1 s. The hardest patterns tried, with about 2,000 different lines, took up to 2 s and 90 MB.
+The largest tangle, of 4,050 creases, takes 0.14 s and 18 MB to pack, and 13 ms to unpack. 500 unrelated creases take 0.1 s. Hard patterns with about 2,000 different lines take up to 2 s and 90 MB. The slowest ones tried have all their lines within a hair of each other: 500 of those take under a second, and 2,000 take up to 20 s.
 
 `python3 bench/load.py tmp/load tmp/main` times a collection of 22 large patterns, which takes 1.3 s to pack, unpack and print. Given several builds, it also checks that they agree.
 
@@ -42,7 +42,7 @@ There are five folds: through two points, a point onto a point, a line onto a li
 
 The search is greedy. It makes whichever line is cheapest to fold next, by the fold that takes the fewest bits. When no fold beats storing coordinates, it tries up to two helper folds (`--helpers 0` to `2`), and failing that it measures a crease. Helpers are drawn from folds among the edges and the newest lines, with a bounded effort. So a file is small, but may not be the smallest possible.
 
-For speed, the search works out once how the pattern's lines cross and mirror each other (src/atlas.stet), and looks for folds with floats (src/prints.stet). Whatever it finds that way is confirmed with exact numbers. src/plain has the same search without any of that, for the tests to compare it with.
+For speed, the search works out once how the pattern's lines cross and mirror each other (src/atlas.stet), and looks for folds with floats (src/prints.stet). Whatever it finds that way is looked up by an exact hash (src/digests.stet), and then confirmed with exact numbers. src/plain has the same search without any of that, for the tests to compare it with.
 
 What a file means never depends on floats. In finding a line's crossings (src/crossings.stet, src/lattice.stet) they only make guesses, which whole numbers then decide.
 

@@ -6,6 +6,7 @@
 import parallel
 import ./columns { Columns, Floats, block }
 import ./crossings { Crossings }
+import ./digests
 import ./geometry { Line }
 import ./prints { Table }
 import ./sheet { LineId, max_lines }
@@ -140,8 +141,8 @@ fn Atlas.index(edit self, line: Line) {
   (id, unit) = (@units.size, Floats.unit(line))
   @units.push(unit)
   @classes.push(class_of(line))
-  @by_print.add(unit.dot(weights), id)
-  @by_print.add(-unit.dot(weights), id)
+  @by_print.add(unit.dot(weights), digests.of_line(line), id)
+  @by_print.add(-unit.dot(weights), digests.of_line(line), id)
   @by_slope.get_or_insert(slope(line.a, line.b), []).push(u16(id))
 }
 
@@ -159,7 +160,7 @@ simd fn Atlas.links_across(self, mirror: AtlasId) -> List<Link> {
   for number, part in @units.blocks {
     columns.each_bit(@by_print.sieve.matches(k => part.at(k).dot(turned)), k => {
       one = block * number + k
-      @by_print.each_match(part.at(k).dot(turned), other => {
+      @by_print.each_match(digests.of_image(lines.get(one) else return, lines[mirror]), other => {
         if one < other and flags_for(lines[mirror], lines[one], lines[other]) is some(flags) {
           links.push(Link(one, other, flags | mirrors_link))
         }
@@ -174,26 +175,43 @@ simd fn Atlas.links_across(self, mirror: AtlasId) -> List<Link> {
 pub fn Atlas.each_link_with(self, id: AtlasId, guest: Guest, visit: fn(Link)) {
   lines = @crossings.lines
   (line, unit) = (lines[id], @units.at(id))
-  @by_print.each_match(guest.unit.reflected(unit).dot(weights), other => {
+  @each_like_image(guest.line, guest.unit, line, unit, other => {
     if flags_for(line, guest.line, lines[other]) is some(flags) {
       visit(Link(guest.id, other, flags | mirrors_link))
     }
   })
 
-  @by_print.each_match(unit.reflected(guest.unit).dot(weights), other => {
+  @each_like_image(line, unit, guest.line, guest.unit, other => {
     if flags_for(guest.line, line, lines[other]) is some(flags) {
       visit(Link(guest.id, other, flags))
     }
   })
 
   if @classes[id] != guest.class { return }
+  var may_have_bisector = false
   columns.each_bisector(line, unit, guest.line, guest.unit, bisector => {
-    @by_print.each_match(bisector.dot(weights), mirror => {
-      if flags_for(lines[mirror], line, guest.line) is some(flags) {
-        visit(Link(mirror, guest.id, flags))
-      }
-    })
+    if @by_print.sieve.may_have(bisector.dot(weights)) { may_have_bisector = true }
   })
+
+  if not may_have_bisector { return }
+  for is_second in [false, true] {
+    bisector = geometry.line_onto_line(line, guest.line, is_second) else continue
+    mirror = @find(bisector) else continue
+    if flags_for(bisector, line, guest.line) is some(flags) { visit(Link(mirror, guest.id, flags)) }
+  }
+}
+
+// Visits a line's image in a mirror, if the atlas has it, and now and then another line.
+inline fn Atlas.each_like_image(
+  self,
+  line: Line,
+  unit: Floats,
+  mirror: Line,
+  mirror_unit: Floats,
+  visit: fn(AtlasId),
+) {
+  if not @by_print.sieve.may_have(unit.reflected(mirror_unit).dot(weights)) { return }
+  @by_print.each_match(digests.of_image(line, mirror), id => visit(id))
 }
 
 // Visits the links that `id` would have with two lines from outside the atlas.
@@ -221,7 +239,7 @@ pub fn Atlas.find(self, line: Line) -> AtlasId? {
   claim if result is some(id) { @crossings.lines.get(id) == line }
 
   var found: AtlasId? = none
-  @by_print.each_match(Floats.unit(line).dot(weights), id => {
+  @by_print.each_match(digests.of_line(line), id => {
     if @crossings.lines[id] == line { found = id }
   })
 
@@ -238,7 +256,7 @@ pub fn Atlas.find_or_add(edit self, line: Line) -> AtlasId {
   guest = Guest(@crossings.lines.size, line)
   var found = List<(AtlasId, Link)>()
   for mirror in 0..guest.id {
-    @by_print.each_match(guest.unit.reflected(@units.at(mirror)).dot(weights), other => {
+    @each_like_image(line, guest.unit, @crossings.lines[mirror], @units.at(mirror), other => {
       if flags_for(@crossings.lines[mirror], line, @crossings.lines[other]) is some(flags) {
         found.push((mirror, Link(guest.id, other, flags | mirrors_link)))
       }

@@ -9,6 +9,7 @@ import ./board { Board, Junction, id_of }
 import ./clues { Offer }
 import ./columns { Columns, Floats, block }
 import ./crossings { Crossings }
+import ./digests { Digest }
 import ./format { Prices }
 import ./geometry { Line }
 import ./lattice { Batch, Lattice, lanes }
@@ -29,6 +30,14 @@ pub data Dot { at: Floats, w: Int, spot: Spot }
 
 inline fn Dot.new(lines: [Line], spot: Spot) -> Dot {
   Dot { at: Floats.crossing(lines[spot.one], lines[spot.other]), w: 1, spot }
+}
+
+inline fn digest_of(lines: [Line], spot: Spot) -> Digest {
+  digests.of_crossing(lines[spot.one], lines[spot.other])
+}
+
+inline fn image_digest(lines: [Line], spot: Spot, mirror: Line) -> Digest {
+  digests.of_landing(lines[spot.one], lines[spot.other], mirror)
 }
 
 // A coordinate of a point or its image is out by less than 2^-47. The weights are arbitrary.
@@ -81,12 +90,16 @@ fn Landmarks.foresee(edit self, all: Crossings) {
 
 // Adds and returns the points where a new line crosses these others, which have to be new too.
 pub fn Landmarks.add(edit self, sheet: Sheet, id: LineId, others: [LineId]) -> List<Dot> {
-  @spots.reserve(others.size, code => Dot(sheet.lines, spot_of(code)).at.dot(weights))
+  @spots.reserve(others.size, code => {
+    (Dot(sheet.lines, spot_of(code)).at.dot(weights), digest_of(sheet.lines, spot_of(code)))
+  })
+
   var dots = others.map(other => Dot(sheet.lines, Spot { one: other, other: id }))
-  for dot in dots { @spots.prefetch(dot.at.dot(weights)) }
+  hashes = dots.map(dot => digest_of(sheet.lines, dot.spot))
+  for digest in hashes { @spots.prefetch(digest) }
   if @needs_widths { find_widths(sheet.lines, id, edit dots) }
-  for dot in dots {
-    @spots.add(dot.at.dot(weights), code_of(dot.spot))
+  for index, dot in dots {
+    @spots.add(dot.at.dot(weights), hashes[index], code_of(dot.spot))
     @by_width[dot.w.bit_width()].push(u32(code_of(dot.spot)))
   }
 
@@ -113,8 +126,11 @@ pub inline fn Landmarks.rename(edit self, sheet: Sheet, junction: Junction, id: 
   Spot { one: best, other: next } = junction.spot()
   if next < edge_count { return }
   name = Spot { one: min(best, next), other: max(best, next) }
-  print = Dot(sheet.lines, name).at.dot(weights)
-  @spots.replace(print, code_of(name), code_of(Spot { one: best, other: id }))
+  @spots.replace(
+    digest_of(sheet.lines, name),
+    code_of(name),
+    code_of(Spot { one: best, other: id }),
+  )
 }
 
 // Targets to reflect points in. That's quickest if they're in the order that `by_reach` gives.
@@ -149,21 +165,21 @@ pub data Pair { target: AtlasId, from: Spot, to: Spot }
 const parallel_work = 8000
 
 // Returns every pair that starts from one of these points, and a few that only seem to be pairs.
-pub fn Landmarks.pairs(self, dots: [Dot], mirrors: Mirrors) -> List<Pair> {
-  if dots.size * mirrors.targets.size < parallel_work { return @pairs_from(dots, mirrors) }
+pub fn Landmarks.pairs(self, board: Board, dots: [Dot], mirrors: Mirrors) -> List<Pair> {
+  if dots.size * mirrors.targets.size < parallel_work { return @pairs_from(board, dots, mirrors) }
   parallel
-    .map(dots.chunks(dots.size.ceil_div(8)).list(), part => @pairs_from(part, mirrors))
+    .map(dots.chunks(dots.size.ceil_div(8)).list(), part => @pairs_from(board, part, mirrors))
     .flatten()
 }
 
-simd fn Landmarks.pairs_from(self, dots: [Dot], mirrors: Mirrors) -> List<Pair> {
+simd fn Landmarks.pairs_from(self, board: Board, dots: [Dot], mirrors: Mirrors) -> List<Pair> {
   var pairs = List<Pair>()
   for dot in dots {
     for number, part in mirrors.turned.blocks {
       if mirrors.reaches[number] < dot.w { break }
       columns.each_bit(@spots.sieve.matches(k => part.at(k).at_point(dot.at)), k => {
         target = mirrors.targets.get(block * number + k) else return
-        @spots.each_match(part.at(k).at_point(dot.at), code => {
+        @spots.each_match(image_digest(board.sheet.lines, dot.spot, board.line(target)), code => {
           if code != code_of(dot.spot) {
             pairs.push(Pair { target, from: dot.spot, to: spot_of(code) })
           }
@@ -258,8 +274,8 @@ simd fn Landmarks.pairs_with(self, board: Board, target: AtlasId, anchors: [u32]
 
     columns.each_bit(@spots.sieve.matches(k => images[k]), k => {
       anchor = part.get(k) else return
-      @spots.each_match(images[k], image => {
-        @spots.each_match(Dot(lines, spot_of(anchor)).at.dot(weights), own => {
+      @spots.each_match(image_digest(lines, spot_of(anchor), board.line(target)), image => {
+        @spots.each_match(digest_of(lines, spot_of(anchor)), own => {
           if own == image { return }
           pairs.push(Pair { target, from: spot_of(own), to: spot_of(image) })
           pairs.push(Pair { target, from: spot_of(image), to: spot_of(own) })

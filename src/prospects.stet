@@ -221,9 +221,9 @@ fn Prospects.notice_pairs(edit self, dots: [Dot]) {
     if bits > high { dear.push(at) } else if bits > low { middling.push(at) }
   }
 
-  var pairs = @landmarks.pairs(dots, @bare)
-  pairs.append(@landmarks.pairs(dots, Mirrors(@board, dear)))
-  pairs.append(@landmarks.pairs(cheap_dots, Mirrors(@board, middling)))
+  var pairs = @landmarks.pairs(@board, dots, @bare)
+  pairs.append(@landmarks.pairs(@board, dots, Mirrors(@board, dear)))
+  pairs.append(@landmarks.pairs(@board, cheap_dots, Mirrors(@board, middling)))
   pairs.sort_by_int(pair => pair.offer(@prices).bits * max_lines + pair.from.one)
   for pair in pairs {
     offer = pair.offer(@prices)
