@@ -267,6 +267,10 @@ pub fn parse(text: Str) -> Pattern {
 
   prove rows.size == rows_of(text).size
     and every i in 0..rows.size { rows[i].0.bytes == rows_of(text)[i] }
+  prove if every row in rows_of(text) { is_good_row(row) } {
+    every row in rows { is_good_row(row.0) }
+  }
+
   creases = parallel.map(rows, ((content, number)) => parse_crease(content, number))
   prove every crease: Crease {
     creases.count_of(crease) == rows_of(text).count(row => describes(row, crease))
