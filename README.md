@@ -46,14 +46,14 @@ For speed, the search works out once how the pattern's lines cross and mirror ea
 
 What a file means never depends on floats. In finding a line's crossings (src/crossings.stet, src/lattice.stet) they only make guesses, which whole numbers then decide.
 
-A construction is skipped if its points or lines would need a term above 2³⁰. A file has room for 2,044 lines, and creases on any others are stored outright. The format is described at the top of src/format.stet.
+A construction is skipped if its points or lines would need a term above 2³⁰. A file has room for 2,044 lines, counting any edge that has a crease along it, and creases on any others are stored outright. The format is described at the top of src/format.stet.
 
 ## What's proved, checked and tested
 All the proofs suppose that memory doesn't run out.
 
 Proved, of packing and unpacking:
 - Whenever packing finishes, its file unpacks to exactly the pattern's creases, and no helper folds. The search's plan has those creases, and decoding undoes encoding for any plan.
-- That file is never larger than the one that `--helpers 0` gives, or than storing every crease outright.
+- That file is never larger than the one that `--helpers 0` gives, or than storing every crease outright. That's said of the whole file, and not of each helper in it.
 - No file, however it was made, can make unpacking panic or run forever, or make printing its creases or steps panic.
 - If one byte of a good file is changed, it's never accepted.
 
@@ -84,4 +84,5 @@ Only tested:
 - That files which are cut short or extended are refused. Damage to several bytes is only as sure to be noticed as a CRC-32 makes it, and a file that's forged with a good checksum may be read as another pattern.
 - That the search gives the plain one's files, byte for byte. Its lookups use floats, whose error bounds are only argued in comments, but a miss there can't change a crease.
 - That a line's fold is the cheapest single one, against trying every fold on small sheets.
-- Sizes and speed.
+- That the Miura, waterbomb and windmill samples fold flat at each vertex.
+- Sizes and speed. A search that found no folds at all would keep every proof.
