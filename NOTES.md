@@ -1,8 +1,7 @@
 # Notes
 
 ## Open questions
-- **Is the order of the creases part of a pattern?** I took it not to be, since keeping it would cost more bits than most creases do. Unpacking lists the creases sorted, each from its left (or else lower) end, with fractions in lowest terms and without comments. A crease that was listed twice comes back twice.
-- **What about designs with irrational points,** such as the 22.5° creases of the bird base? Fractions can't hold them. Their rounded decimals are kept exactly as given, but nothing constructs them, so they're stored outright.
+None.
 
 ## Rules that must always hold
 1. I get back exactly the creases that I packed, with the same ends and directions, and no helper folds.
@@ -11,11 +10,21 @@
 4. A damaged file is refused. It never crashes the program or passes for another pattern.
 5. A helper fold never makes my file larger.
 6. A pattern of several hundred creases packs in seconds.
+7. Import moves no coordinate further than the tolerance, and joining neither adds nor loses any stretch of mountain or valley.
+8. If no denominator is above 30,000, exporting and then importing with `--keep-pieces` gives back exactly my creases.
+9. No .cp file crashes import, and 50,000 pieces import in seconds.
 
 ## Other rules
+- The creases' order isn't part of a pattern. Unpacking lists each from its left (or else lower) end, and a crease that was listed twice comes back twice.
+- `pack` never snaps or joins. A rounded decimal is kept exactly as given.
 - Creases may overlap, cross, repeat or lie along an edge. Whether the pattern folds flat isn't checked.
 - A crease whose two ends are the same point is refused.
 - When a fold and a measurement take the same bits, the fold is used.
 - A fold of a line onto a line, or a tracing, is only used if the two overlap on the paper when it's folded.
 - The same pattern and options always give the same file.
 - `pack` won't overwrite its own input, and leaves an existing output alone if it fails. If the pattern comes by standard input or a pipe, an output that holds the very same text is taken to be the input.
+- In a .cp file, a piece is a mountain or a valley line. The count of pieces read includes the specks, and not the border or the guides.
+- A kind is read as a number, so `02` is a mountain. A guide may lie anywhere, but it has to be well formed.
+- A number's 40 digits are all those written before its exponent, zeros included. `5.` is a number.
+- A border line whose ends become one point is along an edge if that point is on one.
+- Import reports the first malformed line, or else paper that isn't square, or else the first piece off the paper, even if that would be a speck.
