@@ -3,6 +3,7 @@ import cli
 import io
 import system
 import ./compress
+import ./drawing
 import ./format
 import ./helpers
 import ./instructions
@@ -19,6 +20,7 @@ type Command =
   | pack(pattern: cli.FileOrDash, PackOptions)
   | unpack(file: cli.FileOrDash)  // print a packed file's creases
   | steps(file: cli.FileOrDash)   // print a packed file as folding instructions
+  | export(file: cli.FileOrDash)  // print a packed file as a .cp drawing
   // print a generated pattern: miura, waterbomb or tangle
   | sample(design: samples.Design, SampleOptions)
 
@@ -93,6 +95,7 @@ fn run(command: Command) {
     :pack(input, options) => pack(input, options)
     :unpack(input) => print(read_plan(input).pattern().text())
     :steps(input) => print(instructions.text(read_plan(input)))
+    :export(input) => print(drawing.text(read_plan(input).pattern()))
     :sample(design, options) => print(samples.generate(design, options.size, options.seed).text())
   }
 }

@@ -51,6 +51,23 @@ test "a packed file reads as instructions" with scenarios {
   })
 }
 
+test "a packed file is exported as a drawing, without its helpers" with scenarios {
+  with_tool(() => {
+    expect run_command("pack - -o haga.cf", input: "V 0 1/8 1 5/8\nM 1/2 1 0 1/3\n").exit_code == 0
+    expect run_command("export haga.cf") == CommandResult {
+      stdout: """
+        1 -200 -200 200 -200
+        1 200 -200 200 200
+        1 200 200 -200 200
+        1 -200 200 -200 -200
+        3 -200 150 200 -50
+        2 -200 66.666666666667 0 -200
+
+        """,
+    }
+  })
+}
+
 test "a sample is printed" with scenarios {
   with_tool(() => {
     expect run_command("sample waterbomb --size 2").stdout.lines().size == 6
@@ -74,7 +91,7 @@ test "a damaged file is refused, and nothing is printed" with scenarios {
     var file = read_file_bytes("kite.cf") else panic("it was saved")
     file[4] ^= 1
     write_file("kite.cf", file)
-    expect run_command(each("unpack kite.cf", "steps kite.cf"))
+    expect run_command(each("unpack kite.cf", "steps kite.cf", "export kite.cf"))
       == refusal(1, "kite.cf: the file is damaged: its checksum doesn't match")
     expect run_command("unpack kite") == refusal(1, "kite: this isn't a packed crease pattern")
   })
