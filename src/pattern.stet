@@ -234,7 +234,6 @@ pub fn Pattern.text(self) -> Text {
 
 pub data BadLine { number: Int, message: Text }
 
-// Blank lines are skipped, and so is the rest of a line after a #.
 pub fn parse(text: Str) -> Pattern {
   // There's a crease for each row, and each is in the pattern as often as it's described.
   claim if succeeds { result.creases.size == rows_of(text).size }
@@ -246,6 +245,35 @@ pub fn parse(text: Str) -> Pattern {
 
   claim if (every row in rows_of(text) { is_good_row(row) }) and not has_hidden_line(text) {
     succeeds
+  }
+
+  rows = numbered_rows(text)
+  prove if every row in rows_of(text) { is_good_row(row) } {
+    every row in rows { is_good_row(row.0) }
+  }
+
+  creases = parallel.map(rows, ((content, number)) => parse_crease(content, number))
+  prove every crease: Crease {
+    creases.count_of(crease) == rows_of(text).count(row => describes(row, crease))
+  } by {
+    counting.counts_match(
+      creases,
+      each => each == crease,
+      rows_of(text),
+      row => describes(row, crease),
+    )
+  }
+
+  Pattern(creases)
+}
+
+// Returns each row with its line's number. Blank lines are skipped, and so is the rest of a line
+// after a #.
+pub fn numbered_rows(text: Str) -> List<(Str, Int)> {
+  claim fails == has_hidden_line(text)
+  claim if succeeds {
+    result.size == rows_of(text).size
+      and every i in 0..result.size { result[i].0.bytes == rows_of(text)[i] }
   }
 
   lines = text.trim_prefix("\u{feff}").lines()
@@ -265,25 +293,7 @@ pub fn parse(text: Str) -> Pattern {
     if not content.is_blank() { rows.push((content, index + 1)) }
   }
 
-  prove rows.size == rows_of(text).size
-    and every i in 0..rows.size { rows[i].0.bytes == rows_of(text)[i] }
-  prove if every row in rows_of(text) { is_good_row(row) } {
-    every row in rows { is_good_row(row.0) }
-  }
-
-  creases = parallel.map(rows, ((content, number)) => parse_crease(content, number))
-  prove every crease: Crease {
-    creases.count_of(crease) == rows_of(text).count(row => describes(row, crease))
-  } by {
-    counting.counts_match(
-      creases,
-      each => each == crease,
-      rows_of(text),
-      row => describes(row, crease),
-    )
-  }
-
-  Pattern(creases)
+  rows
 }
 
 // These don't end a line here, but an editor may show what follows them as a new one.
