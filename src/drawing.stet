@@ -1,15 +1,127 @@
 // Drawings, as editors save them in .cp files: lines such as `2 -200 0 66.67 0`, with y downward.
 must not panic
 
+import parallel
 import ./fraction { Fraction }
-import ./pattern { Direction, Pattern, Position }
+import ./number { Number }
+import ./paper { Drawn, Paper }
+import ./pattern { BadLine, Crease, Direction, Pattern, Position }
+import ./snapping { Tolerance }
+
+// An exported paper runs from -200 to 200 both ways, and so does one that's drawn with no border.
+const half_side = 200
+
+// Importing
+
+type Kind = border | piece(Direction) | guide
+
+// One line of a drawing, and its number in the file.
+data Stroke { kind: Kind, from: Drawn, to: Drawn, line: Int }
+
+// The mountains and valleys in a drawing, and how many lines were left out.
+pub data Imported { pieces: List<Crease>, guides: Int, specks: Int }
+
+pub fn read(text: Str, tolerance: Tolerance) -> Imported {
+  strokes = parallel.map(pattern.numbered_rows(text), ((row, line)) => parse_stroke(row, line))
+  convert(strokes, tolerance)
+}
+
+fn parse_stroke(row: Str, line: Int) -> Stroke {
+  var words = row.words()
+  (some(kind), some(x1), some(y1), some(x2), some(y2), none) = (
+    words.next(),
+    words.next(),
+    words.next(),
+    words.next(),
+    words.next(),
+    words.next(),
+  )
+    else fail BadLine {
+      number: line,
+      message: "expected a kind and four numbers, as in 2 -200 0 200 0",
+    }
+
+  Stroke {
+    kind: parse_kind(kind, line),
+    from: Drawn { x: parse_number(x1, line), y: parse_number(y1, line) },
+    to: Drawn { x: parse_number(x2, line), y: parse_number(y2, line) },
+    line,
+  }
+}
+
+fn parse_kind(word: Str, line: Int) -> Kind {
+  if not word.bytes.all(byte => byte.is_digit()) {
+    fail BadLine {
+      number: line,
+      message: "{word} isn't a kind, such as 2 for a mountain or 3 for a valley",
+    }
+  }
+
+  match word.parse_digits(10) {
+    some(1) => :border
+    some(2) => :piece(:mountain)
+    some(3) => :piece(:valley)
+    else => :guide
+  }
+}
+
+fn parse_number(word: Str, line: Int) -> Number {
+  number.parse(word) catch problem {
+    fail BadLine { number: line, message: "{word} {problem.message}" }
+  }
+}
+
+fn convert(strokes: [Stroke], tolerance: Tolerance) -> Imported {
+  sheet = find_paper(strokes.filter(stroke => stroke.kind is :border), tolerance)
+  pieces =
+    parallel.map(strokes, stroke => piece_of(stroke, sheet, tolerance)).filter_map(piece => piece)
+  Imported {
+    pieces,
+    guides: strokes.count(stroke => stroke.kind is :guide),
+    specks: strokes.count(stroke => stroke.kind is :piece(_)) - pieces.size,
+  }
+}
+
+fn find_paper(borders: [Stroke], tolerance: Tolerance) -> Paper {
+  if borders.is_empty() {
+    return Paper.around([corner(-half_side), corner(half_side)], tolerance)
+  }
+
+  found =
+    Paper.around(borders.map(border => border.from) + borders.map(border => border.to), tolerance)
+  if parallel.find_where(borders, border => not is_along_edge(border, found, tolerance))
+      is some(index) {
+    fail BadLine {
+      number: borders[index].line,
+      message: "the paper isn't square: this border line isn't along an edge",
+    }
+  }
+
+  found
+}
+
+fn corner(at: Int) -> Drawn { Drawn { x: Number.of_int(at), y: Number.of_int(at) } }
+
+fn is_along_edge(border: Stroke, sheet: Paper, tolerance: Tolerance) -> Bool {
+  from = sheet.position(border.from, tolerance) else return false
+  to = sheet.position(border.to, tolerance) else return false
+  (from.x == to.x and from.x.denominator == 1) or (from.y == to.y and from.y.denominator == 1)
+}
+
+// Returns none for a border line, a guide or a speck.
+fn piece_of(stroke: Stroke, sheet: Paper, tolerance: Tolerance) -> Crease? {
+  :piece(direction) = stroke.kind else return none
+  (some(from), some(to)) = (
+    sheet.position(stroke.from, tolerance),
+    sheet.position(stroke.to, tolerance),
+  ) else fail BadLine { number: stroke.line, message: "this piece is off the paper" }
+
+  Crease.between(direction, from, to)
+}
 
 // Exporting
 
 type Exported = Decimal(12)
-
-// An exported paper runs from -200 to 200 both ways.
-const half_side = 200
 
 const exported_border = """
   1 -200 -200 200 -200

@@ -8,9 +8,11 @@ import ./format
 import ./helpers
 import ./instructions
 import ./marking { Packed }
+import ./paper
 import ./pattern { Pattern }
 import ./plan { Plan }
 import ./samples
+import ./snapping
 
 // Stores origami crease patterns as the folds that make them.
 data Options { command: Command }
@@ -20,6 +22,8 @@ type Command =
   | pack(pattern: cli.FileOrDash, PackOptions)
   | unpack(file: cli.FileOrDash)  // print a packed file's creases
   | steps(file: cli.FileOrDash)   // print a packed file as folding instructions
+  // print a .cp drawing as a pattern
+  | import(file: cli.FileOrDash, ImportOptions)
   | export(file: cli.FileOrDash)  // print a packed file as a .cp drawing
   // print a generated pattern: miura, waterbomb or tangle
   | sample(design: samples.Design, SampleOptions)
@@ -29,6 +33,11 @@ data PackOptions {
   helpers: helpers.Depth = 2,  // the most helper folds to try for one line, from 0 to 2
 }
 
+data ImportOptions {
+  // how far a coordinate may move, as a part of the paper's side
+  tolerance: snapping.Tolerance = snapping.default_tolerance,
+}
+
 data SampleOptions {
   size: samples.Scale = 16,  // how many cells to a side. A tangle has this many folds, squared
   seed: Int = 1,             // which tangle to make
@@ -36,9 +45,10 @@ data SampleOptions {
 
 Options is cli.Cli { command as "COMMAND" }
 PackOptions is cli.Cli { out as "-o --out FILE" }
+ImportOptions is cli.Cli
 SampleOptions is cli.Cli
 
-// An input that isn't a pattern or a packed file.
+// An input that isn't a pattern, a drawing or a packed file.
 data Refused { message: Text }
 
 data OutputIsInput {}
@@ -51,6 +61,10 @@ fn read_plan(input: cli.FileOrDash) -> Plan {
   }
 }
 
+fn refusal_at(input: cli.FileOrDash, bad: pattern.BadLine) -> Refused {
+  Refused { message: "{input.text()}:{bad.number}: {bad.message}" }
+}
+
 fn print(text: Str) { io.with_stdout(add => add(text)) }
 
 fn pack(input: cli.FileOrDash, options: PackOptions) {
@@ -60,9 +74,7 @@ fn pack(input: cli.FileOrDash, options: PackOptions) {
 
   bytes = read(input)
   text = bytes.utf8() else fail Refused { message: "{input.text()}: a pattern has to be text" }
-  creases = pattern.parse(text) catch bad {
-    fail Refused { message: "{input.text()}:{bad.number}: {bad.message}" }
-  }
+  creases = pattern.parse(text) catch bad { fail refusal_at(input, bad) }
 
   if is_stream(input) and holds(options.out.path(), bytes) { fail OutputIsInput {} }
   packed = compress.pack(creases, options.helpers)
@@ -90,11 +102,35 @@ fn summary(creases: Pattern, packed: Packed) -> Text {
   "{size}: {folds.with_noun("fold")} ({helper_count.with_noun("helper")}), {outright} stored outright"
 }
 
+fn import_drawing(input: cli.FileOrDash, options: ImportOptions) {
+  bytes = read(input)
+  text = bytes.utf8() else fail Refused { message: "{input.text()}: a drawing has to be text" }
+  imported = drawing.read(text, options.tolerance) catch e {
+    fail match e {
+      pattern.BadLine(bad) => refusal_at(input, bad)
+      paper.NotSquare(reason) => Refused {
+        message: "{input.text()}: the paper isn't square: {reason.message}",
+      }
+    }
+  }
+
+  creases = Pattern(imported.pieces)
+  print(creases.text())
+  io.print_error(import_summary(creases, imported))
+}
+
+fn import_summary(creases: Pattern, imported: drawing.Imported) -> Text {
+  pieces = (imported.pieces.size + imported.specks).with_noun("piece")
+  left_out = "{imported.guides.with_noun("guide")} and {imported.specks.with_noun("speck")}"
+  "{creases.creases.size.with_noun("crease")} from {pieces}, leaving out {left_out}"
+}
+
 fn run(command: Command) {
   match command {
     :pack(input, options) => pack(input, options)
     :unpack(input) => print(read_plan(input).pattern().text())
     :steps(input) => print(instructions.text(read_plan(input)))
+    :import(input, options) => import_drawing(input, options)
     :export(input) => print(drawing.text(read_plan(input).pattern()))
     :sample(design, options) => print(samples.generate(design, options.size, options.seed).text())
   }

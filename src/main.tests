@@ -68,6 +68,56 @@ test "a packed file is exported as a drawing, without its helpers" with scenario
   })
 }
 
+const thirds = """
+  1 -200.0 -200.0 200.0 -200.0
+  1 200.0 -200.0 200.0 200.0
+  1 200.0 200.0 -200.0 200.0
+  1 -200.0 200.0 -200.0 -200.0
+  3 -200.0 66.66666666666667 -66.66666666666666 66.66666666666669
+  3 200.00000000000003 66.66666666666666 -66.66666666666667 66.66666666666667
+  2 -200.0 200.0 -66.66666666666667 66.66666666666667
+  2 -66.66666666666666 66.66666666666666 1.4210854715202004E-14 -2.8E-14
+  3 0.0 0.0 200.0 -200.0
+  4 -300.0 0.0 300.0 0.0
+  2 100.0 100.0 100.00000000000001 100.0
+
+  """
+
+test "a drawing's pieces are imported as fractions, and counted" with scenarios {
+  with_tool(() => {
+    write_file("thirds.cp", thirds)
+    expect run_command("import thirds.cp") == CommandResult {
+      stdout: "M 0 0 1/3 1/3\nV 0 1/3 1/3 1/3\nM 1/3 1/3 1/2 1/2\nV 1/3 1/3 1 1/3\nV 1/2 1/2 1 1\n",
+      stderr: "5 creases from 6 pieces, leaving out 1 guide and 1 speck\n",
+    }
+  })
+}
+
+test "a mistake in a drawing is reported, and no creases are printed" with scenarios {
+  with_tool(() => {
+    write_file("over.cp", "2 -200 0 200 0\n3 0 -200 0 200.001\n")
+    expect run_command("import over.cp") == refusal(1, "over.cp:2: this piece is off the paper")
+    diamond = "1 0 -200 200 0\n1 200 0 0 200\n1 0 200 -200 0\n1 -200 0 0 -200\n2 0 -200 0 200\n"
+    expect run_command("import -", input: diamond)
+      == refusal(1, "-:1: the paper isn't square: this border line isn't along an edge")
+    expect run_command("import -", input: "1 0 0 2 0\n1 0 1 2 1\n2 0 0 1 1\n")
+      == refusal(1, "-: the paper isn't square: its height differs from its width")
+    write_file("binary", [u8(0xff)])
+    expect run_command("import binary") == refusal(1, "binary: a drawing has to be text")
+  })
+}
+
+test "a bad tolerance exits with 2" with scenarios {
+  with_tool(() => {
+    refused = run_command(
+      "import - --tolerance {each("0", "1/99", "-0.001", "1e-9")}",
+      input: "2 -200 0 200 0\n",
+    )
+    expect refused.exit_code == 2 and refused.stdout == ""
+    expect refused.stderr.contains("from 0.000000000000001 to 1/100")
+  })
+}
+
 test "a sample is printed" with scenarios {
   with_tool(() => {
     expect run_command("sample waterbomb --size 2").stdout.lines().size == 6
