@@ -7,6 +7,7 @@ import ./drawing
 import ./format
 import ./helpers
 import ./instructions
+import ./joining
 import ./marking { Packed }
 import ./paper
 import ./pattern { Pattern }
@@ -36,6 +37,7 @@ data PackOptions {
 data ImportOptions {
   // how far a coordinate may move, as a part of the paper's side
   tolerance: snapping.Tolerance = snapping.default_tolerance,
+  keep_pieces: Bool,  // join nothing, and keep repeats
 }
 
 data SampleOptions {
@@ -114,7 +116,8 @@ fn import_drawing(input: cli.FileOrDash, options: ImportOptions) {
     }
   }
 
-  creases = Pattern(imported.pieces)
+  creases =
+    Pattern(if options.keep_pieces { imported.pieces } else { joining.join(imported.pieces) })
   print(creases.text())
   io.print_error(import_summary(creases, imported))
 }

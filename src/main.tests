@@ -83,12 +83,30 @@ const thirds = """
 
   """
 
-test "a drawing's pieces are imported as fractions, and counted" with scenarios {
+test "a drawing's pieces are imported as fractions, and joined unless they're kept" with scenarios {
   with_tool(() => {
     write_file("thirds.cp", thirds)
     expect run_command("import thirds.cp") == CommandResult {
+      stdout: "M 0 0 1/2 1/2\nV 0 1/3 1 1/3\nV 1/2 1/2 1 1\n",
+      stderr: "3 creases from 6 pieces, leaving out 1 guide and 1 speck\n",
+    }
+
+    expect run_command("import thirds.cp --keep-pieces") == CommandResult {
       stdout: "M 0 0 1/3 1/3\nV 0 1/3 1/3 1/3\nM 1/3 1/3 1/2 1/2\nV 1/3 1/3 1 1/3\nV 1/2 1/2 1 1\n",
       stderr: "5 creases from 6 pieces, leaving out 1 guide and 1 speck\n",
+    }
+  })
+}
+
+test "a rough drawing is imported with a wider tolerance" with scenarios {
+  rough = "# drawn on a 10 cm square, to two places\r\n"
+    + "1 5 20 15 20\r\n1 15 20 15 30\r\n1 15 30 5 30\r\n1 5 30 5 20\r\n\r\n"
+    + "2 8.33 30 8.33 25\r\n2 8.34 27.5 8.33 22.5\r\n3 8.33 25 8.33 20\r\n"
+    + "3 5 25 7.5 25\r\n3 1e1 25 +15.01 25\r\n3 10 25 15 25\r\n"
+  with_tool(() => {
+    expect run_command("import - --tolerance 0.001", input: rough) == CommandResult {
+      stdout: "V 0 1/2 1/4 1/2\nM 1/3 0 1/3 3/4\nV 1/3 1/2 1/3 1\nV 1/2 1/2 1 1/2\n",
+      stderr: "4 creases from 6 pieces, leaving out 0 guides and 0 specks\n",
     }
   })
 }
