@@ -1,0 +1,161 @@
+// Why a joined crease covers just what its pieces did.
+part of joining
+
+spec fn place_of(position: Position) -> Place {
+  terms = geometry.terms_of(position)
+  Place { x: terms.p, y: terms.q, w: terms.r }
+}
+
+spec fn Place.terms(self) -> Triple { Triple { p: @x, q: @y, r: @w } }
+
+// The a, b and c of the line through a crease's ends.
+spec fn line_terms(crease: Crease) -> Triple {
+  cross(geometry.terms_of(crease.from), geometry.terms_of(crease.to))
+}
+
+spec fn scale_of(line: Triple) -> Int { line.p.abs() + line.q }
+
+spec fn is_in_line(crease: Crease, place: Place) -> Bool {
+  opaque
+
+  dot(line_terms(crease), place.terms()) == 0
+}
+
+// Whether one point is left of another, straight below it or the same.
+spec fn is_up_to(one: Place, other: Place) -> Bool {
+  opaque
+
+  one.x * other.w < other.x * one.w
+    or (one.x * other.w == other.x * one.w and one.y * other.w <= other.y * one.w)
+}
+
+spec fn is_union(longer: Crease, one: Crease, other: Crease) -> Bool {
+  longer.direction == one.direction and longer.direction == other.direction and every place: Place {
+    covers(longer, place) == (covers(one, place) or covers(other, place))
+  }
+}
+
+proof fn places_are_ordered(p: Place, q: Place, r: Place) {
+  require p.w > 0, q.w > 0, r.w > 0
+  claim is_up_to(p, q) or is_up_to(q, p)
+  claim if is_up_to(p, q) and is_up_to(q, r) { is_up_to(p, r) }
+
+  if is_up_to(p, q) and is_up_to(q, r) {
+    fraction.order_carries(p.x, p.w, q.x, q.w, r.x, r.w)
+    if p.x * r.w == r.x * p.w { fraction.order_carries(p.y, p.w, q.y, q.w, r.y, r.w) }
+  }
+}
+
+proof fn scaling_keeps_sign(n: Int, k: Int, scaled: Int) {
+  require k > 0, scaled == n * k
+  claim (n < 0) == (scaled < 0) and (n == 0) == (scaled == 0)
+}
+
+proof fn places_keep_order(one: Position, other: Position) {
+  spec p = place_of(one)
+  spec q = place_of(other)
+  claim p.w > 0 and q.w > 0
+  claim is_up_to(q, p) == not one.is_before(other)
+
+  fraction.has_one_spelling(one.x, other.x)
+  scaling_keeps_sign(
+    one.x.numerator * other.x.denominator - other.x.numerator * one.x.denominator,
+    one.y.denominator * other.y.denominator,
+    p.x * q.w - q.x * p.w,
+  )
+  scaling_keeps_sign(
+    one.y.numerator * other.y.denominator - other.y.numerator * one.y.denominator,
+    one.x.denominator * other.x.denominator,
+    p.y * q.w - q.y * p.w,
+  )
+}
+
+proof fn has_line(crease: Crease) {
+  claim scale_of(line_terms(crease)) > 0
+  claim is_in_line(crease, place_of(crease.from)) and is_in_line(crease, place_of(crease.to))
+
+  places_keep_order(crease.from, crease.to)
+  divisors.cross_is_square(geometry.terms_of(crease.from), geometry.terms_of(crease.to))
+}
+
+spec fn compare_equal(u: Triple, v: Triple) -> Bool {
+  u.p * scale_of(v) == v.p * scale_of(u) and u.r * scale_of(v) == v.r * scale_of(u)
+}
+
+proof fn are_one_line(u: Triple, v: Triple, point: Triple) {
+  require scale_of(u) > 0, scale_of(v) > 0, compare_equal(u, v)
+  claim (dot(u, point) == 0) == (dot(v, point) == 0)
+
+  prove u.p.abs() * scale_of(v) == v.p.abs() * scale_of(u)
+  prove u.q * scale_of(v) == v.q * scale_of(u)
+
+  scaling_keeps_sign(dot(u, point), scale_of(v), dot(v, point) * scale_of(u))
+}
+
+proof fn have_same_points(u: Triple, v: Triple, point: Triple) {
+  require not divisors.is_null(u), not divisors.is_null(v), divisors.is_proportional(u, v)
+  claim (dot(u, point) == 0) == (dot(v, point) == 0)
+
+  prove u.p * dot(v, point) == v.p * dot(u, point)
+  prove u.q * dot(v, point) == v.q * dot(u, point)
+  prove u.r * dot(v, point) == v.r * dot(u, point)
+}
+
+// A crease whose ends are both on another's line has the same line.
+proof fn shares_line(crease: Crease, other: Crease, place: Place) {
+  require is_in_line(other, place_of(crease.from)), is_in_line(other, place_of(crease.to))
+  claim is_in_line(crease, place) == is_in_line(other, place)
+
+  has_line(crease)
+  has_line(other)
+  divisors.is_along_cross(
+    geometry.terms_of(crease.from),
+    geometry.terms_of(crease.to),
+    line_terms(other),
+  )
+  have_same_points(line_terms(crease), line_terms(other), place.terms())
+}
+
+proof fn joins_exactly(crease: Crease, next: Crease, longer: Crease) {
+  require compare_equal(line_terms(crease), line_terms(next))
+  require not next.from.is_before(crease.from), not crease.to.is_before(next.from)
+  require longer.from == crease.from
+  require longer.to == if crease.to.is_before(next.to) { next.to } else { crease.to }
+  claim every place: Place {
+    covers(longer, place) == (covers(crease, place) or covers(next, place))
+  } by {
+    if place.w > 0 {
+      has_line(crease)
+      has_line(next)
+      are_one_line(line_terms(crease), line_terms(next), geometry.terms_of(next.to))
+      are_one_line(line_terms(crease), line_terms(next), place.terms())
+      shares_line(longer, crease, place)
+      spans_both(crease.from, crease.to, next.from, next.to, place)
+    }
+  }
+}
+
+spec fn is_within(place: Place, from: Position, to: Position) -> Bool {
+  is_up_to(place_of(from), place) and is_up_to(place, place_of(to))
+}
+
+// If c is from a to b, then the spans from a to b and from c to d make up one span.
+proof fn spans_both(a: Position, b: Position, c: Position, d: Position, place: Place) {
+  require place.w > 0, not c.is_before(a), not b.is_before(c)
+  claim is_within(place, a, if b.is_before(d) { d } else { b })
+    == (is_within(place, a, b) or is_within(place, c, d))
+
+  places_keep_order(c, a)
+  places_keep_order(b, c)
+  places_keep_order(b, d)
+  places_are_ordered(place_of(a), place_of(c), place)
+  places_are_ordered(place_of(c), place_of(b), place)
+  places_are_ordered(place_of(b), place_of(d), place)
+  places_are_ordered(place, place_of(b), place_of(d))
+  places_are_ordered(place, place_of(d), place_of(b))
+}
+
+proof fn order_is_ignored(one: [Crease], other: [Crease]) {
+  require every crease in one { other.has(crease) }, every crease in other { one.has(crease) }
+  claim cover_alike(one, other)
+}
