@@ -22,8 +22,14 @@ data Stroke { kind: Kind, from: Drawn, to: Drawn, line: Int }
 pub data Imported { pieces: List<Crease>, guides: Int, specks: Int }
 
 pub fn read(text: Str, tolerance: Tolerance) -> Imported {
+  claim terminates
+
   strokes = parallel.map(pattern.numbered_rows(text), ((row, line)) => parse_stroke(row, line))
-  convert(strokes, tolerance)
+  convert(
+    strokes,
+    find_paper(strokes.filter(stroke => stroke.kind is :border), tolerance),
+    tolerance,
+  )
 }
 
 fn parse_stroke(row: Str, line: Int) -> Stroke {
@@ -71,8 +77,44 @@ fn parse_number(word: Str, line: Int) -> Number {
   }
 }
 
-fn convert(strokes: [Stroke], tolerance: Tolerance) -> Imported {
-  sheet = find_paper(strokes.filter(stroke => stroke.kind is :border), tolerance)
+// Whether a piece has a stroke's direction, and its ends within the tolerance of the stroke's.
+spec fn Stroke.gives(self, piece: Crease, sheet: Paper, tolerance: Tolerance) -> Bool {
+  @kind == :piece(piece.direction)
+    and (@is_near(piece.from, piece.to, sheet, tolerance)
+      or @is_near(piece.to, piece.from, sheet, tolerance))
+}
+
+spec fn Stroke.is_near(
+  self,
+  from: Position,
+  to: Position,
+  sheet: Paper,
+  tolerance: Tolerance,
+) -> Bool {
+  sheet.is_near(from, @from, tolerance) and sheet.is_near(to, @to, tolerance)
+}
+
+// Whether a stroke is a mountain or a valley with no one point near both of its ends.
+spec fn Stroke.is_needed(self, sheet: Paper, tolerance: Tolerance) -> Bool {
+  @kind is :piece(_) and every point: Position { not @is_near(point, point, sheet, tolerance) }
+}
+
+fn convert(strokes: [Stroke], sheet: Paper, tolerance: Tolerance) -> Imported {
+  // No piece is made up, and none is lost.
+  claim if succeeds {
+    every piece in result.pieces {
+      any stroke in strokes { stroke.gives(piece, sheet, tolerance) }
+    }
+  }
+
+  claim if succeeds {
+    every stroke in strokes {
+      if stroke.is_needed(sheet, tolerance) {
+        any piece in result.pieces { stroke.gives(piece, sheet, tolerance) }
+      }
+    }
+  }
+
   pieces =
     parallel.map(strokes, stroke => piece_of(stroke, sheet, tolerance)).filter_map(piece => piece)
   Imported {
@@ -83,6 +125,10 @@ fn convert(strokes: [Stroke], tolerance: Tolerance) -> Imported {
 }
 
 fn find_paper(borders: [Stroke], tolerance: Tolerance) -> Paper {
+  claim if succeeds and borders.size > 0 {
+    result.is_around(borders.map(border => border.from) + borders.map(border => border.to))
+  }
+
   if borders.is_empty() {
     return Paper.around([corner(-half_side), corner(half_side)], tolerance)
   }
@@ -110,6 +156,9 @@ fn is_along_edge(border: Stroke, sheet: Paper, tolerance: Tolerance) -> Bool {
 
 // Returns none for a border line, a guide or a speck.
 fn piece_of(stroke: Stroke, sheet: Paper, tolerance: Tolerance) -> Crease? {
+  claim if succeeds and result is some(piece) { stroke.gives(piece, sheet, tolerance) }
+  claim if succeeds and stroke.is_needed(sheet, tolerance) { result is not none }
+
   :piece(direction) = stroke.kind else return none
   (some(from), some(to)) = (
     sheet.position(stroke.from, tolerance),

@@ -16,7 +16,17 @@ type Zeros = Int where 0 <= it <= max_places + max_exponent
 pub type Number { digits: Integer, zeros: Zeros }
 
 // The number as a count of 10^-`max_places`, which is always whole.
-pub fn Number.units(self) -> Integer { @digits.mul(Integer.from_int(10).pow(@zeros)) }
+pub fn Number.units(self) -> Integer {
+  claim result.value() == @value()
+
+  @digits.mul(Integer.from_int(10).pow(@zeros))
+}
+
+pub spec fn Number.value(self) -> Int {
+  opaque
+
+  @digits.value() * big.power(10, @zeros)
+}
 
 pub fn Number.of_int(whole: Int) -> Number {
   Number { digits: Integer.from_int(whole), zeros: max_places }

@@ -18,9 +18,21 @@ pub table NotSquare | message: Str {
   oblong            | "its height differs from its width"
 }
 
-// The smallest upright box around some points.
+// Whether this is the smallest upright box around some points.
+pub spec fn Paper.is_around(self, points: [Drawn]) -> Bool {
+  is_extent(points.map(point => point.x), @left.value(), @left.value() + @width.value())
+    and is_extent(points.map(point => point.y), @bottom.value() - @height.value(), @bottom.value())
+}
+
+spec fn is_extent(numbers: [Number], least: Int, greatest: Int) -> Bool {
+  (every each in numbers { least <= each.value() <= greatest })
+    and (any each in numbers { each.value() == least })
+    and (any each in numbers { each.value() == greatest })
+}
+
 pub fn Paper.around(points: [Drawn], tolerance: Tolerance) -> Paper {
   require points.size > 0
+  claim if succeeds { result.is_around(points) }
 
   (left, right) = extent(points.map(point => point.x))
   (top, bottom) = extent(points.map(point => point.y))
@@ -35,9 +47,12 @@ pub fn Paper.around(points: [Drawn], tolerance: Tolerance) -> Paper {
 // The least and the greatest of some numbers.
 fn extent(numbers: [Number]) -> (Integer, Integer) {
   require numbers.size > 0
+  claim is_extent(numbers, result.0.value(), result.1.value())
 
   var least = numbers[0].units(), greatest = numbers[0].units()
-  for each in numbers {
+  for done, each in numbers {
+    invariant is_extent(numbers[..max(done, 1)], least.value(), greatest.value())
+
     units = each.units()
     if units.compare(least) < 0 { least = units }
     if units.compare(greatest) > 0 { greatest = units }
@@ -46,8 +61,19 @@ fn extent(numbers: [Number]) -> (Integer, Integer) {
   (least, greatest)
 }
 
+// Whether both of a position's coordinates are within the tolerance of where a point was drawn.
+pub spec fn Paper.is_near(self, position: Position, point: Drawn, tolerance: Tolerance) -> Bool {
+  snapping.is_near(position.x, point.x.value() - @left.value(), @width.value(), tolerance)
+    and snapping.is_near(position.y, @bottom.value() - point.y.value(), @height.value(), tolerance)
+}
+
 // Returns none if the point is off the paper.
 pub fn Paper.position(self, point: Drawn, tolerance: Tolerance) -> Position? {
+  claim if result is some(position) { @is_near(position, point, tolerance) }
+  claim every position: Position {
+    if @is_near(position, point, tolerance) { result is not none }
+  }
+
   Position {
     x: try snapping.snap(point.x.units().sub(@left), @width, tolerance),
     y: try snapping.snap(@bottom.sub(point.y.units()), @height, tolerance),
