@@ -1,6 +1,9 @@
 // Drawings, as editors save them in .cp files: lines such as `2 -200 0 66.67 0`, with y downward.
 must not panic
 
+part proofs/drawing
+
+import big { Integer }
 import parallel
 import ./fraction { Fraction }
 import ./number { Number }
@@ -201,7 +204,32 @@ fn end_text(end: Position) -> Text {
 
 // How far a coordinate is from the middle of the exported paper. Halves are rounded away from zero.
 fn from_middle(coordinate: Fraction) -> Exported {
+  claim is_rounded(result.units, coordinate)
+
   (part, whole) = (coordinate.numerator, coordinate.denominator)
   edge: Exported = Exported(half_side)
   edge.mul_div(part - (whole - part), whole, :half_up) else never
+}
+
+// A side of the exported paper, in the units of a number's last place.
+const side_units = 400_000_000_000_000
+
+// Whether a count of those units from the middle is within half of one of a coordinate.
+spec fn is_rounded(units: Int, coordinate: Fraction) -> Bool {
+  ((2 * units + side_units) * coordinate.denominator - 2 * side_units * coordinate.numerator).abs()
+    <= coordinate.denominator
+}
+
+// An exported coordinate snaps back to itself, if its denominator is at most 30,000.
+// `offset / side` is where its rounded number lies on the paper.
+pub proof fn snaps_back(coordinate: Fraction, offset: Integer, side: Integer) {
+  require coordinate.denominator <= 30_000, side.value() > 0
+  require 2 * offset.value() * side_units
+    == (2 * from_middle(coordinate).units + side_units) * side.value()
+  claim snapping.snap(offset, side, snapping.default_tolerance) == coordinate
+
+  is_nearest(coordinate, coordinate, from_middle(coordinate).units, offset.value(), side.value())
+  if snapping.snap(offset, side, snapping.default_tolerance) is some(found) {
+    is_nearest(coordinate, found, from_middle(coordinate).units, offset.value(), side.value())
+  }
 }

@@ -1,0 +1,41 @@
+// Why an exported coordinate comes back.
+part of drawing
+
+// Two fractions with denominators up to 30,000 are at least 1/900,000,000 apart, which is more than
+// the default tolerance and the rounding together.
+proof fn is_nearest(f: Fraction, other: Fraction, units: Int, offset: Int, side: Int) {
+  require f.denominator <= 30_000, is_rounded(units, f)
+  require side > 0, 2 * offset * side_units == (2 * units + side_units) * side
+  claim snapping.is_near(f, offset, side, snapping.default_tolerance)
+  claim if snapping.is_near(other, offset, side, snapping.default_tolerance)
+      and other.denominator <= f.denominator {
+    other == f
+  }
+
+  spec error = f.numerator * side - offset * f.denominator
+  spec slip = (2 * units + side_units) * f.denominator - 2 * side_units * f.numerator
+  prove 2 * side_units * error == -slip * side
+  prove 2 * side_units * error.abs() <= f.denominator * side
+  if snapping.is_near(other, offset, side, snapping.default_tolerance)
+      and other.denominator <= f.denominator {
+    are_same(f.numerator, f.denominator, other.numerator, other.denominator, offset, side)
+    fraction.has_one_spelling(f, other)
+  }
+}
+
+proof fn are_same(a: Int, b: Int, c: Int, d: Int, offset: Int, side: Int) {
+  spec first = a * side - offset * b
+  spec second = c * side - offset * d
+
+  require 0 < d <= b <= 30_000, side > 0
+  require 2 * side_units * first.abs() <= b * side, 1_000_000_000 * second.abs() <= d * side
+
+  claim a * d == c * b
+
+  prove (a * d - c * b) * side == first * d - second * b
+  prove b * d <= 900_000_000
+  prove b * d * side <= 900_000_000 * side
+  prove 2 * side_units * (first * d).abs() <= b * d * side
+  prove 1_000_000_000 * (second * b).abs() <= b * d * side
+  prove -side < (a * d - c * b) * side < side
+}
