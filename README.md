@@ -19,10 +19,37 @@ Build it with `stet build`, which writes tmp/main. Below, that's called `creases
 
 A pattern has one crease on each line: `M` for a mountain or `V` for a valley, and then `x1 y1 x2 y2`. Coordinates run from 0 to 1, as fractions whose terms fit in 63 bits or as decimals of up to 18 places. `#` begins a comment. Lines end with LF or CR LF, and a comment that runs on past any other kind of line break is refused, since it could hide creases. Unpacking lists the creases sorted, in lowest terms.
 
-The exit code is 1 for a mistake in a pattern or a damaged file, and 2 for a wrong command line or a file that can't be read or written.
+The exit code is 1 for a mistake in a pattern or a drawing, or a damaged file, and 2 for a wrong command line or a file that can't be read or written.
+
+## Drawings
+Editors save .cp files with rounded numbers, and with creases cut at every crossing. `pack` never snaps or joins, so import a drawing first.
+
+    $ creases import samples/haga.cp > haga.txt
+    4 creases from 6 pieces, leaving out 1 guide and 0 specks
+    $ cat haga.txt
+    V 0 1/8 1 5/8
+    M 0 1/3 1/2 1
+    V 0 1/3 1 1/3
+    M 1/2 1 1 5/8
+    $ creases pack haga.txt -o haga.cf
+    4 creases in 17 bytes: 3 folds (0 helpers), 1 stored outright
+    $ creases export haga.cf > haga.cp
+
+Each line of a drawing is `kind x1 y1 x2 y2`, with y running downward. Kind 1 is the border, 2 a mountain and 3 a valley. Any other is a guide, which is left out. A number is a decimal of up to 40 digits, with an optional sign and an optional exponent from -400 to 400. Blank lines, comments and line endings are as in a pattern.
+
+- The paper is the smallest upright box around the border, or -200 to 200 both ways if there's no border. It has to be square to within the tolerance, with each border line along an edge.
+- Each coordinate becomes the fraction from 0 to 1 with the smallest denominator that's within the tolerance. If there's none, the piece is off the paper and the drawing is refused. A piece whose ends become one point is a speck, and is left out.
+- `--tolerance` is a part of the paper's side, written like a pattern's coordinate, from 10⁻¹⁵ to 1/100. The default is 10⁻⁹, so a drawing with only a few decimal places needs a wider one, such as `--tolerance 0.001`.
+- Pieces of the same direction are joined if they're on exactly one line, and touch or overlap. `--keep-pieces` joins nothing, and keeps repeats.
+
+Fractions can't hold the points of a 22.5° design, such as the bird base. Those points only get nearby fractions, so their pieces may not join or fold, and are then stored outright.
+
+`export` prints a packed file's creases on paper from -200 to 200, rounded to 12 places. If no denominator is above 30,000, importing that with `--keep-pieces` gives back exactly the same creases.
+
+On 4 cores, 50,000 pieces take about 0.4 s and 35 MB to import, or 1.3 s with the longest numbers and the finest tolerance. A million take 8 s and 580 MB.
 
 ## Samples
-samples/ has two small designs, and `creases sample NAME` generates larger ones, with `--size` and `--seed` to vary them. A tangle is made of random folds.
+samples/ has two small designs, one of them also as a drawing, and `creases sample NAME` generates larger ones, with `--size` and `--seed` to vary them. A tangle is made of random folds.
 
     creases pack samples/windmill.txt -o windmill.cf
     creases sample miura | creases pack - -o miura.cf
@@ -73,12 +100,23 @@ Proved, of a pattern's text:
 - It's accepted if each such line is a crease whose numbers have terms of up to 63 bits, or up to 18 places, and no comment runs on past a stray line break. Finding those breaks is only tested.
 - A printed pattern reads back as the same pattern.
 
+Proved, of drawings:
+- No text can make reading a drawing or joining its pieces panic or run forever, and no pattern can make exporting panic.
+- If there's a border, the paper is the smallest upright box around it.
+- A coordinate snaps to the fraction with the smallest denominator that's within the tolerance, and is off the paper only if there's none.
+- If a drawing is accepted, each piece has the direction of a line that was drawn, and ends within the tolerance of that line's. Each mountain or valley has such a piece, unless one point is within the tolerance of both its ends.
+- Every point that's on a mountain before joining is on one afterward, and no other is. The same goes for valleys.
+- A coordinate whose denominator is at most 30,000 snaps back to itself from its exported number, at the default tolerance.
+
 Checked on every call:
 - The search stops with a panic, and nothing is saved, if it proposes a step or a mark that's impossible, or finds its own tables out of step. That it never has to, and that it always ends, is only tested.
 - `pack` unpacks its own file before saving it. That check is proved never to fail.
 
 Only tested:
 - The command line: that each command hands its input and output to the proved code, and its messages, exit codes and saving.
+- Reading a drawing's kinds and numbers, which drawings are refused, the paper of one with no border, and the counts. The proofs above start from the numbers as they were read.
+- That every two pieces which can be joined are, and that `--keep-pieces` keeps repeats. A slow model with exact fractions has to give the same creases as `import`.
+- An export's text, and so the whole trip through `export` and `import`. A test makes that trip with every denominator up to 30,000.
 - The words of the printed steps. A separate program follows them with exact fractions, and has to arrive at the pattern.
 - That the format stays the same. Writing and reading could change together and keep their proofs, so a test unpacks a file that an earlier release saved.
 - That files which are cut short or extended are refused. Damage to several bytes is only as sure to be noticed as a CRC-32 makes it, and a file that's forged with a good checksum may be read as another pattern.

@@ -111,6 +111,15 @@ test "a rough drawing is imported with a wider tolerance" with scenarios {
   })
 }
 
+const haga_drawing: Str = embed "../samples/haga.cp"
+const haga_pattern: Str = embed "../samples/haga.txt"
+
+test "the sample drawing is imported as the sample pattern" with scenarios {
+  with_tool(() => {
+    expect run_command("import -", input: haga_drawing).stdout == pattern.parse(haga_pattern).text()
+  })
+}
+
 test "a mistake in a drawing is reported, and no creases are printed" with scenarios {
   with_tool(() => {
     write_file("over.cp", "2 -200 0 200 0\n3 0 -200 0 200.001\n")
