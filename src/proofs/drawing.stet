@@ -13,8 +13,6 @@ proof fn is_nearest(f: Fraction, other: Fraction, units: Int, offset: Int, side:
   }
 
   spec error = f.numerator * side - offset * f.denominator
-  spec slip = (2 * units + side_units) * f.denominator - 2 * side_units * f.numerator
-  prove 2 * side_units * error == -slip * side
   prove 2 * side_units * error.abs() <= f.denominator * side
   if snapping.is_near(other, offset, side, snapping.default_tolerance)
       and other.denominator <= f.denominator {
@@ -32,10 +30,7 @@ proof fn are_same(a: Int, b: Int, c: Int, d: Int, offset: Int, side: Int) {
 
   claim a * d == c * b
 
+  // The two fractions differ by no more than their distances from `offset / side` add up to.
   prove (a * d - c * b) * side == first * d - second * b
-  prove b * d <= 900_000_000
-  prove b * d * side <= 900_000_000 * side
   prove 2 * side_units * (first * d).abs() <= b * d * side
-  prove 1_000_000_000 * (second * b).abs() <= b * d * side
-  prove -side < (a * d - c * b) * side < side
 }

@@ -39,11 +39,6 @@ proof fn places_are_ordered(p: Place, q: Place, r: Place) {
   require p.w > 0, q.w > 0, r.w > 0
   claim is_up_to(p, q) or is_up_to(q, p)
   claim if is_up_to(p, q) and is_up_to(q, r) { is_up_to(p, r) }
-
-  if is_up_to(p, q) and is_up_to(q, r) {
-    fraction.order_carries(p.x, p.w, q.x, q.w, r.x, r.w)
-    if p.x * r.w == r.x * p.w { fraction.order_carries(p.y, p.w, q.y, q.w, r.y, r.w) }
-  }
 }
 
 proof fn scaling_keeps_sign(n: Int, k: Int, scaled: Int) {
@@ -86,9 +81,6 @@ proof fn are_one_line(u: Triple, v: Triple, point: Triple) {
   require scale_of(u) > 0, scale_of(v) > 0, compare_equal(u, v)
   claim (dot(u, point) == 0) == (dot(v, point) == 0)
 
-  prove u.p.abs() * scale_of(v) == v.p.abs() * scale_of(u)
-  prove u.q * scale_of(v) == v.q * scale_of(u)
-
   scaling_keeps_sign(dot(u, point), scale_of(v), dot(v, point) * scale_of(u))
 }
 
@@ -127,7 +119,6 @@ proof fn joins_exactly(crease: Crease, next: Crease, longer: Crease) {
     if place.w > 0 {
       has_line(crease)
       has_line(next)
-      are_one_line(line_terms(crease), line_terms(next), geometry.terms_of(next.to))
       are_one_line(line_terms(crease), line_terms(next), place.terms())
       shares_line(longer, crease, place)
       spans_both(crease.from, crease.to, next.from, next.to, place)
@@ -149,10 +140,8 @@ proof fn spans_both(a: Position, b: Position, c: Position, d: Position, place: P
   places_keep_order(b, c)
   places_keep_order(b, d)
   places_are_ordered(place_of(a), place_of(c), place)
-  places_are_ordered(place_of(c), place_of(b), place)
   places_are_ordered(place_of(b), place_of(d), place)
   places_are_ordered(place, place_of(b), place_of(d))
-  places_are_ordered(place, place_of(d), place_of(b))
 }
 
 proof fn order_is_ignored(one: [Crease], other: [Crease]) {

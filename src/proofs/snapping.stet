@@ -52,9 +52,6 @@ proof fn can_approach(under: Terms, over: Terms, range: Range) {
   require range.is_wide(), range.is_between(under, over)
   claim has_room(under, over, range.low, range.scale)
   claim has_room(over, under, range.high, range.scale)
-
-  prove (range.high - range.low) * over.below >= range.high - range.low
-  prove (range.high - range.low) * under.below >= range.high - range.low
 }
 
 proof fn strides_fit(start: Terms, other: Terms, bound: Int, scale: Int, times: Int) {
@@ -66,7 +63,6 @@ proof fn strides_fit(start: Terms, other: Terms, bound: Int, scale: Int, times: 
   claim 0 <= times * other.above <= times * other.below
 
   prove stride * start.below + room * other.below == scale
-  prove times * stride * other.below < room * other.below
   prove stride * (start.below + times * other.below) < stride * finest
 }
 
@@ -84,13 +80,6 @@ proof fn mediant_is_simplest(under: Terms, over: Terms, range: Range, mediant: F
     is_no_simpler(under, over, range, f)
   }
 
-  fraction.order_carries(
-    range.low, range.scale, above, below, mediant.numerator, mediant.denominator,
-  )
-  fraction.order_carries(
-    mediant.numerator, mediant.denominator, above, below, range.high, range.scale,
-  )
-  is_no_simpler(under, over, range, mediant)
   divisors.are_same_pair(
     below,
     above,
@@ -107,12 +96,6 @@ proof fn is_no_simpler(under: Terms, over: Terms, range: Range, f: Fraction) {
   claim f.denominator > under.below + over.below
     or (f.denominator == under.below + over.below and f.numerator == under.above + over.above)
 
-  fraction.order_carries(
-    under.above, under.below, range.low, range.scale, f.numerator, f.denominator,
-  )
-  fraction.order_carries(
-    f.numerator, f.denominator, range.high, range.scale, over.above, over.below,
-  )
   spec unders = over.above * f.denominator - f.numerator * over.below
   spec overs = f.numerator * under.below - under.above * f.denominator
   prove unders >= 1 and overs >= 1
