@@ -1,7 +1,7 @@
 # Notes
 
 ## Open questions
-None.
+- `steps --only` is asked to leave out the other direction's lines and their helpers. But a mountain often ends on a valley's line, or is folded from one, and leaving that line out would break rule 2. So a line stays, as a helper with nothing marked on it, if a remaining step names it. Is that what you want? Measuring those mountains instead would give a shorter list, but not today's steps.
 
 ## Rules that must always hold
 1. I get back exactly the creases that I packed, with the same ends and directions, and no helper folds.
@@ -13,6 +13,7 @@ None.
 7. Import moves no coordinate further than the tolerance, and joining neither adds nor loses any stretch of mountain or valley.
 8. If no denominator is above 30,000, exporting and then importing with `--keep-pieces` gives back exactly my creases.
 9. No .cp file crashes import, and 50,000 pieces import in seconds.
+10. Following the mountain list marks exactly my mountains, and following the valley list marks exactly my valleys.
 
 ## Other rules
 - The creases' order isn't part of a pattern. Unpacking lists each from its left (or else lower) end, and a crease that was listed twice comes back twice.
@@ -28,3 +29,6 @@ None.
 - A number's 40 digits are all those written before its exponent, zeros included. `5.` is a number.
 - A border line whose ends become one point is along an edge if that point is on one.
 - Import reports the first malformed line, or else paper that isn't square, or else the first piece off the paper, even if that would be a speck.
+- With `--only`, a line is called a helper if that list marks no crease on it, even if the other list does.
+- With `--only`, a line that stays and was made by measuring a crease of the other direction is measured between the same two points, and that crease isn't marked.
+- With `--only`, a step names the same lines as in the full list, even if another line that stays crosses at the same point. A helper that no remaining step names is left out.
