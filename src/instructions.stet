@@ -1,13 +1,20 @@
 // A plan as numbered steps for a person to follow. Step 3 makes "line 3", and so on.
 must not panic
 
-import ./pattern { Crease }
+import ./passes
+import ./pattern { Crease, Direction }
 import ./plan { Plan }
 import ./sheet { Fold, LineId, Spot, edge_count }
 
 const edge_names: List<Text> = ["left", "right", "bottom", "top"]
 
-pub fn text(plan: Plan) -> Text {
+// Given a direction, this has just the steps that it takes to mark those creases.
+pub fn text(plan: Plan, only: Direction? = none) -> Text {
+  direction = only else return describe_plan(plan, none)
+  describe_plan(passes.cut_down(plan, direction), direction)
+}
+
+fn describe_plan(plan: Plan, only: Direction?) -> Text {
   var text = "The paper runs from (0, 0) at the bottom left to (1, 1) at the top right.\n"
   var number = 0
 
@@ -18,13 +25,19 @@ pub fn text(plan: Plan) -> Text {
   for index, step in plan.sheet.steps {
     number += 1
     id = edge_count + index
-    action = match step {
-      :fold(fold) => describe_fold(fold)
-      :measure(crease) => "{describe_measure(crease)}, and extend it lightly"
+    (action, is_helper) = match step {
+      :fold(fold) => (describe_fold(fold), plan.is_helper(id))
+      :measure(crease) if only is none or only == crease.direction =>
+        ("{describe_measure(crease)}, and extend it lightly", false)
+      // This crease is for the other pass, and this one just needs its line.
+      :measure(crease) => (
+        "Measure a line from {crease.from} to {crease.to}, and extend it lightly",
+        not plan.has_marks(id),
+      )
     }
 
     (from, to) = plan.sheet.lines[id].ends() else never
-    role = if plan.is_helper(id) { ", a helper," } else { "" }
+    role = if is_helper { ", a helper," } else { "" }
     text.add(
       "{number}. {action}. Line {number}{role} runs from {from.position()} to {to.position()}.\n"
     )

@@ -10,7 +10,7 @@ import ./instructions
 import ./joining
 import ./marking { Packed }
 import ./paper
-import ./pattern { Pattern }
+import ./pattern { Direction, Pattern }
 import ./plan { Plan }
 import ./samples
 import ./snapping
@@ -22,7 +22,8 @@ type Command =
   // compress a pattern, which has lines like M 0 0 1/2 1
   | pack(pattern: cli.FileOrDash, PackOptions)
   | unpack(file: cli.FileOrDash)  // print a packed file's creases
-  | steps(file: cli.FileOrDash)   // print a packed file as folding instructions
+  // print a packed file as folding instructions
+  | steps(file: cli.FileOrDash, StepsOptions)
   // print a .cp drawing as a pattern
   | import(file: cli.FileOrDash, ImportOptions)
   | export(file: cli.FileOrDash)  // print a packed file as a .cp drawing
@@ -32,6 +33,10 @@ type Command =
 data PackOptions {
   out: cli.File,               // where to save the packed file
   helpers: helpers.Depth = 2,  // the most helper folds to try for one line, from 0 to 2
+}
+
+data StepsOptions {
+  only: Direction?,  // print just the steps for the creases of this direction
 }
 
 data ImportOptions {
@@ -47,6 +52,7 @@ data SampleOptions {
 
 Options is cli.Cli { command as "COMMAND" }
 PackOptions is cli.Cli { out as "-o --out FILE" }
+StepsOptions is cli.Cli { only as "--only" }
 ImportOptions is cli.Cli
 SampleOptions is cli.Cli
 
@@ -132,7 +138,7 @@ fn run(command: Command) {
   match command {
     :pack(input, options) => pack(input, options)
     :unpack(input) => print(read_plan(input).pattern().text())
-    :steps(input) => print(instructions.text(read_plan(input)))
+    :steps(input, options) => print(instructions.text(read_plan(input), options.only))
     :import(input, options) => import_drawing(input, options)
     :export(input) => print(drawing.text(read_plan(input).pattern()))
     :sample(design, options) => print(samples.generate(design, options.size, options.seed).text())

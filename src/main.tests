@@ -51,6 +51,97 @@ test "a packed file reads as instructions" with scenarios {
   })
 }
 
+test "a line with creases of both directions is in both lists" with scenarios {
+  with_tool(() => {
+    creases = "M 1/2 0 1/2 1/2\nV 1/2 1/2 1/2 1\nM 0 1/2 1/2 1/2\nV 1/2 1/2 1 1/2\nV 0 0 1 1\nM 1/4 0 1/4 1\n"
+    expect run_command("pack - -o halves.cf", input: creases).exit_code == 0
+    expect run_command("steps halves.cf --only mountain") == CommandResult {
+      stdout: """
+        The paper runs from (0, 0) at the bottom left to (1, 1) at the top right.
+
+        Make the lines. Fold lightly, and unfold each time.
+        1. Fold the bottom edge onto the top edge. Line 1 runs from (0, 1/2) to (1, 1/2).
+        2. Fold the left edge onto the right edge. Line 2 runs from (1/2, 0) to (1/2, 1).
+        3. Fold the left edge onto line 2. Line 3 runs from (1/4, 0) to (1/4, 1).
+
+        Mark the creases.
+        4. Mark a mountain on line 1, from the left edge to line 2.
+        5. Mark a mountain on line 2, from the bottom edge to line 1.
+        6. Mark a mountain on line 3, from the bottom edge to the top edge.
+
+        """,
+    }
+
+    expect run_command("steps halves.cf --only valley") == CommandResult {
+      stdout: """
+        The paper runs from (0, 0) at the bottom left to (1, 1) at the top right.
+
+        Make the lines. Fold lightly, and unfold each time.
+        1. Fold the bottom edge onto the top edge. Line 1 runs from (0, 1/2) to (1, 1/2).
+        2. Fold the left edge onto the right edge. Line 2 runs from (1/2, 0) to (1/2, 1).
+        3. Fold the left edge onto the bottom edge. Line 3 runs from (0, 0) to (1, 1).
+
+        Mark the creases.
+        4. Mark a valley on line 1, from line 2 to the right edge.
+        5. Mark a valley on line 2, from line 1 to the top edge.
+        6. Mark a valley on line 3, from the left edge to the right edge.
+
+        """,
+    }
+  })
+}
+
+test "the other direction's measurements, folds and helpers are left out" with scenarios {
+  with_tool(() => {
+    creases = "V 0 1/8 1 5/8\nM 1/7 2/11 3/13 5/17\n"
+    expect run_command("pack - -o haga.cf", input: creases).exit_code == 0
+    expect run_command("steps haga.cf --only mountain") == CommandResult {
+      stdout: """
+        The paper runs from (0, 0) at the bottom left to (1, 1) at the top right.
+
+        Make the lines. Fold lightly, and unfold each time.
+        1. Measure and mark a mountain from (1/7, 2/11) to (3/13, 5/17), and extend it lightly. Line 1 runs from (1/1911, 0) to (499/637, 1).
+
+        """,
+    }
+
+    expect run_command("steps haga.cf --only valley") == CommandResult {
+      stdout: """
+        The paper runs from (0, 0) at the bottom left to (1, 1) at the top right.
+
+        Make the lines. Fold lightly, and unfold each time.
+        1. Fold the left edge onto the right edge. Line 1, a helper, runs from (1/2, 0) to (1/2, 1).
+        2. Fold the bottom right corner onto the end of line 1 at the top edge. Line 2 runs from (0, 1/8) to (1, 5/8).
+
+        Mark the creases.
+        3. Mark a valley on line 2, from the left edge to the right edge.
+
+        """,
+    }
+  })
+}
+
+test "with no creases of that direction, only the opening sentence is printed" with scenarios {
+  with_tool(() => {
+    creases =
+      each("", "V 0 1/8 1 5/8\nV 1/7 2/11 3/13 5/17\nV 0 0 1 0\nV 0 0 1 0.414213562373095049\n")
+    expect run_command("pack - -o valleys.cf", input: creases).exit_code == 0
+    expect run_command("steps valleys.cf --only mountain") == CommandResult {
+      stdout: "The paper runs from (0, 0) at the bottom left to (1, 1) at the top right.\n",
+    }
+  })
+}
+
+test "any other value for --only exits with 2" with scenarios {
+  with_tool(() => {
+    expect run_command("pack kite -o kite.cf").exit_code == 0
+    refused = run_command(
+      "steps kite.cf {each("--only both", "--only M", "--only Mountain", "--only mount", "--only=", "--only")}"
+    )
+    expect refused.exit_code == 2 and refused.stdout == ""
+  })
+}
+
 test "a packed file is exported as a drawing, without its helpers" with scenarios {
   with_tool(() => {
     expect run_command("pack - -o haga.cf", input: "V 0 1/8 1 5/8\nM 1/2 1 0 1/3\n").exit_code == 0
@@ -168,8 +259,9 @@ test "a damaged file is refused, and nothing is printed" with scenarios {
     var file = read_file_bytes("kite.cf") else panic("it was saved")
     file[4] ^= 1
     write_file("kite.cf", file)
-    expect run_command(each("unpack kite.cf", "steps kite.cf", "export kite.cf"))
-      == refusal(1, "kite.cf: the file is damaged: its checksum doesn't match")
+    expect run_command(
+      each("unpack kite.cf", "steps kite.cf", "steps kite.cf --only valley", "export kite.cf")
+    ) == refusal(1, "kite.cf: the file is damaged: its checksum doesn't match")
     expect run_command("unpack kite") == refusal(1, "kite: this isn't a packed crease pattern")
   })
 }

@@ -119,6 +119,12 @@ pub fn Plan.pattern(self) -> Pattern {
   Pattern(creases)
 }
 
+pub fn Plan.has_marks(self, line: LineId) -> Bool {
+  claim result == any mark in @marks { mark.line == line }
+
+  @is_marked[line]
+}
+
 // Whether a line was folded only to help make others.
 pub fn Plan.is_helper(self, line: LineId) -> Bool {
   claim result
