@@ -3,8 +3,11 @@
 
 This shares nothing with the program. It works from the words alone, with Python's fractions, which
 never overflow. A line is a pair of points, and using one before it's made is a KeyError.
+
+Each direction's list is followed too, and compared with the full list as it's cut down by hand.
 """
 import os
+import random
 import re
 import subprocess
 from collections import Counter
@@ -86,6 +89,9 @@ def follow(instructions):
         if m := re.fullmatch(f"Fold {SPOT} onto {SPOT}", action):
             p, q = spot(m[1]), spot(m[2])
             return "point onto point", p != q and mirror(new, p) == q
+        if m := re.fullmatch(f"Measure a line from {POINT} to {POINT}, and extend it lightly", action):
+            p, q = point(m[1]), point(m[2])
+            return "measure unmarked", p != q and side(new, p) == side(new, q) == 0
         m = re.fullmatch(rf"Measure and mark a (\w+) from {POINT} to {POINT}, and extend it lightly", action)
         p, q = point(m[2]), point(m[3])
         creases[crease(m[1], p, q)] += 1
@@ -114,6 +120,46 @@ def follow(instructions):
     return creases
 
 
+def cut_down(instructions, direction):
+    """Crosses out each step that neither marks this direction nor is named by one that remains."""
+    steps = dict(re.findall(r"^(\d+)\. (.*)$", instructions, re.M))
+    line_number = r"(?:(?<=[Ll]ine )|(?<=lines )|(?<=and ))\d+"
+    own = {number for number, step in steps.items() if direction in step}
+    kept, named = set(), own
+    while named:
+        kept |= named
+        named = {line for number in named for line in re.findall(line_number, steps[number])} - kept
+    marked = own | set(re.findall(rf"Mark a {direction} on line (\d+)", instructions))
+    renumbered = {number: str(new) for new, number in enumerate(sorted(kept, key=int), 1)}
+
+    making, marking = "", ""
+    for number, new in renumbered.items():
+        step = f"{new}. {re.sub(line_number, lambda m: renumbered[m[0]], steps[number])}\n"
+        if number not in own:
+            step = re.sub(r"Measure and mark a \w+", "Measure a line", step)
+        if number not in marked:
+            step = step.replace(f"Line {new} runs", f"Line {new}, a helper, runs")
+        if " runs from " in step:
+            making += step
+        else:
+            marking += step
+
+    sections = [("Make the lines. Fold lightly, and unfold each time.", making), ("Mark the creases.", marking)]
+    return instructions.splitlines(True)[0] + "".join(f"\n{heading}\n{body}" for heading, body in sections if body)
+
+
+def scatter(rng):
+    """Short creases on a grid, which often share a line, overlap, repeat or lie on an edge."""
+    cells, rows = rng.choice([2, 4, 7, 12, 24]), []
+    for _ in range(rng.choice([1, 3, 10, 40, 250])):
+        x, y, length = rng.randint(0, cells), rng.randint(0, cells), rng.randint(1, 3)
+        dx, dy = rng.choice([(1, 0), (0, 1), (1, 1), (1, -1), (2, 1)])
+        ticks = x, y, x + dx * length, y + dy * length
+        if all(0 <= tick <= cells for tick in ticks):
+            rows.append(" ".join([rng.choice("MV"), *(str(Fraction(tick, cells)) for tick in ticks)]) + "\n")
+    return "".join(rows)
+
+
 def parse(text):
     rows = [row.split() for row in text.splitlines()]
     return Counter(crease(d, point(f"{x1}, {y1}"), point(f"{x2}, {y2}")) for d, x1, y1, x2, y2 in rows)
@@ -125,12 +171,19 @@ patterns += [run("sample", "tangle", "--size", str(size), "--seed", str(size)) f
 # With some creases left out, the rest need helpers or have loose ends.
 patterns += ["".join(text.splitlines(True)[::3]) for text in patterns]
 patterns.append("V 0 1/8 1 5/8\nV 1 5/8 0 1/8\nM 0 0 1 0.414213562373095049\nM 1 0 0 0\n")
+patterns += [scatter(random.Random(seed)) for seed in range(100)]
 
 for text in patterns:
     with open("pattern.txt", "w") as file:
         file.write(text)
     run("pack", "pattern.txt", "-o", "packed.cf")
     assert parse(run("unpack", "packed.cf")) == parse(text)
-    assert follow(run("steps", "packed.cf")) == parse(text)
+    everything = run("steps", "packed.cf")
+    assert follow(everything) == parse(text)
+    for direction in ("mountain", "valley"):
+        listed = run("steps", "packed.cf", "--only", direction)
+        rows = [row for row in text.splitlines(True) if row[0] == direction[0].upper()]
+        assert follow(listed) == parse("".join(rows)), text
+        assert listed == cut_down(everything, direction), text
 
-assert len(kinds_seen) == 8, kinds_seen
+assert len(kinds_seen) == 9, kinds_seen
