@@ -42,8 +42,6 @@ pub fn cut_down(plan: Plan, direction: Direction) -> Plan {
       times_marked(crease, marks, plan.sheet.lines)
         == times_marked(crease, plan.marks, plan.sheet.lines)
     }
-  } by {
-    only_its_direction_marks(crease, plan.marks, plan.sheet.lines, direction)
   }
 
   var cut = Plan(kept)
@@ -73,14 +71,6 @@ fn needed_lines(whole: Sheet, marks: [Mark], direction: Direction) -> LineSet {
 
   // A step only names earlier lines, so one sweep backward finds them all.
   for index, step in reverse whole.steps {
-    invariant every mark in marks {
-      is_needed[mark.line] and is_needed[mark.from] and is_needed[mark.to]
-    }
-
-    invariant every i in index..whole.steps.size {
-      if measures(whole.steps[i], direction) { is_needed[edge_count + i] }
-    }
-
     invariant every i in index..whole.steps.size {
       if is_needed[edge_count + i] {
         every line: LineId {
@@ -107,13 +97,7 @@ fn add_named_lines(edit lines: LineSet, step: Step) {
     :fold(:through(p, q) | :point_onto_point(p, q)) => [p.one, p.other, q.one, q.other]
   }
 
-  for done, id in named {
-    invariant every line: LineId {
-      lines[line] == ((old lines)[line] or named[..done].has(line))
-    }
-
-    lines[id] = true
-  }
+  for id in named { lines[id] = true }
 }
 
 // Carries out the needed steps on a new sheet.

@@ -40,14 +40,6 @@ proof fn makes_same_line(step: Step, before: [Line], after: [Line], ids: NewIds)
   claim line_among(after, renumber_step(step, ids)) == line_among(before, step)
 }
 
-proof fn marks_same_crease(mark: Mark, before: [Line], after: [Line], ids: NewIds) {
-  require before.size <= max_lines, after.size <= max_lines
-  require is_carried(mark.line, before, after, ids)
-  require is_carried(mark.from, before, after, ids), is_carried(mark.to, before, after, ids)
-  claim is_possible(after, renumber_mark(mark, ids)) == is_possible(before, mark)
-  claim crease_of(after, renumber_mark(mark, ids)) == crease_of(before, mark)
-}
-
 spec fn times_marked(crease: Crease, marks: [Mark], lines: [Line]) -> Int {
   require lines.size <= max_lines
 
@@ -81,28 +73,5 @@ proof fn renumbering_keeps_creases(
       marks,
       mark => crease_of(before, mark) == crease,
     )
-  }
-
-  prove every i in 0..marks.size {
-    is_possible(after, renumbered[i])
-      and crease_of(after, renumbered[i]) == crease_of(before, marks[i])
-  } by {
-    marks_same_crease(marks[i], before, after, ids)
-  }
-}
-
-proof fn only_its_direction_marks(
-  crease: Crease,
-  marks: [Mark],
-  lines: [Line],
-  direction: Direction,
-) {
-  require lines.size <= max_lines, crease.direction == direction
-  decreases marks.size
-  claim times_marked(crease, marks.filter(mark => mark.direction == direction), lines)
-    == times_marked(crease, marks, lines)
-
-  if marks.size > 0 {
-    only_its_direction_marks(crease, marks[..marks.size - 1], lines, direction)
   }
 }
