@@ -21,6 +21,19 @@ A pattern has one crease on each line: `M` for a mountain or `V` for a valley, a
 
 The exit code is 1 for a mistake in a pattern or a drawing, or a damaged file, and 2 for a wrong command line or a file that can't be read or written.
 
+## Mountains or valleys alone
+`steps --only mountain` and `steps --only valley` cut the list down to one direction, and renumber it from 1.
+
+    $ printf 'V 0 1/2 1 1/2\nV 0 0 1 1\nM 1/2 0 1/2 1/2\n' | creases pack - -o three.cf
+    3 creases in 13 bytes: 0 folds (0 helpers), 3 stored outright
+    $ creases steps three.cf --only mountain
+    The paper runs from (0, 0) at the bottom left to (1, 1) at the top right.
+
+    Mark the creases.
+    1. Measure and mark a mountain from (1/2, 0) to (1/2, 1/2).
+
+Each list can be followed on a blank sheet. So a line of the other direction stays, as a helper, if a remaining step names it. Above, the mountain ends on a valley's line. If a line that stays was made by measuring a crease of the other direction, its step reads "Measure a line from … to …", and marks nothing.
+
 ## Drawings
 Editors save .cp files with rounded numbers, and with creases cut at every crossing. `pack` never snaps or joins, so import a drawing first.
 
@@ -88,7 +101,12 @@ Proved, of any plan, found or read from a file:
 - Each step and mark refers only to lines that are already made.
 - Each step gives exactly the line that it says, which is new and has two ends on the paper. Each mark gives the crease between the two crossings that it names.
 - A line's stops, which a file's marks count, are all of its crossings that fit the arithmetic, in order.
-- A line is called a helper just if it's folded and has no marks.
+- In the full list, a line is called a helper just if it's folded and has no marks.
+
+Proved, of cutting a plan down for `--only`:
+- The result is a plan too, so its renumbered steps refer only to lines that are already made, and give exactly the lines that they say.
+- It has each crease of that direction just as many times as the whole plan does.
+- A crease of the other direction can remain only as the measurement that makes a line. That such a step is printed without its mark is only tested.
 
 Proved, of the geometry:
 - It never overflows, and crossings, the five folds, a point's reflection and a line's ends are exact.
@@ -117,7 +135,8 @@ Only tested:
 - Reading a drawing's kinds and numbers, which drawings are refused, the paper of one with no border, and the counts. The proofs above start from the numbers as they were read.
 - That every two pieces which can be joined are, and that `--keep-pieces` keeps repeats. A slow model with exact fractions has to give the same creases as `import`.
 - An export's text, and so the whole trip through `export` and `import`. A test makes that trip with every denominator up to 30,000.
-- The words of the printed steps. A separate program follows them with exact fractions, and has to arrive at the pattern.
+- The words of the printed steps. A separate program follows them with exact fractions, and has to arrive at the pattern, or with `--only` at just its mountains or its valleys.
+- That `--only` keeps the steps in order, leaves out every line that it can, and calls the right ones helpers. That program cuts down the full list's text, and has to get the same words.
 - That the format stays the same. Writing and reading could change together and keep their proofs, so a test unpacks a file that an earlier release saved.
 - That files which are cut short or extended are refused. Damage to several bytes is only as sure to be noticed as a CRC-32 makes it, and a file that's forged with a good checksum may be read as another pattern.
 - That the search gives the plain one's files, byte for byte. Its lookups use floats, whose error bounds are only argued in comments, but a miss there can't change a crease.
