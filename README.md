@@ -24,15 +24,19 @@ The exit code is 1 for a mistake in a pattern or a drawing, or a damaged file, a
 ## Mountains or valleys alone
 `steps --only mountain` and `steps --only valley` cut the list down to one direction, and renumber it from 1.
 
-    $ printf 'V 0 1/2 1 1/2\nV 0 0 1 1\nM 1/2 0 1/2 1/2\n' | creases pack - -o three.cf
-    3 creases in 13 bytes: 0 folds (0 helpers), 3 stored outright
+    $ printf 'V 0 0 1 1\nV 1/2 0 1/2 1\nM 1/4 0 1/4 1\n' | creases pack - -o three.cf
+    3 creases in 14 bytes: 3 folds (0 helpers), 0 stored outright
     $ creases steps three.cf --only mountain
     The paper runs from (0, 0) at the bottom left to (1, 1) at the top right.
 
-    Mark the creases.
-    1. Measure and mark a mountain from (1/2, 0) to (1/2, 1/2).
+    Make the lines. Fold lightly, and unfold each time.
+    1. Fold the left edge onto the right edge. Line 1, a helper, runs from (1/2, 0) to (1/2, 1).
+    2. Fold the left edge onto line 1. Line 2 runs from (1/4, 0) to (1/4, 1).
 
-Each list can be followed on a blank sheet. So a line of the other direction stays, as a helper, if a remaining step names it. Above, the mountain ends on a valley's line. If a line that stays was made by measuring a crease of the other direction, its step reads "Measure a line from … to …", and marks nothing.
+    Mark the creases.
+    3. Mark a mountain on line 2, from the bottom edge to the top edge.
+
+Each list can be followed on a blank sheet. So a line of the other direction stays, as a helper, if a remaining step names it. Above, the diagonal valley's line is gone, but the upright one's is needed to fold the mountain's. If a line that stays was made by measuring a crease of the other direction, its step reads "Measure a line from … to …", and marks nothing.
 
 ## Drawings
 Editors save .cp files with rounded numbers, and with creases cut at every crossing. `pack` never snaps or joins, so import a drawing first.
