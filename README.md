@@ -56,7 +56,7 @@ Each line of a drawing is `kind x1 y1 x2 y2`, with y running downward. Kind 1 is
 
 - The paper is the smallest upright box around the border, or -200 to 200 both ways if there's no border. It has to be square to within the tolerance, with each border line along an edge.
 - Each coordinate becomes the fraction from 0 to 1 with the smallest denominator that's within the tolerance. If there's none, the piece is off the paper and the drawing is refused. A piece whose ends become one point is a speck, and is left out.
-- `--tolerance` is a part of the paper's side, written like a pattern's coordinate, from 10⁻¹⁵ to 1/100. The default is 10⁻⁹, so a drawing with only a few decimal places needs a wider one, such as `--tolerance 0.001`.
+- `--tolerance` is a part of the paper's side, written like a pattern's coordinate, from 10⁻¹⁵ to 1/100. The default is 10⁻⁹, so a drawing with only a few decimal places needs a wider one, such as `--tolerance 0.001`. Keep it as narrow as the drawing allows: 0.001 turns even an exact 1/64 into 1/61, with no warning.
 - Pieces of the same direction are joined if they're on exactly one line, and touch or overlap. `--keep-pieces` joins nothing, and keeps repeats.
 
 Fractions can't hold the points of a 22.5° design, such as the bird base. Those points only get nearby fractions, so their pieces may not join or fold, and are then stored outright.
@@ -93,56 +93,57 @@ What a file means never depends on floats. In finding a line's crossings (src/cr
 A construction is skipped if its points or lines would need a term above 2³⁰. A file has room for 2,044 lines, counting any edge that has a crease along it, and creases on any others are stored outright. The format is described at the top of src/format.stet.
 
 ## What's proved, checked and tested
-All the proofs suppose that memory doesn't run out.
+All the proofs suppose that memory doesn't run out. Those about steps and marks cover them as the program holds them. Putting them into numbered sentences is only tested.
 
 Proved, of packing and unpacking:
-- Whenever packing finishes, its file unpacks to exactly the pattern's creases, and no helper folds. The search's plan has those creases, and decoding undoes encoding for any plan.
-- That file is never larger than the one that `--helpers 0` gives, or than storing every crease outright. That's said of the whole file, and not of each helper in it.
+- Whenever packing finishes, its file unpacks to exactly the pattern's creases, and no helper folds.
+- That file is never larger than the one that `--helpers 0` gives, or than storing every crease outright. A single helper in it may still cost more than it saves.
 - No file, however it was made, can make unpacking panic or run forever, or make printing its creases or steps panic.
 - If one byte of a good file is changed, it's never accepted.
 
-Proved, of any plan, found or read from a file:
+Proved, of the steps, whether the search found them or they were read from a file:
 - Each step and mark refers only to lines that are already made.
 - Each step gives exactly the line that it says, which is new and has two ends on the paper. Each mark gives the crease between the two crossings that it names.
-- A line's stops, which a file's marks count, are all of its crossings that fit the arithmetic, in order.
+- A file places a mark by counting the crossings along its line. They're counted in order, and none is missed unless it needs a term above 2³⁰.
 - In the full list, a line is called a helper just if it's folded and has no marks.
 
-Proved, of cutting a plan down for `--only`:
-- The result is a plan too, so its renumbered steps refer only to lines that are already made, and give exactly the lines that they say.
-- It has each crease of that direction just as many times as the whole plan does.
+Proved, of a list that's cut down by `--only`:
+- Its renumbered steps still refer only to lines that are already made, and give exactly the lines that they say.
+- It has each crease of that direction just as many times as the full list does.
 - A crease of the other direction can remain only as the measurement that makes a line. That such a step is printed without its mark is only tested.
 
 Proved, of the geometry:
-- It never overflows, and crossings, the five folds, a point's reflection and a line's ends are exact.
-- A crossing or a fold is always found if it exists and fits. A point onto a point also needs their middle and the line between them to fit, and a reflection needs its terms to be within 2⁶² before they're reduced.
-- One line is taken to lie on another just if their parts on the paper overlap along the fold. A line lies on itself just if the fold divides its part on the paper.
+- Working out a crossing, any of the five folds, a point's reflection or a line's ends is exact, and never overflows.
+- Given the lines or points to use, their crossing or fold is always worked out if it exists and can be written with whole terms up to 2³⁰. For a point onto a point, that limit also applies to their middle and the line between them. A reflection's terms also have to be within 2⁶² before they're reduced. This doesn't say that the search will find the fold.
+- One line can be folded or traced onto another only if the two then overlap on the paper. A line can be folded onto itself only if the fold crosses it between its ends.
 
 Proved, of a pattern's text:
 - If it's accepted, the pattern has one crease for each line that isn't blank or a comment, with that line's direction and exact numbers.
-- It's accepted if each such line is a crease whose numbers have terms of up to 63 bits, or up to 18 places, and no comment runs on past a stray line break. Finding those breaks is only tested.
+- It's accepted if each such line is a crease whose numbers have terms of up to 63 bits, or up to 18 places, and no comment runs on past a stray line break. Finding those breaks is only tested. A file that isn't UTF-8 is refused, even if the fault is in a comment.
 - A printed pattern reads back as the same pattern.
 
 Proved, of drawings:
 - No text can make reading a drawing or joining its pieces panic or run forever, and no pattern can make exporting panic.
 - If there's a border, the paper is the smallest upright box around it.
-- A coordinate snaps to the fraction with the smallest denominator that's within the tolerance, and is off the paper only if there's none.
-- If a drawing is accepted, each piece has the direction of a line that was drawn, and ends within the tolerance of that line's. Each mountain or valley has such a piece, unless one point is within the tolerance of both its ends.
+- A coordinate snaps to the fraction with the smallest denominator that's within the tolerance, and is off the paper only if there's none. That may not be the fraction you meant.
+- Each imported piece comes from a mountain or valley that was drawn, with the same direction, and no coordinate moved further than the tolerance. None is left out, unless it's so short that one point is within the tolerance of both its ends.
 - Every point that's on a mountain before joining is on one afterward, and no other is. The same goes for valleys.
 - A coordinate whose denominator is at most 30,000 snaps back to itself from its exported number, at the default tolerance.
 
 Checked on every call:
-- The search stops with a panic, and nothing is saved, if it proposes a step or a mark that's impossible, or finds its own tables out of step. That it never has to, and that it always ends, is only tested.
+- The search stops with a panic, and nothing is saved, if it proposes a step or a mark that's impossible, finds its own tables out of step, or overflows in its own arithmetic, which the geometry's proofs don't cover. That it never has to, and that it always ends, is only tested.
 - `pack` unpacks its own file before saving it. That check is proved never to fail.
 
 Only tested:
 - The command line: that each command hands its input and output to the proved code, and its messages, exit codes and saving.
 - Reading a drawing's kinds and numbers, which drawings are refused, the paper of one with no border, and the counts. The proofs above start from the numbers as they were read.
+- That import's stages are put together rightly. Finding the paper, snapping and joining are each proved alone. Picking out the border lines, and handing that paper and your tolerance to the snapping, are not.
 - That every two pieces which can be joined are, and that `--keep-pieces` keeps repeats. A slow model with exact fractions has to give the same creases as `import`.
 - An export's text, and so the whole trip through `export` and `import`. A test makes that trip with every denominator up to 30,000.
 - The words of the printed steps. A separate program follows them with exact fractions, and has to arrive at the pattern, or with `--only` at just its mountains or its valleys.
 - That `--only` keeps the steps in order, leaves out every line that it can, and calls the right ones helpers. That program cuts down the full list's text, and has to get the same words.
 - That the format stays the same. Writing and reading could change together and keep their proofs, so a test unpacks a file that an earlier release saved.
-- That files which are cut short or extended are refused. Damage to several bytes is only as sure to be noticed as a CRC-32 makes it, and a file that's forged with a good checksum may be read as another pattern.
+- That packed files which are cut short or extended are refused. Damage to several bytes is only as sure to be noticed as a CRC-32 makes it, and a file that's forged with a good checksum may be read as another pattern.
 - That the search gives the plain one's files, byte for byte. Its lookups use floats, whose error bounds are only argued in comments, but a miss there can't change a crease.
 - That a line's fold is the cheapest single one, against trying every fold on small sheets.
 - That the Miura, waterbomb and windmill samples fold flat at each vertex.
