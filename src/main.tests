@@ -253,6 +253,19 @@ test "a mistake in a pattern is reported, and nothing is saved" with scenarios {
   })
 }
 
+test "a pattern with no creases is refused, and nothing is saved" with scenarios {
+  with_tool(() => {
+    expect run_command("pack - -o design.cf", input: "V 0 1/8 1 5/8\nM 1/2 1 0 1/3\n").exit_code
+      == 0
+    expect run_command(
+      "pack - -o {each("design.cf", "new.cf", "kite")}",
+      input: each("", "\n", "# nothing\n", "\u{feff}"),
+    ) == refusal(1, "-: the pattern has no creases")
+    expect run_command("unpack design.cf").stdout == "V 0 1/8 1 5/8\nM 0 1/3 1/2 1\n"
+    expect read_file_bytes("new.cf") is none and read_file("kite") == kite
+  })
+}
+
 test "a damaged file is refused, and nothing is printed" with scenarios {
   with_tool(() => {
     expect run_command("pack kite -o kite.cf").exit_code == 0
