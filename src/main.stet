@@ -61,6 +61,9 @@ data Refused { message: Text }
 
 data OutputIsInput {}
 
+// Whichever command writes a file, it has to meet `save`'s rules.
+claim never uses files except [files.read, save]
+
 fn read(input: cli.FileOrDash) -> List<u8> { io.reader_or_stdin(input.path()).read_all() }
 
 fn read_plan(input: cli.FileOrDash) -> Plan {
@@ -86,8 +89,15 @@ fn pack(input: cli.FileOrDash, options: PackOptions) {
 
   if is_stream(input) and holds(options.out.path(), bytes) { fail OutputIsInput {} }
   packed = compress.pack(creases, options.helpers)
-  io.save_or_print(options.out.path(), add => add(packed.file))
+  save(packed.file, options.out.path())
   io.print_error(summary(creases, packed))
+}
+
+fn save(file: [u8], out: Path) {
+  // An empty pattern is never saved.
+  proved require compress.unpack(file) returns saved and saved.creases.size > 0
+
+  io.save_or_print(out, add => add(file))
 }
 
 // There's no telling which file a stream came from, except by its contents.
