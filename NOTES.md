@@ -14,6 +14,7 @@
 8. If no denominator is above 30,000, exporting and then importing with `--keep-pieces` gives back exactly my creases.
 9. No .cp file crashes import, and 50,000 pieces import in seconds.
 10. Following the mountain list marks exactly my mountains, and following the valley list marks exactly my valleys.
+11. `pack` never saves an empty pattern.
 
 ## Other rules
 - The creases' order isn't part of a pattern. Unpacking lists each from its left (or else lower) end, and a crease that was listed twice comes back twice.

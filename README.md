@@ -19,6 +19,8 @@ Build it with `stet build`, which writes tmp/main. Below, that's called `creases
 
 A pattern has one crease on each line: `M` for a mountain or `V` for a valley, and then `x1 y1 x2 y2`. Coordinates run from 0 to 1, as fractions whose terms fit in 63 bits or as decimals of up to 18 places. `#` begins a comment. Lines end with LF or CR LF, and a comment that runs on past any other kind of line break is refused, since it could hide creases. Unpacking lists the creases sorted, in lowest terms.
 
+`pack` refuses a pattern with no creases, which is what a failed command leaves in a pipe. Empty patterns that were packed earlier still open.
+
 The exit code is 1 for a mistake in a pattern or a drawing, or a damaged file, and 2 for a wrong command line or a file that can't be read or written.
 
 ## Mountains or valleys alone
@@ -98,6 +100,7 @@ All the proofs suppose that memory doesn't run out. Those about steps and marks 
 Proved, of packing and unpacking:
 - Whenever packing finishes, its file unpacks to exactly the pattern's creases, and no helper folds.
 - That file is never larger than the one that `--helpers 0` gives, or than storing every crease outright. A single helper in it may still cost more than it saves.
+- A file is only saved if it unpacks to at least one crease.
 - No file, however it was made, can make unpacking panic or run forever, or make printing its creases or steps panic.
 - If one byte of a good file is changed, it's never accepted.
 

@@ -79,13 +79,16 @@ fn refusal_at(input: cli.FileOrDash, bad: pattern.BadLine) -> Refused {
 fn print(text: Str) { io.with_stdout(add => add(text)) }
 
 fn pack(input: cli.FileOrDash, options: PackOptions) {
-  if input.path() is some(path) and io.is_same_file(path, options.out.path()) {
-    fail OutputIsInput {}
-  }
-
   bytes = read(input)
   text = bytes.utf8() else fail Refused { message: "{input.text()}: a pattern has to be text" }
   creases = pattern.parse(text) catch bad { fail refusal_at(input, bad) }
+  if creases.creases.is_empty() {
+    fail Refused { message: "{input.text()}: the pattern has no creases" }
+  }
+
+  if input.path() is some(path) and io.is_same_file(path, options.out.path()) {
+    fail OutputIsInput {}
+  }
 
   if is_stream(input) and holds(options.out.path(), bytes) { fail OutputIsInput {} }
   packed = compress.pack(creases, options.helpers)

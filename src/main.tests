@@ -17,8 +17,6 @@ test "a pattern is packed and unpacked" with scenarios {
   with_tool(() => {
     expect run_command("pack kite -o kite.cf").exit_code == 0
     expect run_command("unpack kite.cf") == CommandResult { stdout: kite }
-    expect run_command("pack - -o empty.cf", input: "# nothing\n").exit_code == 0
-    expect run_command("unpack empty.cf") == CommandResult {}
   })
 }
 
@@ -123,8 +121,7 @@ test "the other direction's measurements, folds and helpers are left out" with s
 
 test "with no creases of that direction, only the opening sentence is printed" with scenarios {
   with_tool(() => {
-    creases =
-      each("", "V 0 1/8 1 5/8\nV 1/7 2/11 3/13 5/17\nV 0 0 1 0\nV 0 0 1 0.414213562373095049\n")
+    creases = "V 0 1/8 1 5/8\nV 1/7 2/11 3/13 5/17\nV 0 0 1 0\nV 0 0 1 0.414213562373095049\n"
     expect run_command("pack - -o valleys.cf", input: creases).exit_code == 0
     expect run_command("steps valleys.cf --only mountain") == CommandResult {
       stdout: "The paper runs from (0, 0) at the bottom left to (1, 1) at the top right.\n",
@@ -263,6 +260,17 @@ test "a pattern with no creases is refused, and nothing is saved" with scenarios
     ) == refusal(1, "-: the pattern has no creases")
     expect run_command("unpack design.cf").stdout == "V 0 1/8 1 5/8\nM 0 1/3 1/2 1\n"
     expect read_file_bytes("new.cf") is none and read_file("kite") == kite
+  })
+}
+
+test "an empty pattern that an earlier release packed still opens" with scenarios {
+  with_tool(() => {
+    write_file("empty.cf", concat(["CF1", [u8(0xfc), 0xae, 0xa4, 0x60, 0x38]]))
+    expect run_command("unpack empty.cf") == CommandResult {}
+    expect run_command("export empty.cf").stdout.lines().size == 4
+    expect run_command(each("steps empty.cf", "steps empty.cf --only mountain")) == CommandResult {
+      stdout: "The paper runs from (0, 0) at the bottom left to (1, 1) at the top right.\n",
+    }
   })
 }
 

@@ -173,7 +173,7 @@ patterns += ["".join(text.splitlines(True)[::3]) for text in patterns]
 patterns.append("V 0 1/8 1 5/8\nV 1 5/8 0 1/8\nM 0 0 1 0.414213562373095049\nM 1 0 0 0\n")
 patterns += [scatter(random.Random(seed)) for seed in range(100)]
 
-for text in patterns:
+for text in filter(None, patterns):  # A scatter may have no creases, which pack refuses.
     with open("pattern.txt", "w") as file:
         file.write(text)
     run("pack", "pattern.txt", "-o", "packed.cf")

@@ -29,7 +29,8 @@ cat design | "$PROGRAM" pack - -o "$OUT"
 cat design | "$PROGRAM" pack /dev/stdin -o "$OUT"
 END
 
-# A copy isn't the pattern's own file, and an empty file has nothing to lose.
+# A copy isn't the pattern's own file, and an empty file has nothing to lose, or to pack.
 attempt 'cp design copy && "$PROGRAM" pack design -o "$OUT"' copy 0
-attempt ': > empty && : | "$PROGRAM" pack - -o "$OUT"' empty 0
+attempt ': > empty && "$PROGRAM" pack - -o "$OUT" < design' empty 0
+attempt ': > empty && "$PROGRAM" pack empty -o "$OUT"' empty 1
 exit $status
