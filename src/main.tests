@@ -304,6 +304,20 @@ test "a pattern that comes by standard input isn't overwritten either" with scen
   })
 }
 
+test "a drawing or a pattern isn't replaced by what was made from it" with scenarios {
+  (name, source) = each(
+    ("b.cp", "3 -200 200 200 -200\n2 -200 -200 200 200\n4 -300 0 300 0\n"),
+    ("design.txt", "# my design\nV 0 0 1 1\nM 0 1 1 0\n"),
+  )
+
+  with_tool(() => {
+    write_file(name, source)
+    expect run_command("pack - -o {name}", input: "# my design\nM 0 1 1 0\nV 0 0 1 1\n")
+      == refusal(2, "{name}: the output isn't a packed file, so it wasn't replaced")
+    expect read_file(name) == source
+  })
+}
+
 test "whatever fails, the saved file is the old one or the new one" with scenarios {
   with_tool(() => check_all_or_nothing("pack kite -o old.cf"))
 }
