@@ -100,6 +100,21 @@ fn save(file: [u8], out: Path) {
   // An empty pattern is never saved.
   proved require compress.unpack(file) returns saved and saved.creases.size > 0
 
+  // A file is only written over if it was seen to be empty, or to begin as a packed file does.
+  claim before io.save_or_print(target, _) {
+    target == out and any io.stat(path) returned found {
+      path == out
+        and if found is some(stat) and stat.kind == :file and stat.size > 0 {
+          every contents: List<u8> {
+            if io.holds(out.display(), contents) { contents.starts_with("CF1") }
+          }
+        }
+    }
+  }
+
+  claim never uses files except [files.read, io.save_or_print]
+  claim io.save_or_print.calls.size <= 1
+
   io.save_or_print(out, add => add(file))
 }
 
