@@ -14,7 +14,7 @@
 8. If no denominator is above 30,000, exporting and then importing with `--keep-pieces` gives back exactly my creases.
 9. No .cp file crashes import, and 50,000 pieces import in seconds.
 10. Following the mountain list marks exactly my mountains, and following the valley list marks exactly my valleys.
-11. `pack` never saves an empty pattern.
+11. `pack` never overwrites my text or drawing, and never saves an empty pattern.
 
 ## Other rules
 - The creases' order isn't part of a pattern. Unpacking lists each from its left (or else lower) end, and a crease that was listed twice comes back twice.
@@ -24,7 +24,8 @@
 - When a fold and a measurement take the same bits, the fold is used.
 - A fold of a line onto a line, or a tracing, is only used if the two overlap on the paper when it's folded.
 - The same pattern and options always give the same file.
-- `pack` won't overwrite its own input, and leaves an existing output alone if it fails. If the pattern comes by standard input or a pipe, an output that holds the very same text is taken to be the input.
+- `pack` leaves an existing output alone if it fails, or can't read how that file begins. It won't write to a pipe or a device that's also named as its pattern.
+- `-o /dev/stdout` counts as a file if standard output is redirected to one. So `>> notes.txt` is refused, like `-o notes.txt`.
 - In a .cp file, a piece is a mountain or a valley line. The count of pieces read includes the specks, and not the border or the guides.
 - A kind is read as a number, so `02` is a mountain. A guide may lie anywhere, but it has to be well formed.
 - A number's 40 digits are all those written before its exponent, zeros included. `5.` is a number.

@@ -21,7 +21,9 @@ A pattern has one crease on each line: `M` for a mountain or `V` for a valley, a
 
 `pack` refuses a pattern with no creases, which is what a failed command leaves in a pipe. Empty patterns that were packed earlier still open.
 
-The exit code is 1 for a mistake in a pattern or a drawing, or a damaged file, and 2 for a wrong command line or a file that can't be read or written.
+It replaces a file only if that's empty or begins with `CF1`, as a packed file does even if the rest is damaged. No pattern or drawing can begin that way. Devices and pipes are written whatever they hold.
+
+The exit code is 1 for a mistake in a pattern or a drawing, or a damaged file, and 2 for a wrong command line, an output that isn't a packed file, or a file that can't be read or written.
 
 ## Mountains or valleys alone
 `steps --only mountain` and `steps --only valley` cut the list down to one direction, and renumber it from 1.
@@ -101,6 +103,7 @@ Proved, of packing and unpacking:
 - Whenever packing finishes, its file unpacks to exactly the pattern's creases, and no helper folds.
 - That file is never larger than the one that `--helpers 0` gives, or than storing every crease outright. A single helper in it may still cost more than it saves.
 - A file is only saved if it unpacks to at least one crease.
+- A file is only written over if it was just seen to be empty or to begin with `CF1`. Another program could still change it in the moment before it's replaced.
 - No file, however it was made, can make unpacking panic or run forever, or make printing its creases or steps panic.
 - If one byte of a good file is changed, it's never accepted.
 
@@ -138,7 +141,7 @@ Checked on every call:
 - `pack` unpacks its own file before saving it. That check is proved never to fail.
 
 Only tested:
-- The command line: that each command hands its input and output to the proved code, and its messages, exit codes and saving.
+- The command line: that each command hands its input and output to the proved code, its messages and exit codes, and that it does save a file that it may.
 - Reading a drawing's kinds and numbers, which drawings are refused, the paper of one with no border, and the counts. The proofs above start from the numbers as they were read.
 - That import's stages are put together rightly. Finding the paper, snapping and joining are each proved alone. Picking out the border lines, and handing that paper and your tolerance to the snapping, are not.
 - That every two pieces which can be joined are, and that `--keep-pieces` keeps repeats. A slow model with exact fractions has to give the same creases as `import`.

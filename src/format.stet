@@ -23,7 +23,7 @@ import ./pattern { Crease, Direction, Position }
 import ./plan { Mark, Plan, crease_of, is_possible, mark_joins_points }
 import ./sheet { Fold, LineId, Sheet, Spot, Step, edge_count, uses_only }
 
-const magic = "CF1"
+pub const magic = "CF1"
 const checksum_size = 4
 
 pub table Damage | message: Str {

@@ -60,6 +60,7 @@ SampleOptions is cli.Cli
 data Refused { message: Text }
 
 data OutputIsInput {}
+data OutputIsNotPacked { name: Text }
 
 // Whichever command writes a file, it has to meet `save`'s rules.
 claim never uses files except [files.read, save]
@@ -90,7 +91,6 @@ fn pack(input: cli.FileOrDash, options: PackOptions) {
     fail OutputIsInput {}
   }
 
-  if is_stream(input) and holds(options.out.path(), bytes) { fail OutputIsInput {} }
   packed = compress.pack(creases, options.helpers)
   save(packed.file, options.out.path())
   io.print_error(summary(creases, packed))
@@ -115,17 +115,17 @@ fn save(file: [u8], out: Path) {
   claim never uses files except [files.read, io.save_or_print]
   claim io.save_or_print.calls.size <= 1
 
+  if not is_safe_to_write(out) { fail OutputIsNotPacked { name: out.display() } }
   io.save_or_print(out, add => add(file))
 }
 
-// There's no telling which file a stream came from, except by its contents.
-fn is_stream(input: cli.FileOrDash) -> Bool {
-  io.stat(input.path() else return true)?.kind != :file
-}
-
-fn holds(path: Path, bytes: [u8]) -> Bool {
-  stat = io.stat(path) else return false
-  stat.kind == :file and stat.size == bytes.size and stat.size > 0 and io.read(path) == bytes
+// A device or a pipe isn't read, since that could wait or use up what's in it.
+fn is_safe_to_write(path: Path) -> Bool {
+  stat = io.stat(path) else return true
+  stat.kind != :file
+    or stat.size == 0
+    or (io.open(path).read_exact(0, format.magic.size) is some(start)
+      and start == format.magic.bytes)
 }
 
 fn summary(creases: Pattern, packed: Packed) -> Text {
@@ -178,7 +178,12 @@ fn main() -> u8 {
   run(options.command) catch e {
     return match e {
       Refused(refused) => io.report(1, "creases: {system.unquoted_line(refused.message)}")
-      OutputIsInput(_) => io.report(2, "creases: --out would overwrite the pattern")
+      OutputIsInput(_) =>
+        io.report(2, "creases: the output is the pattern, and isn't a packed file")
+      OutputIsNotPacked(output) => io.report(
+        2,
+        "creases: {system.unquoted_line(output.name)}: the output isn't a packed file, so it wasn't replaced",
+      )
       io.Error(error) => io.report(2, "creases: {error}")
     }
   }

@@ -6,7 +6,7 @@ import server/scenarios {
 const kite = "M 0 0 1/2 1\nM 0 0 1 1/2\nV 0 0 1 1\n"
 
 fn with_tool(scene: fn()) {
-  scenarios.run(main, autostart: false, files: [("kite", kite), ("old.cf", "old")], scene)
+  scenarios.run(main, autostart: false, files: [("kite", kite), ("old.cf", "CF1 old")], scene)
 }
 
 fn refusal(exit_code: u8, message: Str) -> CommandResult {
@@ -246,7 +246,7 @@ test "a mistake in a pattern is reported, and nothing is saved" with scenarios {
       == refusal(1, "-:2: 2 is off the paper, which runs from 0 to 1")
     write_file("binary", [u8(0xff)])
     expect run_command("pack binary -o old.cf") == refusal(1, "binary: a pattern has to be text")
-    expect read_file("old.cf") == "old"
+    expect read_file("old.cf") == "CF1 old"
   })
 }
 
@@ -290,7 +290,8 @@ test "a damaged file is refused, and nothing is printed" with scenarios {
 test "a wrong command line exits with 2" with scenarios {
   with_tool(() => {
     expect run_command("unpack x") == refusal(2, "\"x\": no such file or folder")
-    expect run_command("pack kite -o ./kite") == refusal(2, "--out would overwrite the pattern")
+    expect run_command("pack kite -o ./kite")
+      == refusal(2, "the output is the pattern, and isn't a packed file")
     expect run_command("pack kite").exit_code == 2
     expect read_file("kite") == kite
   })
@@ -299,7 +300,7 @@ test "a wrong command line exits with 2" with scenarios {
 test "a pattern that comes by standard input isn't overwritten either" with scenarios {
   with_tool(() => {
     expect run_command("pack - -o kite", input: kite)
-      == refusal(2, "--out would overwrite the pattern")
+      == refusal(2, "kite: the output isn't a packed file, so it wasn't replaced")
     expect read_file("kite") == kite
   })
 }
@@ -315,6 +316,31 @@ test "a drawing or a pattern isn't replaced by what was made from it" with scena
     expect run_command("pack - -o {name}", input: "# my design\nM 0 1 1 0\nV 0 0 1 1\n")
       == refusal(2, "{name}: the output isn't a packed file, so it wasn't replaced")
     expect read_file(name) == source
+  })
+}
+
+test "a file is replaced if it's empty or begins as a packed one does" with scenarios {
+  with_tool(() => {
+    write_file("out", each("", "CF1", "CF1 and damage"))
+    expect run_command("pack kite -o out").exit_code == 0
+    expect run_command("unpack out").stdout == kite
+  })
+}
+
+test "a file that only nearly begins that way is left alone" with scenarios {
+  contents = each("\n", "C", "CF", "CF2 and more", "cf1", " CF1", "# CF1", kite)
+  with_tool(() => {
+    write_file("out.cf", contents)
+    expect run_command("pack kite -o out.cf").exit_code == 2
+    expect read_file("out.cf") == contents
+  })
+}
+
+test "a mistaken or empty pattern is reported before an output that can't be replaced"
+    with scenarios {
+  with_tool(() => {
+    write_file("mistake", each("M 0 0 1", "# nothing"))
+    expect run_command("pack mistake -o {each("kite", "mistake")}").exit_code == 1
   })
 }
 

@@ -1,5 +1,5 @@
 #!/bin/sh
-# However a pattern reaches pack, its file is never replaced, and any other file can be.
+# However a pattern reaches pack, no text is ever replaced, and a packed file can be.
 printf '# a kite\nM 0 0 1/2 1\nV 0 0 1 1\n' > original
 status=0
 
@@ -8,6 +8,7 @@ attempt() {
   rm -f design hard_link link
   cp original design && ln design hard_link && ln -s design link
   tr MV VM < original > other
+  printf 'CF1 damaged' > packed
   OUT=$2 sh -c "$1" 2> message
   code=$?
   if [ "$code" != "$3" ] || ! cmp -s design original || ! cmp -s hard_link original; then
@@ -17,8 +18,8 @@ attempt() {
 }
 
 while read -r command; do
-  for out in design ./design link hard_link; do attempt "$command" "$out" 2; done
-  attempt "$command" other 0
+  for out in design ./design link hard_link other; do attempt "$command" "$out" 2; done
+  for out in packed /dev/null; do attempt "$command" "$out" 0; done
 done <<'END'
 "$PROGRAM" pack design -o "$OUT"
 "$PROGRAM" pack link -o "$OUT"
@@ -27,10 +28,18 @@ done <<'END'
 "$PROGRAM" pack /dev/stdin -o "$OUT" < design
 cat design | "$PROGRAM" pack - -o "$OUT"
 cat design | "$PROGRAM" pack /dev/stdin -o "$OUT"
+sort -r design | "$PROGRAM" pack - -o "$OUT"
 END
 
-# A copy isn't the pattern's own file, and an empty file has nothing to lose, or to pack.
-attempt 'cp design copy && "$PROGRAM" pack design -o "$OUT"' copy 0
+# A copy is text too, but an empty file has nothing to lose, or to pack.
+attempt 'cp design copy && "$PROGRAM" pack design -o "$OUT"' copy 2
 attempt ': > empty && "$PROGRAM" pack - -o "$OUT" < design' empty 0
 attempt ': > empty && "$PROGRAM" pack empty -o "$OUT"' empty 1
+
+# Pipes are written. Standard output that's redirected to a file counts as that file.
+"$PROGRAM" pack design -o expected 2> message && mkfifo pipe
+attempt '"$PROGRAM" pack design -o "$OUT" | cmp - expected' /dev/stdout 0
+attempt 'timeout 10 "$PROGRAM" pack design -o "$OUT" & timeout 10 cmp "$OUT" expected' pipe 0
+attempt '"$PROGRAM" pack design -o "$OUT" > packed && cmp packed expected' /dev/stdout 0
+attempt '"$PROGRAM" pack - -o "$OUT" < original 1<> design' /dev/stdout 2
 exit $status
