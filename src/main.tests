@@ -199,6 +199,23 @@ test "a rough drawing is imported with a wider tolerance" with scenarios {
   })
 }
 
+test "import warns if a wide tolerance moves a coordinate further than rounding could"
+    with scenarios {
+  with_tool(() => {
+    write_file("fine.cp", "2 -200 0 200 0\n2 -193.75 -200 -193.75 200\n")
+    expect run_command("import fine.cp --tolerance 0.001") == CommandResult {
+      stdout: "M 0 1/2 1 1/2\nM 1/61 0 1/61 1\n",
+      stderr: "2 creases from 2 pieces, leaving out 0 guides and 0 specks\n"
+        + "creases: fine.cp:2: warning: this piece moved further than the drawing's rounding explains, so try a narrower --tolerance\n",
+    }
+
+    expect run_command("import fine.cp --tolerance 1/40000") == CommandResult {
+      stdout: "M 0 1/2 1 1/2\nM 1/64 0 1/64 1\n",
+      stderr: "2 creases from 2 pieces, leaving out 0 guides and 0 specks\n",
+    }
+  })
+}
+
 const haga_drawing: Str = embed "../samples/haga.cp"
 const haga_pattern: Str = embed "../samples/haga.txt"
 
