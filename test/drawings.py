@@ -3,7 +3,9 @@
 import math
 import os
 import random
+import re
 import subprocess
+from decimal import Decimal
 from fractions import Fraction
 
 PROGRAM = os.environ["PROGRAM"]
@@ -46,6 +48,7 @@ def can_join(one, other):
 
 
 def model(text, tolerance, keep_pieces):
+    """Returns the printed creases, and a regular expression for each warning."""
     rows = [(int(kind), *map(Fraction, rest)) for kind, *rest in map(str.split, text.splitlines())]
     borders = [row for row in rows if row[0] == 1]
     xs = [x for row in borders for x in row[1::2]] or [-200, 200]
@@ -54,14 +57,20 @@ def model(text, tolerance, keep_pieces):
     if width == 0 or abs(height - width) > tolerance * width:
         raise Refused("square")
 
+    words = [word for kind, *rest in map(str.split, text.splitlines()) if int(kind) in (2, 3) for word in rest]
+    last_place = Fraction(10) ** min((Decimal(word).as_tuple().exponent for word in words), default=0)
+    bent_lines = []
+
     def ends(row, line=None):
         snapped = []
         for x, y in (row[1:3], row[3:5]):
-            for exact in ((x - min(xs)) / width, (max(ys) - y) / height):
+            for exact, side in ((x - min(xs)) / width, width), ((max(ys) - y) / height, height):
                 low, high = max(exact - tolerance, 0), min(exact + tolerance, 1)
                 if low > high:
                     raise Refused(f"-:{line}:")
                 snapped.append(simplest(low, high))
+                if line and abs(snapped[-1] - exact) > max(Fraction(1, 10**9), last_place / side):
+                    bent_lines.append(line)
         return sorted([tuple(snapped[:2]), tuple(snapped[2:])])
 
     if not all(any(a == b and a in (0, 1) for a, b in zip(*ends(row))) for row in borders):
@@ -78,7 +87,9 @@ def model(text, tolerance, keep_pieces):
             creases.remove(other)
             piece = (min(piece[0], other[0]), max(piece[1], other[1]), piece[2])
         creases.append(piece)
-    return printed(creases)
+
+    warnings = [f"creases: -:{line}: warning: .*narrower --tolerance" for line in bent_lines[:1]]
+    return printed(creases), warnings
 
 
 def rough_drawing(rng, tolerance):
@@ -103,15 +114,50 @@ def rough_drawing(rng, tolerance):
     return "".join(rows)
 
 
-def check_against_model(rng):
-    tolerance = rng.choice([FINEST, Fraction(1, 10**9), Fraction(3, 1000), Fraction(1, 100)])
-    text, keep_pieces = rough_drawing(rng, tolerance), rng.random() < 0.3
+def rounded_drawing(rng, _tolerance):
+    """A few lines on any grid, saved to some decimal places, and spelled in several ways."""
+    cells, places, side = rng.randint(2, 200), rng.choice([-1, 0, 1, 2, 2, 3, 6, 12]), rng.choice([10, 400, 5000])
+
+    def word(tick):
+        number = Decimal(round(Fraction(side * tick, cells) * Fraction(10) ** places)).scaleb(-places)
+        return rng.choice([f"{number:f}", f"{number:E}", f"{number.normalize():f}", f"{number.normalize():e}"])
+
+    rows = [f"1 0 0 {side}.0000000 0\n1 0 {side} {side} {side}\n", "4 0.0000001 0 1e-20 1\n"]
+    for _ in range(rng.randint(1, 4)):
+        start = [rng.randint(0, cells) for _ in "xy"]
+        end = start if rng.random() < 0.2 else [rng.choice([0, cells, rng.randint(0, cells)]) for _ in "xy"]
+        rows.append(f"{rng.choice('23')} {' '.join(map(word, start + end))}\n")
+    rng.shuffle(rows)
+    return "".join(rows)
+
+
+def check_against_model(rng, drawing):
+    tolerance = rng.choice([FINEST, Fraction(1, 10**9), Fraction(1, 10**5), Fraction(3, 1000), Fraction(1, 100)])
+    text, keep_pieces = drawing(rng, tolerance), rng.random() < 0.3
     done = run("import", "-", "--tolerance", str(tolerance), *["--keep-pieces"] * keep_pieces, text=text)
     try:
-        expected, message = (0, model(text, tolerance, keep_pieces)), ""
+        creases, warnings = model(text, tolerance, keep_pieces)
+        expected, messages = (0, creases), [".* specks?", *warnings]
     except Refused as refusal:
-        expected, message = (1, ""), str(refusal)
-    assert (done.returncode, done.stdout) == expected and message in done.stderr, (text, tolerance, done)
+        expected, messages = (1, ""), [f".*{refusal}.*"]
+    assert (done.returncode, done.stdout) == expected, (text, tolerance, done)
+    assert re.fullmatch("".join(f"{message}\n" for message in messages), done.stderr), (messages, text, tolerance, done)
+
+
+def import_grid(cells, places, tolerance):
+    """Returns whether a rounded grid came back as it was meant, and the warnings."""
+    ticks = [Fraction(i, cells) for i in range(1, cells)]
+    text = "".join("2 {0:.{1}f} -200 {0:.{1}f} 200\n".format(float(400 * at - 200), places) for at in ticks)
+    done = run("import", "-", "--tolerance", str(tolerance), text=text)
+    return done.stdout == printed(((at, 0), (at, 1), "M") for at in ticks), done.stderr.splitlines()[1:]
+
+
+def check_grids(cells):
+    """A grid isn't bent without a warning, and the tolerance that README.md advises gets it right."""
+    for places, tolerance in (2, Fraction(1, 1000)), (6, Fraction(1, 100)):
+        is_right, warnings = import_grid(cells, places, tolerance)
+        assert is_right != bool(warnings), (cells, places, tolerance, warnings)
+        assert import_grid(cells, places, Fraction(1, 400 * 10**places)) == (True, []), (cells, places)
 
 
 def check_every_denominator(rng):
@@ -147,6 +193,9 @@ def check_speed(rng):
 
 rng = random.Random(1)
 for _ in range(500):
-    check_against_model(rng)
+    check_against_model(rng, rough_drawing)
+    check_against_model(rng, rounded_drawing)
+for cells in range(2, 97):
+    check_grids(cells)
 check_every_denominator(rng)
 check_speed(rng)
