@@ -15,6 +15,7 @@
 9. No .cp file crashes import, and 50,000 pieces import in seconds.
 10. Following the mountain list marks exactly my mountains, and following the valley list marks exactly my valleys.
 11. `pack` never overwrites my text or drawing, and never saves an empty pattern.
+12. A warning never changes my creases.
 
 ## Other rules
 - The creases' order isn't part of a pattern. Unpacking lists each from its left (or else lower) end, and a crease that was listed twice comes back twice.
@@ -29,6 +30,7 @@
 - In a .cp file, a piece is a mountain or a valley line. The count of pieces read includes the specks, and not the border or the guides.
 - A kind is read as a number, so `02` is a mountain. A guide may lie anywhere, but it has to be well formed.
 - A number's 40 digits are all those written before its exponent, zeros included. `5.` is a number.
+- A drawing's last place counts zeros that are written, so it's 0.01 for `200.00`, and 100 for `2e2`.
 - A border line whose ends become one point is along an edge if that point is on one.
 - Import reports the first malformed line, or else paper that isn't square, or else the first piece off the paper, even if that would be a speck.
 - With `--only`, a line is called a helper if that list marks no crease on it, even if the other list does.

@@ -60,8 +60,12 @@ Each line of a drawing is `kind x1 y1 x2 y2`, with y running downward. Kind 1 is
 
 - The paper is the smallest upright box around the border, or -200 to 200 both ways if there's no border. It has to be square to within the tolerance, with each border line along an edge.
 - Each coordinate becomes the fraction from 0 to 1 with the smallest denominator that's within the tolerance. If there's none, the piece is off the paper and the drawing is refused. A piece whose ends become one point is a speck, and is left out.
-- `--tolerance` is a part of the paper's side, written like a pattern's coordinate, from 10⁻¹⁵ to 1/100. The default is 10⁻⁹, so a drawing with only a few decimal places needs a wider one, such as `--tolerance 0.001`. Keep it as narrow as the drawing allows: 0.001 turns even an exact 1/64 into 1/61, with no warning.
+- `--tolerance` is a part of the paper's side, written like a pattern's coordinate, from 10⁻¹⁵ to 1/100. The default is 10⁻⁹, so a drawing that's rounded more coarsely needs a wider one. Use one unit in the drawing's last place, divided by the paper's side. On paper from -200 to 200, that's `--tolerance 1/40000` for two decimal places, and `--tolerance 1/400000000` for six.
 - Pieces of the same direction are joined if they're on exactly one line, and touch or overlap. `--keep-pieces` joins nothing, and keeps repeats.
+
+Import warns if the tolerance looks wrong. Each warning is one line on standard error, after the counts, and changes neither the creases nor the exit code.
+
+- It suggests a narrower tolerance if a coordinate of a mountain or valley, even a speck, moved further than both 10⁻⁹ of the paper's side and one unit in the drawing's last place. That's the finest decimal place written in any mountain or valley, allowing for exponents. The warning names the first such line.
 
 Fractions can't hold the points of a 22.5° design, such as the bird base. Those points only get nearby fractions, so their pieces may not join or fold, and are then stored outright.
 
@@ -145,6 +149,7 @@ Only tested:
 - Reading a drawing's kinds and numbers, which drawings are refused, the paper of one with no border, and the counts. The proofs above start from the numbers as they were read.
 - That import's stages are put together rightly. Finding the paper, snapping and joining are each proved alone. Picking out the border lines, and handing that paper and your tolerance to the snapping, are not.
 - That every two pieces which can be joined are, and that `--keep-pieces` keeps repeats. A slow model with exact fractions has to give the same creases as `import`.
+- Import's warnings, which that model has to give too.
 - An export's text, and so the whole trip through `export` and `import`. A test makes that trip with every denominator up to 30,000.
 - The words of the printed steps. A separate program follows them with exact fractions, and has to arrive at the pattern, or with `--only` at just its mountains or its valleys.
 - That `--only` keeps the steps in order, leaves out every line that it can, and calls the right ones helpers. That program cuts down the full list's text, and has to get the same words.

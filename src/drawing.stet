@@ -22,17 +22,22 @@ type Kind = border | piece(Direction) | guide
 data Stroke { kind: Kind, from: Drawn, to: Drawn, line: Int }
 
 // The mountains and valleys in a drawing, and how many lines were left out.
-pub data Imported { pieces: List<Crease>, guides: Int, specks: Int }
+pub data Imported {
+  pieces: List<Crease>,
+  guides: Int,
+  specks: Int,
+  // The first mountain or valley that moved further than the drawing's rounding explains.
+  bent_line: Int? = none,
+}
 
 pub fn read(text: Str, tolerance: Tolerance) -> Imported {
   claim terminates
 
   strokes = parallel.map(pattern.numbered_rows(text), ((row, line)) => parse_stroke(row, line))
-  convert(
-    strokes,
-    find_paper(strokes.filter(stroke => stroke.kind is :border), tolerance),
-    tolerance,
-  )
+  sheet = find_paper(strokes.filter(stroke => stroke.kind is :border), tolerance)
+  var imported = convert(strokes, sheet, tolerance)
+  imported.bent_line = first_bent_line(strokes, sheet, tolerance)
+  imported
 }
 
 fn parse_stroke(row: Str, line: Int) -> Stroke {
@@ -169,6 +174,31 @@ fn piece_of(stroke: Stroke, sheet: Paper, tolerance: Tolerance) -> Crease? {
   ) else fail BadLine { number: stroke.line, message: "this piece is off the paper" }
 
   Crease.between(direction, from, to)
+}
+
+fn first_bent_line(strokes: [Stroke], sheet: Paper, tolerance: Tolerance) -> Int? {
+  last_place = (try finest_place(strokes)).units()
+  if not sheet.may_bend(tolerance, last_place) { return none }
+  index = try parallel.find_where(strokes, stroke => {
+    stroke.kind is :piece(_)
+      and (sheet.bends(stroke.from, tolerance, last_place)
+        or sheet.bends(stroke.to, tolerance, last_place))
+  })
+
+  strokes[index].line
+}
+
+// One unit in the finest decimal place that's written in any mountain or valley.
+fn finest_place(strokes: [Stroke]) -> Number? {
+  var finest: Number? = none
+  for stroke in strokes {
+    if stroke.kind is not :piece(_) { continue }
+    for each in [stroke.from.x, stroke.from.y, stroke.to.x, stroke.to.y] {
+      if not (finest is some(place) and place.zeros <= each.zeros) { finest = each.last_place() }
+    }
+  }
+
+  finest
 }
 
 // Exporting

@@ -154,6 +154,16 @@ fn import_drawing(input: cli.FileOrDash, options: ImportOptions) {
     Pattern(if options.keep_pieces { imported.pieces } else { joining.join(imported.pieces) })
   print(creases.text())
   io.print_error(import_summary(creases, imported))
+  if imported.bent_line is some(line) {
+    warn(
+      "{input.text()}:{line}",
+      "this piece moved further than the drawing's rounding explains, so try a narrower --tolerance",
+    )
+  }
+}
+
+fn warn(place: Str, message: Str) {
+  Log.line("creases: {system.unquoted_line("{place}: warning: {message}")}")
 }
 
 fn import_summary(creases: Pattern, imported: drawing.Imported) -> Text {

@@ -13,7 +13,7 @@ const max_places = max_digits + max_exponent
 type Zeros = Int where 0 <= it <= max_places + max_exponent
 
 // The zeros are only counted, so that a drawing of short numbers takes little memory.
-pub type Number { digits: Integer, zeros: Zeros }
+pub type Number { digits: Integer, pub readonly zeros: Zeros }
 
 // The number as a count of 10^-`max_places`, which is always whole.
 pub fn Number.units(self) -> Integer {
@@ -27,6 +27,9 @@ pub spec fn Number.value(self) -> Int {
 
   @digits.value() * big.power(10, @zeros)
 }
+
+// One unit in the last place that's written, even if the digit there is 0. For 1.50e1, it's 0.1.
+pub fn Number.last_place(self) -> Number { Number { digits: Integer.from_int(1), zeros: @zeros } }
 
 pub fn Number.of_int(whole: Int) -> Number {
   Number { digits: Integer.from_int(whole), zeros: max_places }

@@ -79,3 +79,31 @@ pub fn Paper.position(self, point: Drawn, tolerance: Tolerance) -> Position? {
     y: try snapping.snap(@bottom.sub(point.y.units()), @height, tolerance),
   }
 }
+
+// Whether snapping moves a coordinate of a point too far, in a drawing with this last place.
+pub fn Paper.bends(self, point: Drawn, tolerance: Tolerance, last_place: Integer) -> Bool {
+  is_bent(point.x.units().sub(@left), @width, tolerance, last_place)
+    or is_bent(@bottom.sub(point.y.units()), @height, tolerance, last_place)
+}
+
+// Whether a tolerance is wide enough to do that to any point.
+pub fn Paper.may_bend(self, tolerance: Tolerance, last_place: Integer) -> Bool {
+  (above, below) = (tolerance.limit.numerator, tolerance.limit.denominator)
+  is_too_far(@width.mul_int(above), below, @width, last_place)
+    or is_too_far(@height.mul_int(above), below, @height, last_place)
+}
+
+fn is_bent(offset: Integer, side: Integer, tolerance: Tolerance, last_place: Integer) -> Bool {
+  require side.sign() > 0
+
+  snapped = snapping.snap(offset, side, tolerance) else return false
+  distance = side.mul_int(snapped.numerator).sub(offset.mul_int(snapped.denominator)).abs()
+  is_too_far(distance, snapped.denominator, side, last_place)
+}
+
+// Whether `distance / scale` is more than both 10^-9 of the side and the last place. An editor's
+// arithmetic could explain the one, and its rounding the other.
+fn is_too_far(distance: Integer, scale: Int, side: Integer, last_place: Integer) -> Bool {
+  distance.mul_int(1_000_000_000).compare(side.mul_int(scale)) > 0
+    and distance.compare(last_place.mul_int(scale)) > 0
+}
