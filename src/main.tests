@@ -216,6 +216,22 @@ test "import warns if a wide tolerance moves a coordinate further than rounding 
   })
 }
 
+test "import warns if a narrow tolerance leaves a large denominator" with scenarios {
+  with_tool(() => {
+    sevenths = "2 -28.571429 -200 -28.571429 200\n"
+    expect run_command("import -", input: sevenths) == CommandResult {
+      stdout: "M 29556653/68965524 0 29556653/68965524 1\n",
+      stderr: "1 crease from 1 piece, leaving out 0 guides and 0 specks\n"
+        + "creases: -: warning: 1 crease with a denominator above 30,000: a rounded drawing may need a wider --tolerance\n",
+    }
+
+    expect run_command("import - --tolerance 1/400000000", input: sevenths) == CommandResult {
+      stdout: "M 3/7 0 3/7 1\n",
+      stderr: "1 crease from 1 piece, leaving out 0 guides and 0 specks\n",
+    }
+  })
+}
+
 const haga_drawing: Str = embed "../samples/haga.cp"
 const haga_pattern: Str = embed "../samples/haga.txt"
 
