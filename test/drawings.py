@@ -89,6 +89,8 @@ def model(text, tolerance, keep_pieces):
         creases.append(piece)
 
     warnings = [f"creases: -:{line}: warning: .*narrower --tolerance" for line in bent_lines[:1]]
+    if count := sum(any(at.denominator > 30_000 for at in (*p, *q)) for p, q, _ in creases):
+        warnings.append(f"creases: -: warning: {count} creases? .*wider --tolerance")
     return printed(creases), warnings
 
 
@@ -154,7 +156,7 @@ def import_grid(cells, places, tolerance):
 
 def check_grids(cells):
     """A grid isn't bent without a warning, and the tolerance that README.md advises gets it right."""
-    for places, tolerance in (2, Fraction(1, 1000)), (6, Fraction(1, 100)):
+    for places, tolerance in (2, Fraction(1, 1000)), (6, Fraction(1, 100)), (6, Fraction(1, 10**9)):
         is_right, warnings = import_grid(cells, places, tolerance)
         assert is_right != bool(warnings), (cells, places, tolerance, warnings)
         assert import_grid(cells, places, Fraction(1, 400 * 10**places)) == (True, []), (cells, places)
