@@ -66,6 +66,9 @@ Each line of a drawing is `kind x1 y1 x2 y2`, with y running downward. Kind 1 is
 Import warns if the tolerance looks wrong. Each warning is one line on standard error, after the counts, and changes neither the creases nor the exit code.
 
 - It suggests a narrower tolerance if a coordinate of a mountain or valley, even a speck, moved further than both 10⁻⁹ of the paper's side and one unit in the drawing's last place. That's the finest decimal place written in any mountain or valley, allowing for exponents. The warning names the first such line.
+- It then suggests a wider one if any printed coordinate has a denominator above 30,000, and counts those creases.
+
+The warnings can miss, or be needless. At the default tolerance, a third that's rounded to -66.7 comes back as 1333/4000, with no warning. And a rough sketch that snaps just where you meant it to may get the first, as a 22.5° design may get the second.
 
 Fractions can't hold the points of a 22.5° design, such as the bird base. Those points only get nearby fractions, so their pieces may not join or fold, and are then stored outright.
 

@@ -201,6 +201,15 @@ fn finest_place(strokes: [Stroke]) -> Number? {
   finest
 }
 
+// A larger denominator is seldom meant, and more often comes from a tolerance that's too narrow.
+pub const max_likely_denominator = 30_000
+
+pub fn has_unlikely_denominator(crease: Crease) -> Bool {
+  [crease.from.x, crease.from.y, crease.to.x, crease.to.y].any(
+    coordinate => coordinate.denominator > max_likely_denominator
+  )
+}
+
 // Exporting
 
 type Exported = Decimal(12)

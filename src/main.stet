@@ -160,6 +160,12 @@ fn import_drawing(input: cli.FileOrDash, options: ImportOptions) {
       "this piece moved further than the drawing's rounding explains, so try a narrower --tolerance",
     )
   }
+
+  unlikely = creases.creases.count(crease => drawing.has_unlikely_denominator(crease))
+  if unlikely > 0 {
+    found = "{unlikely.with_noun("crease")} with a denominator above {drawing.max_likely_denominator.with_commas()}"
+    warn(input.text(), "{found}: a rounded drawing may need a wider --tolerance")
+  }
 }
 
 fn warn(place: Str, message: Str) {

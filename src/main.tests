@@ -232,6 +232,27 @@ test "import warns if a narrow tolerance leaves a large denominator" with scenar
   })
 }
 
+test "the second warning counts the printed creases whose denominators are above 30,000"
+    with scenarios {
+  drawn = "1 0 0 1 0\n1 0 1 1 1\n2 0 0 0.000033333333 1\n3 0 0.000033332222 0.5 0.000033332222\n3 0.5 0.000033332222 1 0.000033332222\n"
+  (option, counted) = each(("", "1 crease"), (" --keep-pieces", "2 creases"))
+  with_tool(() => {
+    imported = run_command("import - --tolerance 0.000000000001{option}", input: drawn)
+    expect imported.stdout.contains("/30000") and imported.stdout.contains("/30001")
+    expect imported.stderr.contains("warning: {counted} with a denominator")
+  })
+}
+
+test "both warnings may be given, each on one line, after the counts" with scenarios {
+  with_tool(() => {
+    drawn = "2 0.0020000 -200 0.0020000 200\n"
+    imported = run_command("import - --tolerance 0.000001", input: drawn)
+    [counts, first, second] = imported.stderr.lines() else panic("there are three lines")
+    expect imported.exit_code == 0 and counts.starts_with("1 crease from")
+    expect first.contains("narrower") and second.contains("wider")
+  })
+}
+
 const haga_drawing: Str = embed "../samples/haga.cp"
 const haga_pattern: Str = embed "../samples/haga.txt"
 
