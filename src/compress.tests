@@ -69,3 +69,17 @@ test "a file is no larger than the plain search makes with no helpers, or with n
   expect size <= format.encode(plain.plan_for(design, 0)).size
   expect size <= format.encode(outright_plan(design)).size
 }
+
+fn pattern_of(count: Int, row: fn(Int) -> Text) -> Pattern {
+  pattern.parse(List.filled_by(count, i => row(i + 1)).join("\n"))
+}
+
+test "the line that a pleat ends on is folded once, as a helper" {
+  (design, most_bytes) = each(
+    (pattern_of(31, i => "M {i}/32 0 {i}/32 1/4"), 85),
+    (pattern_of(31, i => "M 1/4 {i}/32 3/4 {i}/32"), 100),
+    (pattern_of(255, i => "M {i}/256 0 {i}/256 1/4"), 620),
+  )
+
+  expect pack(design, 2).file.size <= most_bytes
+}
