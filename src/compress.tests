@@ -83,3 +83,20 @@ test "the line that a pleat ends on is folded once, as a helper" {
 
   expect pack(design, 2).file.size <= most_bytes
 }
+
+test "a pleat that ends on a foldable line costs about what it would if that were a crease" (
+  seed: u16,
+) {
+  set_time_limit(120s)
+  var rng = random.new(seed)
+  sheet = samples.random_sheet(edit rng, 1 + rng.below(3))
+  end = sheet.lines[sheet.lines.size - 1]
+  pleat = fixtures.pleat_to(edit rng, 24 + rng.below(40), end)
+  (from, to) = end.ends() else panic("it crosses the paper")
+  crease = Crease { direction: :valley, from: from.position(), to: to.position() }
+
+  // Two more helpers take up to 12 bytes with the line's own fold, and lengthen each mark by a bit.
+  allowance = 12 + pleat.creases.size / 4
+  expect pack(pleat, 2).file.size
+    <= pack(Pattern(pleat.creases + [crease]), 2).file.size + allowance
+}

@@ -137,3 +137,20 @@ pub fn crowded_design(edit rng: random.Rng, count: Int) -> Pattern {
     }
   }))
 }
+
+// Parallel creases on a grid, which are upright, level or diagonal. Each runs from an edge to a
+// line.
+pub fn pleat_to(edit rng: random.Rng, cells: Int, end: Line) -> Pattern {
+  (kind, is_from_start) = (rng.below(4), rng.chance(0.5))
+  var creases = List<Crease>()
+  for i in 1..cells {
+    (at, rest) = ("{i}/{cells}", "{cells - i}/{cells}")
+    own = line("M {["{at} 0 {at} 1", "0 {at} 1 {at}", "0 {at} {rest} 1", "0 {at} {at} 0"][kind]}")
+    (start, stop) = own.ends() else panic("it crosses the paper")
+    from = if is_from_start { start } else { stop }
+    to = geometry.crossing(own, end) else continue
+    creases.push(Crease.between(:mountain, from.position(), to.position()) else continue)
+  }
+
+  Pattern(creases)
+}
