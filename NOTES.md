@@ -8,7 +8,7 @@
 2. A step never mentions a line or a crossing that I haven't made yet.
 3. A step that I follow gives exactly the line that it says. Numbers that are too large never bend a fold or crash the program: that construction is skipped.
 4. A damaged file is refused. It never crashes the program or passes for another pattern.
-5. A helper fold never makes my file larger.
+5. My file is never larger than with `--helpers 0`.
 6. A pattern of several hundred creases packs in seconds.
 7. Import moves no coordinate further than the tolerance, and joining neither adds nor loses any stretch of mountain or valley.
 8. If no denominator is above 30,000, exporting and then importing with `--keep-pieces` gives back exactly my creases.
@@ -16,6 +16,7 @@
 10. Following the mountain list marks exactly my mountains, and following the valley list marks exactly my valleys.
 11. `pack` never overwrites my text or drawing, and never saves an empty pattern.
 12. A warning never changes my creases.
+13. No pattern packs larger than it did before there were rails, and its file only differs from that one if it's smaller.
 
 ## Other rules
 - The creases' order isn't part of a pattern. Unpacking lists each from its left (or else lower) end, and a crease that was listed twice comes back twice.

@@ -97,7 +97,15 @@ There are five folds: through two points, a point onto a point, a line onto a li
 
 The search is greedy. It makes whichever line is cheapest to fold next, by the fold that takes the fewest bits. When no fold beats storing coordinates, it tries up to two helper folds (`--helpers 0` to `2`), and failing that it measures a crease. Helpers are drawn from folds among the edges and the newest lines, with a bounded effort. So a file is small, but may not be the smallest possible.
 
-For speed, the search works out once how the pattern's lines cross and mirror each other (src/atlas.stet), and looks for folds with floats (src/prints.stet). Whatever it finds that way is looked up by an exact hash (src/digests.stet), and then confirmed with exact numbers. src/plain has the same search without any of that, for the tests to compare it with.
+A crease with a loose end, where no line crosses it, has to be measured unless a helper is folded through that end. So once all the lines are made, the search looks for rails: lines that aren't creases, but that many loose ends lie on. It folds them as helpers, and keeps the result only if the file is then smaller. The 31 creases `M i/32 0 i/32 1/4` take 79 bytes that way, with two helpers. These are the limits:
+
+- A rail needs at least 4 loose ends that aren't on a busier one, and at least a thousandth of all the loose ends.
+- Level and upright rails are looked for among all the ends. Those of any other slope are looked for among a sample of 1,024 ends, and may be missed where an end needs a term above 2²⁶. Only the busiest line from each of those ends is considered.
+- Only creases with every loose end on a rail count toward what it saves. Nor does a crease count if its line has to be measured from it anyway.
+- A rail can't be measured, so it has to be within reach of one fold after `--helpers` more helpers, which are looked for with a bounded effort. On a 32-grid, y = 1/3 and y = 10/37 are found, and y = 1000/1237 isn't. `--helpers 0` folds no rails.
+- The rails that promise most are tried first. The search stops when it has missed 4 more than it has folded, or the file has no room for two more lines.
+
+For speed, the search works out once how the pattern's lines cross and mirror each other (src/atlas.stet), and looks for folds with floats (src/prints.stet). Whatever it finds that way is looked up by an exact hash (src/digests.stet), and then confirmed with exact numbers. src/plain has the same search without any of that, and without rails, for the tests to compare it with.
 
 What a file means never depends on floats. In finding a line's crossings (src/crossings.stet, src/lattice.stet) they only make guesses, which whole numbers then decide.
 
@@ -158,7 +166,8 @@ Only tested:
 - That `--only` keeps the steps in order, leaves out every line that it can, and calls the right ones helpers. That program cuts down the full list's text, and has to get the same words.
 - That the format stays the same. Writing and reading could change together and keep their proofs, so a test unpacks a file that an earlier release saved.
 - That packed files which are cut short or extended are refused. Damage to several bytes is only as sure to be noticed as a CRC-32 makes it, and a file that's forged with a good checksum may be read as another pattern.
-- That the search gives the plain one's files, byte for byte. Its lookups use floats, whose error bounds are only argued in comments, but a miss there can't change a crease.
+- That rails are found, and that they only change a file if they make it smaller.
+- That without rails the search gives the plain one's files, byte for byte. Its lookups use floats, whose error bounds are only argued in comments, but a miss there can't change a crease.
 - That a line's fold is the cheapest single one, against trying every fold on small sheets.
 - That the Miura, waterbomb and windmill samples fold flat at each vertex.
 - Sizes and speed. A search that found no folds at all would keep every proof.

@@ -88,6 +88,13 @@ pub fn Board.add(edit self, step: Step) -> AtlasId {
   at
 }
 
+// Adds a line to the atlas, so that a search can aim at it. It mustn't be on the sheet.
+pub fn Board.want(edit self, line: Line) -> AtlasId {
+  at = @atlas.find_or_add(line)
+  @merits[at] = 0
+  at
+}
+
 // The lines that cross another at one point, and the two best merits among them.
 pub data Junction { entries: [Entry], best: Merit, next: Merit }
 

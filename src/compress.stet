@@ -17,11 +17,15 @@ pub fn pack(pattern: Pattern, depth: Depth) -> Packed {
   claim if format.encode(outright_plan(pattern)) returns file { result.file.size <= file.size }
 
   // A greedy search can be led astray by a helper, so it's also run with fewer.
-  var best = search.smallest(pattern, List.filled_by(depth + 1, fewer => Depth(fewer)))
+  found = search.smallest(pattern, List.filled_by(depth + 1, fewer => Depth(fewer)))
+  var best = take found.packed
   if format.outright_size(pattern.creases) < best.file.size {
     plan = outright_plan(pattern)
     best = Packed { file: format.encode(plan), plan }
   }
+
+  // Rails only change a file if they make it smaller.
+  if take found.with_rails is some(railed) and railed.file.size < best.file.size { best = railed }
 
   check(best, pattern)
   best

@@ -1,5 +1,5 @@
 import random
-import ./fixtures
+import ./fixtures { pattern_of }
 import ./fraction { Fraction }
 import ./pattern { Crease, Direction, Position }
 import ./plain/search as plain
@@ -70,18 +70,23 @@ test "a file is no larger than the plain search makes with no helpers, or with n
   expect size <= format.encode(outright_plan(design)).size
 }
 
-fn pattern_of(count: Int, row: fn(Int) -> Text) -> Pattern {
-  pattern.parse(List.filled_by(count, i => row(i + 1)).join("\n"))
-}
-
-test "the line that a pleat ends on is folded once, as a helper" {
-  (design, most_bytes) = each(
-    (pattern_of(31, i => "M {i}/32 0 {i}/32 1/4"), 85),
-    (pattern_of(31, i => "M 1/4 {i}/32 3/4 {i}/32"), 100),
-    (pattern_of(255, i => "M {i}/256 0 {i}/256 1/4"), 620),
+test "the line that a pleat ends on is folded once, whichever way it runs" {
+  (cells, from, to, most_bytes) = each(
+    (32, "0", "1/4", 85),
+    (32, "3/4", "1", 85),
+    (32, "1/4", "3/4", 100),
+    (256, "0", "1/4", 620),
+    (256, "3/4", "1", 620),
   )
 
-  expect pack(design, 2).file.size <= most_bytes
+  is_upright = each(true, false)
+  design = pattern_of(cells - 1, i => {
+    at = "{i}/{cells}"
+    if is_upright { "M {at} {from} {at} {to}" } else { "M {from} {at} {to} {at}" }
+  })
+
+  file = pack(design, 2).file
+  expect file.size <= most_bytes and unpack(file) == design
 }
 
 test "a pleat that ends on a foldable line costs about what it would if that were a crease" (
@@ -99,4 +104,26 @@ test "a pleat that ends on a foldable line costs about what it would if that wer
   allowance = 12 + pleat.creases.size / 4
   expect pack(pleat, 2).file.size
     <= pack(Pattern(pleat.creases + [crease]), 2).file.size + allowance
+}
+
+// The plain search has no rails, so its files are those from before there were any.
+test "rails only change a file if they make it smaller, and more helpers never make it larger" (
+  seed: u16,
+  depth: Depth,
+) {
+  set_time_limit(120s)
+  var rng = random.new(seed)
+  cells = 5 + rng.below(8)
+  pleat =
+    fixtures.pleat_to(edit rng, cells, samples.random_sheet(edit rng, 4).lines[4 + rng.below(4)])
+  design = Pattern(pleat.creases + fixtures.grid_design(edit rng, cells, rng.below(10)).creases)
+
+  // A tie goes to the search with more helpers, and then to any search.
+  plans = List.filled_by(depth + 1, fewer => plain.plan_for(design, Depth(depth - fewer)))
+  files = (plans + [outright_plan(design)]).map(each => format.encode(each))
+  without_rails = files.min_by(file => file.size) else panic("there are files")
+
+  file = pack(design, depth).file
+  expect file == without_rails or (depth > 0 and file.size < without_rails.size)
+  expect file.size <= pack(design, max(depth - 1, 0)).file.size
 }

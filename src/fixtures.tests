@@ -20,6 +20,11 @@ pub fn spot(one: Int, other: Int) -> Spot { Spot { one, other } }
 
 pub fn crease(text: Str) -> Crease { pattern.parse(text).creases[0] }
 
+// Has a crease for each number from 1 to `count`.
+pub fn pattern_of(count: Int, row: fn(Int) -> Text) -> Pattern {
+  pattern.parse(List.filled_by(count, i => row(i + 1)).join("\n"))
+}
+
 pub fn line(text: Str) -> Line { sheet.line_along(crease(text)) else panic("it fits") }
 
 // A line across the paper, whose terms may be of any size that fits.

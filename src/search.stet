@@ -2,16 +2,18 @@
 //
 // The search is greedy. It always makes the line that's cheapest to fold next, since each new line
 // gives the others more to refer to. When no fold pays, it looks for helpers, and failing that it
-// stores the cheapest crease outright.
+// stores the cheapest crease outright. Once all the lines are made, it also tries adding rails.
 part proofs/search
 
 import parallel
 import ./board { Board }
 import ./helpers { Depth, Goals }
 import ./marking { Packed }
-import ./pattern { Pattern }
+import ./pattern { Crease, Pattern }
+import ./pool { Candidate }
 import ./prospects { Prospects }
-import ./sheet { Step, edge_count, max_lines }
+import ./rails { Rails }
+import ./sheet { Fold, Step, edge_count, max_lines }
 import ./targets { Grouping, Target }
 
 // The nth search for helpers gets an nth of this. So a pattern that seldom needs them gets a wide
@@ -36,11 +38,16 @@ type Search {
   helper_searches: Int = 0,
 }
 
-data Outcome { packed: Packed, depth: Depth }
+// The smallest file without rails and the depth that gave it, and the smallest with any.
+pub data Outcome { packed: Packed, depth: Depth, with_rails: Packed? = none }
 
-// Returns the smallest file that any of these depths gives. They have to be in rising order, and a
-// tie goes to the later one.
-pub fn smallest(pattern: Pattern, depths: [Depth]) -> Packed {
+pub spec fn Outcome.has(self, creases: [Crease]) -> Bool {
+  @packed.has(creases) and if @with_rails is some(packed) { packed.has(creases) }
+}
+
+// Returns the smallest files that any of these depths gives. They have to be in rising order, and
+// a tie without rails goes to the later one.
+pub fn smallest(pattern: Pattern, depths: [Depth]) -> Outcome {
   require depths.size > 0
   claim result.has(pattern.creases)
 
@@ -48,7 +55,7 @@ pub fn smallest(pattern: Pattern, depths: [Depth]) -> Packed {
   claim if depths[0] == 0 { is_no_worse(result, size_without_helpers(pattern), depths) }
 
   (grouping, board) = targets.group(pattern, max_lines - edge_count)
-  Search { progress: Progress(grouping, board), depths }.run(grouping).packed
+  Search { progress: Progress(grouping, board), depths }.run(grouping)
 }
 
 // The size of the file that the search with no helpers makes when it's run by itself.
@@ -57,10 +64,10 @@ pub spec fn size_without_helpers(pattern: Pattern) -> Int? {
   size_from(progress, grouping)
 }
 
-pub spec fn is_no_worse(packed: Packed, plain_size: Int?, depths: [Depth]) -> Bool {
+pub spec fn is_no_worse(found: Outcome, plain_size: Int?, depths: [Depth]) -> Bool {
   plain_size is some(size)
-    and packed.file.size <= size
-    and (depths.size > 1 or packed.file.size == size)
+    and found.packed.file.size <= size
+    and (depths.size > 1 or (found.packed.file.size == size and found.with_rails is none))
 }
 
 fn Progress.new(grouping: Grouping, take board: Board) -> Progress {
@@ -105,9 +112,9 @@ fn Progress.add(edit self, steps: [Step]) {
 
 fn Search.run(take self, grouping: Grouping) -> Outcome {
   require @depths.size > 0
-  claim if (old @progress).fits(grouping) { result.packed.has(grouping.creases) }
+  claim if (old @progress).fits(grouping) { result.has(grouping.creases) }
   claim if old @depths[0] == 0 {
-    is_no_worse(result.packed, size_from(old @progress, grouping), old @depths)
+    is_no_worse(result, size_from(old @progress, grouping), old @depths)
   }
 
   while @progress.prospects.remaining > 0 {
@@ -140,12 +147,12 @@ fn Search.branch(take self, grouping: Grouping, choices: [List<Step>]) -> Outcom
   require @depths.size > 0 and choices.size == @depths.size
   claim if (old @progress).fits(grouping)
       and every steps in choices { grouping.allows_all(steps) } {
-    result.packed.has(grouping.creases)
+    result.has(grouping.creases)
   }
 
   claim if old @depths[0] == 0 {
     added(old @progress, choices[0]) is some(next)
-      and is_no_worse(result.packed, size_from(next, grouping), old @depths)
+      and is_no_worse(result, size_from(next, grouping), old @depths)
   }
 
   split = choices.find_where(steps => steps != choices[0]) else {
@@ -168,17 +175,26 @@ fn Search.branch(take self, grouping: Grouping, choices: [List<Step>]) -> Outcom
 
 fn best_of(take outcomes: List<Outcome>) -> Outcome {
   claim every each in old outcomes { result.packed.file.size <= each.packed.file.size }
-  claim any each in old outcomes { identical(result, each) }
+  claim any each in old outcomes { identical(result.packed, each.packed) }
+  claim result.with_rails is none
+    or any each in old outcomes { identical(result.with_rails, each.with_rails) }
 
+  with_rails = smallest_of(outcomes.map(each => each.with_rails))
   best = outcomes.find_min_by(each => (each.packed.file.size, -each.depth))
-  outcomes.swap_remove(best else panic("there's a depth"))
+  Outcome { ..outcomes.swap_remove(best else panic("there's a depth")), with_rails }
+}
+
+fn smallest_of(files: [Packed?]) -> Packed? {
+  claim result is none or any each in files { identical(result, each) }
+
+  files[try files.find_min_by(each => each?.file.size else Int.max_value())]
 }
 
 fn finish(board: Board, grouping: Grouping, depths: [Depth]) -> Outcome {
   require depths.size > 0
-  claim if marking.is_ready(board, grouping) { result.packed.has(grouping.creases) }
+  claim if marking.is_ready(board, grouping) { result.has(grouping.creases) }
   claim if depths[0] == 0 {
-    is_no_worse(result.packed, marking.size_without_pins(board, grouping), depths)
+    is_no_worse(result, marking.size_without_pins(board, grouping), depths)
   }
 
   // Depths that would try to pin the same loose ends give the same file.
@@ -201,7 +217,37 @@ fn finish(board: Board, grouping: Grouping, depths: [Depth]) -> Outcome {
     depth,
   })
 
-  best_of(outcomes)
+  best = best_of(outcomes)
+  if depths == [0] { return best }
+  rails = Rails(board, grouping)
+  railed = parallel.map(depths, depth => {
+    if depth == 0 { return none }
+    finish_with_rails(board, grouping, rails.folds(board, depth), candidates, depth)
+  })
+
+  Outcome { ..best, with_rails: smallest_of(railed) }
+}
+
+fn finish_with_rails(
+  board: Board,
+  grouping: Grouping,
+  folds: [Fold],
+  candidates: [Candidate],
+  depth: Depth,
+) -> Packed? {
+  claim if marking.is_ready(board, grouping) and result is some(packed) {
+    packed.has(grouping.creases)
+  }
+
+  if folds.is_empty() { return none }
+  var railed = copy board
+  for fold in folds {
+    invariant if marking.is_ready(board, grouping) { marking.is_ready(railed, grouping) }
+
+    _ = railed.add(:fold(fold))
+  }
+
+  marking.finish(railed, grouping, candidates, depth)
 }
 
 // Returns the next steps for each depth, when no single fold pays.

@@ -171,6 +171,11 @@ patterns += [run("sample", "tangle", "--size", str(size), "--seed", str(size)) f
 # With some creases left out, the rest need helpers or have loose ends.
 patterns += ["".join(text.splitlines(True)[::3]) for text in patterns]
 patterns.append("V 0 1/8 1 5/8\nV 1 5/8 0 1/8\nM 0 0 1 0.414213562373095049\nM 1 0 0 0\n")
+
+# Pleats that end on a level rail, on two upright ones and on a sloping one.
+for row in "M {0}/32 0 {0}/32 1/4\n", "V 1/4 {0}/32 3/4 {0}/32\n", "M {0}/32 0 {0}/32 {1}/128\nV {0}/32 {1}/128 {0}/32 1\n":
+    patterns.append("".join(row.format(i, 32 + i) for i in range(1, 32)))
+
 patterns += [scatter(random.Random(seed)) for seed in range(100)]
 
 for text in filter(None, patterns):  # A scatter may have no creases, which pack refuses.

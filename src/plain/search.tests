@@ -1,5 +1,6 @@
 // This folder has the plain search, which the tests compare the fast one with. It shares only the
-// geometry and the format with that one, and has to stay that way.
+// geometry and the format with that one, and has to stay that way. It has no rails, so it also
+// gives the files that those have to beat.
 //
 // Chooses the steps that make a pattern.
 //
