@@ -1,7 +1,7 @@
 # Notes
 
 ## Open questions
-- `steps --only` is asked to leave out the other direction's lines and their helpers. But a mountain often ends on a valley's line, or is folded from one, and leaving that line out would break rule 2. So a line stays, as a helper with nothing marked on it, if a remaining step names it. Is that what you want? Measuring those mountains instead would give a shorter list, but not today's steps.
+- "Devices and pipes are written as today", but `-o /dev/stdout` may lead to a file. If that holds text, as with `>> notes.txt` or `1<> notes.txt`, `pack` refuses, since it can't tell adding to the text from overwriting it. Is that what you want?
 
 ## Rules that must always hold
 1. I get back exactly the creases that I packed, with the same ends and directions, and no helper folds.
@@ -27,13 +27,13 @@
 - A fold of a line onto a line, or a tracing, is only used if the two overlap on the paper when it's folded.
 - The same pattern and options always give the same file.
 - `pack` leaves an existing output alone if it fails, or can't read how that file begins. It won't write to a pipe or a device that's also named as its pattern.
-- `-o /dev/stdout` counts as a file if standard output is redirected to one. So `>> notes.txt` is refused, like `-o notes.txt`.
 - In a .cp file, a piece is a mountain or a valley line. The count of pieces read includes the specks, and not the border or the guides.
 - A kind is read as a number, so `02` is a mountain. A guide may lie anywhere, but it has to be well formed.
 - A number's 40 digits are all those written before its exponent, zeros included. `5.` is a number.
 - A drawing's last place counts zeros that are written, so it's 0.01 for `200.00`, and 100 for `2e2`.
 - A border line whose ends become one point is along an edge if that point is on one.
 - Import reports the first malformed line, or else paper that isn't square, or else the first piece off the paper, even if that would be a speck.
+- Neither `export` nor a missing last line ending gives a warning.
 - With `--only`, a line is called a helper if that list marks no crease on it, even if the other list does.
 - With `--only`, a line that stays and was made by measuring a crease of the other direction is measured between the same two points, and that crease isn't marked.
 - With `--only`, a step names the same lines as in the full list, even if another line that stays crosses at the same point. A helper that no remaining step names is left out.

@@ -21,7 +21,7 @@ A pattern has one crease on each line: `M` for a mountain or `V` for a valley, a
 
 `pack` refuses a pattern with no creases, which is what a failed command leaves in a pipe. Empty patterns that were packed earlier still open.
 
-It replaces a file only if that's empty or begins with `CF1`, as a packed file does even if the rest is damaged. No pattern or drawing can begin that way. Devices and pipes are written whatever they hold.
+It replaces a file only if that's empty or begins with `CF1`, as a packed file does even if the rest is damaged. No pattern or drawing can begin that way. Devices and pipes aren't checked, but `/dev/stdout` counts as a file if it's redirected to one.
 
 The exit code is 1 for a mistake in a pattern or a drawing, or a damaged file, and 2 for a wrong command line, an output that isn't a packed file, or a file that can't be read or written.
 
