@@ -20,6 +20,27 @@ test "a pattern is packed and unpacked" with scenarios {
   })
 }
 
+test "repeats, a crease on an edge and a long decimal all come back exactly" with scenarios {
+  odd = "# repeats, an edge, and a long decimal\r\nV 1 1 0 0\r\nM 2/4 0 0.5 0.25  # upright\r\n\r\n"
+    + "V 0 0 1 1\r\nM 1 0 0 0\r\nM 0 0 1 0.414213562373095049\r\n"
+  with_tool(() => {
+    write_file("odd.txt", odd)
+    write_file("old.cf", "CF1 and damage")
+    packed = run_command("pack odd.txt -o old.cf")
+    expect packed.exit_code == 0 and packed.stdout == "" and packed.stderr.contains("outright")
+    expect run_command("unpack old.cf") == CommandResult {
+      stdout: """
+        M 0 0 1 0
+        M 0 0 1 414213562373095049/1000000000000000000
+        V 0 0 1 1
+        V 0 0 1 1
+        M 1/2 0 1/2 1/4
+
+        """,
+    }
+  })
+}
+
 test "pack says what it did, and can be told to use no helpers" with scenarios {
   with_tool(() => {
     write_file("haga", "V 0 1/8 1 5/8\n")
@@ -46,6 +67,26 @@ test "a packed file reads as instructions" with scenarios {
 
         """,
     }
+  })
+}
+
+const haga_steps = """
+  The paper runs from (0, 0) at the bottom left to (1, 1) at the top right.
+
+  Make the lines. Fold lightly, and unfold each time.
+  1. Fold the left edge onto the right edge. Line 1, a helper, runs from (1/2, 0) to (1/2, 1).
+  2. Fold the bottom right corner onto the end of line 1 at the top edge. Line 2 runs from (0, 1/8) to (1, 5/8).
+
+  Mark the creases.
+  3. Mark a valley on line 2, from the left edge to the right edge.
+
+  """
+
+test "the instructions say which lines are helpers" with scenarios {
+  with_tool(() => {
+    expect run_command("pack - -o haga.cf --helpers 1", input: "V 0 1/8 1 5/8\n")
+      == CommandResult { stderr: "1 crease in 12 bytes: 2 folds (1 helper), 0 stored outright\n" }
+    expect run_command("steps haga.cf") == CommandResult { stdout: haga_steps }
   })
 }
 
@@ -103,19 +144,7 @@ test "the other direction's measurements, folds and helpers are left out" with s
         """,
     }
 
-    expect run_command("steps haga.cf --only valley") == CommandResult {
-      stdout: """
-        The paper runs from (0, 0) at the bottom left to (1, 1) at the top right.
-
-        Make the lines. Fold lightly, and unfold each time.
-        1. Fold the left edge onto the right edge. Line 1, a helper, runs from (1/2, 0) to (1/2, 1).
-        2. Fold the bottom right corner onto the end of line 1 at the top edge. Line 2 runs from (0, 1/8) to (1, 5/8).
-
-        Mark the creases.
-        3. Mark a valley on line 2, from the left edge to the right edge.
-
-        """,
-    }
+    expect run_command("steps haga.cf --only valley") == CommandResult { stdout: haga_steps }
   })
 }
 
@@ -253,6 +282,15 @@ test "both warnings may be given, each on one line, after the counts" with scena
   })
 }
 
+test "a warning doesn't change the creases or the exit code" with scenarios {
+  with_tool(() => {
+    write_file("near.cp", "2 -200 0 200 0\n3 0.0020000 -200 0.0020000 200\n")
+    imported = run_command("import near.cp --tolerance 0.000001")
+    expect imported.stdout == "M 0 1/2 1 1/2\nV 41668/83335 0 41668/83335 1\n"
+    expect imported.exit_code == 0 and imported.stderr.contains("wider")
+  })
+}
+
 const haga_drawing: Str = embed "../samples/haga.cp"
 const haga_pattern: Str = embed "../samples/haga.txt"
 
@@ -298,6 +336,9 @@ test "a mistake in a pattern is reported, and nothing is saved" with scenarios {
   with_tool(() => {
     expect run_command("pack - -o old.cf", input: "M 0 0 1 1\nV 0 0 1 2")
       == refusal(1, "-:2: 2 is off the paper, which runs from 0 to 1")
+    write_file("bad.txt", "M 0 0 1 1\n\nV 1/2 0 0.5 0\n")
+    expect run_command("pack bad.txt -o old.cf")
+      == refusal(1, "bad.txt:3: the crease's two ends are the same point")
     write_file("binary", [u8(0xff)])
     expect run_command("pack binary -o old.cf") == refusal(1, "binary: a pattern has to be text")
     expect read_file("old.cf") == "CF1 old"
@@ -337,6 +378,9 @@ test "a damaged file is refused, and nothing is printed" with scenarios {
     expect run_command(
       each("unpack kite.cf", "steps kite.cf", "steps kite.cf --only valley", "export kite.cf")
     ) == refusal(1, "kite.cf: the file is damaged: its checksum doesn't match")
+    write_file("cut.cf", "CF1 and damage")
+    expect run_command("steps cut.cf")
+      == refusal(1, "cut.cf: the file is damaged: its checksum doesn't match")
     expect run_command("unpack kite") == refusal(1, "kite: this isn't a packed crease pattern")
   })
 }

@@ -42,4 +42,8 @@ attempt '"$PROGRAM" pack design -o "$OUT" | cmp - expected' /dev/stdout 0
 attempt 'timeout 10 "$PROGRAM" pack design -o "$OUT" & timeout 10 cmp "$OUT" expected' pipe 0
 attempt '"$PROGRAM" pack design -o "$OUT" > packed && cmp packed expected' /dev/stdout 0
 attempt '"$PROGRAM" pack - -o "$OUT" < original 1<> design' /dev/stdout 2
+attempt '"$PROGRAM" pack original -o "$OUT" >> design' /dev/stdout 2
+
+# A pipe has no text to lose, but it isn't written if it's also the pattern.
+attempt 'timeout 10 cp design "$OUT" & timeout 10 "$PROGRAM" pack "$OUT" -o "$OUT"' pipe 2
 exit $status
