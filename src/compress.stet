@@ -1,4 +1,5 @@
 // From a pattern to a packed file, and back.
+import ./draft
 import ./format
 import ./helpers { Depth }
 import ./marking { Packed }
@@ -17,15 +18,15 @@ pub fn pack(pattern: Pattern, depth: Depth) -> Packed {
   claim if format.encode(outright_plan(pattern)) returns file { result.file.size <= file.size }
 
   // A greedy search can be led astray by a helper, so it's also run with fewer.
-  found = search.smallest(pattern, List.filled_by(depth + 1, fewer => Depth(fewer)))
-  var best = take found.packed
-  if format.outright_size(pattern.creases) < best.file.size {
-    plan = outright_plan(pattern)
-    best = Packed { file: format.encode(plan), plan }
-  }
+  found = draft.best(search.drafts(pattern, List.filled_by(depth + 1, fewer => Depth(fewer))))
 
-  // Rails only change a file if they make it smaller.
-  if take found.with_rails is some(railed) and railed.file.size < best.file.size { best = railed }
+  // The file that stores every crease outright is only written if it wins.
+  best = if draft.rank(format.outright_size(pattern.creases), :outright) < found.rank() {
+    plan = outright_plan(pattern)
+    Packed { file: format.encode(plan), plan }
+  } else {
+    take found.packed
+  }
 
   check(best, pattern)
   best

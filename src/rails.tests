@@ -4,7 +4,7 @@ import ./plan { Plan }
 import ./search
 
 fn plan_with_rails(design: Pattern, depth: Depth) -> Plan? {
-  search.smallest(design, [depth]).with_rails?.plan
+  search.drafts(design, [depth]).first_where(each => each.method is :with_rails(_))?.packed.plan
 }
 
 fn helpers_of(plan: Plan) -> List<Line> {

@@ -2,18 +2,18 @@
 //
 // The search is greedy. It always makes the line that's cheapest to fold next, since each new line
 // gives the others more to refer to. When no fold pays, it looks for helpers, and failing that it
-// stores the cheapest crease outright. Once all the lines are made, it also tries adding rails.
+// stores the cheapest crease outright. Once all the lines are made, finishing.stet takes over.
 part proofs/search
 
 import parallel
 import ./board { Board }
+import ./draft { Draft }
+import ./finishing { starts_plain }
 import ./helpers { Depth, Goals }
-import ./marking { Packed }
-import ./pattern { Crease, Pattern }
-import ./pool { Candidate }
+import ./marking
+import ./pattern { Pattern }
 import ./prospects { Prospects }
-import ./rails { Rails }
-import ./sheet { Fold, Step, edge_count, max_lines }
+import ./sheet { Step, edge_count, max_lines }
 import ./targets { Grouping, Target }
 
 // The nth search for helpers gets an nth of this. So a pattern that seldom needs them gets a wide
@@ -38,21 +38,14 @@ type Search {
   helper_searches: Int = 0,
 }
 
-// The smallest file without rails and the depth that gave it, and the smallest with any.
-pub data Outcome { packed: Packed, depth: Depth, with_rails: Packed? = none }
-
-pub spec fn Outcome.has(self, creases: [Crease]) -> Bool {
-  @packed.has(creases) and if @with_rails is some(packed) { packed.has(creases) }
-}
-
-// Returns the smallest files that any of these depths gives. They have to be in rising order, and
-// a tie without rails goes to the later one.
-pub fn smallest(pattern: Pattern, depths: [Depth]) -> Outcome {
+// Returns the files that these depths give, with and without rails. They have to be in rising
+// order.
+pub fn drafts(pattern: Pattern, depths: [Depth]) -> List<Draft> {
   require depths.size > 0
-  claim result.has(pattern.creases)
+  claim result.size > 0 and draft.all_have(result, pattern.creases)
 
   // Running it beside the deeper ones doesn't change what the search with no helpers finds.
-  claim if depths[0] == 0 { is_no_worse(result, size_without_helpers(pattern), depths) }
+  claim if depths[0] == 0 { starts_plain(result, size_without_helpers(pattern), depths) }
 
   (grouping, board) = targets.group(pattern, max_lines - edge_count)
   Search { progress: Progress(grouping, board), depths }.run(grouping)
@@ -62,12 +55,6 @@ pub fn smallest(pattern: Pattern, depths: [Depth]) -> Outcome {
 pub spec fn size_without_helpers(pattern: Pattern) -> Int? {
   (grouping, progress) = try start(pattern)
   size_from(progress, grouping)
-}
-
-pub spec fn is_no_worse(found: Outcome, plain_size: Int?, depths: [Depth]) -> Bool {
-  plain_size is some(size)
-    and found.packed.file.size <= size
-    and (depths.size > 1 or (found.packed.file.size == size and found.with_rails is none))
 }
 
 fn Progress.new(grouping: Grouping, take board: Board) -> Progress {
@@ -110,11 +97,12 @@ fn Progress.add(edit self, steps: [Step]) {
   for step in steps { @prospects.add(step) }
 }
 
-fn Search.run(take self, grouping: Grouping) -> Outcome {
+fn Search.run(take self, grouping: Grouping) -> List<Draft> {
   require @depths.size > 0
-  claim if (old @progress).fits(grouping) { result.has(grouping.creases) }
+  claim result.size > 0
+  claim if (old @progress).fits(grouping) { draft.all_have(result, grouping.creases) }
   claim if old @depths[0] == 0 {
-    is_no_worse(result, size_from(old @progress, grouping), old @depths)
+    starts_plain(result, size_from(old @progress, grouping), old @depths)
   }
 
   while @progress.prospects.remaining > 0 {
@@ -139,20 +127,21 @@ fn Search.run(take self, grouping: Grouping) -> Outcome {
   }
 
   depths = take @depths
-  finish((take @progress.prospects).into_board(), grouping, depths)
+  finishing.drafts((take @progress.prospects).into_board(), grouping, depths)
 }
 
 // Goes on with the steps that each depth chose.
-fn Search.branch(take self, grouping: Grouping, choices: [List<Step>]) -> Outcome {
+fn Search.branch(take self, grouping: Grouping, choices: [List<Step>]) -> List<Draft> {
   require @depths.size > 0 and choices.size == @depths.size
+  claim result.size > 0
   claim if (old @progress).fits(grouping)
       and every steps in choices { grouping.allows_all(steps) } {
-    result.has(grouping.creases)
+    draft.all_have(result, grouping.creases)
   }
 
   claim if old @depths[0] == 0 {
     added(old @progress, choices[0]) is some(next)
-      and is_no_worse(result, size_from(next, grouping), old @depths)
+      and starts_plain(result, size_from(next, grouping), old @depths)
   }
 
   split = choices.find_where(steps => steps != choices[0]) else {
@@ -162,92 +151,15 @@ fn Search.branch(take self, grouping: Grouping, choices: [List<Step>]) -> Outcom
 
   var deeper = copy self
   deeper.depths = @depths.split_off(split)
-  var sides: List<(Search?, Outcome?)> = [(self, none), (deeper, none)]
+  var sides: List<(Search?, List<Draft>)> = [(self, []), (deeper, [])]
   sides.parallel_each((index, edit side) => {
     search = side.0.take() else return
     side.1 = search.branch(grouping, if index == 0 { choices[..split] } else { choices[split..] })
   })
 
-  var outcomes = List<Outcome>()
-  for side in take sides { outcomes.push(take side.1 else panic("both sides were run")) }
-  best_of(outcomes)
-}
-
-fn best_of(take outcomes: List<Outcome>) -> Outcome {
-  claim every each in old outcomes { result.packed.file.size <= each.packed.file.size }
-  claim any each in old outcomes { identical(result.packed, each.packed) }
-  claim result.with_rails is none
-    or any each in old outcomes { identical(result.with_rails, each.with_rails) }
-
-  with_rails = smallest_of(outcomes.map(each => each.with_rails))
-  best = outcomes.find_min_by(each => (each.packed.file.size, -each.depth))
-  Outcome { ..outcomes.swap_remove(best else panic("there's a depth")), with_rails }
-}
-
-fn smallest_of(files: [Packed?]) -> Packed? {
-  claim result is none or any each in files { identical(result, each) }
-
-  files[try files.find_min_by(each => each?.file.size else Int.max_value())]
-}
-
-fn finish(board: Board, grouping: Grouping, depths: [Depth]) -> Outcome {
-  require depths.size > 0
-  claim if marking.is_ready(board, grouping) { result.has(grouping.creases) }
-  claim if depths[0] == 0 {
-    is_no_worse(result, marking.size_without_pins(board, grouping), depths)
-  }
-
-  // Depths that would try to pin the same loose ends give the same file.
-  var distinct = List<Depth>()
-  for at, depth in reverse depths {
-    invariant if at < depths.size {
-      distinct.last() is some(last)
-        and marking.hopeful(grouping, last).size == marking.hopeful(grouping, depths[at]).size
-    }
-
-    count = marking.hopeful(grouping, depth).size
-    if not (distinct.last() is some(last) and marking.hopeful(grouping, last).size == count) {
-      distinct.push(depth)
-    }
-  }
-
-  candidates = marking.pin_candidates(board, grouping, distinct[0])
-  outcomes = parallel.map(distinct, depth => Outcome {
-    packed: marking.finish(board, grouping, candidates, depth),
-    depth,
-  })
-
-  best = best_of(outcomes)
-  if depths == [0] { return best }
-  rails = Rails(board, grouping)
-  railed = parallel.map(depths, depth => {
-    if depth == 0 { return none }
-    finish_with_rails(board, grouping, rails.folds(board, depth), candidates, depth)
-  })
-
-  Outcome { ..best, with_rails: smallest_of(railed) }
-}
-
-fn finish_with_rails(
-  board: Board,
-  grouping: Grouping,
-  folds: [Fold],
-  candidates: [Candidate],
-  depth: Depth,
-) -> Packed? {
-  claim if marking.is_ready(board, grouping) and result is some(packed) {
-    packed.has(grouping.creases)
-  }
-
-  if folds.is_empty() { return none }
-  var railed = copy board
-  for fold in folds {
-    invariant if marking.is_ready(board, grouping) { marking.is_ready(railed, grouping) }
-
-    _ = railed.add(:fold(fold))
-  }
-
-  marking.finish(railed, grouping, candidates, depth)
+  var found = replace(edit sides[0].1, [])
+  found.append(replace(edit sides[1].1, []))
+  found
 }
 
 // Returns the next steps for each depth, when no single fold pays.

@@ -5,7 +5,11 @@ import ./plain/search as plain
 import ./plan { Plan }
 import ./samples
 
-fn plan_for(design: Pattern, depth: Depth) -> Plan { smallest(design, [depth]).packed.plan }
+fn best_without_rails(design: Pattern, depths: [Depth]) -> marking.Packed {
+  draft.best(drafts(design, depths).filter(each => each.method is :searched(_))).packed
+}
+
+fn plan_for(design: Pattern, depth: Depth) -> Plan { best_without_rails(design, [depth]).plan }
 
 fn measured(plan: Plan) -> Int {
   plan.sheet.steps.count(step => step is :measure(_)) + plan.loose.size
@@ -82,8 +86,8 @@ test "a loose end that's cheap to measure gets no helper" {
 fn expect_plain_plan(design: Pattern, depth: Depth) {
   depths = List.filled_by(depth + 1, fewer => Depth(fewer))
   files = depths.map(each => format.encode(plain.plan_for(design, each)))
-  expect smallest(design, [depth]).packed.file == files[depth]
-  expect smallest(design, depths).packed.file == files.reversed().min_by(file => file.size)
+  expect best_without_rails(design, [depth]).file == files[depth]
+  expect best_without_rails(design, depths).file == files.reversed().min_by(file => file.size)
 }
 
 test "the samples get the plain search's plans" {
