@@ -2,6 +2,7 @@
 import ./board { Board, id_of }
 import ./crossings { crosses_at }
 import ./format
+import ./geometry { Point }
 import ./helpers { Depth }
 import ./pattern { Crease }
 import ./plan { Mark, Plan, crease_of, mark_joins_points }
@@ -87,17 +88,36 @@ fn pins_that_pay(
     }
   }
 
-  // Without pins, one of the loose creases would be measured in place of the line's fold.
-  count = board.sheet.lines.size
-  var saving = -format.step_bits(:fold(fold), id) - pins.sum(pin => pin.bits)
-  for piece in target.pieces {
-    if mark_for(board, grouping, target, piece) is not none { continue }
-    crease = grouping.creases[piece.index]
-    saving += format.step_bits(:measure(crease), count)
-      - targets.mark_bits(crease, target.pieces.size, count)
-  }
-
+  // Without pins, one of these creases would be measured in place of the line's fold.
+  saving = unmarkable(board, grouping, target).sum(crease => crease.saving)
+    - format.step_bits(:fold(fold), id)
+    - pins.sum(pin => pin.bits)
   if saving >= 0 and pins.size <= board.sheet.room() { pins } else { none }
+}
+
+// A crease that can't be marked, because no line crosses it at one or both of its ends.
+pub data Unmarkable {
+  index: Size,  // Its position in the pattern.
+  // If only one end is loose, it's here twice.
+  loose_ends: [Point; 2],
+  // About how many bits marking it would save over storing it outright.
+  saving: Int,
+}
+
+// The target has to be on the sheet. A helper across an end counts like any other line.
+pub fn unmarkable(board: Board, grouping: Grouping, target: Target) -> List<Unmarkable> {
+  count = board.sheet.lines.size
+  target.pieces.filter_map(piece => {
+    if piece.from is not none and piece.to is not none { return none }
+    crease = grouping.creases[piece.index]
+    loose = targets.ends(crease).filter(end => board.atlas.crossings.across(target.at, end) is none)
+    Unmarkable {
+      index: piece.index,
+      loose_ends: [try loose.first(), try loose.last()],
+      saving: format.step_bits(:measure(crease), count)
+        - targets.mark_bits(crease, target.pieces.size, count),
+    }
+  })
 }
 
 // Returns none if the crease has an end at which no line crosses it, even counting the helpers.

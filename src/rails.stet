@@ -8,6 +8,7 @@ import ./collinear
 import ./format
 import ./geometry { Line, Point }
 import ./helpers { Depth, Goals }
+import ./marking { Unmarkable }
 import ./sheet { Fold, edge_count, max_lines }
 import ./targets { Grouping, Target }
 
@@ -22,42 +23,32 @@ const max_effort = 2_000_000
 // The search gives up once this many more rails have been missed than folded.
 const patience = 4
 
-// A crease that would be stored outright, its loose ends, and the bits that marking it would save.
-// If only one end is loose, it's here twice.
-data Loose { ends: [Point; 2], saving: Int }
-
 data Rail { line: Line, saving: Int }
 
-pub type Rails { creases: List<Loose>, rail_at: Map<Point, Line> }
+pub type Rails { creases: List<Unmarkable>, rail_at: Map<Point, Line> }
 
 // Every target has to be on the sheet.
 pub fn Rails.new(board: Board, grouping: Grouping) -> Rails {
-  by_target = parallel.map(grouping.targets, target => loose_creases(board, grouping, target))
+  by_target = parallel.map(grouping.targets, target => worth_marking(board, grouping, target))
 
   // Two lines can't share a loose end, as they'd cross there.
   ends = parallel
-    .map(by_target, own => Set.of(own.flat_map(crease => copy crease.ends[..])).keys())
+    .map(by_target, own => Set.of(own.flat_map(crease => copy crease.loose_ends[..])).keys())
     .flatten()
   least = max(min_ends, ends.size.ceil_div(1000))
   rail_at = collinear.lines_through(ends, least, board.sheet)
   Rails { creases: if rail_at.is_empty() { [] } else { by_target.flatten() }, rail_at }
 }
 
-fn loose_creases(board: Board, grouping: Grouping, target: Target) -> List<Loose> {
+// Returns the target's creases that rails could save bits on.
+fn worth_marking(board: Board, grouping: Grouping, target: Target) -> List<Unmarkable> {
   if target.loose_ends.is_empty() { return [] }
-  (id, count) = (id_of(board.merit(target.at)), board.sheet.lines.size)
+  id = id_of(board.merit(target.at))
   step = board.sheet.steps.get(id - edge_count)
-  var found = List<Loose>()
-  for piece in target.pieces {
-    crease = grouping.creases[piece.index]
-    if (piece.from is not none and piece.to is not none) or step == :measure(crease) { continue }
-    loose = targets.ends(crease).filter(end => board.atlas.crossings.across(target.at, end) is none)
-    saving = format.step_bits(:measure(crease), count)
-      - targets.mark_bits(crease, target.pieces.size, count)
-    if not loose.is_empty() {
-      found.push(Loose { ends: [loose[0], loose[loose.size - 1]], saving })
-    }
-  }
+  var found = marking.unmarkable(board, grouping, target)
+
+  // The crease that makes the line is stored outright anyway.
+  if step is some(:measure(seed)) { found.retain(each => grouping.creases[each.index] != seed) }
 
   // Measuring one of them would have spared the line's fold.
   if step is some(:fold(fold)) and not found.is_empty() {
@@ -84,8 +75,8 @@ pub fn Rails.folds(self, board: Board, depth: Depth) -> List<Fold> {
 fn Rails.paying(self, is_allowed: fn(Line) -> Bool) -> List<Rail> {
   var savings = Map<Line, Int>()
   for crease in @creases {
-    one = @rail_at.get(crease.ends[0]) else continue
-    other = @rail_at.get(crease.ends[1]) else continue
+    one = @rail_at.get(crease.loose_ends[0]) else continue
+    other = @rail_at.get(crease.loose_ends[1]) else continue
     if not (is_allowed(one) and is_allowed(other)) { continue }
     savings.get_or_insert(one, 0) += crease.saving / 2
     savings.get_or_insert(other, 0) += crease.saving - crease.saving / 2
