@@ -11,6 +11,10 @@ import ./sheet { Fold, Sheet, Spot, Step }
 
 pub const windmill: Str = embed "../samples/windmill.txt"
 
+// The border of a drawing that runs from -200 to 200.
+pub const border =
+  "1 -200 -200 200 -200\n1 200 -200 200 200\n1 200 200 -200 200\n1 -200 200 -200 -200\n"
+
 pub const left = 0
 pub const right = 1
 pub const bottom = 2

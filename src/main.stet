@@ -4,6 +4,7 @@ import io
 import system
 import ./compress
 import ./drawing
+import ./exporting
 import ./format
 import ./helpers
 import ./instructions
@@ -184,7 +185,7 @@ fn run(command: Command) {
     :unpack(input) => print(read_plan(input).pattern().text())
     :steps(input, options) => print(instructions.text(read_plan(input), options.only))
     :import(input, options) => import_drawing(input, options)
-    :export(input) => print(drawing.text(read_plan(input).pattern()))
+    :export(input) => print(exporting.text(read_plan(input).pattern()))
     :sample(design, options) => print(samples.generate(design, options.size, options.seed).text())
   }
 }

@@ -1,5 +1,5 @@
 // Why an exported coordinate comes back.
-part of drawing
+part of exporting
 
 // Two fractions with denominators up to 30,000 are at least 1/900,000,000 apart, which is more than
 // the default tolerance and the rounding together.
