@@ -10,28 +10,19 @@ import ./snapping { Tolerance }
 // An exported paper runs from -200 to 200 both ways, and so does one that's drawn with no border.
 pub const half_side = 200
 
-type Kind = border | piece(Direction) | guide
+pub type Kind = border | piece(Direction) | guide
 
 // One line of a drawing, and its number in the file.
-data Stroke { kind: Kind, from: Drawn, to: Drawn, line: Int }
+pub data Stroke { kind: Kind, from: Drawn, to: Drawn, line: Int }
 
-// The mountains and valleys in a drawing, and how many lines were left out.
-pub data Imported {
-  pieces: List<Crease>,
-  guides: Int,
-  specks: Int,
-  // The first mountain or valley that moved further than the drawing's rounding explains.
-  bent_line: Int? = none,
-}
+pub data Drawing { strokes: List<Stroke>, paper: Paper }
 
-pub fn read(text: Str, tolerance: Tolerance) -> Imported {
+pub fn read(text: Str, tolerance: Tolerance) -> Drawing {
   claim terminates
 
   strokes = parallel.map(pattern.numbered_rows(text), ((row, line)) => parse_stroke(row, line))
-  sheet = find_paper(strokes.filter(stroke => stroke.kind is :border), tolerance)
-  var imported = convert(strokes, sheet, tolerance)
-  imported.bent_line = first_bent_line(strokes, sheet, tolerance)
-  imported
+  paper = find_paper(strokes.filter(stroke => stroke.kind is :border), tolerance)
+  Drawing { strokes, paper }
 }
 
 fn parse_stroke(row: Str, line: Int) -> Stroke {
@@ -80,50 +71,45 @@ fn parse_number(word: Str, line: Int) -> Number {
 }
 
 // Whether a piece has a stroke's direction, and its ends within the tolerance of the stroke's.
-spec fn Stroke.gives(self, piece: Crease, sheet: Paper, tolerance: Tolerance) -> Bool {
+spec fn Stroke.gives(self, piece: Crease, paper: Paper, tolerance: Tolerance) -> Bool {
   @kind == :piece(piece.direction)
-    and (@is_near(piece.from, piece.to, sheet, tolerance)
-      or @is_near(piece.to, piece.from, sheet, tolerance))
+    and (@is_near(piece.from, piece.to, paper, tolerance)
+      or @is_near(piece.to, piece.from, paper, tolerance))
 }
 
 spec fn Stroke.is_near(
   self,
   from: Position,
   to: Position,
-  sheet: Paper,
+  paper: Paper,
   tolerance: Tolerance,
 ) -> Bool {
-  sheet.is_near(from, @from, tolerance) and sheet.is_near(to, @to, tolerance)
+  paper.is_near(from, @from, tolerance) and paper.is_near(to, @to, tolerance)
 }
 
 // Whether a stroke is a mountain or a valley with no one point near both of its ends.
-spec fn Stroke.is_needed(self, sheet: Paper, tolerance: Tolerance) -> Bool {
-  @kind is :piece(_) and every point: Position { not @is_near(point, point, sheet, tolerance) }
+spec fn Stroke.is_needed(self, paper: Paper, tolerance: Tolerance) -> Bool {
+  @kind is :piece(_) and every point: Position { not @is_near(point, point, paper, tolerance) }
 }
 
-fn convert(strokes: [Stroke], sheet: Paper, tolerance: Tolerance) -> Imported {
+// Returns the mountains and valleys with their ends snapped, leaving out the specks.
+pub fn Drawing.pieces(self, tolerance: Tolerance) -> List<Crease> {
   // No piece is made up, and none is lost.
   claim if succeeds {
-    every piece in result.pieces {
-      any stroke in strokes { stroke.gives(piece, sheet, tolerance) }
+    every piece in result {
+      any stroke in @strokes { stroke.gives(piece, @paper, tolerance) }
     }
   }
 
   claim if succeeds {
-    every stroke in strokes {
-      if stroke.is_needed(sheet, tolerance) {
-        any piece in result.pieces { stroke.gives(piece, sheet, tolerance) }
+    every stroke in @strokes {
+      if stroke.is_needed(@paper, tolerance) {
+        any piece in result { stroke.gives(piece, @paper, tolerance) }
       }
     }
   }
 
-  pieces =
-    parallel.map(strokes, stroke => piece_of(stroke, sheet, tolerance)).filter_map(piece => piece)
-  Imported {
-    pieces,
-    guides: strokes.count(stroke => stroke.kind is :guide),
-    specks: strokes.count(stroke => stroke.kind is :piece(_)) - pieces.size,
-  }
+  parallel.map(@strokes, stroke => piece_of(stroke, @paper, tolerance)).filter_map(piece => piece)
 }
 
 fn find_paper(borders: [Stroke], tolerance: Tolerance) -> Paper {
@@ -150,56 +136,22 @@ fn find_paper(borders: [Stroke], tolerance: Tolerance) -> Paper {
 
 fn corner(at: Int) -> Drawn { Drawn { x: Number.of_int(at), y: Number.of_int(at) } }
 
-fn is_along_edge(border: Stroke, sheet: Paper, tolerance: Tolerance) -> Bool {
-  from = sheet.position(border.from, tolerance) else return false
-  to = sheet.position(border.to, tolerance) else return false
+fn is_along_edge(border: Stroke, paper: Paper, tolerance: Tolerance) -> Bool {
+  from = paper.position(border.from, tolerance) else return false
+  to = paper.position(border.to, tolerance) else return false
   (from.x == to.x and from.x.denominator == 1) or (from.y == to.y and from.y.denominator == 1)
 }
 
 // Returns none for a border line, a guide or a speck.
-fn piece_of(stroke: Stroke, sheet: Paper, tolerance: Tolerance) -> Crease? {
-  claim if succeeds and result is some(piece) { stroke.gives(piece, sheet, tolerance) }
-  claim if succeeds and stroke.is_needed(sheet, tolerance) { result is not none }
+fn piece_of(stroke: Stroke, paper: Paper, tolerance: Tolerance) -> Crease? {
+  claim if succeeds and result is some(piece) { stroke.gives(piece, paper, tolerance) }
+  claim if succeeds and stroke.is_needed(paper, tolerance) { result is not none }
 
   :piece(direction) = stroke.kind else return none
   (some(from), some(to)) = (
-    sheet.position(stroke.from, tolerance),
-    sheet.position(stroke.to, tolerance),
+    paper.position(stroke.from, tolerance),
+    paper.position(stroke.to, tolerance),
   ) else fail BadLine { number: stroke.line, message: "this piece is off the paper" }
 
   Crease.between(direction, from, to)
-}
-
-fn first_bent_line(strokes: [Stroke], sheet: Paper, tolerance: Tolerance) -> Int? {
-  last_place = (try finest_place(strokes)).units()
-  if not sheet.may_bend(tolerance, last_place) { return none }
-  index = try parallel.find_where(strokes, stroke => {
-    stroke.kind is :piece(_)
-      and (sheet.bends(stroke.from, tolerance, last_place)
-        or sheet.bends(stroke.to, tolerance, last_place))
-  })
-
-  strokes[index].line
-}
-
-// One unit in the finest decimal place that's written in any mountain or valley.
-fn finest_place(strokes: [Stroke]) -> Number? {
-  var finest: Number? = none
-  for stroke in strokes {
-    if stroke.kind is not :piece(_) { continue }
-    for each in [stroke.from.x, stroke.from.y, stroke.to.x, stroke.to.y] {
-      if not (finest is some(place) and place.zeros <= each.zeros) { finest = each.last_place() }
-    }
-  }
-
-  finest
-}
-
-// A larger denominator is seldom meant, and more often comes from a tolerance that's too narrow.
-pub const max_likely_denominator = 30_000
-
-pub fn has_unlikely_denominator(crease: Crease) -> Bool {
-  [crease.from.x, crease.from.y, crease.to.x, crease.to.y].any(
-    coordinate => coordinate.denominator > max_likely_denominator
-  )
 }

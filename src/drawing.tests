@@ -1,8 +1,9 @@
 import ./fixtures { border }
 import ./pattern { Pattern }
+import ./snapping { default_tolerance }
 
 fn pieces_of(drawn: Str) -> Text {
-  Pattern(read(drawn, snapping.default_tolerance).pieces).text()
+  Pattern(read(drawn, default_tolerance).pieces(default_tolerance)).text()
 }
 
 test "with no border, the paper runs from -200 to 200" {
@@ -18,14 +19,6 @@ test "a border line has to be along an edge" {
   expect pieces_of(
     "{border}1 {each("0 -200 0 200", "-200 -200 200 200", "5 5 5 5", "-200 0 -199.999 9")}"
   ) fails BadLine { number: 5, .. }
-}
-
-test "any other kind is a guide, wherever it lies" {
-  imported = read(
-    "{each("0", "4", "22", "18446744073709551618")} -1e400 0 7 1e400\n02 0 0 0 0",
-    snapping.default_tolerance,
-  )
-  expect imported == Imported { pieces: [], guides: 1, specks: 1 }
 }
 
 test "blank lines, comments and line endings are as in a pattern" {
@@ -51,28 +44,4 @@ test "a mistake in a drawing is reported with its line" {
   }
 
   expect false
-}
-
-fn bent_line(drawn: Str) -> Int? {
-  read(drawn, Tolerance.read("1/100") else panic("it's a tolerance")).bent_line
-}
-
-test "a piece may move by one unit in the last place, and no further" {
-  expect bent_line("2 {each("0.01", "-1e-2", "0.1e-1", "1", ".001")} -200 0 200") is none
-  expect bent_line("2 {each("0.02", "0.010", "-10e-3", "2")} -200 0 200") == 1
-}
-
-test "a piece may move by a billionth of the side, and no further" {
-  expect bent_line("3 -200 0 200 0.000000400") is none
-  expect bent_line("3 -200 0 200 0.000000401") == 1
-}
-
-test "the last place is the finest in any mountain or valley, and in nothing else" {
-  expect bent_line("2 1 -200 0 200\n3 -200 0 200.0 0") == 1
-  expect bent_line("2 1 -200 0 200\n4 -200 0 200.0 0\n1 -200.0 -200 200 -200\n1 0 200 0 200")
-    is none
-}
-
-test "the first piece that's bent is named, even if it's a speck" {
-  expect bent_line("4 2 2 3 3\n2 0 -200 0 200\n\n3 0 0 0 2\n2 2 -200 2 200") == 4
 }

@@ -7,7 +7,7 @@ import big { Integer }
 import ./drawing { half_side }
 import ./fraction { Fraction }
 import ./pattern { Direction, Pattern, Position }
-import ./snapping
+import ./snapping { max_sure_denominator }
 
 type Exported = Decimal(12)
 
@@ -56,10 +56,10 @@ spec fn is_rounded(units: Int, coordinate: Fraction) -> Bool {
     <= coordinate.denominator
 }
 
-// An exported coordinate snaps back to itself, if its denominator is at most 30,000.
+// An exported coordinate snaps back to itself, if its denominator is small enough.
 // `offset / side` is where its rounded number lies on the paper.
 pub proof fn snaps_back(coordinate: Fraction, offset: Integer, side: Integer) {
-  require coordinate.denominator <= 30_000, side.value() > 0
+  require coordinate.denominator <= max_sure_denominator, side.value() > 0
   require 2 * offset.value() * side_units
     == (2 * from_middle(coordinate).units + side_units) * side.value()
   claim snapping.snap(offset, side, snapping.default_tolerance) == coordinate

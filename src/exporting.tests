@@ -1,5 +1,6 @@
 import random
 import ./fixtures { border }
+import ./importing
 import ./pattern { Crease }
 
 test "an export has the border, and then each crease in order, with y downward" {
@@ -39,6 +40,6 @@ test "creases with denominators up to 30,000 come back from an export" (seed: In
     creases.grow_by(1 + rng.below(2), crease)
   }
 
-  pieces = drawing.read(text(Pattern(creases)), snapping.default_tolerance).pieces
-  expect Pattern(pieces).text() == Pattern(creases).text()
+  imported = importing.run(text(Pattern(creases)), snapping.default_tolerance, keep_pieces: true)
+  expect imported.pattern.text() == Pattern(creases).text() and imported.warnings.is_empty()
 }

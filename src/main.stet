@@ -3,18 +3,18 @@ import cli
 import io
 import system
 import ./compress
-import ./drawing
 import ./exporting
 import ./format
 import ./helpers
+import ./importing { Counts, Imported }
 import ./instructions
-import ./joining
 import ./marking { Packed }
 import ./paper
 import ./pattern { Direction, Pattern }
 import ./plan { Plan }
 import ./samples
 import ./snapping
+import ./warnings { Warning }
 
 // Stores origami crease patterns as the folds that make them.
 data Options { command: Command }
@@ -142,7 +142,7 @@ fn summary(creases: Pattern, packed: Packed) -> Text {
 fn import_drawing(input: cli.FileOrDash, options: ImportOptions) {
   bytes = read(input)
   text = bytes.utf8() else fail Refused { message: "{input.text()}: a drawing has to be text" }
-  imported = drawing.read(text, options.tolerance) catch e {
+  imported = importing.run(text, options.tolerance, options.keep_pieces) catch e {
     fail match e {
       pattern.BadLine(bad) => refusal_at(input, bad)
       paper.NotSquare(reason) => Refused {
@@ -151,32 +151,21 @@ fn import_drawing(input: cli.FileOrDash, options: ImportOptions) {
     }
   }
 
-  creases =
-    Pattern(if options.keep_pieces { imported.pieces } else { joining.join(imported.pieces) })
-  print(creases.text())
-  io.print_error(import_summary(creases, imported))
-  if imported.bent_line is some(line) {
-    warn(
-      "{input.text()}:{line}",
-      "this piece moved further than the drawing's rounding explains, so try a narrower --tolerance",
-    )
-  }
-
-  unlikely = creases.creases.count(crease => drawing.has_unlikely_denominator(crease))
-  if unlikely > 0 {
-    found = "{unlikely.with_noun("crease")} with a denominator above {drawing.max_likely_denominator.with_commas()}"
-    warn(input.text(), "{found}: a rounded drawing may need a wider --tolerance")
-  }
+  print(imported.pattern.text())
+  io.print_error(import_summary(imported))
+  for warning in imported.warnings { warn(input, warning) }
 }
 
-fn warn(place: Str, message: Str) {
-  Log.line("creases: {system.unquoted_line("{place}: warning: {message}")}")
+fn import_summary(imported: Imported) -> Text {
+  Counts { pieces, guides, specks } = imported.counts
+  creases = imported.pattern.creases.size.with_noun("crease")
+  left_out = "{guides.with_noun("guide")} and {specks.with_noun("speck")}"
+  "{creases} from {pieces.with_noun("piece")}, leaving out {left_out}"
 }
 
-fn import_summary(creases: Pattern, imported: drawing.Imported) -> Text {
-  pieces = (imported.pieces.size + imported.specks).with_noun("piece")
-  left_out = "{imported.guides.with_noun("guide")} and {imported.specks.with_noun("speck")}"
-  "{creases.creases.size.with_noun("crease")} from {pieces}, leaving out {left_out}"
+fn warn(input: cli.FileOrDash, warning: Warning) {
+  at_line = if warning.line is some(line) { ":{line}" } else { "" }
+  Log.line("creases: {system.unquoted_line("{input.text()}{at_line}: warning: {warning.message}")}")
 }
 
 fn run(command: Command) {

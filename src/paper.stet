@@ -2,6 +2,7 @@
 must not panic
 
 import big { Integer }
+import ./fraction { Fraction }
 import ./number { Number }
 import ./pattern { Position }
 import ./snapping { Tolerance }
@@ -10,8 +11,12 @@ import ./snapping { Tolerance }
 pub data Drawn { x: Number, y: Number }
 
 // These are in a Number's units.
-pub type Paper { left: Integer, bottom: Integer, width: Integer, height: Integer }
-  where width.sign() > 0, height.sign() > 0
+pub type Paper {
+  left: Integer,
+  bottom: Integer,
+  pub readonly width: Integer,
+  pub readonly height: Integer,
+} where width.sign() > 0, height.sign() > 0
 
 pub table NotSquare | message: Str {
   no_width          | "it has no width"
@@ -67,6 +72,25 @@ pub spec fn Paper.is_near(self, position: Position, point: Drawn, tolerance: Tol
     and snapping.is_near(position.y, @bottom.value() - point.y.value(), @height.value(), tolerance)
 }
 
+// A point's x or y on the paper, before it's snapped. That's `offset / side`.
+pub data Coordinate { offset: Integer, side: read Integer } where side.sign() > 0
+
+pub fn Paper.x_of(self, point: Drawn) -> Coordinate {
+  from self
+
+  Coordinate { offset: point.x.units().sub(@left), side: @width }
+}
+
+pub fn Paper.y_of(self, point: Drawn) -> Coordinate {
+  from self
+
+  Coordinate { offset: @bottom.sub(point.y.units()), side: @height }
+}
+
+pub fn Coordinate.snap(self, tolerance: Tolerance) -> Fraction? {
+  snapping.snap(@offset, @side, tolerance)
+}
+
 // Returns none if the point is off the paper.
 pub fn Paper.position(self, point: Drawn, tolerance: Tolerance) -> Position? {
   claim if result is some(position) { @is_near(position, point, tolerance) }
@@ -74,36 +98,5 @@ pub fn Paper.position(self, point: Drawn, tolerance: Tolerance) -> Position? {
     if @is_near(position, point, tolerance) { result is not none }
   }
 
-  Position {
-    x: try snapping.snap(point.x.units().sub(@left), @width, tolerance),
-    y: try snapping.snap(@bottom.sub(point.y.units()), @height, tolerance),
-  }
-}
-
-// Whether snapping moves a coordinate of a point too far, in a drawing with this last place.
-pub fn Paper.bends(self, point: Drawn, tolerance: Tolerance, last_place: Integer) -> Bool {
-  is_bent(point.x.units().sub(@left), @width, tolerance, last_place)
-    or is_bent(@bottom.sub(point.y.units()), @height, tolerance, last_place)
-}
-
-// Whether a tolerance is wide enough to do that to any point.
-pub fn Paper.may_bend(self, tolerance: Tolerance, last_place: Integer) -> Bool {
-  (above, below) = (tolerance.limit.numerator, tolerance.limit.denominator)
-  is_too_far(@width.mul_int(above), below, @width, last_place)
-    or is_too_far(@height.mul_int(above), below, @height, last_place)
-}
-
-fn is_bent(offset: Integer, side: Integer, tolerance: Tolerance, last_place: Integer) -> Bool {
-  require side.sign() > 0
-
-  snapped = snapping.snap(offset, side, tolerance) else return false
-  distance = side.mul_int(snapped.numerator).sub(offset.mul_int(snapped.denominator)).abs()
-  is_too_far(distance, snapped.denominator, side, last_place)
-}
-
-// Whether `distance / scale` is more than both 10^-9 of the side and the last place. An editor's
-// arithmetic could explain the one, and its rounding the other.
-fn is_too_far(distance: Integer, scale: Int, side: Integer, last_place: Integer) -> Bool {
-  distance.mul_int(1_000_000_000).compare(side.mul_int(scale)) > 0
-    and distance.compare(last_place.mul_int(scale)) > 0
+  Position { x: try @x_of(point).snap(tolerance), y: try @y_of(point).snap(tolerance) }
 }

@@ -1,5 +1,3 @@
-import ./fraction { Fraction }
-
 fn drawn(x: Str, y: Str) -> Drawn { Drawn { x: number.parse(x), y: number.parse(y) } }
 
 fn hundredth() -> Tolerance { Tolerance.read("1/100") else panic("it's a tolerance") }

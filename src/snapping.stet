@@ -19,6 +19,11 @@ fn is_allowed(limit: Fraction) -> Bool {
 
 pub const default_tolerance = Tolerance { limit: Fraction(1, 1_000_000_000) }
 
+// Fractions with denominators up to this are further apart than the default tolerance, so they can
+// be told from each other in a drawing. It's one limit with two uses: an exported coordinate within
+// it is proved to come back, and import warns of any above it.
+pub const max_sure_denominator = 30_000
+
 pub Tolerance is Shown, FromText {
   misfit = "must be a fraction or a decimal from 0.000000000000001 to 1/100"
 

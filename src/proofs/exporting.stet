@@ -4,7 +4,7 @@ part of exporting
 // Two fractions with denominators up to 30,000 are at least 1/900,000,000 apart, which is more than
 // the default tolerance and the rounding together.
 proof fn is_nearest(f: Fraction, other: Fraction, units: Int, offset: Int, side: Int) {
-  require f.denominator <= 30_000, is_rounded(units, f)
+  require f.denominator <= max_sure_denominator, is_rounded(units, f)
   require side > 0, 2 * offset * side_units == (2 * units + side_units) * side
   claim snapping.is_near(f, offset, side, snapping.default_tolerance)
   claim if snapping.is_near(other, offset, side, snapping.default_tolerance)
@@ -25,7 +25,7 @@ proof fn are_same(a: Int, b: Int, c: Int, d: Int, offset: Int, side: Int) {
   spec first = a * side - offset * b
   spec second = c * side - offset * d
 
-  require 0 < d <= b <= 30_000, side > 0
+  require 0 < d <= b <= max_sure_denominator, side > 0
   require 2 * side_units * first.abs() <= b * side, 1_000_000_000 * second.abs() <= d * side
 
   claim a * d == c * b
