@@ -60,8 +60,16 @@ SampleOptions is cli.Cli
 // An input that isn't a pattern, a drawing or a packed file.
 data Refused { message: Text }
 
-data OutputIsInput {}
-data OutputIsNotPacked { name: Text }
+// Why `pack` won't write to its output.
+type BadOutput = is_the_pattern | not_packed(name: Text)
+
+fn BadOutput.message(self) -> LogLine {
+  match self {
+    :is_the_pattern => "the output is the pattern, and isn't a packed file"
+    :not_packed(name) =>
+      "{system.unquoted_line(name)}: the output isn't a packed file, so it wasn't replaced"
+  }
+}
 
 // Whichever command writes a file, it has to meet `save`'s rules.
 claim never uses files except [files.read, save]
@@ -74,13 +82,9 @@ fn read_plan(input: cli.FileOrDash) -> Plan {
   }
 }
 
-fn refusal_at(input: cli.FileOrDash, bad: pattern.BadLine) -> Refused {
-  Refused { message: "{input.text()}:{bad.number}: {bad.message}" }
-}
+fn read_pattern(input: cli.FileOrDash) -> Pattern {
+  claim if succeeds { result.creases.size > 0 }
 
-fn print(text: Str) { io.with_stdout(add => add(text)) }
-
-fn pack(input: cli.FileOrDash, options: PackOptions) {
   bytes = read(input)
   text = bytes.utf8() else fail Refused { message: "{input.text()}: a pattern has to be text" }
   creases = pattern.parse(text) catch bad { fail refusal_at(input, bad) }
@@ -88,13 +92,27 @@ fn pack(input: cli.FileOrDash, options: PackOptions) {
     fail Refused { message: "{input.text()}: the pattern has no creases" }
   }
 
-  if input.path() is some(path) and io.is_same_file(path, options.out.path()) {
-    fail OutputIsInput {}
-  }
+  creases
+}
 
+fn refusal_at(input: cli.FileOrDash, bad: pattern.BadLine) -> Refused {
+  Refused { message: "{input.text()}:{bad.number}: {bad.message}" }
+}
+
+fn print(text: Str) { io.with_stdout(add => add(text)) }
+
+fn pack(input: cli.FileOrDash, options: PackOptions) {
+  creases = read_pattern(input)
+  refuse_to_write_to_pattern(input, options.out.path())
   packed = compress.pack(creases, options.helpers)
   save(packed.file, options.out.path())
   io.print_error(summary(creases, packed))
+}
+
+// `save` would refuse a pattern's own file too, though only after the search, and in vaguer words.
+// But it writes to any pipe or device, so only this stops one that's also named as the pattern.
+fn refuse_to_write_to_pattern(input: cli.FileOrDash, out: Path) {
+  if input.path() is some(path) and io.is_same_file(path, out) { fail BadOutput.is_the_pattern }
 }
 
 fn save(file: [u8], out: Path) {
@@ -116,7 +134,7 @@ fn save(file: [u8], out: Path) {
   claim never uses files except [files.read, io.save_or_print]
   claim io.save_or_print.calls.size <= 1
 
-  if not is_safe_to_write(out) { fail OutputIsNotPacked { name: out.display() } }
+  if not is_safe_to_write(out) { fail BadOutput.not_packed(out.display()) }
   io.save_or_print(out, add => add(file))
 }
 
@@ -184,12 +202,7 @@ fn main() -> u8 {
   run(options.command) catch e {
     return match e {
       Refused(refused) => io.report(1, "creases: {system.unquoted_line(refused.message)}")
-      OutputIsInput(_) =>
-        io.report(2, "creases: the output is the pattern, and isn't a packed file")
-      OutputIsNotPacked(output) => io.report(
-        2,
-        "creases: {system.unquoted_line(output.name)}: the output isn't a packed file, so it wasn't replaced",
-      )
+      BadOutput(output) => io.report(2, "creases: {output.message()}")
       io.Error(error) => io.report(2, "creases: {error}")
     }
   }
