@@ -34,7 +34,7 @@ pub fn pack(pattern: Pattern, depth: Depth) -> Packed {
 
 spec fn is_small_enough(size: Int, pattern: Pattern, depth: Depth) -> Bool {
   searched = search.size_without_helpers(pattern) else return false
-  limit = min(searched, format.size_outright(pattern.creases))
+  limit = min(searched, format.outright_size_spec(pattern.creases))
   if depth == 0 { size == limit } else { size <= limit }
 }
 
@@ -64,9 +64,9 @@ pub fn unpack(file: [u8]) -> Pattern {
 }
 
 fn outright_plan(pattern: Pattern) -> Plan {
-  claim result.is_outright() and result.loose == pattern.creases
+  claim result.is_outright() and result.outright == pattern.creases
 
   var plan = Plan(Sheet())
-  plan.add_loose(pattern.creases)
+  plan.add_outright(pattern.creases)
   plan
 }

@@ -57,7 +57,7 @@ pub fn board_of(sheet: Sheet, wanted: [Line]) -> Board {
   board
 }
 
-// A plan that has every kind of step, a helper, marks that overlap, and a loose crease.
+// A plan that has every kind of step, a helper, marks that overlap, and an outright crease.
 pub fn varied_plan() -> Plan {
   var plan = Plan(sheet_of([
     :fold(:line_onto_line(left, right, false)),
@@ -78,7 +78,7 @@ pub fn varied_plan() -> Plan {
     expect plan.add_marks([mark])
   }
 
-  plan.add_loose([crease("M 0 0 1 0.414213562373095049")])
+  plan.add_outright([crease("M 0 0 1 0.414213562373095049")])
   plan
 }
 

@@ -1,9 +1,9 @@
 // The packed file. codes.stet has the codes for a flag, a count, a choice and a fraction.
 //
 //   "CF1"
-//   steps   a count, and for each a choice among six kinds, and its line references or its crease
-//   marks   for each line, edges included: a count, and each mark's direction and two stops
-//   loose   a count, and each crease
+//   steps     a count, and for each a choice among six kinds, and its line references or its crease
+//   marks     for each line, edges included: a count, and each mark's direction and two stops
+//   outright  a count, and each crease that's stored outright without making a line
 //   zeros up to the end of the byte, and a big-endian CRC-32 of all that came before
 //
 // A reference is a choice among the lines made so far, so there's no way to spell a later one.
@@ -51,7 +51,7 @@ spec fn body_of(file: [u8]) -> [u8] {
 }
 
 spec fn spells(body: [u8], plan: Plan, rows: [Row]) -> Bool {
-  code = sheet_code(plan.sheet.steps) + rows.flat_map(row_code) + loose_code(plan.loose)
+  code = sheet_code(plan.sheet.steps) + rows.flat_map(row_code) + outright_code(plan.outright)
   codes.bits_of(body) == code + codes.padding(code.size)
     and rows_fit(rows, plan.sheet.lines)
     and rows_match(rows, plan.marks, plan.sheet.lines)
@@ -73,7 +73,7 @@ pub proof fn reads_back(plan: Plan) {
 
 pub fn encode(plan: Plan) -> List<u8> {
   claim stores(result, plan)
-  claim if plan.is_outright() { result.size == size_outright(plan.loose) }
+  claim if plan.is_outright() { result.size == outright_size_spec(plan.outright) }
 
   lines = plan.sheet.lines[..]
   encode_with(plan, Crossings.of(lines), List.filled_by(lines.size, id => LineId(id)))
@@ -82,7 +82,7 @@ pub fn encode(plan: Plan) -> List<u8> {
 // The same, given the crossings of the plan's lines, and the number that each line has in those.
 pub fn encode_with(plan: Plan, all: Crossings, numbers: [LineId]) -> List<u8> {
   claim stores(result, plan)
-  claim if plan.is_outright() { result.size == size_outright(plan.loose) }
+  claim if plan.is_outright() { result.size == outright_size_spec(plan.outright) }
 
   if not is_numbering(numbers, plan.sheet, all) {
     panic("the crossings are those of the plan's lines")
@@ -91,15 +91,16 @@ pub fn encode_with(plan: Plan, all: Crossings, numbers: [LineId]) -> List<u8> {
   var writer = Writer()
   put_sheet(edit writer, plan.sheet)
   rows = put_marks(edit writer, plan, all, numbers)
-  put_loose(edit writer, plan.loose)
+  put_outright(edit writer, plan.outright)
   proof if plan.is_outright() { empty_rows_take_a_bit(rows) }
   file = seal(writer.finish())
   file
 }
 
-// With no steps or marks, a file has five counts of 0 before its creases.
-pub spec fn size_outright(creases: [Crease]) -> Int {
-  magic.size + (1 + edge_count + loose_code(creases).size + 7) / 8 + checksum_size
+// What `outright_size` is proved to return. With no steps or marks, a file has five counts of 0
+// before its creases.
+pub spec fn outright_size_spec(creases: [Crease]) -> Int {
+  magic.size + (1 + edge_count + outright_code(creases).size + 7) / 8 + checksum_size
 }
 
 proof fn empty_rows_take_a_bit(rows: [Row]) {
@@ -112,11 +113,11 @@ proof fn empty_rows_take_a_bit(rows: [Row]) {
 
 // The size of the file that has no steps, and stores these creases outright.
 pub fn outright_size(creases: [Crease]) -> Int {
-  claim result == size_outright(creases)
+  claim result == outright_size_spec(creases)
 
   var tally = Tally()
   tally.put_bits(0, 1 + edge_count)
-  put_loose(edit tally, creases)
+  put_outright(edit tally, creases)
   magic.size + tally.bits.ceil_div(8) + checksum_size
 }
 
@@ -168,7 +169,7 @@ fn read_plan(body: [u8]) -> Plan {
   var found = Plan(read_sheet(edit reader))
   marks = read_marks(edit reader, Crossings.of(found.sheet.lines))
   if not found.add_marks(marks) { fail Damage.impossible }
-  found.add_loose(read_loose(edit reader))
+  found.add_outright(read_outright(edit reader))
   if not reader.finish() { fail Damage.malformed }
   found
 }
@@ -514,14 +515,14 @@ fn read_spot(edit reader: Reader, count: LineCount) -> Spot {
 
 // Creases that are stored outright
 
-spec fn loose_code(creases: [Crease]) -> [Bool] {
+spec fn outright_code(creases: [Crease]) -> [Bool] {
   opaque
 
   count_code(creases.size) + creases.flat_map(crease_code)
 }
 
-fn put_loose<S: Sink>(edit sink: S, creases: [Crease]) {
-  claim sink.written() == (old sink).written() + loose_code(creases)
+fn put_outright<S: Sink>(edit sink: S, creases: [Crease]) {
+  claim sink.written() == (old sink).written() + outright_code(creases)
 
   put_count(edit sink, creases.size)
   for done, crease in creases {
@@ -532,10 +533,12 @@ fn put_loose<S: Sink>(edit sink: S, creases: [Crease]) {
   }
 }
 
-fn read_loose(edit reader: Reader) -> List<Crease> {
+fn read_outright(edit reader: Reader) -> List<Crease> {
   claim every creases: List<Crease> {
-    if loose_code(creases).is_prefix_of((old reader).rest()) {
-      succeeds and result == creases and (old reader).rest() == loose_code(creases) + reader.rest()
+    if outright_code(creases).is_prefix_of((old reader).rest()) {
+      succeeds
+        and result == creases
+        and (old reader).rest() == outright_code(creases) + reader.rest()
     }
   }
 
@@ -543,7 +546,7 @@ fn read_loose(edit reader: Reader) -> List<Crease> {
   var found = List<Crease>()
   for done in 0..count {
     invariant every creases: List<Crease> {
-      if loose_code(creases).is_prefix_of((old reader).rest()) {
+      if outright_code(creases).is_prefix_of((old reader).rest()) {
         count == creases.size
           and found == creases[..done]
           and (old reader).rest()
@@ -552,7 +555,7 @@ fn read_loose(edit reader: Reader) -> List<Crease> {
     }
 
     prove every creases: List<Crease> {
-      if loose_code(creases).is_prefix_of((old reader).rest()) {
+      if outright_code(creases).is_prefix_of((old reader).rest()) {
         crease_code(creases[done]).is_prefix_of(reader.rest())
       }
     }

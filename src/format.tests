@@ -6,7 +6,7 @@ test "the format, worked by hand" {
   expect plan.add_marks([Mark { direction: :mountain, line: 4, from: bottom, to: top }])
 
   // One step: 010. Line onto line, left, right, first: 00 00 01 0. No marks on the edges: 1111. One
-  // on the fold: 010, a mountain from the first stop to the last: 111. Nothing loose: 1.
+  // on the fold: 010, a mountain from the first stop to the last: 111. Nothing outright: 1.
   body: List<u8> = [0b010_00_00_0, 0b1_0_1111_01, 0b0_111_1_000]
   checksum: List<u8> = [0xd8, 0x5, 0x4f, 0x77]  // From zlib.
   expect encode(plan) == concat(["CF1", body, checksum])

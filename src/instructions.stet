@@ -43,14 +43,14 @@ fn describe_plan(plan: Plan, only: Direction?) -> Text {
     )
   }
 
-  if plan.marks.size + plan.loose.size > 0 { text.add("\nMark the creases.\n") }
+  if plan.marks.size + plan.outright.size > 0 { text.add("\nMark the creases.\n") }
   for mark in plan.marks {
     number += 1
     span = "from {line_name(mark.from)} to {line_name(mark.to)}"
     text.add("{number}. Mark a {mark.direction.name} on {line_name(mark.line)}, {span}.\n")
   }
 
-  for crease in plan.loose {
+  for crease in plan.outright {
     number += 1
     text.add("{number}. {describe_measure(crease)}.\n")
   }

@@ -38,7 +38,7 @@ test "a valley that's measured to make a line isn't marked among the mountains" 
     Mark { direction: :valley, line: 7, from: left, to: right },
   ])
 
-  plan.add_loose([crease("V 0 0 1/3 1/11"), crease("M 0 0 1/11 1/3")])
+  plan.add_outright([crease("V 0 0 1/3 1/11"), crease("M 0 0 1/11 1/3")])
   expect text(plan, :mountain) == """
     The paper runs from (0, 0) at the bottom left to (1, 1) at the top right.
 

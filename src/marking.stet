@@ -154,12 +154,12 @@ fn mark_creases(board: Board, grouping: Grouping) -> Packed {
   claim if is_ready(board, grouping) { result.has(grouping.creases) }
 
   revised = with_loose_ends_measured(board, grouping)
-  var marks = List<Mark>(), loose = List<Size>()
+  var marks = List<Mark>(), outright = List<Size>()
   marks.reserve_exact(grouping.creases.size - grouping.leftovers.size)
   for done, target in grouping.targets {
     invariant if is_ready(board, grouping) {
       every crease: Crease {
-        times_put(marks, loose, board, grouping, crease)
+        times_put(marks, outright, board, grouping, crease)
             + Int(revised.steps.has(:measure(crease)) and is_aimed_at(grouping, done, crease))
           == grouping.targets[..done].sum(
             each => times_among(each.pieces, grouping.creases, crease)
@@ -167,13 +167,13 @@ fn mark_creases(board: Board, grouping: Grouping) -> Packed {
       }
     }
 
-    mark_target(edit marks, edit loose, board, revised, grouping, target)
+    mark_target(edit marks, edit outright, board, revised, grouping, target)
   }
 
   var plan = Plan(revised)
   if not plan.add_marks(marks) { panic("a crease's ends are different stops") }
-  plan.add_loose(listed(loose, grouping.creases))
-  plan.add_loose(listed(grouping.leftovers, grouping.creases))
+  plan.add_outright(listed(outright, grouping.creases))
+  plan.add_outright(listed(grouping.leftovers, grouping.creases))
   prove every crease: Crease {
     if is_ready(board, grouping) { plan.times(crease) == grouping.creases.count_of(crease) }
   } by {
@@ -198,13 +198,13 @@ fn listed(indexes: [Size], creases: [Crease]) -> List<Crease> {
 
 spec fn times_put(
   marks: [Mark],
-  loose: [Size],
+  outright: [Size],
   board: Board,
   grouping: Grouping,
   crease: Crease,
 ) -> Int {
   marks.count(mark => crease_of(board.sheet.lines, mark) == crease)
-    + times_listed(loose, grouping.creases, crease)
+    + times_listed(outright, grouping.creases, crease)
 }
 
 // Whether a crease is on the line of one of the first targets.
@@ -239,11 +239,11 @@ fn with_loose_ends_measured(board: Board, grouping: Grouping) -> Sheet {
   revised
 }
 
-// Marks a target's creases or leaves them loose, apart from any that the line's own step stores. If
-// that one is listed twice, one remains.
+// Marks a target's creases or lists them to store outright, apart from any that the line's own step
+// stores. If that one is listed twice, one remains.
 fn mark_target(
   edit marks: List<Mark>,
-  edit loose: List<Size>,
+  edit outright: List<Size>,
   board: Board,
   revised: Sheet,
   grouping: Grouping,
@@ -255,11 +255,11 @@ fn mark_target(
     and grouping.allows_all(revised.steps)
   claim if is_sound {
     every crease: Crease {
-      times_put(marks, loose, board, grouping, crease) + Int(
+      times_put(marks, outright, board, grouping, crease) + Int(
         revised.steps.has(:measure(crease))
           and sheet.line_along(crease) == grouping.lines[target.at]
       )
-        == times_put(old marks, old loose, board, grouping, crease)
+        == times_put(old marks, old outright, board, grouping, crease)
           + times_among(target.pieces, grouping.creases, crease)
     }
   }
@@ -286,9 +286,9 @@ fn mark_target(
 
     invariant if is_sound {
       every crease: Crease {
-        times_put(marks, loose, board, grouping, crease)
+        times_put(marks, outright, board, grouping, crease)
             + Int(step == :measure(crease) and measured is none)
-          == times_put(old marks, old loose, board, grouping, crease)
+          == times_put(old marks, old outright, board, grouping, crease)
             + times_among(target.pieces[..done], grouping.creases, crease)
       }
     }
@@ -298,7 +298,7 @@ fn mark_target(
     } else if mark_for(board, grouping, target, piece) is some(mark) {
       marks.push(mark)
     } else {
-      loose.push(piece.index)
+      outright.push(piece.index)
     }
   }
 }

@@ -21,10 +21,10 @@ pub fn cut_down(plan: Plan, direction: Direction) -> Plan {
   }
 
   claim every mark in result.marks { mark.direction == direction }
-  claim every crease in result.loose { crease.direction == direction }
+  claim every crease in result.outright { crease.direction == direction }
 
   marks = plan.marks.filter(mark => mark.direction == direction)
-  loose = plan.loose.filter(crease => crease.direction == direction)
+  outright = plan.outright.filter(crease => crease.direction == direction)
   (kept, ids) = keep_lines(plan.sheet, needed_lines(plan.sheet, marks, direction))
   renumbered = marks.map(mark => renumber_mark(mark, ids))
   proof renumbering_keeps_creases(marks, renumbered, plan.sheet.lines, kept.lines, ids)
@@ -46,7 +46,7 @@ pub fn cut_down(plan: Plan, direction: Direction) -> Plan {
 
   var cut = Plan(kept)
   if not cut.add_marks(renumbered) { never }
-  cut.add_loose(loose)
+  cut.add_outright(outright)
   cut
 }
 

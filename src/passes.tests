@@ -50,5 +50,5 @@ test "a pass has every crease of its direction, and no other marks" (
   expect cut.pattern().creases.filter(each => each.direction == direction)
     == design.creases.filter(each => each.direction == direction)
   expect cut.marks.all(mark => mark.direction == direction)
-  expect cut.loose.all(each => each.direction == direction)
+  expect cut.outright.all(each => each.direction == direction)
 }

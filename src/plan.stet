@@ -16,7 +16,7 @@ pub type Plan {
   pub readonly sheet: Sheet,
   pub readonly marks: List<Mark>,
   // Creases that are stored outright, and add no line to the sheet.
-  pub readonly loose: List<Crease>,
+  pub readonly outright: List<Crease>,
   is_marked: [Bool; sheet.max_lines] = [false; sheet.max_lines],
 }
   // Every mark refers only to lines that have been made.
@@ -26,7 +26,7 @@ pub type Plan {
     @is_marked[line] == @marks.any(mark => mark.line == line)
   }
 
-pub fn Plan.new(take sheet: Sheet) -> Plan { Plan { sheet, marks: [], loose: [] } }
+pub fn Plan.new(take sheet: Sheet) -> Plan { Plan { sheet, marks: [], outright: [] } }
 
 // Returns false, and changes nothing, unless each mark names two different crossings on the sheet.
 pub fn Plan.add_marks(edit self, take marks: List<Mark>) -> Bool {
@@ -90,14 +90,14 @@ pub proof fn mark_joins_points(lines: [Line], mark: Mark) {
   }
 }
 
-pub fn Plan.add_loose(edit self, take creases: List<Crease>) { @loose.append(creases) }
+pub fn Plan.add_outright(edit self, take creases: List<Crease>) { @outright.append(creases) }
 
 pub spec fn Plan.is_outright(self) -> Bool { @sheet.steps.is_empty() and @marks.is_empty() }
 
 // How many times the plan measures or marks a crease. Folding a line doesn't count.
 pub spec fn Plan.times(self, crease: Crease) -> Int {
   @sheet.steps.count_of(:measure(crease))
-    + @loose.count_of(crease)
+    + @outright.count_of(crease)
     + @marks.count(mark => crease_of(@sheet.lines, mark) == crease)
 }
 
@@ -115,7 +115,7 @@ pub fn Plan.pattern(self) -> Pattern {
   }
 
   creases.extend(measured)
-  creases.extend(@loose)
+  creases.extend(@outright)
   Pattern(creases)
 }
 

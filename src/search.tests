@@ -12,7 +12,7 @@ fn best_without_rails(design: Pattern, depths: [Depth]) -> marking.Packed {
 fn plan_for(design: Pattern, depth: Depth) -> Plan { best_without_rails(design, [depth]).plan }
 
 fn measured(plan: Plan) -> Int {
-  plan.sheet.steps.count(step => step is :measure(_)) + plan.loose.size
+  plan.sheet.steps.count(step => step is :measure(_)) + plan.outright.size
 }
 
 test "a blintz with its diagonals needs no coordinates" {
@@ -45,7 +45,7 @@ test "a crease with a loose end is measured, and its line isn't folded too" {
 test "creases that would overflow the arithmetic are stored as they are" {
   design = pattern.parse("M 0 0 1 0.414213562373095049\nM 1/1073741824 0 1 1/1073741823\nV 0 0 1 1")
   plan = plan_for(design, 2)
-  expect plan.pattern() == design and plan.loose.size == 2
+  expect plan.pattern() == design and plan.outright.size == 2
 }
 
 test "with too many lines for a sheet, those with the most creases are kept" {

@@ -115,7 +115,7 @@ def follow(instructions):
             creases[crease(m[1], cross(on, lines[m[3]]), cross(on, lines[m[4]]))] += 1
         else:
             m = re.fullmatch(rf"Measure and mark a (\w+) from {POINT} to {POINT}", step)
-            kinds_seen.add("loose")
+            kinds_seen.add("outright")
             creases[crease(m[1], point(m[2]), point(m[3]))] += 1
     return creases
 

@@ -12,8 +12,8 @@ const pool_size = 50_000
 
 pub fn finish(take sheet: Sheet, grouping: Grouping, depth: Depth) -> Plan {
   pin_loose_ends(edit sheet, grouping.targets, depth)
-  var plan = mark_creases(measure_loose_creases(sheet, grouping.targets), grouping.targets)
-  plan.add_loose(grouping.leftovers)
+  var plan = mark_creases(measure_unmarkable(sheet, grouping.targets), grouping.targets)
+  plan.add_outright(grouping.leftovers)
   plan
 }
 
@@ -23,7 +23,7 @@ fn stops_on(sheet: Sheet, target: Target) -> Map<Point, LineId> {
 }
 
 // The target's creases that have an end at which no line crosses it.
-fn loose_creases(target: Target, stops: Map<Point, LineId>) -> List<Crease> {
+fn unmarkable(target: Target, stops: Map<Point, LineId>) -> List<Crease> {
   target.creases.filter(crease => targets.ends(crease).any(end => not stops.has(end)))
 }
 
@@ -43,10 +43,10 @@ fn pins_that_pay(sheet: Sheet, target: Target, candidates: [Candidate]) -> List<
   id = sheet.find(target.line) else panic("every target has been made")
   :fold(fold) = try sheet.steps.get(id - edge_count) else return none
 
-  // Without pins, one of the loose creases would be measured in place of the line's fold.
+  // Without pins, one of these creases would be measured in place of the line's fold.
   stops = stops_on(sheet, target)
   count = sheet.lines.size
-  var saving = loose_creases(target, stops).sum(crease => {
+  var saving = unmarkable(target, stops).sum(crease => {
     format.step_bits(:measure(crease), count)
       - targets.mark_bits(crease, target.creases.size, count)
   }) - format.step_bits(:fold(fold), id)
@@ -63,13 +63,13 @@ fn pins_that_pay(sheet: Sheet, target: Target, candidates: [Candidate]) -> List<
 
 // A crease that can't be marked has to be stored outright. That gives its line for nothing, so it
 // takes the place of whichever step made that line.
-fn measure_loose_creases(sheet: Sheet, all: [Target]) -> Sheet {
+fn measure_unmarkable(sheet: Sheet, all: [Target]) -> Sheet {
   var steps = copy sheet.steps
   for target in all {
     id = sheet.find(target.line) else panic("every target has been made")
     if id < edge_count or target.loose_ends.is_empty() { continue }
-    loose = loose_creases(target, stops_on(sheet, target)).first()
-    if loose is some(crease) { steps[id - edge_count] = :measure(crease) }
+    first = unmarkable(target, stops_on(sheet, target)).first()
+    if first is some(crease) { steps[id - edge_count] = :measure(crease) }
   }
 
   var revised = Sheet()
@@ -91,7 +91,7 @@ fn mark_creases(sheet: Sheet, all: [Target]) -> Plan {
         mark = Mark { direction: crease.direction, line, from: start, to: end }
         if not plan.add_marks([mark]) { panic("a crease's ends are different stops") }
       } else {
-        plan.add_loose([crease])
+        plan.add_outright([crease])
       }
     }
   }
