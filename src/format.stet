@@ -190,25 +190,25 @@ spec fn steps_code(steps: [Step], index: Int) -> [Bool] {
   step_code(steps[index], edge_count + index) + steps_code(steps, index + 1)
 }
 
-fn put_sheet(edit writer: Writer, paper: Sheet) {
-  claim writer.written() == (old writer).written() + sheet_code(paper.steps)
+fn put_sheet(edit writer: Writer, sheet: Sheet) {
+  claim writer.written() == (old writer).written() + sheet_code(sheet.steps)
 
-  put_count(edit writer, paper.steps.size)
-  for index, step in paper.steps {
-    invariant writer.written() + steps_code(paper.steps, index)
-      == (old writer).written() + sheet_code(paper.steps)
+  put_count(edit writer, sheet.steps.size)
+  for index, step in sheet.steps {
+    invariant writer.written() + steps_code(sheet.steps, index)
+      == (old writer).written() + sheet_code(sheet.steps)
 
     put_step(edit writer, step, edge_count + index)
   }
 }
 
 fn read_sheet(edit reader: Reader) -> Sheet {
-  claim every paper: Sheet {
-    if sheet_code(paper.steps).is_prefix_of((old reader).rest()) {
+  claim every sheet: Sheet {
+    if sheet_code(sheet.steps).is_prefix_of((old reader).rest()) {
       succeeds
-        and result.steps == paper.steps
-        and result.lines == paper.lines
-        and (old reader).rest() == sheet_code(paper.steps) + reader.rest()
+        and result.steps == sheet.steps
+        and result.lines == sheet.lines
+        and (old reader).rest() == sheet_code(sheet.steps) + reader.rest()
     }
   }
 
@@ -216,12 +216,12 @@ fn read_sheet(edit reader: Reader) -> Sheet {
   var found = Sheet()
   for index in 0..count {
     invariant found.steps.size == index
-    invariant every paper: Sheet {
-      if sheet_code(paper.steps).is_prefix_of((old reader).rest()) {
-        count == paper.steps.size
-          and paper.grew_from(found)
+    invariant every sheet: Sheet {
+      if sheet_code(sheet.steps).is_prefix_of((old reader).rest()) {
+        count == sheet.steps.size
+          and sheet.grew_from(found)
           and reader.rest()
-            == steps_code(paper.steps, index) + (old reader).rest()[sheet_code(paper.steps).size..]
+            == steps_code(sheet.steps, index) + (old reader).rest()[sheet_code(sheet.steps).size..]
       }
     }
 

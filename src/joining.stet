@@ -11,26 +11,26 @@ import ./geometry
 import ./pattern { Crease, Direction, Position }
 
 // The point (x/w, y/w). Its terms have no limit, so even the shortest stretch has such points.
-spec data Place { x: Int, y: Int, w: Int }
+spec data AnyPoint { x: Int, y: Int, w: Int }
 
 // Whether a point is on a crease's line, and between its ends.
-spec fn covers(crease: Crease, place: Place) -> Bool {
+spec fn covers(crease: Crease, point: AnyPoint) -> Bool {
   opaque
 
-  place.w > 0
-    and is_in_line(crease, place)
-    and is_up_to(place_of(crease.from), place)
-    and is_up_to(place, place_of(crease.to))
+  point.w > 0
+    and is_in_line(crease, point)
+    and is_up_to(point_of(crease.from), point)
+    and is_up_to(point, point_of(crease.to))
 }
 
-spec fn is_creased(creases: [Crease], direction: Direction, place: Place) -> Bool {
-  any crease in creases { crease.direction == direction and covers(crease, place) }
+spec fn is_creased(creases: [Crease], direction: Direction, point: AnyPoint) -> Bool {
+  any crease in creases { crease.direction == direction and covers(crease, point) }
 }
 
 spec fn cover_alike(one: [Crease], other: [Crease]) -> Bool {
   every direction: Direction {
-    every place: Place {
-      is_creased(one, direction, place) == is_creased(other, direction, place)
+    every point: AnyPoint {
+      is_creased(one, direction, point) == is_creased(other, direction, point)
     }
   }
 }

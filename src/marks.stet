@@ -42,12 +42,12 @@ spec fn rows_match(rows: [Row], marks: [Mark], lines: [Line]) -> Bool {
 }
 
 // Whether `all` has just these lines, by these numbers.
-fn is_numbering(numbers: [LineId], paper: Sheet, all: Crossings) -> Bool {
-  claim result == numbers_match(numbers, paper.lines, all.lines)
+fn is_numbering(numbers: [LineId], sheet: Sheet, all: Crossings) -> Bool {
+  claim result == numbers_match(numbers, sheet.lines, all.lines)
 
-  numbers.size == paper.lines.size
-    and (every id in 0..numbers.size { all.lines.get(numbers[id]) == paper.lines[id] })
-    and all.lines.all(line => paper.find(line) is not none)
+  numbers.size == sheet.lines.size
+    and (every id in 0..numbers.size { all.lines.get(numbers[id]) == sheet.lines[id] })
+    and all.lines.all(line => sheet.find(line) is not none)
 }
 
 spec fn numbers_match(numbers: [LineId], lines: [Line], numbered: [Line]) -> Bool {

@@ -1,12 +1,12 @@
 // Why a joined crease covers just what its pieces did.
 part of joining
 
-spec fn place_of(position: Position) -> Place {
+spec fn point_of(position: Position) -> AnyPoint {
   terms = geometry.terms_of(position)
-  Place { x: terms.p, y: terms.q, w: terms.r }
+  AnyPoint { x: terms.p, y: terms.q, w: terms.r }
 }
 
-spec fn Place.terms(self) -> Triple { Triple { p: @x, q: @y, r: @w } }
+spec fn AnyPoint.terms(self) -> Triple { Triple { p: @x, q: @y, r: @w } }
 
 // The a, b and c of the line through a crease's ends.
 spec fn line_terms(crease: Crease) -> Triple {
@@ -15,14 +15,14 @@ spec fn line_terms(crease: Crease) -> Triple {
 
 spec fn scale_of(line: Triple) -> Int { line.p.abs() + line.q }
 
-spec fn is_in_line(crease: Crease, place: Place) -> Bool {
+spec fn is_in_line(crease: Crease, point: AnyPoint) -> Bool {
   opaque
 
-  dot(line_terms(crease), place.terms()) == 0
+  dot(line_terms(crease), point.terms()) == 0
 }
 
 // Whether one point is left of another, straight below it or the same.
-spec fn is_up_to(one: Place, other: Place) -> Bool {
+spec fn is_up_to(one: AnyPoint, other: AnyPoint) -> Bool {
   opaque
 
   one.x * other.w < other.x * one.w
@@ -30,12 +30,14 @@ spec fn is_up_to(one: Place, other: Place) -> Bool {
 }
 
 spec fn is_union(longer: Crease, one: Crease, other: Crease) -> Bool {
-  longer.direction == one.direction and longer.direction == other.direction and every place: Place {
-    covers(longer, place) == (covers(one, place) or covers(other, place))
-  }
+  longer.direction == one.direction
+    and longer.direction == other.direction
+    and every point: AnyPoint {
+      covers(longer, point) == (covers(one, point) or covers(other, point))
+    }
 }
 
-proof fn places_are_ordered(p: Place, q: Place, r: Place) {
+proof fn points_are_ordered(p: AnyPoint, q: AnyPoint, r: AnyPoint) {
   require p.w > 0, q.w > 0, r.w > 0
   claim is_up_to(p, q) or is_up_to(q, p)
   claim if is_up_to(p, q) and is_up_to(q, r) { is_up_to(p, r) }
@@ -46,9 +48,9 @@ proof fn scaling_keeps_sign(n: Int, k: Int, scaled: Int) {
   claim (n < 0) == (scaled < 0) and (n == 0) == (scaled == 0)
 }
 
-proof fn places_keep_order(one: Position, other: Position) {
-  spec p = place_of(one)
-  spec q = place_of(other)
+proof fn points_keep_order(one: Position, other: Position) {
+  spec p = point_of(one)
+  spec q = point_of(other)
   claim p.w > 0 and q.w > 0
   claim is_up_to(q, p) == not one.is_before(other)
 
@@ -67,9 +69,9 @@ proof fn places_keep_order(one: Position, other: Position) {
 
 proof fn has_line(crease: Crease) {
   claim scale_of(line_terms(crease)) > 0
-  claim is_in_line(crease, place_of(crease.from)) and is_in_line(crease, place_of(crease.to))
+  claim is_in_line(crease, point_of(crease.from)) and is_in_line(crease, point_of(crease.to))
 
-  places_keep_order(crease.from, crease.to)
+  points_keep_order(crease.from, crease.to)
   divisors.cross_is_square(geometry.terms_of(crease.from), geometry.terms_of(crease.to))
 }
 
@@ -94,9 +96,9 @@ proof fn have_same_points(u: Triple, v: Triple, point: Triple) {
 }
 
 // A crease whose ends are both on another's line has the same line.
-proof fn shares_line(crease: Crease, other: Crease, place: Place) {
-  require is_in_line(other, place_of(crease.from)), is_in_line(other, place_of(crease.to))
-  claim is_in_line(crease, place) == is_in_line(other, place)
+proof fn shares_line(crease: Crease, other: Crease, point: AnyPoint) {
+  require is_in_line(other, point_of(crease.from)), is_in_line(other, point_of(crease.to))
+  claim is_in_line(crease, point) == is_in_line(other, point)
 
   has_line(crease)
   has_line(other)
@@ -105,7 +107,7 @@ proof fn shares_line(crease: Crease, other: Crease, place: Place) {
     geometry.terms_of(crease.to),
     line_terms(other),
   )
-  have_same_points(line_terms(crease), line_terms(other), place.terms())
+  have_same_points(line_terms(crease), line_terms(other), point.terms())
 }
 
 proof fn joins_exactly(crease: Crease, next: Crease, longer: Crease) {
@@ -113,35 +115,35 @@ proof fn joins_exactly(crease: Crease, next: Crease, longer: Crease) {
   require not next.from.is_before(crease.from), not crease.to.is_before(next.from)
   require longer.from == crease.from
   require longer.to == if crease.to.is_before(next.to) { next.to } else { crease.to }
-  claim every place: Place {
-    covers(longer, place) == (covers(crease, place) or covers(next, place))
+  claim every point: AnyPoint {
+    covers(longer, point) == (covers(crease, point) or covers(next, point))
   } by {
-    if place.w > 0 {
+    if point.w > 0 {
       has_line(crease)
       has_line(next)
-      are_one_line(line_terms(crease), line_terms(next), place.terms())
-      shares_line(longer, crease, place)
-      spans_both(crease.from, crease.to, next.from, next.to, place)
+      are_one_line(line_terms(crease), line_terms(next), point.terms())
+      shares_line(longer, crease, point)
+      spans_both(crease.from, crease.to, next.from, next.to, point)
     }
   }
 }
 
-spec fn is_within(place: Place, from: Position, to: Position) -> Bool {
-  is_up_to(place_of(from), place) and is_up_to(place, place_of(to))
+spec fn is_within(point: AnyPoint, from: Position, to: Position) -> Bool {
+  is_up_to(point_of(from), point) and is_up_to(point, point_of(to))
 }
 
 // If c is from a to b, then the spans from a to b and from c to d make up one span.
-proof fn spans_both(a: Position, b: Position, c: Position, d: Position, place: Place) {
-  require place.w > 0, not c.is_before(a), not b.is_before(c)
-  claim is_within(place, a, if b.is_before(d) { d } else { b })
-    == (is_within(place, a, b) or is_within(place, c, d))
+proof fn spans_both(a: Position, b: Position, c: Position, d: Position, point: AnyPoint) {
+  require point.w > 0, not c.is_before(a), not b.is_before(c)
+  claim is_within(point, a, if b.is_before(d) { d } else { b })
+    == (is_within(point, a, b) or is_within(point, c, d))
 
-  places_keep_order(c, a)
-  places_keep_order(b, c)
-  places_keep_order(b, d)
-  places_are_ordered(place_of(a), place_of(c), place)
-  places_are_ordered(place_of(b), place_of(d), place)
-  places_are_ordered(place, place_of(b), place_of(d))
+  points_keep_order(c, a)
+  points_keep_order(b, c)
+  points_keep_order(b, d)
+  points_are_ordered(point_of(a), point_of(c), point)
+  points_are_ordered(point_of(b), point_of(d), point)
+  points_are_ordered(point, point_of(b), point_of(d))
 }
 
 proof fn order_is_ignored(one: [Crease], other: [Crease]) {
