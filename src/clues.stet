@@ -6,9 +6,9 @@
 import ./atlas { AtlasId, Guest, Link, Role }
 import ./board { Board, Junction, Merit, id_of, merit_of }
 import ./crossings { Place }
-import ./format { Prices }
 import ./geometry { Line }
 import ./net { Ruler }
+import ./prices { Prices }
 import ./sheet { Fold, LineId, Spot }
 
 // A fold, and the bits that it takes in the file.

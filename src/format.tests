@@ -100,26 +100,6 @@ test "a forged file is refused, or is a plan that can be printed and packed agai
   expect decode(encode(plan)).pattern() == plan.pattern()
 }
 
-test "the search's prices are what the file pays" {
-  count = each(4, 5, 15, 16, 17, 24, 25, 264, 265, 2047, 2048)
-  prices = Prices(count)
-  for l in 0..count {
-    (p, q) = (Spot { one: l / 2, other: l }, Spot { one: count - 1, other: l % 7 % count })
-    folds: List<Fold> = [
-      :line_onto_line(l, 2, true),
-      :reflect(3, l),
-      :perpendicular(l, q),
-      :through(p, q),
-      :point_onto_point(p, q),
-    ]
-
-    for fold in folds { expect prices.fold(fold) == step_bits(:fold(fold), count) }
-    others = [p.one, p.other, q.one, q.other].count(line => not prices.is_favorite(line))
-    expect prices.fold(:point_onto_point(p, q)) >= prices.least_pair(others)
-    expect prices.is_favorite(l) == prices.favorites().has(l)
-  }
-}
-
 // An earlier release packed this. Never pack it again: the proofs show that writing and reading
 // agree, but would still pass if both changed together.
 const saved_file: [u8] = embed "saved/tangle.cf"

@@ -8,10 +8,10 @@ import ./atlas { AtlasId, Guest }
 import ./board { Board }
 import ./clues { Clues, Offer, consider }
 import ./columns { Floats }
-import ./format { Prices }
 import ./geometry { Line, Point }
 import ./net { Net, Ruler, Tripwire, nearly_zero }
 import ./pool { Candidate, Pool, any_bits }
+import ./prices { Prices }
 import ./prints { Sieve }
 import ./sheet { Fold, LineId, Spot }
 

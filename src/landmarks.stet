@@ -10,9 +10,9 @@ import ./clues { Offer }
 import ./columns { Columns, Floats, block }
 import ./crossings { Crossings }
 import ./digests { Digest }
-import ./format { Prices }
 import ./geometry { Line }
 import ./lattice { Batch, Lattice, lanes }
+import ./prices { Prices }
 import ./prints { Table, Value }
 import ./sheet { LineId, Sheet, Spot, edge_count, max_lines }
 

@@ -6,9 +6,10 @@ import masks
 import parallel
 import ./board { Board }
 import ./columns { Block, Columns, Floats, block }
-import ./format { Prices, kind_bits }
+import ./format
 import ./geometry { Line, Point }
 import ./net { Net, nearly_zero }
+import ./prices { Prices, kind_bits }
 import ./prints { Sieve }
 import ./sheet { Fold, LineId, Spot }
 
