@@ -8,7 +8,7 @@ import ./board { Board, Junction, Merit, id_of, merit_of }
 import ./crossings { Place }
 import ./geometry { Line }
 import ./net { Ruler }
-import ./prices { Prices }
+import ./prices { Prices, no_fold }
 import ./sheet { Fold, LineId, Spot }
 
 // A fold, and the bits that it takes in the file.
@@ -46,9 +46,6 @@ pub inline fn Clues.add_landmark(edit self, landmark: Landmark, cost: fn(Spot) -
 inline fn Clues.beats_first(self, own: Int, cost: fn(Spot) -> Int) -> Bool {
   own < cost((@first else return true).spot)
 }
-
-// More than any fold takes.
-pub const no_fold = 255
 
 pub inline fn Clues.whole_bits(self, prices: Prices) -> Int {
   prices.fold(@whole else return no_fold)

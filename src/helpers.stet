@@ -10,8 +10,8 @@ import ./clues { Clues, Offer, consider }
 import ./columns { Floats }
 import ./geometry { Line, Point }
 import ./net { Net, Ruler, Tripwire, nearly_zero }
-import ./pool { Candidate, Pool, any_bits }
-import ./prices { Prices }
+import ./pool { Candidate, Pool }
+import ./prices { Prices, fold_bits_bound }
 import ./prints { Sieve }
 import ./sheet { Fold, LineId, Spot }
 
@@ -96,7 +96,7 @@ data Attempt { rank: (Int, Size, Int), helper: Candidate?, last: Fold }
 // Returns the cheapest route that needs at most one helper from the pool, after any guest.
 fn short_route(board: Board, goals: Goals, folds: Pool, guest: Guest?, limit: Int) -> Route? {
   surveys = goals.ids.map(at => clues.survey(board, at, folds.prices, guest))
-  var tied = List<Attempt>(), to_match = min(limit, 2 * any_bits)
+  var tied = List<Attempt>(), to_match = min(limit, 2 * fold_bits_bound)
   for index, found in surveys {
     offer = found.best(folds.prices) else continue
     keep(edit tied, edit to_match, Attempt {

@@ -9,7 +9,7 @@ import ./columns { Block, Columns, Floats, block }
 import ./format
 import ./geometry { Line, Point }
 import ./net { Net, nearly_zero }
-import ./prices { Prices, kind_bits }
+import ./prices { Prices, fold_bits_bound, kind_bits }
 import ./prints { Sieve }
 import ./sheet { Fold, LineId, Spot }
 
@@ -88,9 +88,6 @@ fn cheapest_first(take catches: List<Catch>) -> List<Catch> {
   catches.sort_by_int(caught => caught.bits * max_place * max_place + caught.place())
   catches
 }
-
-// More bits than any fold takes.
-pub const any_bits = 100
 
 // A job tries about this many folds.
 const job_size = 2000
@@ -261,7 +258,7 @@ fn Pool.candidates(self, take catches: List<Catch>) -> List<Candidate> {
 
 // Returns the candidates that pass through any of these points, in order, and perhaps a few others.
 pub fn Pool.through(self, points: [Point]) -> List<Candidate> {
-  catches = @sift(Net { points: points.map(point => Floats.point(point)) }, any_bits)
+  catches = @sift(Net { points: points.map(point => Floats.point(point)) }, fold_bits_bound)
   @candidates(catches).sorted_by(each => each.bits)
 }
 
@@ -274,7 +271,7 @@ pub fn Pool.in_order(self, take candidates: List<Candidate>) -> List<Candidate> 
     end = max(end, each.row + 1)
   }
 
-  made = @candidates(@sift_rows(Net { lines: sieve }, any_bits, 0, end, 1))
+  made = @candidates(@sift_rows(Net { lines: sieve }, fold_bits_bound, 0, end, 1))
   places = Map.of_pairs(List.filled_by(made.size, place => (made[place].line, place)))
   candidates.sorted_by(each => (each.bits, places[each.line]))
 }
@@ -282,7 +279,7 @@ pub fn Pool.in_order(self, take candidates: List<Candidate>) -> List<Candidate> 
 // Returns the first `count` candidates in order, leaving out some lines and any above `limit` bits.
 pub fn Pool.cheapest(self, count: Size, limit: Int, except: [Line]) -> List<Candidate> {
   var by_line = Map<Line, Candidate>()
-  for bits in @prices.least()..min(limit, any_bits) {
+  for bits in @prices.least()..min(limit, fold_bits_bound) {
     if by_line.size >= count { break }
     all = @sift_rows(none, bits, 0, @ids.size + @spots.size, 1)
     for caught in cheapest_first(all.filter(each => each.bits == bits)) {

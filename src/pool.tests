@@ -9,7 +9,7 @@ test "the cheapest candidates are the plain search's, in the same order" (seed: 
   (size, count) = (rng.below(1500), each(1, 20, 10_000))
   expected = plain.Pool.of(board.sheet, size).candidates(board.sheet).first_items(count)
   expect Pool.of(board, board.sheet.lines, size)
-      .cheapest(count, any_bits, [])
+      .cheapest(count, fold_bits_bound, [])
       .map(each => plain.Candidate { line: each.line, fold: each.fold, bits: each.bits })
     == expected
 }
@@ -28,7 +28,7 @@ test "with enough effort, the candidates are all the lines that one fold makes" 
   var rng = random.new(each(1, 2, 3))
   sheet = samples.random_sheet(edit rng, 5)
   board = board_of(sheet, [])
-  all = Pool.of(board, sheet.lines, 1_000_000).cheapest(1_000_000, any_bits, [])
+  all = Pool.of(board, sheet.lines, 1_000_000).cheapest(1_000_000, fold_bits_bound, [])
   found = Map.of(all, each => (each.line, each.bits - 1))
   expect found == cheapest_folds(sheet, _ => true)
 }

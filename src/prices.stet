@@ -6,6 +6,12 @@ import ./codes
 import ./format { LineCount, favorites, rank, reference_bits }
 import ./sheet { Fold, LineId, Spot, edge_count }
 
+// Every fold takes fewer bits than this, so as a limit on a search it leaves none out.
+pub const fold_bits_bound = 100
+
+// Stands for the bits of a fold when there isn't one. It's the largest u8, so any fold beats it.
+pub const no_fold = 255
+
 // What `format.step_bits` would return for any fold on one sheet, worked out in advance.
 pub type Prices { pub readonly count: LineCount, lines: [u8; sheet.max_lines] }
 

@@ -13,6 +13,7 @@ test "the search's prices are what the file pays" {
 
     for fold in folds {
       expect prices.fold(fold) == format.step_bits(:fold(fold), count)
+      expect prices.fold(fold) < fold_bits_bound
     }
 
     others = [p.one, p.other, q.one, q.other].count(line => not prices.is_favorite(line))

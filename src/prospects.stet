@@ -6,9 +6,9 @@
 import parallel
 import ./atlas { AtlasId }
 import ./board { Board, Junction, id_of, merit_of }
-import ./clues { Clues, Landmark, Offer, no_fold }
+import ./clues { Clues, Landmark, Offer }
 import ./landmarks { Dot, Landmarks, Mirrors }
-import ./prices { Prices }
+import ./prices { Prices, no_fold }
 import ./sheet { LineId, Spot, Step, edge_count, max_lines }
 
 // The lists are by the atlas's numbers, so they begin with unused items for the edges.
