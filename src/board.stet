@@ -114,6 +114,17 @@ pub inline fn Board.junction(self, at: AtlasId, start: Size) -> Junction {
   Junction { entries: row[start..end], best, next }
 }
 
+// The oldest of a junction's lines. At least one of them has to be made.
+pub inline fn Board.oldest(self, junction: Junction) -> LineId {
+  var found = id_of(junction.best)
+  for entry in junction.entries {
+    merit = @merit(entry.line())
+    found = min(found, if merit > 0 { id_of(merit) } else { found })
+  }
+
+  found
+}
+
 // Returns the lines on the sheet that pass through a spot, oldest first.
 pub fn Board.lines_through(self, spot: Spot) -> List<LineId> {
   at = @atlas_ids[spot.one]

@@ -14,8 +14,9 @@ import ./sheet { Fold, LineId, Spot }
 // A fold, and the bits that it takes in the file.
 pub data Offer { fold: Fold, bits: Int }
 
-// A known point on the target. Two are the same point if they have the same label.
-pub data Landmark { label: Int, spot: Spot }
+// A known point on the target. Its cheapest spot changes as lines are added, but the oldest line
+// through it doesn't. That crosses the target only once, so it tells one point from another.
+pub data Landmark { oldest: LineId, spot: Spot }
 
 // The cheapest of each thing that the target could be folded from.
 pub data Clues {
@@ -32,7 +33,7 @@ pub inline fn Clues.add_landmark(edit self, landmark: Landmark, cost: fn(Spot) -
     return false
   }
 
-  is_same = @first?.label == landmark.label
+  is_same = @first?.oldest == landmark.oldest
   if @beats_first(own, cost) {
     if not is_same { @second = @first }
     @first = landmark
@@ -86,7 +87,7 @@ pub fn survey(board: Board, target: AtlasId, prices: Prices, guest: Guest? = non
   var clues = Clues {}, start = 0, to_beat = Int.max_value()
   while start < board.atlas.crossings.rows[target].size {
     junction = board.junction(target, start)
-    clues.add_junction(start, junction, prices)
+    clues.add_junction(board, junction, prices)
     start += junction.entries.size
   }
 
@@ -100,9 +101,9 @@ pub fn survey(board: Board, target: AtlasId, prices: Prices, guest: Guest? = non
 
   one = guest else return clues
   merit = board.merit_with_guests(one.id)
-  if junction_across(board, target, one.line) is some((label, known)) {
+  if junction_across(board, target, one.line) is some(known) {
     (best, next) = (max(known.best, merit), max(known.next, min(known.best, merit)))
-    clues.add_junction(label, Junction { ..known, best, next }, prices)
+    clues.add_junction(board, Junction { ..known, best, next }, prices)
   }
 
   if line.is_square_to(one.line) { clues.add_square(line, one.line, merit) }
@@ -116,9 +117,9 @@ pub fn survey(board: Board, target: AtlasId, prices: Prices, guest: Guest? = non
 
 inline fn ranking(bits: Int, merit: Merit) -> Int { 2 * sheet.max_lines * bits - merit }
 
-inline fn Clues.add_junction(edit self, label: Int, junction: Junction, prices: Prices) {
+inline fn Clues.add_junction(edit self, board: Board, junction: Junction, prices: Prices) {
   if junction.next == 0 { return }
-  landmark = Landmark { label, spot: junction.spot() }
+  landmark = Landmark { oldest: board.oldest(junction), spot: junction.spot() }
   _ = @add_landmark(landmark, spot => ranking(prices.spot(spot), merit_of(spot.other)))
 }
 
@@ -142,11 +143,11 @@ inline fn Clues.add_way(
   }
 }
 
-// Returns the junction where a line crosses the target, with its label, if the atlas has one there.
-fn junction_across(board: Board, target: AtlasId, line: Line) -> (Size, Junction)? {
+// Returns the junction where a line crosses the target, if the atlas has one there.
+fn junction_across(board: Board, target: AtlasId, line: Line) -> Junction? {
   if geometry.meeting(board.line(target), line) is none { return none }
   (start, is_known) = board.atlas.crossings.locate(target, Place.across(board.line(target), line))
-  if is_known { (start, board.junction(target, start)) } else { none }
+  if is_known { board.junction(target, start) } else { none }
 }
 
 // Returns what a survey's clues would become if a helper were added after the survey's guest.
@@ -166,17 +167,21 @@ pub fn Clues.with_helper(
     none
   }
 
-  var across = known.map(each => each.1.best) else 0
+  var across = known?.best else 0
   if guest is some(one) and geometry.cross_together(line, helper.line, one.line) {
     across = max(across, board.merit_with_guests(one.id))
   }
 
   if across > 0 {
+    // If no line on the sheet passes through the point, the oldest that does is the guest.
+    oldest = if known is some(junction) and junction.best > 0 {
+      board.oldest(junction)
+    } else {
+      id_of(across)
+    }
+
     spot = Spot { one: id_of(across), other: id_of(merit) }
-    _ = @add_landmark(
-      Landmark { label: known.map(each => each.0) else -1, spot },
-      each => prices.spot(each),
-    )
+    _ = @add_landmark(Landmark { oldest, spot }, each => prices.spot(each))
   }
 
   if line.is_square_to(helper.line) { @add_square(line, helper.line, merit) }

@@ -73,8 +73,6 @@ pub fn Prospects.new(take board: Board, limits: [Int]) -> Prospects {
 fn Prospects.first_clues(self, at: AtlasId) -> Clues {
   var found = clues.survey(@board, at, @prices)
   @add_best_pair(at, edit found, no_fold)
-  if edit found.first is some(corner) { corner.label = corner.spot.one }
-  if edit found.second is some(corner) { corner.label = corner.spot.one }
   found
 }
 
@@ -150,17 +148,11 @@ fn Prospects.notice_crossings(edit self, at: AtlasId, id: LineId) -> List<LineId
     if junction.entries.size == 1 or junction.best == 0 { continue }
     if junction.next > 0 { @landmarks.rename(@board.sheet, junction, id) }
 
-    // A point's label is the oldest line through it, which never changes.
-    var label = id
-    for entry in junction.entries {
-      merit = @board.merit(entry.line())
-      label = min(label, if merit > 0 { id_of(merit) } else { id })
-    }
-
-    landmark = Landmark { label, spot: Spot { one: id_of(junction.best), other: id } }
+    spot = Spot { one: id_of(junction.best), other: id }
+    landmark = Landmark { oldest: @board.oldest(junction), spot }
     for entry in junction.entries {
       target = entry.line()
-      if @is_pending[target] and @clues[target].add_landmark(landmark, spot => @prices.spot(spot)) {
+      if @is_pending[target] and @clues[target].add_landmark(landmark, each => @prices.spot(each)) {
         bits = @clues[target].best(@prices)?.bits else no_fold
         @floors[target] = u8(bits)
       }
