@@ -68,6 +68,9 @@ inline fn Link.each_partner(self, mirror: AtlasId, visit: fn(AtlasId, Link)) {
 // How `line` and `other` make a target. If two of these cost the same, the earlier one is used.
 pub type Role = onto_other | onto_other_second | mirror | traced | traced_second
 
+// Orders ways by a key, and then by their roles. It's one number so that it's quick to compare.
+pub inline fn then_by_role(key: Int, role: Role) -> Int { Role.all.size * key + Int(role) }
+
 pub data Way { target: AtlasId, line: AtlasId, other: AtlasId, role: Role }
 
 inline fn Link.onto(self) -> Role {

@@ -3,7 +3,7 @@
 // Trying every fold would take time that grows with the fourth power of the lines. So this works
 // backward, from what the atlas says about the line. Folds of a point onto a point are found in
 // landmarks.stet.
-import ./atlas { AtlasId, Guest, Link, Role }
+import ./atlas { AtlasId, Guest, Link, Role, then_by_role }
 import ./board { Board, Junction, Merit, id_of, merit_of }
 import ./crossings { Place }
 import ./geometry { Line }
@@ -115,6 +115,8 @@ pub fn survey(board: Board, target: AtlasId, prices: Prices, guest: Guest? = non
   clues
 }
 
+// Fewer bits come first, and then more merit. Every merit is below 2 * max_lines, so none can make
+// up for a bit.
 inline fn ranking(bits: Int, merit: Merit) -> Int { 2 * sheet.max_lines * bits - merit }
 
 inline fn Clues.add_junction(edit self, board: Board, junction: Junction, prices: Prices) {
@@ -137,7 +139,7 @@ inline fn Clues.add_way(
   prices: Prices,
 ) {
   if min(line, other) == 0 { return }
-  cost = 8 * ranking(prices.two_lines(id_of(line), id_of(other)), line) + Int(role)
+  cost = then_by_role(ranking(prices.two_lines(id_of(line), id_of(other)), line), role)
   if cost < to_beat {
     (to_beat, @whole) = (cost, fold_for(role, id_of(line), id_of(other)))
   }
@@ -186,8 +188,9 @@ pub fn Clues.with_helper(
 
   if line.is_square_to(helper.line) { @add_square(line, helper.line, merit) }
 
-  // A new fold has to take fewer bits than the one so far, whatever its merit.
-  var to_beat = 8 * ranking(@whole_bits(prices) - 1, 0), links = List<Link>()
+  // A new fold has to take fewer bits than the one so far, whatever its merit and role.
+  var to_beat = then_by_role(ranking(@whole_bits(prices) - 1, 0), :onto_other)
+  var links = List<Link>()
   board.atlas.each_link_with(target, helper, link => links.push(link))
   if guest is some(one) {
     board.atlas.each_link_with_both(target, one, helper, link => links.push(link))

@@ -4,12 +4,12 @@
 // as a sheet grows, so those may not be the cheapest any more, and a target is surveyed afresh once
 // it's chosen.
 import parallel
-import ./atlas { AtlasId }
+import ./atlas { AtlasId, then_by_role }
 import ./board { Board, Junction, id_of, merit_of }
 import ./clues { Clues, Landmark, Offer }
 import ./landmarks { Dot, Landmarks, Mirrors }
 import ./prices { Prices, no_fold }
-import ./sheet { LineId, Spot, Step, edge_count, max_lines }
+import ./sheet { Fold, LineId, Spot, Step, edge_count, max_lines }
 
 // The lists are by the atlas's numbers, so they begin with unused items for the edges.
 pub type Prospects {
@@ -26,8 +26,9 @@ pub type Prospects {
   is_pending: [Bool; max_lines],
   // The line and the role that last gave each target a whole fold, to settle ties between roles.
   turns: [u16; max_lines] = [0; max_lines],
-  // The targets that had no whole fold when this was made, and how many have left that state since.
+  // The targets that had no whole fold when this was made.
   bare: Mirrors,
+  // How many of those are stale: they've since been made, or been given a whole fold.
   stale_count: Size = 0,
   // The pending targets that have a whole fold.
   covered: List<AtlasId> = [],
@@ -176,29 +177,41 @@ fn Prospects.notice_squares(edit self, id: LineId) {
 }
 
 fn Prospects.notice_links(edit self, at: AtlasId, id: LineId) {
-  for link in @board.atlas.links[at] {
+  for index in 0..@board.atlas.links[at].size {
+    link = @board.atlas.links[at][index]
     link.each_way_from(at, way => {
       merit = @board.merit(way.other)
       if not (@is_pending[way.target] & (merit > 0)) { return }
-      edit found = @clues[way.target]
       bits = @prices.two_lines(id, id_of(merit))
-      turn = u16(8 * id + Int(way.role))
-      if bits >= found.whole_bits(@prices) + Int(turn < @turns[way.target]) { return }
-      @turns[way.target] = turn
-      if found.whole is none {
-        @covered.push(way.target)
-        @stale_count += 1
-      }
 
-      found.whole = clues.fold_for(way.role, id, id_of(merit))
-      @floors[way.target] = min(@floors[way.target], u8(bits))
+      // A tie keeps the fold so far, unless this same line gave it, in a later role.
+      turn = u16(then_by_role(id, way.role))
+      wins_tie = turn < @turns[way.target]
+      if bits >= @clues[way.target].whole_bits(@prices) + Int(wins_tie) { return }
+      @turns[way.target] = turn
+      @set_whole(way.target, clues.fold_for(way.role, id, id_of(merit)), bits)
     })
   }
 }
 
+// Gives a pending target a whole fold that takes this many bits.
+inline fn Prospects.set_whole(edit self, target: AtlasId, fold: Fold, bits: Int) {
+  if @clues[target].whole is none {
+    @covered.push(target)
+    @stale_count += 1
+  }
+
+  @clues[target].whole = fold
+  @floors[target] = min(@floors[target], u8(bits))
+}
+
+// A stale target in `bare` only wastes some reflections, and clearing it out means building the
+// whole list again. So that waits until more than one in this many are stale.
+const targets_per_stale = 16
+
 fn Prospects.notice_pairs(edit self, dots: [Dot]) {
   if dots.is_empty() { return }
-  if 16 * @stale_count > @bare.targets.size {
+  if targets_per_stale * @stale_count > @bare.targets.size {
     @bare =
       Mirrors(@board, @bare.targets.filter(at => @is_pending[at] and @clues[at].whole is none))
     @stale_count = 0
@@ -219,17 +232,10 @@ fn Prospects.notice_pairs(edit self, dots: [Dot]) {
   pairs.sort_by_int(pair => pair.offer(@prices).bits * max_lines + pair.from.one)
   for pair in pairs {
     offer = pair.offer(@prices)
-    edit found = @clues[pair.target]
     if @is_pending[pair.target]
-        and offer.bits < found.whole_bits(@prices)
+        and offer.bits < @clues[pair.target].whole_bits(@prices)
         and pair.is_exact(@board) {
-      if found.whole is none {
-        @covered.push(pair.target)
-        @stale_count += 1
-      }
-
-      found.whole = offer.fold
-      @floors[pair.target] = min(@floors[pair.target], u8(offer.bits))
+      @set_whole(pair.target, offer.fold, offer.bits)
     }
   }
 }
