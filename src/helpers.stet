@@ -89,78 +89,81 @@ fn route_after(board: Board, first: Candidate, goals: Goals, limit: Int) -> Rout
   Route { folds: [first.fold] + rest.folds, bits: first.bits + rest.bits }
 }
 
+// Returns the cheapest route that needs at most one helper from the pool, after any guest.
+fn short_route(board: Board, goals: Goals, folds: Pool, guest: Guest?, limit: Int) -> Route? {
+  surveys = goals.ids.map(at => clues.survey(board, at, folds.prices, guest))
+
+  // A helper and the fold after it never take more than twice the bound.
+  var leaders = Leaders { bits: min(limit, 2 * fold_bits_bound) }
+  for index, found in surveys {
+    if found.best(folds.prices) is some(last) { leaders.enter(index, none, last) }
+  }
+
+  try_helpers(edit leaders, board, goals, surveys, folds, guest)
+  leaders.winner(folds)
+}
+
+// Enters a route for each helper that might do as well as the leaders, and each goal that it makes.
+fn try_helpers(
+  edit leaders: Leaders,
+  board: Board,
+  goals: Goals,
+  surveys: [Clues],
+  folds: Pool,
+  guest: Guest?,
+) {
+  // A helper takes a bit more than its fold, and has to leave enough for the fold after it.
+  after = Prices(folds.prices.count + 1)
+  overhead = 1 + after.least()
+  if leaders.bits - overhead < folds.prices.least() { return }
+
+  spare = leaders.bits - 1 - folds.prices.least()
+  all_landings = goals.ids.map(at => landings(board, folds, at, spare))
+  catches = folds.sift(net_for(board, goals, surveys, all_landings, guest), leaders.bits - overhead)
+  var seen = Set<Line>()
+  for caught in catches {
+    if caught.bits + overhead > leaders.bits { break }
+    helper = folds.candidate(caught) else continue
+    if not seen.add(helper.line) or goals.ids.any(at => board.line(at) == helper.line) { continue }
+
+    tried = Guest(board.atlas.units.size + Int(guest is not none), helper.line)
+    for index, at in goals.ids {
+      var offer =
+        surveys[index].with_helper(board, at, after, guest, tried, goals.rulers[at]).best(after)
+      consider_landings(edit offer, all_landings[index], helper.line, after)
+      if offer is some(last) { leaders.enter(index, helper, last) }
+    }
+  }
+}
+
 // A route, whose helper is none if it needs none. Of two with the same bits, the one to the earlier
 // goal wins, and then the one with the cheaper helper.
 data Attempt { rank: (Int, Size, Int), helper: Candidate?, last: Fold }
 
-// Returns the cheapest route that needs at most one helper from the pool, after any guest.
-fn short_route(board: Board, goals: Goals, folds: Pool, guest: Guest?, limit: Int) -> Route? {
-  surveys = goals.ids.map(at => clues.survey(board, at, folds.prices, guest))
-  var tied = List<Attempt>(), to_match = min(limit, 2 * fold_bits_bound)
-  for index, found in surveys {
-    offer = found.best(folds.prices) else continue
-    keep(edit tied, edit to_match, Attempt {
-      rank: (offer.bits, index, 0),
-      helper: none,
-      last: offer.fold,
-    })
+// The attempts that tie for the best rank so far, and the most bits that another may take.
+type Leaders { tied: List<Attempt> = [], bits: Int }
+
+inline fn Leaders.enter(edit self, goal_index: Size, helper: Candidate?, last: Offer) {
+  helper_bits = helper?.bits else 0
+  rank = (helper_bits + last.bits, goal_index, helper_bits)
+  if rank.0 > @bits { return }
+  if @tied.first()?.rank is some(best) {
+    if best < rank { return }
+    if rank < best { @tied.clear() }
   }
 
-  // A helper takes a bit more than its fold, and has to leave enough for the fold after it.
-  after = Prices(folds.prices.count + 1)
-  overhead = 1 + after.least()
-  if to_match - overhead >= folds.prices.least() {
-    spare = to_match - 1 - folds.prices.least()
-    all_landings = goals.ids.map(at => landings(board, folds, at, spare))
-    var seen = Set<Line>()
-    for caught in folds.sift(
-      net_for(board, goals, surveys, all_landings, guest),
-      to_match - overhead,
-    ) {
-      if caught.bits + overhead > to_match { break }
-      helper = folds.candidate(caught) else continue
-      if not seen.add(helper.line) or goals.ids.any(at => board.line(at) == helper.line) {
-        continue
-      }
-
-      tried = Guest(board.atlas.units.size + Int(guest is not none), helper.line)
-      for index, at in goals.ids {
-        var offer =
-          surveys[index].with_helper(board, at, after, guest, tried, goals.rulers[at]).best(after)
-        for landing in all_landings[index] {
-          if not helper.line.has(landing.point) { continue }
-          spot = Spot { one: landing.line, other: folds.prices.count }
-          consider(edit offer, :point_onto_point(landing.source, spot), after)
-        }
-
-        Offer { fold: last, bits } = offer else continue
-        keep(edit tied, edit to_match, Attempt {
-          rank: (helper.bits + bits, index, helper.bits),
-          helper,
-          last,
-        })
-      }
-    }
-  }
-
-  helper = folds.in_order(tied.filter_map(each => each.helper)).first()
-  best = try tied.first_where(each => each.helper == helper)
-  Route {
-    folds: if helper is some(one) { [one.fold, best.last] } else { [best.last] },
-    bits: to_match,
-  }
+  @tied.push(Attempt { rank, helper, last: last.fold })
+  @bits = rank.0
 }
 
-// Keeps the attempts that tie for the best rank, and their bits.
-fn keep(edit tied: List<Attempt>, edit to_match: Int, attempt: Attempt) {
-  if attempt.rank.0 > to_match { return }
-  if tied.first()?.rank is some(rank) {
-    if rank < attempt.rank { return }
-    if attempt.rank < rank { tied.clear() }
+// The pool's order of helpers settles any tie that's left.
+fn Leaders.winner(self, folds: Pool) -> Route? {
+  helper = folds.in_order(@tied.filter_map(each => each.helper)).first()
+  best = try @tied.first_where(each => each.helper == helper)
+  Route {
+    folds: if helper is some(one) { [one.fold, best.last] } else { [best.last] },
+    bits: @bits,
   }
-
-  tied.push(attempt)
-  to_match = attempt.rank.0
 }
 
 // Catches every helper that could add to what's known about a goal.
@@ -198,6 +201,15 @@ fn net_for(
 // Folding the goal would put the source at this point of this line. If a helper crossed the line
 // there, the goal could be folded by putting one point onto the other.
 data Landing { source: Spot, point: Point, line: LineId }
+
+// Considers the fold to each landing that a helper crosses. The prices count it as the newest line.
+inline fn consider_landings(edit best: Offer?, all: [Landing], helper: Line, prices: Prices) {
+  for landing in all {
+    if not helper.has(landing.point) { continue }
+    spot = Spot { one: landing.line, other: prices.count - 1 }
+    consider(edit best, :point_onto_point(landing.source, spot), prices)
+  }
+}
 
 // Leaves out some that would make a fold of more than `limit` bits.
 simd fn landings(board: Board, folds: Pool, at: AtlasId, limit: Int) -> List<Landing> {
