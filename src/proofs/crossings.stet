@@ -1,4 +1,4 @@
-// The lemmas behind crossings.stet's claims.
+// The lemmas behind the claims in crossings.stet and its parts.
 part of crossings
 
 import ../fraction
