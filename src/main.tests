@@ -388,32 +388,33 @@ test "a damaged file is refused, and nothing is printed" with scenarios {
 test "a wrong command line exits with 2" with scenarios {
   with_tool(() => {
     expect run_command("unpack x") == refusal(2, "\"x\": no such file or folder")
-    expect run_command("pack kite -o ./kite")
-      == refusal(2, "the output is the pattern, and isn't a packed file")
     expect run_command("pack kite").exit_code == 2
     expect read_file("kite") == kite
   })
 }
 
-test "a pattern that comes by standard input isn't overwritten either" with scenarios {
-  with_tool(() => {
-    expect run_command("pack - -o kite", input: kite)
-      == refusal(2, "kite: the output isn't a packed file, so it wasn't replaced")
-    expect read_file("kite") == kite
-  })
-}
-
-test "a drawing or a pattern isn't replaced by what was made from it" with scenarios {
-  (name, source) = each(
-    ("b.cp", "3 -200 200 200 -200\n2 -200 -200 200 200\n4 -300 0 300 0\n"),
-    ("design.txt", "# my design\nV 0 0 1 1\nM 0 1 1 0\n"),
+test "text is never overwritten, wherever the pattern comes from" with scenarios {
+  not_packed = "text: the output isn't a packed file, so it wasn't replaced"
+  design = "# my design\nV 0 0 1 1\nM 0 1 1 0\n"
+  sorted = "# my design\nM 0 1 1 0\nV 0 0 1 1\n"
+  drawing = "3 -200 200 200 -200\n2 -200 -200 200 200\n4 -300 0 300 0\n"
+  nearly_packed = ["\n", "C", "CF", "CF2 and more", "cf1", " CF1", "# CF1"]
+  (contents, command, input, message) = each(
+    [
+      // The output is the pattern, by name or by standard input.
+      (kite, "pack text -o ./text", "", "the output is the pattern, and isn't a packed file"),
+      (kite, "pack - -o text", kite, not_packed),
+      // The pattern was made from the output, or is a copy of it.
+      (design, "pack - -o text", sorted, not_packed),
+      (drawing, "pack - -o text", sorted, not_packed),
+      (kite, "pack kite -o text", "", not_packed),
+    ] + nearly_packed.map(start => (start, "pack kite -o text", "", not_packed))
   )
 
   with_tool(() => {
-    write_file(name, source)
-    expect run_command("pack - -o {name}", input: "# my design\nM 0 1 1 0\nV 0 0 1 1\n")
-      == refusal(2, "{name}: the output isn't a packed file, so it wasn't replaced")
-    expect read_file(name) == source
+    write_file("text", contents)
+    expect run_command(command, input: input) == refusal(2, message)
+    expect read_file("text") == contents
   })
 }
 
@@ -422,15 +423,6 @@ test "a file is replaced if it's empty or begins as a packed one does" with scen
     write_file("out", each("", "CF1", "CF1 and damage"))
     expect run_command("pack kite -o out").exit_code == 0
     expect run_command("unpack out").stdout == kite
-  })
-}
-
-test "a file that only nearly begins that way is left alone" with scenarios {
-  contents = each("\n", "C", "CF", "CF2 and more", "cf1", " CF1", "# CF1", kite)
-  with_tool(() => {
-    write_file("out.cf", contents)
-    expect run_command("pack kite -o out.cf").exit_code == 2
-    expect read_file("out.cf") == contents
   })
 }
 
