@@ -58,13 +58,7 @@ test "a file is no larger than the plain search makes with no helpers, or with n
   depth: Depth,
 ) {
   set_time_limit(120s)
-  var rng = random.new(seed)
-  design = if seed % 2 == 0 {
-    fixtures.grid_design(edit rng, 2 + rng.below(20), rng.below(20))
-  } else {
-    fixtures.thinned_tangle(2 + rng.below(3), seed)
-  }
-
+  design = fixtures.small_design(seed)
   size = pack(design, depth).file.size
   expect size <= format.encode(plain.plan_for(design, 0)).size
   expect size <= format.encode(outright_plan(design)).size
@@ -106,7 +100,7 @@ test "a pleat that ends on a foldable line costs about what it would if that wer
     <= pack(Pattern(pleat.creases + [crease]), 2).file.size + allowance
 }
 
-// The plain search has no rails, so its files are those from before there were any.
+// The plain search has no rails, so its files are those that rails have to beat.
 test "rails only change a file if they make it smaller, and more helpers never make it larger" (
   seed: u16,
   depth: Depth,

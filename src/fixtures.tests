@@ -8,6 +8,7 @@ import ./pattern { Crease, Pattern, Position }
 import ./plan { Mark, Plan }
 import ./samples
 import ./sheet { Fold, Sheet, Spot, Step }
+import ./snapping { Tolerance }
 
 pub const windmill: Str = embed "../samples/windmill.txt"
 
@@ -23,6 +24,8 @@ pub const top = 3
 pub fn spot(one: Int, other: Int) -> Spot { Spot { one, other } }
 
 pub fn crease(text: Str) -> Crease { pattern.parse(text).creases[0] }
+
+pub fn tolerance(text: Str) -> Tolerance { Tolerance.read(text) else panic("it's a tolerance") }
 
 // Has a crease for each number from 1 to `count`.
 pub fn pattern_of(count: Int, row: fn(Int) -> Text) -> Pattern {
@@ -132,6 +135,16 @@ pub fn grid_design(edit rng: random.Rng, cells: Int, count: Int) -> Pattern {
 pub fn thinned_tangle(size: samples.Scale, seed: Int) -> Pattern {
   var rng = random.new(seed)
   Pattern(samples.generate(:tangle, size, seed).creases.filter(_ => rng.below(3) > 0))
+}
+
+// A design on a grid or a thinned tangle, small enough for the plain search.
+pub fn small_design(seed: Int) -> Pattern {
+  var rng = random.new(seed)
+  if seed % 2 == 0 {
+    grid_design(edit rng, 2 + rng.below(20), rng.below(20))
+  } else {
+    thinned_tangle(2 + rng.below(3), seed)
+  }
 }
 
 // Lines that nearly coincide. They cut off a corner, or run along the left edge.

@@ -1,4 +1,3 @@
-import random
 import ./compress
 import ./fixtures { bottom, crease, left, right, sheet_of, top, varied_plan }
 
@@ -39,13 +38,7 @@ test "a pass has every crease of its direction, and no other marks" (
   direction: Direction,
 ) {
   set_time_limit(120s)
-  var rng = random.new(seed)
-  design = if seed % 2 == 0 {
-    fixtures.grid_design(edit rng, 2 + rng.below(20), rng.below(20))
-  } else {
-    fixtures.thinned_tangle(2 + rng.below(3), seed)
-  }
-
+  design = fixtures.small_design(seed)
   cut = cut_down(compress.pack(design, 1).plan, direction)
   expect cut.pattern().creases.filter(each => each.direction == direction)
     == design.creases.filter(each => each.direction == direction)

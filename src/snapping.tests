@@ -1,8 +1,8 @@
 import random
+import ./fixtures
 
 fn snapped(offset: Int, side: Int, tolerance: Str) -> Fraction? {
-  allowed = Tolerance.read(tolerance) else panic("it's a tolerance")
-  snap(Integer.from_int(offset), Integer.from_int(side), allowed)
+  snap(Integer.from_int(offset), Integer.from_int(side), fixtures.tolerance(tolerance))
 }
 
 test "a tolerance is written like a coordinate, from 10^-15 to 1/100" {

@@ -1,5 +1,7 @@
+import ./fixtures { tolerance }
+
 fn bent_line(drawn: Str) -> Int? {
-  widest = Tolerance.read("1/100") else panic("it's a tolerance")
+  widest = tolerance("1/100")
   too_wide(drawing.read(drawn, widest), widest)?.line
 }
 

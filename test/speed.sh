@@ -2,14 +2,14 @@
 # Packs large patterns with the built program, and checks the time, the file and the creases.
 set -e
 
-# check SECONDS MAX_BYTES CKSUM: packs pattern.txt, which has to be sorted as unpack prints it.
+# check SECONDS MAX_BYTES [CKSUM]: packs pattern.txt, which has to be sorted as unpack prints it.
 # The checksum is of the file that the plain search in src/plain makes, far too slowly for a test.
 check() {
   timeout "$1" "$PROGRAM" pack pattern.txt -o packed.cf
   "$PROGRAM" unpack packed.cf | cmp - pattern.txt
   size=$(wc -c < packed.cf)
   [ "$size" -le "$2" ] || { echo "expected at most $2 bytes, but got $size"; exit 1; }
-  [ "$(cksum < packed.cf)" = "$3 $size" ] || { echo "this isn't the plain search's file"; exit 1; }
+  [ $# -eq 2 ] || [ "$(cksum < packed.cf)" = "$3 $size" ] || { echo "this isn't the plain search's file"; exit 1; }
 }
 
 "$PROGRAM" sample miura > pattern.txt
@@ -35,15 +35,10 @@ check 120 6000 587529153
 awk 'BEGIN { for (y = 0; y <= 1; y++) for (i = 0; i < 250; i++) print "M 0 " y " 1/" 100000000 - i " " 1 - y }' > pattern.txt
 check 10 2200 1674845224
 
-# check_pleat CREASES MAX_BYTES: the plain search has no rails, so there's no checksum to compare.
-check_pleat() {
-  awk -v n="$1" 'BEGIN { for (i = 1; i <= n; i++) print "M " i "/2053 0 " i "/2053 1/4" }' > pattern.txt
-  timeout 120 "$PROGRAM" pack pattern.txt -o packed.cf
-  "$PROGRAM" unpack packed.cf | cmp - pattern.txt
-  size=$(wc -c < packed.cf)
-  [ "$size" -le "$2" ] || { echo "expected at most $2 bytes, but got $size"; exit 1; }
-}
+# pleat CREASES: prints creases that all end on one rail. The plain search has no rails, so there's
+# no checksum to compare.
+pleat() { awk -v n="$1" 'BEGIN { for (i = 1; i <= n; i++) print "M " i "/2053 0 " i "/2053 1/4" }'; }
 
 # The first two leave a sheet just enough room for a rail and its helper, and the rest don't.
-for creases in 2041 2042; do check_pleat $creases 5000; done
-for creases in 2043 2044 2045; do check_pleat $creases 20000; done
+for creases in 2041 2042; do pleat $creases > pattern.txt; check 120 5000; done
+for creases in 2043 2044 2045; do pleat $creases > pattern.txt; check 120 20000; done

@@ -2,7 +2,7 @@
 //
 // Trying every fold would take time that grows with the fourth power of the lines. So this works
 // backward: it asks what each known line would have to be paired with, and looks that up by its
-// hash. Folds of a point onto a point are found in landmarks.stet.
+// hash. Folds of a point onto a point are found in landmarks.tests, in this folder.
 import ../format { LineCount, reference_bits }
 import ../geometry { Line, Point }
 import ../sheet { Fold, LineId, Sheet, Spot }
