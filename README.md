@@ -1,11 +1,14 @@
 # creases
-Compresses an origami crease pattern by recording how each line is folded from earlier ones. The packed file also reads as folding instructions.
+`creases` is a command that stores an origami crease pattern as the folds that make it. Most creases in a design follow from earlier ones, as when a corner is folded onto a crossing, and it takes far less room to record that than to record coordinates. The packed file gives back exactly your creases, and can also be printed as folding instructions.
 
-Build it with `stet build`, which writes tmp/main. Below, that's called `creases`.
+Those instructions first make lines right across the paper, and then *mark* each crease: they say which stretch of a line, between two crossings, is a mountain or a valley. A *helper* is a line that has no crease on it, and is folded only so that later steps can refer to it. If no folds give a crease more cheaply, it's *stored outright*, as its coordinates, and the instructions tell you to measure it.
 
-    $ echo 'V 0 1/8 1 5/8' | creases pack - -o haga.cf
+## Packing a pattern
+In the project's top folder, run `stet build`, which builds the program as tmp/main. Then these commands pack a single valley, print its steps and unpack it.
+
+    $ echo 'V 0 1/8 1 5/8' | tmp/main pack - -o tmp/haga.cf
     1 crease in 12 bytes: 2 folds (1 helper), 0 stored outright
-    $ creases steps haga.cf
+    $ tmp/main steps tmp/haga.cf
     The paper runs from (0, 0) at the bottom left to (1, 1) at the top right.
 
     Make the lines. Fold lightly, and unfold each time.
@@ -14,23 +17,48 @@ Build it with `stet build`, which writes tmp/main. Below, that's called `creases
 
     Mark the creases.
     3. Mark a valley on line 2, from the left edge to the right edge.
-    $ creases unpack haga.cf
+    $ tmp/main unpack tmp/haga.cf
     V 0 1/8 1 5/8
 
-A pattern has one crease on each line: `M` for a mountain or `V` for a valley, and then `x1 y1 x2 y2`. Coordinates run from 0 to 1, as fractions whose terms fit in 63 bits or as decimals of up to 18 places. `#` begins a comment. Lines end with LF or CR LF, and a comment that runs on past any other kind of line break is refused, since it could hide creases. Unpacking lists the creases sorted, in lowest terms.
+| Command | What it does |
+|-|-|
+| `pack PATTERN -o FILE` | Compresses a pattern. |
+| `unpack FILE` | Prints a packed file's creases, sorted and in lowest terms. |
+| `steps FILE` | Prints a packed file as folding instructions. |
+| `import DRAWING` | Prints an editor's .cp drawing as a pattern. |
+| `export FILE` | Prints a packed file as a .cp drawing. |
+| `sample NAME` | Prints a generated pattern to try. |
+
+Any input can be `-` for standard input, and `--help` after a command lists its options.
+
+A pattern is text with one crease on each line: `M` for a mountain or `V` for a valley, and then `x1 y1 x2 y2`. Coordinates run from 0 to 1, and are fractions such as `1/3` or decimals such as `0.25`. `#` begins a comment.
+
+## What you can rely on
+The program is written in Stet, whose compiler proves claims about code for every input. These are proved:
+
+- **You get your creases back.** Whenever packing finishes, its file unpacks to exactly the pattern's creases, with their ends and directions, and with no helpers among them.
+- **The steps can be followed.** Each refers only to lines that are already made, and gives exactly the line or the crease that it says. Putting the steps into words is only tested.
+- **A damaged file is safe to open.** No file can make unpacking crash or run forever, and a good file with one byte changed is always refused. Other damage is caught by a checksum, and that's only tested.
+- **Your text isn't overwritten.** `pack` only replaces a file that it has just seen to be empty or to begin as a packed file does, and it never saves an empty pattern.
+- **Import stays close to your drawing.** Snapping to fractions moves no coordinate further than the tolerance, and joining pieces neither adds nor loses any stretch of crease. Reading the drawing's numbers, and putting those stages together, are only tested.
+
+Only tests show that files are small, and that packing always finishes, and quickly. The command line, its messages and import's warnings are only tested too. [The last section](#the-proofs-and-tests-in-detail) says just where each proof stops.
+
+## What's refused
+A fraction's terms have to fit in 63 bits, and a decimal may have up to 18 places. Lines end with LF or CR LF, and a comment that runs on past any other kind of line break is refused, since it could hide creases.
 
 `pack` refuses a pattern with no creases, which is what a failed command leaves in a pipe. Empty patterns that were packed earlier still open.
 
-It replaces a file only if that's empty or begins with `CF1`, as a packed file does even if the rest is damaged. No pattern or drawing can begin that way. Devices and pipes aren't checked, but `/dev/stdout` counts as a file if it's redirected to one.
+`pack` replaces a file only if that's empty or begins with `CF1`, as a packed file does even if the rest is damaged. No pattern or drawing can begin that way. Devices and pipes aren't checked, but `/dev/stdout` counts as a file if it's redirected to one. So it's refused if it leads to a file of text, even by `>>`.
 
 The exit code is 1 for a mistake in a pattern or a drawing, or a damaged file, and 2 for a wrong command line, an output that isn't a packed file, or a file that can't be read or written.
 
 ## Mountains or valleys alone
 `steps --only mountain` and `steps --only valley` cut the list down to one direction, and renumber it from 1.
 
-    $ printf 'V 0 0 1 1\nV 1/2 0 1/2 1\nM 1/4 0 1/4 1\n' | creases pack - -o three.cf
+    $ printf 'V 0 0 1 1\nV 1/2 0 1/2 1\nM 1/4 0 1/4 1\n' | tmp/main pack - -o tmp/three.cf
     3 creases in 14 bytes: 3 folds (0 helpers), 0 stored outright
-    $ creases steps three.cf --only mountain
+    $ tmp/main steps tmp/three.cf --only mountain
     The paper runs from (0, 0) at the bottom left to (1, 1) at the top right.
 
     Make the lines. Fold lightly, and unfold each time.
@@ -43,20 +71,20 @@ The exit code is 1 for a mistake in a pattern or a drawing, or a damaged file, a
 Each list can be followed on a blank sheet. So a line of the other direction stays, as a helper, if a remaining step names it. Above, the diagonal valley's line is gone, but the upright one's is needed to fold the mountain's. If a line that stays was made by measuring a crease of the other direction, its step reads "Measure a line from … to …", and marks nothing.
 
 ## Drawings
-Editors save .cp files with rounded numbers, and with creases cut at every crossing. `pack` never snaps or joins, so import a drawing first.
+Crease pattern editors save .cp files, in which the numbers are rounded and each crease is cut into pieces at its crossings. `import` snaps those numbers to fractions and joins the pieces. `pack` does neither, and keeps a rounded decimal exactly as it's given, so import a drawing first.
 
-    $ creases import samples/haga.cp > haga.txt
+    $ tmp/main import samples/haga.cp > tmp/haga.txt
     4 creases from 6 pieces, leaving out 1 guide and 0 specks
-    $ cat haga.txt
+    $ cat tmp/haga.txt
     V 0 1/8 1 5/8
     M 0 1/3 1/2 1
     V 0 1/3 1 1/3
     M 1/2 1 1 5/8
-    $ creases pack haga.txt -o haga.cf
+    $ tmp/main pack tmp/haga.txt -o tmp/haga.cf
     4 creases in 17 bytes: 3 folds (0 helpers), 1 stored outright
-    $ creases export haga.cf > haga.cp
+    $ tmp/main export tmp/haga.cf > tmp/haga.cp
 
-Each line of a drawing is `kind x1 y1 x2 y2`, with y running downward. Kind 1 is the border, 2 a mountain and 3 a valley. Any other is a guide, which is left out. A number is a decimal of up to 40 digits, with an optional sign and an optional exponent from -400 to 400. Blank lines, comments and line endings are as in a pattern.
+Each line of a drawing is `kind x1 y1 x2 y2`, with y running downward. Kind 1 is the border, 2 a piece of a mountain and 3 a piece of a valley. Any other is a guide, which is left out. A number is a decimal of up to 40 digits, with an optional sign and an optional exponent from -400 to 400. Blank lines, comments and line endings are as in a pattern.
 
 - The paper is the smallest upright box around the border, or -200 to 200 both ways if there's no border. It has to be square to within the tolerance, with each border line along an edge.
 - Each coordinate becomes the fraction from 0 to 1 with the smallest denominator that's within the tolerance. If there's none, the piece is off the paper and the drawing is refused. A piece whose ends become one point is a speck, and is left out.
@@ -77,10 +105,10 @@ Fractions can't hold the points of a 22.5° design, such as the bird base. Those
 On 4 cores, 50,000 pieces take about 0.4 s and 35 MB to import, or 1.3 s with the longest numbers and the finest tolerance. A million take 8 s and 580 MB.
 
 ## Samples
-samples/ has two small designs, one of them also as a drawing, and `creases sample NAME` generates larger ones, with `--size` and `--seed` to vary them. A tangle is made of random folds.
+The folder samples/ has two small designs, one of them also as a drawing, and `sample NAME` generates larger ones, with `--size` and `--seed` to vary them. A tangle is made of random folds.
 
-    creases pack samples/windmill.txt -o windmill.cf
-    creases sample miura | creases pack - -o miura.cf
+    tmp/main pack samples/windmill.txt -o tmp/windmill.cf
+    tmp/main sample miura | tmp/main pack - -o tmp/miura.cf
 
 | Sample | Creases | Bytes as text | With `xz -9e` | Packed | Time to pack, on 4 cores |
 |-|-:|-:|-:|-:|-:|
@@ -88,14 +116,14 @@ samples/ has two small designs, one of them also as a drawing, and `creases samp
 | waterbomb | 608 | 12,268 | 1,588 | 503 | 4 ms |
 | tangle | 512 | 28,163 | 10,088 | 1,518 | 14 ms |
 
-The largest tangle, of 4,050 creases, takes 0.14 s and 18 MB to pack, and 13 ms to unpack. 500 unrelated creases take 0.1 s. Hard patterns with about 2,000 different lines take up to 2 s and 90 MB. The slowest ones tried have all their lines within a hair of each other: 500 of those take under a second, and 2,000 take up to 20 s.
+The largest tangle, of 4,050 creases, takes 0.14 s and 18 MB to pack, and 13 ms to unpack. 500 unrelated creases take 0.1 s. Hard patterns with about 2,000 different lines take seconds: the 2,039 creases `M 0 i/2040 (2040-i)/2040 0` take 5 to 7 s and about 129 MB. The slowest ones tried have all their lines within a hair of each other: 500 of those take under a second, and 2,000 take up to 20 s.
 
-`python3 bench/load.py tmp/load tmp/main` times a collection of 22 large patterns, which takes 1.3 s to pack, unpack and print. Given several builds, it also checks that they agree.
+`python3 bench/load.py tmp/load tmp/main` times a collection of 22 large patterns, which takes under 2 s to pack, unpack and print. Given several builds, it also checks that they agree.
 
 ## How it searches
-There are five folds: through two points, a point onto a point, a line onto a line, a line onto itself through a point, and tracing a line across a fold. A point is where two lines cross. A crease is then marked on its line, between two crossings.
+There are five folds: through two points, a point onto a point, a line onto a line, a line onto itself through a point, and tracing a line across a fold. A point is where two lines cross. One line is only folded or traced onto another if the two then overlap on the paper.
 
-The search is greedy. It makes whichever line is cheapest to fold next, by the fold that takes the fewest bits. When no fold beats storing coordinates, it tries up to two helper folds (`--helpers 0` to `2`), and failing that it measures a crease. Helpers are drawn from folds among the edges and the newest lines, with a bounded effort. So a file is small, but may not be the smallest possible.
+The search is greedy. It makes whichever line is cheapest to fold next, by the fold that takes the fewest bits. When no fold beats storing coordinates, it tries up to two helper folds (`--helpers 0` to `2`), and failing that it stores a crease outright, which also makes that crease's line. Helpers are drawn from folds among the edges and the newest lines, with a bounded effort. So a file is small, but may not be the smallest possible.
 
 A crease with a loose end, where no line crosses it, has to be measured unless a helper is folded through that end. So once all the lines are made, the search looks for rails: lines that aren't creases, but that many loose ends lie on. It folds them as helpers, and keeps the result only if the file is then smaller. The 31 creases `M i/32 0 i/32 1/4` take 79 bytes that way, with two helpers. These are the limits:
 
@@ -105,69 +133,44 @@ A crease with a loose end, where no line crosses it, has to be measured unless a
 - A rail can't be measured, so it has to be within reach of one fold after `--helpers` more helpers, which are looked for with a bounded effort. On a 32-grid, y = 1/3 and y = 10/37 are found, and y = 1000/1237 isn't. `--helpers 0` folds no rails.
 - The rails that promise most are tried first. The search stops when it has missed 4 more than it has folded, or the file has no room for two more lines.
 
-For speed, the search works out once how the pattern's lines cross and mirror each other (src/atlas.stet), and looks for folds with floats (src/prints.stet). Whatever it finds that way is looked up by an exact hash (src/digests.stet), and then confirmed with exact numbers. src/plain has the same search without any of that, and without rails, for the tests to compare it with.
+A construction is skipped if its points or lines would need a term above 2³⁰. A file has room for 2,044 lines, counting any edge that has a crease along it, and creases on any others are stored outright.
 
-What a file means never depends on floats. In finding a line's crossings (src/crossings.stet, src/lattice.stet) they only make guesses, which whole numbers then decide.
+## A map of src/
+Start at main.stet, which is the command line and does all the reading and writing. Each file opens with a comment on its job, and x.tests has the tests for x.stet.
 
-A construction is skipped if its points or lines would need a term above 2³⁰. A file has room for 2,044 lines, counting any edge that has a crease along it, and creases on any others are stored outright. The format is described at the top of src/format.stet.
+| Job | Files |
+|-|-|
+| Patterns and exact geometry | pattern, fraction, geometry, samples |
+| A recipe of folds and marks, and its words | sheet, plan, instructions, and passes for `--only` |
+| The packed file | format, whose first comment describes it, with marks, spans and codes |
+| Where lines cross, which marks depend on | crossings with its folder, and lattice |
+| Packing from end to end, and choosing the winning file | compress, draft |
+| Making the lines | search, targets, prospects, clues, landmarks, prices, board |
+| Finding helpers | helpers, pool, net |
+| Marking the creases, and dealing with loose ends | finishing, marking, rails, collinear |
+| Quick lookups for the search | atlas, prints, digests, columns |
+| Drawings | importing, drawing, number, paper, snapping, joining, warnings, exporting |
+| Lemmas, which only proofs use | proofs/, counting, divisors |
 
-## What's proved, checked and tested
-All the proofs suppose that memory doesn't run out. Those about steps and marks cover them as the program holds them. Putting them into numbered sentences is only tested.
+The search uses floats to find candidates quickly, but confirms each with exact numbers, so what a file means never depends on floats. src/plain has the same search without the quick lookups or rails, for the tests to compare it with. src/saved has a file from an earlier release, which must never be packed again.
 
-Proved, of packing and unpacking:
-- Whenever packing finishes, its file unpacks to exactly the pattern's creases, and no helper folds.
-- That file is never larger than the one that `--helpers 0` gives, or than storing every crease outright. A single helper in it may still cost more than it saves.
-- A file is only saved if it unpacks to at least one crease.
-- A file is only written over if it was just seen to be empty or to begin with `CF1`. Another program could still change it in the moment before it's replaced.
-- No file, however it was made, can make unpacking panic or run forever, or make printing its creases or steps panic.
-- If one byte of a good file is changed, it's never accepted.
+`stet prove --thorough` proves the claims, and `stet test --thorough --scripts` runs the tests, including the scripts in test/. NOTES.md lists the rules that must always hold.
 
-Proved, of the steps, whether the search found them or they were read from a file:
-- Each step and mark refers only to lines that are already made.
-- Each step gives exactly the line that it says, which is new and has two ends on the paper. Each mark gives the crease between the two crossings that it names.
-- A file places a mark by counting the crossings along its line. They're counted in order, and none is missed unless it needs a term above 2³⁰.
-- In the full list, a line is called a helper just if it's folded and has no marks.
+## The proofs and tests in detail
+All the proofs suppose that memory doesn't run out.
 
-Proved, of a list that's cut down by `--only`:
-- Its renumbered steps still refer only to lines that are already made, and give exactly the lines that they say.
-- It has each crease of that direction just as many times as the full list does.
-- A crease of the other direction can remain only as the measurement that makes a line. That such a step is printed without its mark is only tested.
+**Packing.** A file is proved to be no larger than the one that `--helpers 0` gives, or than storing every crease outright, though a single helper in it may cost more than it saves. The search's own work is checked on every call: it stops with a panic, and nothing is saved, if it proposes an impossible step or mark, finds its tables out of step, or overflows in its own arithmetic. That it never has to is only tested. So is all of its skill, since a search that found no folds would keep every proof. Without rails it has to give the plain search's files, byte for byte, and on small sheets each fold has to be the cheapest single one. Tests also show that rails are found, and that they only change a file if they make it smaller.
 
-Proved, of the geometry:
-- Working out a crossing, any of the five folds, a point's reflection or a line's ends is exact, and never overflows.
-- Given the lines or points to use, their crossing or fold is always worked out if it exists and can be written with whole terms up to 2³⁰. For a point onto a point, that limit also applies to their middle and the line between them. A reflection's terms also have to be within 2⁶² before they're reduced. This doesn't say that the search will find the fold.
-- One line can be folded or traced onto another only if the two then overlap on the paper. A line can be folded onto itself only if the fold crosses it between its ends.
+**Packed files.** No file can make printing its creases or steps panic. A file places a mark by counting the crossings along its line, and it's proved that they're counted in order, and that none is missed unless it needs a term above 2³⁰. That a file which is cut short or extended is refused is only tested. Damage to several bytes is only as sure to be noticed as a CRC-32 makes it, and a file that's forged with a good checksum may be read as another pattern. Writing and reading could change together and keep their proofs, so a test unpacks the file in src/saved.
 
-Proved, of a pattern's text:
-- If it's accepted, the pattern has one crease for each line that isn't blank or a comment, with that line's direction and exact numbers.
-- It's accepted if each such line is a crease whose numbers have terms of up to 63 bits, or up to 18 places, and no comment runs on past a stray line break. Finding those breaks is only tested. A file that isn't UTF-8 is refused, even if the fault is in a comment.
-- A printed pattern reads back as the same pattern.
+**Saving.** Another program could still change the output between the moment that `pack` checks it and the moment that it's replaced. That `pack` does save a file that it may, and that each command hands its input and output to the proved code, are only tested.
 
-Proved, of drawings:
-- No text can make reading a drawing or joining its pieces panic or run forever, and no pattern can make exporting panic.
-- If there's a border, the paper is the smallest upright box around it.
-- A coordinate snaps to the fraction with the smallest denominator that's within the tolerance, and is off the paper only if there's none. That may not be the fraction you meant.
-- Each imported piece comes from a mountain or valley that was drawn, with the same direction, and no coordinate moved further than the tolerance. None is left out, unless it's so short that one point is within the tolerance of both its ends.
-- Every point that's on a mountain before joining is on one afterward, and no other is. The same goes for valleys.
-- A coordinate whose denominator is at most 30,000 snaps back to itself from its exported number, at the default tolerance.
+**Steps.** The proofs cover steps as the program holds them, whether the search found them or they were read from a file. Each step's line is new and has two ends on the paper, and in the full list a line is called a helper just if it's folded and has no marks. A list that's cut down by `--only` is proved to be as sound, and to have each crease of its direction just as many times as the full list does. A crease of the other direction can remain in it only as the measurement that makes a line. It's only tested that such a step is printed without its mark, and that the list keeps its order, leaves out every line that it can and calls the right ones helpers. A separate program follows the printed words with exact fractions, and has to arrive at the pattern.
 
-Checked on every call:
-- The search stops with a panic, and nothing is saved, if it proposes a step or a mark that's impossible, finds its own tables out of step, or overflows in its own arithmetic, which the geometry's proofs don't cover. That it never has to, and that it always ends, is only tested.
-- `pack` unpacks its own file before saving it. That check is proved never to fail.
+**Geometry.** Working out a crossing, any of the five folds, a reflection or a line's ends is proved to be exact, and never to overflow. Given the lines or points to use, their crossing or fold is always worked out if it exists and can be written with whole terms up to 2³⁰. For a point onto a point, that limit also applies to their middle and the line between them, and a reflection's terms have to be within 2⁶² before they're reduced. It's also proved that a line is only folded or traced onto one that it then overlaps, and only folded onto itself between its ends. That the Miura, waterbomb and windmill samples fold flat at each vertex is only tested.
 
-Only tested:
-- The command line: that each command hands its input and output to the proved code, its messages and exit codes, and that it does save a file that it may.
-- Reading a drawing's kinds and numbers, which drawings are refused, the paper of one with no border, and the counts. The proofs above start from the numbers as they were read.
-- That import's stages are put together rightly. Finding the paper, snapping and joining are each proved alone. Picking out the border lines, and handing that paper and your tolerance to the snapping, are not.
-- That every two pieces which can be joined are, and that `--keep-pieces` keeps repeats. A slow model with exact fractions has to give the same creases as `import`.
-- Import's warnings, which that model has to give too.
-- An export's text, and so the whole trip through `export` and `import`. A test makes that trip with every denominator up to 30,000.
-- The words of the printed steps. A separate program follows them with exact fractions, and has to arrive at the pattern, or with `--only` at just its mountains or its valleys.
-- That `--only` keeps the steps in order, leaves out every line that it can, and calls the right ones helpers. That program cuts down the full list's text, and has to get the same words.
-- That the format stays the same. Writing and reading could change together and keep their proofs, so a test unpacks a file that an earlier release saved.
-- That packed files which are cut short or extended are refused. Damage to several bytes is only as sure to be noticed as a CRC-32 makes it, and a file that's forged with a good checksum may be read as another pattern.
-- That rails are found, and that they only change a file if they make it smaller.
-- That without rails the search gives the plain one's files, byte for byte. Its lookups use floats, whose error bounds are only argued in comments, but a miss there can't change a crease.
-- That a line's fold is the cheapest single one, against trying every fold on small sheets.
-- That the Miura, waterbomb and windmill samples fold flat at each vertex.
-- Sizes and speed. A search that found no folds at all would keep every proof.
+**A pattern's text.** An accepted pattern is proved to have one crease for each line that isn't blank or a comment, with that line's direction and exact numbers, and a printed pattern reads back the same. UTF-8 text is always accepted if each such line is a crease within the limits above, and no comment runs on past a stray line break. Finding those breaks is only tested.
+
+**Drawings.** No text can make importing panic or run forever, and no pattern can make exporting panic. If there's a border, the paper is proved to be the smallest upright box around it. A coordinate snaps to the fraction with the smallest denominator that's within the tolerance, which may not be the one you meant, and is off the paper only if there's none. No piece is made up or changes direction, and none is lost unless one point is within the tolerance of both its ends. A coordinate whose denominator is at most 30,000 snaps back to itself from its exported number, at the default tolerance.
+
+The rest of import is only tested, mostly against a slow model with exact fractions. That covers picking out the border, which drawings are refused, the paper of one with no border, the counts, the warnings, that every two pieces which can be joined are, and that `--keep-pieces` keeps repeats. An export's text is only tested too, by a trip through `export` and `import` with every denominator up to 30,000.
