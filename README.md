@@ -159,7 +159,7 @@ The search uses floats to find candidates quickly, but confirms each with exact 
 ## The proofs and tests in detail
 All the proofs suppose that memory doesn't run out.
 
-**Packing.** A file is proved to be no larger than the one that `--helpers 0` gives, or than storing every crease outright, though a single helper in it may cost more than it saves. The search's own work is checked on every call: it stops with a panic, and nothing is saved, if it proposes an impossible step or mark, finds its tables out of step, or overflows in its own arithmetic. That it never has to is only tested. So is all of its skill, since a search that found no folds would keep every proof. Without rails it has to give the plain search's files, byte for byte, and on small sheets each fold has to be the cheapest single one. Tests also show that rails are found, and that they only change a file if they make it smaller.
+**Packing.** A file is proved to be no larger than the one that `--helpers 0` gives, or than storing every crease outright, though a single helper in it may cost more than it saves. The search's own work is checked on every call: it stops with a panic, and nothing is saved, if it proposes an impossible step or mark, finds its tables out of step, or overflows in its own arithmetic. That it never has to is only tested. So is all of its skill, since a search that found no folds would keep every proof, and the error bounds of its floats are only argued in comments. Without rails it has to give the plain search's files, byte for byte, and on small sheets each fold has to be the cheapest single one. Tests also show that rails are found, and that they only change a file if they make it smaller.
 
 **Packed files.** No file can make printing its creases or steps panic. A file places a mark by counting the crossings along its line, and it's proved that they're counted in order, and that none is missed unless it needs a term above 2³⁰. That a file which is cut short or extended is refused is only tested. Damage to several bytes is only as sure to be noticed as a CRC-32 makes it, and a file that's forged with a good checksum may be read as another pattern. Writing and reading could change together and keep their proofs, so a test unpacks the file in src/saved.
 
@@ -171,6 +171,6 @@ All the proofs suppose that memory doesn't run out.
 
 **A pattern's text.** An accepted pattern is proved to have one crease for each line that isn't blank or a comment, with that line's direction and exact numbers, and a printed pattern reads back the same. UTF-8 text is always accepted if each such line is a crease within the limits above, and no comment runs on past a stray line break. Finding those breaks is only tested.
 
-**Drawings.** No text can make importing panic or run forever, and no pattern can make exporting panic. If there's a border, the paper is proved to be the smallest upright box around it. A coordinate snaps to the fraction with the smallest denominator that's within the tolerance, which may not be the one you meant, and is off the paper only if there's none. No piece is made up or changes direction, and none is lost unless one point is within the tolerance of both its ends. A coordinate whose denominator is at most 30,000 snaps back to itself from its exported number, at the default tolerance.
+**Drawings.** No text can make reading a drawing, joining its pieces or working out its warnings panic or run forever, and no pattern can make exporting panic. If there's a border, the paper is proved to be the smallest upright box around it. A coordinate snaps to the fraction with the smallest denominator that's within the tolerance, which may not be the one you meant, and is off the paper only if there's none. No piece is made up or changes direction, and none is lost unless one point is within the tolerance of both its ends. A coordinate whose denominator is at most 30,000 snaps back to itself from its exported number, at the default tolerance.
 
 The rest of import is only tested, mostly against a slow model with exact fractions. That covers picking out the border, which drawings are refused, the paper of one with no border, the counts, the warnings, that every two pieces which can be joined are, and that `--keep-pieces` keeps repeats. An export's text is only tested too, by a trip through `export` and `import` with every denominator up to 30,000.
